@@ -1,0 +1,44 @@
+# Notes
+
+## Open questions
+The brief leaves these open. Each line says what the app does today.
+
+- **Who are the next three hosts in a circle of one or two households?** They are whoever would have hosted the next three gatherings, repeats included. So a circle of two still goes A, B, A before its newcomer. The leader can drop the repeats afterward, by saving the hosting order.
+- **Does "guests" count the people who live there?** No. A home has to hold everyone in the circle apart from its own household.
+- **Does every member host?** A newcomer always joins as a host. The leader can excuse a household, such as an elder's. Its people still count, but its home is no longer a hosting home.
+- **What if a member's family grows, or moves to a smaller home?** The change is saved, since it's true. The circle is told which homes are too small, and takes nobody new until that's settled.
+- **Can a household be in two circles?** No. It has one circle, and one waiting request, at a time.
+- **Who may start a circle?** Only someone whom an admin has made a leader, or the parish office. Otherwise a stranger could start one to collect newcomers' addresses.
+
+## Rules that always hold
+1. A circle is suggested to me only if everyone, my household included, would fit in every hosting home, mine included.
+2. Nobody is admitted unless that is still true at the moment when they're admitted.
+3. Admitting a household never changes the next three hosts, or their dates.
+4. Only my own circle's members can see my address and phone number. The parish office can't, and nor can a leader whom I've only asked.
+5. Only a circle's leader admits a household, and a household that has an account is admitted only if it asked.
+6. Only the leader changes a circle's details, dates and hosting order. A member may leave, and the office may name another leader or close the circle.
+7. Only I can change my household. One that has no account is kept by its circle's leader.
+8. A household is in at most one circle. A circle's leader and hosts are among its members, and it always has a host.
+
+Who may see and do what:
+
+| Who | Sees | Does |
+|-|-|-|
+| A visitor | The parish's name | Creates an account, signs in |
+| A newcomer | Each circle's description, leader, size and dates, and their own likely first turn | Describes their household, asks to join, withdraws |
+| A member | Their circle's households, addresses, phones and hosts | Changes their household, leaves |
+| A circle's leader | Also who is asking: name, neighborhood, size, room and note | Welcomes, declines, sets dates and order, lists, excuses and removes households, hands over, closes |
+| The office (staff and admins) | Every circle's figures and who could lead it, who is still looking, and the accounts | Names the parish and its time zone, names a leader, closes a circle, invites people. Admins give roles |
+
+## Other rules
+- A newcomer's first turn comes after every present host has had one, and never within the next three gatherings.
+- A turn that's beyond the entered dates is shown as a month, counting one gathering a month.
+- Suggestions in my own neighborhood come first, and then those where I'd host soonest.
+- A gathering has passed once its day has ended in the parish's time zone, which is UTC until the office sets it. With no dates entered, the order stands still.
+- Hosts follow the order, and not the dates. If a date is canceled or a host leaves, the later turns move along.
+- A date can be from today to three years ahead, and one that has passed can't be changed.
+- A household that was declined can ask the same circle again after 30 days, and any other at once.
+- A leader can stop taking requests, and can still answer those that are waiting.
+- A leader has to hand the circle over, to a member who has an account, before leaving it. The leader role is only needed to start a circle.
+- A leader can list a household that has no account. Rules 2 and 3 apply to that too. If the leader adds an email address, whoever signs in with it may take that household over, with its place in the order.
+- The leader gets an email when someone asks, at most once a day for each household, and the household gets one when it's answered. No email has a home's address in it.
