@@ -1,0 +1,46 @@
+// Whether a circle's people fit in its homes.
+import ./household { GuestRoom, People }
+
+// All that matters here about one of a circle's households.
+pub data Home { people: People, guest_room: GuestRoom, is_host: Bool }
+
+pub type Fit = fits | own_home_too_small | circle_is_full
+
+// The brief's rule. No code calls this, so the claims below have something to be judged by.
+pub spec fn everyone_fits(homes: [Home]) -> Bool {
+  every home in homes {
+    if home.is_host { homes.sum(it => it.people) - home.people <= home.guest_room }
+  }
+}
+
+pub fn headcount(homes: [Home]) -> Int { homes.sum(it => it.people) }
+
+// How many more people this home could hold, if `people` came. That includes its own household.
+pub fn Home.spare_room(self, people: Int) -> Int { @people + @guest_room - people }
+
+pub fn is_roomy(homes: [Home]) -> Bool {
+  claim result == everyone_fits(homes)
+
+  people = headcount(homes)
+  homes.all(home => not home.is_host or home.spare_room(people) >= 0)
+}
+
+// How many more people the tightest hosting home could hold. It's negative in a crowded circle.
+pub fn spare_room(homes: [Home]) -> Int {
+  people = headcount(homes)
+  homes.filter(home => home.is_host).map(home => home.spare_room(people)).min() else 0
+}
+
+// Says whether a household could be added to these homes.
+pub fn with_newcomer(homes: [Home], newcomer: Home) -> Fit {
+  claim (result is :fits) == everyone_fits(homes + [newcomer])
+
+  // No newcomer is led toward a day when more guests come than their home can hold.
+  claim if result is :fits and newcomer.is_host {
+    homes.sum(it => it.people) <= newcomer.guest_room
+  }
+
+  people = headcount(homes) + newcomer.people
+  if homes.any(home => home.is_host and home.spare_room(people) < 0) { return :circle_is_full }
+  if newcomer.is_host and newcomer.spare_room(people) < 0 { :own_home_too_small } else { :fits }
+}
