@@ -1,0 +1,60 @@
+// Whose turn it is to host. Turn 0 is the next gathering, turn 1 the one after it, and so on.
+
+// This many of the coming hosts have been promised their turns, and are already preparing.
+pub const settled_turns = 3
+
+// The households in `lead_in` host first, once each, and then `order` goes round forever. Only a
+// circle of one or two ever needs a lead-in, since its next three hosts include a repeat.
+pub data Rotation { lead_in: List<Text> = [], order: List<Text> } where @order.size > 0
+
+pub fn Rotation.host(self, turn: Int) -> Text {
+  require turn >= 0
+
+  if turn < @lead_in.size { @lead_in[turn] } else { @order[(turn - @lead_in.size) % @order.size] }
+}
+
+// Returns none for a household that doesn't host.
+pub fn Rotation.next_turn_of(self, id: Str) -> Int? {
+  if @lead_in.find(id) is some(turn) { return turn }
+  @lead_in.size + try @order.find(id)
+}
+
+// The first turn that a household would get if it were added now.
+pub fn Rotation.newcomers_turn(self) -> Int { max(@lead_in.size + @order.size, settled_turns) }
+
+pub fn Rotation.with_host(self, id: Text) -> Rotation {
+  // The next three hosts don't change, and nor does any other before the newcomer.
+  claim every turn in 0..3 { result.host(turn) == @host(turn) }
+  claim every turn in 0..@newcomers_turn() { result.host(turn) == @host(turn) }
+
+  // The newcomer gets the turn that they were shown, and nobody is dropped from the order.
+  claim result.host(@newcomers_turn()) == id
+  claim every host in @order { result.order.has(host) }
+
+  match (@lead_in.size, @order.size) {
+    (0, 1) => Rotation { lead_in: @order + @order, order: @order + [id] }
+    (1, 1) => Rotation { lead_in: @lead_in + @order, order: @order + [id] }
+    (0, 2) => Rotation { lead_in: [@order[0]], order: [@order[1], @order[0], id] }
+    else => Rotation { lead_in: @lead_in, order: @order + [id] }
+  }
+}
+
+// Returns none if nobody would be left to host.
+pub fn Rotation.without_host(self, id: Str) -> Rotation? {
+  order = @order.filter(host => host != id)
+  if order.is_empty() { return none }
+  Rotation { lead_in: @lead_in.filter(host => host != id), order }
+}
+
+// The rotation once `count` gatherings have been held.
+pub fn Rotation.after(self, count: Size) -> Rotation {
+  // Time passing never changes who hosts a gathering that's still to come.
+  claim every turn: Size { result.host(turn) == @host(count + turn) }
+
+  if count <= @lead_in.size {
+    return Rotation { lead_in: @lead_in[count..], order: @order }
+  }
+
+  start = (count - @lead_in.size) % @order.size
+  Rotation { order: @order[start..] + @order[..start] }
+}
