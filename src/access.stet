@@ -1,19 +1,48 @@
 // Who may see and do what. Queries and mutations get their rows from these functions, and don't
 // test the user themselves.
+import calls
 import server/backend { User }
 import server/private_rows
+import ./circle { Circle }
 import ./household { Contact, Household }
+import ./roles { Role }
 import ./state { State }
+
+// ## Households
 
 // Returns the user's household and its id, or none if they haven't described it yet.
 pub fn own_household(db: State, user: User) -> (Text, Household)? {
   db.households.find(it => it.account, user.id)
 }
 
+pub fn required_household(db: State, user: User) -> (Text, Household) {
+  own_household(db, user) else fail calls.forbidden("Describe your household first.")
+}
+
 // This is the only way to read an address or a phone number, as the claim in main.stet says.
 pub fn contact(db: State, user: User, household_id: Str) -> Contact? {
   (own_id, _) = try own_household(db, user)
-  if own_id != household_id { return none }
+  if own_id != household_id {
+    (_, circle) = try db.circle_of(own_id)
+    if not circle.members.has(household_id) { return none }
+  }
+
   stored = try db.contacts.get(household_id)
   copy try stored.read(private_rows.read_as(household_id))
 }
+
+// ## Circles
+
+// The user's place in a circle. `circle` has only the gatherings that are still to come.
+pub data Place { household_id: Text, circle_id: Text, circle: Circle }
+
+pub fn Place.is_leader(self) -> Bool { @circle.leader_id == @household_id }
+
+pub fn place(db: State, user: User, now: Moment) -> Place? {
+  (household_id, _) = try own_household(db, user)
+  (circle_id, saved) = try db.circle_of(household_id)
+  Place { household_id, circle_id, circle: saved.as_of(db.today(now)) }
+}
+
+// If anyone could, a stranger might start a circle to collect newcomers' addresses.
+pub fn may_start_circle(user: User) -> Bool { user.role >= Role.leader.rank() }

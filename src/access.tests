@@ -2,6 +2,8 @@ import server/access_test { Customer }
 import server/scenarios { anonymous }
 import server/two_worlds
 import ./account { joined, signed_in }
+import ./circle { profile_of }
+import ./circles { founder }
 import ./households { change_home, home, newcomer }
 import ./main { play }
 import ./people { invited }
@@ -43,7 +45,7 @@ const only_for_admins = """
 // prints a line to add here, and a release waits for that.
 fn set_up_users(name: Str) -> Customer {
   (user, signed_out, admin) =
-    (newcomer(home(name, 2, 20)), joined("old-{name}"), signed_in("admin"))
+    (founder(home(name, 2, 20), profile_of("Mikael")), joined("old-{name}"), signed_in("admin"))
   change_home(user, home(name, 2, 30))
   expect signed_out.post("/_calls/sign_out", "").status() == 204
   ((clerk, _), (leaver, leaver_id)) =

@@ -1,5 +1,6 @@
 // A household, as it's saved.
 import server/store
+import ./fit { Home }
 
 // A form shows the message that follows each `where`.
 pub type HouseholdName = Text
@@ -19,6 +20,10 @@ pub data Household {
   neighborhood: Neighborhood,
   people: People,
   guest_room: GuestRoom,  // This doesn't count the people who live there.
+}
+
+pub fn Household.as_home(self, is_host: Bool = true) -> Home {
+  Home { people: @people, guest_room: @guest_room, is_host }
 }
 
 // This is kept apart from the Household, since fewer people may see it.

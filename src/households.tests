@@ -9,7 +9,7 @@ pub fn home(name: Str, people: Int, guest_room: Int, neighborhood: Str = "Takoma
 
 // Returns someone who has an account and a household, but no circle.
 pub fn newcomer(details: Details) -> TestClient {
-  client = joined(details.name)
+  client = joined(details.name.lower_ascii())
   client.send(Server.households.create(details))
   client
 }

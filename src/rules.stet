@@ -3,6 +3,7 @@
 import server/saved_state { Tx }
 import ./roles { Role }
 import ./state { State }
+import ./circle { Circle }
 
 pub fn names_are_their_owners(before: State, after: State, tx: Tx) -> Bool {
   tx.role >= Role.staff.rank()
@@ -21,4 +22,21 @@ fn may_keep(before: State, after: State, tx: Tx, id: Str) -> Bool {
 fn is_keeper(db: State, account_id: Str, household_id: Str) -> Bool {
   household = db.households.get(household_id) else return true
   household.account_id == account_id
+}
+
+pub fn circles_are_started_by_leaders(before: State, after: State, tx: Tx) -> Bool {
+  after.circles.all_changes(before.circles, (_, old_circle, new_circle) => {
+    (none, some(circle)) = (old_circle, new_circle) else return true
+    tx.role >= Role.leader.rank()
+      and leads(after, tx.user_id, circle)
+      and circle.members == [circle.leader_id]
+  })
+}
+
+fn leads(db: State, account_id: Str, circle: Circle) -> Bool {
+  is_account_of(db, account_id, circle.leader_id)
+}
+
+fn is_account_of(db: State, account_id: Str, household_id: Str) -> Bool {
+  db.households.get(household_id) is some(household) and household.account_id == account_id
 }

@@ -1,9 +1,12 @@
 // What the server saves, and the rules that it follows. Rows are held in memory, and each change is
 // synced to a log on disk before the reply is sent.
+import time { Date }
 import server/members
 import server/private_rows { Private }
 import server/saved_state
 import server/store
+import ./circle { Circle, CircleIndexes }
+import ./fit { Home }
 import ./household { Contact, Household, HouseholdIndexes }
 import ./roles { Role }
 import ./rules
@@ -17,6 +20,7 @@ pub type State {
   pub names: store.Table<Text, UserName> = store.Table(),
   pub households: store.Table<Text, Household, store.InMemory, HouseholdIndexes> = store.Table(),
   pub contacts: store.Table<Text, Private<Contact>> = store.Table(),  // by household id
+  pub circles: store.Table<Text, Circle, store.InMemory, CircleIndexes> = store.Table(),
 }
 
 pub State is store.Tables
@@ -42,13 +46,31 @@ pub State is saved_state.Stored {
   // If a change breaks one of these, nothing is saved. state.tests breaks each on purpose.
   fn rules(before: State, after: State, edit tx: saved_state.Tx) {
     // A new table won't compile until it's listed here, as a reminder to give it a rule.
-    State { names: _, households: _, contacts: _ } = after
+    State { names: _, households: _, contacts: _, circles: _ } = after
 
     own_names = rules.names_are_their_owners(before, after, tx)
     tx.guard_rule("only staff can set someone else's name", own_names)
 
     own_households = rules.households_are_their_keepers(before, after, tx)
     tx.guard_rule("only its keeper can change a household", own_households)
+
+    started_by_leaders = rules.circles_are_started_by_leaders(before, after, tx)
+    tx.guard_rule("a circle starts with just its leader", started_by_leaders)
+  }
+
+  fn invariants(before: State, after: State, edit checks: saved_state.Checks) {
+    is_well_formed = after.circles.all_changes(before.circles, (_, _, changed) => {
+      circle = changed else return true
+      circle.is_well_formed() and circle.members.all(id => after.households.has(id))
+    })
+
+    checks.guard_rule("a circle is well formed", is_well_formed)
+
+    members_stay = after.households.all_changes(before.households, (id, _, household) => {
+      household is not none or after.circle_of(id) is none
+    })
+
+    checks.guard_rule("a member's household isn't deleted", members_stay)
   }
 }
 
@@ -56,3 +78,14 @@ pub State is saved_state.Stored {
 pub fn State.household(self, id: Str) -> Household {
   @households.get(id) else panic("a saved row names a household that doesn't exist")
 }
+
+// Returns the circle and its id.
+pub fn State.circle_of(self, household_id: Str) -> (Text, Circle)? {
+  @circles.find(it => it.member, household_id)
+}
+
+pub fn State.homes(self, circle: Circle) -> List<Home> {
+  circle.members.map(id => @household(id).as_home(is_host: circle.is_host(id)))
+}
+
+pub fn State.today(self, now: Moment) -> Date { time.date(now) }

@@ -1,13 +1,28 @@
 // These tests break each rule in `State.rules` on purpose. The mutations never do, so nothing else
 // would notice if a rule were weakened or removed.
+import ./circle { profile_of }
+import ./rotation { Rotation }
 
 fn home_of(account_id: Text?) -> Household {
   Household { account_id, name: "A household", neighborhood: "Takoma", people: 2, guest_room: 10 }
 }
 
+fn circle_with(members: [Text]) -> Circle {
+  Circle {
+    profile: profile_of("Mikael"),
+    leader_id: members[0],
+    members,
+    rotation: Rotation { order: members },
+  }
+}
+
+// Almaz leads a circle that Bekele is in, and Hana has none.
 fn small_parish() -> State {
   var db = State {}
   db.households.put("a", home_of("almaz"))
+  db.households.put("b", home_of("bekele"))
+  db.households.put("h", home_of("hana"))
+  db.circles.put("1", circle_with(["a", "b"]))
   db
 }
 
@@ -36,4 +51,23 @@ test "only its keeper can change a household" {
   expect refusal("zed", :admin, db => db.contacts.put("a", contact)).contains(rule)
   expect refusal("zed", db => db.households.put("a", home_of("zed"))).contains(rule)
   expect refusal("zed", db => db.households.put("y", home_of("yonas"))).contains(rule)
+}
+
+test "a circle starts with just its leader" {
+  rule = "starts with just its leader"
+  expect refusal("hana", :leader, db => db.circles.put("2", circle_with(["h"]))) == ""
+  expect refusal("hana", db => db.circles.put("2", circle_with(["h"]))).contains(rule)
+  expect refusal("zed", :leader, db => db.circles.put("2", circle_with(["h"]))).contains(rule)
+}
+
+test "a circle's leader and hosts are its members, once each" {
+  good = circle_with(["a", "b"])
+  bad = each(
+    Circle { ..good, leader_id: "h" },
+    Circle { ..good, rotation: Rotation { order: ["a", "h"] } },
+    Circle { ..good, rotation: Rotation { order: ["a", "b", "a"] } },
+    Circle { ..good, rotation: Rotation { lead_in: ["b"], order: ["a"] } },
+  )
+  expect refusal("almaz", db => db.circles.put("1", bad)).contains("well formed")
+  expect refusal("bekele", db => db.households.remove("b")).contains("isn't deleted")
 }

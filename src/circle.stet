@@ -1,0 +1,80 @@
+// A circle, as it's saved.
+import time { Date }
+import server/store
+import ../share/ethiopian { Patron }
+import ./household { Neighborhood }
+import ./rotation { Rotation }
+
+pub type CircleName = Text
+  where not it.is_blank() and it.char_count() <= 60, "Enter a name of up to 60 characters."
+
+pub type About = Text where it.char_count() <= 500, "Keep this to 500 characters."
+
+// What the whole parish may know of a circle.
+pub data Profile {
+  name: CircleName,
+  patron: Patron,
+  neighborhood: Neighborhood,
+  starts_at: time.TimeOfDay,
+  about: About,
+  is_open: Bool = true,
+}
+
+// Each id here is a household's. A member who isn't in the rotation is excused from hosting.
+//
+// The dates are in order, and the first is the rotation's turn 0. Nothing is saved when one passes,
+// so call `as_of` before you show or change a circle.
+pub data Circle {
+  profile: Profile,
+  leader_id: Text,
+  members: List<Text>,
+  rotation: Rotation,
+  dates: List<Date> = [],
+}
+
+pub data CircleIndexes { member: store.Index<Text> }
+
+pub CircleIndexes is store.Indexes<Text, Circle> {
+  // The key is unique, so the store won't let a household be in two circles.
+  fn add_keys(edit self, _id: Text, circle: Circle) {
+    for id in circle.members { @member.add_unique(id) }
+  }
+}
+
+// Leaves out the gatherings that have passed. Today's is still to come.
+pub fn Circle.as_of(self, today: Date) -> Circle {
+  passed = @dates.count(date => date < today)
+  Circle {
+    ..self,
+    rotation: @rotation.after(passed),
+    dates: @dates.filter(date => not (date < today)),
+  }
+}
+
+pub fn Circle.is_host(self, id: Str) -> Bool { @rotation.order.has(id) }
+
+pub type When = on(Date) | around(Date) | unscheduled
+
+// `gatherings_before` counts from the next one.
+pub data Turn { gatherings_before: Int, when: When }
+
+pub fn Circle.turn(self, number: Int) -> Turn {
+  Turn { gatherings_before: number, when: @time_of(number) }
+}
+
+fn Circle.time_of(self, turn: Int) -> When {
+  if @dates.get(turn) is some(date) { return :on(date) }
+  last = @dates.last() else return :unscheduled
+  :around(last.plus_months(turn - @dates.size + 1) else return :unscheduled)
+}
+
+pub fn Circle.is_well_formed(self) -> Bool {
+  Rotation { lead_in, order } = @rotation
+  @members.has(@leader_id)
+    and order.all(id => @members.has(id))
+    and lead_in.all(id => order.has(id))
+    and Set.of(@members).size == @members.size
+    and Set.of(order).size == order.size
+    and Set.of(@dates).size == @dates.size
+    and @dates == @dates.sorted()
+}

@@ -1,0 +1,91 @@
+// Starting a circle, and what its members see of it.
+import calls
+import time { Date }
+import server/backend { Now, Tx, User }
+import ./access
+import ./circle { Circle, Profile, Turn }
+import ./fit
+import ./households { Details }
+import ./rotation { Rotation }
+import ./state { State }
+
+pub data Member {
+  key id: Text,
+  details: Details,
+  is_me: Bool,
+  is_leader: Bool,
+  has_account: Bool,
+  next_turn: Turn?,  // This is none if they're excused from hosting.
+  guests: Int,       // how many would come to their home
+}
+
+pub data Gathering { key date: Date, host: Member }
+
+pub data MyCircle {
+  profile: Profile,
+  today: Date,
+  members: List<Member>,  // in the order of their next turns, with the excused last
+  gatherings: List<Gathering>,
+  people: Int,
+  spare_room: Int,
+  too_small: List<Text>,  // the hosting homes that can't hold everyone, by name
+}
+
+export query mine(user: User, db: State, now: Now) -> MyCircle? {
+  describe(db, user, (try access.place(db, user, now)).circle, db.today(now))
+}
+
+pub fn describe(db: State, user: User, circle: Circle, today: Date) -> MyCircle {
+  homes = db.homes(circle)
+  people = fit.headcount(homes)
+  members = circle.members
+    .map(id => member(db, user, circle, id, people))
+    .sorted_by(it => it.next_turn?.gatherings_before else Int.max_value())
+
+  var gatherings = List<Gathering>()
+  for turn, date in circle.dates {
+    host = member(db, user, circle, circle.rotation.host(turn), people)
+    gatherings.push(Gathering { date, host })
+  }
+
+  MyCircle {
+    profile: circle.profile,
+    today,
+    members,
+    gatherings,
+    people,
+    spare_room: fit.spare_room(homes),
+    too_small: names_too_small(db, circle),
+  }
+}
+
+fn member(db: State, user: User, circle: Circle, id: Str, people: Int) -> Member {
+  household = db.household(id)
+  Member {
+    id,
+    details: households.details_of(db, user, id),
+    is_me: household.account_id == user.id,
+    is_leader: id == circle.leader_id,
+    has_account: household.account_id is not none,
+    next_turn: circle.rotation.next_turn_of(id).map(number => circle.turn(number)),
+    guests: people - household.people,
+  }
+}
+
+pub fn names_too_small(db: State, circle: Circle) -> List<Text> {
+  people = fit.headcount(db.homes(circle))
+  circle.rotation.order
+    .filter(id => db.household(id).as_home().spare_room(people) < 0)
+    .map(id => Text(db.household(id).name))
+}
+
+export mutation start(user: User, edit db: State, edit tx: Tx, profile: Profile) {
+  if not access.may_start_circle(user) {
+    fail calls.forbidden("To start a circle, ask the parish office to make you a leader.")
+  }
+
+  (id, _) = access.required_household(db, user)
+  if db.circle_of(id) is not none { fail calls.invalid("You're already in a circle.") }
+  rotation = Rotation { order: [id] }
+  db.circles.insert(tx.new_id(), Circle { profile, leader_id: id, members: [id], rotation })
+}
