@@ -44,5 +44,10 @@ pub fn place(db: State, user: User, now: Moment) -> Place? {
   Place { household_id, circle_id, circle: saved.as_of(db.today(now)) }
 }
 
+pub fn leaders_place(db: State, user: User, now: Moment) -> Place {
+  if place(db, user, now) is some(found) and found.is_leader() { return found }
+  fail calls.forbidden("Only a circle's leader can do that.")
+}
+
 // If anyone could, a stranger might start a circle to collect newcomers' addresses.
 pub fn may_start_circle(user: User) -> Bool { user.role >= Role.leader.rank() }

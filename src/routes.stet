@@ -4,6 +4,7 @@ import server/http
 import ./account
 import ./account_mail
 import ./circles
+import ./dates
 import ./households
 import ./people
 import ./reset
@@ -20,6 +21,7 @@ pub fn config() -> http.Config {
 pub fn add(edit router: backend.Router) {
   account.add_routes(edit router)
   circles.add_routes(edit router)
+  dates.add_routes(edit router)
   households.add_routes(edit router)
   people.add_routes(edit router)
   reset.add_routes(edit router)

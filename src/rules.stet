@@ -33,6 +33,10 @@ pub fn circles_are_started_by_leaders(before: State, after: State, tx: Tx) -> Bo
   })
 }
 
+pub fn circles_are_run_by_leaders(before: State, after: State, tx: Tx) -> Bool {
+  after.circles.all_old_rows(before.circles, circle => leads(before, tx.user_id, circle))
+}
+
 fn leads(db: State, account_id: Str, circle: Circle) -> Bool {
   is_account_of(db, account_id, circle.leader_id)
 }

@@ -56,6 +56,9 @@ pub State is saved_state.Stored {
 
     started_by_leaders = rules.circles_are_started_by_leaders(before, after, tx)
     tx.guard_rule("a circle starts with just its leader", started_by_leaders)
+
+    run_by_leaders = rules.circles_are_run_by_leaders(before, after, tx)
+    tx.guard_rule("only its leader can change a circle", run_by_leaders)
   }
 
   fn invariants(before: State, after: State, edit checks: saved_state.Checks) {

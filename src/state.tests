@@ -1,6 +1,6 @@
 // These tests break each rule in `State.rules` on purpose. The mutations never do, so nothing else
 // would notice if a rule were weakened or removed.
-import ./circle { profile_of }
+import ./circle { day, profile_of }
 import ./rotation { Rotation }
 
 fn home_of(account_id: Text?) -> Household {
@@ -70,4 +70,16 @@ test "a circle's leader and hosts are its members, once each" {
   )
   expect refusal("almaz", db => db.circles.put("1", bad)).contains("well formed")
   expect refusal("bekele", db => db.households.remove("b")).contains("isn't deleted")
+}
+
+test "only its leader can change a circle" {
+  rule = "only its leader can change"
+  changed = each(
+    Circle { ..circle_with(["a", "b"]), dates: [day("2027-03-21")] },
+    Circle { ..circle_with(["a", "b"]), rotation: Rotation { order: ["b", "a"] } },
+    Circle { ..circle_with(["a", "b"]), profile: profile_of("Another name") },
+  )
+  expect refusal("almaz", db => db.circles.put("1", changed)) == ""
+  expect refusal("bekele", :leader, db => db.circles.put("1", changed)).contains(rule)
+  expect refusal("zed", :admin, db => db.circles.put("1", changed)).contains(rule)
 }

@@ -1,0 +1,54 @@
+// A leader's changes to the meeting dates. Hosts follow the order and not the dates, so nobody
+// loses a turn when a date is canceled.
+import calls
+import time { Date }
+import server/backend { Now, User }
+import ./access
+import ./circle { Circle }
+import ./state { State }
+
+const most_days_ahead = 3 * 365 + 1
+
+// A date that the circle already has is left as it is.
+export mutation add(user: User, edit db: State, now: Now, dates: List<Date>) {
+  place = access.leaders_place(db, user, now)
+  for date in dates { check_is_coming(date, db.today(now)) }
+  db.circles.put(place.circle_id, with_dates(place.circle, place.circle.dates + dates))
+}
+
+export mutation move(user: User, edit db: State, now: Now, from: Date, to: Date) {
+  place = access.leaders_place(db, user, now)
+  others = dates_without(place.circle, from)
+  check_is_coming(to, db.today(now))
+  if others.has(to) { fail calls.invalid("The circle already meets on that day.") }
+  db.circles.put(place.circle_id, with_dates(place.circle, others + [to]))
+}
+
+export mutation cancel(user: User, edit db: State, now: Now, date: Date) {
+  place = access.leaders_place(db, user, now)
+  db.circles.put(place.circle_id, with_dates(place.circle, dates_without(place.circle, date)))
+}
+
+fn check_is_coming(date: Date, today: Date) {
+  if date < today { fail calls.invalid("That date has already passed.") }
+  if time.days_between(today, date) > most_days_ahead {
+    fail calls.invalid("Choose dates within the next three years.")
+  }
+}
+
+fn dates_without(circle: Circle, date: Date) -> List<Date> {
+  if not circle.dates.has(date) {
+    fail calls.invalid("That gathering has passed, or has already been moved or canceled.")
+  }
+
+  circle.dates.filter(other => other != date)
+}
+
+fn with_dates(circle: Circle, dates: [Date]) -> Circle {
+  var distinct = List<Date>()
+  for date in dates.sorted() {
+    if distinct.last() != date { distinct.push(date) }
+  }
+
+  Circle { ..circle, dates: distinct }
+}
