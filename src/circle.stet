@@ -55,6 +55,14 @@ pub fn Circle.is_host(self, id: Str) -> Bool { @rotation.order.has(id) }
 
 pub type When = on(Date) | around(Date) | unscheduled
 
+// For sorting, with the unscheduled last.
+pub fn When.day_number(self) -> Int {
+  match self {
+    :on(date) | :around(date) => date.day_number()
+    :unscheduled => Int.max_value()
+  }
+}
+
 // `gatherings_before` counts from the next one.
 pub data Turn { gatherings_before: Int, when: When }
 

@@ -6,6 +6,7 @@ import ./account_mail
 import ./circles
 import ./dates
 import ./households
+import ./matching
 import ./people
 import ./reset
 import ./state { database }
@@ -23,6 +24,7 @@ pub fn add(edit router: backend.Router) {
   circles.add_routes(edit router)
   dates.add_routes(edit router)
   households.add_routes(edit router)
+  matching.add_routes(edit router)
   people.add_routes(edit router)
   reset.add_routes(edit router)
   backend.add_sign_out(edit router, database)

@@ -82,6 +82,11 @@ pub fn State.household(self, id: Str) -> Household {
   @households.get(id) else panic("a saved row names a household that doesn't exist")
 }
 
+// For an id that came from a saved row, and not from a caller.
+pub fn State.circle(self, id: Str) -> Circle {
+  @circles.get(id) else panic("a saved row names a circle that doesn't exist")
+}
+
 // Returns the circle and its id.
 pub fn State.circle_of(self, household_id: Str) -> (Text, Circle)? {
   @circles.find(it => it.member, household_id)

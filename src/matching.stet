@@ -1,0 +1,84 @@
+// Which circles a household without one could join.
+import time { Date }
+import unicode
+import server/backend { Now, User }
+import ./access
+import ./circle { Circle, Profile, Turn, When }
+import ./fit
+import ./household { Household }
+import ./state { State }
+
+// A circle as a newcomer sees it. It names no member but the leader.
+pub data Suggestion {
+  key id: Text,
+  profile: Profile,
+  leader: Text,
+  households: Int,
+  people: Int,  // This leaves out the newcomer, so it's also how many guests they'd have.
+  is_nearby: Bool,
+  before_first_turn: List<When>,
+  first_turn: Turn,
+}
+
+pub type Obstacle = closed | circle_is_full | own_home_too_small(guests: Int)
+pub data Mismatch { key id: Text, profile: Profile, obstacle: Obstacle }
+pub data Matches { suggestions: List<Suggestion> = [], mismatches: List<Mismatch> = [] }
+
+export query matches(user: User, db: State, now: Now) -> Matches {
+  (id, _) = access.own_household(db, user) else return Matches {}
+  if db.circle_of(id) is not none { return Matches {} }
+  matches_for(db, id, db.today(now))
+}
+
+pub fn matches_for(db: State, household_id: Str, today: Date) -> Matches {
+  household = db.household(household_id)
+  var suggestions = List<Suggestion>(), mismatches = List<Mismatch>()
+  for id in db.circles.all().keys() {
+    circle = db.circle(id)
+    match obstacle(db, household_id, id) {
+      some(found) => mismatches.push(Mismatch { id, profile: circle.profile, obstacle: found })
+      none => suggestions.push(suggestion(db, household, id, circle.as_of(today)))
+    }
+  }
+
+  suggestions.sort_by(it => (not it.is_nearby, it.first_turn.when.day_number()))
+  Matches { suggestions, mismatches }
+}
+
+// Returns what keeps a household from asking to join a circle, or none if nothing does.
+pub fn obstacle(db: State, household_id: Str, circle_id: Str) -> Obstacle? {
+  circle = db.circle(circle_id)
+  if not circle.profile.is_open { return :closed }
+  lack_of_room(db, household_id, circle)
+}
+
+pub fn lack_of_room(db: State, household_id: Str, circle: Circle) -> Obstacle? {
+  homes = db.homes(circle)
+  match fit.with_newcomer(homes, db.household(household_id).as_home()) {
+    :fits => none
+    :circle_is_full => :circle_is_full
+    :own_home_too_small => :own_home_too_small(fit.headcount(homes))
+  }
+}
+
+pub fn suggestion(db: State, household: Household, id: Str, circle: Circle) -> Suggestion {
+  turn = circle.rotation.newcomers_turn()
+  Suggestion {
+    id,
+    profile: circle.profile,
+    leader: db.household(circle.leader_id).name,
+    households: circle.members.size,
+    people: fit.headcount(db.homes(circle)),
+    is_nearby: is_same_place(household.neighborhood, circle.profile.neighborhood),
+    before_first_turn: List.filled_by(turn, earlier => circle.turn(earlier).when),
+    first_turn: circle.turn(turn),
+  }
+}
+
+fn is_same_place(a: Str, b: Str) -> Bool { unicode.name_key(a) == unicode.name_key(b) }
+
+// Forms offer these, so that neighbors spell their neighborhood alike.
+export query neighborhoods(_user: User, db: State) -> List<Text> {
+  names = db.circles.all().map(row => Text(row.value().profile.neighborhood.trim()))
+  Map.of(names, name => (unicode.name_key(name), copy name)).values().sorted()
+}
