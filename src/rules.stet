@@ -37,6 +37,12 @@ pub fn circles_are_run_by_leaders(before: State, after: State, tx: Tx) -> Bool {
   after.circles.all_old_rows(before.circles, circle => leads(before, tx.user_id, circle))
 }
 
+pub fn requests_are_their_askers(before: State, after: State, tx: Tx) -> Bool {
+  after.requests.all_changes(before.requests, (key, _, request) => {
+    request?.status != :waiting or is_account_of(before, tx.user_id, key.0)
+  })
+}
+
 fn leads(db: State, account_id: Str, circle: Circle) -> Bool {
   is_account_of(db, account_id, circle.leader_id)
 }

@@ -8,6 +8,7 @@ import server/store
 import ./circle { Circle, CircleIndexes }
 import ./fit { Home }
 import ./household { Contact, Household, HouseholdIndexes }
+import ./request { Request, RequestIndexes, Status }
 import ./roles { Role }
 import ./rules
 
@@ -21,6 +22,7 @@ pub type State {
   pub households: store.Table<Text, Household, store.InMemory, HouseholdIndexes> = store.Table(),
   pub contacts: store.Table<Text, Private<Contact>> = store.Table(),  // by household id
   pub circles: store.Table<Text, Circle, store.InMemory, CircleIndexes> = store.Table(),
+  pub requests: store.Table<(Text, Text), Request, store.InMemory, RequestIndexes> = store.Table(),
 }
 
 pub State is store.Tables
@@ -46,7 +48,7 @@ pub State is saved_state.Stored {
   // If a change breaks one of these, nothing is saved. state.tests breaks each on purpose.
   fn rules(before: State, after: State, edit tx: saved_state.Tx) {
     // A new table won't compile until it's listed here, as a reminder to give it a rule.
-    State { names: _, households: _, contacts: _, circles: _ } = after
+    State { names: _, households: _, contacts: _, circles: _, requests: _ } = after
 
     own_names = rules.names_are_their_owners(before, after, tx)
     tx.guard_rule("only staff can set someone else's name", own_names)
@@ -59,6 +61,9 @@ pub State is saved_state.Stored {
 
     run_by_leaders = rules.circles_are_run_by_leaders(before, after, tx)
     tx.guard_rule("only its leader can change a circle", run_by_leaders)
+
+    own_requests = rules.requests_are_their_askers(before, after, tx)
+    tx.guard_rule("nobody asks to join in another's name", own_requests)
   }
 
   fn invariants(before: State, after: State, edit checks: saved_state.Checks) {
@@ -97,3 +102,16 @@ pub fn State.homes(self, circle: Circle) -> List<Home> {
 }
 
 pub fn State.today(self, now: Moment) -> Date { time.date(now) }
+
+// Returns the request and its key.
+pub fn State.waiting_request(self, household_id: Str) -> ((Text, Text), Request)? {
+  @requests.find(it => it.waiting_from, household_id)
+}
+
+pub fn State.is_waiting(self, household_id: Str, circle_id: Str) -> Bool {
+  @requests.get((household_id, circle_id)) is some(request) and request.status is :waiting
+}
+
+pub fn State.settle_request(edit self, household_id: Str, circle_id: Str, status: Status) {
+  _ = @requests.update((household_id, circle_id), request => { request.status = status })
+}

@@ -83,3 +83,9 @@ test "only its leader can change a circle" {
   expect refusal("bekele", :leader, db => db.circles.put("1", changed)).contains(rule)
   expect refusal("zed", :admin, db => db.circles.put("1", changed)).contains(rule)
 }
+
+test "nobody asks to join in another's name" {
+  request = Request { asked_on: day("2027-03-01"), note: "Please" }
+  expect refusal("hana", db => db.requests.put(("h", "1"), request)) == ""
+  expect refusal("almaz", db => db.requests.put(("h", "1"), request)).contains("another's name")
+}

@@ -1,0 +1,50 @@
+// A newcomer's side of a request to join.
+import calls
+import time { Date }
+import server/backend { Now, User }
+import ./access
+import ./matching { Obstacle, Suggestion }
+import ./request { Note, Request }
+import ./state { State }
+
+// `obstacle` says why there's no longer room, if the circle or the household has changed since.
+pub data Waiting { circle: Suggestion, asked_on: Date, obstacle: Obstacle? }
+
+export query waiting(user: User, db: State, now: Now) -> Waiting? {
+  (id, household) = try access.own_household(db, user)
+  ((_, circle_id), request) = try db.waiting_request(id)
+  circle = db.circle(circle_id).as_of(db.today(now))
+  Waiting {
+    circle: matching.suggestion(db, household, circle_id, circle),
+    asked_on: request.asked_on,
+    obstacle: matching.lack_of_room(db, id, circle),
+  }
+}
+
+export mutation ask(user: User, edit db: State, now: Now, circle_id: Text, note: Note) {
+  (id, _) = access.required_household(db, user)
+  if db.circle_of(id) is not none { fail calls.invalid("You're already in a circle.") }
+  if db.waiting_request(id) is not none {
+    fail calls.invalid("You're already waiting for an answer. Withdraw that request first.")
+  }
+
+  if not db.circles.has(circle_id) { fail calls.not_found("That circle no longer meets.") }
+  today = db.today(now)
+  if matching.obstacle(db, id, circle_id) is some(found) { fail calls.invalid(explain(found)) }
+  db.requests.put((id, circle_id), Request { asked_on: today, note })
+}
+
+table explain(obstacle: Obstacle) -> Str {
+  :closed                => "That circle isn't taking requests just now."
+  :circle_is_full        => "That circle no longer has room for your household."
+  :own_home_too_small(_) => "That circle has more people than your home can hold."
+}
+
+export mutation withdraw(user: User, edit db: State, circle_id: Text) {
+  (id, _) = access.required_household(db, user)
+  if not db.is_waiting(id, circle_id) {
+    fail calls.invalid("That request has already been answered or withdrawn.")
+  }
+
+  db.settle_request(id, circle_id, :withdrawn)
+}
