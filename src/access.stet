@@ -5,6 +5,7 @@ import server/backend { User }
 import server/private_rows
 import ./circle { Circle }
 import ./household { Contact, Household }
+import ./request { Request }
 import ./roles { Role }
 import ./state { State }
 
@@ -51,3 +52,13 @@ pub fn leaders_place(db: State, user: User, now: Moment) -> Place {
 
 // If anyone could, a stranger might start a circle to collect newcomers' addresses.
 pub fn may_start_circle(user: User) -> Bool { user.role >= Role.leader.rank() }
+
+// ## Requests
+
+pub fn request_to_answer(db: State, leader: Place, household_id: Str) -> Request {
+  if db.requests.get((household_id, leader.circle_id)) is some(found) and found.status is :waiting {
+    return found
+  }
+
+  fail calls.not_found("That request has already been answered or withdrawn.")
+}

@@ -30,14 +30,18 @@ export mutation ask(user: User, edit db: State, now: Now, circle_id: Text, note:
 
   if not db.circles.has(circle_id) { fail calls.not_found("That circle no longer meets.") }
   today = db.today(now)
-  if matching.obstacle(db, id, circle_id) is some(found) { fail calls.invalid(explain(found)) }
+  if matching.obstacle(db, id, circle_id, today) is some(found) {
+    fail calls.invalid(explain(found))
+  }
+
   db.requests.put((id, circle_id), Request { asked_on: today, note })
 }
 
-table explain(obstacle: Obstacle) -> Str {
+table explain(obstacle: Obstacle) -> Text {
   :closed                => "That circle isn't taking requests just now."
   :circle_is_full        => "That circle no longer has room for your household."
   :own_home_too_small(_) => "That circle has more people than your home can hold."
+  :declined(_, _)        => "You can ask that circle again {matching.days_before_asking_again} days after its answer."
 }
 
 export mutation withdraw(user: User, edit db: State, circle_id: Text) {

@@ -53,6 +53,11 @@ pub fn Circle.as_of(self, today: Date) -> Circle {
 
 pub fn Circle.is_host(self, id: Str) -> Bool { @rotation.order.has(id) }
 
+pub fn Circle.with_member(self, id: Text, is_host: Bool = true) -> Circle {
+  rotation = if is_host { @rotation.with_host(id) } else { copy @rotation }
+  Circle { ..self, members: @members + [id], rotation }
+}
+
 pub type When = on(Date) | around(Date) | unscheduled
 
 // For sorting, with the unscheduled last.

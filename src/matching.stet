@@ -8,6 +8,8 @@ import ./fit
 import ./household { Household }
 import ./state { State }
 
+pub const days_before_asking_again = 30
+
 // A circle as a newcomer sees it. It names no member but the leader.
 pub data Suggestion {
   key id: Text,
@@ -20,7 +22,12 @@ pub data Suggestion {
   first_turn: Turn,
 }
 
-pub type Obstacle = closed | circle_is_full | own_home_too_small(guests: Int)
+pub type Obstacle =
+  | closed
+  | circle_is_full
+  | own_home_too_small(guests: Int)
+  | declined(until: Date, reply: Text)
+
 pub data Mismatch { key id: Text, profile: Profile, obstacle: Obstacle }
 pub data Matches { suggestions: List<Suggestion> = [], mismatches: List<Mismatch> = [] }
 
@@ -35,7 +42,7 @@ pub fn matches_for(db: State, household_id: Str, today: Date) -> Matches {
   var suggestions = List<Suggestion>(), mismatches = List<Mismatch>()
   for id in db.circles.all().keys() {
     circle = db.circle(id)
-    match obstacle(db, household_id, id) {
+    match obstacle(db, household_id, id, today) {
       some(found) => mismatches.push(Mismatch { id, profile: circle.profile, obstacle: found })
       none => suggestions.push(suggestion(db, household, id, circle.as_of(today)))
     }
@@ -46,7 +53,13 @@ pub fn matches_for(db: State, household_id: Str, today: Date) -> Matches {
 }
 
 // Returns what keeps a household from asking to join a circle, or none if nothing does.
-pub fn obstacle(db: State, household_id: Str, circle_id: Str) -> Obstacle? {
+pub fn obstacle(db: State, household_id: Str, circle_id: Str, today: Date) -> Obstacle? {
+  if db.requests.get((household_id, circle_id))?.status is some(:declined(day, reply))
+      and day.plus_days(days_before_asking_again) is some(until)
+      and today < until {
+    return :declined(until, reply)
+  }
+
   circle = db.circle(circle_id)
   if not circle.profile.is_open { return :closed }
   lack_of_room(db, household_id, circle)

@@ -1,9 +1,50 @@
 // The rules that every change has to follow, whichever mutation, job or sign-up made it. If one is
 // broken, nothing is saved.
+import time { Date }
 import server/saved_state { Tx }
 import ./roles { Role }
 import ./state { State }
+import ./fit
 import ./circle { Circle }
+
+// ## Admissions
+
+pub fn admissions_fit(before: State, after: State) -> Bool {
+  after.circles.all_changes(before.circles, (_, old_circle, new_circle) => {
+    (some(earlier), some(later)) = (old_circle, new_circle) else return true
+    not has_new_member(earlier, later) or fit.is_roomy(after.homes(later))
+  })
+}
+
+pub fn admissions_keep_next_hosts(before: State, after: State, today: Date) -> Bool {
+  after.circles.all_changes(before.circles, (_, old_circle, new_circle) => {
+    (some(earlier), some(later)) = (old_circle, new_circle) else return true
+    not has_new_member(earlier, later)
+      or has_same_next_hosts(earlier.as_of(today), later.as_of(today))
+  })
+}
+
+fn has_same_next_hosts(earlier: Circle, later: Circle) -> Bool {
+  later.dates == earlier.dates
+    and [0, 1, 2].all(turn => later.rotation.host(turn) == earlier.rotation.host(turn))
+}
+
+// Otherwise a leader could read anyone's address, by adding them. A household that's new in this
+// change is one that the leader has just typed in.
+pub fn admissions_were_asked_for(before: State, after: State) -> Bool {
+  after.circles.all_changes(before.circles, (circle_id, old_circle, new_circle) => {
+    (some(earlier), some(later)) = (old_circle, new_circle) else return true
+    later.members.all(id => {
+      earlier.members.has(id) or before.is_waiting(id, circle_id) or not before.households.has(id)
+    })
+  })
+}
+
+fn has_new_member(earlier: Circle, later: Circle) -> Bool {
+  later.members.any(id => not earlier.members.has(id))
+}
+
+// ## Who may change what
 
 pub fn names_are_their_owners(before: State, after: State, tx: Tx) -> Bool {
   tx.role >= Role.staff.rank()

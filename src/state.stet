@@ -50,6 +50,15 @@ pub State is saved_state.Stored {
     // A new table won't compile until it's listed here, as a reminder to give it a rule.
     State { names: _, households: _, contacts: _, circles: _, requests: _ } = after
 
+    everyone_fits = rules.admissions_fit(before, after)
+    tx.guard_rule("nobody is admitted unless everyone fits", everyone_fits)
+
+    same_hosts = rules.admissions_keep_next_hosts(before, after, before.today(tx.now))
+    tx.guard_rule("an admission doesn't change the next three hosts", same_hosts)
+
+    was_asked = rules.admissions_were_asked_for(before, after)
+    tx.guard_rule("a household is only admitted if it asked", was_asked)
+
     own_names = rules.names_are_their_owners(before, after, tx)
     tx.guard_rule("only staff can set someone else's name", own_names)
 
@@ -106,6 +115,11 @@ pub fn State.today(self, now: Moment) -> Date { time.date(now) }
 // Returns the request and its key.
 pub fn State.waiting_request(self, household_id: Str) -> ((Text, Text), Request)? {
   @requests.find(it => it.waiting_from, household_id)
+}
+
+// The ids of the households that are waiting for this circle's answer.
+pub fn State.waiting_for(self, circle_id: Str) -> List<Text> {
+  @requests.all_with_key(it => it.waiting_for, circle_id).keys().map(key => key.0)
 }
 
 pub fn State.is_waiting(self, household_id: Str, circle_id: Str) -> Bool {

@@ -16,13 +16,15 @@ fn circle_with(members: [Text]) -> Circle {
   }
 }
 
-// Almaz leads a circle that Bekele is in, and Hana has none.
+// Almaz leads a circle that Bekele is in, and that Hana has asked to join. Yonas has no circle.
 fn small_parish() -> State {
   var db = State {}
   db.households.put("a", home_of("almaz"))
   db.households.put("b", home_of("bekele"))
   db.households.put("h", home_of("hana"))
+  db.households.put("y", home_of("yonas"))
   db.circles.put("1", circle_with(["a", "b"]))
+  db.requests.put(("h", "1"), Request { asked_on: day("2027-03-01"), note: "" })
   db
 }
 
@@ -50,7 +52,7 @@ test "only its keeper can change a household" {
   expect refusal("zed", :admin, db => db.households.put("a", larger)).contains(rule)
   expect refusal("zed", :admin, db => db.contacts.put("a", contact)).contains(rule)
   expect refusal("zed", db => db.households.put("a", home_of("zed"))).contains(rule)
-  expect refusal("zed", db => db.households.put("y", home_of("yonas"))).contains(rule)
+  expect refusal("zed", db => db.households.put("w", home_of("worku"))).contains(rule)
 }
 
 test "a circle starts with just its leader" {
@@ -88,4 +90,29 @@ test "nobody asks to join in another's name" {
   request = Request { asked_on: day("2027-03-01"), note: "Please" }
   expect refusal("hana", db => db.requests.put(("h", "1"), request)) == ""
   expect refusal("almaz", db => db.requests.put(("h", "1"), request)).contains("another's name")
+}
+
+test "nobody is admitted unless everyone fits" {
+  guest_room = each(3, 4)
+  answer = refusal("almaz", db => {
+    db.households.put("a", Household { ..home_of("almaz"), guest_room })
+    db.circles.put("1", db.circle("1").with_member("h"))
+  })
+
+  expect if guest_room == 4 { answer == "" } else { answer.contains("everyone fits") }
+}
+
+test "an admission doesn't change the next three hosts, or their dates" {
+  good = circle_with(["a", "b"]).with_member("h")
+  bad = each(circle_with(["a", "b", "h"]), Circle { ..good, dates: [day("2027-03-21")] })
+  expect refusal("almaz", db => db.circles.put("1", bad)).contains("next three hosts")
+}
+
+test "a household is only admitted if it asked, and only by the leader" {
+  expect refusal("almaz", db => db.circles.put("1", db.circle("1").with_member("y")))
+    .contains("if it asked")
+  expect refusal("hana", db => db.circles.put("1", db.circle("1").with_member("h")))
+    .contains("only its leader")
+  expect refusal("hana", :leader, db => db.circles.put("2", circle_with(["h", "y"])))
+    .contains("just its leader")
 }

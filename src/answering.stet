@@ -1,0 +1,73 @@
+// A leader's side of a request to join.
+import calls { Seen }
+import time { Date }
+import server/backend { Now, User }
+import ./access
+import ./circle { Circle, Turn }
+import ./circles
+import ./fit
+import ./household { Household }
+import ./request { Note }
+import ./state { State }
+
+// What a leader decides on. If any of it changes before they answer, they're asked to look again.
+pub data Applicant {
+  key id: Text,
+  name: Text,
+  neighborhood: Text,
+  people: Int,
+  guest_room: Int,
+  note: Text,
+}
+
+pub data Application {
+  applicant: Applicant,
+  asked_on: Date,
+  first_turn: Turn,
+  people_after: Int,
+  too_small: List<Text>,  // the hosting homes that couldn't then hold everyone, by name
+}
+
+// The oldest come first.
+export query applications(user: User, db: State, now: Now) -> List<Application> {
+  place = access.leaders_place(db, user, now)
+  db.waiting_for(place.circle_id).map(id => application(db, place, id)).sorted_by(it => it.asked_on)
+}
+
+fn application(db: State, place: access.Place, id: Str) -> Application {
+  request = access.request_to_answer(db, place, id)
+  Household { name, neighborhood, people, guest_room, .. } = db.household(id)
+  larger = place.circle.with_member(id)
+  Application {
+    applicant: Applicant { id, name, neighborhood, people, guest_room, note: request.note },
+    asked_on: request.asked_on,
+    first_turn: place.circle.turn(place.circle.rotation.newcomers_turn()),
+    people_after: fit.headcount(db.homes(larger)),
+    too_small: circles.names_too_small(db, larger),
+  }
+}
+
+export mutation welcome(user: User, edit db: State, now: Now, seen: Seen<Applicant>) {
+  place = access.leaders_place(db, user, now)
+  id = seen.value.id
+  seen.check_unchanged(application(db, place, id).applicant)
+  db.settle_request(id, place.circle_id, :welcomed)
+  admit(edit db, place.circle_id, place.circle.with_member(id))
+}
+
+// Saves a circle that has a new member, or fails if anyone wouldn't fit. There may have been room
+// when they asked, and none now.
+pub fn admit(edit db: State, circle_id: Str, larger: Circle) {
+  db.circles.put(circle_id, larger)
+  if not fit.is_roomy(db.homes(larger)) {
+    names = circles.names_too_small(db, larger).join(", or of ")
+    fail calls.invalid("Not everyone would fit in the home of {names}.")
+  }
+}
+
+export mutation decline(user: User, edit db: State, now: Now, seen: Seen<Applicant>, reply: Note) {
+  place = access.leaders_place(db, user, now)
+  id = seen.value.id
+  seen.check_unchanged(application(db, place, id).applicant)
+  db.settle_request(id, place.circle_id, :declined(db.today(now), reply))
+}
