@@ -50,6 +50,13 @@ pub fn leaders_place(db: State, user: User, now: Moment) -> Place {
   fail calls.forbidden("Only a circle's leader can do that.")
 }
 
+// Returns the user's place if they lead the circle that this household is in.
+pub fn leader_of(db: State, user: User, now: Moment, household_id: Str) -> Place {
+  found = leaders_place(db, user, now)
+  if found.circle.members.has(household_id) { return found }
+  fail calls.forbidden("That household isn't in your circle.")
+}
+
 // If anyone could, a stranger might start a circle to collect newcomers' addresses.
 pub fn may_start_circle(user: User) -> Bool { user.role >= Role.leader.rank() }
 

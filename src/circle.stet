@@ -58,6 +58,12 @@ pub fn Circle.with_member(self, id: Text, is_host: Bool = true) -> Circle {
   Circle { ..self, members: @members + [id], rotation }
 }
 
+// Nobody is made to stay, so if the last host goes, the leader hosts.
+pub fn Circle.without_member(self, id: Str) -> Circle {
+  rotation = @rotation.without_host(id) else Rotation { order: [@leader_id] }
+  Circle { ..self, members: @members.filter(member => member != id), rotation }
+}
+
 pub type When = on(Date) | around(Date) | unscheduled
 
 // For sorting, with the unscheduled last.

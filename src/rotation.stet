@@ -19,6 +19,10 @@ pub fn Rotation.next_turn_of(self, id: Str) -> Int? {
   @lead_in.size + try @order.find(id)
 }
 
+pub fn Rotation.hosts_by_next_turn(self) -> List<Text> {
+  @order.sorted_by(id => @next_turn_of(id) else panic("each host has a turn"))
+}
+
 // The first turn that a household would get if it were added now.
 pub fn Rotation.newcomers_turn(self) -> Int { max(@lead_in.size + @order.size, settled_turns) }
 

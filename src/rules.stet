@@ -75,7 +75,15 @@ pub fn circles_are_started_by_leaders(before: State, after: State, tx: Tx) -> Bo
 }
 
 pub fn circles_are_run_by_leaders(before: State, after: State, tx: Tx) -> Bool {
-  after.circles.all_old_rows(before.circles, circle => leads(before, tx.user_id, circle))
+  after.circles.all_changes(before.circles, (_, old_circle, new_circle) => {
+    earlier = old_circle else return true
+    leads(before, tx.user_id, earlier) or is_leaving(before, tx, earlier, new_circle)
+  })
+}
+
+fn is_leaving(db: State, tx: Tx, earlier: Circle, later: Circle?) -> Bool {
+  (own_id, _) = db.households.find(it => it.account, tx.user_id) else return false
+  later == earlier.as_of(db.today(tx.now)).without_member(own_id)
 }
 
 pub fn requests_are_their_askers(before: State, after: State, tx: Tx) -> Bool {

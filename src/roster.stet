@@ -1,0 +1,77 @@
+// Changes to who is in a circle, who leads it, and the order in which they host.
+import calls { Seen }
+import server/backend { Now, User }
+import ./access
+import ./circle { Circle }
+import ./fit
+import ./rotation { Rotation }
+import ./state { State }
+
+// Both lists have the hosts' ids, starting with the next one.
+export mutation reorder(
+  user: User,
+  edit db: State,
+  now: Now,
+  seen: Seen<List<Text>>,
+  order: List<Text>,
+) {
+  place = access.leaders_place(db, user, now)
+  current = place.circle.rotation.hosts_by_next_turn()
+  seen.check_unchanged(current, message: "The hosting order has changed since you saw it.")
+  if order.is_empty() or order.sorted() != current.sorted() {
+    fail calls.invalid("The order has to have each host once.")
+  }
+
+  db.circles.put(place.circle_id, Circle { ..place.circle, rotation: Rotation { order } })
+}
+
+export mutation excuse(user: User, edit db: State, now: Now, id: Text) {
+  place = access.leader_of(db, user, now, id)
+  rotation = place.circle.rotation.without_host(id)
+    else fail calls.invalid("A circle needs at least one host.")
+
+  db.circles.put(place.circle_id, Circle { ..place.circle, rotation })
+}
+
+// They go to the end of the order, as a newcomer would.
+export mutation resume_hosting(user: User, edit db: State, now: Now, id: Text) {
+  place = access.leader_of(db, user, now, id)
+  circle = place.circle
+  if circle.is_host(id) { return }
+  if db.household(id).as_home().spare_room(fit.headcount(db.homes(circle))) < 0 {
+    fail calls.invalid("Not everyone would fit in the home of {db.household(id).name}.")
+  }
+
+  db.circles.put(place.circle_id, Circle { ..circle, rotation: circle.rotation.with_host(id) })
+}
+
+export mutation hand_over(user: User, edit db: State, now: Now, id: Text) {
+  place = access.leader_of(db, user, now, id)
+  set_leader(edit db, place.circle_id, id)
+}
+
+pub fn set_leader(edit db: State, circle_id: Str, id: Text) {
+  circle = db.circle(circle_id)
+  if not circle.members.has(id) or db.household(id).account_id is none {
+    fail calls.invalid("A leader has to be a member who has an account.")
+  }
+
+  db.circles.put(circle_id, Circle { ..circle, leader_id: id })
+}
+
+export mutation remove(user: User, edit db: State, now: Now, id: Text) {
+  take_out(edit db, access.leader_of(db, user, now, id), id)
+}
+
+export mutation leave(user: User, edit db: State, now: Now) {
+  place = access.place(db, user, now) else fail calls.invalid("You aren't in a circle.")
+  take_out(edit db, place, place.household_id)
+}
+
+fn take_out(edit db: State, place: access.Place, id: Str) {
+  if id == place.circle.leader_id {
+    fail calls.invalid("Hand the circle over to another member before you leave it.")
+  }
+
+  db.circles.put(place.circle_id, place.circle.without_member(id))
+}

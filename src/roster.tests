@@ -1,0 +1,99 @@
+import server/scenarios { TestClient, move_clock }
+import ./answering { almaz_with_dates, hosts_of, welcomed_by }
+import ./circle { day, profile_of }
+import ./circles { circle_of, founder }
+import ./dates
+import ./households { change_home, home }
+import ./main { play }
+
+pub fn member_id(client: TestClient, name: Str) -> Text {
+  circle_of(client).members.first_where(it => it.details.name == name)?.id
+    else panic("not a member")
+}
+
+fn order_of(client: TestClient) -> List<Text> {
+  circle_of(client).members.filter(it => it.next_turn is not none).map(it => copy it.id)
+}
+
+// Almaz, Bekele and Chaltu host in that order, and are 2, 3 and 4 people.
+pub fn three_hosts() -> (TestClient, TestClient, TestClient) {
+  almaz = almaz_with_dates()
+  bekele = welcomed_by(almaz, home("Bekele", 3, 11))
+  chaltu = welcomed_by(almaz, home("Chaltu", 4, 15))
+  almaz.send(Server.roster.reorder(Seen.of(order_of(almaz)), order_of(almaz)))
+  (almaz, bekele, chaltu)
+}
+
+test "a new order has each host once, and isn't saved over one that has moved on" with scenarios {
+  play(() => {
+    (almaz, _, _) = three_hosts()
+    expect hosts_of(almaz) == "ABCABC"
+    order = order_of(almaz)
+    expect almaz.send(Server.roster.reorder(Seen.of(order), order[1..] + [order[1]])) fails e
+      and e.message == "The order has to have each host once."
+    move_clock(48h)
+    expect almaz.send(Server.roster.reorder(Seen.of(order), order.reversed())) fails e
+      and e.message.contains("has changed")
+    almaz.send(Server.roster.reorder(Seen.of(order_of(almaz)), order.reversed()))
+    expect hosts_of(almaz) == "CBACB"
+  })
+}
+
+test "a home that has become too small is named, and can be excused until it's not" with scenarios {
+  play(() => {
+    (almaz, bekele, _) = three_hosts()
+    change_home(bekele, home("Bekele", 3, 5))
+    expect circle_of(almaz).too_small == ["Bekele"]
+    id = member_id(almaz, "Bekele")
+    almaz.send(Server.roster.excuse(id))
+    expect hosts_of(almaz) == "ACACAC" and circle_of(almaz).too_small.is_empty()
+    expect almaz.send(Server.roster.resume_hosting(id)) fails e
+      and e.message.contains("home of Bekele")
+    change_home(bekele, home("Bekele", 3, 6))
+    almaz.send(Server.roster.resume_hosting(id))
+    expect hosts_of(almaz) == "ACABCA"
+  })
+}
+
+test "the last host can't be excused, but can leave, and then the leader hosts" with scenarios {
+  play(() => {
+    almaz = almaz_with_dates()
+    bekele = welcomed_by(almaz, home("Bekele", 3, 11))
+    almaz.send(Server.roster.excuse(member_id(almaz, "Almaz")))
+    expect almaz.send(Server.roster.excuse(member_id(almaz, "Bekele"))) fails e
+      and e.message == "A circle needs at least one host."
+    bekele.send(Server.roster.leave())
+    expect hosts_of(almaz) == "AAAAAA" and bekele.send(Server.circles.mine()) is none
+  })
+}
+
+test "a leader hands over before leaving" with scenarios {
+  play(() => {
+    (almaz, bekele, _) = three_hosts()
+    expect almaz.send(Server.roster.leave()) fails e and e.message.contains("Hand the circle over")
+    almaz.send(Server.roster.hand_over(member_id(almaz, "Bekele")))
+    expect almaz.send(Server.roster.remove(member_id(almaz, "Chaltu"))) fails _
+    almaz.send(Server.roster.leave())
+    expect hosts_of(bekele) == "BCBCBC"
+  })
+}
+
+test "neither a member nor another leader can do what the leader does" with scenarios {
+  play(() => {
+    (almaz, bekele, _) = three_hosts()
+    (id, order) = (member_id(almaz, "Chaltu"), order_of(almaz))
+    for other in [copy bekele, founder(home("Dawit", 2, 20), profile_of("Gabriel"))] {
+      expect other.send(Server.roster.reorder(Seen.of(order), order.reversed())) fails _
+      expect other.post_call(Server.roster.excuse(id)).status() == 403
+      expect other.post_call(Server.roster.resume_hosting(id)).status() == 403
+      expect other.post_call(Server.roster.hand_over(id)).status() == 403
+      expect other.post_call(Server.roster.remove(id)).status() == 403
+    }
+
+    (held, free) = (day("2027-04-02"), day("2027-04-03"))
+    expect bekele.post_call(Server.dates.add([free])).status() == 403
+    expect bekele.post_call(Server.dates.move(held, free)).status() == 403
+    expect bekele.post_call(Server.dates.cancel(held)).status() == 403
+    expect hosts_of(almaz) == "ABCABC"
+  })
+}
