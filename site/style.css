@@ -26,6 +26,9 @@ h1, h2, h3, p, li { overflow-wrap: anywhere }
 .shell > header::after { content: ""; position: absolute; inset: 100% 0 auto; height: 8px; background: var(--weave) }
 .brand { font-family: var(--font-heading); font-size: 1.2rem; color: var(--primary-text) }
 
+.eyebrow { font-size: 0.78rem; font-weight: 700; letter-spacing: 0.07em; text-transform: uppercase; color: var(--primary-text) }
+.notice { padding: 1rem 1.25rem; border-radius: var(--radius); background: var(--parchment); --gap: 0.5rem }
+blockquote { overflow-wrap: anywhere; white-space: pre-line }
 .with-icon { display: flex; gap: 0.5rem; align-items: start }
 .with-icon > svg { flex: none; margin-top: 0.2em; color: var(--primary-text) }
 

@@ -1,9 +1,12 @@
+import test_tabs { css, wait }
 import server/scenarios { TestClient }
 import ./account { joined }
+import ./answering { almaz_with_dates, applicant_to, seen_applicant, welcomed_by }
 import ./circle { profile_of }
 import ./circles { founder }
 import ./households { change_home, home, newcomer }
 import ./main { play }
+import ./roster { three_hosts }
 
 // Finds a circle by its name, whether or not it's suggested to this newcomer.
 pub fn id_of_circle(client: TestClient, name: Str) -> Text {
@@ -57,5 +60,60 @@ test "someone who is waiting is told if they no longer fit" with scenarios {
     ask_to_join(hana, "Mikael")
     change_home(almaz, home("Almaz", 3, 20))
     expect hana.send(Server.asking.waiting())?.obstacle == :own_home_too_small(3)
+  })
+}
+
+// ## Through the page
+
+test "a newcomer reads each circle's size and their first turn in it" with scenarios, test_tabs {
+  play(() => {
+    (almaz, _, _) = three_hosts()
+    _ = welcomed_by(almaz, home("Dawit", 1, 20))
+    _ = founder(home("Eden", 13, 20), profile_of("Gabriel"))
+    _ = founder(home("Fikir", 1, 20), profile_of("Mariam", "Shaw"))
+
+    tab = newcomer(home("Hana", 3, 12)).open_tab("/")
+    expect tab.texts(css(".suggestion h3")) == ["Mikael", "Mariam"]
+    expect tab.texts(css(".suggestion .with-icon")) == [
+      "4 households, 10 people, led by Almaz",
+      "You'd fit in every hosting home, and have 10 guests in yours",
+      "1 household, 1 person, led by Fikir",
+      "You'd fit in every hosting home, and have 1 guest in yours",
+    ]
+    expect tab.texts(css(".first-turn .date")) == ["Fri, Jul 2, 2027", "No dates yet"]
+    expect tab.is_visible("Sene 25 · After 4 gatherings as a guest")
+    expect tab.texts(css("[aria-label=Mikael] li")) == ["Mar", "Apr", "May", "Jun", "You"]
+    expect tab.count(css(".suggestion .badge")) == 1
+    tab.click("Why aren't the parish's other circles suggested?")
+    expect tab.texts(css(".mismatches small")) == ["Your home would need room for 13 guests."]
+    for secret in ["Almaz Street", "Bekele"] { expect not tab.received_text().contains(secret) }
+  })
+}
+
+test "a request survives a lost reply, and can be withdrawn" with scenarios, test_tabs {
+  play(() => {
+    almaz = almaz_with_dates()
+    tab = newcomer(home("Hana", 3, 12)).open_tab("/")
+    tab.click("Ask to join Mikael")
+    tab.type("A few words about you (optional)", "We've just moved.")
+    tab.set_network(:lost_reply(1))
+    tab.click("Send request")
+    wait(30s)
+    expect tab.is_visible("Waiting for an answer since Mar 1")
+    expect seen_applicant(almaz, "Hana").value.note == "We've just moved."
+    tab.click("Withdraw request")
+    expect tab.is_visible("Ask to join Mikael")
+  })
+}
+
+test "a newcomer who is declined reads the leader's reply" with scenarios, test_tabs {
+  play(() => {
+    almaz = almaz_with_dates()
+    tab = applicant_to(almaz, home("Hana", 3, 12)).open_tab("/")
+    almaz.send(Server.answering.decline(seen_applicant(almaz, "Hana"), "After Fasika, please."))
+    wait(5s)
+    expect tab.is_visible("After Fasika, please.")
+    expect tab.is_visible("You can ask them again from Mar 31, 2027.")
+    expect tab.count(css(".suggestion")) == 0
   })
 }

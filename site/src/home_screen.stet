@@ -1,10 +1,19 @@
 // The first screen, which depends on how far along someone is.
+import ../../src/asking
 import ../../src/households
+import ../../src/matching
+import ./finder { Finder }
 import ./household_forms { NewHousehold }
 import ./layout { Shell }
 
 view HomeScreen() at "/" in Shell {
-  live details = await Server.households.mine()
+  live home = await Server.households.mine()
+  live matches = await Server.matching.matches()
+  live waiting = await Server.asking.waiting()
 
-  if @details is some(details) { <h1>"Welcome, {details.name}"</h1> } else { <NewHousehold/> }
+  if @home is some(home) {
+    <Finder home={home} matches={@matches} waiting={@waiting}/>
+  } else {
+    <NewHousehold/>
+  }
 }
