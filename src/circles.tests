@@ -1,8 +1,11 @@
-import server/scenarios { TestClient }
+import test_tabs { css, wait }
+import server/scenarios { TestClient, move_clock }
+import ./answering { welcomed_by }
 import ./circle { profile_of }
-import ./households { home, newcomer }
+import ./households { change_home, home, newcomer }
 import ./main { play }
 import ./people { invited }
+import ./roster { member_id, three_hosts }
 
 // Returns the leader of a new circle, whose only household is their own.
 pub fn founder(details: Details, profile: Profile) -> TestClient {
@@ -31,5 +34,58 @@ test "someone who isn't a leader can't start a circle" with scenarios {
     hana = newcomer(home("Hana", 3, 12))
     expect hana.send(Server.circles.start(profile_of("Mikael"))) fails e and e.kind is :forbidden
     expect hana.send(Server.circles.mine()) is none
+  })
+}
+
+// ## Through the page
+
+test "a member reads where the next gathering is, and whose turn follows"
+    with scenarios, test_tabs {
+  play(() => {
+    (almaz, _, chaltu) = three_hosts()
+    _ = welcomed_by(almaz, home("Dawit", 1, 20))
+    almaz.send(Server.roster.excuse(member_id(almaz, "Dawit")))
+    move_clock(48h)
+
+    tab = chaltu.open_tab("/")
+    expect tab.is_visible("Friday, April 2, 2027") and tab.is_visible("Megabit 24 · In 30 days")
+    expect tab.texts(css("span.place > *")) == ["At the home of Bekele", "12 Bekele Street"]
+    expect tab.texts(css("dd")) == ["Sun, May 2, 2027", "6 guests"]
+    expect tab.texts(css(".gatherings div > span"))
+      == ["Bekele", "Chaltu", "Almaz", "Bekele", "Chaltu"]
+    expect tab.texts(css(".gatherings small"))[1] == "Sun, May 2, 2027 · Miyazya 24"
+    expect tab.texts(css(".members div > span")) == ["Bekele", "Chaltu", "Almaz", "Dawit"]
+    expect tab.texts(css(".members .badge")) == ["Leader", "Doesn't host"]
+
+    expect tab.texts(css("figure svg > text")) == ["10 people", "4 households"]
+    expect tab.texts(css(".seat .name")) == ["Bekele", "You", "Almaz"]
+    expect tab.attribute(css(".seat.next > g"), "transform") == "translate(0 -95)"
+    expect tab.attribute(css(".seat.mine .name"), "x") == "103"
+  })
+}
+
+test "members are told when the circle outgrows a home" with scenarios, test_tabs {
+  play(() => {
+    (almaz, _, chaltu) = three_hosts()
+    tab = almaz.open_tab("/")
+    change_home(chaltu, home("Chaltu", 9, 15))
+    wait(5s)
+    expect tab.count(css(".alert")) == 0
+    change_home(chaltu, home("Chaltu", 10, 15))
+    wait(5s)
+    expect tab.has_text(
+      css(".alert"),
+      "At 15 people, the circle no longer fits in the home of Bekele.",
+    )
+  })
+}
+
+test "a member who leaves no longer sees the addresses" with scenarios, test_tabs {
+  play(() => {
+    tab = three_hosts().1.open_tab("/")
+    expect tab.screen().contains("12 Chaltu Street")
+    tab.click("Leave this circle")
+    tab.click("Leave")
+    expect tab.is_visible("Selam, Bekele") and not tab.screen().contains("Street")
   })
 }
