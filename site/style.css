@@ -20,7 +20,10 @@
 h1 { font-size: 2rem }
 h2 { font-size: 1.4rem }
 h3 { font-size: 1.25rem }
+h1, h2, h3 { font-family: var(--font-heading) }
 h1, h2, h3, p, li { overflow-wrap: anywhere }
+p { margin-block: 0 }
+section { border-color: var(--gold) }
 
 .woven-band { height: 8px; background: var(--weave) }
 .shell > header::after { content: ""; position: absolute; inset: 100% 0 auto; height: 8px; background: var(--weave) }

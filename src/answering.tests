@@ -1,4 +1,5 @@
 import tasks
+import test_tabs { css, wait }
 import server/scenarios { TestClient, kill, move_clock, start }
 import ./account { signed_in }
 import ./asking { ask_to_join, id_of_circle }
@@ -121,5 +122,36 @@ test "a welcome is made once, even if it's sent again after a crash" with scenar
     start([])
     same_call.send(welcoming)
     expect hosts_of(hana) == "AAAHAH"
+  })
+}
+
+// ## Through the page
+
+test "a leader welcomes one household, and then has no room for the next"
+    with scenarios, test_tabs {
+  play(() => {
+    almaz = almaz_with_dates(guest_room: 6)
+    hana = applicant_to(almaz, home("Hana", 3, 12)).open_tab("/")
+    yonas = applicant_to(almaz, home("Yonas", 4, 12)).open_tab("/")
+    tab = almaz.open_tab("/")
+    tab.click("Lead (2 waiting)")
+    expect tab.is_visible("1 household · 2 people · Room for 6 more")
+    expect tab.texts(css(".request p"))[..3] == [
+      "3 people in Takoma, with room for 12 guests",
+      "You'd be 5 people, and would fit in every hosting home.",
+      "Their first turn: Wed, Jun 2, 2027. The next three hosts stay the same.",
+    ]
+    expect not tab.received_text().contains("Hana Street")
+
+    tab.click("Welcome Hana")
+    wait(5s)
+    expect hana.is_visible("At the home of Almaz")
+    expect yonas.has_text(css(".alert"), "Things have changed since you asked.")
+    expect tab.is_visible("2 households · 5 people · Room for 3 more")
+    expect tab.is_visible("You'd be 9 people, too many for the home of Almaz.")
+    expect not tab.is_visible("Welcome Yonas")
+    tab.click("Decline Yonas")
+    tab.click("Send answer")
+    expect tab.is_visible("Nobody is waiting for an answer.")
   })
 }

@@ -23,11 +23,7 @@ export query waiting(user: User, db: State, now: Now) -> Waiting? {
 
 export mutation ask(user: User, edit db: State, now: Now, circle_id: Text, note: Note) {
   (id, _) = access.required_household(db, user)
-  if db.circle_of(id) is not none { fail calls.invalid("You're already in a circle.") }
-  if db.waiting_request(id) is not none {
-    fail calls.invalid("You're already waiting for an answer. Withdraw that request first.")
-  }
-
+  check_is_unattached(db, id)
   if not db.circles.has(circle_id) { fail calls.not_found("That circle no longer meets.") }
   today = db.today(now)
   if matching.obstacle(db, id, circle_id, today) is some(found) {
@@ -35,6 +31,13 @@ export mutation ask(user: User, edit db: State, now: Now, circle_id: Text, note:
   }
 
   db.requests.put((id, circle_id), Request { asked_on: today, note })
+}
+
+pub fn check_is_unattached(db: State, household_id: Str) {
+  if db.circle_of(household_id) is not none { fail calls.invalid("You're already in a circle.") }
+  if db.waiting_request(household_id) is not none {
+    fail calls.invalid("You're already waiting for an answer. Withdraw that request first.")
+  }
 }
 
 table explain(obstacle: Obstacle) -> Text {

@@ -1,8 +1,9 @@
 // Starting a circle, and what its members see of it.
-import calls
+import calls { Edit }
 import time { Date }
 import server/backend { Now, Tx, User }
 import ./access
+import ./asking
 import ./circle { Circle, Profile, Turn }
 import ./fit
 import ./households { Details }
@@ -85,7 +86,26 @@ export mutation start(user: User, edit db: State, edit tx: Tx, profile: Profile)
   }
 
   (id, _) = access.required_household(db, user)
-  if db.circle_of(id) is not none { fail calls.invalid("You're already in a circle.") }
+  asking.check_is_unattached(db, id)
   rotation = Rotation { order: [id] }
   db.circles.insert(tx.new_id(), Circle { profile, leader_id: id, members: [id], rotation })
+}
+
+export mutation update(user: User, edit db: State, now: Now, change: Edit<Profile>) -> Profile {
+  place = access.leaders_place(db, user, now)
+  profile = change.over(place.circle.profile)
+  db.circles.put(place.circle_id, Circle { ..place.circle, profile })
+  profile
+}
+
+// This says which of a leader's links the page should offer.
+pub type Leadership = follows | may_start | leads(waiting: Int)
+
+export query leadership(user: User, db: State, now: Now) -> Leadership {
+  if access.place(db, user, now) is some(place) {
+    return if place.is_leader() { :leads(db.waiting_for(place.circle_id).size) } else { :follows }
+  }
+
+  has_household = access.own_household(db, user) is not none
+  if has_household and access.may_start_circle(user) { :may_start } else { :follows }
 }

@@ -89,3 +89,26 @@ test "a member who leaves no longer sees the addresses" with scenarios, test_tab
     expect tab.is_visible("Selam, Bekele") and not tab.screen().contains("Street")
   })
 }
+
+test "a leader starts a circle, and later stops taking requests" with scenarios, test_tabs {
+  play(() => {
+    (almaz, _) = invited("almaz", :leader)
+    almaz.send(Server.households.create(home("Almaz", 2, 20)))
+    tab = almaz.open_tab("/")
+    tab.click("Start a circle")
+    tab.type("Circle name", "Gabriel")
+    tab.type("Monthly feast", "gabriel")
+    tab.type("Neighborhood", "Shaw")
+    tab.type("Gatherings start at", "15:30")
+    tab.click("Start this circle")
+    hana = newcomer(home("Hana", 3, 12)).open_tab("/")
+    expect hana.has_text(css(".suggestion"), "In honor of Kidus Gabriel · Shaw · Meets at 3:30")
+    expect not hana.is_visible("Start a circle")
+
+    tab.click("Details")
+    tab.click("Take requests to join")
+    tab.click("Save")
+    wait(5s)
+    expect hana.count(css(".suggestion")) == 0
+  })
+}

@@ -90,6 +90,8 @@ test "neither a member nor another leader can do what the leader does" with scen
       expect other.post_call(Server.roster.remove(id)).status() == 403
     }
 
+    renaming = calls.Edit.of(profile_of("Mikael"), profile_of("Mine"))
+    expect bekele.post_call(Server.circles.update(renaming)).status() == 403
     (held, free) = (day("2027-04-02"), day("2027-04-03"))
     expect bekele.post_call(Server.dates.add([free])).status() == 403
     expect bekele.post_call(Server.dates.move(held, free)).status() == 403

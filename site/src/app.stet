@@ -6,7 +6,9 @@ import ./layout { Layout }
 import ./account_screen
 import ./home_screen
 import ./household_forms
+import ./lead_screen
 import ./people_screen
+import ./profile_forms
 import ./reset_screens
 import ./sign_in { SignInForm }
 

@@ -2,7 +2,11 @@
 import editing { Draft }
 import icons { Icon }
 import router
+import text_search
+import widgets/combobox
 import widgets/toasts
+import ../../src/household { Neighborhood }
+import ../../src/matching
 import ../../src/households { Details }
 import ./layout { Field, Shell }
 
@@ -64,7 +68,7 @@ pub view HouseholdFields(edit draft: Draft<Details>) {
       value={edit @draft.name}
       required
     />
-    <Field label="Neighborhood" value={edit @draft.neighborhood} required/>
+    <NeighborhoodField draft={edit @draft.neighborhood}/>
   </div>
   <div class="field-pair">
     <Field
@@ -90,5 +94,25 @@ pub view HouseholdFields(edit draft: Draft<Details>) {
       <Field label="Address" value={edit @draft.address} data-never-store=""/>
       <Field label="Phone" type="tel" value={edit @draft.phone} data-never-store=""/>
     </div>
+  </div>
+}
+
+pub view NeighborhoodField(edit draft: Draft<Neighborhood>) {
+  live known = Server.matching.neighborhoods()
+  live options = (@known else []).filter(name => text_search.contains(name, @draft.text()))
+
+  <div class="field">
+    <label for="neighborhood">"Neighborhood"</label>
+    <combobox.Combobox
+      id="neighborhood"
+      text={@draft.text()}
+      options={@options}
+      form-part={edit @draft}
+      required
+      on.input={editing.enter(edit @draft, value)}
+      on.pick={editing.enter(edit @draft, value)}
+    >
+      view row(name) { {name} }
+    </combobox.Combobox>
   </div>
 }

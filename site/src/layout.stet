@@ -6,6 +6,7 @@ import widgets/dialog
 import widgets/menus
 import widgets/toasts
 import ../../src/account
+import ../../src/circles
 import ./sign_in { SignInAgain }
 
 // Goes around every screen.
@@ -33,6 +34,7 @@ pub view VisitorLayout(children: view()) in Layout {
 // Goes around the screens that need an account.
 pub view Shell(children: view()) in Layout {
   live name = await Server.account.my_name()
+  live leadership = await Server.circles.leadership()
 
   task live { await Server.follow_changes() }
 
@@ -41,6 +43,16 @@ pub view Shell(children: view()) in Layout {
       <a class="brand" href="/"><Icon name={icons.church}/>"A Place in a Mahber"</a>
       <nav>
         <a href="/" aria-current={current("")}><Icon name={icons.users}/>"Mahber"</a>
+        if @leadership is :leads(waiting) {
+          <a href="/lead" aria-current={current("lead")}>
+            <Icon name={icons.hand_heart}/>
+            if waiting > 0 { "Lead ({waiting} waiting)" } else { "Lead" }
+          </a>
+        } else if @leadership is :may_start {
+          <a href="/start" aria-current={current("start")}>
+            <Icon name={icons.plus}/>"Start a circle"
+          </a>
+        }
         <a href="/household" aria-current={current("household")}>
           <Icon name={icons.house}/>"Household"
         </a>

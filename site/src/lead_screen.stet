@@ -1,0 +1,49 @@
+// Where a leader runs their circle.
+import widgets/tabs
+import ../../src/answering
+import ../../src/circles
+import ./lead_requests { Requests }
+import ./layout { Shell }
+import ./my_circle { CrowdingAlert }
+import ./profile_forms { ProfileEditor }
+import ./wording
+
+table Topic | label: Str {
+  requests  | "Requests"
+  details   | "Details"
+}
+
+view LeadScreen(edit topic: Topic = :requests) at "/lead" in Shell {
+  live applications = await Server.answering.applications()
+  live found = await Server.circles.mine()
+
+  circle = @found else return
+
+  <title>"Leading {circle.profile.name}"</title>
+  <hgroup>
+    <h1>"Leading {circle.profile.name}"</h1>
+    <p>
+      "{wording.households(circle.members.size)} · {wording.people(circle.people)} · {room_left(circle.spare_room)}"
+    </p>
+  </hgroup>
+  <CrowdingAlert circle={circle}/>
+  <tabs.Tabs
+    id="topics"
+    aria-label="Topics"
+    items={Topic.all}
+    selected={@topic}
+    on.select={@topic = value}
+  >
+    view label(tab) { {tab.label} }
+  </tabs.Tabs>
+  <tabs.Panel id="topics" class="stack">
+    match @topic {
+      :requests => <Requests applications={@applications} circle={circle}/>
+      :details => <ProfileEditor profile={circle.profile}/>
+    }
+  </tabs.Panel>
+}
+
+fn room_left(spare: Int) -> Text {
+  if spare > 0 { "Room for {spare} more" } else { "No room for more" }
+}
