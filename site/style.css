@@ -35,6 +35,8 @@ blockquote { overflow-wrap: anywhere; white-space: pre-line }
 .with-icon { display: flex; gap: 0.5rem; align-items: start }
 .with-icon > svg { flex: none; margin-top: 0.2em; color: var(--primary-text) }
 
+.hosting-order small { margin-inline-start: auto }
+
 .form-card { max-width: 46rem }
 .field { display: grid; gap: 0.25rem; align-content: start }
 .field-pair { display: grid; gap: 1rem; grid-template-columns: repeat(auto-fit, minmax(min(13rem, 100%), 1fr)) }

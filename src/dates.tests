@@ -1,9 +1,11 @@
 // A scene starts on Monday, March 1, 2027.
+import test_tabs { css }
 import server/scenarios { TestClient, move_clock }
 import ./circle { day, profile_of }
 import ./circles { circle_of, founder }
 import ./households { home }
 import ./main { play }
+import ./roster { three_hosts }
 
 fn dates_of(member: TestClient) -> List<Text> {
   circle_of(member).gatherings.map(gathering => "{gathering.date}")
@@ -44,5 +46,40 @@ test "a gathering that has been held can't be canceled" with scenarios {
     expect dates_of(almaz) == ["2027-04-04"]
     expect almaz.send(Server.dates.cancel(day("2027-03-01"))) fails e
       and e.message.contains("has passed")
+  })
+}
+
+// ## Through the page
+
+test "a leader enters a year of dates at once" with scenarios, test_tabs {
+  play(() => {
+    tab = founder(home("Almaz", 2, 20), profile_of("Mikael")).open_tab("/lead")
+    tab.click("Add dates")
+    tab.type("When do you meet?", "feast_day")
+    expect tab.is_visible("12 gatherings, from Mar 21, 2027 to Feb 20, 2028")
+    tab.click("Add these dates")
+    shown = tab.texts(css(".dates div > span"))
+    expect shown.size == 12 and shown.all(it => it.ends_with(" 12"))
+    expect tab.is_visible("12 gatherings, from Mar 21, 2028 to Feb 19, 2029")
+  })
+}
+
+test "when a leader cancels, moves or adds a date, the hosts keep their order"
+    with scenarios, test_tabs {
+  play(() => {
+    tab = three_hosts().0.open_tab("/lead?topic=dates")
+    tab.click("Cancel Apr 2, 2027")
+    tab.click("Cancel it")
+    tab.click("Move May 2, 2027")
+    tab.type("New date", "2027-05-09")
+    tab.click("Move it")
+    expect tab.texts(css(".dates div > span"))[1] == "Sun, May 9, 2027 · Ginbot 1"
+    tab.type("Or add one date", "2027-02-02")
+    tab.click("Add date")
+    expect tab.is_visible("That date has already passed.")
+    tab.type("Or add one date", "2027-09-02")
+    tab.click("Add date")
+    expect tab.texts(css(".dates small"))
+      == ["Almaz", "Bekele", "Chaltu", "Almaz", "Bekele", "Chaltu"]
   })
 }

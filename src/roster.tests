@@ -1,3 +1,4 @@
+import test_tabs { css }
 import server/scenarios { TestClient, move_clock }
 import ./answering { almaz_with_dates, hosts_of, welcomed_by }
 import ./circle { day, profile_of }
@@ -97,5 +98,34 @@ test "neither a member nor another leader can do what the leader does" with scen
     expect bekele.post_call(Server.dates.move(held, free)).status() == 403
     expect bekele.post_call(Server.dates.cancel(held)).status() == 403
     expect hosts_of(almaz) == "ABCABC"
+  })
+}
+
+// ## Through the page
+
+test "a leader previews a new order, and then saves it" with scenarios, test_tabs {
+  play(() => {
+    (almaz, _, _) = three_hosts()
+    tab = almaz.open_tab("/lead?topic=order")
+    expect tab.is_disabled("Save order")
+    tab.press_in(css(".hosting-order li:first-child button"), "space")
+    tab.press("down")
+    tab.press("space")
+    expect tab.texts(css(".hosting-order strong")) == ["1. Bekele", "2. Almaz", "3. Chaltu"]
+    expect tab.texts(css(".hosting-order small"))[1] == "Fri, Apr 2, 2027"
+    expect hosts_of(almaz) == "ABCABC"
+    tab.click("Save order")
+    expect hosts_of(almaz) == "BACBAC"
+  })
+}
+
+test "the leader of a small circle can drop its repeated turns" with scenarios, test_tabs {
+  play(() => {
+    almaz = almaz_with_dates()
+    _ = welcomed_by(almaz, home("Bekele", 3, 11))
+    tab = almaz.open_tab("/lead?topic=order")
+    expect tab.has_text(css(".notice"), "someone hosts again")
+    tab.click("Save order")
+    expect hosts_of(almaz) == "ABABAB" and tab.count(css(".notice")) == 0
   })
 }

@@ -2,6 +2,8 @@
 import widgets/tabs
 import ../../src/answering
 import ../../src/circles
+import ./lead_dates { Dates }
+import ./lead_order { HostingOrder }
 import ./lead_requests { Requests }
 import ./layout { Shell }
 import ./my_circle { CrowdingAlert }
@@ -10,6 +12,8 @@ import ./wording
 
 table Topic | label: Str {
   requests  | "Requests"
+  order     | "Order"
+  dates     | "Dates"
   details   | "Details"
 }
 
@@ -27,6 +31,11 @@ view LeadScreen(edit topic: Topic = :requests) at "/lead" in Shell {
     </p>
   </hgroup>
   <CrowdingAlert circle={circle}/>
+  if circle.gatherings.size < 3 and @topic != :dates {
+    <p class="notice">
+      "Fewer than three gatherings are on the calendar. "<a href="/lead?topic=dates">"Add dates"</a>
+    </p>
+  }
   <tabs.Tabs
     id="topics"
     aria-label="Topics"
@@ -39,6 +48,8 @@ view LeadScreen(edit topic: Topic = :requests) at "/lead" in Shell {
   <tabs.Panel id="topics" class="stack">
     match @topic {
       :requests => <Requests applications={@applications} circle={circle}/>
+      :order => <HostingOrder circle={circle}/>
+      :dates => <Dates circle={circle}/>
       :details => <ProfileEditor profile={circle.profile}/>
     }
   </tabs.Panel>

@@ -1,0 +1,115 @@
+// Entering, moving and canceling a circle's dates.
+import locale
+import time { Date }
+import widgets/dialog
+import ../../share/patterns { Pattern }
+import ../../src/circles { Gathering, MyCircle }
+import ../../src/dates
+import ./layout { Field }
+import ./wording
+
+pub view Dates(circle: MyCircle) {
+  <div class="columns">
+    <div class="stack wide">
+      if circle.gatherings.is_empty() {
+        <p class="empty">"There are no dates on the calendar yet."</p>
+      }
+      <ul class="list dates">
+        for gathering in circle.gatherings { <DateRow gathering={gathering}/> }
+      </ul>
+    </div>
+    <div class="stack">
+      <YearOfDates circle={circle}/>
+      <form
+        class="card"
+        on.submit={
+          await add_one(form)
+          form.reset()
+        }
+      >
+        <Field label="Or add one date" name="date" type="date" required/>
+        <footer><button>"Add date"</button></footer>
+      </form>
+    </div>
+  </div>
+}
+
+fn add_one(date: Date) { await Server.dates.add([date]) }
+
+// A new year of dates starts this long after the last one, in case that was moved a little earlier.
+const days_between_years = 15
+
+view YearOfDates(circle: MyCircle) {
+  var pattern = Pattern.sunday_after
+  live first = circle.gatherings.last()?.date.plus_days(days_between_years) else circle.today
+  live proposed = patterns.year_of_dates(@pattern, circle.profile.patron, @first)
+
+  <form class="card" on.submit={await Server.dates.add(@proposed)}>
+    <h3>"Add a year of dates"</h3>
+    <label>
+      "When do you meet?"
+      <select value={edit @pattern}>
+        for choice in Pattern.all { <option value={choice.name}>{choice.label}</option> }
+      </select>
+    </label>
+    if @proposed.first() is some(start) and @proposed.last() is some(end) {
+      <p class="muted">
+        "{wording.gatherings(@proposed.size)}, from {locale.date(start)} to {locale.date(end)}"
+      </p>
+    }
+    <footer><button class="primary">"Add these dates"</button></footer>
+  </form>
+}
+
+view DateRow(gathering: Gathering) {
+  var is_moving = false
+  live day = locale.date(gathering.date)
+
+  <li>
+    <div>
+      <span>{wording.both_calendars(gathering.date)}</span>
+      <small>{gathering.host.details.name}</small>
+    </div>
+    <button class="small ghost" aria-label="Move {@day}" on.click={@is_moving = true}>
+      "Move"
+    </button>
+    <button class="small ghost" aria-label="Cancel {@day}" on.click={await cancel(gathering.date)}>
+      "Cancel"
+    </button>
+    if @is_moving {
+      <dialog.Dialog aria-label="Move a gathering" on.close={@is_moving = false}>
+        <form
+          on.submit={
+            await Server.dates.move(gathering.date, form)
+            @is_moving = false
+          }
+        >
+          <h2>"Move the gathering of {@day}"</h2>
+          <Field
+            label="New date"
+            hint="Hosts keep their order, even if this passes another date."
+            name="to"
+            type="date"
+            value={gathering.date}
+            required
+          />
+          <footer>
+            <button type="button" on.click={@is_moving = false}>"Keep it"</button>
+            <button class="primary">"Move it"</button>
+          </footer>
+        </form>
+      </dialog.Dialog>
+    }
+  </li>
+}
+
+fn cancel(date: Date) {
+  is_sure = await dialog.confirm(
+    "Cancel the gathering of {locale.date(date)}?",
+    detail: "Nobody loses a turn. Its host, and everyone after them, moves to the following date.",
+    accept: "Cancel it",
+    decline: "Keep it",
+    is_destructive: true,
+  )
+  if is_sure { await Server.dates.cancel(date) }
+}
