@@ -37,6 +37,7 @@ blockquote { overflow-wrap: anywhere; white-space: pre-line }
 
 .hosting-order small { margin-inline-start: auto }
 
+dialog.roomy { width: 42rem }
 .form-card { max-width: 46rem }
 .field { display: grid; gap: 0.25rem; align-content: start }
 .field-pair { display: grid; gap: 1rem; grid-template-columns: repeat(auto-fit, minmax(min(13rem, 100%), 1fr)) }

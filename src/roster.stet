@@ -4,6 +4,7 @@ import server/backend { Now, User }
 import ./access
 import ./circle { Circle }
 import ./fit
+import ./listing
 import ./rotation { Rotation }
 import ./state { State }
 
@@ -74,4 +75,5 @@ fn take_out(edit db: State, place: access.Place, id: Str) {
   }
 
   db.circles.put(place.circle_id, place.circle.without_member(id))
+  listing.forget_if_listed(edit db, id)
 }

@@ -8,6 +8,7 @@ import ./asking
 import ./circles
 import ./dates
 import ./households
+import ./listing
 import ./matching
 import ./people
 import ./reset
@@ -29,6 +30,7 @@ pub fn add(edit router: backend.Router) {
   circles.add_routes(edit router)
   dates.add_routes(edit router)
   households.add_routes(edit router)
+  listing.add_routes(edit router)
   matching.add_routes(edit router)
   people.add_routes(edit router)
   reset.add_routes(edit router)

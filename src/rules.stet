@@ -62,7 +62,8 @@ fn may_keep(before: State, after: State, tx: Tx, id: Str) -> Bool {
 
 fn is_keeper(db: State, account_id: Str, household_id: Str) -> Bool {
   household = db.households.get(household_id) else return true
-  household.account_id == account_id
+  if household.account_id is some(owner) { return owner == account_id }
+  db.circle_of(household_id) is some((_, circle)) and leads(db, account_id, circle)
 }
 
 pub fn circles_are_started_by_leaders(before: State, after: State, tx: Tx) -> Bool {

@@ -3,6 +3,7 @@ import widgets/tabs
 import ../../src/answering
 import ../../src/circles
 import ./lead_dates { Dates }
+import ./lead_households { Households }
 import ./lead_order { HostingOrder }
 import ./lead_requests { Requests }
 import ./layout { Shell }
@@ -10,11 +11,12 @@ import ./my_circle { CrowdingAlert }
 import ./profile_forms { ProfileEditor }
 import ./wording
 
-table Topic | label: Str {
-  requests  | "Requests"
-  order     | "Order"
-  dates     | "Dates"
-  details   | "Details"
+table Topic  | label: Str {
+  requests   | "Requests"
+  households | "Households"
+  order      | "Order"
+  dates      | "Dates"
+  details    | "Details"
 }
 
 view LeadScreen(edit topic: Topic = :requests) at "/lead" in Shell {
@@ -48,6 +50,7 @@ view LeadScreen(edit topic: Topic = :requests) at "/lead" in Shell {
   <tabs.Panel id="topics" class="stack">
     match @topic {
       :requests => <Requests applications={@applications} circle={circle}/>
+      :households => <Households circle={circle}/>
       :order => <HostingOrder circle={circle}/>
       :dates => <Dates circle={circle}/>
       :details => <ProfileEditor profile={circle.profile}/>

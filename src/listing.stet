@@ -1,0 +1,40 @@
+// Households that have no account, which their circle's leader keeps for them.
+import calls { Edit }
+import server/backend { Now, Tx, User }
+import ./access
+import ./answering
+import ./households { Details }
+import ./state { State }
+
+// This is an admission like any other, so everyone has to fit.
+export mutation add(user: User, edit db: State, edit tx: Tx, is_host: Bool, details: Details) {
+  place = access.leaders_place(db, user, tx.now)
+  id = tx.new_id()
+  if db.households.has(id) { panic("a new id is never in use") }
+  households.save(edit db, id, none, details)
+  answering.admit(edit db, place.circle_id, place.circle.with_member(id, is_host: is_host))
+}
+
+export mutation update(
+  user: User,
+  edit db: State,
+  now: Now,
+  id: Text,
+  change: Edit<Details>,
+) -> Details {
+  _ = access.leader_of(db, user, now, id)
+  if db.household(id).account_id is not none {
+    fail calls.forbidden("That household has an account, so only they can change it.")
+  }
+
+  details = change.over(households.details_of(db, user, id))
+  households.save(edit db, id, none, details)
+  details
+}
+
+// Call this when a household leaves its circle. If it has no account, nobody could reach it again.
+pub fn forget_if_listed(edit db: State, id: Str) {
+  if db.household(id).account_id is not none { return }
+  db.households.remove(id)
+  db.contacts.remove(id)
+}
