@@ -17,6 +17,7 @@ test "each route keeps users apart" with scenarios {
     :shared("/_calls/account/join"),
     :shared("/_calls/reset/*"),
     :shared("/_calls/matching/*"),
+    :shared("/_calls/parish/name"),
     :shared_input("/_calls/asking/ask", "circle_id"),
   ])
 }
@@ -55,7 +56,10 @@ fn set_up_users(name: Str) -> Customer {
   Customer {
     people: [user],
     staff: [copy admin, copy clerk],  // They may see every user's data.
-    staff_only: ["/_calls/people/*"],
+    staff_only: ["/_calls/people/*"]
+      + ["overview", "time_zones", "update", "name_leader", "close_circle"].map(
+        call => "/_calls/parish/{call}"
+      ),
     refused: [(signed_out, "/_calls/account/my_name"), (clerk, only_for_admins)],
     leavers: [(leaver, admin.new_call(Server.people.set_disabled(leaver_id, true)))],
   }

@@ -77,3 +77,16 @@ fn take_out(edit db: State, place: access.Place, id: Str) {
   db.circles.put(place.circle_id, place.circle.without_member(id))
   listing.forget_if_listed(edit db, id)
 }
+
+export mutation close(user: User, edit db: State, now: Now) {
+  disband(edit db, access.leaders_place(db, user, now).circle_id)
+}
+
+pub fn disband(edit db: State, circle_id: Str) {
+  members = db.circle(circle_id).members
+  db.circles.remove(circle_id)
+  for id in members { listing.forget_if_listed(edit db, id) }
+  for key in db.requests.all().keys() {
+    if key.1 == circle_id { db.requests.remove(key) }
+  }
+}

@@ -57,6 +57,9 @@ pub fn households_are_their_keepers(before: State, after: State, tx: Tx) -> Bool
 }
 
 fn may_keep(before: State, after: State, tx: Tx, id: Str) -> Bool {
+  // When the office closes a circle, the households that its leader listed are deleted.
+  was_listed = before.households.get(id) is some(household) and household.account_id is none
+  if was_listed and not after.households.has(id) and tx.role >= Role.staff.rank() { return true }
   is_keeper(before, tx.user_id, id) and is_keeper(after, tx.user_id, id)
 }
 
@@ -78,8 +81,17 @@ pub fn circles_are_started_by_leaders(before: State, after: State, tx: Tx) -> Bo
 pub fn circles_are_run_by_leaders(before: State, after: State, tx: Tx) -> Bool {
   after.circles.all_changes(before.circles, (_, old_circle, new_circle) => {
     earlier = old_circle else return true
-    leads(before, tx.user_id, earlier) or is_leaving(before, tx, earlier, new_circle)
+    leads(before, tx.user_id, earlier)
+      or is_leaving(before, tx, earlier, new_circle)
+      or is_office_work(tx, earlier, new_circle)
   })
+}
+
+// The office may close a circle, or name its leader.
+fn is_office_work(tx: Tx, earlier: Circle, later: Circle?) -> Bool {
+  if tx.role < Role.staff.rank() { return false }
+  changed = later else return true
+  changed == Circle { ..earlier, leader_id: changed.leader_id }
 }
 
 fn is_leaving(db: State, tx: Tx, earlier: Circle, later: Circle?) -> Bool {

@@ -1,6 +1,7 @@
 // What the server saves, and the rules that it follows. Rows are held in memory, and each change is
 // synced to a log on disk before the reply is sent.
 import time { Date }
+import tzdata
 import server/members
 import server/private_rows { Private }
 import server/saved_state
@@ -16,7 +17,14 @@ import ./rules
 pub type UserName = Text
   where not it.is_blank() and it.char_count() <= 100, "Enter a name of up to 100 characters."
 
+pub type ParishName = Text
+  where not it.is_blank() and it.char_count() <= 100, "Enter a name of up to 100 characters."
+
+pub data Parish { name: ParishName = "Our parish", time_zone: Text = "UTC" }
+
 pub type State {
+  pub parish: Parish = Parish {},
+
   // By user id. Show these to others, and not email addresses.
   pub names: store.Table<Text, UserName> = store.Table(),
   pub households: store.Table<Text, Household, store.InMemory, HouseholdIndexes> = store.Table(),
@@ -48,7 +56,7 @@ pub State is saved_state.Stored {
   // If a change breaks one of these, nothing is saved. state.tests breaks each on purpose.
   fn rules(before: State, after: State, edit tx: saved_state.Tx) {
     // A new table won't compile until it's listed here, as a reminder to give it a rule.
-    State { names: _, households: _, contacts: _, circles: _, requests: _ } = after
+    State { parish, names: _, households: _, contacts: _, circles: _, requests: _ } = after
 
     everyone_fits = rules.admissions_fit(before, after)
     tx.guard_rule("nobody is admitted unless everyone fits", everyone_fits)
@@ -58,6 +66,9 @@ pub State is saved_state.Stored {
 
     was_asked = rules.admissions_were_asked_for(before, after)
     tx.guard_rule("a household is only admitted if it asked", was_asked)
+
+    is_by_office = parish == before.parish or tx.role >= Role.staff.rank()
+    tx.guard_rule("only the office can change the parish's settings", is_by_office)
 
     own_names = rules.names_are_their_owners(before, after, tx)
     tx.guard_rule("only staff can set someone else's name", own_names)
@@ -110,7 +121,9 @@ pub fn State.homes(self, circle: Circle) -> List<Home> {
   circle.members.map(id => @household(id).as_home(is_host: circle.is_host(id)))
 }
 
-pub fn State.today(self, now: Moment) -> Date { time.date(now) }
+pub fn State.today(self, now: Moment) -> Date {
+  tzdata.load(@parish.time_zone)?.to_local(now).date else time.date(now)
+}
 
 // Returns the request and its key.
 pub fn State.waiting_request(self, household_id: Str) -> ((Text, Text), Request)? {

@@ -116,3 +116,10 @@ test "a household is only admitted if it asked, and only by the leader" {
   expect refusal("hana", :leader, db => db.circles.put("2", circle_with(["h", "y"])))
     .contains("just its leader")
 }
+
+test "only the office can change the parish's settings, or close another's circle" {
+  expect refusal("almaz", :leader, db => { db.parish.time_zone = "Asia/Tokyo" })
+    .contains("only the office")
+  expect refusal("hana", :leader, db => db.circles.remove("1")).contains("only its leader")
+  expect refusal("zed", :staff, db => db.circles.remove("1")) == ""
+}

@@ -7,6 +7,7 @@ import ./account_screen
 import ./home_screen
 import ./household_forms
 import ./lead_screen
+import ./parish_screen
 import ./people_screen
 import ./profile_forms
 import ./reset_screens

@@ -34,6 +34,7 @@ pub view VisitorLayout(children: view()) in Layout {
 // Goes around the screens that need an account.
 pub view Shell(children: view()) in Layout {
   live name = await Server.account.my_name()
+  live is_staff = await Server.account.is_staff()
   live leadership = await Server.circles.leadership()
 
   task live { await Server.follow_changes() }
@@ -56,6 +57,11 @@ pub view Shell(children: view()) in Layout {
         <a href="/household" aria-current={current("household")}>
           <Icon name={icons.house}/>"Household"
         </a>
+        if @is_staff {
+          <a href="/parish" aria-current={current("parish")}>
+            <Icon name={icons.landmark}/>"Parish"
+          </a>
+        }
       </nav>
       <div class="row">
         <menus.Menu aria-label="Account menu" class="ghost">

@@ -1,7 +1,9 @@
 // The forms that start a circle and change its details.
 import editing { Draft }
 import router
+import widgets/dialog
 import widgets/toasts
+import ../../src/roster
 import ../../share/ethiopian { Patron }
 import ../../src/circle { Profile }
 import ../../src/circles
@@ -45,6 +47,27 @@ pub view ProfileEditor(profile: Profile) {
     <ProfileFields draft={edit @draft}/>
     <footer><button class="primary">"Save"</button></footer>
   </form>
+  <p>
+    <button
+      on.click={
+        if await confirm_closing(profile.name) {
+          await Server.roster.close()
+          router.push("/")
+        }
+      }
+    >
+      "Close this circle"
+    </button>
+  </p>
+}
+
+pub fn confirm_closing(name: Str) -> Bool {
+  await dialog.confirm(
+    "Close {name} for good?",
+    detail: "Its dates, its order and its households that have no account are deleted. The others can look for a new circle.",
+    accept: "Close it",
+    is_destructive: true,
+  )
 }
 
 view ProfileFields(edit draft: Draft<Profile>) {

@@ -1,0 +1,67 @@
+import test_tabs { css }
+import server/scenarios { move_clock, stored_rows }
+import ./account { signed_in }
+import ./answering { applicant_to, hosts_of }
+import ./asking
+import ./circles
+import ./households { home, newcomer }
+import ./listing
+import ./main { play }
+import ./roster { three_hosts }
+
+test "a turn passes at the parish's own midnight" with scenarios {
+  play(() => {
+    ((almaz, _, _), admin) = (three_hosts(), signed_in("admin"))
+    first = admin.send(Server.parish.overview()).parish
+    expect admin.send(Server.parish.update(Edit.of(first, Settings {
+      ..first,
+      time_zone: "Mars",
+    }))) fails _
+
+    _ = admin.send(Server.parish.update(Edit.of(first, Settings {
+      ..first,
+      time_zone: "America/New_York",
+    })))
+
+    move_clock(43h)  // It's now 11 at night in New York, on the day of Almaz's turn.
+    expect hosts_of(almaz) == "ABCABC"
+    move_clock(1h)
+    expect hosts_of(almaz) == "BCABC"
+  })
+}
+
+test "closing a circle frees its members and applicants, and forgets its listings" with scenarios {
+  is_by_office = each(true, false)
+  play(() => {
+    ((almaz, bekele, _), admin) = (three_hosts(), signed_in("admin"))
+    almaz.send(Server.listing.add(false, home("Elder", 1, 0)))
+    hana = applicant_to(almaz, home("Hana", 3, 12))
+    closing = Server.parish.close_circle(admin.send(Server.parish.overview()).circles[0].id)
+    expect bekele.post_call(closing).status() == 403
+    expect bekele.post_call(Server.roster.close()).status() == 403
+
+    if is_by_office { admin.send(closing) } else { almaz.send(Server.roster.close()) }
+    expect bekele.send(Server.circles.mine()) is none and hana.send(Server.asking.waiting()) is none
+    expect stored_rows("contacts").size == 4 and stored_rows("requests").is_empty()
+  })
+}
+
+test "the office reads each circle's figures, and names a new leader" with scenarios, test_tabs {
+  set_time_limit(120s)
+  play(() => {
+    (almaz, _, _) = three_hosts()
+    _ = (applicant_to(almaz, home("Hana", 3, 12)), newcomer(home("Yonas", 6, 12, "Shaw")))
+    tab = signed_in("admin").open_tab("/")
+    tab.click("Parish")
+    expect tab.texts(css(".stats dd")) == ["1", "3", "2"]
+    expect tab.texts(css("#circles tbody :is(th, td)")).filter(it => it != "")
+      == ["Mikael", "Almaz", "3", "9", "5", "1", "6"]
+    expect tab.texts(css("#seekers tbody :is(th, td)")).filter(it => it != "")
+      == ["Hana", "Takoma", "Mikael", "3", "1", "Yonas", "Shaw", "6", "0"]
+    tab.click("Options for Mikael")
+    tab.click("Make Chaltu leader")
+    tab.click("Change leader")
+    expect tab.has_text(css("#circles table"), "Chaltu")
+    expect almaz.send(Server.circles.leadership()) is :follows
+  })
+}
