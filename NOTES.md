@@ -41,5 +41,5 @@ Who may see and do what:
 - A leader can stop taking requests, and can still answer those that are waiting.
 - A leader has to hand the circle over, to a member who has an account, before leaving it. The leader role is only needed to start a circle.
 - A circle's last host can't be excused. If they leave, the leader hosts.
-- A leader can list a household that has no account. Rules 2 and 3 apply to that too. If the leader adds an email address, whoever signs in with it may take that household over, with its place in the order.
-- The leader gets an email when someone asks, at most once a day for each household, and the household gets one when it's answered. No email has a home's address in it.
+- A leader can list a household that has no account. Rules 2 and 3 apply to that too. If they later get an account, the leader removes the listing, welcomes their request, and puts them back in their place in the order.
+- Requests and answers show in the app. No email is sent about them.

@@ -43,6 +43,8 @@ dialog.roomy { width: 42rem }
 .field-pair { display: grid; gap: 1rem; grid-template-columns: repeat(auto-fit, minmax(min(13rem, 100%), 1fr)) }
 .private-fields { padding: 1rem; border-radius: var(--radius); background: var(--parchment) }
 
+.welcome { margin-block: 1.5rem; text-align: center; --gap: 0.5rem }
+.welcome h1 { font-size: clamp(2rem, 7vw, 3rem) }
 .sign-in { width: 100%; max-width: 24rem; margin-inline: auto }
 .signed-out { visibility: hidden }
 .sign-in-again { width: 26rem; border: 0; background: none; box-shadow: none }

@@ -2,6 +2,7 @@
 // import that file here.
 import calls { CallError }
 import site
+import ../../src/parish
 import ./layout { Layout }
 import ./account_screen
 import ./home_screen
@@ -23,11 +24,26 @@ view ErrorPage(error: CallError) at else in Layout {
 
   // If a session has just ended, the layout is already offering a sign-in.
   if error.kind is :signed_out and not Server.session_ended {
-    <main class="flow narrow"><SignInForm/></main>
+    <Welcome/>
   } else {
     <main class="flow narrow">
       <h1>{error.message}</h1>
       <a href="/">"Go to the first page"</a>
     </main>
   }
+}
+
+view Welcome() {
+  live parish_name = Server.parish.name()
+
+  <main class="flow narrow">
+    <div class="stack welcome">
+      <p class="eyebrow">{@parish_name else ""}</p>
+      <h1>"A Place in a Mahber"</h1>
+      <p class="muted">
+        "A mahber is a few households who gather each month, and take turns to host. Find one that has room for you, and see when your turn would come."
+      </p>
+    </div>
+    <SignInForm/>
+  </main>
 }
