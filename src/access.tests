@@ -1,7 +1,9 @@
 import server/access_test { Customer }
-import server/scenarios { anonymous }
+import server/scenarios { Reply, TestClient, anonymous }
 import server/two_worlds
 import ./account { joined, signed_in }
+import ./answering { almaz_with_dates, applicant_to, welcomed_by }
+import ./roster
 import ./circle { profile_of }
 import ./circles { founder }
 import ./households { change_home, home, newcomer }
@@ -36,6 +38,48 @@ test "only staff can tell what a member's email address is" with scenarios {
       () => admin.post_call(Server.people.invite("Ann", "amy@example.com", :member)),
     )
   })
+}
+
+test "nobody outside a circle can tell a member's address or phone" with scenarios {
+  set_time_limit(5m)
+  two_worlds.run(play, worlds => {
+    almaz = almaz_with_dates()
+    former_member = welcomed_by(almaz, home("Bekele", 3, 11))
+    former_member.send(Server.roster.leave())
+    applicant = applicant_to(almaz, home("Hana", 3, 12))
+    other_leader = founder(home("Dawit", 2, 20), profile_of("Gabriel"))
+    _ = worlds.secretly_either(
+      owner: almaz,
+      outsiders: [former_member, applicant, other_leader, signed_in("admin"), anonymous()],
+      () => move_house(almaz, "1 Elm Road", "555-0111"),
+      () => move_house(almaz, "22 Oak Avenue", "555-0122"),
+    )
+  })
+}
+
+// A welcome is left out, since it makes them a member, whose address the leader may see.
+test "a leader can't tell the address or phone of someone who has only asked" with scenarios {
+  set_time_limit(5m)
+  two_worlds.run(
+    play,
+    worlds => {
+      almaz = almaz_with_dates()
+      hana = applicant_to(almaz, home("Hana", 3, 12))
+      _ = worlds.secretly_either(
+        owner: hana,
+        outsiders: [almaz],
+        () => move_house(hana, "1 Elm Road", "555-0111"),
+        () => move_house(hana, "22 Oak Avenue", "555-0122"),
+      )
+    },
+    except: ["POST /_calls/answering/welcome"],
+  )
+}
+
+fn move_house(client: TestClient, address: Str, phone: Str) -> Reply {
+  saved = client.send(Server.households.mine()) else panic("they have no household")
+  moved = households.Details { ..saved, address, phone }
+  client.post_call(Server.households.update(calls.Edit.of(saved, moved)))
 }
 
 // List what a lower role may use after `except`, so that a route that's added later is refused too.
