@@ -90,7 +90,6 @@ view DateRow(gathering: Gathering) {
             hint="Hosts keep their order, even if this passes another date."
             name="to"
             type="date"
-            value={gathering.date}
             required
           />
           <footer>
