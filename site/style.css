@@ -22,7 +22,9 @@ h2 { font-size: 1.4rem }
 h3 { font-size: 1.25rem }
 h1, h2, h3 { font-family: var(--font-heading) }
 h1, h2, h3, p, li { overflow-wrap: anywhere }
-p { margin-block: 0 }
+.card p { margin-block: 0 }
+.list li > div, .list small { white-space: normal }
+[role=tablist] { column-gap: clamp(0.75rem, 3vw, 1.5rem) }
 section { border-color: var(--gold) }
 
 .woven-band { height: 8px; background: var(--weave) }
@@ -44,6 +46,7 @@ dialog.roomy { width: 42rem }
 .private-fields { padding: 1rem; border-radius: var(--radius); background: var(--parchment) }
 
 .welcome { margin-block: 1.5rem; text-align: center; --gap: 0.5rem }
+.welcome p { max-width: 32rem; margin-inline: auto }
 .welcome h1 { font-size: clamp(2rem, 7vw, 3rem) }
 .sign-in { width: 100%; max-width: 24rem; margin-inline: auto }
 .signed-out { visibility: hidden }

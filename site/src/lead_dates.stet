@@ -10,7 +10,7 @@ import ./wording
 
 pub view Dates(circle: MyCircle) {
   <div class="columns">
-    <div class="stack wide">
+    <div class="stack">
       if circle.gatherings.is_empty() {
         <p class="empty">"There are no dates on the calendar yet."</p>
       }
