@@ -2,8 +2,10 @@ import server/access_test { Customer }
 import server/scenarios { Reply, TestClient, anonymous }
 import server/two_worlds
 import ./account { joined, signed_in }
-import ./answering { almaz_with_dates, applicant_to, welcomed_by }
-import ./roster
+import ./answering { almaz_with_dates, applicant_to, seen_applicant, welcomed_by }
+import ./asking { ask_to_join, id_of_circle }
+import ./listing
+import ./roster { member_id }
 import ./circle { profile_of }
 import ./circles { founder }
 import ./households { change_home, home, newcomer }
@@ -92,13 +94,14 @@ const only_for_admins = """
 // prints a line to add here, and a release waits for that.
 fn set_up_users(name: Str) -> Customer {
   (user, signed_out, admin) =
-    (founder(home(name, 2, 20), profile_of("Mikael")), joined("old-{name}"), signed_in("admin"))
+    (founder(home(name, 2, 20), profile_of(name)), joined("old-{name}"), signed_in("admin"))
   change_home(user, home(name, 2, 30))
+  others = fill_circle(user, name)
   expect signed_out.post("/_calls/sign_out", "").status() == 204
   ((clerk, _), (leaver, leaver_id)) =
     (invited("clerk-{name}", :staff), invited("left-{name}", :staff))
   Customer {
-    people: [user],
+    people: [user] + others,
     staff: [copy admin, copy clerk],  // They may see every user's data.
     staff_only: ["/_calls/people/*"]
       + ["overview", "time_zones", "update", "name_leader", "close_circle"].map(
@@ -107,4 +110,23 @@ fn set_up_users(name: Str) -> Customer {
     refused: [(signed_out, "/_calls/account/my_name"), (clerk, only_for_admins)],
     leavers: [(leaver, admin.new_call(Server.people.set_disabled(leaver_id, true)))],
   }
+}
+
+// Takes a circle through each kind of change. Returns a member, and someone who is waiting.
+fn fill_circle(leader: TestClient, name: Str) -> List<TestClient> {
+  member = welcomed_by(leader, home("member-{name}", 2, 20))
+  order = [member_id(leader, name), member_id(leader, "member-{name}")]
+  leader.send(Server.roster.reorder(calls.Seen.of(order), order))
+
+  elder = home("elder-{name}", 1, 20)
+  leader.send(Server.listing.add(true, elder))
+  elder_id = member_id(leader, elder.name)
+  _ = leader.send(Server.listing.update(elder_id, calls.Edit.of(elder, home(elder.name, 2, 20))))
+
+  _ = applicant_to(leader, home("declined-{name}", 2, 20))
+  leader.send(Server.answering.decline(seen_applicant(leader, "declined-{name}"), ""))
+  applicant = applicant_to(leader, home("new-{name}", 2, 20))
+  applicant.send(Server.asking.withdraw(id_of_circle(applicant, name)))
+  ask_to_join(applicant, name)
+  [member, applicant]
 }
