@@ -6,6 +6,7 @@ import ./roles { Role }
 import ./state { State }
 import ./fit
 import ./circle { Circle }
+import ./request { Request }
 
 // ## Admissions
 
@@ -99,16 +100,52 @@ fn is_leaving(db: State, tx: Tx, earlier: Circle, later: Circle?) -> Bool {
   later == earlier.as_of(db.today(tx.now)).without_member(own_id)
 }
 
-pub fn requests_are_their_askers(before: State, after: State, tx: Tx) -> Bool {
-  after.requests.all_changes(before.requests, (key, _, request) => {
-    request?.status != :waiting or is_account_of(before, tx.user_id, key.0)
-  })
-}
-
 fn leads(db: State, account_id: Str, circle: Circle) -> Bool {
   is_account_of(db, account_id, circle.leader_id)
 }
 
 fn is_account_of(db: State, account_id: Str, household_id: Str) -> Bool {
   db.households.get(household_id) is some(household) and household.account_id == account_id
+}
+
+// ## Requests
+
+pub fn requests_are_their_askers(before: State, after: State, tx: Tx) -> Bool {
+  after.requests.all_changes(before.requests, (key, _, request) => {
+    if request?.status is not some(:waiting | :withdrawn) { return true }
+    is_account_of(before, tx.user_id, key.0)
+  })
+}
+
+pub fn requests_are_answered_by_leaders(before: State, after: State, tx: Tx) -> Bool {
+  after.requests.all_changes(before.requests, (key, _, request) => {
+    if request?.status is not some(:welcomed | :declined(_, _)) { return true }
+    before.circles.get(key.1) is some(circle) and leads(before, tx.user_id, circle)
+  })
+}
+
+pub fn requests_are_settled_once(before: State, after: State) -> Bool {
+  after.requests.all_changes(before.requests, (_, old_request, new_request) => {
+    later = new_request else return true
+    later.status is :waiting or old_request == Request { ..later, status: :waiting }
+  })
+}
+
+pub fn requests_last_as_long_as_their_circles(before: State, after: State) -> Bool {
+  after.requests.all_changes(before.requests, (key, _, request) => {
+    request is not none or not after.circles.has(key.1)
+  })
+}
+
+// A decline has to have today's date, or a leader could make it last for more or fewer days.
+pub fn declines_stand(before: State, after: State, today: Date) -> Bool {
+  after.requests.all_changes(before.requests, (_, old_request, new_request) => {
+    later = new_request else return true
+    if later.status is :declined(day, _) { return day == today }
+    if old_request?.status is some(:declined(day, _)) {
+      time.days_between(day, today) >= 30
+    } else {
+      true
+    }
+  })
 }

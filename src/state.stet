@@ -83,7 +83,19 @@ pub State is saved_state.Stored {
     tx.guard_rule("only its leader can change a circle", run_by_leaders)
 
     own_requests = rules.requests_are_their_askers(before, after, tx)
-    tx.guard_rule("nobody asks to join in another's name", own_requests)
+    tx.guard_rule("nobody asks or withdraws in another's name", own_requests)
+
+    answered_by_leaders = rules.requests_are_answered_by_leaders(before, after, tx)
+    tx.guard_rule("only a circle's leader answers its requests", answered_by_leaders)
+
+    settled_once = rules.requests_are_settled_once(before, after)
+    tx.guard_rule("a request is settled once, as it was written", settled_once)
+
+    requests_last = rules.requests_last_as_long_as_their_circles(before, after)
+    tx.guard_rule("a request is only deleted with its circle", requests_last)
+
+    declines_stand = rules.declines_stand(before, after, before.today(tx.now))
+    tx.guard_rule("a decline stands for 30 days", declines_stand)
   }
 
   fn invariants(before: State, after: State, edit checks: saved_state.Checks) {

@@ -1,6 +1,7 @@
 // These tests break each rule in `State.rules` on purpose. The mutations never do, so nothing else
 // would notice if a rule were weakened or removed.
 import ./circle { day, profile_of }
+import ./roster
 import ./rotation { Rotation }
 
 fn home_of(account_id: Text?) -> Household {
@@ -16,22 +17,35 @@ fn circle_with(members: [Text]) -> Circle {
   }
 }
 
-// Almaz leads a circle that Bekele is in, and that Hana has asked to join. Yonas has no circle.
+fn request_that_is(status: Status) -> Request {
+  Request { asked_on: day("2027-03-01"), note: "", status }
+}
+
+// Almaz leads a circle that Bekele is in, and that Hana has asked to join. She declined Yonas on
+// March 1. Dawit leads another.
 fn small_parish() -> State {
   var db = State {}
   db.households.put("a", home_of("almaz"))
   db.households.put("b", home_of("bekele"))
   db.households.put("h", home_of("hana"))
   db.households.put("y", home_of("yonas"))
+  db.households.put("d", home_of("dawit"))
   db.circles.put("1", circle_with(["a", "b"]))
-  db.requests.put(("h", "1"), Request { asked_on: day("2027-03-01"), note: "" })
+  db.circles.put("9", circle_with(["d"]))
+  db.requests.put(("h", "1"), request_that_is(:waiting))
+  db.requests.put(("y", "1"), request_that_is(:declined(day("2027-03-01"), "")))
   db
 }
 
 // Returns the name of the rule that stops `user_id` from making this edit, or "" if none does.
-fn refusal(user_id: Str, role: Role = :member, make_edit: fn(edit State)) -> Text {
+fn refusal(
+  user_id: Str,
+  role: Role = :member,
+  today: Str = "2027-03-02",
+  make_edit: fn(edit State),
+) -> Text {
   before = small_parish()
-  var after = copy before, tx = saved_state.fake_tx(user_id, Moment.epoch(), role.rank())
+  var after = copy before, tx = saved_state.fake_tx(user_id, day(today).start_of_day(), role.rank())
   make_edit(edit after)
   saved_state.run_rules(before, after, edit tx)
   if tx.broken_rule is some(broken) { "{broken.text()}" } else { "" }
@@ -90,6 +104,55 @@ test "nobody asks to join in another's name" {
   request = Request { asked_on: day("2027-03-01"), note: "Please" }
   expect refusal("hana", db => db.requests.put(("h", "1"), request)) == ""
   expect refusal("almaz", db => db.requests.put(("h", "1"), request)).contains("another's name")
+}
+
+test "nobody withdraws another's request" {
+  (other, role) = each(("almaz", Role.leader), ("yonas", Role.member), ("zed", Role.admin))
+  expect refusal("hana", db => db.settle_request("h", "1", :withdrawn)) == ""
+  expect refusal(other, role, db => db.settle_request("h", "1", :withdrawn))
+    .contains("another's name")
+}
+
+test "only a circle's leader answers its requests" {
+  (other, role) = each(
+    ("hana", Role.member),
+    ("bekele", Role.member),
+    ("dawit", Role.leader),
+    ("zed", Role.admin),
+  )
+  declined = Status.declined(day("2027-03-02"), "")
+  expect refusal("almaz", db => db.settle_request("h", "1", declined)) == ""
+  expect refusal(other, role, db => db.settle_request("h", "1", each(declined, :welcomed)))
+    .contains("leader answers")
+}
+
+test "only a waiting request is settled, and its words aren't changed" {
+  rule = "settled once"
+  declined = request_that_is(:declined(day("2027-03-02"), ""))
+  reworded = Request { ..declined, note: "Something that Hana never wrote" }
+  expect refusal("almaz", db => db.requests.put(("h", "1"), reworded)).contains(rule)
+  expect refusal("almaz", db => db.requests.put(("y", "1"), declined)).contains(rule)
+  expect refusal("almaz", db => db.requests.put(("d", "1"), declined)).contains(rule)
+  expect refusal("yonas", db => db.settle_request("y", "1", :withdrawn)).contains(rule)
+}
+
+test "a request is only deleted with its circle" {
+  (user_id, household_id) = (each("hana", "yonas", "almaz", "zed"), each("h", "y"))
+  expect refusal(user_id, :admin, db => db.requests.remove((household_id, "1")))
+    .contains("only deleted with")
+  expect refusal("almaz", db => roster.disband(edit db, "1")) == ""
+}
+
+test "a decline stands for 30 days, from the day that it's made" {
+  rule = "stands for 30 days"
+  again = request_that_is(:waiting)
+  expect refusal("yonas", today: "2027-03-30", db => db.requests.put(("y", "1"), again))
+    .contains(rule)
+  expect refusal("yonas", today: "2027-03-31", db => db.requests.put(("y", "1"), again)) == ""
+  expect refusal("yonas", db => db.requests.put(("y", "9"), again)) == ""
+
+  misdated = Status.declined(day(each("2027-03-01", "2027-03-03", "9999-12-31")), "")
+  expect refusal("almaz", db => db.settle_request("h", "1", misdated)).contains(rule)
 }
 
 test "nobody is admitted unless everyone fits" {
