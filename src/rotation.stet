@@ -1,4 +1,5 @@
 // Whose turn it is to host. Turn 0 is the next gathering, turn 1 the one after it, and so on.
+part proofs/rotation
 
 // This many of the coming hosts have been promised their turns, and are already preparing.
 pub const settled_turns = 3
@@ -15,6 +16,12 @@ pub fn Rotation.host(self, turn: Int) -> Text {
 
 // Returns none for a household that doesn't host.
 pub fn Rotation.next_turn_of(self, id: Str) -> Int? {
+  claim if result is some(next) {
+    @host(next) == id and every turn in 0..next { @host(turn) != id }
+  } else {
+    every turn: Size { @host(turn) != id }
+  }
+
   if @lead_in.find(id) is some(turn) { return turn }
   @lead_in.size + try @order.find(id)
 }
@@ -35,6 +42,12 @@ pub fn Rotation.with_host(self, id: Text) -> Rotation {
   claim result.host(@newcomers_turn()) == id
   claim every host in @order { result.order.has(host) }
 
+  // That turn is their first, and every present host has one before it.
+  claim if @next_turn_of(id) is none { result.next_turn_of(id) == @newcomers_turn() }
+  claim every host in @order {
+    result.next_turn_of(host) is some(turn) and turn < @newcomers_turn()
+  }
+
   match (@lead_in.size, @order.size) {
     (0, 1) => Rotation { lead_in: @order + @order, order: @order + [id] }
     (1, 1) => Rotation { lead_in: @lead_in + @order, order: @order + [id] }
@@ -43,11 +56,35 @@ pub fn Rotation.with_host(self, id: Text) -> Rotation {
   }
 }
 
+// How many of the first `count` gatherings this household hosts.
+spec fn Rotation.turns_of(self, id: Str, count: Size) -> Int {
+  claim 0 <= result <= count
+
+  if count == 0 { 0 } else { @turns_of(id, count - 1) + Int(@host(count - 1) == id) }
+}
+
 // Returns none if nobody would be left to host.
 pub fn Rotation.without_host(self, id: Str) -> Rotation? {
+  claim (result is none) == every host in @order { host == id }
+  claim if result is some(rest) { rest.next_turn_of(id) is none }
+
+  // The others keep their order. Each of their turns just moves up, by the turns that were freed.
+  claim if result is some(rest) {
+    every turn: Size {
+      @host(turn) == id or rest.host(turn - @turns_of(id, turn)) == @host(turn)
+    }
+  }
+
   order = @order.filter(host => host != id)
   if order.is_empty() { return none }
-  Rotation { lead_in: @lead_in.filter(host => host != id), order }
+  remaining = Rotation { lead_in: @lead_in.filter(host => host != id), order }
+  prove every turn: Size {
+    @host(turn) == id or remaining.host(turn - @turns_of(id, turn)) == @host(turn)
+  } by {
+    others_keep_their_order(self, remaining, id, turn)
+  }
+
+  remaining
 }
 
 // The rotation once `count` gatherings have been held.

@@ -40,3 +40,9 @@ test "a host who goes has no more turns, but the last one can't go" {
     and hosts(rest, 4) == "BNBN"
   expect rotation_of("A").without_host("A") is none
 }
+
+test "when a host goes, the others' turns move up in the same order" {
+  expect rotation_of("ABCD").after(2).without_host("D") is some(rest) and hosts(rest, 6) == "CABCAB"
+  expect rotation_of("AB").with_host("N").without_host("B") is some(shorter)
+    and hosts(shorter, 5) == "AANAN"
+}
