@@ -37,6 +37,10 @@ pub data CircleIndexes { member: store.Index<Text> }
 pub CircleIndexes is store.Indexes<Text, Circle> {
   // The key is unique, so the store won't let a household be in two circles.
   fn add_keys(edit self, _id: Text, circle: Circle) {
+    claim every id: Text {
+      @member.has(id) == ((old @member).has(id) or circle.members.has(id))
+    }
+
     for id in circle.members { @member.add_unique(id) }
   }
 }

@@ -3,12 +3,14 @@ import time { Date }
 import unicode
 import server/backend { Now, User }
 import ./access
+import ./brief
 import ./circle { Circle, Profile, Turn, When }
 import ./fit
 import ./household { Household }
 import ./state { State }
 
 pub const days_before_asking_again = 30
+const last_date = Date { year: 9999, month: 12, day: 31 }
 
 // A circle as a newcomer sees it. It names no member but the leader.
 pub data Suggestion {
@@ -32,15 +34,47 @@ pub data Mismatch { key id: Text, profile: Profile, obstacle: Obstacle }
 pub data Matches { suggestions: List<Suggestion> = [], mismatches: List<Mismatch> = [] }
 
 export query matches(user: User, db: State, now: Now) -> Matches {
+  // Whatever else decides it, a circle is only suggested if the user's own household would fit.
+  claim if succeeds {
+    every suggested in result.suggestions {
+      db.circles.row(suggested.id) is some(circle) and any id: Text {
+        brief.owns(db, user.id, id) and brief.would_fit(db, id, circle)
+      }
+    }
+  }
+
+  // A household that has no circle is offered exactly those that it may ask.
+  claim every id: Text {
+    if brief.owns(db, user.id, id) and brief.has_no_circle(db, id) {
+      succeeds and every circle_id: Text {
+        result.suggestions.any(it => it.id == circle_id)
+          == brief.may_ask(db, id, circle_id, db.today(now))
+      }
+    }
+  }
+
   (id, _) = access.own_household(db, user) else return Matches {}
   if db.circle_of(id) is not none { return Matches {} }
   matches_for(db, id, db.today(now))
 }
 
 pub fn matches_for(db: State, household_id: Str, today: Date) -> Matches {
+  claim every id: Text {
+    result.suggestions.any(it => it.id == id) == brief.may_ask(db, household_id, id, today)
+  }
+
   household = db.household(household_id)
   var suggestions = List<Suggestion>(), mismatches = List<Mismatch>()
-  for id in db.circles.all().keys() {
+  ids = db.circles.all().keys()
+  for done, id in ids {
+    invariant every suggested in suggestions {
+      brief.may_ask(db, household_id, suggested.id, today)
+    }
+
+    invariant every earlier in ids[..done] {
+      if brief.may_ask(db, household_id, earlier, today) { suggestions.any(it => it.id == earlier) }
+    }
+
     circle = db.circle(id)
     match obstacle(db, household_id, id, today) {
       some(found) => mismatches.push(Mismatch { id, profile: circle.profile, obstacle: found })
@@ -54,10 +88,11 @@ pub fn matches_for(db: State, household_id: Str, today: Date) -> Matches {
 
 // Returns what keeps a household from asking to join a circle, or none if nothing does.
 pub fn obstacle(db: State, household_id: Str, circle_id: Str, today: Date) -> Obstacle? {
+  claim (result is none) == brief.may_ask(db, household_id, circle_id, today)
+
   if db.requests.get((household_id, circle_id))?.status is some(:declined(day, reply))
-      and day.plus_days(days_before_asking_again) is some(until)
-      and today < until {
-    return :declined(until, reply)
+      and time.days_between(day, today) < days_before_asking_again {
+    return :declined(day.plus_days(days_before_asking_again) else last_date, reply)
   }
 
   circle = db.circle(circle_id)
@@ -66,6 +101,8 @@ pub fn obstacle(db: State, household_id: Str, circle_id: Str, today: Date) -> Ob
 }
 
 pub fn lack_of_room(db: State, household_id: Str, circle: Circle) -> Obstacle? {
+  claim (result is none) == brief.would_fit(db, household_id, circle)
+
   homes = db.homes(circle)
   match fit.with_newcomer(homes, db.household(household_id).as_home()) {
     :fits => none

@@ -3,6 +3,7 @@ import ./circle { day, profile_of }
 import ./circles { founder }
 import ./dates
 import ./households { home, newcomer }
+import ./listing
 import ./main { play }
 
 pub fn suggested_to(client: TestClient) -> List<Text> {
@@ -20,6 +21,16 @@ test "a circle is suggested only if it's open and everyone fits both ways" with 
     expect hana.send(Server.matching.matches()).mismatches.map(it => it.obstacle)
       == [:circle_is_full, :own_home_too_small(6), :closed]
     expect suggested_to(dawit).is_empty()
+  })
+}
+
+test "an excused household's people count toward a suggestion, but its home doesn't"
+    with scenarios {
+  play(() => {
+    almaz = founder(home("Almaz", 2, 20), profile_of("Mikael"))
+    almaz.send(Server.listing.add(false, home("Elder", 1, 0)))
+    expect suggested_to(newcomer(home("Hana", 3, 3))) == ["Mikael"]
+    expect suggested_to(newcomer(home("Yonas", 3, 2))).is_empty()
   })
 }
 

@@ -4,7 +4,7 @@ import time { Date }
 import server/saved_state { Tx }
 import ./roles { Role }
 import ./state { State }
-import ./fit
+import ./brief
 import ./circle { Circle }
 import ./request { Request }
 
@@ -13,7 +13,18 @@ import ./request { Request }
 pub fn admissions_fit(before: State, after: State) -> Bool {
   after.circles.all_changes(before.circles, (_, old_circle, new_circle) => {
     (some(earlier), some(later)) = (old_circle, new_circle) else return true
-    not has_new_member(earlier, later) or fit.is_roomy(after.homes(later))
+    not has_new_member(earlier, later) or holds_everyone(after, later)
+  })
+}
+
+// This reads the rows itself, so that a slip in `State.homes` or in fit.stet can't fool it too.
+fn holds_everyone(db: State, circle: Circle) -> Bool {
+  claim result == brief.everyone_fits(db, circle.members, circle.rotation.order)
+
+  people = circle.members.sum(id => db.households.get(id)?.people else 0)
+  circle.members.all(id => {
+    household = db.households.get(id) else return false
+    not circle.rotation.order.has(id) or people - household.people <= household.guest_room
   })
 }
 

@@ -130,6 +130,16 @@ pub fn State.circle_of(self, household_id: Str) -> (Text, Circle)? {
 }
 
 pub fn State.homes(self, circle: Circle) -> List<Home> {
+  claim result.size == circle.members.size
+  claim every at, id in circle.members {
+    @households.row(id) is some(saved)
+      and result[at] == Home {
+        people: saved.people,
+        guest_room: saved.guest_room,
+        is_host: circle.rotation.order.has(id),
+      }
+  }
+
   circle.members.map(id => @household(id).as_home(is_host: circle.is_host(id)))
 }
 

@@ -165,6 +165,21 @@ test "nobody is admitted unless everyone fits" {
   expect if guest_room == 4 { answer == "" } else { answer.contains("everyone fits") }
 }
 
+test "an admission counts an excused household's people, but not its home" {
+  (is_host, guest_room) = (each(true, false), each(3, 4))
+  answer = refusal("almaz", db => {
+    db.households.put("a", Household { ..home_of("almaz"), guest_room })
+    db.households.put("e", Household { ..home_of(none), guest_room: 0 })
+    db.circles.put("1", db.circle("1").with_member("e", is_host: is_host))
+  })
+
+  expect if guest_room == 4 and not is_host {
+    answer == ""
+  } else {
+    answer.contains("everyone fits")
+  }
+}
+
 test "an admission doesn't change the next three hosts, or their dates" {
   good = circle_with(["a", "b"]).with_member("h")
   bad = each(circle_with(["a", "b", "h"]), Circle { ..good, dates: [day("2027-03-21")] })
