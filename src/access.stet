@@ -3,6 +3,7 @@
 import calls
 import server/backend { User }
 import server/private_rows
+import ./brief
 import ./circle { Circle }
 import ./household { Contact, Household }
 import ./request { Request }
@@ -39,13 +40,27 @@ pub data Place { household_id: Text, circle_id: Text, circle: Circle }
 
 pub fn Place.is_leader(self) -> Bool { @circle.leader_id == @household_id }
 
+// Whether this is the user's own household, and their own circle as it stands today.
+pub spec fn is_place_of(db: State, user: User, now: Moment, found: Place) -> Bool {
+  brief.owns(db, user.id, found.household_id)
+    and db.circles.row(found.circle_id) is some(saved)
+    and saved.members.has(found.household_id)
+    and found.circle == saved.as_of(db.today(now))
+}
+
 pub fn place(db: State, user: User, now: Moment) -> Place? {
+  claim if result is some(found) { is_place_of(db, user, now, found) }
+
   (household_id, _) = try own_household(db, user)
   (circle_id, saved) = try db.circle_of(household_id)
   Place { household_id, circle_id, circle: saved.as_of(db.today(now)) }
 }
 
 pub fn leaders_place(db: State, user: User, now: Moment) -> Place {
+  claim if succeeds {
+    is_place_of(db, user, now, result) and brief.leads(db, user.id, result.circle_id)
+  }
+
   if place(db, user, now) is some(found) and found.is_leader() { return found }
   fail calls.forbidden("Only a circle's leader can do that.")
 }

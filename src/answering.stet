@@ -3,6 +3,7 @@ import calls { Seen }
 import time { Date }
 import server/backend { Now, User }
 import ./access
+import ./brief
 import ./circle { Circle, Turn }
 import ./circles
 import ./fit
@@ -48,16 +49,34 @@ fn application(db: State, place: access.Place, id: Str) -> Application {
 }
 
 export mutation welcome(user: User, edit db: State, now: Now, seen: Seen<Applicant>) {
+  claim if succeeds {
+    any circle_id: Text {
+      brief.leads(old db, user.id, circle_id)
+        and brief.admits(old db, db, circle_id, seen.value.id, true, (old db).today(now))
+    }
+  }
+
   place = access.leaders_place(db, user, now)
   id = seen.value.id
   seen.check_unchanged(application(db, place, id).applicant)
   db.settle_request(id, place.circle_id, :welcomed)
-  admit(edit db, place.circle_id, place.circle.with_member(id))
+  larger = place.circle.with_member(id)
+  proof circle.joining_keeps_turns(
+    db.circle(place.circle_id),
+    larger,
+    id,
+    true,
+    (old db).today(now),
+  )
+  admit(edit db, place.circle_id, larger)
+  prove brief.admits(old db, db, place.circle_id, id, true, (old db).today(now))
 }
 
 // Saves a circle that has a new member, or fails if anyone wouldn't fit. There may have been room
 // when they asked, and none now.
 pub fn admit(edit db: State, circle_id: Str, larger: Circle) {
+  claim succeeds == brief.everyone_fits(old db, larger.members, larger.rotation.order)
+
   db.circles.put(circle_id, larger)
   if not fit.is_roomy(db.homes(larger)) {
     names = circles.names_too_small(db, larger).join(", or of ")

@@ -45,3 +45,64 @@ pub spec fn may_ask(db: State, household_id: Text, circle_id: Text, today: Date)
       time.days_between(day, today) >= 30
     }
 }
+
+// ## Turns
+// A saved circle may still list gatherings that have passed, so these count them off. Turn 0 is the
+// first gathering that's today or later.
+
+pub spec fn coming_dates(circle: Circle, today: Date) -> [Date] {
+  circle.dates.filter(date => not (date < today))
+}
+
+pub spec fn coming_host(circle: Circle, today: Date, turn: Size) -> Text {
+  circle.rotation.host(circle.dates.count(date => date < today) + turn)
+}
+
+pub spec fn keeps_next_three(earlier: Circle, later: Circle, today: Date) -> Bool {
+  coming_dates(later, today) == coming_dates(earlier, today) and every turn in 0..3 {
+    coming_host(later, today, turn) == coming_host(earlier, today, turn)
+  }
+}
+
+// The turn that follows any repeats that are left and one whole round, and is at least the fourth.
+pub spec fn newcomers_turn(circle: Circle, today: Date) -> Int {
+  repeats_left = max(0, circle.rotation.lead_in.size - circle.dates.count(date => date < today))
+  max(3, repeats_left + circle.rotation.order.size)
+}
+
+// Whether the newcomer hosts at that turn, after each present host, with no turn before it changed.
+pub spec fn hosts_after_everyone(earlier: Circle, later: Circle, id: Text, today: Date) -> Bool {
+  first = newcomers_turn(earlier, today)
+  coming_host(later, today, first) == id
+    and (every turn in 0..first {
+      coming_host(later, today, turn) == coming_host(earlier, today, turn)
+    })
+    and every host in earlier.rotation.order {
+      any turn in 0..first { coming_host(later, today, turn) == host }
+    }
+}
+
+// ## Admissions
+
+pub spec fn leads(db: State, account_id: Str, circle_id: Text) -> Bool {
+  db.circles.row(circle_id) is some(circle)
+    and circle.members.has(circle.leader_id)
+    and owns(db, account_id, circle.leader_id)
+}
+
+// Whether this change added the household to the circle, as the brief says that it should.
+pub spec fn admits(
+  before: State,
+  after: State,
+  circle_id: Text,
+  id: Text,
+  is_host: Bool,
+  today: Date,
+) -> Bool {
+  before.circles.row(circle_id) is some(earlier)
+    and after.circles.row(circle_id) is some(later)
+    and later.members == earlier.members + [id]
+    and everyone_fits(after, later.members, later.rotation.order)
+    and keeps_next_three(earlier, later, today)
+    and if is_host { hosts_after_everyone(earlier, later, id, today) }
+}

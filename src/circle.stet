@@ -1,7 +1,10 @@
 // A circle, as it's saved.
+part proofs/circle
+
 import time { Date }
 import server/store
 import ../share/ethiopian { Patron }
+import ./brief
 import ./household { Neighborhood }
 import ./rotation { Rotation }
 
@@ -47,6 +50,13 @@ pub CircleIndexes is store.Indexes<Text, Circle> {
 
 // Leaves out the gatherings that have passed. Today's is still to come.
 pub fn Circle.as_of(self, today: Date) -> Circle {
+  claim result.dates == brief.coming_dates(self, today)
+  claim every turn: Size {
+    result.rotation.host(turn) == brief.coming_host(self, today, turn)
+  }
+
+  claim result.rotation.newcomers_turn() == brief.newcomers_turn(self, today)
+
   passed = @dates.count(date => date < today)
   Circle {
     ..self,

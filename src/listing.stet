@@ -3,16 +3,35 @@ import calls { Edit }
 import server/backend { Now, Tx, User }
 import ./access
 import ./answering
+import ./brief
+import ./circle
 import ./households { Details }
 import ./state { State }
 
 // This is an admission like any other, so everyone has to fit.
 export mutation add(user: User, edit db: State, edit tx: Tx, is_host: Bool, details: Details) {
+  claim if succeeds {
+    any circle_id: Text {
+      brief.leads(old db, user.id, circle_id) and any id: Text {
+        brief.admits(old db, db, circle_id, id, is_host, (old db).today(old tx.now))
+      }
+    }
+  }
+
   place = access.leaders_place(db, user, tx.now)
   id = tx.new_id()
   if db.households.has(id) { panic("a new id is never in use") }
   households.save(edit db, id, none, details)
-  answering.admit(edit db, place.circle_id, place.circle.with_member(id, is_host: is_host))
+  larger = place.circle.with_member(id, is_host: is_host)
+  proof circle.joining_keeps_turns(
+    db.circle(place.circle_id),
+    larger,
+    id,
+    is_host,
+    (old db).today(old tx.now),
+  )
+  answering.admit(edit db, place.circle_id, larger)
+  prove brief.admits(old db, db, place.circle_id, id, is_host, (old db).today(old tx.now))
 }
 
 export mutation update(

@@ -91,6 +91,7 @@ pub fn Rotation.without_host(self, id: Str) -> Rotation? {
 pub fn Rotation.after(self, count: Size) -> Rotation {
   // Time passing never changes who hosts a gathering that's still to come.
   claim every turn: Size { result.host(turn) == @host(count + turn) }
+  claim is_permutation(result.order, @order)
 
   if count <= @lead_in.size {
     return Rotation { lead_in: @lead_in[count..], order: @order }

@@ -31,14 +31,16 @@ fn holds_everyone(db: State, circle: Circle) -> Bool {
 pub fn admissions_keep_next_hosts(before: State, after: State, today: Date) -> Bool {
   after.circles.all_changes(before.circles, (_, old_circle, new_circle) => {
     (some(earlier), some(later)) = (old_circle, new_circle) else return true
-    not has_new_member(earlier, later)
-      or has_same_next_hosts(earlier.as_of(today), later.as_of(today))
+    not has_new_member(earlier, later) or has_same_next_hosts(earlier, later, today)
   })
 }
 
-fn has_same_next_hosts(earlier: Circle, later: Circle) -> Bool {
-  later.dates == earlier.dates
-    and [0, 1, 2].all(turn => later.rotation.host(turn) == earlier.rotation.host(turn))
+fn has_same_next_hosts(earlier: Circle, later: Circle, today: Date) -> Bool {
+  claim result == brief.keeps_next_three(earlier, later, today)
+
+  (planned, saved) = (earlier.as_of(today), later.as_of(today))
+  saved.dates == planned.dates
+    and [0, 1, 2].all(turn => saved.rotation.host(turn) == planned.rotation.host(turn))
 }
 
 // Otherwise a leader could read anyone's address, by adding them. A household that's new in this
