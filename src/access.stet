@@ -61,6 +61,10 @@ pub fn leaders_place(db: State, user: User, now: Moment) -> Place {
     is_place_of(db, user, now, result) and brief.leads(db, user.id, result.circle_id)
   }
 
+  claim every id: Text {
+    if brief.leads(db, user.id, id) { succeeds and result.circle_id == id }
+  }
+
   if place(db, user, now) is some(found) and found.is_leader() { return found }
   fail calls.forbidden("Only a circle's leader can do that.")
 }

@@ -8,7 +8,7 @@ import ./circle { Circle, Turn }
 import ./circles
 import ./fit
 import ./household { Household }
-import ./request { Note }
+import ./request { Note, Request }
 import ./state { State }
 
 // What a leader decides on. If any of it changes before they answer, they're asked to look again.
@@ -36,6 +36,9 @@ export query applications(user: User, db: State, now: Now) -> List<Application> 
 }
 
 fn application(db: State, place: access.Place, id: Str) -> Application {
+  claim succeeds == (db.requests.row((id, place.circle_id))?.status == :waiting)
+  claim if succeeds { is_shown_as(db, id, place.circle_id, result.applicant) }
+
   request = access.request_to_answer(db, place, id)
   Household { name, neighborhood, people, guest_room, .. } = db.household(id)
   larger = place.circle.with_member(id)
@@ -48,6 +51,20 @@ fn application(db: State, place: access.Place, id: Str) -> Application {
   }
 }
 
+spec fn is_shown_as(db: State, id: Text, circle_id: Text, shown: Applicant) -> Bool {
+  db.requests.row((id, circle_id)) is some(Request { note, .. })
+    and db.households.row(id) is some(Household { name, neighborhood, people, guest_room, .. })
+    and shown == Applicant { id, name, neighborhood, people, guest_room, note }
+}
+
+// Whether they're still waiting, are as the leader saw them, and would fit.
+spec fn may_be_welcomed(db: State, circle_id: Text, seen: Applicant) -> Bool {
+  db.requests.row((seen.id, circle_id))?.status == :waiting
+    and is_shown_as(db, seen.id, circle_id, seen)
+    and db.circles.row(circle_id) is some(circle)
+    and brief.would_fit(db, seen.id, circle)
+}
+
 export mutation welcome(user: User, edit db: State, now: Now, seen: Seen<Applicant>) {
   claim if succeeds {
     any circle_id: Text {
@@ -56,18 +73,21 @@ export mutation welcome(user: User, edit db: State, now: Now, seen: Seen<Applica
     }
   }
 
+  // A server that welcomed nobody would keep every rule, so this says when it has to.
+  claim every circle_id: Text {
+    if brief.leads(old db, user.id, circle_id) and may_be_welcomed(old db, circle_id, seen.value) {
+      succeeds
+    }
+  }
+
   place = access.leaders_place(db, user, now)
   id = seen.value.id
   seen.check_unchanged(application(db, place, id).applicant)
   db.settle_request(id, place.circle_id, :welcomed)
   larger = place.circle.with_member(id)
-  proof circle.joining_keeps_turns(
-    db.circle(place.circle_id),
-    larger,
-    id,
-    true,
-    (old db).today(now),
-  )
+  spec (saved, today) = (db.circle(place.circle_id), (old db).today(now))
+  proof circle.joining_keeps_turns(saved, larger, id, true, today)
+  proof circle.joining_fits_as_foreseen(old db, saved, larger, id, today)
   admit(edit db, place.circle_id, larger)
   prove brief.admits(old db, db, place.circle_id, id, true, (old db).today(now))
 }
@@ -75,7 +95,7 @@ export mutation welcome(user: User, edit db: State, now: Now, seen: Seen<Applica
 // Saves a circle that has a new member, or fails if anyone wouldn't fit. There may have been room
 // when they asked, and none now.
 pub fn admit(edit db: State, circle_id: Str, larger: Circle) {
-  claim succeeds == brief.everyone_fits(old db, larger.members, larger.rotation.order)
+  claim succeeds == brief.everyone_fits(old db.households, larger.members, larger.rotation.order)
 
   db.circles.put(circle_id, larger)
   if not fit.is_roomy(db.homes(larger)) {

@@ -1,7 +1,9 @@
 // The brief's rules, in terms of the saved rows. Only claims call these, and they call none of the
 // code that they judge, so one slip can't change both.
 import time { Date }
-import ./circle { Circle }
+import server/store
+import ./circle { Circle, Turn }
+import ./household { Household, HouseholdIndexes }
 import ./state { State }
 
 pub spec fn owns(db: State, account_id: Str, household_id: Str) -> Bool {
@@ -16,23 +18,29 @@ pub spec fn has_no_circle(db: State, household_id: Text) -> Bool {
 
 // ## Fit
 
-spec fn people_in(db: State, ids: [Text]) -> Int {
-  ids.sum(id => db.households.row(id)?.people else 0)
+type Households = store.Table<Text, Household, store.InMemory, HouseholdIndexes>
+
+spec fn people_in(households: Households, ids: [Text]) -> Int {
+  ids.sum(id => households.row(id)?.people else 0)
 }
 
 // Whether each member who hosts has room for the people of all the others.
-pub spec fn everyone_fits(db: State, members: [Text], hosts: [Text]) -> Bool {
+pub spec fn everyone_fits(households: Households, members: [Text], hosts: [Text]) -> Bool {
   every id in members {
-    db.households.row(id) is some(household)
+    households.row(id) is some(household)
       and if hosts.has(id) {
-        people_in(db, members) - household.people <= household.guest_room
+        people_in(households, members) - household.people <= household.guest_room
       }
   }
 }
 
 // Whether everyone would fit in every hosting home, if this household joined as a host.
 pub spec fn would_fit(db: State, household_id: Text, circle: Circle) -> Bool {
-  everyone_fits(db, circle.members + [household_id], circle.rotation.order + [household_id])
+  everyone_fits(
+    db.households,
+    circle.members + [household_id],
+    circle.rotation.order + [household_id],
+  )
 }
 
 // ## Suggestions
@@ -82,6 +90,17 @@ pub spec fn hosts_after_everyone(earlier: Circle, later: Circle, id: Text, today
     }
 }
 
+// Whether this is the newcomer's turn, with its date if the circle has entered that many.
+pub spec fn is_newcomers_turn(shown: Turn, circle: Circle, today: Date) -> Bool {
+  turn = newcomers_turn(circle, today)
+  shown.gatherings_before == turn
+    and if coming_dates(circle, today).get(turn) is some(date) {
+      shown.when == :on(date)
+    } else {
+      shown.when is not :on(_)
+    }
+}
+
 // ## Admissions
 
 pub spec fn leads(db: State, account_id: Str, circle_id: Text) -> Bool {
@@ -102,7 +121,7 @@ pub spec fn admits(
   before.circles.row(circle_id) is some(earlier)
     and after.circles.row(circle_id) is some(later)
     and later.members == earlier.members + [id]
-    and everyone_fits(after, later.members, later.rotation.order)
+    and everyone_fits(after.households, later.members, later.rotation.order)
     and keeps_next_three(earlier, later, today)
     and if is_host { hosts_after_everyone(earlier, later, id, today) }
 }

@@ -4,6 +4,7 @@ import time { Date }
 import server/backend { Now, Tx, User }
 import ./access
 import ./asking
+import ./brief
 import ./circle { Circle, Profile, Turn }
 import ./fit
 import ./households { Details }
@@ -33,10 +34,29 @@ pub data MyCircle {
 }
 
 export query mine(user: User, db: State, now: Now) -> MyCircle? {
+  // A member is shown their own circle's coming dates, each with the host whose turn it is.
+  claim if succeeds and result is some(shown) {
+    any circle_id: Text {
+      db.circles.row(circle_id) is some(saved)
+        and saved.members.any(id => brief.owns(db, user.id, id))
+        and shown.gatherings.map(it => it.date) == brief.coming_dates(saved, db.today(now))
+        and every turn, gathering in shown.gatherings {
+          gathering.host.id == brief.coming_host(saved, db.today(now), turn)
+        }
+    }
+  }
+
   describe(db, user, (try access.place(db, user, now)).circle, db.today(now))
 }
 
 pub fn describe(db: State, user: User, circle: Circle, today: Date) -> MyCircle {
+  claim if succeeds {
+    result.gatherings.map(it => it.date) == circle.dates
+      and every turn, gathering in result.gatherings {
+        gathering.host.id == circle.rotation.host(turn)
+      }
+  }
+
   homes = db.homes(circle)
   people = fit.headcount(homes)
   members = circle.members

@@ -53,15 +53,27 @@ export query matches(user: User, db: State, now: Now) -> Matches {
     }
   }
 
+  // The first turn that they're shown is the one that a welcome would give them today.
+  claim if succeeds {
+    result.suggestions.all(it => shows_first_turn(db, it, db.today(now)))
+  }
+
   (id, _) = access.own_household(db, user) else return Matches {}
   if db.circle_of(id) is not none { return Matches {} }
   matches_for(db, id, db.today(now))
+}
+
+spec fn shows_first_turn(db: State, shown: Suggestion, today: Date) -> Bool {
+  db.circles.row(shown.id) is some(circle)
+    and brief.is_newcomers_turn(shown.first_turn, circle, today)
 }
 
 pub fn matches_for(db: State, household_id: Str, today: Date) -> Matches {
   claim every id: Text {
     result.suggestions.any(it => it.id == id) == brief.may_ask(db, household_id, id, today)
   }
+
+  claim result.suggestions.all(it => shows_first_turn(db, it, today))
 
   household = db.household(household_id)
   var suggestions = List<Suggestion>(), mismatches = List<Mismatch>()
@@ -71,6 +83,7 @@ pub fn matches_for(db: State, household_id: Str, today: Date) -> Matches {
       brief.may_ask(db, household_id, suggested.id, today)
     }
 
+    invariant suggestions.all(it => shows_first_turn(db, it, today))
     invariant every earlier in ids[..done] {
       if brief.may_ask(db, household_id, earlier, today) { suggestions.any(it => it.id == earlier) }
     }

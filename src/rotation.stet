@@ -40,7 +40,7 @@ pub fn Rotation.with_host(self, id: Text) -> Rotation {
 
   // The newcomer gets the turn that they were shown, and nobody is dropped from the order.
   claim result.host(@newcomers_turn()) == id
-  claim every host in @order { result.order.has(host) }
+  claim every host: Text { result.order.has(host) == (@order.has(host) or host == id) }
 
   // That turn is their first, and every present host has one before it.
   claim if @next_turn_of(id) is none { result.next_turn_of(id) == @newcomers_turn() }

@@ -19,7 +19,7 @@ pub fn admissions_fit(before: State, after: State) -> Bool {
 
 // This reads the rows itself, so that a slip in `State.homes` or in fit.stet can't fool it too.
 fn holds_everyone(db: State, circle: Circle) -> Bool {
-  claim result == brief.everyone_fits(db, circle.members, circle.rotation.order)
+  claim result == brief.everyone_fits(db.households, circle.members, circle.rotation.order)
 
   people = circle.members.sum(id => db.households.get(id)?.people else 0)
   circle.members.all(id => {

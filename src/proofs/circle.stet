@@ -1,6 +1,8 @@
 // Lemmas about a circle.
 part of circle
 
+import ../state { State }
+
 // An admission counts off the gatherings that have passed, and then adds the member.
 pub proof fn joining_keeps_turns(
   earlier: Circle,
@@ -23,5 +25,24 @@ pub proof fn joining_keeps_turns(
       later.rotation.next_turn_of(host) is some(turn)
         and brief.coming_host(later, today, turn) == host
     }
+  }
+}
+
+pub proof fn joining_fits_as_foreseen(
+  db: State,
+  earlier: Circle,
+  later: Circle,
+  id: Text,
+  today: Date,
+) {
+  require later == earlier.as_of(today).with_member(id)
+  claim brief.everyone_fits(db.households, later.members, later.rotation.order)
+    == brief.would_fit(db, id, earlier)
+
+  prove later.members == earlier.members + [id]
+  prove every host in later.members { earlier.as_of(today).is_host(host) == earlier.is_host(host) }
+  prove every host in later.members { later.is_host(host) == (earlier.is_host(host) or host == id) }
+  prove every host in later.members {
+    later.is_host(host) == (earlier.rotation.order + [id]).has(host)
   }
 }
