@@ -2,7 +2,7 @@
 // test the user themselves.
 import calls
 import server/backend { User }
-import server/private_rows
+import server/private_rows { Private }
 import ./brief
 import ./circle { Circle }
 import ./household { Contact, Household }
@@ -23,6 +23,13 @@ pub fn required_household(db: State, user: User) -> (Text, Household) {
 
 // This is the only way to read an address or a phone number, as the claim in main.stet says.
 pub fn contact(db: State, user: User, household_id: Str) -> Contact? {
+  claim (result is not none)
+    == (brief.may_see_address(db, user.id, household_id)
+      and db.contacts.row(household_id)?.owner == household_id)
+  claim if result is some(found) {
+    db.contacts.row(household_id) == Private(household_id, found)
+  }
+
   (own_id, _) = try own_household(db, user)
   if own_id != household_id {
     (_, circle) = try db.circle_of(own_id)

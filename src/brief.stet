@@ -125,3 +125,14 @@ pub spec fn admits(
     and keeps_next_three(earlier, later, today)
     and if is_host { hosts_after_everyone(earlier, later, id, today) }
 }
+
+// ## Addresses
+
+// Whether it's the account's own household, or is in the same circle as the account's own.
+pub spec fn may_see_address(db: State, account_id: Str, household_id: Text) -> Bool {
+  owns(db, account_id, household_id) or any circle_id: Text {
+    db.circles.row(circle_id) is some(circle)
+      and circle.members.has(household_id)
+      and circle.members.any(id => owns(db, account_id, id))
+  }
+}

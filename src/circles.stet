@@ -7,6 +7,7 @@ import ./asking
 import ./brief
 import ./circle { Circle, Profile, Turn }
 import ./fit
+import ./household { Contact }
 import ./households { Details }
 import ./rotation { Rotation }
 import ./state { State }
@@ -46,10 +47,13 @@ export query mine(user: User, db: State, now: Now) -> MyCircle? {
     }
   }
 
-  describe(db, user, (try access.place(db, user, now)).circle, db.today(now))
+  circle = (try access.place(db, user, now)).circle
+  contacts = circle.members.map(id => access.contact(db, user, id))
+  describe(db, user, circle, contacts, db.today(now))
 }
 
-pub fn describe(db: State, user: User, circle: Circle, today: Date) -> MyCircle {
+// `contacts` has each member's, in the same order. privacy.stet needs them to be read beforehand.
+fn describe(db: State, user: User, circle: Circle, contacts: [Contact?], today: Date) -> MyCircle {
   claim if succeeds {
     result.gatherings.map(it => it.date) == circle.dates
       and every turn, gathering in result.gatherings {
@@ -60,12 +64,12 @@ pub fn describe(db: State, user: User, circle: Circle, today: Date) -> MyCircle 
   homes = db.homes(circle)
   people = fit.headcount(homes)
   members = circle.members
-    .map(id => member(db, user, circle, id, people))
+    .map(id => member(db, user, circle, contacts, id, people))
     .sorted_by(it => it.next_turn?.gatherings_before else Int.max_value())
 
   var gatherings = List<Gathering>()
   for turn, date in circle.dates {
-    host = member(db, user, circle, circle.rotation.host(turn), people)
+    host = member(db, user, circle, contacts, circle.rotation.host(turn), people)
     gatherings.push(Gathering { date, host })
   }
 
@@ -80,11 +84,19 @@ pub fn describe(db: State, user: User, circle: Circle, today: Date) -> MyCircle 
   }
 }
 
-fn member(db: State, user: User, circle: Circle, id: Str, people: Int) -> Member {
+fn member(
+  db: State,
+  user: User,
+  circle: Circle,
+  contacts: [Contact?],
+  id: Str,
+  people: Int,
+) -> Member {
   household = db.household(id)
+  at = circle.members.find(id) else panic("each host is a member")
   Member {
     id,
-    details: households.details_of(db, user, id),
+    details: households.as_details(household, contacts[at] else fail calls.not_found()),
     is_me: household.account_id == user.id,
     is_leader: id == circle.leader_id,
     has_account: household.account_id is not none,

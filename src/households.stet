@@ -38,8 +38,13 @@ export mutation update(user: User, edit db: State, change: Edit<Details>) -> Det
 
 // Fails unless the user may see this household's address.
 pub fn details_of(db: State, user: User, id: Str) -> Details {
-  Contact { address, phone } = access.contact(db, user, id) else fail calls.not_found()
-  Household { name, neighborhood, people, guest_room, .. } = db.household(id)
+  contact = access.contact(db, user, id) else fail calls.not_found()
+  as_details(db.household(id), contact)
+}
+
+pub fn as_details(saved: Household, contact: Contact) -> Details {
+  Household { name, neighborhood, people, guest_room, .. } = saved
+  Contact { address, phone } = contact
   Details { name, neighborhood, people, guest_room, address, phone }
 }
 

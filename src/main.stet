@@ -13,12 +13,24 @@ import server/http
 import server/private_rows
 import server/saved_state
 import ./access
+import ./circles
+import ./households
+import ./listing
 import ./people
+import ./privacy
 import ./routes
 import ./state { database }
 
 // Only access.contact can look inside a saved address or phone number.
 claim never uses private_rows.read_as except [access.contact]
+
+// Before you add to this list, add the export to privacy.stet.
+claim never uses access.contact except [
+  circles.mine,
+  households.mine,
+  households.update,
+  listing.update,
+]
 
 fn main() {
   system.private_file_modes()  // so that this machine's other users can't read what it saves
