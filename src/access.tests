@@ -4,13 +4,15 @@ import server/two_worlds
 import ./account { joined, signed_in }
 import ./answering { almaz_with_dates, applicant_to, seen_applicant, welcomed_by }
 import ./asking { ask_to_join, id_of_circle }
+import ./dates
 import ./listing
-import ./roster { member_id }
-import ./circle { profile_of }
-import ./circles { founder }
-import ./households { change_home, home, newcomer }
+import ./roster { member_id, order_of, three_hosts }
+import ./circle { day, profile_of }
+import ./circles { circle_of, founder }
+import ./households { Details, change_home, home, newcomer }
 import ./main { play }
 import ./people { invited }
+import ./parish
 
 // This fails if a user can see or change what's another's, or use what's only for staff. It finds
 // each export by itself, so keep it when you replace the example. If the app is meant to share
@@ -32,13 +34,22 @@ test "each route keeps users apart" with scenarios {
 test "only staff can tell what a member's email address is" with scenarios {
   set_time_limit(5m)
   two_worlds.run(play, worlds => {
-    (admin, (bo, _)) = (signed_in("admin"), invited("bo"))
+    (admin, (bo, _), (almaz, _)) = (signed_in("admin"), invited("bo"), invited("almaz", :leader))
     _ = worlds.secretly_either(
       owner: admin,
-      outsiders: [bo, anonymous()],
+      outsiders: [bo, almaz, anonymous()],
       () => admin.post_call(Server.people.invite("Ann", "ann@example.com", :member)),
       () => admin.post_call(Server.people.invite("Ann", "amy@example.com", :member)),
     )
+
+    almaz.send(Server.households.create(home("Almaz", 2, 20)))
+    almaz.send(Server.circles.start(profile_of("Mikael")))
+    bo.send(Server.households.create(home("Bo", 2, 20)))
+    ask_to_join(bo, "Mikael")
+    ask_again(bo, "Mikael")
+    almaz.send(Server.answering.welcome(seen_applicant(almaz, "Bo")))
+    almaz.send(Server.listing.add(true, home("Elder", 1, 20)))
+    use_leaders_writes(almaz)
   })
 }
 
@@ -46,16 +57,15 @@ test "nobody outside a circle can tell a member's address or phone" with scenari
   set_time_limit(5m)
   two_worlds.run(play, worlds => {
     almaz = almaz_with_dates()
-    former_member = welcomed_by(almaz, home("Bekele", 3, 11))
-    former_member.send(Server.roster.leave())
-    applicant = applicant_to(almaz, home("Hana", 3, 12))
-    other_leader = founder(home("Dawit", 2, 20), profile_of("Gabriel"))
+    (id, outsiders) = (member_id(almaz, "Almaz"), outsiders_to(almaz))
     _ = worlds.secretly_either(
       owner: almaz,
-      outsiders: [former_member, applicant, other_leader, signed_in("admin"), anonymous()],
-      () => move_house(almaz, "1 Elm Road", "555-0111"),
-      () => move_house(almaz, "22 Oak Avenue", "555-0122"),
+      outsiders: outsiders,
+      () => move_house(almaz, :elm),
+      () => move_house(almaz, :oak),
     )
+
+    for outsider in outsiders { guess_address(outsider, id, home("Almaz", 2, 20)) }
   })
 }
 
@@ -67,21 +77,122 @@ test "a leader can't tell the address or phone of someone who has only asked" wi
     worlds => {
       almaz = almaz_with_dates()
       hana = applicant_to(almaz, home("Hana", 3, 12))
+      (member, applicant) =
+        (welcomed_by(almaz, home("Bekele", 3, 11)), applicant_to(almaz, home("Yonas", 1, 12)))
       _ = worlds.secretly_either(
         owner: hana,
-        outsiders: [almaz],
-        () => move_house(hana, "1 Elm Road", "555-0111"),
-        () => move_house(hana, "22 Oak Avenue", "555-0122"),
+        outsiders: [almaz, member, applicant],
+        () => move_house(hana, :elm),
+        () => move_house(hana, :oak),
       )
+
+      guess_address(almaz, seen_applicant(almaz, "Hana").value.id, home("Hana", 3, 12))
+      use_leaders_writes(almaz)
+      ask_again(applicant, "Mikael")
+      leave_and_return(member, "Bekele", almaz)
     },
     except: ["POST /_calls/answering/welcome"],
   )
 }
 
-fn move_house(client: TestClient, address: Str, phone: Str) -> Reply {
+test "nobody outside a circle can tell the address or phone of a household with no account"
+    with scenarios {
+  set_time_limit(5m)
+  two_worlds.run(play, worlds => {
+    (almaz, elder) = (almaz_with_dates(), home("Elder", 1, 20))
+    almaz.send(Server.listing.add(true, elder))
+    id = member_id(almaz, "Elder")
+    outsiders = outsiders_to(almaz)
+    _ = worlds.secretly_either(
+      owner: almaz,
+      outsiders: outsiders,
+      () => almaz.post_call(Server.listing.update(id, calls.Edit.of(elder, moved(elder, :elm)))),
+      () => almaz.post_call(Server.listing.update(id, calls.Edit.of(elder, moved(elder, :oak)))),
+    )
+
+    for outsider in outsiders { guess_address(outsider, id, elder) }
+  })
+}
+
+// They move before they go, so this also fails if the circle keeps a copy of what it once could
+// see.
+test "a circle can't tell the address or phone of a household that has gone" with scenarios {
+  set_time_limit(5m)
+  two_worlds.run(play, worlds => {
+    (almaz, bekele, chaltu) = three_hosts()
+    (id, applicant) = (member_id(almaz, "Bekele"), applicant_to(almaz, home("Hana", 1, 12)))
+    _ = worlds.secretly_either(
+      owner: bekele,
+      outsiders: [almaz, chaltu, applicant],
+      () => move_and_leave(bekele, :elm),
+      () => move_and_leave(bekele, :oak),
+    )
+
+    for outsider in [almaz, chaltu] { guess_address(outsider, id, home("Bekele", 3, 11)) }
+    use_leaders_writes(almaz)
+    ask_again(applicant, "Mikael")
+  })
+}
+
+fn leave_and_return(member: TestClient, name: Str, leader: TestClient) {
+  member.send(Server.roster.leave())
+  ask_to_join(member, circle_of(leader).profile.name)
+  leader.send(Server.answering.welcome(seen_applicant(leader, name)))
+}
+
+fn ask_again(applicant: TestClient, circle_name: Str) {
+  applicant.send(Server.asking.withdraw(id_of_circle(applicant, circle_name)))
+  ask_to_join(applicant, circle_name)
+}
+
+fn move_and_leave(client: TestClient, street: Street) -> Reply {
+  expect move_house(client, street).status() == 200
+  client.post_call(Server.roster.leave())
+}
+
+// Returns a former member, an applicant, another circle's leader, an admin and a visitor.
+fn outsiders_to(leader: TestClient) -> List<TestClient> {
+  former_member = welcomed_by(leader, home("Bekele", 3, 11))
+  former_member.send(Server.roster.leave())
+  applicant = applicant_to(leader, home("Hana", 3, 12))
+  other_leader = founder(home("Dawit", 2, 20), profile_of("Gabriel"))
+  use_leaders_writes(other_leader)
+
+  admin = signed_in("admin")
+  admin.send(
+    Server.parish.name_leader(id_of_circle(applicant, "Mikael"), member_id(leader, "Almaz"))
+  )
+  [former_member, applicant, other_leader, admin, anonymous()]
+}
+
+// These only work if several of their arguments agree, so a test can't make them up.
+fn use_leaders_writes(leader: TestClient) {
+  (first, second) = (day("2027-12-05"), day("2027-12-12"))
+  leader.send(Server.dates.add([first]))
+  leader.send(Server.dates.move(first, second))
+  leader.send(Server.dates.cancel(second))
+  leader.send(Server.roster.reorder(calls.Seen.of(order_of(leader)), order_of(leader)))
+}
+
+// An edit is refused unless it began from what's saved. This guess is right in one of the worlds.
+fn guess_address(outsider: TestClient, id: Str, details: Details) {
+  guess = calls.Edit.of(moved(details, :elm), details)
+  _ = outsider.post_call(Server.listing.update(id, guess))
+  _ = outsider.post_call(Server.households.update(guess))
+}
+
+table Street | address: Str    | phone: Str {
+  elm        | "1 Elm Road"    | "555-0111"
+  oak        | "22 Oak Avenue" | "555-0122"
+}
+
+fn moved(details: Details, street: Street) -> Details {
+  Details { ..details, address: street.address, phone: street.phone }
+}
+
+fn move_house(client: TestClient, street: Street) -> Reply {
   saved = client.send(Server.households.mine()) else panic("they have no household")
-  moved = households.Details { ..saved, address, phone }
-  client.post_call(Server.households.update(calls.Edit.of(saved, moved)))
+  client.post_call(Server.households.update(calls.Edit.of(saved, moved(saved, street))))
 }
 
 // List what a lower role may use after `except`, so that a route that's added later is refused too.
@@ -126,7 +237,6 @@ fn fill_circle(leader: TestClient, name: Str) -> List<TestClient> {
   _ = applicant_to(leader, home("declined-{name}", 2, 20))
   leader.send(Server.answering.decline(seen_applicant(leader, "declined-{name}"), ""))
   applicant = applicant_to(leader, home("new-{name}", 2, 20))
-  applicant.send(Server.asking.withdraw(id_of_circle(applicant, name)))
-  ask_to_join(applicant, name)
+  ask_again(applicant, name)
   [member, applicant]
 }

@@ -12,7 +12,7 @@ pub fn member_id(client: TestClient, name: Str) -> Text {
     else panic("not a member")
 }
 
-fn order_of(client: TestClient) -> List<Text> {
+pub fn order_of(client: TestClient) -> List<Text> {
   circle_of(client).members.filter(it => it.next_turn is not none).map(it => copy it.id)
 }
 
