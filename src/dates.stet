@@ -45,6 +45,8 @@ fn dates_without(circle: Circle, date: Date) -> List<Date> {
 }
 
 fn with_dates(circle: Circle, dates: [Date]) -> Circle {
+  claim result == Circle { ..circle, dates: result.dates }
+
   var distinct = List<Date>()
   for date in dates.sorted() {
     if distinct.last() != date { distinct.push(date) }

@@ -86,7 +86,5 @@ pub fn disband(edit db: State, circle_id: Str) {
   members = db.circle(circle_id).members
   db.circles.remove(circle_id)
   for id in members { listing.forget_if_listed(edit db, id) }
-  for key in db.requests.all().keys() {
-    if key.1 == circle_id { db.requests.remove(key) }
-  }
+  db.remove_requests_to(circle_id)
 }

@@ -59,43 +59,58 @@ pub State is saved_state.Stored {
     State { parish, names: _, households: _, contacts: _, circles: _, requests: _ } = after
 
     everyone_fits = rules.admissions_fit(before, after)
-    tx.guard_rule("nobody is admitted unless everyone fits", everyone_fits)
+    kept_everyone_fits = tx.keeps_rule("nobody is admitted unless everyone fits", everyone_fits)
+    proved require kept_everyone_fits
 
     same_hosts = rules.admissions_keep_next_hosts(before, after, before.today(tx.now))
-    tx.guard_rule("an admission doesn't change the next three hosts", same_hosts)
+    kept_same_hosts = tx.keeps_rule("an admission doesn't change the next three hosts", same_hosts)
+    proved require kept_same_hosts
 
     was_asked = rules.admissions_were_asked_for(before, after)
-    tx.guard_rule("a household is only admitted if it asked", was_asked)
+    kept_was_asked = tx.keeps_rule("a household is only admitted if it asked", was_asked)
+    proved require kept_was_asked
 
     is_by_office = parish == before.parish or tx.role >= Role.staff.rank()
-    tx.guard_rule("only the office can change the parish's settings", is_by_office)
+    kept_is_by_office =
+      tx.keeps_rule("only the office can change the parish's settings", is_by_office)
+    proved require kept_is_by_office
 
     own_names = rules.names_are_their_owners(before, after, tx)
-    tx.guard_rule("only staff can set someone else's name", own_names)
+    kept_own_names = tx.keeps_rule("only staff can set someone else's name", own_names)
+    proved require kept_own_names
 
     own_households = rules.households_are_their_keepers(before, after, tx)
     tx.guard_rule("only its keeper can change a household", own_households)
 
     started_by_leaders = rules.circles_are_started_by_leaders(before, after, tx)
-    tx.guard_rule("a circle starts with just its leader", started_by_leaders)
+    kept_started_by_leaders =
+      tx.keeps_rule("a circle starts with just its leader", started_by_leaders)
+    proved require kept_started_by_leaders
 
     run_by_leaders = rules.circles_are_run_by_leaders(before, after, tx)
-    tx.guard_rule("only its leader can change a circle", run_by_leaders)
+    kept_run_by_leaders = tx.keeps_rule("only its leader can change a circle", run_by_leaders)
+    proved require kept_run_by_leaders
 
     own_requests = rules.requests_are_their_askers(before, after, tx)
-    tx.guard_rule("nobody asks or withdraws in another's name", own_requests)
+    kept_own_requests = tx.keeps_rule("nobody asks or withdraws in another's name", own_requests)
+    proved require kept_own_requests
 
     answered_by_leaders = rules.requests_are_answered_by_leaders(before, after, tx)
-    tx.guard_rule("only a circle's leader answers its requests", answered_by_leaders)
+    kept_answered_by_leaders =
+      tx.keeps_rule("only a circle's leader answers its requests", answered_by_leaders)
+    proved require kept_answered_by_leaders
 
     settled_once = rules.requests_are_settled_once(before, after)
-    tx.guard_rule("a request is settled once, as it was written", settled_once)
+    kept_settled_once = tx.keeps_rule("a request is settled once, as it was written", settled_once)
+    proved require kept_settled_once
 
     requests_last = rules.requests_last_as_long_as_their_circles(before, after)
-    tx.guard_rule("a request is only deleted with its circle", requests_last)
+    kept_requests_last = tx.keeps_rule("a request is only deleted with its circle", requests_last)
+    proved require kept_requests_last
 
     declines_stand = rules.declines_stand(before, after, before.today(tx.now))
-    tx.guard_rule("a decline stands for 30 days", declines_stand)
+    kept_declines_stand = tx.keeps_rule("a decline stands for 30 days", declines_stand)
+    proved require kept_declines_stand
   }
 
   fn invariants(before: State, after: State, edit checks: saved_state.Checks) {
@@ -163,4 +178,14 @@ pub fn State.is_waiting(self, household_id: Str, circle_id: Str) -> Bool {
 
 pub fn State.settle_request(edit self, household_id: Str, circle_id: Str, status: Status) {
   _ = @requests.update((household_id, circle_id), request => { request.status = status })
+}
+
+pub fn State.remove_requests_to(edit self, circle_id: Str) {
+  claim every key: (Text, Text) {
+    @requests.row(key) == if key.1 == circle_id { none } else { (old @requests).row(key) }
+  }
+
+  for key in @requests.all().keys() {
+    if key.1 == circle_id { @requests.remove(key) }
+  }
 }
