@@ -101,6 +101,25 @@ pub spec fn is_newcomers_turn(shown: Turn, circle: Circle, today: Date) -> Bool 
     }
 }
 
+// Whether this change ended the household's turns in its circle, and left the dates and the others'
+// order alone. `as_of` has its own claims, about `coming_dates` and `coming_host`.
+pub spec fn ends_turns(
+  before: State,
+  after: State,
+  circle_id: Text,
+  id: Text,
+  today: Date,
+) -> Bool {
+  before.circles.row(circle_id) is some(earlier)
+    and after.circles.row(circle_id) is some(later)
+    and earlier.members.has(id)
+    and not later.rotation.order.has(id)
+    and later.dates == coming_dates(earlier, today)
+    and if earlier.is_sound() {
+      later.rotation.keeps_order_of(earlier.as_of(today).rotation, id)
+    }
+}
+
 // ## Admissions
 
 pub spec fn leads(db: State, account_id: Str, circle_id: Text) -> Bool {

@@ -50,12 +50,15 @@ pub CircleIndexes is store.Indexes<Text, Circle> {
 
 // Leaves out the gatherings that have passed. Today's is still to come.
 pub fn Circle.as_of(self, today: Date) -> Circle {
+  claim result == Circle { ..self, rotation: result.rotation, dates: result.dates }
   claim result.dates == brief.coming_dates(self, today)
+  claim every id: Text { result.is_host(id) == @is_host(id) }
   claim every turn: Size {
     result.rotation.host(turn) == brief.coming_host(self, today, turn)
   }
 
   claim result.rotation.newcomers_turn() == brief.newcomers_turn(self, today)
+  claim if @is_sound() { result.is_sound() }
 
   passed = @dates.count(date => date < today)
   Circle {
@@ -68,12 +71,32 @@ pub fn Circle.as_of(self, today: Date) -> Circle {
 pub fn Circle.is_host(self, id: Str) -> Bool { @rotation.order.has(id) }
 
 pub fn Circle.with_member(self, id: Text, is_host: Bool = true) -> Circle {
+  claim result == Circle { ..self, members: result.members, rotation: result.rotation }
+  claim result.members == @members + [id]
+  claim every host: Text {
+    result.is_host(host) == (@is_host(host) or (is_host and host == id))
+  }
+
+  claim every turn in 0..@rotation.newcomers_turn() {
+    result.rotation.host(turn) == @rotation.host(turn)
+  }
+
+  claim if is_host { result.rotation.host(@rotation.newcomers_turn()) == id }
+  claim if @is_sound() and not @members.has(id) { result.is_sound() }
+
   rotation = if is_host { @rotation.with_host(id) } else { copy @rotation }
   Circle { ..self, members: @members + [id], rotation }
 }
 
 // Nobody is made to stay, so if the last host goes, the leader hosts.
 pub fn Circle.without_member(self, id: Str) -> Circle {
+  claim every member: Text {
+    result.members.has(member) == (@members.has(member) and member != id)
+  }
+
+  claim if @is_sound() and id != @leader_id { result.is_sound() }
+  claim if @is_sound() { result.rotation.keeps_order_of(@rotation, id) }
+
   rotation = @rotation.without_host(id) else Rotation { order: [@leader_id] }
   Circle { ..self, members: @members.filter(member => member != id), rotation }
 }
@@ -101,7 +124,24 @@ fn Circle.time_of(self, turn: Int) -> When {
   :around(last.plus_months(turn - @dates.size + 1) else return :unscheduled)
 }
 
+// Its leader and hosts are among its members, nobody is listed twice, and its dates are in order.
+pub spec fn Circle.is_sound(self) -> Bool {
+  @members.has(@leader_id)
+    and @members.all_distinct(id => id)
+    and @rotation.is_sound()
+    and (every host in @rotation.order { @members.has(host) })
+    and are_ascending(@dates)
+}
+
+pub spec fn are_ascending(dates: [Date]) -> Bool {
+  every later in 0..dates.size {
+    every earlier in 0..later { dates[earlier] < dates[later] }
+  }
+}
+
 pub fn Circle.is_well_formed(self) -> Bool {
+  claim result == @is_sound()
+
   Rotation { lead_in, order } = @rotation
   @members.has(@leader_id)
     and order.all(id => @members.has(id))

@@ -4,7 +4,7 @@ import calls
 import time { Date }
 import server/backend { Now, User }
 import ./access
-import ./circle { Circle }
+import ./circle { Circle, are_ascending }
 import ./state { State }
 
 const most_days_ahead = 3 * 365 + 1
@@ -46,9 +46,15 @@ fn dates_without(circle: Circle, date: Date) -> List<Date> {
 
 fn with_dates(circle: Circle, dates: [Date]) -> Circle {
   claim result == Circle { ..circle, dates: result.dates }
+  claim are_ascending(result.dates)
+  claim every date: Date { result.dates.has(date) == dates.has(date) }
 
   var distinct = List<Date>()
-  for date in dates.sorted() {
+  sorted = dates.sorted()
+  for done, date in sorted {
+    invariant are_ascending(distinct) and distinct.last() == sorted[..done].last()
+    invariant every known: Date { distinct.has(known) == sorted[..done].has(known) }
+
     if distinct.last() != date { distinct.push(date) }
   }
 

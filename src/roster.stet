@@ -2,6 +2,7 @@
 import calls { Seen }
 import server/backend { Now, User }
 import ./access
+import ./brief
 import ./circle { Circle }
 import ./fit
 import ./listing
@@ -27,6 +28,12 @@ export mutation reorder(
 }
 
 export mutation excuse(user: User, edit db: State, now: Now, id: Text) {
+  claim if succeeds {
+    any circle_id: Text {
+      brief.ends_turns(old db, db, circle_id, id, (old db).today(now))
+    }
+  }
+
   place = access.leader_of(db, user, now, id)
   rotation = place.circle.rotation.without_host(id)
     else fail calls.invalid("A circle needs at least one host.")
@@ -61,10 +68,24 @@ pub fn set_leader(edit db: State, circle_id: Str, id: Text) {
 }
 
 export mutation remove(user: User, edit db: State, now: Now, id: Text) {
+  claim if succeeds {
+    any circle_id: Text {
+      brief.ends_turns(old db, db, circle_id, id, (old db).today(now))
+    }
+  }
+
   take_out(edit db, access.leader_of(db, user, now, id), id)
 }
 
 export mutation leave(user: User, edit db: State, now: Now) {
+  claim every id: Text {
+    if succeeds and brief.owns(old db, user.id, id) {
+      any circle_id: Text {
+        brief.ends_turns(old db, db, circle_id, id, (old db).today(now))
+      }
+    }
+  }
+
   place = access.place(db, user, now) else fail calls.invalid("You aren't in a circle.")
   take_out(edit db, place, place.household_id)
 }

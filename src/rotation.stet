@@ -8,6 +8,11 @@ pub const settled_turns = 3
 // circle of one or two ever needs a lead-in, since its next three hosts include a repeat.
 pub data Rotation { lead_in: List<Text> = [], order: List<Text> } where @order.size > 0
 
+// Each host is in the order once, and the lead-in has only hosts.
+pub spec fn Rotation.is_sound(self) -> Bool {
+  @order.all_distinct(id => id) and every id in @lead_in { @order.has(id) }
+}
+
 pub fn Rotation.host(self, turn: Int) -> Text {
   require turn >= 0
 
@@ -48,6 +53,8 @@ pub fn Rotation.with_host(self, id: Text) -> Rotation {
     result.next_turn_of(host) is some(turn) and turn < @newcomers_turn()
   }
 
+  claim if @is_sound() and not @order.has(id) { result.is_sound() }
+
   match (@lead_in.size, @order.size) {
     (0, 1) => Rotation { lead_in: @order + @order, order: @order + [id] }
     (1, 1) => Rotation { lead_in: @lead_in + @order, order: @order + [id] }
@@ -57,23 +64,30 @@ pub fn Rotation.with_host(self, id: Text) -> Rotation {
 }
 
 // How many of the first `count` gatherings this household hosts.
-spec fn Rotation.turns_of(self, id: Str, count: Size) -> Int {
+pub spec fn Rotation.turns_of(self, id: Str, count: Size) -> Int {
   claim 0 <= result <= count
 
   if count == 0 { 0 } else { @turns_of(id, count - 1) + Int(@host(count - 1) == id) }
+}
+
+// Whether each turn of the others has just moved up, by the turns that this household freed.
+pub spec fn Rotation.keeps_order_of(self, earlier: Rotation, id: Str) -> Bool {
+  every turn: Size {
+    earlier.host(turn) == id or @host(turn - earlier.turns_of(id, turn)) == earlier.host(turn)
+  }
 }
 
 // Returns none if nobody would be left to host.
 pub fn Rotation.without_host(self, id: Str) -> Rotation? {
   claim (result is none) == every host in @order { host == id }
   claim if result is some(rest) { rest.next_turn_of(id) is none }
-
-  // The others keep their order. Each of their turns just moves up, by the turns that were freed.
   claim if result is some(rest) {
-    every turn: Size {
-      @host(turn) == id or rest.host(turn - @turns_of(id, turn)) == @host(turn)
-    }
+    every host: Text { rest.order.has(host) == (@order.has(host) and host != id) }
   }
+
+  claim if @is_sound() and result is some(rest) { rest.is_sound() }
+
+  claim if result is some(rest) { rest.keeps_order_of(self, id) }
 
   order = @order.filter(host => host != id)
   if order.is_empty() { return none }
@@ -92,6 +106,7 @@ pub fn Rotation.after(self, count: Size) -> Rotation {
   // Time passing never changes who hosts a gathering that's still to come.
   claim every turn: Size { result.host(turn) == @host(count + turn) }
   claim is_permutation(result.order, @order)
+  claim if @is_sound() { result.is_sound() }
 
   if count <= @lead_in.size {
     return Rotation { lead_in: @lead_in[count..], order: @order }

@@ -21,10 +21,9 @@ pub proof fn joining_keeps_turns(
   current = earlier.as_of(today).rotation
   prove every host in earlier.rotation.order { current.order.has(host) }
   prove every host in current.order {
-    if is_host {
-      later.rotation.next_turn_of(host) is some(turn)
-        and brief.coming_host(later, today, turn) == host
-    }
+    current.next_turn_of(host) is some(turn)
+      and turn < current.newcomers_turn()
+      and brief.coming_host(later, today, turn) == host
   }
 }
 
