@@ -26,7 +26,9 @@ export mutation create(user: User, edit db: State, edit tx: Tx, details: Details
     fail calls.invalid("You've already described your household.")
   }
 
-  save(edit db, tx.new_id(), user.id, details)
+  id = tx.new_id()
+  if db.households.has(id) { panic("a new id is never in use") }
+  save(edit db, id, user.id, details)
 }
 
 export mutation update(user: User, edit db: State, change: Edit<Details>) -> Details {

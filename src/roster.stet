@@ -17,6 +17,15 @@ export mutation reorder(
   seen: Seen<List<Text>>,
   order: List<Text>,
 ) {
+  // The order is saved as it was given, and gains or loses no host.
+  claim if succeeds {
+    any circle_id: Text {
+      (old db).circles.row(circle_id) is some(earlier)
+        and db.circles.row(circle_id)?.rotation == Rotation { order }
+        and every id: Text { order.has(id) == earlier.is_host(id) }
+    }
+  }
+
   place = access.leaders_place(db, user, now)
   current = place.circle.rotation.hosts_by_next_turn()
   seen.check_unchanged(current, message: "The hosting order has changed since you saw it.")
@@ -24,6 +33,9 @@ export mutation reorder(
     fail calls.invalid("The order has to have each host once.")
   }
 
+  prove is_permutation(order, place.circle.rotation.order)
+  prove every id: Text { order.has(id) == place.circle.is_host(id) }
+  proof permutation_distinct(order, place.circle.rotation.order, id => id)
   db.circles.put(place.circle_id, Circle { ..place.circle, rotation: Rotation { order } })
 }
 
@@ -103,9 +115,53 @@ export mutation close(user: User, edit db: State, now: Now) {
   disband(edit db, access.leaders_place(db, user, now).circle_id)
 }
 
+spec fn is_listed_in(db: State, circle_id: Text, id: Text) -> Bool {
+  db.circles.row(circle_id) is some(circle)
+    and circle.members.has(id)
+    and db.households.row(id) is some(household)
+    and household.account_id is none
+}
+
 pub fn disband(edit db: State, circle_id: Str) {
+  claim identical(db, State {
+    ..old db,
+    circles: db.circles,
+    requests: db.requests,
+    households: db.households,
+    contacts: db.contacts,
+  })
+
+  claim every id: Text {
+    db.circles.row(id) == if id == circle_id { none } else { (old db).circles.row(id) }
+  }
+
+  claim every key: (Text, Text) {
+    db.requests.row(key) == if key.1 == circle_id { none } else { (old db).requests.row(key) }
+  }
+
+  claim every id: Text {
+    if is_listed_in(old db, circle_id, id) {
+      db.households.row(id) is none and db.contacts.row(id) is none
+    } else {
+      db.households.row(id) == (old db).households.row(id)
+        and db.contacts.row(id) == (old db).contacts.row(id)
+    }
+  }
+
   members = db.circle(circle_id).members
   db.circles.remove(circle_id)
-  for id in members { listing.forget_if_listed(edit db, id) }
+  for done, id in members {
+    invariant every other: Text {
+      if members[..done].has(other) and is_listed_in(old db, circle_id, other) {
+        db.households.row(other) is none and db.contacts.row(other) is none
+      } else {
+        db.households.row(other) == (old db).households.row(other)
+          and db.contacts.row(other) == (old db).contacts.row(other)
+      }
+    }
+
+    listing.forget_if_listed(edit db, id)
+  }
+
   db.remove_requests_to(circle_id)
 }

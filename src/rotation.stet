@@ -32,6 +32,8 @@ pub fn Rotation.next_turn_of(self, id: Str) -> Int? {
 }
 
 pub fn Rotation.hosts_by_next_turn(self) -> List<Text> {
+  claim is_permutation(result, @order)
+
   @order.sorted_by(id => @next_turn_of(id) else panic("each host has a turn"))
 }
 

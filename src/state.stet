@@ -12,6 +12,7 @@ import ./household { Contact, Household, HouseholdIndexes }
 import ./request { Request, RequestIndexes, Status }
 import ./roles { Role }
 import ./rules
+import ./valid
 
 // A form shows the message that follows each `where`.
 pub type UserName = Text
@@ -111,6 +112,11 @@ pub State is saved_state.Stored {
     declines_stand = rules.declines_stand(before, after, before.today(tx.now))
     kept_declines_stand = tx.keeps_rule("a decline stands for 30 days", declines_stand)
     proved require kept_declines_stand
+
+    if not tx.skips_proof {
+      proved require if valid.is_valid(before) { own_households }
+      proved require if valid.is_valid(before) { valid.is_valid(after) }
+    }
   }
 
   fn invariants(before: State, after: State, edit checks: saved_state.Checks) {
@@ -126,6 +132,13 @@ pub State is saved_state.Stored {
     })
 
     checks.guard_rule("a member's household isn't deleted", members_stay)
+
+    // A server starts from no rows, so this refuses any that it's given which aren't valid.
+    rows_agree = before.households.size() > 0 or valid.has_valid_rows(after)
+    checks.guard_rule("the saved rows agree with one another", rows_agree)
+    proved require if valid.is_valid(before) and rows_agree and checks.have_passed() {
+      valid.is_valid(after)
+    }
   }
 }
 

@@ -22,7 +22,7 @@ fn request_that_is(status: Status) -> Request {
 }
 
 // Almaz leads a circle that Bekele is in, and that Hana has asked to join. She declined Yonas on
-// March 1. Dawit leads another.
+// March 1. Dawit leads another, and has listed a household in it.
 fn small_parish() -> State {
   var db = State {}
   db.households.put("a", home_of("almaz"))
@@ -30,8 +30,9 @@ fn small_parish() -> State {
   db.households.put("h", home_of("hana"))
   db.households.put("y", home_of("yonas"))
   db.households.put("d", home_of("dawit"))
+  db.households.put("l", home_of(none))
   db.circles.put("1", circle_with(["a", "b"]))
-  db.circles.put("9", circle_with(["d"]))
+  db.circles.put("9", circle_with(["d", "l"]))
   db.requests.put(("h", "1"), request_that_is(:waiting))
   db.requests.put(("y", "1"), request_that_is(:declined(day("2027-03-01"), "")))
   db
@@ -200,4 +201,48 @@ test "only the office can change the parish's settings, or close another's circl
     .contains("only the office")
   expect refusal("hana", :leader, db => db.circles.remove("1")).contains("only its leader")
   expect refusal("zed", :staff, db => db.circles.remove("1")) == ""
+}
+
+test "a member may take themselves out of a circle, and nobody else" {
+  rule = "only its leader can change"
+  without_bekele = circle_with(["a", "b"]).without_member("b")
+  expect refusal("bekele", db => db.circles.put("1", without_bekele)) == ""
+  expect refusal("dawit", :leader, db => db.circles.put("1", without_bekele)).contains(rule)
+  expect refusal("zed", :admin, db => db.circles.put("1", without_bekele)).contains(rule)
+
+  with_new_dates = Circle { ..without_bekele, dates: [day("2027-03-21")] }
+  expect refusal("bekele", db => db.circles.put("1", with_new_dates)).contains(rule)
+}
+
+test "only the leader or the office names a new leader" {
+  led_by_bekele = Circle { ..circle_with(["a", "b"]), leader_id: "b" }
+  expect refusal("almaz", db => db.circles.put("1", led_by_bekele)) == ""
+  expect refusal("zed", :staff, db => db.circles.put("1", led_by_bekele)) == ""
+  expect refusal("bekele", :leader, db => db.circles.put("1", led_by_bekele))
+    .contains("only its leader")
+}
+
+test "a household with no account is kept by its own circle's leader" {
+  (other, role) = each(("almaz", Role.leader), ("bekele", Role.member), ("zed", Role.admin))
+  larger = Household { ..home_of(none), people: 3 }
+  contact = Private("l", Contact { address: "1 Elm Street", phone: "" })
+  expect refusal("dawit", db => db.households.put("l", larger)) == ""
+  expect refusal("dawit", db => db.contacts.put("l", contact)) == ""
+  expect refusal(other, role, db => db.households.put("l", larger)).contains("only its keeper")
+  expect refusal(other, role, db => db.contacts.put("l", contact)).contains("only its keeper")
+}
+
+test "the saved rows are tested in full when there were no households before, as at a start" {
+  var db = State {}, tx = saved_state.fake_tx("", Moment.epoch(), 0)
+  db.requests.put(("h", "1"), request_that_is(:waiting))
+  saved_state.run_rules(db, db, edit tx)
+  expect tx.broken_rule?.text() == "the saved rows agree with one another"
+}
+
+test "a waiting request is from a household with an account and no circle, to one that exists" {
+  var db = small_parish()
+  expect valid.has_valid_rows(db)
+  key = each(("b", "1"), ("b", "9"), ("l", "1"), ("nobody", "1"), ("y", "nowhere"))
+  db.requests.put(key, request_that_is(:waiting))
+  expect not valid.has_valid_rows(db)
 }
