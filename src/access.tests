@@ -69,6 +69,28 @@ test "nobody outside a circle can tell a member's address or phone" with scenari
   })
 }
 
+// This covers asking/waiting, in which the first test finds nothing that's one user's alone.
+test "only a circle's leader and the office can tell that a household has asked" with scenarios {
+  set_time_limit(5m)
+  two_worlds.run(play, worlds => {
+    almaz = almaz_with_dates()
+    member = welcomed_by(almaz, home("Bekele", 3, 11))
+    applicant = applicant_to(almaz, home("Yonas", 1, 12))
+    other_leader = founder(home("Dawit", 2, 20), profile_of("Gabriel"))
+    hana = newcomer(home("Hana", 3, 12))
+    asking_to_join = Server.asking.ask(id_of_circle(hana, "Mikael"), "We've just moved.")
+    _ = worlds.secretly(
+      owner: hana,
+      outsiders: [member, applicant, other_leader],
+      () => hana.post_call(asking_to_join),
+    )
+
+    use_leaders_writes(other_leader)
+    ask_again(applicant, "Mikael")
+    leave_and_return(member, "Bekele", almaz)
+  })
+}
+
 // A welcome is left out, since it makes them a member, whose address the leader may see.
 test "a leader can't tell the address or phone of someone who has only asked" with scenarios {
   set_time_limit(5m)
@@ -206,11 +228,19 @@ const only_for_admins = """
 fn set_up_users(name: Str) -> Customer {
   (user, signed_out, admin) =
     (founder(home(name, 2, 20), profile_of(name)), joined("old-{name}"), signed_in("admin"))
-  change_home(user, home(name, 2, 30))
-  others = fill_circle(user, name)
   expect signed_out.post("/_calls/sign_out", "").status() == 204
   ((clerk, _), (leaver, leaver_id)) =
     (invited("clerk-{name}", :staff), invited("left-{name}", :staff))
+  leaver.send(Server.households.create(home("left-{name}", 2, 20)))
+  ask_to_join(leaver, name)
+  user.send(Server.answering.welcome(seen_applicant(user, "left-{name}")))
+  others = fill_circle(user, name)
+
+  // The test takes a name of one word for an id, and would stop at one that another user may take.
+  for number, person in [user] + others {
+    change_home(person, home("{name} family {number}", 2, 30))
+  }
+
   Customer {
     people: [user] + others,
     staff: [copy admin, copy clerk],  // They may see every user's data.
@@ -226,8 +256,8 @@ fn set_up_users(name: Str) -> Customer {
 // Takes a circle through each kind of change. Returns a member, and someone who is waiting.
 fn fill_circle(leader: TestClient, name: Str) -> List<TestClient> {
   member = welcomed_by(leader, home("member-{name}", 2, 20))
-  order = [member_id(leader, name), member_id(leader, "member-{name}")]
-  leader.send(Server.roster.reorder(calls.Seen.of(order), order))
+  leave_and_return(member, "member-{name}", leader)
+  use_leaders_writes(leader)
 
   elder = home("elder-{name}", 1, 20)
   leader.send(Server.listing.add(true, elder))
