@@ -3,6 +3,7 @@ import calls
 import time { Date }
 import server/backend { Now, User }
 import ./access
+import ./brief
 import ./matching { Obstacle, Suggestion }
 import ./request { Note, Request }
 import ./state { State }
@@ -22,6 +23,13 @@ export query waiting(user: User, db: State, now: Now) -> Waiting? {
 }
 
 export mutation ask(user: User, edit db: State, now: Now, circle_id: Text, note: Note) {
+  // A request can't get around the suggestions.
+  claim every id: Text {
+    if succeeds and brief.owns(old db, user.id, id) {
+      brief.may_ask(old db, id, circle_id, (old db).today(now))
+    }
+  }
+
   (id, _) = access.required_household(db, user)
   check_is_unattached(db, id)
   if not db.circles.has(circle_id) { fail calls.not_found("That circle no longer meets.") }

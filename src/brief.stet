@@ -1,5 +1,5 @@
-// The brief's rules, in terms of the saved rows. Only claims call these, and they call none of the
-// code that they judge, so one slip can't change both.
+// The brief's rules, in terms of the saved rows. Only claims call these. Keep them apart from the
+// code that they judge, however alike they look, so that one slip can't change both.
 import time { Date }
 import server/store
 import ./circle { Circle, Turn }

@@ -54,7 +54,8 @@ pub State is saved_state.Stored {
   keeps_jobs = true
   staff_role = Role.staff.rank()  // The lowest rank for an export that takes `Staff`.
 
-  // If a change breaks one of these, nothing is saved. state.tests breaks each on purpose.
+  // Every route is proved to keep these. If a change broke one even so, nothing would be saved.
+  // state.tests breaks each on purpose.
   fn rules(before: State, after: State, edit tx: saved_state.Tx) {
     // A new table won't compile until it's listed here, as a reminder to give it a rule.
     State { parish, names: _, households: _, contacts: _, circles: _, requests: _ } = after
@@ -113,6 +114,7 @@ pub State is saved_state.Stored {
     kept_declines_stand = tx.keeps_rule("a decline stands for 30 days", declines_stand)
     proved require kept_declines_stand
 
+    // These two only hold of a change that starts from valid rows, which is every change.
     if not tx.skips_proof {
       proved require if valid.is_valid(before) { own_households }
       proved require if valid.is_valid(before) { valid.is_valid(after) }
@@ -186,6 +188,9 @@ pub fn State.waiting_for(self, circle_id: Str) -> List<Text> {
 }
 
 pub fn State.is_waiting(self, household_id: Str, circle_id: Str) -> Bool {
+  // The rules and the code both call this, so only this claim would notice a mistake in it.
+  claim result == (@requests.row((household_id, circle_id))?.status == :waiting)
+
   @requests.get((household_id, circle_id)) is some(request) and request.status is :waiting
 }
 
