@@ -19,6 +19,8 @@ The brief leaves these open. Each line says what the app does today.
 6. Only the leader changes a circle's details, dates and hosting order. A member may leave, and the office may name another leader or close the circle.
 7. Only I can change my household. One that has no account is kept by its circle's leader.
 8. A household is in at most one circle. A circle's leader and hosts are among its members, and it always has a host.
+9. Only I can make or withdraw my request, and only that circle's leader can answer it, once. It's only deleted when the circle closes, and a decline stands for 30 days.
+10. A household that's waiting for an answer is in no circle, so a leader can't add me again after I've left unless I ask again.
 
 Who may see and do what:
 
@@ -35,7 +37,7 @@ Who may see and do what:
 - A turn that's beyond the entered dates is shown as a month, counting one gathering a month.
 - Suggestions in my own neighborhood come first, and then those where I'd host soonest.
 - A gathering has passed once its day has ended in the parish's time zone, which is UTC until the office sets it. With no dates entered, the order stands still.
-- Hosts follow the order, and not the dates. If a date is canceled or a host leaves, the later turns move along.
+- Hosts follow the order, and not the dates. If a date is canceled or a host leaves, the later turns move along in the same order.
 - A date can be from today to three years ahead, and one that has passed can't be changed.
 - A household that was declined can ask the same circle again after 30 days, and any other at once.
 - A leader can stop taking requests, and can still answer those that are waiting.

@@ -8,22 +8,36 @@ A web app for an Ethiopian Orthodox parish. It shows a newcomer the fellowship c
 
 That needs Node 22.15 or later, and some tests need Chromium. Anyone can create an account with a mailed code, and `stet run` prints the mail. Sign in as the admin, set the time zone under Parish, and make someone a leader under Accounts and roles. They can then start a circle. Admins can demote or disable each other.
 
-The server is in src/, and the page in site/. Start reading at src/fit.stet, src/rotation.stet, src/rules.stet and src/access.stet.
+The server is in src/, and the page in site/. Start reading at src/brief.stet, which states the main rules, and then src/fit.stet, src/rotation.stet, src/rules.stet and src/access.stet.
 
 ## What's proved, and what's tested
-Proved:
-- Given a circle's homes, a newcomer is said to fit exactly when everyone would fit in every hosting home, their own included. Collecting those homes, and listing the suggestions, is only tested.
-- Adding a host to a hosting order leaves its next three hosts as they were, and drops nobody.
-- Moving an order on by some gatherings doesn't change who hosts the later ones. Counting the gatherings that have passed is only tested.
+Proved of what the server answers and does:
+- **Suggestions.** A household with no circle is offered exactly the open circles where everyone would fit in every hosting home, its own included, apart from any that declined it in the last 30 days. The homes are the circle's own saved households. No other circle can be asked.
+- **Admissions.** After a welcome or a listing everyone fits, and the next three hosts and all the coming dates are as they were, with the gatherings that have passed counted off. A leader's welcome succeeds if the request is still waiting, is as they saw it, and fits.
+- **First turns.** A new host's first turn comes after every present host has had one, and no turn before it changes. It's the turn that a suggestion shows that day, with its date if that has been entered.
+- **Leaving.** When a host leaves, or is removed or excused, the dates stay and the other hosts' turns move up in the same order.
+- **The schedule.** The gatherings that a member is sent are their own circle's coming dates, each with the host whose turn it is.
+- **Addresses.** The one function that can read an address or a phone number answers only that household and the present members of its circle. Changing one makes no difference to what anyone else gets from the queries and the two edits that src/privacy.stet lists, refusals included, or to the office's overview. The compiler checks that no other export reads one.
 
-Checked on every save, which is refused if one is broken:
-- Nobody is admitted unless everyone fits, and the next three hosts and their dates stay the same.
-- A household that has an account is only admitted if it asked.
-- Only the people that NOTES.md names can change a household or a circle.
+Proved of every route that saves, including any that's added later, and checked on every save too:
+- Nobody is admitted unless everyone fits, and the next three hosts and the dates stay the same.
+- Only a circle's leader admits a household, and one that's already saved only if it's waiting for that circle.
+- Only the people that NOTES.md names can change a household, a circle or the parish's settings.
+- Only a household makes or withdraws its request, and only that circle's leader answers it. It's settled once, is only deleted with its circle, and a decline stands for 30 days.
+- A circle's leader and hosts are among its members, each member's household exists, and a household is in at most one circle and waits for at most one.
 
-Only tested:
-- Only a circle's members see its addresses. The compiler checks that just one function can read a saved address, and a test checks that an outsider's replies are the same whatever the address is.
-- The Ethiopian calendar, the dates, and everything that the page shows.
+It's also proved that no route leaves a household both waiting and in a circle. That isn't checked on each save, but a new build won't start on rows that break it.
+
+The proofs stop at these, which are only tested:
+- Which day it is in the parish's time zone. The claims take that from the same function as the code.
+- How a saved hosting order is read as a host for each turn, which they also share. src/main.tests plays generated histories of a circle, and checks its turns by what people are sent.
+- Signing in, and Stet's store. The proofs trust them to give the right user and rows.
+- That other valid requests are accepted. A proof says nothing of a call that panics, or of how long one takes.
+- That no other write gives an address away. Tests vary that of a member, an applicant, a household with no account and one that has left, and compare all that outsiders are sent.
+- The order of suggestions, the month shown for a turn beyond the last date, the other figures that are shown, the limits on dates, and that a new leader has an account.
+- The Ethiopian calendar, and everything that the page does with the server's answers.
+
+The generated access test tries every route, and prints two notes. It finds nothing private to look for in asking/waiting, so another test checks that outsiders can't tell who has asked. And it finds no id that its disabled user could use beforehand, so it only checks that they're sent none of the circle's texts afterward.
 
 ## Stet's page parts
 The page uses the look, data_table, sortable, dialog, menus, tabs, toasts, combobox, avatar and icons. A circle's gatherings and households are plain lists and not data tables, since their order is the hosting order and shouldn't be sorted. The accounts screen keeps the starter's list.
