@@ -9,6 +9,7 @@ import ./dates
 import ./households { change_home, home, newcomer }
 import ./main { play }
 import ./matching { suggested_to }
+import ./roster { three_hosts }
 
 pub fn seen_applicant(leader: TestClient, name: Str) -> Seen<Applicant> {
   waiting = leader.send(Server.answering.applications())
@@ -53,6 +54,18 @@ test "each welcome leaves the next three hosts alone, even after a gathering" wi
     almaz.send(Server.answering.welcome(seen_applicant(almaz, "Hana")))
     expect hosts_of(hana) == "AABHA"
     expect hana.send(Server.asking.waiting()) is none
+  })
+}
+
+test "a welcome on the evening of a gathering leaves the three hosts after it alone"
+    with scenarios {
+  play(() => {
+    (almaz, _, _) = three_hosts()
+    _ = applicant_to(almaz, home("Hana", 1, 20))
+    move_clock(36h)  // It's 9 at night, and Almaz hosted at 4. Bekele, Chaltu and she are next.
+    almaz.send(Server.answering.welcome(seen_applicant(almaz, "Hana")))
+    move_clock(4h)
+    expect hosts_of(almaz) == "BCAHB"
   })
 }
 
