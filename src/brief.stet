@@ -66,16 +66,21 @@ pub spec fn coming_host(circle: Circle, today: Date, turn: Size) -> Text {
   circle.rotation.host(circle.dates.count(date => date < today) + turn)
 }
 
+// Today's gathering may be over already, and then the next three are those that follow it.
+pub spec fn promised_turns(circle: Circle, today: Date) -> Int {
+  if circle.dates.has(today) { 4 } else { 3 }
+}
+
 pub spec fn keeps_next_three(earlier: Circle, later: Circle, today: Date) -> Bool {
-  coming_dates(later, today) == coming_dates(earlier, today) and every turn in 0..3 {
+  coming_dates(later, today) == coming_dates(earlier, today) and every turn in 0..promised_turns(earlier, today) {
     coming_host(later, today, turn) == coming_host(earlier, today, turn)
   }
 }
 
-// The turn that follows any repeats that are left and one whole round, and is at least the fourth.
+// The turn that follows any repeats that are left and one whole round, and any that are promised.
 pub spec fn newcomers_turn(circle: Circle, today: Date) -> Int {
   repeats_left = max(0, circle.rotation.lead_in.size - circle.dates.count(date => date < today))
-  max(3, repeats_left + circle.rotation.order.size)
+  max(promised_turns(circle, today), repeats_left + circle.rotation.order.size)
 }
 
 // Whether the newcomer hosts at that turn, after each present host, with no turn before it changed.

@@ -41,6 +41,7 @@ type Event =
   | leaves(Person)
   | is_excused(Person)
   | changes(Person, Few, Room)
+  | gathering_day_comes
   | gathering_is_held
 
 type Events = List<Event> where it.size <= 12
@@ -64,7 +65,9 @@ test "whatever has happened to a circle, its turns and its suggestions follow th
   set_time_limit(120s)
   play(() => {
     almaz = founder(home("Almaz", 2, 8), profile_of("Mikael"))
-    almaz.send(Server.dates.add(day("2027-03-01").through(day("2027-03-24"))))
+    days = day("2027-03-02").through(day("2027-04-18"))
+    almaz.send(Server.dates.add(days.chunks(2).map(pair => pair[0])))
+    var is_gathering_day = false
     clients = Person.all.map(person => newcomer(home(person.initial, 2, 6)))
     var homes = List.filled(3, PlainHome {})
     homes.push(PlainHome { guest_room: 8, is_member: true, is_host: true })
@@ -80,7 +83,7 @@ test "whatever has happened to a circle, its turns and its suggestions follow th
           ask_to_join(client, "Mikael")
           almaz.send(Server.answering.welcome(seen_applicant(almaz, person.initial)))
           (homes[at].is_member, homes[at].is_host) = (true, true)
-          expect turn >= 3
+          expect turn >= 3 + Int(is_gathering_day)
             and hosts_of(client).starts_with(before.first_bytes(turn) + person.initial)
           expect before.bytes.all(host => before.first_bytes(turn).has(host))
         }
@@ -101,8 +104,14 @@ test "whatever has happened to a circle, its turns and its suggestions follow th
           homes[Int(person)] = PlainHome { ..homes[Int(person)], people, guest_room }
           expect hosts_of(almaz) == before
         }
+        :gathering_day_comes => {
+          if not is_gathering_day { move_clock(24h) }
+          is_gathering_day = true
+          expect hosts_of(almaz) == before
+        }
         :gathering_is_held => {
-          move_clock(24h)
+          move_clock(if is_gathering_day { 24h } else { 48h })
+          is_gathering_day = false
           expect hosts_of(almaz) == before[1..]
         }
       }

@@ -41,6 +41,7 @@ fn has_same_next_hosts(earlier: Circle, later: Circle, today: Date) -> Bool {
   (planned, saved) = (earlier.as_of(today), later.as_of(today))
   saved.dates == planned.dates
     and [0, 1, 2].all(turn => saved.rotation.host(turn) == planned.rotation.host(turn))
+    and (not earlier.dates.has(today) or saved.rotation.host(3) == planned.rotation.host(3))
 }
 
 // Otherwise a leader could read anyone's address, by adding them. A household that's new in this
