@@ -4,6 +4,7 @@
 The brief leaves these open. Each line says what the app does today.
 
 - **Who are the next three hosts in a circle of one or two households?** They are whoever would have hosted the next three gatherings, repeats included. So a circle of two still goes A, B, A before its newcomer. The leader can drop the repeats afterward, by saving the hosting order.
+- **Is today's gathering one of the next three?** The app can't tell whether it's over, so on that day it keeps that host and the three who follow. In a circle of up to three hosts, a newcomer who is welcomed that day waits one turn longer.
 - **Does "guests" count the people who live there?** No. A home has to hold everyone in the circle apart from its own household.
 - **Does every member host?** A newcomer always joins as a host. The leader can excuse a household, such as an elder's. Its people still count, but its home is no longer a hosting home.
 - **What if a member's family grows, or moves to a smaller home?** The change is saved, since it's true. The circle is told which homes are too small, and takes nobody new until that's settled.
@@ -13,7 +14,7 @@ The brief leaves these open. Each line says what the app does today.
 ## Rules that always hold
 1. A circle is suggested to me only if everyone, my household included, would fit in every hosting home, mine included.
 2. Nobody is admitted unless that is still true at the moment when they're admitted.
-3. Admitting a household never changes the next three hosts, or their dates.
+3. Admitting a household never changes the next three hosts, or their dates. On a gathering's day, that means its host and the three after it.
 4. Only my own circle's members can see my address and phone number. The parish office can't, and nor can a leader whom I've only asked.
 5. Only a circle's leader admits a household, and a household that has an account is admitted only if it asked.
 6. Only the leader changes a circle's details, dates and hosting order. A member may leave, and the office may name another leader or close the circle.

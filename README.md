@@ -13,7 +13,7 @@ The server is in src/, and the page in site/. Start reading at src/brief.stet, w
 ## What's proved, and what's tested
 Proved of what the server answers and does:
 - **Suggestions.** A household with no circle is offered exactly the open circles where everyone would fit in every hosting home, its own included, apart from any that declined it in the last 30 days. The homes are the circle's own saved households. No other circle can be asked.
-- **Admissions.** After a welcome or a listing everyone fits, and the next three hosts and all the coming dates are as they were, with the gatherings that have passed counted off. A leader's welcome succeeds if the request is still waiting, is as they saw it, and fits.
+- **Admissions.** After a welcome or a listing everyone fits, and the next three hosts and all the coming dates are as they were, with the gatherings that have passed counted off. On a gathering's day, so are the three hosts after it. A leader's welcome succeeds if the request is still waiting, is as they saw it, and fits.
 - **First turns.** A new host's first turn comes after every present host has had one, and no turn before it changes. It's the turn that a suggestion shows that day, with its date if that has been entered.
 - **Leaving.** When a host leaves, or is removed or excused, the dates stay and the other hosts' turns move up in the same order.
 - **The schedule.** The gatherings that a member is sent are their own circle's coming dates, each with the host whose turn it is.

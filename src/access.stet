@@ -1,6 +1,7 @@
 // Who may see and do what. Queries and mutations get their rows from these functions, and don't
 // test the user themselves.
 import calls
+import time { Date }
 import server/backend { User }
 import server/private_rows { Private }
 import ./brief
@@ -43,7 +44,7 @@ pub fn contact(db: State, user: User, household_id: Str) -> Contact? {
 // ## Circles
 
 // The user's place in a circle. `circle` has only the gatherings that are still to come.
-pub data Place { household_id: Text, circle_id: Text, circle: Circle }
+pub data Place { household_id: Text, circle_id: Text, circle: Circle, today: Date }
 
 pub fn Place.is_leader(self) -> Bool { @circle.leader_id == @household_id }
 
@@ -52,7 +53,8 @@ pub spec fn is_place_of(db: State, user: User, now: Moment, found: Place) -> Boo
   brief.owns(db, user.id, found.household_id)
     and db.circles.row(found.circle_id) is some(saved)
     and saved.members.has(found.household_id)
-    and found.circle == saved.as_of(db.today(now))
+    and found.today == db.today(now)
+    and found.circle == saved.as_of(found.today)
 }
 
 pub fn place(db: State, user: User, now: Moment) -> Place? {
@@ -60,7 +62,8 @@ pub fn place(db: State, user: User, now: Moment) -> Place? {
 
   (household_id, _) = try own_household(db, user)
   (circle_id, saved) = try db.circle_of(household_id)
-  Place { household_id, circle_id, circle: saved.as_of(db.today(now)) }
+  today = db.today(now)
+  Place { household_id, circle_id, circle: saved.as_of(today), today }
 }
 
 pub fn leaders_place(db: State, user: User, now: Moment) -> Place {

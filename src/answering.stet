@@ -41,11 +41,11 @@ fn application(db: State, place: access.Place, id: Str) -> Application {
 
   request = access.request_to_answer(db, place, id)
   Household { name, neighborhood, people, guest_room, .. } = db.household(id)
-  larger = place.circle.with_member(id)
+  larger = place.circle.with_member(id, place.today)
   Application {
     applicant: Applicant { id, name, neighborhood, people, guest_room, note: request.note },
     asked_on: request.asked_on,
-    first_turn: place.circle.turn(place.circle.rotation.newcomers_turn()),
+    first_turn: place.circle.turn(place.circle.newcomers_turn(place.today)),
     people_after: fit.headcount(db.homes(larger)),
     too_small: circles.names_too_small(db, larger),
   }
@@ -84,7 +84,7 @@ export mutation welcome(user: User, edit db: State, now: Now, seen: Seen<Applica
   id = seen.value.id
   seen.check_unchanged(application(db, place, id).applicant)
   db.settle_request(id, place.circle_id, :welcomed)
-  larger = place.circle.with_member(id)
+  larger = place.circle.with_member(id, place.today)
   spec (saved, today) = (db.circle(place.circle_id), (old db).today(now))
   proof circle.joining_keeps_turns(saved, larger, id, true, today)
   proof circle.joining_fits_as_foreseen(old db, saved, larger, id, today)
@@ -108,5 +108,5 @@ export mutation decline(user: User, edit db: State, now: Now, seen: Seen<Applica
   place = access.leaders_place(db, user, now)
   id = seen.value.id
   seen.check_unchanged(application(db, place, id).applicant)
-  db.settle_request(id, place.circle_id, :declined(db.today(now), reply))
+  db.settle_request(id, place.circle_id, :declined(place.today, reply))
 }

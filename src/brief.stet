@@ -72,9 +72,10 @@ pub spec fn promised_turns(circle: Circle, today: Date) -> Int {
 }
 
 pub spec fn keeps_next_three(earlier: Circle, later: Circle, today: Date) -> Bool {
-  coming_dates(later, today) == coming_dates(earlier, today) and every turn in 0..promised_turns(earlier, today) {
-    coming_host(later, today, turn) == coming_host(earlier, today, turn)
-  }
+  coming_dates(later, today) == coming_dates(earlier, today)
+    and every turn in 0..promised_turns(earlier, today) {
+      coming_host(later, today, turn) == coming_host(earlier, today, turn)
+    }
 }
 
 // The turn that follows any repeats that are left and one whole round, and any that are promised.

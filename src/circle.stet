@@ -6,7 +6,7 @@ import server/store
 import ../share/ethiopian { Patron }
 import ./brief
 import ./household { Neighborhood }
-import ./rotation { Rotation }
+import ./rotation { Rotation, Settled }
 
 pub type CircleName = Text
   where not it.is_blank() and it.char_count() <= 60, "Enter a name of up to 60 characters."
@@ -57,7 +57,7 @@ pub fn Circle.as_of(self, today: Date) -> Circle {
     result.rotation.host(turn) == brief.coming_host(self, today, turn)
   }
 
-  claim result.rotation.newcomers_turn() == brief.newcomers_turn(self, today)
+  claim result.newcomers_turn(today) == brief.newcomers_turn(self, today)
   claim if @is_sound() { result.is_sound() }
 
   passed = @dates.count(date => date < today)
@@ -70,22 +70,36 @@ pub fn Circle.as_of(self, today: Date) -> Circle {
 
 pub fn Circle.is_host(self, id: Str) -> Bool { @rotation.order.has(id) }
 
-pub fn Circle.with_member(self, id: Text, is_host: Bool = true) -> Circle {
+// The next three are settled. Today's gathering may be over already, so it isn't one of the three.
+fn Circle.settled_turns(self, today: Date) -> Settled {
+  if @dates.has(today) { 4 } else { 3 }
+}
+
+// The first turn that a household would get if it began to host today.
+pub fn Circle.newcomers_turn(self, today: Date) -> Int {
+  @rotation.newcomers_turn(@settled_turns(today))
+}
+
+pub fn Circle.with_host(self, id: Text, today: Date) -> Circle {
+  Circle { ..self, rotation: @rotation.with_host(id, @settled_turns(today)) }
+}
+
+pub fn Circle.with_member(self, id: Text, today: Date, is_host: Bool = true) -> Circle {
   claim result == Circle { ..self, members: result.members, rotation: result.rotation }
   claim result.members == @members + [id]
   claim every host: Text {
     result.is_host(host) == (@is_host(host) or (is_host and host == id))
   }
 
-  claim every turn in 0..@rotation.newcomers_turn() {
+  claim every turn in 0..@newcomers_turn(today) {
     result.rotation.host(turn) == @rotation.host(turn)
   }
 
-  claim if is_host { result.rotation.host(@rotation.newcomers_turn()) == id }
+  claim if is_host { result.rotation.host(@newcomers_turn(today)) == id }
   claim if @is_sound() and not @members.has(id) { result.is_sound() }
 
-  rotation = if is_host { @rotation.with_host(id) } else { copy @rotation }
-  Circle { ..self, members: @members + [id], rotation }
+  larger = Circle { ..self, members: @members + [id] }
+  if is_host { larger.with_host(id, today) } else { larger }
 }
 
 // Nobody is made to stay, so if the last host goes, the leader hosts.

@@ -22,7 +22,7 @@ export mutation add(user: User, edit db: State, edit tx: Tx, is_host: Bool, deta
   id = tx.new_id()
   if db.households.has(id) { panic("a new id is never in use") }
   households.save(edit db, id, none, details)
-  larger = place.circle.with_member(id, is_host: is_host)
+  larger = place.circle.with_member(id, place.today, is_host: is_host)
   spec (saved, today) = (db.circle(place.circle_id), (old db).today(old tx.now))
   proof circle.joining_keeps_turns(saved, larger, id, is_host, today)
   answering.admit(edit db, place.circle_id, larger)

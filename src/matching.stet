@@ -91,7 +91,7 @@ pub fn matches_for(db: State, household_id: Str, today: Date) -> Matches {
     circle = db.circle(id)
     match obstacle(db, household_id, id, today) {
       some(found) => mismatches.push(Mismatch { id, profile: circle.profile, obstacle: found })
-      none => suggestions.push(suggestion(db, household, id, circle.as_of(today)))
+      none => suggestions.push(suggestion(db, household, id, circle.as_of(today), today))
     }
   }
 
@@ -124,8 +124,14 @@ pub fn lack_of_room(db: State, household_id: Str, circle: Circle) -> Obstacle? {
   }
 }
 
-pub fn suggestion(db: State, household: Household, id: Str, circle: Circle) -> Suggestion {
-  turn = circle.rotation.newcomers_turn()
+pub fn suggestion(
+  db: State,
+  household: Household,
+  id: Str,
+  circle: Circle,
+  today: Date,
+) -> Suggestion {
+  turn = circle.newcomers_turn(today)
   Suggestion {
     id,
     profile: circle.profile,

@@ -62,7 +62,7 @@ export mutation resume_hosting(user: User, edit db: State, now: Now, id: Text) {
     fail calls.invalid("Not everyone would fit in the home of {db.household(id).name}.")
   }
 
-  db.circles.put(place.circle_id, Circle { ..circle, rotation: circle.rotation.with_host(id) })
+  db.circles.put(place.circle_id, circle.with_host(id, place.today))
 }
 
 export mutation hand_over(user: User, edit db: State, now: Now, id: Text) {

@@ -1,11 +1,11 @@
 // Whose turn it is to host. Turn 0 is the next gathering, turn 1 the one after it, and so on.
 part proofs/rotation
 
-// This many of the coming hosts have been promised their turns, and are already preparing.
-pub const settled_turns = 3
+// How many of the coming hosts have been promised their turns, and are already preparing.
+pub type Settled = Int where 3 <= it <= 4
 
 // The households in `lead_in` host first, once each, and then `order` goes round forever. Only a
-// circle of one or two ever needs a lead-in, since its next three hosts include a repeat.
+// small circle ever needs a lead-in, since its settled turns include a repeat.
 pub data Rotation { lead_in: List<Text> = [], order: List<Text> } where @order.size > 0
 
 // Each host is in the order once, and the lead-in has only hosts.
@@ -38,30 +38,32 @@ pub fn Rotation.hosts_by_next_turn(self) -> List<Text> {
 }
 
 // The first turn that a household would get if it were added now.
-pub fn Rotation.newcomers_turn(self) -> Int { max(@lead_in.size + @order.size, settled_turns) }
+pub fn Rotation.newcomers_turn(self, settled: Settled) -> Int {
+  max(@lead_in.size + @order.size, settled)
+}
 
-pub fn Rotation.with_host(self, id: Text) -> Rotation {
-  // The next three hosts don't change, and nor does any other before the newcomer.
-  claim every turn in 0..3 { result.host(turn) == @host(turn) }
-  claim every turn in 0..@newcomers_turn() { result.host(turn) == @host(turn) }
+pub fn Rotation.with_host(self, id: Text, settled: Settled) -> Rotation {
+  // The settled turns don't change, and nor does any other before the newcomer's.
+  claim every turn in 0..settled { result.host(turn) == @host(turn) }
+  claim every turn in 0..@newcomers_turn(settled) { result.host(turn) == @host(turn) }
 
   // The newcomer gets the turn that they were shown, and nobody is dropped from the order.
-  claim result.host(@newcomers_turn()) == id
+  claim result.host(@newcomers_turn(settled)) == id
   claim every host: Text { result.order.has(host) == (@order.has(host) or host == id) }
 
   // That turn is their first, and every present host has one before it.
-  claim if @next_turn_of(id) is none { result.next_turn_of(id) == @newcomers_turn() }
+  claim if @next_turn_of(id) is none { result.next_turn_of(id) == @newcomers_turn(settled) }
   claim every host in @order {
-    result.next_turn_of(host) is some(turn) and turn < @newcomers_turn()
+    result.next_turn_of(host) is some(turn) and turn < @newcomers_turn(settled)
   }
 
   claim if @is_sound() and not @order.has(id) { result.is_sound() }
 
-  match (@lead_in.size, @order.size) {
-    (0, 1) => Rotation { lead_in: @order + @order, order: @order + [id] }
-    (1, 1) => Rotation { lead_in: @lead_in + @order, order: @order + [id] }
-    (0, 2) => Rotation { lead_in: [@order[0]], order: [@order[1], @order[0], id] }
-    else => Rotation { lead_in: @lead_in, order: @order + [id] }
+  // The newcomer ends a round, and the turns before that round are the lead-in.
+  start = @newcomers_turn(settled) - @order.size
+  Rotation {
+    lead_in: List.filled_by(start, turn => @host(turn)),
+    order: @after(start).order + [id],
   }
 }
 

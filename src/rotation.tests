@@ -10,39 +10,46 @@ fn hosts(rotation: Rotation, count: Size) -> Text {
 }
 
 test "a newcomer hosts once everyone else has" {
-  expect hosts(rotation_of("ABCD").with_host("N"), 10) == "ABCDNABCDN"
-  expect hosts(rotation_of("ABC").with_host("N"), 8) == "ABCNABCN"
+  expect hosts(rotation_of("ABCD").with_host("N", 3), 10) == "ABCDNABCDN"
+  expect hosts(rotation_of("ABC").with_host("N", 3), 8) == "ABCNABCN"
 }
 
 test "a circle of one or two keeps its next three hosts, and then takes even turns" {
-  expect hosts(rotation_of("AB").with_host("N"), 10) == "ABANBANBAN"
-  expect hosts(rotation_of("A").with_host("N"), 8) == "AAANANAN"
-  expect hosts(rotation_of("A").with_host("N").with_host("M"), 8) == "AAANMANM"
+  expect hosts(rotation_of("AB").with_host("N", 3), 10) == "ABANBANBAN"
+  expect hosts(rotation_of("A").with_host("N", 3), 8) == "AAANANAN"
+  expect hosts(rotation_of("A").with_host("N", 3).with_host("M", 3), 8) == "AAANMANM"
+}
+
+test "with four turns settled, a circle of up to three repeats, and a larger one doesn't" {
+  expect hosts(rotation_of("A").with_host("N", 4), 8) == "AAAANANA"
+  expect hosts(rotation_of("AB").with_host("N", 4), 8) == "ABABNABN"
+  expect hosts(rotation_of("ABC").with_host("N", 4), 9) == "ABCANBCAN"
+  expect hosts(rotation_of("ABCD").with_host("N", 4), 10) == "ABCDNABCDN"
 }
 
 test "a newcomer who joins partway through a round waits for a whole one" {
-  expect hosts(rotation_of("ABCD").after(3).with_host("N"), 6) == "DABCND"
-  expect hosts(rotation_of("A").with_host("N").after(3).with_host("M"), 7) == "NANMANM"
+  expect hosts(rotation_of("ABCD").after(3).with_host("N", 3), 6) == "DABCND"
+  expect hosts(rotation_of("A").with_host("N", 3).after(3).with_host("M", 3), 7) == "NANMANM"
 }
 
 test "the order goes on through many gatherings" {
-  expect hosts(rotation_of("AB").with_host("N").after(1_000), 3) == "BAN"
+  expect hosts(rotation_of("AB").with_host("N", 3).after(1_000), 3) == "BAN"
 }
 
 test "a household's next turn is its first, even in the lead-in" {
-  rotation = rotation_of("AB").with_host("N")
+  rotation = rotation_of("AB").with_host("N", 3)
   expect rotation.next_turn_of("A") == 0 and rotation.next_turn_of("B") == 1
   expect rotation.next_turn_of("N") == 3 and rotation.next_turn_of("Z") is none
 }
 
 test "a host who goes has no more turns, but the last one can't go" {
-  expect rotation_of("AB").with_host("N").without_host("A") is some(rest)
+  expect rotation_of("AB").with_host("N", 3).without_host("A") is some(rest)
     and hosts(rest, 4) == "BNBN"
   expect rotation_of("A").without_host("A") is none
 }
 
 test "when a host goes, the others' turns move up in the same order" {
   expect rotation_of("ABCD").after(2).without_host("D") is some(rest) and hosts(rest, 6) == "CABCAB"
-  expect rotation_of("AB").with_host("N").without_host("B") is some(shorter)
+  expect rotation_of("AB").with_host("N", 3).without_host("B") is some(shorter)
     and hosts(shorter, 5) == "AANAN"
 }

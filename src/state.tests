@@ -4,6 +4,8 @@ import ./circle { day, profile_of }
 import ./roster
 import ./rotation { Rotation }
 
+const march_2 = Date { year: 2027, month: 3, day: 2 }
+
 fn home_of(account_id: Text?) -> Household {
   Household { account_id, name: "A household", neighborhood: "Takoma", people: 2, guest_room: 10 }
 }
@@ -43,9 +45,9 @@ fn refusal(
   user_id: Str,
   role: Role = :member,
   today: Str = "2027-03-02",
+  before: State = small_parish(),
   make_edit: fn(edit State),
 ) -> Text {
-  before = small_parish()
   var after = copy before, tx = saved_state.fake_tx(user_id, day(today).start_of_day(), role.rank())
   make_edit(edit after)
   saved_state.run_rules(before, after, edit tx)
@@ -160,7 +162,7 @@ test "nobody is admitted unless everyone fits" {
   guest_room = each(3, 4)
   answer = refusal("almaz", db => {
     db.households.put("a", Household { ..home_of("almaz"), guest_room })
-    db.circles.put("1", db.circle("1").with_member("h"))
+    db.circles.put("1", db.circle("1").with_member("h", march_2))
   })
 
   expect if guest_room == 4 { answer == "" } else { answer.contains("everyone fits") }
@@ -171,7 +173,7 @@ test "an admission counts an excused household's people, but not its home" {
   answer = refusal("almaz", db => {
     db.households.put("a", Household { ..home_of("almaz"), guest_room })
     db.households.put("e", Household { ..home_of(none), guest_room: 0 })
-    db.circles.put("1", db.circle("1").with_member("e", is_host: is_host))
+    db.circles.put("1", db.circle("1").with_member("e", march_2, is_host: is_host))
   })
 
   expect if guest_room == 4 and not is_host {
@@ -182,15 +184,26 @@ test "an admission counts an excused household's people, but not its home" {
 }
 
 test "an admission doesn't change the next three hosts, or their dates" {
-  good = circle_with(["a", "b"]).with_member("h")
+  good = circle_with(["a", "b"]).with_member("h", march_2)
   bad = each(circle_with(["a", "b", "h"]), Circle { ..good, dates: [day("2027-03-21")] })
   expect refusal("almaz", db => db.circles.put("1", bad)).contains("next three hosts")
 }
 
+test "on a gathering's day, an admission doesn't change the three hosts after it" {
+  var before = small_parish()
+  circle = Circle { ..circle_with(["a", "b"]), dates: [march_2] }
+  before.circles.put("1", circle)
+  good = circle.with_member("h", march_2)
+  bad = Circle { ..good, rotation: circle.rotation.with_host("h", 3) }
+  expect refusal("almaz", before: before, db => db.circles.put("1", good)) == ""
+  expect refusal("almaz", before: before, db => db.circles.put("1", bad))
+    .contains("next three hosts")
+}
+
 test "a household is only admitted if it asked, and only by the leader" {
-  expect refusal("almaz", db => db.circles.put("1", db.circle("1").with_member("y")))
+  expect refusal("almaz", db => db.circles.put("1", db.circle("1").with_member("y", march_2)))
     .contains("if it asked")
-  expect refusal("hana", db => db.circles.put("1", db.circle("1").with_member("h")))
+  expect refusal("hana", db => db.circles.put("1", db.circle("1").with_member("h", march_2)))
     .contains("only its leader")
   expect refusal("hana", :leader, db => db.circles.put("2", circle_with(["h", "y"])))
     .contains("just its leader")

@@ -11,7 +11,7 @@ pub proof fn joining_keeps_turns(
   is_host: Bool,
   today: Date,
 ) {
-  require later == earlier.as_of(today).with_member(id, is_host: is_host)
+  require later == earlier.as_of(today).with_member(id, today, is_host: is_host)
   claim later.members == earlier.members + [id]
   claim brief.keeps_next_three(earlier, later, today)
   claim if is_host { brief.hosts_after_everyone(earlier, later, id, today) }
@@ -22,7 +22,7 @@ pub proof fn joining_keeps_turns(
   prove every host in earlier.rotation.order { current.order.has(host) }
   prove every host in current.order {
     current.next_turn_of(host) is some(turn)
-      and turn < current.newcomers_turn()
+      and turn < brief.newcomers_turn(earlier, today)
       and brief.coming_host(later, today, turn) == host
   }
 }
@@ -34,7 +34,7 @@ pub proof fn joining_fits_as_foreseen(
   id: Text,
   today: Date,
 ) {
-  require later == earlier.as_of(today).with_member(id)
+  require later == earlier.as_of(today).with_member(id, today)
   claim brief.everyone_fits(db.households, later.members, later.rotation.order)
     == brief.would_fit(db, id, earlier)
 
