@@ -81,6 +81,10 @@ pub State is saved_state.Stored {
     kept_own_names = tx.keeps_rule("only staff can set someone else's name", own_names)
     proved require kept_own_names
 
+    // This one is only checked, since a proof doesn't know that a change starts with no new roles.
+    is_by_admin = tx.members.new_roles().is_empty() or tx.role >= Role.admin.rank()
+    tx.guard_rule("only an admin sets a role", is_by_admin)
+
     own_households = rules.households_are_their_keepers(before, after, tx)
     tx.guard_rule("only its keeper can change a household", own_households)
 
