@@ -22,6 +22,7 @@ The brief leaves these open. Each line says what the app does today.
 8. A household is in at most one circle. A circle's leader and hosts are among its members, and it always has a host.
 9. Only I can make or withdraw my request, and only that circle's leader can answer it, once. It's only deleted when the circle closes, and a decline stands for 30 days.
 10. A household that's waiting for an answer is in no circle, so a leader can't add me again after I've left unless I ask again.
+11. Only an admin sets a role. An invitation that other staff send again keeps the role that it had.
 
 Who may see and do what:
 

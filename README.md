@@ -26,7 +26,7 @@ Proved of every route that saves, including any that's added later, and checked 
 - Only a household makes or withdraws its request, and only that circle's leader answers it. It's settled once, is only deleted with its circle, and a decline stands for 30 days.
 - A circle's leader and hosts are among its members, each member's household exists, and a household is in at most one circle and waits for at most one.
 
-It's also proved that no route leaves a household both waiting and in a circle. That isn't checked on each save, but a new build won't start on rows that break it.
+It's also proved that no route leaves a household both waiting and in a circle. That isn't checked on each save, but a new build won't start on rows that break it. That only an admin sets a role is checked on each save, and isn't proved.
 
 The proofs stop at these, which are only tested:
 - Which day it is in the parish's time zone. The claims take that from the same function as the code.

@@ -58,6 +58,8 @@ test "a leader is still a leader when staff send their invitation again" with sc
     // Their form has no other role.
     clerk.send(Server.people.invite("almaz", "almaz@example.com", :member))
     expect clerk.send(Server.people.list()).map(it => it.role) == [:admin, :staff, :leader]
+    clerk.send(Server.people.invite("hana", "hana@example.com", :member))
+    expect clerk.send(Server.people.list()).last()?.role == :member
   })
 }
 

@@ -54,8 +54,8 @@ pub State is saved_state.Stored {
   keeps_jobs = true
   staff_role = Role.staff.rank()  // The lowest rank for an export that takes `Staff`.
 
-  // Every route is proved to keep these. If a change broke one even so, nothing would be saved.
-  // state.tests breaks each on purpose.
+  // Every route is proved to keep these, apart from the one on roles, and state.tests breaks them
+  // on purpose. If a change broke one even so, nothing would be saved.
   fn rules(before: State, after: State, edit tx: saved_state.Tx) {
     // A new table won't compile until it's listed here, as a reminder to give it a rule.
     State { parish, names: _, households: _, contacts: _, circles: _, requests: _ } = after
@@ -81,7 +81,7 @@ pub State is saved_state.Stored {
     kept_own_names = tx.keeps_rule("only staff can set someone else's name", own_names)
     proved require kept_own_names
 
-    // This one is only checked, since a proof doesn't know that a change starts with no new roles.
+    // A proof doesn't know that a change starts with no new roles, so this is only checked.
     is_by_admin = tx.members.new_roles().is_empty() or tx.role >= Role.admin.rank()
     tx.guard_rule("only an admin sets a role", is_by_admin)
 
