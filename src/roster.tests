@@ -1,6 +1,7 @@
-import test_tabs { css }
+import test_tabs { css, wait }
 import server/scenarios { TestClient, move_clock }
-import ./answering { almaz_with_dates, hosts_of, welcomed_by }
+import ./answering { almaz_with_dates, hosts_of, seen_applicant, welcomed_by }
+import ./asking { ask_to_join }
 import ./circle { day, profile_of }
 import ./circles { circle_of, founder }
 import ./dates
@@ -127,5 +128,41 @@ test "the leader of a small circle can drop its repeated turns" with scenarios, 
     expect tab.has_text(css(".notice"), "someone hosts again")
     tab.click("Save order")
     expect hosts_of(almaz) == "ABABAB" and tab.count(css(".notice")) == 0
+  })
+}
+
+test "a question about closing one circle doesn't close the leader's next"
+    with scenarios, test_tabs {
+  play(() => {
+    almaz = almaz_with_dates()
+    tab = almaz.open_tab("/lead?topic=details")
+    tab.click("Close this circle")
+    expect tab.is_visible("Close Mikael for good?")
+    tab.set_network(:offline)
+    almaz.send(Server.roster.close())
+    almaz.send(Server.circles.start(profile_of("Gabriel")))
+    tab.set_network(:ok)
+    wait(1m)
+    if tab.is_visible("Close it") { tab.click("Close it") }
+    expect almaz.send(Server.circles.mine())?.profile.name == "Gabriel"
+  })
+}
+
+test "a page that's behind doesn't take a member out of their new circle"
+    with scenarios, test_tabs {
+  play(() => {
+    bekele = welcomed_by(almaz_with_dates(), home("Bekele", 3, 11))
+    dawit = founder(home("Dawit", 2, 20), profile_of("Gabriel"))
+    tab = bekele.open_tab("/")
+    tab.set_network(:offline)
+    bekele.send(Server.roster.leave())
+    ask_to_join(bekele, "Gabriel")
+    dawit.send(Server.answering.welcome(seen_applicant(dawit, "Bekele")))
+    tab.click("Leave this circle")
+    expect tab.is_visible("Leave Mikael?")
+    tab.click("Leave")
+    tab.set_network(:ok)
+    wait(1m)
+    expect bekele.send(Server.circles.mine())?.profile.name == "Gabriel"
   })
 }
