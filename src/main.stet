@@ -13,11 +13,13 @@ import server/http
 import server/private_rows
 import server/saved_state
 import ./access
+import ./answering
 import ./circles
 import ./households
 import ./listing
 import ./people
 import ./privacy
+import ./roster
 import ./routes
 import ./state { database }
 
@@ -30,6 +32,19 @@ claim never uses access.contact except [
   households.mine,
   households.update,
   listing.update,
+]
+
+// A page may be behind, and its user in another circle by now. So a write can't act on whichever
+// circle they're in, unless what it was sent is checked against that circle's own rows.
+claim never uses access.place except [
+  access.leader_of,
+  answering.applications,
+  answering.decline,
+  answering.welcome,
+  circles.leadership,
+  circles.mine,
+  circles.update,
+  roster.reorder,
 ]
 
 fn main() {
