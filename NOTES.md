@@ -44,6 +44,7 @@ Who may see and do what:
 - A household that was declined can ask the same circle again after 30 days, and any other at once.
 - A leader can stop taking requests, and can still answer those that are waiting.
 - A leader has to hand the circle over, to a member who has an account, before leaving it. The leader role is only needed to start a circle.
+- Leaving, closing, listing a household and changing dates are refused if the page was showing a circle that the person is no longer in.
 - A circle's last host can't be excused. If they leave, the leader hosts.
 - A leader can list a household that has no account. Rules 2 and 3 apply to that too. If they later get an account, the leader removes the listing, welcomes their request, and puts them back in their place in the order.
 - Requests and answers show in the app. No email is sent about them.

@@ -43,6 +43,8 @@ pub fn contact(db: State, user: User, household_id: Str) -> Contact? {
 
 // ## Circles
 
+const only_the_leader = "Only a circle's leader can do that."
+
 // The user's place in a circle. `circle` has only the gatherings that are still to come.
 pub data Place { household_id: Text, circle_id: Text, circle: Circle, today: Date }
 
@@ -76,7 +78,29 @@ pub fn leaders_place(db: State, user: User, now: Moment) -> Place {
   }
 
   if place(db, user, now) is some(found) and found.is_leader() { return found }
-  fail calls.forbidden("Only a circle's leader can do that.")
+  fail calls.forbidden(only_the_leader)
+}
+
+// For a write, which names the circle that its page was showing.
+pub fn place_in(db: State, user: User, now: Moment, circle_id: Str) -> Place {
+  claim if succeeds {
+    is_place_of(db, user, now, result) and result.circle_id == circle_id
+  }
+
+  if place(db, user, now) is some(found) and found.circle_id == circle_id { return found }
+  fail calls.forbidden("You aren't in that circle.")
+}
+
+pub fn leaders_place_in(db: State, user: User, now: Moment, circle_id: Text) -> Place {
+  claim if succeeds {
+    is_place_of(db, user, now, result)
+      and result.circle_id == circle_id
+      and brief.leads(db, user.id, circle_id)
+  }
+
+  found = place_in(db, user, now, circle_id)
+  if found.is_leader() { return found }
+  fail calls.forbidden(only_the_leader)
 }
 
 // Returns the user's place if they lead the circle that this household is in.

@@ -8,7 +8,7 @@ import ./dates
 import ./listing
 import ./roster { member_id, order_of, three_hosts }
 import ./circle { day, profile_of }
-import ./circles { circle_of, founder }
+import ./circles { circle_of, founder, id_of_own_circle }
 import ./households { Details, change_home, home, newcomer }
 import ./main { play }
 import ./people { invited }
@@ -48,7 +48,7 @@ test "only staff can tell what a member's email address is" with scenarios {
     ask_to_join(bo, "Mikael")
     ask_again(bo, "Mikael")
     almaz.send(Server.answering.welcome(seen_applicant(almaz, "Bo")))
-    almaz.send(Server.listing.add(true, home("Elder", 1, 20)))
+    almaz.send(Server.listing.add(id_of_own_circle(almaz), true, home("Elder", 1, 20)))
     use_leaders_writes(almaz)
   })
 }
@@ -122,7 +122,7 @@ test "nobody outside a circle can tell the address or phone of a household with 
   set_time_limit(5m)
   two_worlds.run(play, worlds => {
     (almaz, elder) = (almaz_with_dates(), home("Elder", 1, 20))
-    almaz.send(Server.listing.add(true, elder))
+    almaz.send(Server.listing.add(id_of_own_circle(almaz), true, elder))
     id = member_id(almaz, "Elder")
     outsiders = outsiders_to(almaz)
     _ = worlds.secretly_either(
@@ -157,7 +157,7 @@ test "a circle can't tell the address or phone of a household that has gone" wit
 }
 
 fn leave_and_return(member: TestClient, name: Str, leader: TestClient) {
-  member.send(Server.roster.leave())
+  member.send(Server.roster.leave(id_of_own_circle(member)))
   ask_to_join(member, circle_of(leader).profile.name)
   leader.send(Server.answering.welcome(seen_applicant(leader, name)))
 }
@@ -169,13 +169,13 @@ fn ask_again(applicant: TestClient, circle_name: Str) {
 
 fn move_and_leave(client: TestClient, street: Street) -> Reply {
   expect move_house(client, street).status() == 200
-  client.post_call(Server.roster.leave())
+  client.post_call(Server.roster.leave(id_of_own_circle(client)))
 }
 
 // Returns a former member, an applicant, another circle's leader, an admin and a visitor.
 fn outsiders_to(leader: TestClient) -> List<TestClient> {
   former_member = welcomed_by(leader, home("Bekele", 3, 11))
-  former_member.send(Server.roster.leave())
+  former_member.send(Server.roster.leave(id_of_own_circle(former_member)))
   applicant = applicant_to(leader, home("Hana", 3, 12))
   other_leader = founder(home("Dawit", 2, 20), profile_of("Gabriel"))
   use_leaders_writes(other_leader)
@@ -190,9 +190,9 @@ fn outsiders_to(leader: TestClient) -> List<TestClient> {
 // These only work if several of their arguments agree, so a test can't make them up.
 fn use_leaders_writes(leader: TestClient) {
   (first, second) = (day("2027-12-05"), day("2027-12-12"))
-  leader.send(Server.dates.add([first]))
-  leader.send(Server.dates.move(first, second))
-  leader.send(Server.dates.cancel(second))
+  leader.send(Server.dates.add(id_of_own_circle(leader), [first]))
+  leader.send(Server.dates.move(id_of_own_circle(leader), first, second))
+  leader.send(Server.dates.cancel(id_of_own_circle(leader), second))
   leader.send(Server.roster.reorder(calls.Seen.of(order_of(leader)), order_of(leader)))
 }
 
@@ -260,7 +260,7 @@ fn fill_circle(leader: TestClient, name: Str) -> List<TestClient> {
   use_leaders_writes(leader)
 
   elder = home("elder-{name}", 1, 20)
-  leader.send(Server.listing.add(true, elder))
+  leader.send(Server.listing.add(id_of_own_circle(leader), true, elder))
   elder_id = member_id(leader, elder.name)
   _ = leader.send(Server.listing.update(elder_id, calls.Edit.of(elder, home(elder.name, 2, 20))))
 

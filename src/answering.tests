@@ -4,7 +4,7 @@ import server/scenarios { TestClient, kill, move_clock, start }
 import ./account { signed_in }
 import ./asking { ask_to_join, id_of_circle }
 import ./circle { day, profile_of }
-import ./circles { circle_of, founder }
+import ./circles { circle_of, founder, id_of_own_circle }
 import ./dates
 import ./households { change_home, home, newcomer }
 import ./main { play }
@@ -37,7 +37,9 @@ pub fn hosts_of(member: TestClient) -> Text {
 // Almaz has two people, and her circle meets on the 2nd of each month from March to August.
 pub fn almaz_with_dates(guest_room: Int = 20) -> TestClient {
   almaz = founder(home("Almaz", 2, guest_room), profile_of("Mikael"))
-  almaz.send(Server.dates.add(List.filled_by(6, i => day("2027-0{i + 3}-02"))))
+  almaz.send(
+    Server.dates.add(id_of_own_circle(almaz), List.filled_by(6, i => day("2027-0{i + 3}-02")))
+  )
   almaz
 }
 

@@ -25,6 +25,7 @@ pub data Member {
 pub data Gathering { key date: Date, host: Member }
 
 pub data MyCircle {
+  id: Text,
   profile: Profile,
   today: Date,
   members: List<Member>,  // in the order of their next turns, with the excused last
@@ -47,20 +48,21 @@ export query mine(user: User, db: State, now: Now) -> MyCircle? {
     }
   }
 
-  circle = (try access.place(db, user, now)).circle
-  contacts = circle.members.map(id => access.contact(db, user, id))
-  describe(db, user, circle, contacts, db.today(now))
+  place = try access.place(db, user, now)
+  contacts = place.circle.members.map(id => access.contact(db, user, id))
+  describe(db, user, place, contacts)
 }
 
 // `contacts` has each member's, in the same order. privacy.stet needs them to be read beforehand.
-fn describe(db: State, user: User, circle: Circle, contacts: [Contact?], today: Date) -> MyCircle {
+fn describe(db: State, user: User, place: access.Place, contacts: [Contact?]) -> MyCircle {
   claim if succeeds {
-    result.gatherings.map(it => it.date) == circle.dates
+    result.gatherings.map(it => it.date) == place.circle.dates
       and every turn, gathering in result.gatherings {
-        gathering.host.id == circle.rotation.host(turn)
+        gathering.host.id == place.circle.rotation.host(turn)
       }
   }
 
+  circle = place.circle
   homes = db.homes(circle)
   people = fit.headcount(homes)
   members = circle.members
@@ -74,8 +76,9 @@ fn describe(db: State, user: User, circle: Circle, contacts: [Contact?], today: 
   }
 
   MyCircle {
+    id: place.circle_id,
     profile: circle.profile,
-    today,
+    today: place.today,
     members,
     gatherings,
     people,

@@ -19,6 +19,8 @@ pub fn circle_of(client: TestClient) -> MyCircle {
   client.send(Server.circles.mine()) else panic("they have no circle")
 }
 
+pub fn id_of_own_circle(client: TestClient) -> Text { circle_of(client).id }
+
 test "a leader starts one circle, and is its first host" with scenarios {
   play(() => {
     almaz = founder(home("Almaz", 2, 20), profile_of("Mikael"))

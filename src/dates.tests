@@ -2,7 +2,7 @@
 import test_tabs { css }
 import server/scenarios { TestClient, move_clock }
 import ./circle { day, profile_of }
-import ./circles { circle_of, founder }
+import ./circles { circle_of, founder, id_of_own_circle }
 import ./households { home }
 import ./main { play }
 import ./roster { three_hosts }
@@ -14,26 +14,32 @@ fn dates_of(member: TestClient) -> List<Text> {
 test "dates are kept in order, once each, however they're entered" with scenarios {
   play(() => {
     almaz = founder(home("Almaz", 2, 20), profile_of("Mikael"))
-    almaz.send(Server.dates.add([day("2027-05-02"), day("2027-03-01"), day("2027-05-02")]))
-    almaz.send(Server.dates.add([day("2027-04-04"), day("2027-03-01")]))
+    almaz.send(Server.dates.add(id_of_own_circle(almaz), [
+      day("2027-05-02"), day("2027-03-01"), day("2027-05-02"),
+    ]))
+    almaz.send(Server.dates.add(id_of_own_circle(almaz), [day("2027-04-04"), day("2027-03-01")]))
     expect dates_of(almaz) == ["2027-03-01", "2027-04-04", "2027-05-02"]
-    almaz.send(Server.dates.move(day("2027-03-01"), day("2027-06-06")))
-    almaz.send(Server.dates.cancel(day("2027-05-02")))
+    almaz.send(Server.dates.move(id_of_own_circle(almaz), day("2027-03-01"), day("2027-06-06")))
+    almaz.send(Server.dates.cancel(id_of_own_circle(almaz), day("2027-05-02")))
     expect dates_of(almaz) == ["2027-04-04", "2027-06-06"]
-    expect almaz.send(Server.dates.move(day("2027-04-04"), day("2027-06-06"))) fails e
-      and e.message == "The circle already meets on that day."
+    expect almaz.send(
+      Server.dates.move(id_of_own_circle(almaz), day("2027-04-04"), day("2027-06-06"))
+    ) fails e and e.message == "The circle already meets on that day."
   })
 }
 
 test "a date can't be in the past, or more than three years off" with scenarios {
   play(() => {
     almaz = founder(home("Almaz", 2, 20), profile_of("Mikael"))
-    expect almaz.send(Server.dates.add([day("2027-04-04"), day("2027-02-28")])) fails e
-      and e.message == "That date has already passed."
-    expect almaz.send(Server.dates.add([day("2030-03-02")])) fails e
+    expect almaz.send(Server.dates.add(id_of_own_circle(almaz), [
+      day("2027-04-04"), day("2027-02-28"),
+    ])) fails e and e.message == "That date has already passed."
+    expect almaz.send(Server.dates.add(id_of_own_circle(almaz), [day("2030-03-02")])) fails e
       and e.message == "Choose dates within the next three years."
-    almaz.send(Server.dates.add([day("2030-03-01")]))
-    expect almaz.send(Server.dates.move(day("2030-03-01"), day("2027-02-28"))) fails _
+    almaz.send(Server.dates.add(id_of_own_circle(almaz), [day("2030-03-01")]))
+    expect almaz.send(
+      Server.dates.move(id_of_own_circle(almaz), day("2030-03-01"), day("2027-02-28"))
+    ) fails _
     expect dates_of(almaz) == ["2030-03-01"]
   })
 }
@@ -41,10 +47,10 @@ test "a date can't be in the past, or more than three years off" with scenarios 
 test "a gathering that has been held can't be canceled" with scenarios {
   play(() => {
     almaz = founder(home("Almaz", 2, 20), profile_of("Mikael"))
-    almaz.send(Server.dates.add([day("2027-03-01"), day("2027-04-04")]))
+    almaz.send(Server.dates.add(id_of_own_circle(almaz), [day("2027-03-01"), day("2027-04-04")]))
     move_clock(24h)
     expect dates_of(almaz) == ["2027-04-04"]
-    expect almaz.send(Server.dates.cancel(day("2027-03-01"))) fails e
+    expect almaz.send(Server.dates.cancel(id_of_own_circle(almaz), day("2027-03-01"))) fails e
       and e.message.contains("has passed")
   })
 }

@@ -9,24 +9,29 @@ import ./households { Details }
 import ./state { State }
 
 // This is an admission like any other, so everyone has to fit.
-export mutation add(user: User, edit db: State, edit tx: Tx, is_host: Bool, details: Details) {
+export mutation add(
+  user: User,
+  edit db: State,
+  edit tx: Tx,
+  circle_id: Text,
+  is_host: Bool,
+  details: Details,
+) {
   claim if succeeds {
-    any circle_id: Text {
-      brief.leads(old db, user.id, circle_id) and any id: Text {
-        brief.admits(old db, db, circle_id, id, is_host, (old db).today(old tx.now))
-      }
+    brief.leads(old db, user.id, circle_id) and any id: Text {
+      brief.admits(old db, db, circle_id, id, is_host, (old db).today(old tx.now))
     }
   }
 
-  place = access.leaders_place(db, user, tx.now)
+  place = access.leaders_place_in(db, user, tx.now, circle_id)
   id = tx.new_id()
   if db.households.has(id) { panic("a new id is never in use") }
   households.save(edit db, id, none, details)
   larger = place.circle.with_member(id, place.today, is_host: is_host)
-  spec (saved, today) = (db.circle(place.circle_id), (old db).today(old tx.now))
+  spec (saved, today) = (db.circle(circle_id), (old db).today(old tx.now))
   proof circle.joining_keeps_turns(saved, larger, id, is_host, today)
-  answering.admit(edit db, place.circle_id, larger)
-  prove brief.admits(old db, db, place.circle_id, id, is_host, (old db).today(old tx.now))
+  answering.admit(edit db, circle_id, larger)
+  prove brief.admits(old db, db, circle_id, id, is_host, (old db).today(old tx.now))
 }
 
 export mutation update(

@@ -1,7 +1,7 @@
 import test_tabs { css }
 import server/scenarios { stored_rows }
 import ./answering { almaz_with_dates, hosts_of }
-import ./circles { circle_of }
+import ./circles { circle_of, id_of_own_circle }
 import ./households { home }
 import ./main { play }
 import ./roster { member_id, three_hosts }
@@ -9,11 +9,13 @@ import ./roster { member_id, three_hosts }
 test "a listed household has to fit, and its home only counts if it hosts" with scenarios {
   play(() => {
     almaz = almaz_with_dates(guest_room: 3)
-    expect almaz.send(Server.listing.add(false, home("Large", 4, 20))) fails e
-      and e.message.contains("home of Almaz")
-    expect almaz.send(Server.listing.add(true, home("Elder", 1, 1))) fails e
-      and e.message.contains("home of Elder")
-    almaz.send(Server.listing.add(false, home("Elder", 1, 1)))
+    expect almaz.send(
+      Server.listing.add(id_of_own_circle(almaz), false, home("Large", 4, 20))
+    ) fails e and e.message.contains("home of Almaz")
+    expect almaz.send(
+      Server.listing.add(id_of_own_circle(almaz), true, home("Elder", 1, 1))
+    ) fails e and e.message.contains("home of Elder")
+    almaz.send(Server.listing.add(id_of_own_circle(almaz), false, home("Elder", 1, 1)))
     expect circle_of(almaz).people == 3 and hosts_of(almaz) == "AAAAAA"
 
     id = member_id(almaz, "Elder")
@@ -27,8 +29,9 @@ test "only the leader keeps a household, and only one that has no account" with 
   play(() => {
     (almaz, bekele, _) = three_hosts()
     elder = home("Elder", 1, 20)
-    expect bekele.post_call(Server.listing.add(true, elder)).status() == 403
-    almaz.send(Server.listing.add(true, elder))
+    expect bekele.post_call(Server.listing.add(id_of_own_circle(bekele), true, elder)).status()
+      == 403
+    almaz.send(Server.listing.add(id_of_own_circle(almaz), true, elder))
     change = Edit.of(elder, home("Elder", 2, 20))
     expect bekele.post_call(Server.listing.update(member_id(almaz, "Elder"), change)).status()
       == 403

@@ -34,9 +34,10 @@ claim never uses access.contact except [
   listing.update,
 ]
 
-// A page may be behind, and its user in another circle by now. So a write can't act on whichever
-// circle they're in, unless what it was sent is checked against that circle's own rows.
+// A page may be behind, and its user in another circle by now. So a write has to name its
+// circle, unless what it was sent is checked against that circle's own rows.
 claim never uses access.place except [
+  access.place_in,
   access.leader_of,
   answering.applications,
   answering.decline,

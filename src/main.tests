@@ -4,7 +4,7 @@ import ./account { joined }  // so that stet eval has it
 import ./answering { hosts_of, seen_applicant }
 import ./asking { ask_to_join }
 import ./circle { day, profile_of }
-import ./circles { founder }
+import ./circles { founder, id_of_own_circle }
 import ./dates
 import ./households { change_home, home, newcomer }
 import ./matching
@@ -66,7 +66,7 @@ test "whatever has happened to a circle, its turns and its suggestions follow th
   play(() => {
     almaz = founder(home("Almaz", 2, 8), profile_of("Mikael"))
     days = day("2027-03-02").through(day("2027-04-18"))
-    almaz.send(Server.dates.add(days.chunks(2).map(pair => pair[0])))
+    almaz.send(Server.dates.add(id_of_own_circle(almaz), days.chunks(2).map(pair => pair[0])))
     var is_gathering_day = false
     clients = Person.all.map(person => newcomer(home(person.initial, 2, 6)))
     var homes = List.filled(3, PlainHome {})
@@ -91,7 +91,7 @@ test "whatever has happened to a circle, its turns and its suggestions follow th
           at = Int(person)
           if not homes[at].is_member { continue }
           if event is :leaves(_) {
-            clients[at].send(Server.roster.leave())
+            clients[at].send(Server.roster.leave(id_of_own_circle(clients[at])))
           } else {
             almaz.send(Server.roster.excuse(member_id(almaz, person.initial)))
           }

@@ -1,6 +1,6 @@
 import server/scenarios { TestClient }
 import ./circle { day, profile_of }
-import ./circles { founder }
+import ./circles { founder, id_of_own_circle }
 import ./dates
 import ./households { home, newcomer }
 import ./listing
@@ -28,7 +28,7 @@ test "an excused household's people count toward a suggestion, but its home does
     with scenarios {
   play(() => {
     almaz = founder(home("Almaz", 2, 20), profile_of("Mikael"))
-    almaz.send(Server.listing.add(false, home("Elder", 1, 0)))
+    almaz.send(Server.listing.add(id_of_own_circle(almaz), false, home("Elder", 1, 0)))
     expect suggested_to(newcomer(home("Hana", 3, 3))) == ["Mikael"]
     expect suggested_to(newcomer(home("Yonas", 3, 2))).is_empty()
   })
@@ -38,9 +38,9 @@ test "the newcomer's neighborhood comes first, and then the soonest first turn" 
   play(() => {
     _ = founder(home("Almaz", 2, 20), profile_of("No dates", "Wheaton"))
     later = founder(home("Bekele", 2, 20), profile_of("Later", "Wheaton"))
-    later.send(Server.dates.add([day("2027-05-02")]))
+    later.send(Server.dates.add(id_of_own_circle(later), [day("2027-05-02")]))
     sooner = founder(home("Chaltu", 2, 20), profile_of("Sooner", "Shaw"))
-    sooner.send(Server.dates.add([day("2027-03-07")]))
+    sooner.send(Server.dates.add(id_of_own_circle(sooner), [day("2027-03-07")]))
     _ = founder(home("Dawit", 2, 20), profile_of("Nearby", "Takoma"))
 
     hana = newcomer(home("Hana", 3, 12, neighborhood: " takoma"))

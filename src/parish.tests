@@ -3,7 +3,7 @@ import server/scenarios { move_clock, stored_rows }
 import ./account { signed_in }
 import ./answering { applicant_to, hosts_of }
 import ./asking
-import ./circles
+import ./circles { id_of_own_circle }
 import ./households { home, newcomer }
 import ./listing
 import ./main { play }
@@ -34,13 +34,18 @@ test "closing a circle frees its members and applicants, and forgets its listing
   is_by_office = each(true, false)
   play(() => {
     ((almaz, bekele, _), admin) = (three_hosts(), signed_in("admin"))
-    almaz.send(Server.listing.add(false, home("Elder", 1, 0)))
+    almaz.send(Server.listing.add(id_of_own_circle(almaz), false, home("Elder", 1, 0)))
     hana = applicant_to(almaz, home("Hana", 3, 12))
     closing = Server.parish.close_circle(admin.send(Server.parish.overview()).circles[0].id)
     expect bekele.post_call(closing).status() == 403
-    expect bekele.post_call(Server.roster.close()).status() == 403
+    expect bekele.post_call(Server.roster.close(id_of_own_circle(bekele))).status() == 403
 
-    if is_by_office { admin.send(closing) } else { almaz.send(Server.roster.close()) }
+    if is_by_office {
+      admin.send(closing)
+    } else {
+      almaz.send(Server.roster.close(id_of_own_circle(almaz)))
+    }
+
     expect bekele.send(Server.circles.mine()) is none and hana.send(Server.asking.waiting()) is none
     expect stored_rows("contacts").size == 4 and stored_rows("requests").is_empty()
   })

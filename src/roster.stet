@@ -89,16 +89,14 @@ export mutation remove(user: User, edit db: State, now: Now, id: Text) {
   take_out(edit db, access.leader_of(db, user, now, id), id)
 }
 
-export mutation leave(user: User, edit db: State, now: Now) {
+export mutation leave(user: User, edit db: State, now: Now, circle_id: Text) {
   claim every id: Text {
     if succeeds and brief.owns(old db, user.id, id) {
-      any circle_id: Text {
-        brief.ends_turns(old db, db, circle_id, id, (old db).today(now))
-      }
+      brief.ends_turns(old db, db, circle_id, id, (old db).today(now))
     }
   }
 
-  place = access.place(db, user, now) else fail calls.invalid("You aren't in a circle.")
+  place = access.place_in(db, user, now, circle_id)
   take_out(edit db, place, place.household_id)
 }
 
@@ -111,8 +109,8 @@ fn take_out(edit db: State, place: access.Place, id: Str) {
   listing.forget_if_listed(edit db, id)
 }
 
-export mutation close(user: User, edit db: State, now: Now) {
-  disband(edit db, access.leaders_place(db, user, now).circle_id)
+export mutation close(user: User, edit db: State, now: Now, circle_id: Text) {
+  disband(edit db, access.leaders_place_in(db, user, now, circle_id).circle_id)
 }
 
 spec fn is_listed_in(db: State, circle_id: Text, id: Text) -> Bool {

@@ -3,7 +3,7 @@ import server/scenarios { TestClient, move_clock }
 import ./answering { almaz_with_dates, hosts_of, seen_applicant, welcomed_by }
 import ./asking { ask_to_join }
 import ./circle { day, profile_of }
-import ./circles { circle_of, founder }
+import ./circles { circle_of, founder, id_of_own_circle }
 import ./dates
 import ./households { change_home, home }
 import ./main { play }
@@ -64,7 +64,7 @@ test "the last host can't be excused, but can leave, and then the leader hosts" 
     almaz.send(Server.roster.excuse(member_id(almaz, "Almaz")))
     expect almaz.send(Server.roster.excuse(member_id(almaz, "Bekele"))) fails e
       and e.message == "A circle needs at least one host."
-    bekele.send(Server.roster.leave())
+    bekele.send(Server.roster.leave(id_of_own_circle(bekele)))
     expect hosts_of(almaz) == "AAAAAA" and bekele.send(Server.circles.mine()) is none
   })
 }
@@ -72,10 +72,11 @@ test "the last host can't be excused, but can leave, and then the leader hosts" 
 test "a leader hands over before leaving" with scenarios {
   play(() => {
     (almaz, bekele, _) = three_hosts()
-    expect almaz.send(Server.roster.leave()) fails e and e.message.contains("Hand the circle over")
+    expect almaz.send(Server.roster.leave(id_of_own_circle(almaz))) fails e
+      and e.message.contains("Hand the circle over")
     almaz.send(Server.roster.hand_over(member_id(almaz, "Bekele")))
     expect almaz.send(Server.roster.remove(member_id(almaz, "Chaltu"))) fails _
-    almaz.send(Server.roster.leave())
+    almaz.send(Server.roster.leave(id_of_own_circle(almaz)))
     expect hosts_of(bekele) == "BCBCBC"
   })
 }
@@ -95,10 +96,33 @@ test "neither a member nor another leader can do what the leader does" with scen
     renaming = calls.Edit.of(profile_of("Mikael"), profile_of("Mine"))
     expect bekele.post_call(Server.circles.update(renaming)).status() == 403
     (held, free) = (day("2027-04-02"), day("2027-04-03"))
-    expect bekele.post_call(Server.dates.add([free])).status() == 403
-    expect bekele.post_call(Server.dates.move(held, free)).status() == 403
-    expect bekele.post_call(Server.dates.cancel(held)).status() == 403
+    expect bekele.post_call(Server.dates.add(id_of_own_circle(bekele), [free])).status() == 403
+    expect bekele.post_call(Server.dates.move(id_of_own_circle(bekele), held, free)).status() == 403
+    expect bekele.post_call(Server.dates.cancel(id_of_own_circle(bekele), held)).status() == 403
     expect hosts_of(almaz) == "ABCABC"
+  })
+}
+
+test "a write that names a circle changes no other, whoever sends it" with scenarios {
+  play(() => {
+    (almaz, bekele, _) = three_hosts()
+    dawit = founder(home("Dawit", 2, 20), profile_of("Gabriel"))
+    (held, free) = (day("2027-04-02"), day("2027-04-03"))
+    dawit.send(Server.dates.add(id_of_own_circle(dawit), [held]))
+    before = [circle_of(almaz), circle_of(dawit)]
+    for (client, id) in [
+      (copy dawit, id_of_own_circle(almaz)),
+      (copy bekele, id_of_own_circle(dawit)),
+    ] {
+      expect client.post_call(Server.dates.add(id, [free])).status() == 403
+      expect client.post_call(Server.dates.move(id, held, free)).status() == 403
+      expect client.post_call(Server.dates.cancel(id, held)).status() == 403
+      expect client.post_call(Server.listing.add(id, true, home("Elder", 1, 20))).status() == 403
+      expect client.post_call(Server.roster.leave(id)).status() == 403
+      expect client.post_call(Server.roster.close(id)).status() == 403
+    }
+
+    expect [circle_of(almaz), circle_of(dawit)] == before
   })
 }
 
@@ -139,11 +163,11 @@ test "a question about closing one circle doesn't close the leader's next"
     tab.click("Close this circle")
     expect tab.is_visible("Close Mikael for good?")
     tab.set_network(:offline)
-    almaz.send(Server.roster.close())
+    almaz.send(Server.roster.close(id_of_own_circle(almaz)))
     almaz.send(Server.circles.start(profile_of("Gabriel")))
     tab.set_network(:ok)
     wait(1m)
-    if tab.is_visible("Close it") { tab.click("Close it") }
+    expect not tab.is_visible("Close it")
     expect almaz.send(Server.circles.mine())?.profile.name == "Gabriel"
   })
 }
@@ -155,7 +179,7 @@ test "a page that's behind doesn't take a member out of their new circle"
     dawit = founder(home("Dawit", 2, 20), profile_of("Gabriel"))
     tab = bekele.open_tab("/")
     tab.set_network(:offline)
-    bekele.send(Server.roster.leave())
+    bekele.send(Server.roster.leave(id_of_own_circle(bekele)))
     ask_to_join(bekele, "Gabriel")
     dawit.send(Server.answering.welcome(seen_applicant(dawit, "Bekele")))
     tab.click("Leave this circle")

@@ -15,7 +15,9 @@ pub view Dates(circle: MyCircle) {
         <p class="empty">"There are no dates on the calendar yet."</p>
       }
       <ul class="list dates">
-        for gathering in circle.gatherings { <DateRow gathering={gathering}/> }
+        for gathering in circle.gatherings {
+          <DateRow circle_id={circle.id} gathering={gathering}/>
+        }
       </ul>
     </div>
     <div class="stack">
@@ -23,7 +25,7 @@ pub view Dates(circle: MyCircle) {
       <form
         class="card"
         on.submit={
-          await add_one(form)
+          await add_one(circle.id, form)
           form.reset()
         }
       >
@@ -34,7 +36,7 @@ pub view Dates(circle: MyCircle) {
   </div>
 }
 
-fn add_one(date: Date) { await Server.dates.add([date]) }
+fn add_one(circle_id: Str, date: Date) { await Server.dates.add(circle_id, [date]) }
 
 // A new year of dates starts this long after the last one, in case that was moved a little earlier.
 const days_between_years = 15
@@ -44,7 +46,7 @@ view YearOfDates(circle: MyCircle) {
   live first = circle.gatherings.last()?.date.plus_days(days_between_years) else circle.today
   live proposed = patterns.year_of_dates(@pattern, circle.profile.patron, @first)
 
-  <form class="card" on.submit={await Server.dates.add(@proposed)}>
+  <form class="card" on.submit={await Server.dates.add(circle.id, @proposed)}>
     <h3>"Add a year of dates"</h3>
     <label>
       "When do you meet?"
@@ -61,7 +63,7 @@ view YearOfDates(circle: MyCircle) {
   </form>
 }
 
-view DateRow(gathering: Gathering) {
+view DateRow(circle_id: Text, gathering: Gathering) {
   var is_moving = false
   live day = locale.date(gathering.date)
 
@@ -73,14 +75,18 @@ view DateRow(gathering: Gathering) {
     <button class="small ghost" aria-label="Move {@day}" on.click={@is_moving = true}>
       "Move"
     </button>
-    <button class="small ghost" aria-label="Cancel {@day}" on.click={await cancel(gathering.date)}>
+    <button
+      class="small ghost"
+      aria-label="Cancel {@day}"
+      on.click={await cancel(circle_id, gathering.date)}
+    >
       "Cancel"
     </button>
     if @is_moving {
       <dialog.Dialog aria-label="Move a gathering" on.close={@is_moving = false}>
         <form
           on.submit={
-            await Server.dates.move(gathering.date, form)
+            await Server.dates.move(circle_id, gathering.date, form)
             @is_moving = false
           }
         >
@@ -102,7 +108,7 @@ view DateRow(gathering: Gathering) {
   </li>
 }
 
-fn cancel(date: Date) {
+fn cancel(circle_id: Str, date: Date) {
   is_sure = await dialog.confirm(
     "Cancel the gathering of {locale.date(date)}?",
     detail: "Nobody loses a turn. Its host, and everyone after them, moves to the following date.",
@@ -110,5 +116,5 @@ fn cancel(date: Date) {
     decline: "Keep it",
     is_destructive: true,
   )
-  if is_sure { await Server.dates.cancel(date) }
+  if is_sure { await Server.dates.cancel(circle_id, date) }
 }

@@ -22,7 +22,9 @@ pub view Households(circle: MyCircle) {
     <button class="primary" on.click={@is_adding = true}>"List a household"</button>
     <small class="muted">"For members who don't have an account"</small>
   </div>
-  if @is_adding { <NewListing on.close={@is_adding = false}/> }
+  if @is_adding {
+    <NewListing circle_id={circle.id} on.close={@is_adding = false}/>
+  }
 }
 
 view HouseholdRow(member: Member) {
@@ -89,16 +91,16 @@ action remove(member: Member) {
   }
 }
 
-view NewListing(on.close) {
+view NewListing(circle_id: Text, on.close) {
   var draft = Draft<Details>.blank()
   var is_host = true
 
   <dialog.AlertDialog aria-label="A new household" class="roomy" on.close={on.close()}>
     <form
       edits={edit @draft}
-      key={1}
+      key={circle_id}
       on.submit={
-        await Server.listing.add(@is_host, form)
+        await Server.listing.add(circle_id, @is_host, form)
         on.close()
       }
     >

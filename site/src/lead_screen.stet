@@ -47,13 +47,15 @@ view LeadScreen(edit topic: Topic = :requests) at "/lead" in Shell {
   >
     view label(tab) { {tab.label} }
   </tabs.Tabs>
-  <tabs.Panel id="topics" class="stack">
+
+  // The key drops any open form or question that was about another circle.
+  <tabs.Panel id="topics" class="stack" key={circle.id}>
     match @topic {
       :requests => <Requests applications={@applications} circle={circle}/>
       :households => <Households circle={circle}/>
       :order => <HostingOrder circle={circle}/>
       :dates => <Dates circle={circle}/>
-      :details => <ProfileEditor profile={circle.profile}/>
+      :details => <ProfileEditor circle_id={circle.id} profile={circle.profile}/>
     }
   </tabs.Panel>
 }

@@ -59,14 +59,16 @@ pub view CircleHome(circle: MyCircle) {
     </section>
   </div>
   if not me.is_leader {
-    <p><button on.click={await leave(circle.profile.name)}>"Leave this circle"</button></p>
+    <p>
+      <button on.click={await leave(circle.id, circle.profile.name)}>"Leave this circle"</button>
+    </p>
   }
 }
 
-fn leave(name: Str) {
+fn leave(id: Str, name: Str) {
   detail = "You'll give up your turn, and will have to ask if you want to come back."
   if await dialog.confirm("Leave {name}?", detail: detail, accept: "Leave", is_destructive: true) {
-    await Server.roster.leave()
+    await Server.roster.leave(id)
   }
 }
 

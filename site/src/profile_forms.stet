@@ -32,13 +32,13 @@ view StartCircleScreen() at "/start" in Shell {
   </form>
 }
 
-pub view ProfileEditor(profile: Profile) {
+pub view ProfileEditor(circle_id: Text, profile: Profile) {
   var draft = Draft.of(profile)
 
   <form
     class="card form-card"
     edits={edit @draft}
-    key={1}
+    key={circle_id}
     on.submit={
       await Server.circles.update(form)
       toasts.show("The circle's details are saved.", kind: :success)
@@ -51,7 +51,7 @@ pub view ProfileEditor(profile: Profile) {
     <button
       on.click={
         if await confirm_closing(profile.name) {
-          await Server.roster.close()
+          await Server.roster.close(circle_id)
           router.push("/")
         }
       }
