@@ -1,4 +1,4 @@
-import test_tabs { css, wait }
+import test_tabs { BrowserTab, css, wait }
 import server/scenarios { TestClient, move_clock }
 import ./answering { almaz_with_dates, hosts_of, seen_applicant, welcomed_by }
 import ./asking { ask_to_join }
@@ -128,19 +128,34 @@ test "a write that names a circle changes no other, whoever sends it" with scena
 
 // ## Through the page
 
+fn move_first_host_down(tab: BrowserTab) {
+  tab.press_in(css(".hosting-order li:first-child button"), "space")
+  tab.press("down")
+  tab.press("space")
+}
+
 test "a leader previews a new order, and then saves it" with scenarios, test_tabs {
   play(() => {
     (almaz, _, _) = three_hosts()
     tab = almaz.open_tab("/lead?topic=order")
     expect tab.is_disabled("Save order")
-    tab.press_in(css(".hosting-order li:first-child button"), "space")
-    tab.press("down")
-    tab.press("space")
+    move_first_host_down(tab)
     expect tab.texts(css(".hosting-order strong")) == ["1. Bekele", "2. Almaz", "3. Chaltu"]
     expect tab.texts(css(".hosting-order small"))[1] == "Fri, Apr 2, 2027"
     expect hosts_of(almaz) == "ABCABC"
     tab.click("Save order")
     expect hosts_of(almaz) == "BACBAC"
+  })
+}
+
+test "an order that isn't saved yet is still there after a look at the dates"
+    with scenarios, test_tabs {
+  play(() => {
+    tab = three_hosts().0.open_tab("/lead?topic=order")
+    move_first_host_down(tab)
+    tab.click("Dates")
+    tab.click("Order")
+    expect tab.texts(css(".hosting-order strong")) == ["1. Bekele", "2. Almaz", "3. Chaltu"]
   })
 }
 
