@@ -159,6 +159,41 @@ test "an order that isn't saved yet is still there after a look at the dates"
   })
 }
 
+type Interruption = other_tabs | link | welcome | departure | gathering
+
+test "whatever interrupts a leader, they can still save the order that they dragged"
+    with scenarios, test_tabs {
+  set_time_limit(120s)
+  interruption = each(Interruption.all)
+  play(() => {
+    (almaz, _, chaltu) = three_hosts()
+    tab = almaz.open_tab("/lead?topic=order")
+    move_first_host_down(tab)
+    match interruption {
+      :other_tabs => for topic in ["Requests", "Households", "Dates", "Details"] {
+        tab.click(topic)
+      }
+      :link => tab.click("Household")  // The browser asks first, and a test's tab says no.
+      :welcome => _ = welcomed_by(almaz, home("Dawit", 1, 20))
+      :departure => chaltu.send(Server.roster.leave(id_of_own_circle(chaltu)))
+      :gathering => move_clock(48h)
+    }
+
+    wait(2m)
+    tab.click("Order")
+    tab.click("Save order")
+
+    // The first press only tells them that the saved order has changed.
+    if interruption is :welcome | :departure | :gathering { tab.click("Save order") }
+    expect hosts_of(almaz) == match interruption {
+      :other_tabs | :link => "BACBAC"
+      :welcome => "BACDBA"
+      :departure => "BABABA"
+      :gathering => "BACBA"
+    }
+  })
+}
+
 test "the leader of a small circle can drop its repeated turns" with scenarios, test_tabs {
   play(() => {
     almaz = almaz_with_dates()
