@@ -40,6 +40,7 @@ Who may see and do what:
 - Suggestions in my own neighborhood come first, and then those where I'd host soonest.
 - A gathering has passed once its day has ended in the parish's time zone, which is UTC until the office sets it. With no dates entered, the order stands still.
 - Hosts follow the order, and not the dates. If a date is canceled or a host leaves, the later turns move along in the same order.
+- A hosting order that the leader has dragged stays on their screen until they save or undo it, even if the circle changes meanwhile. A new host goes at its end.
 - A date can be from today to three years ahead, and one that has passed can't be changed.
 - A household that was declined can ask the same circle again after 30 days, and any other at once.
 - A leader can stop taking requests, and can still answer those that are waiting.

@@ -2,26 +2,21 @@
 import calls
 import extra/sortable { Sortable }
 import widgets/toasts
-import ../../src/circles { Gathering, Member, MyCircle }
+import ../../src/circles { Member, MyCircle }
 import ../../src/roster
 import ./wording
 
-pub view HostingOrder(circle: MyCircle) {
-  hosts = circle.members.filter(it => it.next_turn is not none)
-
-  // The key starts the editor over when the saved order changes.
-  <OrderEditor key={ids_of(hosts).join(" ")} hosts={hosts} gatherings={circle.gatherings}/>
-}
-
 fn ids_of(hosts: [Member]) -> List<Text> { hosts.map(it => copy it.id) }
 
-view OrderEditor(hosts: List<Member>, gatherings: List<Gathering>) {
-  var order = ids_of(hosts)
-  live saved_order = ids_of(hosts)
+// `unsaved` is the order that the leader has dragged, or else empty. A host who isn't in it goes last.
+pub view HostingOrder(circle: MyCircle, edit unsaved: List<Text>) {
+  live hosts = circle.members.filter(it => it.next_turn is not none)
+  live saved_order = ids_of(@hosts)
   live decision = calls.deciding_on(@saved_order)
-  live rows = hosts.sorted_by(host => @order.find(host.id) else hosts.size)
+  live rows = @hosts.sorted_by(host => @unsaved.find(host.id) else @unsaved.size)
+  live order = ids_of(@rows)
   live has_repeats =
-    hosts.any(host => host.next_turn is some(turn) and turn.gatherings_before >= hosts.size)
+    @hosts.any(host => host.next_turn is some(turn) and turn.gatherings_before >= @hosts.size)
 
   <p class="muted">"Drag the households into the order in which they'll host, and then save."</p>
   if @has_repeats {
@@ -35,12 +30,16 @@ view OrderEditor(hosts: List<Member>, gatherings: List<Gathering>) {
     name={host => host.details.name}
     label="Hosting order"
     class="hosting-order form-card"
-    on.move={value.apply(edit @order, id => id)}
+    on.move={
+      var moved = copy @order
+      value.apply(edit moved, id => id)
+      @unsaved = if moved == @saved_order { [] } else { moved }
+    }
   >
     view row(host) {
       position = @order.find(host.id) else return
       <strong>"{position + 1}. {host.details.name}"</strong>
-      if gatherings.get(position) is some(gathering) {
+      if circle.gatherings.get(position) is some(gathering) {
         <small class="muted end">{wording.day(gathering.date)}</small>
       }
     }
@@ -51,13 +50,14 @@ view OrderEditor(hosts: List<Member>, gatherings: List<Gathering>) {
       disabled={@order == @saved_order and not @has_repeats}
       on.click={
         await Server.roster.reorder(@decision.seen, @order)
+        @unsaved = []
         toasts.show("The hosting order is saved.", kind: :success)
       }
     >
       "Save order"
     </button>
-    if @order != @saved_order {
-      <button on.click={@order = @saved_order}>"Undo changes"</button>
+    if not @unsaved.is_empty() {
+      <button on.click={@unsaved = []}>"Undo changes"</button>
     }
   </div>
 }

@@ -1,4 +1,5 @@
 // Where a leader runs their circle.
+import router
 import widgets/tabs
 import ../../src/answering
 import ../../src/circles
@@ -22,6 +23,13 @@ table Topic  | label: Str {
 view LeadScreen(edit topic: Topic = :requests) at "/lead" in Shell {
   live applications = await Server.answering.applications()
   live found = await Server.circles.mine()
+  var unsaved_order: List<Text> = []  // This is here so that it outlasts its tab.
+
+  task ask_first {
+    run while not @unsaved_order.is_empty()
+
+    await router.ask_before_leaving("Leave without saving the hosting order?")
+  }
 
   circle = @found else return
 
@@ -53,7 +61,7 @@ view LeadScreen(edit topic: Topic = :requests) at "/lead" in Shell {
     match @topic {
       :requests => <Requests applications={@applications} circle={circle}/>
       :households => <Households circle={circle}/>
-      :order => <HostingOrder circle={circle}/>
+      :order => <HostingOrder circle={circle} unsaved={edit @unsaved_order}/>
       :dates => <Dates circle={circle}/>
       :details => <ProfileEditor circle_id={circle.id} profile={circle.profile}/>
     }
