@@ -117,3 +117,17 @@ test "a newcomer who is declined reads the leader's reply" with scenarios, test_
     expect tab.count(css(".suggestion")) == 0
   })
 }
+
+test "a newcomer's note isn't lost to a click beside its dialog" with scenarios, test_tabs {
+  play(() => {
+    almaz = almaz_with_dates()
+    tab = newcomer(home("Hana", 3, 12)).open_tab("/")
+    tab.click("Ask to join Mikael")
+    tab.type("A few words about you (optional)", "We've just moved.")
+    tab.point_at(css("dialog"), -20, -20)
+    tab.pointer_down()
+    tab.pointer_up()
+    tab.click("Send request")
+    expect seen_applicant(almaz, "Hana").value.note == "We've just moved."
+  })
+}
