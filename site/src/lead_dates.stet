@@ -83,7 +83,7 @@ view DateRow(circle_id: Text, gathering: Gathering) {
       "Cancel"
     </button>
     if @is_moving {
-      <dialog.Dialog aria-label="Move a gathering" on.close={@is_moving = false}>
+      <dialog.AlertDialog aria-label="Move a gathering" on.close={@is_moving = false}>
         <form
           on.submit={
             await Server.dates.move(circle_id, gathering.date, form)
@@ -103,7 +103,7 @@ view DateRow(circle_id: Text, gathering: Gathering) {
             <button class="primary">"Move it"</button>
           </footer>
         </form>
-      </dialog.Dialog>
+      </dialog.AlertDialog>
     }
   </li>
 }

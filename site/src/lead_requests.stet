@@ -83,7 +83,7 @@ view Outlook(application: Application) {
 view DeclineDialog(applicant: Applicant, on.close) {
   live decision = calls.deciding_on(applicant)
 
-  <dialog.Dialog aria-label="Decline a request" on.close={on.close()}>
+  <dialog.AlertDialog aria-label="Decline a request" on.close={on.close()}>
     <form on.submit={await Server.answering.decline(@decision.seen, form)}>
       <h2>"Decline {applicant.name}?"</h2>
       <label>"A kind word for them (optional)" <textarea name="reply" rows="3"></textarea></label>
@@ -92,5 +92,5 @@ view DeclineDialog(applicant: Applicant, on.close) {
         <button class="primary">"Send answer"</button>
       </footer>
     </form>
-  </dialog.Dialog>
+  </dialog.AlertDialog>
 }

@@ -72,7 +72,7 @@ pub view AskButton(circle: Suggestion) {
     "Ask to join"
   </button>
   if @is_asking {
-    <dialog.Dialog aria-label="Your request" on.close={@is_asking = false}>
+    <dialog.AlertDialog aria-label="Your request" on.close={@is_asking = false}>
       <form on.submit={await Server.asking.ask(circle.id, form)}>
         <h2>"Ask {circle.leader} for a place"</h2>
         <p class="muted">
@@ -84,6 +84,6 @@ pub view AskButton(circle: Suggestion) {
           <button class="primary">"Send request"</button>
         </footer>
       </form>
-    </dialog.Dialog>
+    </dialog.AlertDialog>
   }
 }
