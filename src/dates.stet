@@ -12,14 +12,14 @@ const most_days_ahead = 3 * 365 + 1
 // A date that the circle already has is left as it is.
 export mutation add(user: User, edit db: State, now: Now, circle_id: Text, dates: List<Date>) {
   place = access.leaders_place_in(db, user, now, circle_id)
-  for date in dates { check_is_coming(date, db.today(now)) }
+  for date in dates { check_is_coming(date, place.today) }
   db.circles.put(circle_id, with_dates(place.circle, place.circle.dates + dates))
 }
 
 export mutation move(user: User, edit db: State, now: Now, circle_id: Text, from: Date, to: Date) {
   place = access.leaders_place_in(db, user, now, circle_id)
   others = dates_without(place.circle, from)
-  check_is_coming(to, db.today(now))
+  check_is_coming(to, place.today)
   if others.has(to) { fail calls.invalid("The circle already meets on that day.") }
   db.circles.put(circle_id, with_dates(place.circle, others + [to]))
 }
