@@ -15,7 +15,8 @@ Proved of what the server answers and does:
 - **Suggestions.** A household with no circle is offered exactly the open circles where everyone would fit in every hosting home, its own included, apart from any that declined it in the last 30 days. The homes are the circle's own saved households. No other circle can be asked.
 - **Admissions.** After a welcome or a listing everyone fits, and the next three hosts and all the coming dates are as they were, with the gatherings that have passed counted off. On a gathering's day, so are the three hosts after it. A leader's welcome succeeds if the request is still waiting, is as they saw it, and fits.
 - **First turns.** A new host's first turn comes after every present host has had one, and no turn before it changes. It's the turn that a suggestion shows that day, with its date if that has been entered.
-- **Leaving.** When a host leaves, or is removed or excused, the dates stay and the other hosts' turns move up in the same order.
+- **Leaving.** When a host leaves, or is removed or excused, the dates stay and the other hosts' turns move up in the same order. One who leaves or is removed is no longer a member, and nobody else goes.
+- **Other changes.** Changing a circle's dates, details or leader leaves its members and its hosting order as they were. A new leader has an account. An excused household only hosts again if its home holds everyone, and takes its turn as a newcomer would.
 - **The schedule.** The gatherings that a member is sent are their own circle's coming dates, each with the host whose turn it is.
 - **Addresses.** The one function that can read an address or a phone number answers only that household and the present members of its circle. Changing one makes no difference to what anyone else gets from the queries and the two edits that src/privacy.stet lists, refusals included, or to the office's overview. The compiler checks that no other export reads one.
 
@@ -34,7 +35,7 @@ The proofs stop at these, which are only tested:
 - Signing in, and Stet's store. The proofs trust them to give the right user and rows.
 - That other valid requests are accepted. A proof says nothing of a call that panics, or of how long one takes.
 - That no other write gives an address away. Tests vary that of a member, an applicant, a household with no account and one that has left, and compare all that outsiders are sent.
-- The order of suggestions, the month shown for a turn beyond the last date, the other figures that are shown, the limits on dates, and that a new leader has an account.
+- The order of suggestions, the month shown for a turn beyond the last date, the other figures that are shown, and the limits on dates.
 - The Ethiopian calendar, and everything that the page does with the server's answers.
 
 The generated access test tries every route, and prints two notes. It finds nothing private to look for in asking/waiting, so another test checks that outsiders can't tell who has asked. And it finds no id that its disabled user could use beforehand, so it only checks that they're sent none of the circle's texts afterward.

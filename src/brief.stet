@@ -107,6 +107,16 @@ pub spec fn is_newcomers_turn(shown: Turn, circle: Circle, today: Date) -> Bool 
     }
 }
 
+// Whether this change left the circle's members, and the host of each coming turn, as they were.
+pub spec fn keeps_hosts(before: State, after: State, circle_id: Text, today: Date) -> Bool {
+  before.circles.row(circle_id) is some(earlier)
+    and after.circles.row(circle_id) is some(later)
+    and later.members == earlier.members
+    and every turn: Size {
+      coming_host(later, today, turn) == coming_host(earlier, today, turn)
+    }
+}
+
 // Whether this change ended the household's turns in its circle, and left the dates and the others'
 // order alone. `as_of` has its own claims, about `coming_dates` and `coming_host`.
 pub spec fn ends_turns(
@@ -123,6 +133,15 @@ pub spec fn ends_turns(
     and later.dates == coming_dates(earlier, today)
     and if earlier.is_sound() {
       later.rotation.keeps_order_of(earlier.as_of(today).rotation, id)
+    }
+}
+
+// Whether this change took the household out of the circle, and nobody else.
+pub spec fn takes_out(before: State, after: State, circle_id: Text, id: Text) -> Bool {
+  before.circles.row(circle_id) is some(earlier)
+    and after.circles.row(circle_id) is some(later)
+    and every member: Text {
+      later.members.has(member) == (earlier.members.has(member) and member != id)
     }
 }
 

@@ -127,6 +127,12 @@ export mutation start(user: User, edit db: State, edit tx: Tx, profile: Profile)
 }
 
 export mutation update(user: User, edit db: State, now: Now, change: Edit<Profile>) -> Profile {
+  claim every circle_id: Text {
+    if succeeds and brief.leads(old db, user.id, circle_id) {
+      brief.keeps_hosts(old db, db, circle_id, (old db).today(now))
+    }
+  }
+
   place = access.leaders_place(db, user, now)
   profile = change.over(place.circle.profile)
   db.circles.put(place.circle_id, Circle { ..place.circle, profile })

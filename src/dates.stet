@@ -4,6 +4,7 @@ import calls
 import time { Date }
 import server/backend { Now, User }
 import ./access
+import ./brief
 import ./circle { Circle, are_ascending }
 import ./state { State }
 
@@ -11,22 +12,34 @@ const most_days_ahead = 3 * 365 + 1
 
 // A date that the circle already has is left as it is.
 export mutation add(user: User, edit db: State, now: Now, circle_id: Text, dates: List<Date>) {
+  claim if succeeds {
+    brief.keeps_hosts(old db, db, circle_id, (old db).today(now))
+  }
+
   place = access.leaders_place_in(db, user, now, circle_id)
   for date in dates { check_is_coming(date, place.today) }
-  db.circles.put(circle_id, with_dates(place.circle, place.circle.dates + dates))
+  db.circles.put(circle_id, with_dates(place, place.circle.dates + dates))
 }
 
 export mutation move(user: User, edit db: State, now: Now, circle_id: Text, from: Date, to: Date) {
+  claim if succeeds {
+    brief.keeps_hosts(old db, db, circle_id, (old db).today(now))
+  }
+
   place = access.leaders_place_in(db, user, now, circle_id)
   others = dates_without(place.circle, from)
   check_is_coming(to, place.today)
   if others.has(to) { fail calls.invalid("The circle already meets on that day.") }
-  db.circles.put(circle_id, with_dates(place.circle, others + [to]))
+  db.circles.put(circle_id, with_dates(place, others + [to]))
 }
 
 export mutation cancel(user: User, edit db: State, now: Now, circle_id: Text, date: Date) {
+  claim if succeeds {
+    brief.keeps_hosts(old db, db, circle_id, (old db).today(now))
+  }
+
   place = access.leaders_place_in(db, user, now, circle_id)
-  db.circles.put(circle_id, with_dates(place.circle, dates_without(place.circle, date)))
+  db.circles.put(circle_id, with_dates(place, dates_without(place.circle, date)))
 }
 
 fn check_is_coming(date: Date, today: Date) {
@@ -44,8 +57,12 @@ fn dates_without(circle: Circle, date: Date) -> List<Date> {
   circle.dates.filter(other => other != date)
 }
 
-fn with_dates(circle: Circle, dates: [Date]) -> Circle {
-  claim result == Circle { ..circle, dates: result.dates }
+fn with_dates(place: access.Place, dates: [Date]) -> Circle {
+  // A date that had passed would use up someone's turn.
+  proved require every date in dates { not (date < place.today) }
+  claim result.dates.count(date => date < place.today) == 0
+
+  claim result == Circle { ..place.circle, dates: result.dates }
   claim are_ascending(result.dates)
   claim every date: Date { result.dates.has(date) == dates.has(date) }
 
@@ -58,5 +75,5 @@ fn with_dates(circle: Circle, dates: [Date]) -> Circle {
     if distinct.last() != date { distinct.push(date) }
   }
 
-  Circle { ..circle, dates: distinct }
+  Circle { ..place.circle, dates: distinct }
 }

@@ -43,6 +43,7 @@ export mutation excuse(user: User, edit db: State, now: Now, id: Text) {
   claim if succeeds {
     any circle_id: Text {
       brief.ends_turns(old db, db, circle_id, id, (old db).today(now))
+        and db.circles.row(circle_id)?.members == (old db).circles.row(circle_id)?.members
     }
   }
 
@@ -55,14 +56,33 @@ export mutation excuse(user: User, edit db: State, now: Now, id: Text) {
 
 // They go to the end of the order, as a newcomer would.
 export mutation resume_hosting(user: User, edit db: State, now: Now, id: Text) {
+  claim every circle_id: Text {
+    if succeeds
+        and brief.leads(old db, user.id, circle_id)
+        and (old db).circles.row(circle_id) is some(earlier)
+        and not earlier.rotation.order.has(id) {
+      db.circles.row(circle_id) is some(later)
+        and brief.everyone_fits(db.households, later.members, [id])
+        and brief.keeps_next_three(earlier, later, (old db).today(now))
+        and brief.hosts_after_everyone(earlier, later, id, (old db).today(now))
+    }
+  }
+
   place = access.leader_of(db, user, now, id)
-  circle = place.circle
-  if circle.is_host(id) { return }
-  if db.household(id).as_home().spare_room(fit.headcount(db.homes(circle))) < 0 {
+  if place.circle.is_host(id) { return }
+  if not could_host(db, place.circle, id) {
     fail calls.invalid("Not everyone would fit in the home of {db.household(id).name}.")
   }
 
-  db.circles.put(place.circle_id, circle.with_host(id, place.today))
+  resumed = place.circle.with_host(id, place.today)
+  proof circle.hosting_keeps_turns(db.circle(place.circle_id), resumed, id, place.today)
+  db.circles.put(place.circle_id, resumed)
+}
+
+fn could_host(db: State, circle: Circle, id: Text) -> Bool {
+  claim if result { brief.everyone_fits(db.households, circle.members, [id]) }
+
+  db.household(id).as_home().spare_room(fit.headcount(db.homes(circle))) >= 0
 }
 
 export mutation hand_over(user: User, edit db: State, now: Now, id: Text) {
@@ -71,6 +91,14 @@ export mutation hand_over(user: User, edit db: State, now: Now, id: Text) {
 }
 
 pub fn set_leader(edit db: State, circle_id: Str, id: Text) {
+  // The new leader has an account, and nothing else about the circle changes.
+  claim if succeeds {
+    db.households.row(id) is some(household)
+      and household.account_id is not none
+      and (old db).circles.row(circle_id) is some(earlier)
+      and db.circles.row(circle_id) == Circle { ..earlier, leader_id: id }
+  }
+
   circle = db.circle(circle_id)
   if not circle.members.has(id) or db.household(id).account_id is none {
     fail calls.invalid("A leader has to be a member who has an account.")
@@ -83,6 +111,7 @@ export mutation remove(user: User, edit db: State, now: Now, id: Text) {
   claim if succeeds {
     any circle_id: Text {
       brief.ends_turns(old db, db, circle_id, id, (old db).today(now))
+        and brief.takes_out(old db, db, circle_id, id)
     }
   }
 
@@ -93,6 +122,7 @@ export mutation leave(user: User, edit db: State, now: Now, circle_id: Text) {
   claim every id: Text {
     if succeeds and brief.owns(old db, user.id, id) {
       brief.ends_turns(old db, db, circle_id, id, (old db).today(now))
+        and brief.takes_out(old db, db, circle_id, id)
     }
   }
 

@@ -8,7 +8,8 @@ import ./wording
 
 fn ids_of(hosts: [Member]) -> List<Text> { hosts.map(it => copy it.id) }
 
-// `unsaved` is the order that the leader has dragged, or else empty. A host who isn't in it goes last.
+// `unsaved` is the order that the leader has dragged, or else empty. A host who isn't in it goes
+// last.
 pub view HostingOrder(circle: MyCircle, edit unsaved: List<Text>) {
   live hosts = circle.members.filter(it => it.next_turn is not none)
   live saved_order = ids_of(@hosts)

@@ -18,6 +18,22 @@ pub proof fn joining_keeps_turns(
 
   prove later.dates.count(date => date < today) == 0
 
+  if is_host { hosting_keeps_turns(earlier, later, id, today) }
+}
+
+// This is for a newcomer, or for an excused member who hosts again.
+pub proof fn hosting_keeps_turns(earlier: Circle, later: Circle, id: Text, today: Date) {
+  require later.dates == earlier.as_of(today).dates
+  require later.rotation.host(brief.newcomers_turn(earlier, today)) == id
+  require every turn in 0..brief.newcomers_turn(earlier, today) {
+    later.rotation.host(turn) == earlier.as_of(today).rotation.host(turn)
+  }
+
+  claim brief.keeps_next_three(earlier, later, today)
+  claim brief.hosts_after_everyone(earlier, later, id, today)
+
+  prove later.dates.count(date => date < today) == 0
+
   current = earlier.as_of(today).rotation
   prove every host in earlier.rotation.order { current.order.has(host) }
   prove every host in current.order {
