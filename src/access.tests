@@ -156,6 +156,34 @@ test "a circle can't tell the address or phone of a household that has gone" wit
   })
 }
 
+// The first test finds no id that its disabled user could use beforehand, so this gives them some.
+test "a leader who is disabled or removed can no longer read or change the circle" with scenarios {
+  is_disabled = each(true, false)
+  play(() => {
+    (almaz, bekele, _) = three_hosts()
+    (circle_id, id) = (id_of_own_circle(almaz), member_id(almaz, "Chaltu"))
+    almaz.send(Server.roster.excuse(id))
+    if is_disabled {
+      admin = signed_in("admin")
+      account = admin.send(Server.people.list()).first_where(it => it.name == "almaz")
+        else panic("not listed")
+      admin.send(Server.people.set_disabled(account.id, true))
+    } else {
+      almaz.send(Server.roster.hand_over(member_id(almaz, "Bekele")))
+      bekele.send(Server.roster.remove(member_id(bekele, "Almaz")))
+    }
+
+    (before, refusal) = (circle_of(bekele), if is_disabled { 401 } else { 403 })
+    expect not almaz.post_call(Server.circles.mine()).contains("Street")
+    expect almaz.post_call(Server.answering.applications()).status() == refusal
+    expect almaz.post_call(Server.roster.resume_hosting(id)).status() == refusal
+    expect almaz.post_call(Server.roster.remove(id)).status() == refusal
+    expect almaz.post_call(Server.dates.cancel(circle_id, day("2027-04-02"))).status() == refusal
+    expect almaz.post_call(Server.roster.close(circle_id)).status() == refusal
+    expect circle_of(bekele) == before
+  })
+}
+
 fn leave_and_return(member: TestClient, name: Str, leader: TestClient) {
   member.send(Server.roster.leave(id_of_own_circle(member)))
   ask_to_join(member, circle_of(leader).profile.name)

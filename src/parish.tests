@@ -3,6 +3,7 @@ import server/scenarios { move_clock, stored_rows }
 import ./account { signed_in }
 import ./answering { applicant_to, hosts_of }
 import ./asking
+import ./circle { day }
 import ./circles { id_of_own_circle }
 import ./households { home, newcomer }
 import ./listing
@@ -28,6 +29,21 @@ test "a turn passes at the parish's own midnight" with scenarios {
     move_clock(1h)
     expect hosts_of(almaz) == "BCABC"
   })
+}
+
+test "the parish's day follows its clocks, east or west and in summer time" {
+  (time_zone, midnight, today) = each(
+    ("Africa/Addis_Ababa", "2027-12-31T21:00:00Z", "2028-01-01"),
+    ("America/Los_Angeles", "2027-03-14T08:00:00Z", "2027-03-14"),
+    ("America/Los_Angeles", "2027-03-15T07:00:00Z", "2027-03-15"),
+    ("America/Los_Angeles", "2027-11-08T08:00:00Z", "2027-11-08"),
+    ("America/Los_Angeles", "2050-07-01T07:00:00Z", "2050-07-01"),
+  )
+  var db = State {}
+  db.parish.time_zone = time_zone
+  now = time.parse(midnight) else panic("not a time")
+  expect db.today(now) == day(today)
+  expect db.today(now - 1ms) == day(today).plus_days(-1)
 }
 
 test "closing a circle frees its members and applicants, and forgets its listings" with scenarios {
