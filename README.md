@@ -18,7 +18,7 @@ Proved of what the server answers and does:
 - **Leaving.** When a host leaves, or is removed or excused, the dates stay and the other hosts' turns move up in the same order. One who leaves or is removed is no longer a member, and nobody else goes.
 - **Other changes.** Changing a circle's dates, details or leader leaves its members and its hosting order as they were. A new leader has an account. An excused household only hosts again if its home holds everyone, and takes its turn as a newcomer would.
 - **The schedule.** The gatherings that a member is sent are their own circle's coming dates, each with the host whose turn it is.
-- **Addresses.** The one function that can read an address or a phone number answers only that household and the present members of its circle. Changing one makes no difference to what anyone else gets from the queries and the two edits that src/privacy.stet lists, refusals included, or to the office's overview. The compiler checks that no other export reads one.
+- **Addresses.** The one function that can read an address or a phone number answers only that household and the present members of its circle. Changing one makes no difference to what anyone else gets from the queries and the two edits that src/privacy.stet lists, refusals included, or to the office's overview. The compiler checks that other code only reads one by calling those.
 
 Proved of every route that saves, including any that's added later, and checked on every save too:
 - Nobody is admitted unless everyone fits, and the next three hosts and the dates stay the same.
@@ -34,11 +34,11 @@ The proofs stop at these, which are only tested:
 - How a saved hosting order is read as a host for each turn, which they also share. src/main.tests plays generated histories of a circle, and checks its turns by what people are sent.
 - Signing in, and Stet's store. The proofs trust them to give the right user and rows.
 - That other valid requests are accepted. A proof says nothing of a call that panics, or of how long one takes.
-- That no other write gives an address away. Tests vary that of a member, an applicant, a household with no account and one that has left, and compare all that outsiders are sent.
+- That no other write gives an address away, and that no other query does by comparing one with a guess, which the compiler allows. Tests vary that of a member, an applicant, a household with no account and one that has left, and compare all that outsiders are sent.
 - The order of suggestions, the month shown for a turn beyond the last date, the other figures that are shown, and the limits on dates.
 - The Ethiopian calendar, and everything that the page does with the server's answers.
 
-The generated access test tries every route, and prints two notes. It finds nothing private to look for in asking/waiting, so another test checks that outsiders can't tell who has asked. And it finds no id that its disabled user could use beforehand, so it only checks that they're sent none of the circle's texts afterward.
+The generated access test tries every route, and prints two notes. It finds nothing private to look for in asking/waiting, so another test checks that outsiders can't tell who has asked. And it finds no id that its disabled user could use beforehand, so another has a disabled leader and a removed one try the circle's ids.
 
 ## Stet's page parts
 The page uses the look, data_table, sortable, dialog, menus, tabs, toasts, combobox, avatar and icons. A circle's gatherings and households are plain lists and not data tables, since their order is the hosting order and shouldn't be sorted. The accounts screen keeps the starter's list.

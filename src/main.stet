@@ -25,6 +25,7 @@ import ./state { database }
 
 // Only access.contact can look inside a saved address or phone number.
 claim never uses private_rows.read_as except [access.contact]
+claim never uses private_rows.Private.read_for_index
 
 // Before you add to this list, add the export to privacy.stet.
 claim never uses access.contact except [
