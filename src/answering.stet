@@ -29,7 +29,8 @@ pub data Application {
   too_small: List<Text>,  // the hosting homes that couldn't then hold everyone, by name
 }
 
-// The oldest come first.
+// The oldest come first. Only the day is saved, so one day's are in the order that the households
+// were first described.
 export query applications(user: User, db: State, now: Now) -> List<Application> {
   place = access.leaders_place(db, user, now)
   db.waiting_for(place.circle_id).map(id => application(db, place, id)).sorted_by(it => it.asked_on)

@@ -99,7 +99,10 @@ fn member(
   at = circle.members.find(id) else panic("each host is a member")
   Member {
     id,
-    details: households.as_details(household, contacts[at] else fail calls.not_found()),
+    details: households.as_details(
+      household,
+      contacts[at] else panic("each member has a contact that the others may see"),
+    ),
     is_me: household.account_id == user.id,
     is_leader: id == circle.leader_id,
     has_account: household.account_id is not none,

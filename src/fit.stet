@@ -28,7 +28,8 @@ pub fn is_roomy(homes: [Home]) -> Bool {
 // How many more people the tightest hosting home could hold. It's negative in a crowded circle.
 pub fn spare_room(homes: [Home]) -> Int {
   people = headcount(homes)
-  homes.filter(home => home.is_host).map(home => home.spare_room(people)).min() else 0
+  homes.filter(home => home.is_host).map(home => home.spare_room(people)).min()
+    else panic("a circle always has a host")
 }
 
 // Says whether a household could be added to these homes.

@@ -177,6 +177,8 @@ pub fn State.homes(self, circle: Circle) -> List<Home> {
   circle.members.map(id => @household(id).as_home(is_host: circle.is_host(id)))
 }
 
+// A zone is checked when it's saved. If a later build no longer has it, this goes by UTC, so that
+// the office can still get in to choose another.
 pub fn State.today(self, now: Moment) -> Date {
   tzdata.load(@parish.time_zone)?.to_local(now).date else time.date(now)
 }
