@@ -38,6 +38,8 @@ The proofs stop at these, which are only tested:
 - The order of suggestions, the month shown for a turn beyond the last date, the other figures that are shown, and the limits on dates.
 - The Ethiopian calendar, and everything that the page does with the server's answers.
 
+The office's overview matches every household that's looking against every circle, and runs again after each save while it's open. With 50 circles of 20 households and 500 looking, it took 0.14 s.
+
 The generated access test tries every route, and prints two notes. It finds nothing private to look for in asking/waiting, so another test checks that outsiders can't tell who has asked. And it finds no id that its disabled user could use beforehand, so another has a disabled leader and a removed one try the circle's ids.
 
 ## Stet's page parts
