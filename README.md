@@ -13,10 +13,10 @@ The server is in src/, and the page in site/. Start reading at src/brief.stet, w
 ## What's proved, and what's tested
 Proved of what the server answers and does:
 - **Suggestions.** A household with no circle is offered exactly the open circles where everyone would fit in every hosting home, its own included, apart from any that declined it in the last 30 days. The homes are the circle's own saved households. No other circle can be asked.
-- **Admissions.** After a welcome or a listing everyone fits, and the next three hosts and all the coming dates are as they were, with the gatherings that have passed counted off. On a gathering's day, so are the three hosts after it. A leader's welcome succeeds if the request is still waiting, is as they saw it, and fits.
+- **Admissions.** After a welcome or a listing everyone fits, and the next three hosts and all the coming dates are as they were, with the gatherings that have passed counted off. On a gathering's day, that covers its host and the three after it. A leader's welcome succeeds if the request is still waiting, is as they saw it, and fits.
 - **First turns.** A new host's first turn comes after every present host has had one, and no turn before it changes. It's the turn that a suggestion shows that day, with its date if that has been entered.
 - **Leaving.** When a host leaves, or is removed or excused, the dates stay and the other hosts' turns move up in the same order. One who leaves or is removed is no longer a member, and nobody else goes.
-- **Other changes.** Changing a circle's dates, details or leader leaves its members and its hosting order as they were. A new leader has an account. An excused household only hosts again if its home holds everyone, and takes its turn as a newcomer would.
+- **Other changes.** Changing a circle's dates, details or leader leaves its members and its hosting order as they were. A new leader has an account. A leader can only let an excused household host again if its home holds everyone, and it takes its turn as a newcomer would. That doesn't cover a leader who has to host because the last host has gone.
 - **The schedule.** The gatherings that a member is sent are their own circle's coming dates, each with the host whose turn it is.
 - **Addresses.** The one function that can read an address or a phone number answers only that household and the present members of its circle. Changing one makes no difference to what anyone else gets from the queries and the two edits that src/privacy.stet lists, refusals included, or to the office's overview. The compiler checks that other code only reads one by calling those.
 
