@@ -61,6 +61,11 @@ pub spec fn is_place_of(db: State, user: User, now: Moment, found: Place) -> Boo
 
 pub fn place(db: State, user: User, now: Moment) -> Place? {
   claim if result is some(found) { is_place_of(db, user, now, found) }
+  claim every id: Text {
+    if brief.leads(db, user.id, id) {
+      result is some(found) and found.circle_id == id and found.is_leader()
+    }
+  }
 
   (household_id, _) = try own_household(db, user)
   (circle_id, saved) = try db.circle_of(household_id)

@@ -102,6 +102,15 @@ pub fn Circle.with_member(self, id: Text, today: Date, is_host: Bool = true) -> 
   if is_host { larger.with_host(id, today) } else { larger }
 }
 
+pub fn Circle.with_order(self, order: List<Text>) -> Circle {
+  proved require is_permutation(order, @rotation.order)
+  claim result == Circle { ..self, rotation: Rotation { order } }
+  claim if @is_sound() { result.is_sound() }
+
+  proof permutation_distinct(order, @rotation.order, id => id)
+  Circle { ..self, rotation: Rotation { order } }
+}
+
 // Nobody is made to stay, so if the last host goes, the leader hosts.
 pub fn Circle.without_member(self, id: Str) -> Circle {
   claim every member: Text {

@@ -35,8 +35,7 @@ export mutation reorder(
 
   prove is_permutation(order, place.circle.rotation.order)
   prove every id: Text { order.has(id) == place.circle.is_host(id) }
-  proof permutation_distinct(order, place.circle.rotation.order, id => id)
-  db.circles.put(place.circle_id, Circle { ..place.circle, rotation: Rotation { order } })
+  db.circles.put(place.circle_id, place.circle.with_order(order))
 }
 
 export mutation excuse(user: User, edit db: State, now: Now, id: Text) {
