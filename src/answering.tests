@@ -7,9 +7,9 @@ import ./circle { day, profile_of }
 import ./circles { circle_of, founder, id_of_own_circle }
 import ./dates
 import ./households { change_home, home, newcomer }
-import ./main { play }
+import ./main { play, set_clock }
 import ./matching { suggested_to }
-import ./roster { three_hosts }
+import ./roster { led_by_chaltu, three_hosts }
 
 pub fn seen_applicant(leader: TestClient, name: Str) -> Seen<Applicant> {
   waiting = leader.send(Server.answering.applications())
@@ -68,6 +68,20 @@ test "a welcome on the evening of a gathering leaves the three hosts after it al
     almaz.send(Server.answering.welcome(seen_applicant(almaz, "Hana")))
     move_clock(4h)
     expect hosts_of(almaz) == "BCAHB"
+  })
+}
+
+test "someone who asks on the evening of a gathering gets the first turn that they're shown"
+    with scenarios {
+  play(() => {
+    (_, _, chaltu) = led_by_chaltu()
+    hana = newcomer(home("Hana", 3, 12))
+    set_clock("2027-03-02T21:00")
+    expect hana.send(Server.matching.matches()).suggestions[0].first_turn
+      == Turn { gatherings_before: 3, when: :on(day("2027-07-02")) }
+    ask_to_join(hana, "Mikael")
+    chaltu.send(Server.answering.welcome(seen_applicant(chaltu, "Hana")))
+    expect hosts_of(hana) == "ABCAHB"
   })
 }
 

@@ -1,10 +1,11 @@
 // A scene starts on Monday, March 1, 2027.
 import test_tabs { css }
 import server/scenarios { TestClient, move_clock }
+import ./answering { hosts_of }
 import ./circle { day, profile_of }
 import ./circles { circle_of, founder, id_of_own_circle }
 import ./households { home }
-import ./main { play }
+import ./main { play, set_clock }
 import ./roster { three_hosts }
 
 fn dates_of(member: TestClient) -> List<Text> {
@@ -52,6 +53,33 @@ test "a gathering that has been held can't be canceled" with scenarios {
     expect dates_of(almaz) == ["2027-04-04"]
     expect almaz.send(Server.dates.cancel(id_of_own_circle(almaz), day("2027-03-01"))) fails e
       and e.message.contains("has passed")
+  })
+}
+
+test "a gathering that has begun can't be canceled or moved" with scenarios {
+  play(() => {
+    (almaz, _, _) = three_hosts()
+    (id, today) = (id_of_own_circle(almaz), day("2027-03-02"))
+    set_clock("2027-03-02T21:00")
+    expect almaz.send(Server.dates.cancel(id, today)) fails e and e.message.contains("has begun")
+    expect almaz.send(Server.dates.move(id, today, day("2027-03-09"))) fails e
+      and e.message.contains("has begun")
+    expect hosts_of(almaz) == "ABCABC" and dates_of(almaz)[0] == "2027-03-02"
+  })
+}
+
+test "today can be added, or moved to, only until the circle's starting time" with scenarios {
+  play(() => {
+    (almaz, _, _) = three_hosts()
+    (id, today, april) = (id_of_own_circle(almaz), day("2027-03-01"), day("2027-04-02"))
+    set_clock("2027-03-01T15:59")
+    almaz.send(Server.dates.add(id, [today]))
+    almaz.send(Server.dates.cancel(id, today))
+    set_clock("2027-03-01T16:00")
+    expect almaz.send(Server.dates.add(id, [today])) fails e and e.message.contains("too late")
+    expect almaz.send(Server.dates.move(id, april, today)) fails e
+      and e.message.contains("too late")
+    expect hosts_of(almaz) == "ABCABC" and dates_of(almaz)[0] == "2027-03-02"
   })
 }
 

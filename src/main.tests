@@ -1,4 +1,5 @@
 // Scenes run the real main on a simulated network, disk and clock.
+import time
 import server/scenarios { move_clock }
 import ./account { joined }  // so that stet eval has it
 import ./answering { hosts_of, seen_applicant }
@@ -21,6 +22,11 @@ pub fn play(scene: fn()) {
   ]
 
   scenarios.run(main, settings: settings, scene)
+}
+
+// Sets the server's clock to a time in UTC, such as "2027-03-02T16:00".
+pub fn set_clock(to: Str) {
+  move_clock((time.parse("{to}:00Z") else panic("not a time")) - Clock.now())
 }
 
 // ## A circle's history

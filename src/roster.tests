@@ -6,7 +6,7 @@ import ./circle { day, profile_of }
 import ./circles { circle_of, founder, id_of_own_circle }
 import ./dates
 import ./households { change_home, home }
-import ./main { play }
+import ./main { play, set_clock }
 
 pub fn member_id(client: TestClient, name: Str) -> Text {
   circle_of(client).members.first_where(it => it.details.name == name)?.id
@@ -24,6 +24,46 @@ pub fn three_hosts() -> (TestClient, TestClient, TestClient) {
   chaltu = welcomed_by(almaz, home("Chaltu", 4, 15))
   almaz.send(Server.roster.reorder(Seen.of(order_of(almaz)), order_of(almaz)))
   (almaz, bekele, chaltu)
+}
+
+// The same circle, with Chaltu as its leader.
+pub fn led_by_chaltu() -> (TestClient, TestClient, TestClient) {
+  (almaz, bekele, chaltu) = three_hosts()
+  almaz.send(Server.roster.hand_over(member_id(almaz, "Chaltu")))
+  (almaz, bekele, chaltu)
+}
+
+test "a host who goes on the evening of her gathering costs nobody a turn" with scenarios {
+  is_removed = each(false, true)
+  play(() => {
+    (almaz, bekele, chaltu) = led_by_chaltu()
+    set_clock("2027-03-02T21:00")
+    if is_removed {
+      chaltu.send(Server.roster.remove(member_id(chaltu, "Almaz")))
+    } else {
+      almaz.send(Server.roster.leave(id_of_own_circle(almaz)))
+    }
+
+    expect hosts_of(bekele) == "BCBCB" and circle_of(bekele).gatherings[0].date == day("2027-04-02")
+    expect not bekele.post_call(Server.circles.mine()).contains("Almaz Street")
+    set_clock("2027-03-03T09:00")
+    expect hosts_of(bekele) == "BCBCB"
+  })
+}
+
+test "excusing today's host moves the gathering only until it begins" with scenarios {
+  (excused_at, that_day, afterward) =
+    each(("15:59", "BCBCBC", "CBCBC"), ("16:00", "ABCBCB", "BCBCB"))
+  play(() => {
+    (_, bekele, chaltu) = led_by_chaltu()
+    set_clock("2027-03-02T{excused_at}")
+    chaltu.send(Server.roster.excuse(member_id(chaltu, "Almaz")))
+    expect hosts_of(bekele) == that_day
+    set_clock("2027-03-02T23:59")
+    expect hosts_of(bekele) == that_day
+    set_clock("2027-03-03T00:00")
+    expect hosts_of(bekele) == afterward
+  })
 }
 
 test "a new order has each host once, and isn't saved over one that has moved on" with scenarios {
@@ -145,6 +185,23 @@ test "a leader previews a new order, and then saves it" with scenarios, test_tab
     expect hosts_of(almaz) == "ABCABC"
     tab.click("Save order")
     expect hosts_of(almaz) == "BACBAC"
+  })
+}
+
+test "on the evening of a gathering, the order to drag begins with the next one"
+    with scenarios, test_tabs {
+  play(() => {
+    (_, _, chaltu) = led_by_chaltu()
+    set_clock("2027-03-02T21:00")
+    tab = chaltu.open_tab("/lead?topic=order")
+    expect tab.texts(css(".hosting-order strong")) == ["1. Bekele", "2. Chaltu", "3. Almaz"]
+    expect tab.texts(css(".hosting-order small"))
+      == ["Fri, Apr 2, 2027", "Sun, May 2, 2027", "Wed, Jun 2, 2027"]
+    move_first_host_down(tab)
+    tab.click("Save order")
+    expect hosts_of(chaltu) == "ACBACB"
+    set_clock("2027-03-03T09:00")
+    expect hosts_of(chaltu) == "CBACB"
   })
 }
 
