@@ -1,15 +1,16 @@
 // Scenes run the real main on a simulated network, disk and clock.
+import calls { Seen }
 import time
-import server/scenarios { move_clock }
+import server/scenarios { TestClient, move_clock }
 import ./account { joined }  // so that stet eval has it
 import ./answering { hosts_of, seen_applicant }
 import ./asking { ask_to_join }
 import ./circle { day, profile_of }
-import ./circles { founder, id_of_own_circle }
+import ./circles { circle_of, founder, id_of_own_circle }
 import ./dates
 import ./households { change_home, home, newcomer }
 import ./matching
-import ./roster { member_id }
+import ./roster { member_id, order_of }
 
 // Starts the server and runs a scene. Put any settings that the server needs here, as in "LIMIT=5".
 pub fn play(scene: fn()) {
@@ -47,10 +48,15 @@ type Event =
   | leaves(Person)
   | is_excused(Person)
   | changes(Person, Few, Room)
+  | order_is_reversed
   | gathering_day_comes
+  | gathering_begins
   | gathering_is_held
 
 type Events = List<Event> where it.size <= 12
+
+// It's 9:00, apart from in the evening, when it's 21:00. The circle meets at 16:00.
+type Phase = day_before | morning | evening
 
 data PlainHome {
   people: Int = 2,
@@ -65,6 +71,25 @@ fn would_all_fit(homes: [PlainHome], newcomer: Int) -> Bool {
   after.all(it => not it.is_host or after.sum(other => other.people) - it.people <= it.guest_room)
 }
 
+// The initial of each gathering's host, apart from this evening's.
+fn coming_hosts(member: TestClient, phase: Phase) -> Text {
+  circle = circle_of(member)
+  circle.gatherings
+    .filter(it => phase is not :evening or it.date != circle.today)
+    .map(it => Text(it.host.details.name.first_bytes(1)))
+    .join("")
+}
+
+// Each of these initials once, in the order that they first come.
+fn first_turns(initials: Str) -> List<Text> {
+  var firsts = List<Text>()
+  for initial in initials.chars {
+    if not firsts.has("{initial}") { firsts.push("{initial}") }
+  }
+
+  firsts
+}
+
 test "whatever has happened to a circle, its turns and its suggestions follow the brief" (
   events: Events,
 ) with scenarios {
@@ -73,13 +98,14 @@ test "whatever has happened to a circle, its turns and its suggestions follow th
     almaz = founder(home("Almaz", 2, 8), profile_of("Mikael"))
     days = day("2027-03-02").through(day("2027-04-18"))
     almaz.send(Server.dates.add(id_of_own_circle(almaz), days.chunks(2).map(pair => pair[0])))
-    var is_gathering_day = false
+    var phase = Phase.day_before
+    var tonights_host = ""  // This is empty until the evening.
     clients = Person.all.map(person => newcomer(home(person.initial, 2, 6)))
     var homes = List.filled(3, PlainHome {})
     homes.push(PlainHome { guest_room: 8, is_member: true, is_host: true })
 
     for event in events {
-      before = hosts_of(almaz)
+      before = coming_hosts(almaz, phase)
       match event {
         :joins(person) => {
           (at, client) = (Int(person), clients[Int(person)])
@@ -89,8 +115,8 @@ test "whatever has happened to a circle, its turns and its suggestions follow th
           ask_to_join(client, "Mikael")
           almaz.send(Server.answering.welcome(seen_applicant(almaz, person.initial)))
           (homes[at].is_member, homes[at].is_host) = (true, true)
-          expect turn >= 3 + Int(is_gathering_day)
-            and hosts_of(client).starts_with(before.first_bytes(turn) + person.initial)
+          expect turn >= 3 + Int(phase is :morning)
+            and coming_hosts(client, phase).starts_with(before.first_bytes(turn) + person.initial)
           expect before.bytes.all(host => before.first_bytes(turn).has(host))
         }
         :leaves(person) | :is_excused(person) => {
@@ -103,24 +129,46 @@ test "whatever has happened to a circle, its turns and its suggestions follow th
           }
 
           (homes[at].is_member, homes[at].is_host) = (event is not :leaves(_), false)
-          expect hosts_of(almaz).starts_with(before.replace(person.initial, ""))
+          expect coming_hosts(almaz, phase).starts_with(before.replace(person.initial, ""))
         }
         :changes(person, people, guest_room) => {
           change_home(clients[Int(person)], home(person.initial, people, guest_room))
           homes[Int(person)] = PlainHome { ..homes[Int(person)], people, guest_room }
-          expect hosts_of(almaz) == before
+          expect coming_hosts(almaz, phase) == before
+        }
+        :order_is_reversed => {
+          order = order_of(almaz)
+          almaz.send(Server.roster.reorder(Seen.of(order), order.reversed()))
+          expect coming_hosts(almaz, phase).starts_with(first_turns(before).reversed().join(""))
         }
         :gathering_day_comes => {
-          if not is_gathering_day { move_clock(24h) }
-          is_gathering_day = true
-          expect hosts_of(almaz) == before
+          if phase is not :day_before { continue }
+          move_clock(24h)
+          phase = :morning
+          expect coming_hosts(almaz, phase) == before
+        }
+        :gathering_begins => {
+          if phase is :evening { continue }
+          move_clock(if phase is :morning { 12h } else { 36h })
+          (phase, tonights_host) = (:evening, Text(before[..1]))
+          expect coming_hosts(almaz, phase) == before[1..]
         }
         :gathering_is_held => {
-          move_clock(if is_gathering_day { 24h } else { 48h })
-          is_gathering_day = false
-          expect hosts_of(almaz) == before[1..]
+          move_clock(match phase {
+            :day_before => 48h
+            :morning => 24h
+            :evening => 12h
+          })
+
+          expected = if phase is :evening { before[..] } else { before[1..] }
+          (phase, tonights_host) = (:day_before, "")
+          expect coming_hosts(almaz, phase) == expected
         }
       }
+
+      has_gone = Person.all.any(it => it.initial == tonights_host and not homes[Int(it)].is_member)
+      expect hosts_of(almaz)
+        == "{if has_gone { "" } else { tonights_host[..] }}{coming_hosts(almaz, phase)}"
     }
   })
 }

@@ -1,6 +1,7 @@
 // The rules that every change has to follow, whichever mutation, job or sign-up made it. If one is
 // broken, nothing is saved.
 import time { Date }
+import zone { LocalTime }
 import server/saved_state { Tx }
 import ./roles { Role }
 import ./state { State }
@@ -58,6 +59,26 @@ pub fn admissions_were_asked_for(before: State, after: State) -> Bool {
 fn has_new_member(earlier: Circle, later: Circle) -> Bool {
   later.members.any(id => not earlier.members.has(id))
 }
+
+// ## Gatherings that have begun
+
+// A saved date that has begun uses up a turn, which has to be that of the host who was due.
+pub fn held_gatherings_keep_their_hosts(before: State, after: State, clock: LocalTime) -> Bool {
+  after.circles.all_changes(before.circles, (_, old_circle, new_circle) => {
+    (some(earlier), some(later)) = (old_circle, new_circle) else return true
+    later == Circle { ..earlier, leader_id: later.leader_id }
+      or uses_no_other_turn(earlier.as_of(clock.date), later, clock)
+  })
+}
+
+fn uses_no_other_turn(planned: Circle, later: Circle, clock: LocalTime) -> Bool {
+  later.dates.all(date => {
+    (clock.date, clock.time) < (date, later.profile.starts_at)
+      or host_on(later, date) == host_on(planned, date)
+  })
+}
+
+fn host_on(circle: Circle, date: Date) -> Text? { circle.rotation.host(try circle.dates.find(date)) }
 
 // ## Who may change what
 

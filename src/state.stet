@@ -2,6 +2,7 @@
 // synced to a log on disk before the reply is sent.
 import time { Date }
 import tzdata
+import zone { LocalTime, Zone }
 import server/members
 import server/private_rows { Private }
 import server/saved_state
@@ -60,13 +61,19 @@ pub State is saved_state.Stored {
     // A new table won't compile until it's listed here, as a reminder to give it a rule.
     State { parish, names: _, households: _, contacts: _, circles: _, requests: _ } = after
 
+    clock = before.clock(tx.now)
+
     everyone_fits = rules.admissions_fit(before, after)
     kept_everyone_fits = tx.keeps_rule("nobody is admitted unless everyone fits", everyone_fits)
     proved require kept_everyone_fits
 
-    same_hosts = rules.admissions_keep_next_hosts(before, after, before.today(tx.now))
+    same_hosts = rules.admissions_keep_next_hosts(before, after, clock.date)
     kept_same_hosts = tx.keeps_rule("an admission doesn't change the next three hosts", same_hosts)
     proved require kept_same_hosts
+
+    held_stay = rules.held_gatherings_keep_their_hosts(before, after, clock)
+    kept_held_stay = tx.keeps_rule("a gathering that has begun keeps its host", held_stay)
+    proved require kept_held_stay
 
     was_asked = rules.admissions_were_asked_for(before, after)
     kept_was_asked = tx.keeps_rule("a household is only admitted if it asked", was_asked)
@@ -114,7 +121,7 @@ pub State is saved_state.Stored {
     kept_requests_last = tx.keeps_rule("a request is only deleted with its circle", requests_last)
     proved require kept_requests_last
 
-    declines_stand = rules.declines_stand(before, after, before.today(tx.now))
+    declines_stand = rules.declines_stand(before, after, clock.date)
     kept_declines_stand = tx.keeps_rule("a decline stands for 30 days", declines_stand)
     proved require kept_declines_stand
 
@@ -177,11 +184,13 @@ pub fn State.homes(self, circle: Circle) -> List<Home> {
   circle.members.map(id => @household(id).as_home(is_host: circle.is_host(id)))
 }
 
-// A zone is checked when it's saved. If a later build no longer has it, this goes by UTC, so that
-// the office can still get in to choose another.
-pub fn State.today(self, now: Moment) -> Date {
-  tzdata.load(@parish.time_zone)?.to_local(now).date else time.date(now)
+// The date and time in the parish. A zone is checked when it's saved. If a later build no longer has
+// it, this goes by UTC, so that the office can still get in to choose another.
+pub fn State.clock(self, now: Moment) -> LocalTime {
+  (tzdata.load(@parish.time_zone) else Zone.new_utc()).to_local(now)
 }
+
+pub fn State.today(self, now: Moment) -> Date { @clock(now).date }
 
 // Returns the request and its key.
 pub fn State.waiting_request(self, household_id: Str) -> ((Text, Text), Request)? {
