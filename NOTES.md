@@ -3,12 +3,10 @@
 ## Open questions
 The brief leaves these open. Each line says what the app does today.
 
-- **What if today's host leaves, or is removed or excused, once the gathering is over?** The app still counts that gathering as coming, so it gives it to the next host, whose turn then passes at midnight. Everyone after them hosts a month early, unless the leader puts the order right. It could instead count a gathering as held from its starting time, or refuse such a change until the next day.
 - **What becomes of a disabled account's household?** Nothing. It keeps its turns and its request, counts as still looking, and can be welcomed or made leader. A circle whose leader is disabled is still suggested, and nobody can answer it until the office names another. Disabling could instead withdraw the request and stop the circle's requests.
 - **Who hosts if the last host leaves?** The leader, even if they were excused because their home is too small. The circle is then told so. It could instead have no host until the leader picks one.
 - **Should a newcomer always learn their answer?** No email is sent, a decline is only shown for its 30 days, and a request vanishes if its circle closes. So someone who stays away may never know. The app could mail them, or keep the notice until it's read.
 - **Who are the next three hosts in a circle of one or two households?** They are whoever would have hosted the next three gatherings, repeats included. So a circle of two still goes A, B, A before its newcomer. The leader can drop the repeats afterward, by saving the hosting order.
-- **Is today's gathering one of the next three?** The app can't tell whether it's over, so on that day it keeps that host and the three who follow. In a circle of up to three hosts, a newcomer who is welcomed that day waits one turn longer.
 - **Does "guests" count the people who live there?** No. A home has to hold everyone in the circle apart from its own household.
 - **Does every member host?** A newcomer always joins as a host. The leader can excuse a household, such as an elder's. Its people still count, but its home is no longer a hosting home. So an elder whose home is too small can only be listed, and can't join with an account of their own.
 - **What if a member's family grows, or moves to a smaller home?** The change is saved, since it's true. The circle is told which homes are too small, and takes nobody new until that's settled. The app can't tell a true change from a household, or a leader's listing, that gave a smaller size to get in.
@@ -27,6 +25,7 @@ The brief leaves these open. Each line says what the app does today.
 9. Only I can make or withdraw my request, and only that circle's leader can answer it, once. It's only deleted when the circle closes, and a decline stands for 30 days.
 10. A household that's waiting for an answer is in no circle, so a leader can't add me again after I've left unless I ask again.
 11. Only an admin sets a role. An invitation that other staff send again keeps the role that it had.
+12. Once a gathering has begun, nobody else's turn is used up by it. No later leaving, removal, excusal or new order changes its host.
 
 Who may see and do what:
 
@@ -42,10 +41,13 @@ Who may see and do what:
 - A newcomer's first turn comes after every present host has had one, and never within the next three gatherings.
 - A turn that's beyond the entered dates is shown as a month, counting one gathering a month.
 - Suggestions in my own neighborhood come first, and then those where I'd host soonest.
-- A gathering has passed once its day has ended in the parish's time zone, which is UTC until the office sets it. Setting a zone that's still on the day before brings that day's gathering back, unless the circle has been changed since. With no dates entered, the order stands still.
+- A gathering counts as held from its starting time in the parish's time zone, which is UTC until the office sets it. From then on, turns, first turns and the order that the leader drags begin with the next gathering. With no dates entered, the order stands still.
+- Members still see a held gathering until midnight, as long as its host is a member.
+- A welcome on a gathering's day keeps the three hosts after that gathering, even before it begins. So in a circle of up to three hosts, the newcomer waits one turn longer.
+- A later starting time doesn't bring back a gathering that has begun, and an earlier one that has already come begins today's. Setting a zone where it hasn't begun yet does bring it back, unless the circle has been changed since.
 - Hosts follow the order, and not the dates. If a date is canceled or a host leaves, the later turns move along in the same order.
 - A hosting order that the leader has dragged stays on their screen until they save or undo it, even if the circle changes meanwhile. A new host goes at its end.
-- A date can be from today to three years ahead, and one that has passed can't be changed.
+- A date can be from today, until the circle's starting time, to three years ahead. One that has begun can't be canceled, moved or added again.
 - A household that was declined can ask the same circle again after 30 days, and any other at once.
 - A leader sees requests by the day that they were made. One day's aren't in the order that they came.
 - A leader can stop taking requests, and can still answer those that are waiting.

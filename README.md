@@ -13,15 +13,16 @@ The server is in src/, and the page in site/. Start reading at src/brief.stet, w
 ## What's proved, and what's tested
 Proved of what the server answers and does:
 - **Suggestions.** A household with no circle is offered exactly the open circles where everyone would fit in every hosting home, its own included, apart from any that declined it in the last 30 days. The homes are the circle's own saved households. No other circle can be asked.
-- **Admissions.** After a welcome or a listing everyone fits, and the next three hosts and all the coming dates are as they were, with the gatherings that have passed counted off. On a gathering's day, that covers its host and the three after it. A leader's welcome succeeds if the request is still waiting, is as they saw it, and fits.
-- **First turns.** A new host's first turn comes after every present host has had one, and no turn before it changes. It's the turn that a suggestion shows that day, with its date if that has been entered.
+- **Admissions.** After a welcome or a listing everyone fits, and the next three hosts and all the coming dates are as they were, with the gatherings that have begun counted off. On a gathering's day, that covers its host and the three after it. A leader's welcome succeeds if the request is still waiting, is as they saw it, and fits.
+- **First turns.** A new host's first turn comes after every present host has had one, and no turn before it changes. It's the turn that a suggestion shows at that time, with its date if that has been entered.
 - **Leaving.** When a host leaves, or is removed or excused, the dates stay and the other hosts' turns move up in the same order. One who leaves or is removed is no longer a member, and nobody else goes.
 - **Other changes.** Changing a circle's dates, details or leader leaves its members and its hosting order as they were. A new leader has an account. A leader can only let an excused household host again if its home holds everyone, and it takes its turn as a newcomer would. That doesn't cover a leader who has to host because the last host has gone.
-- **The schedule.** The gatherings that a member is sent are their own circle's coming dates, each with the host whose turn it is.
+- **The schedule.** The gatherings that a member is sent are their own circle's coming dates, each with the host whose turn it is. Today's comes before them once it has begun, with the host that it had then, unless that household has gone.
 - **Addresses.** The one function that can read an address or a phone number answers only that household and the present members of its circle. Changing one makes no difference to what anyone else gets from the queries and the two edits that src/privacy.stet lists, refusals included, or to the office's overview. The compiler checks that other code only reads one by calling those.
 
 Proved of every route that saves, including any that's added later, and checked on every save too:
 - Nobody is admitted unless everyone fits, and the next three hosts and the dates stay the same.
+- A gathering that has begun keeps its host, and no date that has begun can be added, so neither uses up another's turn.
 - Only a circle's leader admits a household, and one that's already saved only if it's waiting for that circle.
 - Only the people that NOTES.md names can change a household, a circle or the parish's settings.
 - Only a household makes or withdraws its request, and only that circle's leader answers it. It's settled once, is only deleted with its circle, and a decline stands for 30 days.
@@ -30,7 +31,7 @@ Proved of every route that saves, including any that's added later, and checked 
 It's also proved that no route leaves a household both waiting and in a circle. That isn't checked on each save, but a new build won't start on rows that break it. That only an admin sets a role is checked on each save, and isn't proved.
 
 The proofs stop at these, which are only tested:
-- Which day it is in the parish's time zone. The claims take that from the same function as the code.
+- The date and time in the parish's time zone. The claims take those from the same function as the code.
 - How a saved hosting order is read as a host for each turn, which they also share. src/main.tests plays generated histories of a circle, and checks its turns by what people are sent.
 - Signing in, and Stet's store. The proofs trust them to give the right user and rows.
 - That other valid requests are accepted. A proof says nothing of a call that panics, or of how long one takes.

@@ -1,7 +1,7 @@
 // Who may see and do what. Queries and mutations get their rows from these functions, and don't
 // test the user themselves.
 import calls
-import time { Date }
+import zone { LocalTime }
 import server/backend { User }
 import server/private_rows { Private }
 import ./brief
@@ -46,17 +46,17 @@ pub fn contact(db: State, user: User, household_id: Str) -> Contact? {
 const only_the_leader = "Only a circle's leader can do that."
 
 // The user's place in a circle. `circle` has only the gatherings that are still to come.
-pub data Place { household_id: Text, circle_id: Text, circle: Circle, today: Date }
+pub data Place { household_id: Text, circle_id: Text, circle: Circle, clock: LocalTime }
 
 pub fn Place.is_leader(self) -> Bool { @circle.leader_id == @household_id }
 
-// Whether this is the user's own household, and their own circle as it stands today.
+// Whether this is the user's own household, and their own circle as it stands now.
 pub spec fn is_place_of(db: State, user: User, now: Moment, found: Place) -> Bool {
   brief.owns(db, user.id, found.household_id)
     and db.circles.row(found.circle_id) is some(saved)
     and saved.members.has(found.household_id)
-    and found.today == db.today(now)
-    and found.circle == saved.as_of(found.today)
+    and found.clock == db.clock(now)
+    and found.circle == saved.as_of(found.clock)
 }
 
 pub fn place(db: State, user: User, now: Moment) -> Place? {
@@ -69,8 +69,8 @@ pub fn place(db: State, user: User, now: Moment) -> Place? {
 
   (household_id, _) = try own_household(db, user)
   (circle_id, saved) = try db.circle_of(household_id)
-  today = db.today(now)
-  Place { household_id, circle_id, circle: saved.as_of(today), today }
+  clock = db.clock(now)
+  Place { household_id, circle_id, circle: saved.as_of(clock), clock }
 }
 
 pub fn leaders_place(db: State, user: User, now: Moment) -> Place {

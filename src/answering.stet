@@ -42,11 +42,11 @@ fn application(db: State, place: access.Place, id: Str) -> Application {
 
   request = access.request_to_answer(db, place, id)
   Household { name, neighborhood, people, guest_room, .. } = db.household(id)
-  larger = place.circle.with_member(id, place.today)
+  larger = place.circle.with_member(id, place.clock)
   Application {
     applicant: Applicant { id, name, neighborhood, people, guest_room, note: request.note },
     asked_on: request.asked_on,
-    first_turn: place.circle.turn(place.circle.newcomers_turn(place.today)),
+    first_turn: place.circle.turn(place.circle.newcomers_turn(place.clock)),
     people_after: fit.headcount(db.homes(larger)),
     too_small: circles.names_too_small(db, larger),
   }
@@ -70,7 +70,7 @@ export mutation welcome(user: User, edit db: State, now: Now, seen: Seen<Applica
   claim if succeeds {
     any circle_id: Text {
       brief.leads(old db, user.id, circle_id)
-        and brief.admits(old db, db, circle_id, seen.value.id, true, (old db).today(now))
+        and brief.admits(old db, db, circle_id, seen.value.id, true, (old db).clock(now))
     }
   }
 
@@ -85,12 +85,12 @@ export mutation welcome(user: User, edit db: State, now: Now, seen: Seen<Applica
   id = seen.value.id
   seen.check_unchanged(application(db, place, id).applicant)
   db.settle_request(id, place.circle_id, :welcomed)
-  larger = place.circle.with_member(id, place.today)
-  spec (saved, today) = (db.circle(place.circle_id), (old db).today(now))
-  proof circle.joining_keeps_turns(saved, larger, id, true, today)
-  proof circle.joining_fits_as_foreseen(old db, saved, larger, id, today)
+  larger = place.circle.with_member(id, place.clock)
+  spec (saved, clock) = (db.circle(place.circle_id), (old db).clock(now))
+  proof circle.joining_keeps_turns(saved, larger, id, true, clock)
+  proof circle.joining_fits_as_foreseen(old db, saved, larger, id, clock)
   admit(edit db, place.circle_id, larger)
-  prove brief.admits(old db, db, place.circle_id, id, true, (old db).today(now))
+  prove brief.admits(old db, db, place.circle_id, id, true, (old db).clock(now))
 }
 
 // Saves a circle that has a new member, or fails if anyone wouldn't fit. There may have been room
@@ -109,5 +109,5 @@ export mutation decline(user: User, edit db: State, now: Now, seen: Seen<Applica
   place = access.leaders_place(db, user, now)
   id = seen.value.id
   seen.check_unchanged(application(db, place, id).applicant)
-  db.settle_request(id, place.circle_id, :declined(place.today, reply))
+  db.settle_request(id, place.circle_id, :declined(place.clock.date, reply))
 }

@@ -14,10 +14,10 @@ pub data Waiting { circle: Suggestion, asked_on: Date, obstacle: Obstacle? }
 export query waiting(user: User, db: State, now: Now) -> Waiting? {
   (id, household) = try access.own_household(db, user)
   ((_, circle_id), request) = try db.waiting_request(id)
-  today = db.today(now)
-  circle = db.circle(circle_id).as_of(today)
+  clock = db.clock(now)
+  circle = db.circle(circle_id).as_of(clock)
   Waiting {
-    circle: matching.suggestion(db, household, circle_id, circle, today),
+    circle: matching.suggestion(db, household, circle_id, circle, clock),
     asked_on: request.asked_on,
     obstacle: matching.lack_of_room(db, id, circle),
   }

@@ -1,6 +1,7 @@
 // The brief's rules, in terms of the saved rows. Only claims call these. Keep them apart from the
 // code that they judge, however alike they look, so that one slip can't change both.
 import time { Date }
+import zone { LocalTime }
 import server/store
 import ./circle { Circle, Turn }
 import ./household { Household, HouseholdIndexes }
@@ -55,65 +56,87 @@ pub spec fn may_ask(db: State, household_id: Text, circle_id: Text, today: Date)
 }
 
 // ## Turns
-// A saved circle may still list gatherings that have passed, so these count them off. Turn 0 is the
-// first gathering that's today or later.
+// A saved circle may still list gatherings that have begun, so these count them off. Turn 0 is the
+// first gathering that hasn't. `clock` is the date and time in the parish.
 
-pub spec fn coming_dates(circle: Circle, today: Date) -> [Date] {
-  circle.dates.filter(date => not (date < today))
+pub spec fn has_begun(circle: Circle, date: Date, clock: LocalTime) -> Bool {
+  date < clock.date or (date == clock.date and not (clock.time < circle.profile.starts_at))
 }
 
-pub spec fn coming_host(circle: Circle, today: Date, turn: Size) -> Text {
-  circle.rotation.host(circle.dates.count(date => date < today) + turn)
+// The host of today's gathering, once it has begun.
+pub spec fn todays_host(circle: Circle, clock: LocalTime) -> Text? {
+  match circle.dates.find(clock.date) {
+    some(turn) if has_begun(circle, clock.date, clock) => circle.rotation.host(turn)
+    else => if circle.held?.date == clock.date { circle.held?.host_id } else { none }
+  }
 }
 
-// Today's gathering may be over already, and then the next three are those that follow it.
-pub spec fn promised_turns(circle: Circle, today: Date) -> Int {
-  if circle.dates.has(today) { 4 } else { 3 }
+pub spec fn coming_dates(circle: Circle, clock: LocalTime) -> [Date] {
+  circle.dates.filter(date => not has_begun(circle, date, clock))
 }
 
-pub spec fn keeps_next_three(earlier: Circle, later: Circle, today: Date) -> Bool {
-  coming_dates(later, today) == coming_dates(earlier, today)
-    and every turn in 0..promised_turns(earlier, today) {
-      coming_host(later, today, turn) == coming_host(earlier, today, turn)
+pub spec fn coming_host(circle: Circle, clock: LocalTime, turn: Size) -> Text {
+  circle.rotation.host(circle.dates.count(date => has_begun(circle, date, clock)) + turn)
+}
+
+// On a gathering's day, the next three are those that follow it.
+pub spec fn promised_turns(circle: Circle, clock: LocalTime) -> Int {
+  if coming_dates(circle, clock).has(clock.date) { 4 } else { 3 }
+}
+
+pub spec fn keeps_next_three(earlier: Circle, later: Circle, clock: LocalTime) -> Bool {
+  coming_dates(later, clock) == coming_dates(earlier, clock)
+    and every turn in 0..promised_turns(earlier, clock) {
+      coming_host(later, clock, turn) == coming_host(earlier, clock, turn)
     }
 }
 
 // The turn that follows any repeats that are left and one whole round, and any that are promised.
-pub spec fn newcomers_turn(circle: Circle, today: Date) -> Int {
-  repeats_left = max(0, circle.rotation.lead_in.size - circle.dates.count(date => date < today))
-  max(promised_turns(circle, today), repeats_left + circle.rotation.order.size)
+pub spec fn newcomers_turn(circle: Circle, clock: LocalTime) -> Int {
+  repeats_left = max(
+    0,
+    circle.rotation.lead_in.size - circle.dates.count(date => has_begun(circle, date, clock)),
+  )
+  max(promised_turns(circle, clock), repeats_left + circle.rotation.order.size)
 }
 
 // Whether the newcomer hosts at that turn, after each present host, with no turn before it changed.
-pub spec fn hosts_after_everyone(earlier: Circle, later: Circle, id: Text, today: Date) -> Bool {
-  first = newcomers_turn(earlier, today)
-  coming_host(later, today, first) == id
+pub spec fn hosts_after_everyone(
+  earlier: Circle,
+  later: Circle,
+  id: Text,
+  clock: LocalTime,
+) -> Bool {
+  first = newcomers_turn(earlier, clock)
+  coming_host(later, clock, first) == id
     and (every turn in 0..first {
-      coming_host(later, today, turn) == coming_host(earlier, today, turn)
+      coming_host(later, clock, turn) == coming_host(earlier, clock, turn)
     })
     and every host in earlier.rotation.order {
-      any turn in 0..first { coming_host(later, today, turn) == host }
+      any turn in 0..first { coming_host(later, clock, turn) == host }
     }
 }
 
 // Whether this is the newcomer's turn, with its date if the circle has entered that many.
-pub spec fn is_newcomers_turn(shown: Turn, circle: Circle, today: Date) -> Bool {
-  turn = newcomers_turn(circle, today)
+pub spec fn is_newcomers_turn(shown: Turn, circle: Circle, clock: LocalTime) -> Bool {
+  turn = newcomers_turn(circle, clock)
   shown.gatherings_before == turn
-    and if coming_dates(circle, today).get(turn) is some(date) {
+    and if coming_dates(circle, clock).get(turn) is some(date) {
       shown.when == :on(date)
     } else {
       shown.when is not :on(_)
     }
 }
 
-// Whether this change left the circle's members, and the host of each coming turn, as they were.
-pub spec fn keeps_hosts(before: State, after: State, circle_id: Text, today: Date) -> Bool {
+// Whether this change left the circle's members, and the host of each coming turn, as they were. It
+// goes by the old starting time, since an earlier one may begin today's gathering.
+pub spec fn keeps_hosts(before: State, after: State, circle_id: Text, clock: LocalTime) -> Bool {
   before.circles.row(circle_id) is some(earlier)
     and after.circles.row(circle_id) is some(later)
     and later.members == earlier.members
     and every turn: Size {
-      coming_host(later, today, turn) == coming_host(earlier, today, turn)
+      coming_host(Circle { ..later, profile: earlier.profile }, clock, turn)
+        == coming_host(earlier, clock, turn)
     }
 }
 
@@ -124,15 +147,15 @@ pub spec fn ends_turns(
   after: State,
   circle_id: Text,
   id: Text,
-  today: Date,
+  clock: LocalTime,
 ) -> Bool {
   before.circles.row(circle_id) is some(earlier)
     and after.circles.row(circle_id) is some(later)
     and earlier.members.has(id)
     and not later.rotation.order.has(id)
-    and later.dates == coming_dates(earlier, today)
+    and later.dates == coming_dates(earlier, clock)
     and if earlier.is_sound() {
-      later.rotation.keeps_order_of(earlier.as_of(today).rotation, id)
+      later.rotation.keeps_order_of(earlier.as_of(clock).rotation, id)
     }
 }
 
@@ -160,14 +183,14 @@ pub spec fn admits(
   circle_id: Text,
   id: Text,
   is_host: Bool,
-  today: Date,
+  clock: LocalTime,
 ) -> Bool {
   before.circles.row(circle_id) is some(earlier)
     and after.circles.row(circle_id) is some(later)
     and later.members == earlier.members + [id]
     and everyone_fits(after.households, later.members, later.rotation.order)
-    and keeps_next_three(earlier, later, today)
-    and if is_host { hosts_after_everyone(earlier, later, id, today) }
+    and keeps_next_three(earlier, later, clock)
+    and if is_host { hosts_after_everyone(earlier, later, id, clock) }
 }
 
 // ## Addresses

@@ -2,6 +2,7 @@
 part proofs/circle
 
 import time { Date }
+import zone { LocalTime }
 import server/store
 import ../share/ethiopian { Patron }
 import ./brief
@@ -23,9 +24,11 @@ pub data Profile {
   is_open: Bool = true,
 }
 
+pub data Held { date: Date, host_id: Text }
+
 // Each id here is a household's. A member who isn't in the rotation is excused from hosting.
 //
-// The dates are in order, and the first is the rotation's turn 0. Nothing is saved when one passes,
+// The dates are in order, and the first is the rotation's turn 0. Nothing is saved when one begins,
 // so call `as_of` before you show or change a circle.
 pub data Circle {
   profile: Profile,
@@ -33,6 +36,9 @@ pub data Circle {
   members: List<Text>,
   rotation: Rotation,
   dates: List<Date> = [],
+
+  // The last gathering that was counted off on its own day, since members see it until midnight.
+  held: Held? = none,
 }
 
 pub data CircleIndexes { member: store.Index<Text> }
@@ -48,58 +54,81 @@ pub CircleIndexes is store.Indexes<Text, Circle> {
   }
 }
 
-// Leaves out the gatherings that have passed. Today's is still to come.
-pub fn Circle.as_of(self, today: Date) -> Circle {
-  claim result == Circle { ..self, rotation: result.rotation, dates: result.dates }
-  claim result.dates == brief.coming_dates(self, today)
+// Counts off the gatherings that have begun.
+pub fn Circle.as_of(self, clock: LocalTime) -> Circle {
+  claim result
+    == Circle { ..self, rotation: result.rotation, dates: result.dates, held: result.held }
+  claim result.dates == brief.coming_dates(self, clock)
   claim every id: Text { result.is_host(id) == @is_host(id) }
   claim every turn: Size {
-    result.rotation.host(turn) == brief.coming_host(self, today, turn)
+    result.rotation.host(turn) == brief.coming_host(self, clock, turn)
   }
 
-  claim result.newcomers_turn(today) == brief.newcomers_turn(self, today)
+  claim result.held_on(clock.date) == brief.todays_host(self, clock)
+  claim result.newcomers_turn(clock) == brief.newcomers_turn(self, clock)
   claim if @is_sound() { result.is_sound() }
 
-  passed = @dates.count(date => date < today)
+  begun = @dates.count(date => @has_begun(date, clock))
   Circle {
     ..self,
-    rotation: @rotation.after(passed),
-    dates: @dates.filter(date => not (date < today)),
+    rotation: @rotation.after(begun),
+    dates: @dates.filter(date => not @has_begun(date, clock)),
+    held: if @has_begun(clock.date, clock) and @dates.find(clock.date) is some(turn) {
+      Held { date: clock.date, host_id: @rotation.host(turn) }
+    } else {
+      @held
+    },
   }
+}
+
+fn Circle.has_begun(self, date: Date, clock: LocalTime) -> Bool {
+  (date, @profile.starts_at) <= (clock.date, clock.time)
+}
+
+// Returns the host, if `held` was on this date.
+pub fn Circle.held_on(self, date: Date) -> Text? {
+  if @held is some(held) and held.date == date { held.host_id } else { none }
+}
+
+// A later starting time doesn't free a day whose gathering has been held.
+pub fn Circle.is_too_late_for(self, date: Date, clock: LocalTime) -> Bool {
+  @has_begun(date, clock) or @held_on(date) is not none
 }
 
 pub fn Circle.is_host(self, id: Str) -> Bool { @rotation.order.has(id) }
 
-// The next three are settled. Today's gathering may be over already, so it isn't one of the three.
-fn Circle.settled_turns(self, today: Date) -> Settled {
-  if @dates.has(today) { 4 } else { 3 }
+// The next three are settled, and today's gathering isn't one of the three.
+fn Circle.settled_turns(self, clock: LocalTime) -> Settled {
+  if @dates.has(clock.date) { 4 } else { 3 }
 }
 
-// The first turn that a household would get if it began to host today.
-pub fn Circle.newcomers_turn(self, today: Date) -> Int {
-  @rotation.newcomers_turn(@settled_turns(today))
+// The first turn that a household would get if it began to host now.
+pub fn Circle.newcomers_turn(self, clock: LocalTime) -> Int {
+  @rotation.newcomers_turn(@settled_turns(clock))
 }
 
-pub fn Circle.with_host(self, id: Text, today: Date) -> Circle {
-  Circle { ..self, rotation: @rotation.with_host(id, @settled_turns(today)) }
+pub fn Circle.with_host(self, id: Text, clock: LocalTime) -> Circle {
+  claim if @is_sound() and @members.has(id) and not @is_host(id) { result.is_sound() }
+
+  Circle { ..self, rotation: @rotation.with_host(id, @settled_turns(clock)) }
 }
 
-pub fn Circle.with_member(self, id: Text, today: Date, is_host: Bool = true) -> Circle {
+pub fn Circle.with_member(self, id: Text, clock: LocalTime, is_host: Bool = true) -> Circle {
   claim result == Circle { ..self, members: result.members, rotation: result.rotation }
   claim result.members == @members + [id]
   claim every host: Text {
     result.is_host(host) == (@is_host(host) or (is_host and host == id))
   }
 
-  claim every turn in 0..@newcomers_turn(today) {
+  claim every turn in 0..@newcomers_turn(clock) {
     result.rotation.host(turn) == @rotation.host(turn)
   }
 
-  claim if is_host { result.rotation.host(@newcomers_turn(today)) == id }
+  claim if is_host { result.rotation.host(@newcomers_turn(clock)) == id }
   claim if @is_sound() and not @members.has(id) { result.is_sound() }
 
   larger = Circle { ..self, members: @members + [id] }
-  if is_host { larger.with_host(id, today) } else { larger }
+  if is_host { larger.with_host(id, clock) } else { larger }
 }
 
 pub fn Circle.with_order(self, order: List<Text>) -> Circle {

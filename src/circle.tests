@@ -1,5 +1,10 @@
 pub fn day(text: Str) -> Date { Date.parse(text) else panic("not a date") }
 
+pub fn clock_at(text: Str) -> LocalTime {
+  moment = time.parse("{text}:00Z") else panic("not a time")
+  LocalTime { date: time.date(moment), time: time.time_of_day(moment) }
+}
+
 pub fn profile_of(name: Str, neighborhood: Str = "Takoma") -> Profile {
   starts_at = time.TimeOfDay { hour: 16, minute: 0, second: 0, ms: 0 }
   Profile { name, patron: :mikael, neighborhood, starts_at, about: "" }
@@ -15,14 +20,14 @@ fn three_households() -> Circle {
   }
 }
 
-test "a gathering is still the next one on its own day, and then the turn passes" {
-  expect three_households().as_of(day("2027-03-21")) == three_households()
-  later = three_households().as_of(day("2027-03-22"))
+test "a gathering is the next one until its starting time, and then the turn passes" {
+  expect three_households().as_of(clock_at("2027-03-21T15:59")) == three_households()
+  later = three_households().as_of(clock_at(each("2027-03-21T16:00", "2027-03-22T00:00")))
   expect later.dates == [day("2027-04-25")] and later.rotation.host(0) == "b"
 }
 
 test "the order stands still once the dates run out" {
-  later = three_households().as_of(day("9999-12-31"))
+  later = three_households().as_of(clock_at("9999-12-31T00:00"))
   expect later.rotation.host(0) == "c" and later.turn(0).when is :unscheduled
 }
 

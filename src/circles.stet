@@ -1,6 +1,7 @@
 // Starting a circle, and what its members see of it.
 import calls { Edit }
 import time { Date }
+import zone { LocalTime }
 import server/backend { Now, Tx, User }
 import ./access
 import ./asking
@@ -22,13 +23,15 @@ pub data Member {
   guests: Int,       // how many would come to their home
 }
 
-pub data Gathering { key date: Date, host: Member }
+// One that's held is today's, and has begun. It comes first, and is no longer one of the turns.
+pub data Gathering { key date: Date, host: Member, is_held: Bool }
 
 pub data MyCircle {
   id: Text,
   profile: Profile,
   today: Date,
-  members: List<Member>,  // in the order of their next turns, with the excused last
+  is_too_late_for_today: Bool,  // whether it would be refused as a new date
+  members: List<Member>,        // in the order of their next turns, with the excused last
   gatherings: List<Gathering>,
   people: Int,
   spare_room: Int,
@@ -36,15 +39,11 @@ pub data MyCircle {
 }
 
 export query mine(user: User, db: State, now: Now) -> MyCircle? {
-  // A member is shown their own circle's coming dates, each with the host whose turn it is.
   claim if succeeds and result is some(shown) {
     any circle_id: Text {
       db.circles.row(circle_id) is some(saved)
         and saved.members.any(id => brief.owns(db, user.id, id))
-        and shown.gatherings.map(it => it.date) == brief.coming_dates(saved, db.today(now))
-        and every turn, gathering in shown.gatherings {
-          gathering.host.id == brief.coming_host(saved, db.today(now), turn)
-        }
+        and is_schedule_of(shown.gatherings, saved, db.clock(now))
     }
   }
 
@@ -53,16 +52,31 @@ export query mine(user: User, db: State, now: Now) -> MyCircle? {
   describe(db, user, place, contacts)
 }
 
-// `contacts` has each member's, in the same order. privacy.stet needs them to be read beforehand.
-fn describe(db: State, user: User, place: access.Place, contacts: [Contact?]) -> MyCircle {
-  claim if succeeds {
-    result.gatherings.map(it => it.date) == place.circle.dates
-      and every turn, gathering in result.gatherings {
-        gathering.host.id == place.circle.rotation.host(turn)
+// Whether these are today's gathering, if it has begun and its host is still a member, and then the
+// coming dates, each with the host whose turn it is.
+spec fn is_schedule_of(shown: [Gathering], circle: Circle, clock: LocalTime) -> Bool {
+  held_host = brief.todays_host(circle, clock)
+  held = Int(held_host is some(id) and circle.members.has(id))
+  shown.size == held + brief.coming_dates(circle, clock).size and every at, gathering in shown {
+    gathering.is_held == (at < held)
+      and if at < held {
+        gathering.date == clock.date and gathering.host.id == held_host
+      } else {
+        gathering.date == brief.coming_dates(circle, clock)[at - held]
+          and gathering.host.id == brief.coming_host(circle, clock, at - held)
       }
   }
+}
 
-  circle = place.circle
+// `contacts` has each member's, in the same order. privacy.stet needs them to be read beforehand.
+fn describe(db: State, user: User, place: access.Place, contacts: [Contact?]) -> MyCircle {
+  claim every saved: Circle {
+    if succeeds and place.circle == saved.as_of(place.clock) {
+      is_schedule_of(result.gatherings, saved, place.clock)
+    }
+  }
+
+  (circle, today) = (place.circle, place.clock.date)
   homes = db.homes(circle)
   people = fit.headcount(homes)
   members = circle.members
@@ -72,13 +86,23 @@ fn describe(db: State, user: User, place: access.Place, contacts: [Contact?]) ->
   var gatherings = List<Gathering>()
   for turn, date in circle.dates {
     host = member(db, user, circle, contacts, circle.rotation.host(turn), people)
-    gatherings.push(Gathering { date, host })
+    gatherings.push(Gathering { date, host, is_held: false })
+  }
+
+  prove gatherings.size == circle.dates.size and every turn, it in gatherings {
+    it.date == circle.dates[turn] and it.host.id == circle.rotation.host(turn) and not it.is_held
+  }
+
+  if circle.held_on(today) is some(id) and circle.members.has(id) {
+    host = member(db, user, circle, contacts, id, people)
+    gatherings.insert(0, Gathering { date: today, host, is_held: true })
   }
 
   MyCircle {
     id: place.circle_id,
     profile: circle.profile,
-    today: place.today,
+    today,
+    is_too_late_for_today: circle.is_too_late_for(today, place.clock),
     members,
     gatherings,
     people,
@@ -132,7 +156,7 @@ export mutation start(user: User, edit db: State, edit tx: Tx, profile: Profile)
 export mutation update(user: User, edit db: State, now: Now, change: Edit<Profile>) -> Profile {
   claim every circle_id: Text {
     if succeeds and brief.leads(old db, user.id, circle_id) {
-      brief.keeps_hosts(old db, db, circle_id, (old db).today(now))
+      brief.keeps_hosts(old db, db, circle_id, (old db).clock(now))
     }
   }
 

@@ -3,7 +3,7 @@ import server/scenarios { TestClient, move_clock }
 import ./answering { welcomed_by }
 import ./circle { profile_of }
 import ./households { change_home, home, newcomer }
-import ./main { play }
+import ./main { play, set_clock }
 import ./people { invited }
 import ./roster { member_id, three_hosts }
 
@@ -63,6 +63,19 @@ test "a member reads where the next gathering is, and whose turn follows"
     expect tab.texts(css(".seat .name")) == ["Bekele", "You", "Almaz"]
     expect tab.attribute(css(".seat.next > g"), "transform") == "translate(0 -95)"
     expect tab.attribute(css(".seat.mine .name"), "x") == "103"
+  })
+}
+
+test "once today's gathering has begun it's still shown, and its host's next turn is a later one"
+    with scenarios, test_tabs {
+  play(() => {
+    (almaz, _, _) = three_hosts()
+    set_clock("2027-03-02T21:00")
+    tab = almaz.open_tab("/")
+    expect tab.is_visible("Today's gathering") and tab.is_visible("Tuesday, March 2, 2027")
+    expect tab.texts(css("span.place > *")) == ["At your home", "12 Almaz Street"]
+    expect tab.texts(css("dd"))[0] == "Wed, Jun 2, 2027"
+    expect tab.texts(css(".seat .name")) == ["Bekele", "Chaltu", "You"]
   })
 }
 

@@ -13,37 +13,42 @@ const most_days_ahead = 3 * 365 + 1
 // A date that the circle already has is left as it is.
 export mutation add(user: User, edit db: State, now: Now, circle_id: Text, dates: List<Date>) {
   claim if succeeds {
-    brief.keeps_hosts(old db, db, circle_id, (old db).today(now))
+    brief.keeps_hosts(old db, db, circle_id, (old db).clock(now))
   }
 
   place = access.leaders_place_in(db, user, now, circle_id)
-  for date in dates { check_is_coming(date, place.today) }
+  for date in dates { check_is_coming(place, date) }
   db.circles.put(circle_id, with_dates(place, place.circle.dates + dates))
 }
 
 export mutation move(user: User, edit db: State, now: Now, circle_id: Text, from: Date, to: Date) {
   claim if succeeds {
-    brief.keeps_hosts(old db, db, circle_id, (old db).today(now))
+    brief.keeps_hosts(old db, db, circle_id, (old db).clock(now))
   }
 
   place = access.leaders_place_in(db, user, now, circle_id)
   others = dates_without(place.circle, from)
-  check_is_coming(to, place.today)
+  check_is_coming(place, to)
   if others.has(to) { fail calls.invalid("The circle already meets on that day.") }
   db.circles.put(circle_id, with_dates(place, others + [to]))
 }
 
 export mutation cancel(user: User, edit db: State, now: Now, circle_id: Text, date: Date) {
   claim if succeeds {
-    brief.keeps_hosts(old db, db, circle_id, (old db).today(now))
+    brief.keeps_hosts(old db, db, circle_id, (old db).clock(now))
   }
 
   place = access.leaders_place_in(db, user, now, circle_id)
   db.circles.put(circle_id, with_dates(place, dates_without(place.circle, date)))
 }
 
-fn check_is_coming(date: Date, today: Date) {
+fn check_is_coming(place: access.Place, date: Date) {
+  today = place.clock.date
   if date < today { fail calls.invalid("That date has already passed.") }
+  if place.circle.is_too_late_for(date, place.clock) {
+    fail calls.invalid("It's too late to add that day, since its starting time has come.")
+  }
+
   if time.days_between(today, date) > most_days_ahead {
     fail calls.invalid("Choose dates within the next three years.")
   }
@@ -51,16 +56,18 @@ fn check_is_coming(date: Date, today: Date) {
 
 fn dates_without(circle: Circle, date: Date) -> List<Date> {
   if not circle.dates.has(date) {
-    fail calls.invalid("That gathering has passed, or has already been moved or canceled.")
+    fail calls.invalid(
+      "That gathering has begun or has passed, or has already been moved or canceled."
+    )
   }
 
   circle.dates.filter(other => other != date)
 }
 
 fn with_dates(place: access.Place, dates: [Date]) -> Circle {
-  // A date that had passed would use up someone's turn.
-  proved require every date in dates { not (date < place.today) }
-  claim result.dates.count(date => date < place.today) == 0
+  // A date that had begun would use up someone's turn.
+  proved require every date in dates { not brief.has_begun(place.circle, date, place.clock) }
+  claim result.dates.count(date => brief.has_begun(result, date, place.clock)) == 0
 
   claim result == Circle { ..place.circle, dates: result.dates }
   claim are_ascending(result.dates)

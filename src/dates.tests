@@ -2,11 +2,11 @@
 import test_tabs { css }
 import server/scenarios { TestClient, move_clock }
 import ./answering { hosts_of }
-import ./circle { day, profile_of }
+import ./circle { Profile, clock_at, day, profile_of }
 import ./circles { circle_of, founder, id_of_own_circle }
 import ./households { home }
 import ./main { play, set_clock }
-import ./roster { three_hosts }
+import ./roster { member_id, three_hosts }
 
 fn dates_of(member: TestClient) -> List<Text> {
   circle_of(member).gatherings.map(gathering => "{gathering.date}")
@@ -83,7 +83,49 @@ test "today can be added, or moved to, only until the circle's starting time" wi
   })
 }
 
+test "a new starting time doesn't change today's host, or let the circle meet twice"
+    with scenarios {
+  (changed_at, starts_at) = each(("21:00", "2027-03-02T22:00"), ("15:00", "2027-03-02T14:00"))
+  play(() => {
+    (almaz, _, _) = three_hosts()
+    (id, today, saved) = (id_of_own_circle(almaz), day("2027-03-02"), profile_of("Mikael"))
+    set_clock("2027-03-02T{changed_at}")
+    changed = Profile { ..saved, starts_at: clock_at(starts_at).time }
+    _ = almaz.send(Server.circles.update(calls.Edit.of(saved, changed)))
+    almaz.send(Server.roster.excuse(member_id(almaz, "Almaz")))
+    expect almaz.send(Server.dates.cancel(id, today)) fails e and e.message.contains("has begun")
+    expect almaz.send(Server.dates.add(id, [today])) fails e and e.message.contains("too late")
+    expect hosts_of(almaz) == "ABCBCB"
+    set_clock("2027-03-03T09:00")
+    expect hosts_of(almaz) == "BCBCB"
+  })
+}
+
 // ## Through the page
+
+test "a gathering that has begun is still listed, but can't be moved or canceled"
+    with scenarios, test_tabs {
+  play(() => {
+    (almaz, _, _) = three_hosts()
+    set_clock("2027-03-02T21:00")
+    tab = almaz.open_tab("/lead?topic=dates")
+    expect tab.texts(css(".dates small"))[..2] == ["Almaz", "Bekele"]
+    expect tab.is_visible("Has begun") and tab.is_visible("Cancel Apr 2, 2027")
+    expect not tab.is_visible("Move Mar 2, 2027") and not tab.is_visible("Cancel Mar 2, 2027")
+  })
+}
+
+test "a year of dates leaves out today once the starting time has come" with scenarios, test_tabs {
+  (added_at, first) = each(("15:59", "2027-03-21"), ("16:00", "2027-04-20"))
+  play(() => {
+    almaz = founder(home("Almaz", 2, 20), profile_of("Mikael"))
+    set_clock("2027-03-21T{added_at}")
+    tab = almaz.open_tab("/lead?topic=dates")
+    tab.type("When do you meet?", "feast_day")
+    tab.click("Add these dates")
+    expect dates_of(almaz).size == 12 and dates_of(almaz)[0] == first
+  })
+}
 
 test "a leader enters a year of dates at once" with scenarios, test_tabs {
   play(() => {

@@ -19,7 +19,7 @@ export mutation add(
 ) {
   claim if succeeds {
     brief.leads(old db, user.id, circle_id) and any id: Text {
-      brief.admits(old db, db, circle_id, id, is_host, (old db).today(old tx.now))
+      brief.admits(old db, db, circle_id, id, is_host, (old db).clock(old tx.now))
     }
   }
 
@@ -27,11 +27,11 @@ export mutation add(
   id = tx.new_id()
   if db.households.has(id) { panic("a new id is never in use") }
   households.save(edit db, id, none, details)
-  larger = place.circle.with_member(id, place.today, is_host: is_host)
-  spec (saved, today) = (db.circle(circle_id), (old db).today(old tx.now))
-  proof circle.joining_keeps_turns(saved, larger, id, is_host, today)
+  larger = place.circle.with_member(id, place.clock, is_host: is_host)
+  spec (saved, clock) = (db.circle(circle_id), (old db).clock(old tx.now))
+  proof circle.joining_keeps_turns(saved, larger, id, is_host, clock)
   answering.admit(edit db, circle_id, larger)
-  prove brief.admits(old db, db, circle_id, id, is_host, (old db).today(old tx.now))
+  prove brief.admits(old db, db, circle_id, id, is_host, (old db).clock(old tx.now))
 }
 
 export mutation update(

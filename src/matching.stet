@@ -1,6 +1,7 @@
 // Which circles a household without one could join.
 import time { Date }
 import unicode
+import zone { LocalTime }
 import server/backend { Now, User }
 import ./access
 import ./brief
@@ -55,43 +56,45 @@ export query matches(user: User, db: State, now: Now) -> Matches {
 
   // The first turn that they're shown is the one that a welcome would give them today.
   claim if succeeds {
-    result.suggestions.all(it => shows_first_turn(db, it, db.today(now)))
+    result.suggestions.all(it => shows_first_turn(db, it, db.clock(now)))
   }
 
   (id, _) = access.own_household(db, user) else return Matches {}
   if db.circle_of(id) is not none { return Matches {} }
-  matches_for(db, id, db.today(now))
+  matches_for(db, id, db.clock(now))
 }
 
-spec fn shows_first_turn(db: State, shown: Suggestion, today: Date) -> Bool {
+spec fn shows_first_turn(db: State, shown: Suggestion, clock: LocalTime) -> Bool {
   db.circles.row(shown.id) is some(circle)
-    and brief.is_newcomers_turn(shown.first_turn, circle, today)
+    and brief.is_newcomers_turn(shown.first_turn, circle, clock)
 }
 
-pub fn matches_for(db: State, household_id: Str, today: Date) -> Matches {
+pub fn matches_for(db: State, household_id: Str, clock: LocalTime) -> Matches {
   claim every id: Text {
-    result.suggestions.any(it => it.id == id) == brief.may_ask(db, household_id, id, today)
+    result.suggestions.any(it => it.id == id) == brief.may_ask(db, household_id, id, clock.date)
   }
 
-  claim result.suggestions.all(it => shows_first_turn(db, it, today))
+  claim result.suggestions.all(it => shows_first_turn(db, it, clock))
 
   household = db.household(household_id)
   var suggestions = List<Suggestion>(), mismatches = List<Mismatch>()
   ids = db.circles.all().keys()
   for done, id in ids {
     invariant every suggested in suggestions {
-      brief.may_ask(db, household_id, suggested.id, today)
+      brief.may_ask(db, household_id, suggested.id, clock.date)
     }
 
-    invariant suggestions.all(it => shows_first_turn(db, it, today))
+    invariant suggestions.all(it => shows_first_turn(db, it, clock))
     invariant every earlier in ids[..done] {
-      if brief.may_ask(db, household_id, earlier, today) { suggestions.any(it => it.id == earlier) }
+      if brief.may_ask(db, household_id, earlier, clock.date) {
+        suggestions.any(it => it.id == earlier)
+      }
     }
 
     circle = db.circle(id)
-    match obstacle(db, household_id, id, today) {
+    match obstacle(db, household_id, id, clock.date) {
       some(found) => mismatches.push(Mismatch { id, profile: circle.profile, obstacle: found })
-      none => suggestions.push(suggestion(db, household, id, circle.as_of(today), today))
+      none => suggestions.push(suggestion(db, household, id, circle.as_of(clock), clock))
     }
   }
 
@@ -129,9 +132,9 @@ pub fn suggestion(
   household: Household,
   id: Str,
   circle: Circle,
-  today: Date,
+  clock: LocalTime,
 ) -> Suggestion {
-  turn = circle.newcomers_turn(today)
+  turn = circle.newcomers_turn(clock)
   Suggestion {
     id,
     profile: circle.profile,

@@ -1,8 +1,8 @@
 // The parish office, which sees how the circles are doing, but none of their addresses.
 import calls { Edit }
 import fields
-import time { Date }
 import tzdata
+import zone { LocalTime }
 import server/backend { Now, Staff, User }
 import ./circle { Circle }
 import ./fit
@@ -48,12 +48,12 @@ fn settings_of(db: State) -> Settings {
 pub data Overview { parish: Settings, circles: List<CircleRow>, seekers: List<SeekerRow> }
 
 export query overview(_: Staff, db: State, now: Now) -> Overview {
-  today = db.today(now)
+  clock = db.clock(now)
   seekers = db.households.all().keys().filter(id => db.circle_of(id) is none)
   Overview {
     parish: settings_of(db),
-    circles: db.circles.all().keys().map(id => circle_row(db, id, db.circle(id).as_of(today))),
-    seekers: seekers.map(id => seeker_row(db, id, today)),
+    circles: db.circles.all().keys().map(id => circle_row(db, id, db.circle(id).as_of(clock))),
+    seekers: seekers.map(id => seeker_row(db, id, clock)),
   }
 }
 
@@ -74,14 +74,14 @@ fn circle_row(db: State, id: Str, circle: Circle) -> CircleRow {
   }
 }
 
-fn seeker_row(db: State, id: Str, today: Date) -> SeekerRow {
+fn seeker_row(db: State, id: Str, clock: LocalTime) -> SeekerRow {
   household = db.household(id)
   SeekerRow {
     id,
     name: household.name,
     neighborhood: household.neighborhood,
     people: household.people,
-    suggestions: matching.matches_for(db, id, today).suggestions.size,
+    suggestions: matching.matches_for(db, id, clock).suggestions.size,
     asked: if db.waiting_request(id) is some(((_, circle_id), _)) {
       Text(db.circle(circle_id).profile.name)
     } else {

@@ -1,16 +1,17 @@
 import test_tabs { css }
+import time
 import server/scenarios { move_clock, stored_rows }
 import ./account { signed_in }
 import ./answering { applicant_to, hosts_of }
 import ./asking
 import ./circle { day }
-import ./circles { id_of_own_circle }
+import ./circles { circle_of, id_of_own_circle }
 import ./households { home, newcomer }
 import ./listing
 import ./main { play }
 import ./roster { three_hosts }
 
-test "a turn passes at the parish's own midnight" with scenarios {
+test "a gathering begins, and is shown until midnight, by the parish's own clocks" with scenarios {
   play(() => {
     ((almaz, _, _), admin) = (three_hosts(), signed_in("admin"))
     first = admin.send(Server.parish.overview()).parish
@@ -24,7 +25,11 @@ test "a turn passes at the parish's own midnight" with scenarios {
       time_zone: "America/New_York",
     })))
 
-    move_clock(43h)  // It's now 11 at night in New York, on the day of Almaz's turn.
+    move_clock(35h)  // It's now 3 in the afternoon in New York, on the day of Almaz's turn.
+    expect not circle_of(almaz).gatherings[0].is_held
+    move_clock(1h)
+    expect circle_of(almaz).gatherings[0].is_held
+    move_clock(7h)
     expect hosts_of(almaz) == "ABCABC"
     move_clock(1h)
     expect hosts_of(almaz) == "BCABC"
@@ -44,6 +49,15 @@ test "the parish's day follows its clocks, east or west and in summer time" {
   now = time.parse(midnight) else panic("not a time")
   expect db.today(now) == day(today)
   expect db.today(now - 1ms) == day(today).plus_days(-1)
+}
+
+test "the parish's clock stands still through the hour that repeats when summer time ends" {
+  (utc, expected) =
+    each(("05:30", "01:30"), ("06:00", "01:59"), ("06:59", "01:59"), ("07:00", "02:00"))
+  var db = State {}
+  db.parish.time_zone = "America/New_York"
+  clock = db.clock(time.parse("2027-11-07T{utc}:00Z") else panic("not a time"))
+  expect clock.date == day("2027-11-07") and "{clock.time}".starts_with(expected)
 }
 
 test "closing a circle frees its members and applicants, and forgets its listings" with scenarios {

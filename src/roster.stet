@@ -41,7 +41,7 @@ export mutation reorder(
 export mutation excuse(user: User, edit db: State, now: Now, id: Text) {
   claim if succeeds {
     any circle_id: Text {
-      brief.ends_turns(old db, db, circle_id, id, (old db).today(now))
+      brief.ends_turns(old db, db, circle_id, id, (old db).clock(now))
         and db.circles.row(circle_id)?.members == (old db).circles.row(circle_id)?.members
     }
   }
@@ -62,8 +62,8 @@ export mutation resume_hosting(user: User, edit db: State, now: Now, id: Text) {
         and not earlier.rotation.order.has(id) {
       db.circles.row(circle_id) is some(later)
         and brief.everyone_fits(db.households, later.members, [id])
-        and brief.keeps_next_three(earlier, later, (old db).today(now))
-        and brief.hosts_after_everyone(earlier, later, id, (old db).today(now))
+        and brief.keeps_next_three(earlier, later, (old db).clock(now))
+        and brief.hosts_after_everyone(earlier, later, id, (old db).clock(now))
     }
   }
 
@@ -73,8 +73,8 @@ export mutation resume_hosting(user: User, edit db: State, now: Now, id: Text) {
     fail calls.invalid("Not everyone would fit in the home of {db.household(id).name}.")
   }
 
-  resumed = place.circle.with_host(id, place.today)
-  proof circle.hosting_keeps_turns(db.circle(place.circle_id), resumed, id, place.today)
+  resumed = place.circle.with_host(id, place.clock)
+  proof circle.hosting_keeps_turns(db.circle(place.circle_id), resumed, id, place.clock)
   db.circles.put(place.circle_id, resumed)
 }
 
@@ -109,7 +109,7 @@ pub fn set_leader(edit db: State, circle_id: Str, id: Text) {
 export mutation remove(user: User, edit db: State, now: Now, id: Text) {
   claim if succeeds {
     any circle_id: Text {
-      brief.ends_turns(old db, db, circle_id, id, (old db).today(now))
+      brief.ends_turns(old db, db, circle_id, id, (old db).clock(now))
         and brief.takes_out(old db, db, circle_id, id)
     }
   }
@@ -120,7 +120,7 @@ export mutation remove(user: User, edit db: State, now: Now, id: Text) {
 export mutation leave(user: User, edit db: State, now: Now, circle_id: Text) {
   claim every id: Text {
     if succeeds and brief.owns(old db, user.id, id) {
-      brief.ends_turns(old db, db, circle_id, id, (old db).today(now))
+      brief.ends_turns(old db, db, circle_id, id, (old db).clock(now))
         and brief.takes_out(old db, db, circle_id, id)
     }
   }

@@ -29,20 +29,20 @@ fn holds_everyone(db: State, circle: Circle) -> Bool {
   })
 }
 
-pub fn admissions_keep_next_hosts(before: State, after: State, today: Date) -> Bool {
+pub fn admissions_keep_next_hosts(before: State, after: State, clock: LocalTime) -> Bool {
   after.circles.all_changes(before.circles, (_, old_circle, new_circle) => {
     (some(earlier), some(later)) = (old_circle, new_circle) else return true
-    not has_new_member(earlier, later) or has_same_next_hosts(earlier, later, today)
+    not has_new_member(earlier, later) or has_same_next_hosts(earlier, later, clock)
   })
 }
 
-fn has_same_next_hosts(earlier: Circle, later: Circle, today: Date) -> Bool {
-  claim result == brief.keeps_next_three(earlier, later, today)
+fn has_same_next_hosts(earlier: Circle, later: Circle, clock: LocalTime) -> Bool {
+  claim result == brief.keeps_next_three(earlier, later, clock)
 
-  (planned, saved) = (earlier.as_of(today), later.as_of(today))
+  (planned, saved) = (earlier.as_of(clock), later.as_of(clock))
   saved.dates == planned.dates
     and [0, 1, 2].all(turn => saved.rotation.host(turn) == planned.rotation.host(turn))
-    and (not earlier.dates.has(today) or saved.rotation.host(3) == planned.rotation.host(3))
+    and (not planned.dates.has(clock.date) or saved.rotation.host(3) == planned.rotation.host(3))
 }
 
 // Otherwise a leader could read anyone's address, by adding them. A household that's new in this
@@ -62,15 +62,16 @@ fn has_new_member(earlier: Circle, later: Circle) -> Bool {
 
 // ## Gatherings that have begun
 
-// A saved date that has begun uses up a turn, which has to be that of the host who was due.
 pub fn held_gatherings_keep_their_hosts(before: State, after: State, clock: LocalTime) -> Bool {
   after.circles.all_changes(before.circles, (_, old_circle, new_circle) => {
     (some(earlier), some(later)) = (old_circle, new_circle) else return true
-    later == Circle { ..earlier, leader_id: later.leader_id }
-      or uses_no_other_turn(earlier.as_of(clock.date), later, clock)
+    if later == Circle { ..earlier, leader_id: later.leader_id } { return true }
+    planned = earlier.as_of(clock)
+    later.held == planned.held and uses_no_other_turn(planned, later, clock)
   })
 }
 
+// A saved date that has begun uses up a turn, which has to be that of the host who was due.
 fn uses_no_other_turn(planned: Circle, later: Circle, clock: LocalTime) -> Bool {
   later.dates.all(date => {
     (clock.date, clock.time) < (date, later.profile.starts_at)
@@ -78,7 +79,9 @@ fn uses_no_other_turn(planned: Circle, later: Circle, clock: LocalTime) -> Bool 
   })
 }
 
-fn host_on(circle: Circle, date: Date) -> Text? { circle.rotation.host(try circle.dates.find(date)) }
+fn host_on(circle: Circle, date: Date) -> Text? {
+  circle.rotation.host(try circle.dates.find(date))
+}
 
 // ## Who may change what
 
@@ -132,7 +135,7 @@ fn is_office_work(tx: Tx, earlier: Circle, later: Circle?) -> Bool {
 
 fn is_leaving(db: State, tx: Tx, earlier: Circle, later: Circle?) -> Bool {
   (own_id, _) = db.households.find(it => it.account, tx.user_id) else return false
-  later == earlier.as_of(db.today(tx.now)).without_member(own_id)
+  later == earlier.as_of(db.clock(tx.now)).without_member(own_id)
 }
 
 fn leads(db: State, account_id: Str, circle: Circle) -> Bool {

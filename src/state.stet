@@ -67,7 +67,7 @@ pub State is saved_state.Stored {
     kept_everyone_fits = tx.keeps_rule("nobody is admitted unless everyone fits", everyone_fits)
     proved require kept_everyone_fits
 
-    same_hosts = rules.admissions_keep_next_hosts(before, after, clock.date)
+    same_hosts = rules.admissions_keep_next_hosts(before, after, clock)
     kept_same_hosts = tx.keeps_rule("an admission doesn't change the next three hosts", same_hosts)
     proved require kept_same_hosts
 
@@ -184,10 +184,17 @@ pub fn State.homes(self, circle: Circle) -> List<Home> {
   circle.members.map(id => @household(id).as_home(is_host: circle.is_host(id)))
 }
 
-// The date and time in the parish. A zone is checked when it's saved. If a later build no longer has
-// it, this goes by UTC, so that the office can still get in to choose another.
+// The date and time in the parish. A zone is checked when it's saved. If a later build no longer
+// has it, this goes by UTC, so that the office can still get in to choose another.
 pub fn State.clock(self, now: Moment) -> LocalTime {
-  (tzdata.load(@parish.time_zone) else Zone.new_utc()).to_local(now)
+  parish_zone = tzdata.load(@parish.time_zone) else Zone.new_utc()
+  shown = parish_zone.to_local(now)
+
+  // When summer time ends this stands still for the hour that repeats, or else a gathering that
+  // had begun in it would be to come again.
+  change = parish_zone.previous_change(now + 1ms) else return shown
+  reached = parish_zone.to_local(change - 1ms)
+  if (shown.date, shown.time) < (reached.date, reached.time) { reached } else { shown }
 }
 
 pub fn State.today(self, now: Moment) -> Date { @clock(now).date }

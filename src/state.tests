@@ -1,10 +1,11 @@
 // These tests break each rule in `State.rules` on purpose. The mutations never do, so nothing else
 // would notice if a rule were weakened or removed.
-import ./circle { day, profile_of }
+import ./circle { Held, clock_at, day, profile_of }
 import ./roster
 import ./rotation { Rotation }
 
-const march_2 = Date { year: 2027, month: 3, day: 2 }
+// Changes here are made as this day begins.
+const march_2 = clock_at("2027-03-02T00:00")
 
 fn home_of(account_id: Text?) -> Household {
   Household { account_id, name: "A household", neighborhood: "Takoma", people: 2, guest_room: 10 }
@@ -191,13 +192,31 @@ test "an admission doesn't change the next three hosts, or their dates" {
 
 test "on a gathering's day, an admission doesn't change the three hosts after it" {
   var before = small_parish()
-  circle = Circle { ..circle_with(["a", "b"]), dates: [march_2] }
+  circle = Circle { ..circle_with(["a", "b"]), dates: [march_2.date] }
   before.circles.put("1", circle)
   good = circle.with_member("h", march_2)
   bad = Circle { ..good, rotation: circle.rotation.with_host("h", 3) }
   expect refusal("almaz", before: before, db => db.circles.put("1", good)) == ""
   expect refusal("almaz", before: before, db => db.circles.put("1", bad))
     .contains("next three hosts")
+}
+
+test "a gathering that has begun keeps its host, and no other date uses up a turn" {
+  var before = small_parish(), circle = circle_with(["a", "b"])
+  (circle.dates, circle.profile.starts_at) = ([march_2.date, day("2027-04-02")], march_2.time)
+  before.circles.put("1", circle)
+  counted = circle.as_of(march_2)
+  bad = each(
+    circle.with_order(["b", "a"]),
+    Circle { ..circle, dates: [day("2027-04-02")] },
+    Circle { ..circle, profile: profile_of("Meets later") },
+    Circle { ..counted, held: Held { date: march_2.date, host_id: "b" } },
+    Circle { ..counted, dates: circle.dates },
+    Circle { ..counted, dates: [day("2027-03-01")] },
+  )
+  good = counted.with_order(["a", "b"])
+  expect refusal("almaz", before: before, db => db.circles.put("1", good)) == ""
+  expect refusal("almaz", before: before, db => db.circles.put("1", bad)).contains("keeps its host")
 }
 
 test "a household is only admitted if it asked, and only by the leader" {

@@ -43,7 +43,8 @@ const days_between_years = 15
 
 view YearOfDates(circle: MyCircle) {
   var pattern = Pattern.sunday_after
-  live first = circle.gatherings.last()?.date.plus_days(days_between_years) else circle.today
+  live earliest = circle.today.plus_days(Int(circle.is_too_late_for_today)) else circle.today
+  live first = circle.gatherings.last()?.date.plus_days(days_between_years) else @earliest
   live proposed = patterns.year_of_dates(@pattern, circle.profile.patron, @first)
 
   <form class="card" on.submit={await Server.dates.add(circle.id, @proposed)}>
@@ -72,16 +73,20 @@ view DateRow(circle_id: Text, gathering: Gathering) {
       <span>{wording.both_calendars(gathering.date)}</span>
       <small>{gathering.host.details.name}</small>
     </div>
-    <button class="small ghost" aria-label="Move {@day}" on.click={@is_moving = true}>
-      "Move"
-    </button>
-    <button
-      class="small ghost"
-      aria-label="Cancel {@day}"
-      on.click={await cancel(circle_id, gathering.date)}
-    >
-      "Cancel"
-    </button>
+    if gathering.is_held {
+      <span class="badge">"Has begun"</span>
+    } else {
+      <button class="small ghost" aria-label="Move {@day}" on.click={@is_moving = true}>
+        "Move"
+      </button>
+      <button
+        class="small ghost"
+        aria-label="Cancel {@day}"
+        on.click={await cancel(circle_id, gathering.date)}
+      >
+        "Cancel"
+      </button>
+    }
     if @is_moving {
       <dialog.AlertDialog aria-label="Move a gathering" on.close={@is_moving = false}>
         <form

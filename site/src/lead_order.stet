@@ -16,6 +16,7 @@ pub view HostingOrder(circle: MyCircle, edit unsaved: List<Text>) {
   live decision = calls.deciding_on(@saved_order)
   live rows = @hosts.sorted_by(host => @unsaved.find(host.id) else @unsaved.size)
   live order = ids_of(@rows)
+  live coming = circle.gatherings.filter(it => not it.is_held)
   live has_repeats =
     @hosts.any(host => host.next_turn is some(turn) and turn.gatherings_before >= @hosts.size)
 
@@ -40,7 +41,7 @@ pub view HostingOrder(circle: MyCircle, edit unsaved: List<Text>) {
     view row(host) {
       position = @order.find(host.id) else return
       <strong>"{position + 1}. {host.details.name}"</strong>
-      if circle.gatherings.get(position) is some(gathering) {
+      if @coming.get(position) is some(gathering) {
         <small class="muted end">{wording.day(gathering.date)}</small>
       }
     }

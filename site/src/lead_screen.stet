@@ -41,7 +41,7 @@ view LeadScreen(edit topic: Topic = :requests) at "/lead" in Shell {
     </p>
   </hgroup>
   <CrowdingAlert circle={circle}/>
-  if circle.gatherings.size < 3 and @topic != :dates {
+  if circle.gatherings.count(it => not it.is_held) < 3 and @topic != :dates {
     <p class="notice">
       "Fewer than three gatherings are on the calendar. "<a href="/lead?topic=dates">"Add dates"</a>
     </p>

@@ -18,7 +18,9 @@ pub view CircleHome(circle: MyCircle) {
   <CrowdingAlert circle={circle}/>
   <div class="card overview">
     <div class="stack">
-      <p class="eyebrow">"Next gathering"</p>
+      <p class="eyebrow">
+        if circle.gatherings.any(it => it.is_held) { "Today's gathering" } else { "Next gathering" }
+      </p>
       if circle.gatherings.first() is some(next) {
         <NextGathering gathering={next} today={circle.today}/>
       } else {

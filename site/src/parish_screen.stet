@@ -20,7 +20,7 @@ view ParishScreen() at "/parish" in Shell {
   </header>
   if @overview.parish.time_zone == "UTC" {
     <p class="notice">
-      "Set the parish's time zone below, so that each turn passes at your own midnight."
+      "Set the parish's time zone below, so that each gathering begins by your own clocks."
     </p>
   }
   <dl class="stats">
