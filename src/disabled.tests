@@ -1,7 +1,9 @@
 // What becomes of a household while its account is disabled.
 import test_tabs { css, wait }
-import server/scenarios
-import ./account { signed_in }
+import server/members
+import server/saved_state
+import server/scenarios { kill, main_host, start, stored_rows }
+import ./account { joined, signed_in }
 import ./answering { applicant_to, hosts_of, seen_applicant }
 import ./asking { ask_to_join, id_of_circle }
 import ./circles { circle_of, id_of_own_circle }
@@ -9,8 +11,44 @@ import ./households { home, newcomer }
 import ./main { play }
 import ./matching { suggested_to }
 import ./parish
-import ./people { disable, enable }
+import ./people { disable, enable, id_of }
 import ./roster { led_by_chaltu, member_id }
+
+test "an account is listed as disabled until it's enabled or deleted" with scenarios {
+  play(() => {
+    (office, _) = (signed_in("admin"), joined("hana"))
+    office.send(Server.people.invite("yonas", "yonas@example.com", :member))
+    for name in ["hana", "yonas"] { disable(name) }
+    expect stored_rows("disabled").size == 2
+    enable("hana")
+    office.send(Server.people.withdraw(id_of(office, "yonas")))
+    expect stored_rows("disabled").is_empty()
+  })
+}
+
+// Restarts the server, with the account disabled as a build without the list would have left it.
+fn disable_as_before(name: Str) {
+  id = id_of(signed_in("admin"), name)
+  kill()
+  main_host().run_function(() => {
+    with saved_state.Store = database.open_in("data", state.store_options) {
+      database.change(rules.no_caller(), (_, tx) => {
+        members.disable(edit tx, id, members.allowed_by_app(), database)
+      })
+    }
+  })
+
+  expect stored_rows("disabled").is_empty()
+  start([])
+}
+
+test "an account that an earlier build disabled is listed at the next start" with scenarios {
+  play(() => {
+    _ = (joined("hana"), joined("yonas"))
+    disable_as_before("hana")
+    expect stored_rows("disabled").size == 1
+  })
+}
 
 test "a disabled account's request can't be seen or answered until it's enabled" with scenarios {
   play(() => {

@@ -24,7 +24,7 @@ pub fn enable(name: Str) {
   admin.send(Server.people.set_disabled(id_of(admin, name), false))
 }
 
-fn id_of(staff: TestClient, name: Str) -> Text {
+pub fn id_of(staff: TestClient, name: Str) -> Text {
   everyone = staff.send(Server.people.list())
   copy (everyone.first_where(it => it.email == "{name}@example.com") else panic("not listed")).id
 }

@@ -90,6 +90,12 @@ pub fn names_are_their_owners(before: State, after: State, tx: Tx) -> Bool {
     or after.names.all_changes(before.names, (account_id, _, _) => account_id == tx.user_id)
 }
 
+pub fn disabled_list_matches_accounts(before: State, after: State, tx: Tx) -> Bool {
+  after.disabled.all_changes(before.disabled, (account_id, _, row) => {
+    (row is not none) == (tx.members.get(account_id)?.disabled == true)
+  })
+}
+
 pub fn households_are_their_keepers(before: State, after: State, tx: Tx) -> Bool {
   after.households.all_changes(before.households, (id, _, _) => may_keep(before, after, tx, id))
     and after.contacts.all_changes(before.contacts, (id, _, _) => may_keep(before, after, tx, id))

@@ -29,6 +29,7 @@ pub type State {
 
   // By user id. Show these to others, and not email addresses.
   pub names: store.Table<Text, UserName> = store.Table(),
+  pub disabled: store.Table<Text, ()> = store.Table(),  // by user id (see disabled.stet)
   pub households: store.Table<Text, Household, store.InMemory, HouseholdIndexes> = store.Table(),
   pub contacts: store.Table<Text, Private<Contact>> = store.Table(),  // by household id
   pub circles: store.Table<Text, Circle, store.InMemory, CircleIndexes> = store.Table(),
@@ -55,11 +56,11 @@ pub State is saved_state.Stored {
   keeps_jobs = true
   staff_role = Role.staff.rank()  // The lowest rank for an export that takes `Staff`.
 
-  // Every route is proved to keep these, apart from the one on roles, and state.tests breaks them
+  // Every route is proved to keep these, apart from the two on accounts, and state.tests breaks them
   // on purpose. If a change broke one even so, nothing would be saved.
   fn rules(before: State, after: State, edit tx: saved_state.Tx) {
     // A new table won't compile until it's listed here, as a reminder to give it a rule.
-    State { parish, names: _, households: _, contacts: _, circles: _, requests: _ } = after
+    State { parish, names: _, disabled: _, households: _, contacts: _, circles: _, requests: _ } = after
 
     clock = before.clock(tx.now)
 
@@ -91,6 +92,10 @@ pub State is saved_state.Stored {
     // A proof doesn't know that a change starts with no new roles, so this is only checked.
     is_by_admin = tx.members.new_roles().is_empty() or tx.role >= Role.admin.rank()
     tx.guard_rule("only an admin sets a role", is_by_admin)
+
+    // Nor does it know what the library does to an account.
+    matches_accounts = rules.disabled_list_matches_accounts(before, after, tx)
+    tx.guard_rule("the list of disabled accounts is true", matches_accounts)
 
     own_households = rules.households_are_their_keepers(before, after, tx)
     tx.guard_rule("only its keeper can change a household", own_households)

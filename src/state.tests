@@ -61,6 +61,10 @@ test "only staff can set someone else's name" {
   expect refusal("bekele", db => db.names.put("almaz", "Almaz")).contains("someone else's name")
 }
 
+test "an account isn't listed as disabled unless it is" {
+  expect refusal("zed", :admin, db => db.disabled.put("hana", ())).contains("disabled accounts")
+}
+
 test "only its keeper can change a household" {
   rule = "only its keeper"
   larger = Household { ..home_of("almaz"), people: 3 }
