@@ -37,7 +37,7 @@ export query applications(user: User, db: State, now: Now) -> List<Application> 
 }
 
 fn application(db: State, place: access.Place, id: Str) -> Application {
-  claim succeeds == (db.requests.row((id, place.circle_id))?.status == :waiting)
+  claim succeeds == is_open_to_answer(db, id, place.circle_id)
   claim if succeeds { is_shown_as(db, id, place.circle_id, result.applicant) }
 
   request = access.request_to_answer(db, place, id)
@@ -52,6 +52,10 @@ fn application(db: State, place: access.Place, id: Str) -> Application {
   }
 }
 
+spec fn is_open_to_answer(db: State, id: Text, circle_id: Text) -> Bool {
+  db.requests.row((id, circle_id))?.status == :waiting and not brief.is_disabled(db, id)
+}
+
 spec fn is_shown_as(db: State, id: Text, circle_id: Text, shown: Applicant) -> Bool {
   db.requests.row((id, circle_id)) is some(Request { note, .. })
     and db.households.row(id) is some(Household { name, neighborhood, people, guest_room, .. })
@@ -60,7 +64,7 @@ spec fn is_shown_as(db: State, id: Text, circle_id: Text, shown: Applicant) -> B
 
 // Whether they're still waiting, are as the leader saw them, and would fit.
 spec fn may_be_welcomed(db: State, circle_id: Text, seen: Applicant) -> Bool {
-  db.requests.row((seen.id, circle_id))?.status == :waiting
+  is_open_to_answer(db, seen.id, circle_id)
     and is_shown_as(db, seen.id, circle_id, seen)
     and db.circles.row(circle_id) is some(circle)
     and brief.would_fit(db, seen.id, circle)

@@ -11,6 +11,10 @@ pub spec fn owns(db: State, account_id: Str, household_id: Str) -> Bool {
   db.households.row(household_id) is some(household) and household.account_id == account_id
 }
 
+pub spec fn is_disabled(db: State, household_id: Text) -> Bool {
+  db.households.row(household_id)?.account_id is some(id) and db.disabled.row(id) is not none
+}
+
 pub spec fn has_no_circle(db: State, household_id: Text) -> Bool {
   every id: Text {
     if db.circles.row(id) is some(circle) { not circle.members.has(household_id) }
@@ -49,6 +53,7 @@ pub spec fn would_fit(db: State, household_id: Text, circle: Circle) -> Bool {
 pub spec fn may_ask(db: State, household_id: Text, circle_id: Text, today: Date) -> Bool {
   db.circles.row(circle_id) is some(circle)
     and circle.profile.is_open
+    and not is_disabled(db, circle.leader_id)
     and would_fit(db, household_id, circle)
     and if db.requests.row((household_id, circle_id))?.status is some(:declined(day, _)) {
       time.days_between(day, today) >= 30

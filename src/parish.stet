@@ -4,6 +4,7 @@ import fields
 import tzdata
 import zone { LocalTime }
 import server/backend { Now, Staff, User }
+import ./brief
 import ./circle { Circle }
 import ./fit
 import ./matching
@@ -48,6 +49,8 @@ fn settings_of(db: State) -> Settings {
 pub data Overview { parish: Settings, circles: List<CircleRow>, seekers: List<SeekerRow> }
 
 export query overview(_: Staff, db: State, now: Now) -> Overview {
+  claim if succeeds { result.seekers.all(it => not brief.is_disabled(db, it.id)) }
+
   clock = db.clock(now)
   seekers = db.households.all().keys().filter(id => db.circle_of(id) is none)
   Overview {

@@ -83,6 +83,24 @@ fn host_on(circle: Circle, date: Date) -> Text? {
   circle.rotation.host(try circle.dates.find(date))
 }
 
+// ## Disabled accounts
+
+pub fn the_disabled_gain_no_place(before: State, after: State) -> Bool {
+  after.circles.all_changes(before.circles, (_, old_circle, new_circle) => {
+    (some(earlier), some(later)) = (old_circle, new_circle) else return true
+    later.members.all(id => earlier.members.has(id) or not after.is_disabled(id))
+      and (later.leader_id == earlier.leader_id or not after.is_disabled(later.leader_id))
+  })
+}
+
+pub fn requests_rest_while_disabled(before: State, after: State) -> Bool {
+  after.requests.all_changes(before.requests, (key, _, request) => match request?.status {
+    some(:waiting) => after.circles.get(key.1) is some(it) and not after.is_disabled(it.leader_id)
+    some(:welcomed | :declined(_, _)) => not after.is_disabled(key.0)
+    some(:withdrawn) | none => true
+  })
+}
+
 // ## Who may change what
 
 pub fn names_are_their_owners(before: State, after: State, tx: Tx) -> Bool {

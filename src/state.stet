@@ -7,6 +7,7 @@ import server/members
 import server/private_rows { Private }
 import server/saved_state
 import server/store
+import ./brief
 import ./circle { Circle, CircleIndexes }
 import ./fit { Home }
 import ./household { Contact, Household, HouseholdIndexes }
@@ -56,11 +57,12 @@ pub State is saved_state.Stored {
   keeps_jobs = true
   staff_role = Role.staff.rank()  // The lowest rank for an export that takes `Staff`.
 
-  // Every route is proved to keep these, apart from the two on accounts, and state.tests breaks them
-  // on purpose. If a change broke one even so, nothing would be saved.
+  // Every route is proved to keep these, apart from the two on accounts, and state.tests breaks
+  // them on purpose. If a change broke one even so, nothing would be saved.
   fn rules(before: State, after: State, edit tx: saved_state.Tx) {
     // A new table won't compile until it's listed here, as a reminder to give it a rule.
-    State { parish, names: _, disabled: _, households: _, contacts: _, circles: _, requests: _ } = after
+    State { parish, names: _, disabled: _, households: _, contacts: _, circles: _, requests: _ } =
+      after
 
     clock = before.clock(tx.now)
 
@@ -79,6 +81,14 @@ pub State is saved_state.Stored {
     was_asked = rules.admissions_were_asked_for(before, after)
     kept_was_asked = tx.keeps_rule("a household is only admitted if it asked", was_asked)
     proved require kept_was_asked
+
+    none_disabled = rules.the_disabled_gain_no_place(before, after)
+    kept_none_disabled = tx.keeps_rule("nobody disabled is admitted or made leader", none_disabled)
+    proved require kept_none_disabled
+
+    requests_rest = rules.requests_rest_while_disabled(before, after)
+    kept_requests_rest = tx.keeps_rule("nobody disabled is asked or answered", requests_rest)
+    proved require kept_requests_rest
 
     is_by_office = parish == before.parish or tx.role >= Role.staff.rank()
     kept_is_by_office =
@@ -175,6 +185,13 @@ pub fn State.circle_of(self, household_id: Str) -> (Text, Circle)? {
   @circles.find(it => it.member, household_id)
 }
 
+pub fn State.is_disabled(self, household_id: Str) -> Bool {
+  // The rules and the code both call this, so only this claim would notice a mistake in it.
+  claim result == brief.is_disabled(self, household_id)
+
+  @households.get(household_id)?.account_id is some(id) and @disabled.has(id)
+}
+
 pub fn State.homes(self, circle: Circle) -> List<Home> {
   claim result.size == circle.members.size
   claim every at, id in circle.members {
@@ -211,6 +228,11 @@ pub fn State.waiting_request(self, household_id: Str) -> ((Text, Text), Request)
 
 // The ids of the households that are waiting for this circle's answer.
 pub fn State.waiting_for(self, circle_id: Str) -> List<Text> {
+  claim every id: Text {
+    result.has(id)
+      == (@requests.row((id, circle_id))?.status == :waiting and not brief.is_disabled(self, id))
+  }
+
   @requests.all_with_key(it => it.waiting_for, circle_id).keys().map(key => key.0)
 }
 

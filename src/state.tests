@@ -65,6 +65,24 @@ test "an account isn't listed as disabled unless it is" {
   expect refusal("zed", :admin, db => db.disabled.put("hana", ())).contains("disabled accounts")
 }
 
+test "a disabled household isn't admitted, answered or made leader, and its circle isn't asked" {
+  var before = small_parish()
+  for account_id in ["hana", "bekele", "dawit"] { before.disabled.put(account_id, ()) }
+  (with_hana, led_by_bekele) =
+    (before.circle("1").with_member("h", march_2), Circle { ..before.circle("1"), leader_id: "b" })
+  expect refusal("almaz", before: before, db => db.circles.put("1", each(with_hana, led_by_bekele)))
+    .contains("admitted or made leader")
+
+  answer = each(Status.welcomed, :declined(march_2.date, ""))
+  expect refusal("almaz", before: before, db => db.settle_request("h", "1", answer))
+    .contains("asked or answered")
+  expect refusal(
+    "yonas",
+    before: before,
+    db => db.requests.put(("y", "9"), request_that_is(:waiting)),
+  ).contains("asked or answered")
+}
+
 test "only its keeper can change a household" {
   rule = "only its keeper"
   larger = Household { ..home_of("almaz"), people: 3 }
