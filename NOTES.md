@@ -3,7 +3,6 @@
 ## Open questions
 The brief leaves these open. Each line says what the app does today.
 
-- **What becomes of a disabled account's household?** Nothing. It keeps its turns and its request, counts as still looking, and can be welcomed or made leader. A circle whose leader is disabled is still suggested, and nobody can answer it until the office names another. Disabling could instead withdraw the request and stop the circle's requests.
 - **Who hosts if the last host leaves?** The leader, even if they were excused because their home is too small. The circle is then told so. It could instead have no host until the leader picks one.
 - **Should a newcomer always learn their answer?** No email is sent, a decline is only shown for its 30 days, and a request vanishes if its circle closes. So someone who stays away may never know. The app could mail them, or keep the notice until it's read.
 - **Who are the next three hosts in a circle of one or two households?** They are whoever would have hosted the next three gatherings, repeats included. So a circle of two still goes A, B, A before its newcomer. The leader can drop the repeats afterward, by saving the hosting order.
@@ -26,6 +25,7 @@ The brief leaves these open. Each line says what the app does today.
 10. A household that's waiting for an answer is in no circle, so a leader can't add me again after I've left unless I ask again.
 11. Only an admin sets a role. An invitation that other staff send again keeps the role that it had.
 12. Once a gathering has begun, nobody else's turn is used up by it. No later leaving, removal, excusal or new order changes its host.
+13. Nobody is welcomed or made leader while their account is disabled, and no circle is suggested, or can be asked, while its leader's is.
 
 Who may see and do what:
 
@@ -51,6 +51,9 @@ Who may see and do what:
 - A household that was declined can ask the same circle again after 30 days, and any other at once.
 - A leader sees requests by the day that they were made. One day's aren't in the order that they came.
 - A leader can stop taking requests, and can still answer those that are waiting.
+- While an account is disabled, its request isn't shown to the leader, counted or open to an answer, and the office doesn't list its household as looking. Enabling it undoes this and the next two lines.
+- While a leader's account is disabled, anyone who is waiting is told that the circle can't answer just now, and can withdraw. The office sees that the circle needs a leader.
+- A disabled member keeps their place and their turns. The leader's list marks them, other members aren't told, and the leader can remove them.
 - A leader has to hand the circle over, to a member who has an account, before leaving it. The leader role is only needed to start a circle.
 - Leaving, closing, listing a household and changing dates are refused if the page was showing a circle that the person is no longer in.
 - A circle's last host can't be excused.

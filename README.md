@@ -12,11 +12,12 @@ The server is in src/, and the page in site/. Start reading at src/brief.stet, w
 
 ## What's proved, and what's tested
 Proved of what the server answers and does:
-- **Suggestions.** A household with no circle is offered exactly the open circles where everyone would fit in every hosting home, its own included, apart from any that declined it in the last 30 days. The homes are the circle's own saved households. No other circle can be asked.
-- **Admissions.** After a welcome or a listing everyone fits, and the next three hosts and all the coming dates are as they were, with the gatherings that have begun counted off. On a gathering's day, that covers its host and the three after it. A leader's welcome succeeds if the request is still waiting, is as they saw it, and fits.
+- **Suggestions.** A household with no circle is offered exactly the open circles where everyone would fit in every hosting home, its own included, apart from any that declined it in the last 30 days or whose leader is disabled. The homes are the circle's own saved households. No other circle can be asked.
+- **Admissions.** After a welcome or a listing everyone fits, and the next three hosts and all the coming dates are as they were, with the gatherings that have begun counted off. On a gathering's day, that covers its host and the three after it. A leader's welcome succeeds if the request is still waiting, isn't a disabled account's, is as they saw it, and fits.
 - **First turns.** A new host's first turn comes after every present host has had one, and no turn before it changes. It's the turn that a suggestion shows at that time, with its date if that has been entered.
 - **Leaving.** When a host leaves, or is removed or excused, the dates stay and the other hosts' turns move up in the same order. One who leaves or is removed is no longer a member, and nobody else goes.
 - **Other changes.** Changing a circle's dates, details or leader leaves its members and its hosting order as they were. A new leader has an account. A leader can only let an excused household host again if its home holds everyone, and it takes its turn as a newcomer would. That doesn't cover a leader who has to host because the last host has gone.
+- **Disabled accounts.** The list from which requests are shown and counted has exactly the waiting households that aren't disabled. The office lists no disabled household as looking.
 - **The schedule.** The gatherings that a member is sent are their own circle's coming dates, each with the host whose turn it is. Today's comes before them once it has begun, with the host that it had then, unless that household has gone.
 - **Addresses.** The one function that can read an address or a phone number answers only that household and the present members of its circle. Changing one makes no difference to what anyone else gets from the queries and the two edits that src/privacy.stet lists, refusals included, or to the office's overview. The compiler checks that other code only reads one by calling those.
 
@@ -24,6 +25,7 @@ Proved of every route that saves, including any that's added later, and checked 
 - Nobody is admitted unless everyone fits, and the next three hosts and the dates stay the same.
 - A gathering that has begun keeps its host, and no date that has begun can be added, so neither uses up another's turn.
 - Only a circle's leader admits a household, and one that's already saved only if it's waiting for that circle.
+- No disabled household is admitted, answered or made the leader of an existing circle, and no circle is asked while its leader is disabled.
 - Only the people that NOTES.md names can change a household, a circle or the parish's settings.
 - Only a household makes or withdraws its request, and only that circle's leader answers it. It's settled once, is only deleted with its circle, and a decline stands for 30 days.
 - A circle's leader and hosts are among its members, each member's household exists, and a household is in at most one circle and waits for at most one.
@@ -34,6 +36,7 @@ The proofs stop at these, which are only tested:
 - The date and time in the parish's time zone. The claims take those from the same function as the code.
 - How a saved hosting order is read as a host for each turn, which they also share. src/main.tests plays generated histories of a circle, and checks its turns by what people are sent.
 - Signing in, and Stet's store. The proofs trust them to give the right user and rows.
+- That the server's own list of disabled accounts, which the proofs go by, is complete. It's brought up to date at each start, and by the one route that the compiler lets disable or enable an account. Each edit of it is checked against the account.
 - That other valid requests are accepted. A proof says nothing of a call that panics, or of how long one takes.
 - That no other write gives an address away, and that no other query does by comparing one with a guess, which the compiler allows. Tests vary that of a member, an applicant, a household with no account and one that has left, and compare all that outsiders are sent.
 - The order of suggestions, the month shown for a turn beyond the last date, the other figures that are shown, and the limits on dates.

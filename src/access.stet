@@ -121,9 +121,10 @@ pub fn may_start_circle(user: User) -> Bool { user.role >= Role.leader.rank() }
 // ## Requests
 
 pub fn request_to_answer(db: State, leader: Place, household_id: Str) -> Request {
-  if db.requests.get((household_id, leader.circle_id)) is some(found) and found.status is :waiting {
+  request = db.requests.get((household_id, leader.circle_id))
+  if request is some(found) and found.status is :waiting and not db.is_disabled(household_id) {
     return found
   }
 
-  fail calls.not_found("That request has already been answered or withdrawn.")
+  fail calls.not_found("That request has been answered or withdrawn, or its account is disabled.")
 }

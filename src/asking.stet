@@ -9,7 +9,7 @@ import ./request { Note, Request }
 import ./state { State }
 
 // `obstacle` says why there's no longer room, if the circle or the household has changed since.
-pub data Waiting { circle: Suggestion, asked_on: Date, obstacle: Obstacle? }
+pub data Waiting { circle: Suggestion, asked_on: Date, obstacle: Obstacle?, can_answer: Bool }
 
 export query waiting(user: User, db: State, now: Now) -> Waiting? {
   (id, household) = try access.own_household(db, user)
@@ -20,6 +20,7 @@ export query waiting(user: User, db: State, now: Now) -> Waiting? {
     circle: matching.suggestion(db, household, circle_id, circle, clock),
     asked_on: request.asked_on,
     obstacle: matching.lack_of_room(db, id, circle),
+    can_answer: not db.is_disabled(circle.leader_id),
   }
 }
 
@@ -51,6 +52,7 @@ pub fn check_is_unattached(db: State, household_id: Str) {
 
 table explain(obstacle: Obstacle) -> Text {
   :closed                => "That circle isn't taking requests just now."
+  :cannot_answer         => "That circle can't answer just now."
   :circle_is_full        => "That circle no longer has room for your household."
   :own_home_too_small(_) => "That circle has more people than your home can hold."
   :declined(_, _)        => "You can ask that circle again {matching.days_before_asking_again} days after its answer."

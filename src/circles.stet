@@ -19,8 +19,9 @@ pub data Member {
   is_me: Bool,
   is_leader: Bool,
   has_account: Bool,
-  next_turn: Turn?,  // This is none if they're excused from hosting.
-  guests: Int,       // how many would come to their home
+  is_disabled: Bool,  // Only the leader is told.
+  next_turn: Turn?,   // This is none if they're excused from hosting.
+  guests: Int,        // how many would come to their home
 }
 
 // One that's held is today's, and has begun. It comes first, and is no longer one of the turns.
@@ -76,16 +77,17 @@ fn describe(db: State, user: User, place: access.Place, contacts: [Contact?]) ->
     }
   }
 
-  (circle, today) = (place.circle, place.clock.date)
+  circle = place.circle
+  today = place.clock.date
   homes = db.homes(circle)
   people = fit.headcount(homes)
   members = circle.members
-    .map(id => member(db, user, circle, contacts, id, people))
+    .map(id => member(db, user, place, contacts, id, people))
     .sorted_by(it => it.next_turn?.gatherings_before else Int.max_value())
 
   var gatherings = List<Gathering>()
   for turn, date in circle.dates {
-    host = member(db, user, circle, contacts, circle.rotation.host(turn), people)
+    host = member(db, user, place, contacts, circle.rotation.host(turn), people)
     gatherings.push(Gathering { date, host, is_held: false })
   }
 
@@ -94,7 +96,7 @@ fn describe(db: State, user: User, place: access.Place, contacts: [Contact?]) ->
   }
 
   if circle.held_on(today) is some(id) and circle.members.has(id) {
-    host = member(db, user, circle, contacts, id, people)
+    host = member(db, user, place, contacts, id, people)
     gatherings.insert(0, Gathering { date: today, host, is_held: true })
   }
 
@@ -114,11 +116,12 @@ fn describe(db: State, user: User, place: access.Place, contacts: [Contact?]) ->
 fn member(
   db: State,
   user: User,
-  circle: Circle,
+  place: access.Place,
   contacts: [Contact?],
   id: Str,
   people: Int,
 ) -> Member {
+  circle = place.circle
   household = db.household(id)
   at = circle.members.find(id) else panic("each host is a member")
   Member {
@@ -130,6 +133,7 @@ fn member(
     is_me: household.account_id == user.id,
     is_leader: id == circle.leader_id,
     has_account: household.account_id is not none,
+    is_disabled: place.is_leader() and db.is_disabled(id),
     next_turn: circle.rotation.next_turn_of(id).map(number => circle.turn(number)),
     guests: people - household.people,
   }

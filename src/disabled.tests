@@ -1,4 +1,5 @@
 // What becomes of a household while its account is disabled.
+import tasks
 import test_tabs { css, wait }
 import server/members
 import server/saved_state
@@ -82,6 +83,46 @@ test "a disabled member keeps their turns, and can be removed but not made leade
     expect hosts_of(chaltu) == "ABCABC"
     chaltu.send(Server.roster.remove(id))
     expect hosts_of(chaltu) == "ACACAC"
+  })
+}
+
+test "only the leader is told that a member's account is disabled" with scenarios {
+  play(() => {
+    (almaz, _, chaltu) = led_by_chaltu()
+    before = circle_of(almaz)
+    disable("bekele")
+    expect circle_of(chaltu).members.map(it => it.is_disabled) == [false, true, false]
+    expect circle_of(almaz) == before
+  })
+}
+
+test "someone can withdraw while the leader is disabled, and ask again once she's enabled"
+    with scenarios {
+  play(() => {
+    (_, _, chaltu) = led_by_chaltu()
+    (hana, office) = (applicant_to(chaltu, home("Hana", 3, 12)), signed_in("admin"))
+    disable_as_before("chaltu")
+    expect hana.send(Server.asking.waiting())?.can_answer == false
+    hana.send(Server.asking.withdraw(id_of_circle(hana, "Mikael")))
+    expect suggested_to(hana).is_empty()
+    enable("chaltu")
+    expect not office.send(Server.parish.overview()).circles[0].needs_leader
+    ask_to_join(hana, "Mikael")
+    expect hana.send(Server.asking.waiting())?.can_answer == true
+  })
+}
+
+test "a welcome that races with a disabling is either made first or refused" with scenarios {
+  is_welcome_first = each(true, false)
+  play(() => {
+    ((_, _, chaltu), office) = (led_by_chaltu(), signed_in("admin"))
+    _ = applicant_to(chaltu, home("Hana", 3, 12))
+    welcoming = chaltu.new_call(Server.answering.welcome(seen_applicant(chaltu, "Hana")))
+    disabling = office.new_call(Server.people.set_disabled(id_of(office, "hana"), true))
+    calls = if is_welcome_first { [welcoming, disabling] } else { [disabling, welcoming] }
+    statuses = tasks.map(calls, call => call.send().status()).sorted()
+    expect (statuses, hosts_of(chaltu)) is ([200, 200], "ABCHAB") | ([200, 404], "ABCABC")
+    expect chaltu.send(Server.answering.applications()).is_empty()
   })
 }
 

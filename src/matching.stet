@@ -27,6 +27,7 @@ pub data Suggestion {
 
 pub type Obstacle =
   | closed
+  | cannot_answer  // Its leader's account is disabled.
   | circle_is_full
   | own_home_too_small(guests: Int)
   | declined(until: Date, reply: Text)
@@ -113,6 +114,7 @@ pub fn obstacle(db: State, household_id: Str, circle_id: Str, today: Date) -> Ob
 
   circle = db.circle(circle_id)
   if not circle.profile.is_open { return :closed }
+  if db.is_disabled(circle.leader_id) { return :cannot_answer }
   lack_of_room(db, household_id, circle)
 }
 

@@ -19,6 +19,7 @@ pub data CircleRow {
   id: Text,
   name: Text,
   leader: Text,
+  needs_leader: Bool,
   households: Int,
   people: Int,
   spare_room: Int,
@@ -52,7 +53,8 @@ export query overview(_: Staff, db: State, now: Now) -> Overview {
   claim if succeeds { result.seekers.all(it => not brief.is_disabled(db, it.id)) }
 
   clock = db.clock(now)
-  seekers = db.households.all().keys().filter(id => db.circle_of(id) is none)
+  seekers =
+    db.households.all().keys().filter(id => db.circle_of(id) is none and not db.is_disabled(id))
   Overview {
     parish: settings_of(db),
     circles: db.circles.all().keys().map(id => circle_row(db, id, db.circle(id).as_of(clock))),
@@ -66,6 +68,7 @@ fn circle_row(db: State, id: Str, circle: Circle) -> CircleRow {
     id,
     name: circle.profile.name,
     leader: db.household(circle.leader_id).name,
+    needs_leader: db.is_disabled(circle.leader_id),
     households: circle.members.size,
     people: fit.headcount(homes),
     spare_room: fit.spare_room(homes),
@@ -73,6 +76,7 @@ fn circle_row(db: State, id: Str, circle: Circle) -> CircleRow {
     dates_left: circle.dates.size,
     could_lead: circle.members
       .filter(member => member != circle.leader_id and db.household(member).account_id is not none)
+      .filter(member => not db.is_disabled(member))
       .map(member => Candidate { id: member, name: db.household(member).name }),
   }
 }

@@ -103,6 +103,7 @@ pub fn set_leader(edit db: State, circle_id: Str, id: Text) {
     fail calls.invalid("A leader has to be a member who has an account.")
   }
 
+  if db.is_disabled(id) { fail calls.invalid("That household's account is disabled.") }
   db.circles.put(circle_id, Circle { ..circle, leader_id: id })
 }
 

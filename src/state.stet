@@ -226,14 +226,16 @@ pub fn State.waiting_request(self, household_id: Str) -> ((Text, Text), Request)
   @requests.find(it => it.waiting_from, household_id)
 }
 
-// The ids of the households that are waiting for this circle's answer.
+// The ids of the households that are waiting for this circle's answer, apart from disabled ones.
 pub fn State.waiting_for(self, circle_id: Str) -> List<Text> {
   claim every id: Text {
     result.has(id)
       == (@requests.row((id, circle_id))?.status == :waiting and not brief.is_disabled(self, id))
   }
 
-  @requests.all_with_key(it => it.waiting_for, circle_id).keys().map(key => key.0)
+  keys = @requests.all_with_key(it => it.waiting_for, circle_id).keys()
+  prove every key in keys { key.1 == circle_id and @requests.row(key)?.status == :waiting }
+  keys.map(key => key.0).filter(id => not @is_disabled(id))
 }
 
 pub fn State.is_waiting(self, household_id: Str, circle_id: Str) -> Bool {

@@ -61,6 +61,11 @@ pub view Finder(home: Details, matches: Matches, waiting: Waiting?) {
 view WaitingCard(request: Waiting) {
   <h2>"Your request"</h2>
   <SuggestionCard circle={request.circle} has_room={request.obstacle is none}>
+    if not request.can_answer {
+      <p class="alert warning">
+        "{request.circle.profile.name} can't answer just now. You can wait, or withdraw your request and ask another circle."
+      </p>
+    }
     if request.obstacle is some(obstacle) {
       <p class="alert warning">"Things have changed since you asked. {explain(obstacle)}"</p>
     }
@@ -84,6 +89,7 @@ view DeclineNotice(mismatch: Mismatch) {
 fn explain(obstacle: Obstacle) -> Text {
   match obstacle {
     :closed => "It isn't taking requests just now."
+    :cannot_answer => "It can't answer requests just now."
     :circle_is_full => "One of its homes couldn't hold everyone if you joined."
     :own_home_too_small(guests) => "Your home would need room for {wording.guests(guests)}."
     :declined(until, _) => "You can ask them again from {locale.date(until)}."

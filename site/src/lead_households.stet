@@ -35,6 +35,7 @@ view HouseholdRow(member: Member) {
     <Avatar name={@name}/>
     <div>{@name}<small>"{wording.people(member.details.people)} · {room_in(member)}"</small></div>
     if not member.has_account { <span class="badge">"No account"</span> }
+    if member.is_disabled { <span class="badge warning">"Account disabled"</span> }
     <menus.Menu aria-label="Options for {@name}" class="ghost icon">
       view label() { <Icon name={icons.ellipsis}/> }
       if not member.has_account {
@@ -48,7 +49,7 @@ view HouseholdRow(member: Member) {
         </menus.MenuItem>
       }
       if not member.is_leader {
-        if member.has_account {
+        if member.has_account and not member.is_disabled {
           <menus.MenuItem on.click={hand_over(member)}>"Make leader"</menus.MenuItem>
         }
         <menus.MenuItem on.click={remove(member)}>"Remove from circle"</menus.MenuItem>

@@ -56,6 +56,8 @@ view CircleTable(rows: List<CircleRow>) {
     view cell(row, field) {
       if @table.column_for(field)?.is_actions == true {
         <CircleMenu circle={row}/>
+      } else if field == "leader" and row.needs_leader {
+        "{row.leader} "<span class="badge warning">"Needs a leader"</span>
       } else {
         {@table.cell_text(row, field)}
       }
