@@ -4,8 +4,9 @@ import server/scenarios { move_clock }
 import ./account { signed_in }
 import ./answering { applicant_to, seen_applicant }
 import ./asking { ask_to_join }
-import ./circles { id_of_own_circle }
-import ./households { home }
+import ./circle { profile_of }
+import ./circles { founder, id_of_own_circle }
+import ./households { home, newcomer }
 import ./main { play, set_clock }
 import ./parish
 import ./roster { led_by_chaltu }
@@ -44,5 +45,81 @@ test "a decline is still shown if its circle closes" with scenarios, test_tabs {
       "Try us after Fasika",
       "They answered on Mar 1, 2027.",
     ]
+  })
+}
+
+// ## A newcomer's history
+
+table Leader | account: Str {
+  almaz      | "almaz"
+  dawit      | "dawit"
+}
+
+type Absence = one_day | twenty_nine_days
+type Event = asks(Leader) | is_declined_by(Leader) | closes(Leader) | stays_away(Absence)
+type Events = List<Event> where it.size <= 8
+
+// Asking a circle again ends its notice, so there's at most one from each.
+data PlainNotice { circle: Text, day: Int, reply: Text? }
+
+fn PlainNotice.lines(self) -> List<Text> {
+  reply = @reply else return ["{@circle} closed before it answered."]
+  ["{@circle} couldn't welcome you this time.", reply]
+}
+
+test "whatever becomes of her requests, a newcomer sees each ending until she moves on" (
+  events: Events,
+) with scenarios, test_tabs {
+  set_time_limit(120s)
+  play(() => {
+    var names = Leader.all.map(leader => Text(leader.account))
+    for name in names { _ = founder(home(name, 2, 20), profile_of(name)) }
+    _ = newcomer(home("Hana", 3, 12))
+    var notices = List<PlainNotice>(), today = 0
+    var waiting_for: Leader? = none
+
+    for step, event in events {
+      hana = signed_in("hana")
+      match event {
+        :asks(leader) | :is_declined_by(leader) => {
+          name = names[Int(leader)]
+          if notices.any(it => it.circle == name and today < it.day + 30) { continue }
+          if hana.send(Server.asking.waiting()) is some(request) {
+            hana.send(Server.asking.withdraw(request.circle.id))
+          }
+
+          ask_to_join(hana, name)
+          notices.retain(it => it.reply is not none and today < it.day + 30)
+          waiting_for = leader
+          if event is :is_declined_by(_) {
+            (client, reply) = (signed_in(leader.account), "Reply {step}")
+            client.send(Server.answering.decline(seen_applicant(client, "Hana"), reply))
+            notices.push(PlainNotice { circle: name, day: today, reply })
+            waiting_for = none
+          }
+        }
+        :closes(leader) => {
+          client = signed_in(leader.account)
+          client.send(Server.roster.close(id_of_own_circle(client)))
+          if waiting_for == leader {
+            notices.push(PlainNotice { circle: names[Int(leader)], day: today, reply: none })
+            waiting_for = none
+          }
+
+          names[Int(leader)] = "Circle {step}"
+          client.send(Server.circles.start(profile_of(names[Int(leader)])))
+        }
+        :stays_away(absence) => {
+          days = if absence is :one_day { 1 } else { 29 }
+          move_clock(24h * days)
+          today += days
+        }
+      }
+
+      tab = signed_in("hana").open_tab("/", browser: "step {step}")
+      expect tab.texts(css(".notice :is(strong, blockquote)")).sorted()
+        == notices.flat_map(it => it.lines()).sorted()
+      tab.close()
+    }
   })
 }
