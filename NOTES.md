@@ -4,7 +4,6 @@
 The brief leaves these open. Each line says what the app does today.
 
 - **Who hosts if the last host leaves?** The leader, even if they were excused because their home is too small. The circle is then told so. It could instead have no host until the leader picks one.
-- **Should a newcomer always learn their answer?** No email is sent, a decline is only shown for its 30 days, and a request vanishes if its circle closes. So someone who stays away may never know. The app could mail them, or keep the notice until it's read.
 - **Who are the next three hosts in a circle of one or two households?** They are whoever would have hosted the next three gatherings, repeats included. So a circle of two still goes A, B, A before its newcomer. The leader can drop the repeats afterward, by saving the hosting order.
 - **Does "guests" count the people who live there?** No. A home has to hold everyone in the circle apart from its own household.
 - **Does every member host?** A newcomer always joins as a host. The leader can excuse a household, such as an elder's. Its people still count, but its home is no longer a hosting home. So an elder whose home is too small can only be listed, and can't join with an account of their own.
@@ -58,4 +57,6 @@ Who may see and do what:
 - Leaving, closing, listing a household and changing dates are refused if the page was showing a circle that the person is no longer in.
 - A circle's last host can't be excused.
 - A leader can list a household that has no account. Rules 2 and 3 apply to that too. If they later get an account, the leader removes the listing, welcomes their request, and puts them back in their place in the order.
+- A household that has no circle sees a decline and its reply for 30 days, even if it asks elsewhere or that circle closes. After that, it goes at the next request to any circle. One made during the 30 days doesn't count.
+- A household whose waiting request ended with its circle is told so, by the circle's name, until it next asks one.
 - Requests and answers show in the app. No email is sent about them.

@@ -18,6 +18,7 @@ Proved of what the server answers and does:
 - **Leaving.** When a host leaves, or is removed or excused, the dates stay and the other hosts' turns move up in the same order. One who leaves or is removed is no longer a member, and nobody else goes.
 - **Other changes.** Changing a circle's dates, details or leader leaves its members and its hosting order as they were. A new leader has an account. A leader can only let an excused household host again if its home holds everyone, and it takes its turn as a newcomer would. That doesn't cover a leader who has to host because the last host has gone.
 - **Disabled accounts.** The list from which requests are shown and counted has exactly the waiting households that aren't disabled. The office lists no disabled household as looking.
+- **Notices.** A household is sent each decline or closing that's saved for it, and nobody else's.
 - **The schedule.** The gatherings that a member is sent are their own circle's coming dates, each with the host whose turn it is. Today's comes before them once it has begun, with the host that it had then, unless that household has gone.
 - **Addresses.** The one function that can read an address or a phone number answers only that household and the present members of its circle. Changing one makes no difference to what anyone else gets from the queries and the two edits that src/privacy.stet lists, refusals included, or to the office's overview. The compiler checks that other code only reads one by calling those.
 
@@ -44,7 +45,7 @@ The proofs stop at these, which are only tested:
 
 The office's overview matches every household that's looking against every circle, and runs again after each save while it's open. With 50 circles of 20 households and 500 looking, it took 0.14 s.
 
-The generated access test tries every route, and prints two notes. It finds nothing private to look for in asking/waiting, so another test checks that outsiders can't tell who has asked. And it finds no id that its disabled user could use beforehand, so another has a disabled leader and a removed one try the circle's ids.
+The generated access test tries every route, and prints three notes. It finds nothing private to look for in asking/waiting or notices/mine, so other tests check that outsiders can't tell who has asked, or read a decline's reply. And it finds no id that its disabled user could use beforehand, so another has a disabled leader and a removed one try the circle's ids.
 
 ## Stet's page parts
 The page uses the look, data_table, sortable, dialog, menus, tabs, toasts, combobox, avatar and icons. A circle's gatherings and households are plain lists and not data tables, since their order is the hosting order and shouldn't be sorted. The accounts screen keeps the starter's list.

@@ -91,6 +91,29 @@ test "only a circle's leader and the office can tell that a household has asked"
   })
 }
 
+// This covers notices/mine, for the same reason.
+test "only a household that's declined can read the reply" with scenarios {
+  set_time_limit(5m)
+  two_worlds.run(play, worlds => {
+    almaz = almaz_with_dates()
+    member = welcomed_by(almaz, home("Bekele", 3, 11))
+    applicant = applicant_to(almaz, home("Yonas", 1, 12))
+    other_leader = founder(home("Dawit", 2, 20), profile_of("Gabriel"))
+    hana = applicant_to(almaz, home("Hana", 3, 12))
+    seen = seen_applicant(almaz, "Hana")
+    _ = worlds.secretly_either(
+      owner: hana,
+      outsiders: [member, applicant, other_leader],
+      () => almaz.post_call(Server.answering.decline(seen, "After Fasika, please.")),
+      () => almaz.post_call(Server.answering.decline(seen, "We have too many children.")),
+    )
+
+    use_leaders_writes(other_leader)
+    ask_again(applicant, "Mikael")
+    leave_and_return(member, "Bekele", almaz)
+  })
+}
+
 // A welcome is left out, since it makes them a member, whose address the leader may see.
 test "a leader can't tell the address or phone of someone who has only asked" with scenarios {
   set_time_limit(5m)
@@ -259,10 +282,12 @@ fn set_up_users(name: Str) -> Customer {
   expect signed_out.post("/_calls/sign_out", "").status() == 204
   ((clerk, _), (leaver, leaver_id)) =
     (invited("clerk-{name}", :staff), invited("left-{name}", :staff))
+  others = fill_circle(user, name)
+
+  // The test tries the first welcome again once the leaver is disabled, so it can't be theirs.
   leaver.send(Server.households.create(home("left-{name}", 2, 20)))
   ask_to_join(leaver, name)
   user.send(Server.answering.welcome(seen_applicant(user, "left-{name}")))
-  others = fill_circle(user, name)
 
   // The test takes a name of one word for an id, and would stop at one that another user may take.
   for number, person in [user] + others {

@@ -8,6 +8,7 @@ import ./circle { Circle, Turn }
 import ./circles
 import ./fit
 import ./household { Household }
+import ./notices
 import ./request { Note, Request }
 import ./state { State }
 
@@ -114,4 +115,5 @@ export mutation decline(user: User, edit db: State, now: Now, seen: Seen<Applica
   id = seen.value.id
   seen.check_unchanged(application(db, place, id).applicant)
   db.settle_request(id, place.circle_id, :declined(place.clock.date, reply))
+  notices.add(edit db, id, place.circle_id, :declined(place.clock.date, reply))
 }

@@ -5,6 +5,7 @@ import server/backend { Now, User }
 import ./access
 import ./brief
 import ./matching { Obstacle, Suggestion }
+import ./notices
 import ./request { Note, Request }
 import ./state { State }
 
@@ -41,6 +42,7 @@ export mutation ask(user: User, edit db: State, now: Now, circle_id: Text, note:
   }
 
   db.requests.put((id, circle_id), Request { asked_on: today, note })
+  notices.clear(edit db, id, today)
 }
 
 pub fn check_is_unattached(db: State, household_id: Str) {
@@ -55,7 +57,7 @@ table explain(obstacle: Obstacle) -> Text {
   :cannot_answer         => "That circle can't answer just now."
   :circle_is_full        => "That circle no longer has room for your household."
   :own_home_too_small(_) => "That circle has more people than your home can hold."
-  :declined(_, _)        => "You can ask that circle again {matching.days_before_asking_again} days after its answer."
+  :declined(_)           => "You can ask that circle again {matching.days_before_asking_again} days after its answer."
 }
 
 export mutation withdraw(user: User, edit db: State, circle_id: Text) {

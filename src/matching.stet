@@ -30,7 +30,7 @@ pub type Obstacle =
   | cannot_answer  // Its leader's account is disabled.
   | circle_is_full
   | own_home_too_small(guests: Int)
-  | declined(until: Date, reply: Text)
+  | declined(until: Date)
 
 pub data Mismatch { key id: Text, profile: Profile, obstacle: Obstacle }
 pub data Matches { suggestions: List<Suggestion> = [], mismatches: List<Mismatch> = [] }
@@ -107,15 +107,19 @@ pub fn matches_for(db: State, household_id: Str, clock: LocalTime) -> Matches {
 pub fn obstacle(db: State, household_id: Str, circle_id: Str, today: Date) -> Obstacle? {
   claim (result is none) == brief.may_ask(db, household_id, circle_id, today)
 
-  if db.requests.get((household_id, circle_id))?.status is some(:declined(day, reply))
-      and time.days_between(day, today) < days_before_asking_again {
-    return :declined(day.plus_days(days_before_asking_again) else last_date, reply)
+  if db.requests.get((household_id, circle_id))?.status is some(:declined(day, _))
+      and decline_stands(day, today) {
+    return :declined(day.plus_days(days_before_asking_again) else last_date)
   }
 
   circle = db.circle(circle_id)
   if not circle.profile.is_open { return :closed }
   if db.is_disabled(circle.leader_id) { return :cannot_answer }
   lack_of_room(db, household_id, circle)
+}
+
+pub fn decline_stands(declined_on: Date, today: Date) -> Bool {
+  time.days_between(declined_on, today) < days_before_asking_again
 }
 
 pub fn lack_of_room(db: State, household_id: Str, circle: Circle) -> Obstacle? {

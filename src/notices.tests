@@ -3,13 +3,18 @@ import test_tabs { css }
 import server/scenarios { move_clock }
 import ./account { signed_in }
 import ./answering { applicant_to, seen_applicant }
-import ./asking { ask_to_join }
+import ./asking { ask_to_join, id_of_circle }
 import ./circle { profile_of }
 import ./circles { founder, id_of_own_circle }
 import ./households { home, newcomer }
 import ./main { play, set_clock }
 import ./parish
+import ./people { disable, enable }
 import ./roster { led_by_chaltu }
+
+fn circles_noticed(name: Str) -> List<Text> {
+  signed_in(name).send(Server.notices.mine()).map(it => copy it.circle_name)
+}
 
 test "a newcomer who stays away still learns of a decline, and of a closing"
     with scenarios, test_tabs {
@@ -45,6 +50,40 @@ test "a decline is still shown if its circle closes" with scenarios, test_tabs {
       "Try us after Fasika",
       "They answered on Mar 1, 2027.",
     ]
+  })
+}
+
+test "a decline outlasts a request in its 30 days, and goes for good at the first one after them"
+    with scenarios {
+  play(() => {
+    (_, _, chaltu) = led_by_chaltu()
+    _ = founder(home("Dawit", 2, 20), profile_of("Gabriel"))
+    hana = applicant_to(chaltu, home("Hana", 3, 12))
+    chaltu.send(Server.answering.decline(seen_applicant(chaltu, "Hana"), ""))
+    gabriel = id_of_circle(hana, "Gabriel")
+    set_clock("2027-03-30T23:59")
+    ask_to_join(signed_in("hana"), "Gabriel")
+    set_clock("2027-03-31T00:00")
+    signed_in("hana").send(Server.asking.withdraw(gabriel))
+    expect circles_noticed("hana") == ["Mikael"]
+    ask_to_join(signed_in("hana"), "Gabriel")
+    expect circles_noticed("hana").is_empty()
+    signed_in("admin").send(Server.parish.close_circle(gabriel))
+    expect circles_noticed("hana") == ["Gabriel"]
+  })
+}
+
+test "a closing is told to just those who were waiting, even one who was disabled" with scenarios {
+  play(() => {
+    (_, _, chaltu) = led_by_chaltu()
+    id = id_of_own_circle(chaltu)
+    _ = applicant_to(chaltu, home("Hana", 3, 12))
+    applicant_to(chaltu, home("Yonas", 1, 12)).send(Server.asking.withdraw(id))
+    disable("hana")
+    chaltu.send(Server.roster.close(id))
+    enable("hana")
+    expect circles_noticed("hana") == ["Mikael"]
+    expect circles_noticed("yonas").is_empty() and circles_noticed("bekele").is_empty()
   })
 }
 

@@ -12,11 +12,20 @@ import ./household { Contact }
 import ./households { Details }
 import ./listing
 import ./matching
+import ./notices
 import ./parish
 import ./state { State }
 
 // Every query that a user can make of the parish's rows. Add a case for each new one.
-pub type Query = household | circle | leadership | matches | neighborhoods | waiting | applications
+pub type Query =
+  | household
+  | circle
+  | leadership
+  | matches
+  | neighborhoods
+  | waiting
+  | notices
+  | applications
 
 pub fn no_query_tells_an_outsider(
   db: State,
@@ -42,6 +51,7 @@ pub fn no_query_tells_an_outsider(
     :matches => agree(db, moved, it => matching.matches(user, it, now))
     :neighborhoods => agree(db, moved, it => matching.neighborhoods(user, it))
     :waiting => agree(db, moved, it => asking.waiting(user, it, now))
+    :notices => agree(db, moved, it => notices.mine(user, it))
     :applications => agree(db, moved, it => answering.applications(user, it, now))
   }
 }

@@ -2,6 +2,7 @@
 // again replaces it.
 import time { Date }
 import server/store
+import ./circle { CircleName }
 
 pub type Note = Text where it.char_count() <= 500, "Keep the note to 500 characters."
 
@@ -19,3 +20,9 @@ pub RequestIndexes is store.Indexes<(Text, Text), Request> {
     @waiting_for.add(circle_id)
   }
 }
+
+pub type Ending = declined(day: Date, reply: Note) | closed
+
+// What a household is told of a request that ended without a welcome. It has the request's key, but
+// is saved apart from it so that it can outlast the circle.
+pub data Notice { circle_name: CircleName, ending: Ending }

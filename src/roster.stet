@@ -6,6 +6,7 @@ import ./brief
 import ./circle { Circle }
 import ./fit
 import ./listing
+import ./notices
 import ./rotation { Rotation }
 import ./state { State }
 
@@ -155,6 +156,7 @@ pub fn disband(edit db: State, circle_id: Str) {
     ..old db,
     circles: db.circles,
     requests: db.requests,
+    notices: db.notices,
     households: db.households,
     contacts: db.contacts,
   })
@@ -176,6 +178,7 @@ pub fn disband(edit db: State, circle_id: Str) {
     }
   }
 
+  notices.tell_of_closing(edit db, circle_id)
   members = db.circle(circle_id).members
   db.circles.remove(circle_id)
   for done, id in members {

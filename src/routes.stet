@@ -10,6 +10,7 @@ import ./dates
 import ./households
 import ./listing
 import ./matching
+import ./notices
 import ./parish
 import ./people
 import ./reset
@@ -33,6 +34,7 @@ pub fn add(edit router: backend.Router) {
   households.add_routes(edit router)
   listing.add_routes(edit router)
   matching.add_routes(edit router)
+  notices.add_routes(edit router)
   parish.add_routes(edit router)
   people.add_routes(edit router)
   reset.add_routes(edit router)

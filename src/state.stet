@@ -11,7 +11,7 @@ import ./brief
 import ./circle { Circle, CircleIndexes }
 import ./fit { Home }
 import ./household { Contact, Household, HouseholdIndexes }
-import ./request { Request, RequestIndexes, Status }
+import ./request { Notice, Request, RequestIndexes, Status }
 import ./roles { Role }
 import ./rules
 import ./valid
@@ -35,6 +35,7 @@ pub type State {
   pub contacts: store.Table<Text, Private<Contact>> = store.Table(),  // by household id
   pub circles: store.Table<Text, Circle, store.InMemory, CircleIndexes> = store.Table(),
   pub requests: store.Table<(Text, Text), Request, store.InMemory, RequestIndexes> = store.Table(),
+  pub notices: store.Table<(Text, Text), Notice> = store.Table(),
 }
 
 pub State is store.Tables
@@ -61,8 +62,16 @@ pub State is saved_state.Stored {
   // them on purpose. If a change broke one even so, nothing would be saved.
   fn rules(before: State, after: State, edit tx: saved_state.Tx) {
     // A new table won't compile until it's listed here, as a reminder to give it a rule.
-    State { parish, names: _, disabled: _, households: _, contacts: _, circles: _, requests: _ } =
-      after
+    State {
+      parish,
+      names: _,
+      disabled: _,
+      households: _,
+      contacts: _,
+      circles: _,
+      requests: _,
+      notices: _,
+    } = after
 
     clock = before.clock(tx.now)
 
@@ -234,7 +243,10 @@ pub fn State.waiting_for(self, circle_id: Str) -> List<Text> {
   }
 
   keys = @requests.all_with_key(it => it.waiting_for, circle_id).keys()
-  prove every key in keys { key.1 == circle_id and @requests.row(key)?.status == :waiting }
+  prove every key in keys {
+    key.1 == circle_id and @requests.row(key)?.status == :waiting
+  }
+
   keys.map(key => key.0).filter(id => not @is_disabled(id))
 }
 

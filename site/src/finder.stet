@@ -2,15 +2,15 @@
 import locale
 import ../../src/asking { Waiting }
 import ../../src/households { Details }
-import ../../src/matching { Matches, Mismatch, Obstacle }
+import ../../src/matching { Matches, Obstacle }
+import ../../src/notices { ShownNotice }
 import ./suggestion_card { AskButton, SuggestionCard }
 import ./wording
 
-pub view Finder(home: Details, matches: Matches, waiting: Waiting?) {
+pub view Finder(home: Details, matches: Matches, waiting: Waiting?, notices: [ShownNotice]) {
   live others = matches.suggestions.filter(it => it.id != waiting?.circle.id)
-  live unsuited = matches.mismatches.filter(
-    it => it.obstacle is not :declined(_, _) and it.id != waiting?.circle.id
-  )
+  live unsuited =
+    matches.mismatches.filter(it => it.obstacle is not :declined(_) and it.id != waiting?.circle.id)
 
   <title>"Find your mahber"</title>
   <hgroup>
@@ -20,7 +20,10 @@ pub view Finder(home: Details, matches: Matches, waiting: Waiting?) {
       <a href="/household">"Change"</a>
     </p>
   </hgroup>
-  for mismatch in matches.mismatches { <DeclineNotice mismatch={mismatch}/> }
+  for notice in notices {
+    obstacle = matches.mismatches.first_where(it => it.id == notice.circle_id)?.obstacle
+    <RequestNotice notice={notice} obstacle={obstacle}/>
+  }
   if waiting is some(request) { <WaitingCard request={request}/> }
 
   if waiting is none or not @others.is_empty() {
@@ -76,13 +79,23 @@ view WaitingCard(request: Waiting) {
   </SuggestionCard>
 }
 
-view DeclineNotice(mismatch: Mismatch) {
-  :declined(_, reply) = mismatch.obstacle else return
-
+// `obstacle` is what keeps them from asking that circle again.
+view RequestNotice(notice: ShownNotice, obstacle: Obstacle?) {
   <div class="notice stack">
-    <p><strong>"{mismatch.profile.name} couldn't welcome you this time."</strong></p>
-    if not reply.is_blank() { <blockquote>{reply}</blockquote> }
-    <p class="muted">{explain(mismatch.obstacle)}</p>
+    match notice.ending {
+      :closed => <p><strong>"{notice.circle_name} closed before it answered."</strong></p>
+      :declined(day, reply) => {
+        <p><strong>"{notice.circle_name} couldn't welcome you this time."</strong></p>
+        if not reply.is_blank() { <blockquote>{reply}</blockquote> }
+        <p class="muted">
+          if obstacle is some(:declined(until)) {
+            {explain(:declined(until))}
+          } else {
+            "They answered on {locale.date(day)}."
+          }
+        </p>
+      }
+    }
   </div>
 }
 
@@ -92,6 +105,6 @@ fn explain(obstacle: Obstacle) -> Text {
     :cannot_answer => "It can't answer requests just now."
     :circle_is_full => "One of its homes couldn't hold everyone if you joined."
     :own_home_too_small(guests) => "Your home would need room for {wording.guests(guests)}."
-    :declined(until, _) => "You can ask them again from {locale.date(until)}."
+    :declined(until) => "You can ask them again from {locale.date(until)}."
   }
 }
