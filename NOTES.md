@@ -25,6 +25,7 @@ The brief leaves these open. Each line says what the app does today.
 11. Only an admin sets a role. An invitation that other staff send again keeps the role that it had.
 12. Once a gathering has begun, nobody else's turn is used up by it. No later leaving, removal, excusal or new order changes its host.
 13. Nobody is welcomed or made leader while their account is disabled, and no circle is suggested, or can be asked, while its leader's is.
+14. A decline, or a closing that ends a waiting request, leaves its household a notice, which stays at least until they next ask a circle.
 
 Who may see and do what:
 

@@ -29,6 +29,7 @@ Proved of every route that saves, including any that's added later, and checked 
 - No disabled household is admitted, answered or made the leader of an existing circle, and no circle is asked while its leader is disabled.
 - Only the people that NOTES.md names can change a household, a circle or the parish's settings.
 - Only a household makes or withdraws its request, and only that circle's leader answers it. It's settled once, is only deleted with its circle, and a decline stands for 30 days.
+- A decline, or a closing that ends a waiting request, saves a notice for that household. It's kept until they next ask a circle, and a decline's for its 30 days too.
 - A circle's leader and hosts are among its members, each member's household exists, and a household is in at most one circle and waits for at most one.
 
 It's also proved that no route leaves a household both waiting and in a circle. That isn't checked on each save, but a new build won't start on rows that break it. That only an admin sets a role is checked on each save, and isn't proved.

@@ -48,19 +48,51 @@ pub fn add(edit db: State, household_id: Str, circle_id: Str, ending: Ending) {
 // Call this before the circle and its requests are deleted. A disabled account is told too, since
 // it may be enabled.
 pub fn tell_of_closing(edit db: State, circle_id: Str) {
-  for key in db.requests.all_with_key(it => it.waiting_for, circle_id).keys() {
-    add(edit db, key.0, circle_id, :closed)
+  claim identical(db, State { ..old db, notices: db.notices })
+  claim every key: (Text, Text) {
+    if key.1 == circle_id and db.requests.row(key)?.status == :waiting {
+      db.notices.row(key)?.ending == :closed
+    } else {
+      db.notices.row(key) == (old db).notices.row(key)
+    }
   }
+
+  keys = db.requests.all_with_key(it => it.waiting_for, circle_id).keys()
+  prove every key: (Text, Text) {
+    keys.has(key) == (key.1 == circle_id and db.requests.row(key)?.status == :waiting)
+  }
+
+  for key in keys { add(edit db, key.0, circle_id, :closed) }
 }
 
 // Call this when a household asks any circle. A decline is shown for as long as it stands.
 pub fn clear(edit db: State, household_id: Str, today: Date) {
-  for key in db.notices.all().under(household_id).keys() {
-    if db.notices.get(key)?.ending is some(:declined(day, _))
-        and matching.decline_stands(day, today) {
-      continue
+  claim identical(db, State { ..old db, notices: db.notices })
+  claim every key: (Text, Text) {
+    db.notices.row(key)
+      == if key.0 == household_id and not stands(old db, key, today) {
+        none
+      } else {
+        (old db).notices.row(key)
+      }
+  }
+
+  ended = db.notices.all().under(household_id).keys().filter(key => not stands(db, key, today))
+  prove every key: (Text, Text) {
+    ended.has(key)
+      == (key.0 == household_id and db.notices.row(key) is not none and not stands(db, key, today))
+  }
+
+  for done, key in ended {
+    invariant every other: (Text, Text) {
+      db.notices.row(other)
+        == if ended[..done].has(other) { none } else { (old db).notices.row(other) }
     }
 
     db.notices.remove(key)
   }
+}
+
+fn stands(db: State, key: (Text, Text), today: Date) -> Bool {
+  db.notices.get(key)?.ending is some(:declined(day, _)) and matching.decline_stands(day, today)
 }

@@ -169,6 +169,14 @@ pub fn disband(edit db: State, circle_id: Str) {
     db.requests.row(key) == if key.1 == circle_id { none } else { (old db).requests.row(key) }
   }
 
+  claim every key: (Text, Text) {
+    if key.1 == circle_id and (old db).requests.row(key)?.status == :waiting {
+      db.notices.row(key)?.ending == :closed
+    } else {
+      db.notices.row(key) == (old db).notices.row(key)
+    }
+  }
+
   claim every id: Text {
     if is_listed_in(old db, circle_id, id) {
       db.households.row(id) is none and db.contacts.row(id) is none

@@ -211,3 +211,26 @@ pub fn declines_stand(before: State, after: State, today: Date) -> Bool {
     }
   })
 }
+
+// ## Notices
+
+pub fn endings_are_told(before: State, after: State) -> Bool {
+  after.requests.all_changes(before.requests, (key, old_request, new_request) => {
+    if old_request?.status != :waiting { return true }
+    match new_request?.status {
+      some(:declined(day, reply)) => after.notices.get(key)?.ending == :declined(day, reply)
+      none => after.notices.get(key)?.ending == :closed
+      some(:waiting | :withdrawn | :welcomed) => true
+    }
+  })
+}
+
+// A notice may also give way to that of a later request to the same circle.
+pub fn notices_stay_until_the_next_request(before: State, after: State, today: Date) -> Bool {
+  after.notices.all_changes(before.notices, (key, old_notice, new_notice) => {
+    earlier = old_notice else return true
+    if new_notice is not none { return before.is_waiting(key.0, key.1) }
+    if earlier.ending is :declined(day, _) and time.days_between(day, today) < 30 { return false }
+    before.waiting_request(key.0) is none and after.waiting_request(key.0) is not none
+  })
+}

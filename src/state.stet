@@ -149,6 +149,14 @@ pub State is saved_state.Stored {
     kept_declines_stand = tx.keeps_rule("a decline stands for 30 days", declines_stand)
     proved require kept_declines_stand
 
+    are_told = rules.endings_are_told(before, after)
+    kept_are_told = tx.keeps_rule("a decline or a closing leaves a notice", are_told)
+    proved require kept_are_told
+
+    notices_stay = rules.notices_stay_until_the_next_request(before, after, clock.date)
+    kept_notices_stay = tx.keeps_rule("a notice stays until the next request", notices_stay)
+    proved require kept_notices_stay
+
     // These two only hold of a change that starts from valid rows, which is every change.
     if not tx.skips_proof {
       proved require if valid.is_valid(before) { own_households }

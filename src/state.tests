@@ -1,6 +1,7 @@
 // These tests break each rule in `State.rules` on purpose. The mutations never do, so nothing else
 // would notice if a rule were weakened or removed.
 import ./circle { Held, clock_at, day, profile_of }
+import ./notices
 import ./roster
 import ./rotation { Rotation }
 
@@ -38,6 +39,11 @@ fn small_parish() -> State {
   db.circles.put("9", circle_with(["d", "l"]))
   db.requests.put(("h", "1"), request_that_is(:waiting))
   db.requests.put(("y", "1"), request_that_is(:declined(day("2027-03-01"), "")))
+  db.notices.put(("y", "1"), Notice {
+    circle_name: "Mikael",
+    ending: :declined(day("2027-03-01"), ""),
+  })
+
   db
 }
 
@@ -147,7 +153,11 @@ test "only a circle's leader answers its requests" {
     ("zed", Role.admin),
   )
   declined = Status.declined(day("2027-03-02"), "")
-  expect refusal("almaz", db => db.settle_request("h", "1", declined)) == ""
+  expect refusal("almaz", db => {
+    db.settle_request("h", "1", declined)
+    notices.add(edit db, "h", "1", :declined(day("2027-03-02"), ""))
+  }) == ""
+
   expect refusal(other, role, db => db.settle_request("h", "1", each(declined, :welcomed)))
     .contains("leader answers")
 }
@@ -179,6 +189,26 @@ test "a decline stands for 30 days, from the day that it's made" {
 
   misdated = Status.declined(day(each("2027-03-01", "2027-03-03", "9999-12-31")), "")
   expect refusal("almaz", db => db.settle_request("h", "1", misdated)).contains(rule)
+}
+
+test "a decline or a closing leaves a notice" {
+  declined = Status.declined(day("2027-03-02"), "After Fasika")
+  expect refusal("almaz", db => db.settle_request("h", "1", declined)).contains("leaves a notice")
+  expect refusal("almaz", db => {
+    db.circles.remove("1")
+    db.remove_requests_to("1")
+  }).contains("leaves a notice")
+}
+
+test "a notice stays until its household's next request, and a decline for its 30 days too" {
+  (today, has_asked) = (each("2027-03-30", "2027-03-31"), each(true, false))
+  answer = refusal("yonas", today: today, db => {
+    if has_asked { db.requests.put(("y", "9"), request_that_is(:waiting)) }
+    db.notices.remove(("y", "1"))
+  })
+
+  expect if has_asked and today == "2027-03-31" { answer == "" } else { answer.contains("stays") }
+  expect refusal("almaz", db => notices.add(edit db, "y", "1", :closed)).contains("stays")
 }
 
 test "nobody is admitted unless everyone fits" {
