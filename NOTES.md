@@ -60,4 +60,5 @@ Who may see and do what:
 - A leader can list a household that has no account. Rules 2 and 3 apply to that too. If they later get an account, the leader removes the listing, welcomes their request, and puts them back in their place in the order.
 - A household that has no circle sees a decline and its reply for 30 days, even if it asks elsewhere or that circle closes. After that, it goes at the next request to any circle. One made during the 30 days doesn't count.
 - A household whose waiting request ended with its circle is told so, by the circle's name, until it next asks one.
+- Declines from before there were notices are shown in the same way. A request that ended with its circle back then left no record, so there's no notice of it.
 - Requests and answers show in the app. No email is sent about them.

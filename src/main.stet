@@ -12,6 +12,7 @@ import server/earlier_pages
 import server/http
 import server/members
 import server/private_rows
+import server/rules
 import server/saved_state
 import ./access
 import ./answering
@@ -19,6 +20,7 @@ import ./circles
 import ./disabled
 import ./households
 import ./listing
+import ./notices
 import ./people
 import ./privacy
 import ./roster
@@ -66,6 +68,7 @@ fn main() {
     earlier_pages.remember(edit page, database.upload_folder().path)
     people.add_first_admin()
     disabled.update_all()
+    database.change(rules.no_caller(), (db, _) => notices.add_old_declines(edit db))
 
     // Up to four cores serve requests. They share what's provided above, and each has its own
     // copy of anything that's created inside this call (stet doc SERVICE.cores).

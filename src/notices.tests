@@ -1,16 +1,18 @@
 // What a newcomer is told of a request that ended without a welcome.
 import test_tabs { css }
-import server/scenarios { move_clock }
+import server/scenarios { move_clock, stored_rows }
 import ./account { signed_in }
 import ./answering { applicant_to, seen_applicant }
 import ./asking { ask_to_join, id_of_circle }
-import ./circle { profile_of }
+import ./circle { day, profile_of }
 import ./circles { founder, id_of_own_circle }
 import ./households { home, newcomer }
 import ./main { play, set_clock }
 import ./parish
 import ./people { disable, enable }
+import ./request { Request }
 import ./roster { led_by_chaltu }
+import ./state { small_parish }
 
 fn circles_noticed(name: Str) -> List<Text> {
   signed_in(name).send(Server.notices.mine()).map(it => copy it.circle_name)
@@ -84,6 +86,28 @@ test "a closing is told to just those who were waiting, even one who was disable
     enable("hana")
     expect circles_noticed("hana") == ["Mikael"]
     expect circles_noticed("yonas").is_empty() and circles_noticed("bekele").is_empty()
+  })
+}
+
+test "a decline that an earlier build saved gets its notice once, unless they've moved on" {
+  var db = small_parish()
+  db.notices.clear()
+  asked_on = each("2027-03-01", "2027-03-30", "2027-03-31")
+  db.requests.put(("y", "9"), Request { asked_on: day(asked_on), note: "" })
+  add_old_declines(edit db)
+  notice = Notice { circle_name: "Mikael", ending: :declined(day("2027-03-01"), "") }
+  expect db.notices.all().to_list()
+    == if asked_on == "2027-03-31" { [] } else { [(("y", "1"), notice)] }
+
+  db.notices.clear()
+  db.remove_requests_to("9")
+  add_old_declines(edit db)
+  expect db.notices.size() == 0
+}
+
+test "a start looks for the declines of earlier builds" with scenarios {
+  play(() => {
+    expect stored_rows("has_notices_of_old_declines").map(it => copy it.value) == ["true"]
   })
 }
 

@@ -36,6 +36,7 @@ pub type State {
   pub circles: store.Table<Text, Circle, store.InMemory, CircleIndexes> = store.Table(),
   pub requests: store.Table<(Text, Text), Request, store.InMemory, RequestIndexes> = store.Table(),
   pub notices: store.Table<(Text, Text), Notice> = store.Table(),
+  pub has_notices_of_old_declines: Bool = false,
 }
 
 pub State is store.Tables
@@ -71,6 +72,7 @@ pub State is saved_state.Stored {
       circles: _,
       requests: _,
       notices: _,
+      has_notices_of_old_declines: _,
     } = after
 
     clock = before.clock(tx.now)

@@ -27,7 +27,7 @@ fn request_that_is(status: Status) -> Request {
 
 // Almaz leads a circle that Bekele is in, and that Hana has asked to join. She declined Yonas on
 // March 1. Dawit leads another, and has listed a household in it.
-fn small_parish() -> State {
+pub fn small_parish() -> State {
   var db = State {}
   db.households.put("a", home_of("almaz"))
   db.households.put("b", home_of("bekele"))
