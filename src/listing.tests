@@ -1,8 +1,10 @@
 import test_tabs { css }
-import server/scenarios { stored_rows }
+import server/scenarios { TestClient, stored_rows }
 import ./answering { almaz_with_dates, hosts_of }
-import ./circles { circle_of, id_of_own_circle }
-import ./households { home }
+import ./circle { day, profile_of }
+import ./circles { circle_of, founder, id_of_own_circle }
+import ./dates
+import ./households { home, newcomer }
 import ./main { play }
 import ./roster { member_id, three_hosts }
 
@@ -72,5 +74,49 @@ test "a leader lists, edits, excuses and removes households, and hands over"
     tab.click("Make leader")
     tab.click("Hand over")
     expect tab.is_visible("Leave this circle") and not tab.is_visible("Lead")
+  })
+}
+
+// ## Typing in an existing circle
+
+const topics: [Str] = ["Requests", "Households", "Order", "Dates", "Details"]
+
+// Almaz's new circle meets weekly from March 2, 15 times, and she has listed this many other hosts.
+fn typed_in(hosts: Int) -> TestClient {
+  almaz = founder(home("Almaz", 2, 20), profile_of("Mikael"))
+  id = id_of_own_circle(almaz)
+  weeks = day("2027-03-02").through(day("2027-06-08")).chunks(7)
+  almaz.send(Server.dates.add(id, weeks.map(week => week[0])))
+  for number in 0..hosts {
+    almaz.send(Server.listing.add(id, true, home("Host{number}", 1, 20)))
+  }
+
+  almaz
+}
+
+test "a leader who lists ten hosts is told of her repeated turns until she saves the order"
+    with scenarios, test_tabs {
+  set_time_limit(120s)
+  play(() => {
+    almaz = typed_in(10)
+    tab = almaz.open_tab("/")
+    expect tab.texts(css(".seat .place")).join(" ") == "1 4 5 6 7 8 9 10 11 12 13"
+    tab.click("Lead")
+    for topic in topics {
+      tab.click(topic)
+      expect tab.has_text(css(".notice"), "someone hosts again")
+    }
+
+    tab.click("Go to the order")
+    tab.click("Save order")
+    for topic in topics {
+      tab.click(topic)
+      expect tab.count(css(".notice")) == 0
+    }
+
+    tab.click("Mahber")
+    expect tab.texts(css(".seat .place")).join(" ") == "1 2 3 4 5 6 7 8 9 10 11"
+    hana = newcomer(home("Hana", 3, 12)).open_tab("/")
+    expect hana.has_text(css(".first-turn"), "After 11 gatherings as a guest")
   })
 }
