@@ -1,5 +1,5 @@
 import test_tabs { css }
-import server/scenarios { TestClient, stored_rows }
+import server/scenarios { TestClient, move_clock, stored_rows }
 import ./answering { almaz_with_dates, hosts_of }
 import ./circle { day, profile_of }
 import ./circles { circle_of, founder, id_of_own_circle }
@@ -118,5 +118,32 @@ test "a leader who lists ten hosts is told of her repeated turns until she saves
     expect tab.texts(css(".seat .place")).join(" ") == "1 2 3 4 5 6 7 8 9 10 11"
     hana = newcomer(home("Hana", 3, 12)).open_tab("/")
     expect hana.has_text(css(".first-turn"), "After 11 gatherings as a guest")
+  })
+}
+
+type Few = Int where 0 <= it <= 4
+
+test "the ring's numbers and the leader's notice always agree with the list of gatherings" (
+  hosts: Few,
+  weeks: Few,
+  is_evening: Bool,
+) with scenarios, test_tabs {
+  set_time_limit(120s)
+  play(() => {
+    almaz = typed_in(hosts)
+    move_clock(168h * weeks + if is_evening { 36h } else { 0h })
+    tab = almaz.open_tab("/")
+    coming = tab.texts(css(".gatherings div > span"))[Int(is_evening)..]
+    names = tab.texts(css(".seat .name")).map(it => it.replace("You", "Almaz"))
+    expect names.size == hosts + 1
+    expect tab.texts(css(".seat .place")).map(it => it.to_int())
+      == names.map(name => coming.find(name).map(at => at + 1))
+
+    has_repeats = Set.of(coming[..names.size]).size < names.size
+    tab.click("Lead")
+    for topic in topics {
+      tab.click(topic)
+      expect tab.screen().contains("someone hosts again") == has_repeats
+    }
   })
 }
