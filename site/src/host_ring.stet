@@ -1,5 +1,5 @@
 // The hosting order, drawn as the ring that the tsewa (the mahber's cup) is passed around. The next
-// host is at the top.
+// host is at the top, and each has the number of the coming gathering that they next host.
 import ../../src/circles { Member, MyCircle }
 import ./wording
 
@@ -24,18 +24,19 @@ pub view HostRing(circle: MyCircle) {
         <Seat host={host} position={position} count={hosts.size}/>
       }
     </svg>
-    <figcaption>"The tsewa passes from home to home."</figcaption>
+    <figcaption>"The tsewa passes from home to home. Each number is the coming gathering that they next host."</figcaption>
   </figure>
 }
 
 view Seat(host: Member, position: Int, count: Int) {
+  turn = host.next_turn else return
   angle = full_turn * F64(position) / F64(count)
   (across, down) = (angle.sin(), -angle.cos())
 
   <g class="seat" class.next={position == 0} class.mine={host.is_me}>
     <g transform="translate({pixels(radius * across)} {pixels(radius * down)})">
       <circle r={if count <= most_named { 16 } else { 9 }}/>
-      <text class="place" text-anchor="middle" dy="0.35em">"{position + 1}"</text>
+      <text class="place" text-anchor="middle" dy="0.35em">"{turn.gatherings_before + 1}"</text>
     </g>
     if count <= most_named or host.is_me {
       <text

@@ -8,6 +8,12 @@ import ./wording
 
 fn ids_of(hosts: [Member]) -> List<Text> { hosts.map(it => copy it.id) }
 
+// Whether someone hosts twice before another has hosted once. Saving the order ends that.
+pub fn has_repeats(circle: MyCircle) -> Bool {
+  turns = circle.members.filter_map(it => it.next_turn?.gatherings_before)
+  turns.any(turn => turn >= turns.size)
+}
+
 // `unsaved` is the order that the leader has dragged, or else empty. A host who isn't in it goes
 // last.
 pub view HostingOrder(circle: MyCircle, edit unsaved: List<Text>) {
@@ -17,15 +23,8 @@ pub view HostingOrder(circle: MyCircle, edit unsaved: List<Text>) {
   live rows = @hosts.sorted_by(host => @unsaved.find(host.id) else @unsaved.size)
   live order = ids_of(@rows)
   live coming = circle.gatherings.filter(it => not it.is_held)
-  live has_repeats =
-    @hosts.any(host => host.next_turn is some(turn) and turn.gatherings_before >= @hosts.size)
 
   <p class="muted">"Drag the households into the order in which they'll host, and then save."</p>
-  if @has_repeats {
-    <p class="notice form-card">
-      "Adding a household never changes the next three hosts, so for now someone hosts again before the new ones begin. Save this order to use the dates below instead."
-    </p>
-  }
   <Sortable
     items={@rows}
     id={host => host.id}
@@ -49,7 +48,7 @@ pub view HostingOrder(circle: MyCircle, edit unsaved: List<Text>) {
   <div class="row">
     <button
       class="primary"
-      disabled={@order == @saved_order and not @has_repeats}
+      disabled={@order == @saved_order and not has_repeats(circle)}
       on.click={
         await Server.roster.reorder(@decision.seen, @order)
         @unsaved = []
