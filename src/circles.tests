@@ -75,6 +75,7 @@ test "once today's gathering has begun it's still shown, and its host's next tur
     expect tab.is_visible("Today's gathering") and tab.is_visible("Tuesday, March 2, 2027")
     expect tab.texts(css("span.place > *")) == ["At your home", "12 Almaz Street"]
     expect tab.texts(css("dd"))[0] == "Wed, Jun 2, 2027"
+    expect tab.texts(css(".gatherings .badge")) == ["Has begun", "Your turn"]
     expect tab.texts(css(".seat .name")) == ["Bekele", "Chaltu", "You"]
   })
 }

@@ -113,7 +113,11 @@ view GatheringRow(gathering: Gathering) {
       <span>{gathering.host.details.name}</span>
       <small>{wording.both_calendars(gathering.date)}</small>
     </div>
-    if gathering.host.is_me { <span class="badge primary">"Your turn"</span> }
+    if gathering.is_held {
+      <span class="badge">"Has begun"</span>
+    } else if gathering.host.is_me {
+      <span class="badge primary">"Your turn"</span>
+    }
   </li>
 }
 

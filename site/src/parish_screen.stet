@@ -38,7 +38,7 @@ view ParishScreen() at "/parish" in Shell {
 view CircleTable(rows: List<CircleRow>) {
   live columns = [
     data_table.column("name", "Circle"),
-    data_table.column("leader", "Leader"),
+    data_table.column("leader", "Leader", width: 160),
     data_table.column("households", "Households", numeric: true),
     data_table.column("people", "People", numeric: true),
     data_table.column("spare_room", "Room for", numeric: true),
@@ -57,7 +57,9 @@ view CircleTable(rows: List<CircleRow>) {
       if @table.column_for(field)?.is_actions == true {
         <CircleMenu circle={row}/>
       } else if field == "leader" and row.needs_leader {
-        "{row.leader} "<span class="badge warning">"Needs a leader"</span>
+        // A cell cuts off a line that's too long, so the mark has one to itself.
+        <div>{row.leader}</div>
+        <span class="badge warning">"Needs a leader"</span>
       } else {
         {@table.cell_text(row, field)}
       }
