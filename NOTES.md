@@ -1,16 +1,5 @@
 # Notes
 
-## Open questions
-The brief leaves these open. Each line says what the app does today.
-
-- **Who hosts if the last host leaves?** The leader, even if they were excused because their home is too small. The circle is then told so. It could instead have no host until the leader picks one.
-- **Who are the next three hosts in a circle of one or two households?** They are whoever would have hosted the next three gatherings, repeats included. So a circle of two still goes A, B, A before its newcomer. The leader can drop the repeats afterward, by saving the hosting order.
-- **Does "guests" count the people who live there?** No. A home has to hold everyone in the circle apart from its own household.
-- **Does every member host?** A newcomer always joins as a host. The leader can excuse a household, such as an elder's. Its people still count, but its home is no longer a hosting home. So an elder whose home is too small can only be listed, and can't join with an account of their own.
-- **What if a member's family grows, or moves to a smaller home?** The change is saved, since it's true. The circle is told which homes are too small, and takes nobody new until that's settled. The app can't tell a true change from a household, or a leader's listing, that gave a smaller size to get in.
-- **Can a household be in two circles?** No. It has one circle, and one waiting request, at a time.
-- **Who may start a circle?** Only someone whom an admin has made a leader, or the parish office. Otherwise a stranger could start one to collect newcomers' addresses.
-
 ## Rules that always hold
 1. A circle is suggested to me only if everyone, my household included, would fit in every hosting home, mine included.
 2. Nobody is admitted unless that is still true at the moment when they're admitted.
@@ -32,12 +21,19 @@ Who may see and do what:
 | Who | Sees | Does |
 |-|-|-|
 | A visitor | The parish's name | Creates an account, signs in |
-| A newcomer | Each circle's description, leader, size and dates, and their own likely first turn | Describes their household, asks to join, withdraws |
+| A newcomer | Each circle's description, leader, size and dates, and their own likely first turn and answers | Describes their household, asks to join, withdraws |
 | A member | Their circle's households, addresses, phones and hosts | Changes their household, leaves |
-| A circle's leader | Also who is asking: name, neighborhood, size, room and note | Welcomes, declines, sets dates and order, lists, excuses and removes households, hands over, closes |
-| The office (staff and admins) | Every circle's figures and who could lead it, who is still looking, and the accounts | Names the parish and its time zone, names a leader, closes a circle, invites people. Admins give roles |
+| A circle's leader | Also who is asking: name, neighborhood, size, room and note. Which members' accounts are disabled | Welcomes, declines, sets dates and order, lists, excuses and removes households, hands over, closes |
+| The office (staff and admins) | Every circle's figures and who could lead it, which need a leader, who is still looking, and the accounts | Names the parish and its time zone, names a leader, closes a circle, invites people. Admins give roles |
 
 ## Other rules
+- "Guests" doesn't count the people who live there. A home has to hold everyone in the circle apart from its own household.
+- A household may grow, or move to a smaller home. The circle is then told which homes are too small, and takes nobody new until that's settled. The app takes each size on trust.
+- A host's address may stay blank.
+- A household has one circle, and one waiting request, at a time.
+- Only the parish office, or someone whom an admin has made a leader, may start a circle. Otherwise a stranger could start one to collect newcomers' addresses.
+- A newcomer always joins as a host. The leader can excuse a household, whose people still count, but whose home doesn't. So an elder whose home is too small can only be listed, and can't join with an account.
+- In a circle of one or two households, the next three hosts include repeats, so a circle of two goes A, B, A before its newcomer. The leader can drop the repeats by saving the hosting order.
 - A newcomer's first turn comes after every present host has had one, and never within the next three gatherings.
 - A turn that's beyond the entered dates is shown as a month, counting one gathering a month.
 - Suggestions in my own neighborhood come first, and then those where I'd host soonest.
@@ -57,7 +53,7 @@ Who may see and do what:
 - A disabled member keeps their place and their turns. The leader's list marks them, other members aren't told, and the leader can remove them.
 - A leader has to hand the circle over, to a member who has an account, before leaving it. The leader role is only needed to start a circle.
 - Leaving, closing, listing a household and changing dates are refused if the page was showing a circle that the person is no longer in.
-- A circle's last host can't be excused.
+- A circle's last host can't be excused. If they leave or are removed, the leader hosts, even one who was excused. The circle is told if that home is too small.
 - A leader can list a household that has no account. Rules 2 and 3 apply to that too. If they later get an account, the leader removes the listing, welcomes their request, and puts them back in their place in the order.
 - A household that has no circle sees a decline and its reply for 30 days, even if it asks elsewhere or that circle closes. After that, it goes at the next request to any circle. One made during the 30 days doesn't count.
 - A household whose waiting request ended with its circle is told so, by the circle's name, until it next asks one.

@@ -2,6 +2,8 @@
 
 A web app for an Ethiopian Orthodox parish. It shows a newcomer the fellowship circles that they'd fit into, and when they'd likely first host. They ask to join, and the circle's leader welcomes or declines them. Members see each gathering's host and address, with its date in both calendars. NOTES.md has the rules.
 
+The feast days, in share/ethiopian.stet, haven't been checked against a church calendar.
+
     ADMIN_EMAIL=you@example.com ADMIN_PASSWORD=… stet run --watch    # serves http://127.0.0.1:8081
     stet test
     stet prove
@@ -24,7 +26,7 @@ Proved of what the server answers and does:
 
 Proved of every route that saves, including any that's added later, and checked on every save too:
 - Nobody is admitted unless everyone fits, and the next three hosts and the dates stay the same.
-- A gathering that has begun keeps its host, and no date that has begun can be added, so neither uses up another's turn.
+- A gathering that has begun keeps its host, and no date that has begun can be added, so neither uses up another's turn. That goes by the time zone as it's set at that save.
 - Only a circle's leader admits a household, and one that's already saved only if it's waiting for that circle.
 - No disabled household is admitted, answered or made the leader of an existing circle, and no circle is asked while its leader is disabled.
 - Only the people that NOTES.md names can change a household, a circle or the parish's settings.
@@ -41,6 +43,7 @@ The proofs stop at these, which are only tested:
 - That the server's own list of disabled accounts, which the proofs go by, is complete. It's brought up to date at each start, and by the one route that the compiler lets disable or enable an account. Each edit of it is checked against the account.
 - That other valid requests are accepted. A proof says nothing of a call that panics, or of how long one takes.
 - That no other write gives an address away, and that no other query does by comparing one with a guess, which the compiler allows. Tests vary that of a member, an applicant, a household with no account and one that has left, and compare all that outsiders are sent.
+- That a request clears the notices that are over, and that the declines from before there were notices get one.
 - The order of suggestions, the month shown for a turn beyond the last date, the other figures that are shown, and the limits on dates.
 - The Ethiopian calendar, and everything that the page does with the server's answers.
 
