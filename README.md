@@ -26,7 +26,7 @@ Proved of what the server answers and does:
 
 Proved of every route that saves, including any that's added later, and checked on every save too:
 - Nobody is admitted unless everyone fits, and the next three hosts and the dates stay the same.
-- A gathering that has begun keeps its host, and no date that has begun can be added, so neither uses up another's turn. That goes by the time zone as it's set at that save.
+- A gathering that has begun keeps its host, and no date can be added once its starting time has come, so neither uses up another's turn. That goes by the time zone as it's set at that save.
 - Only a circle's leader admits a household, and one that's already saved only if it's waiting for that circle.
 - No disabled household is admitted, answered or made the leader of an existing circle, and no circle is asked while its leader is disabled.
 - Only the people that NOTES.md names can change a household, a circle or the parish's settings.
