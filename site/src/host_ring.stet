@@ -24,7 +24,9 @@ pub view HostRing(circle: MyCircle) {
         <Seat host={host} position={position} count={hosts.size}/>
       }
     </svg>
-    <figcaption>"The tsewa passes from home to home. Each number is the coming gathering that they next host."</figcaption>
+    <figcaption>
+      "The tsewa passes from home to home. Each number is the coming gathering that they next host."
+    </figcaption>
   </figure>
 }
 
