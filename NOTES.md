@@ -1,5 +1,9 @@
 # Notes
 
+## Open questions
+- Should a leader who has turned off their reminders still be asked to pass on a host's? Today they aren't, so a host with no account then hears nothing. The switch says so.
+- Should a host whose reminder went to the leader get it again once their account is enabled? Today they don't, since each is sent once. They do get its later corrections.
+
 ## Rules that always hold
 1. A circle is suggested to me only if everyone, my household included, would fit in every hosting home, mine included.
 2. Nobody is admitted unless that is still true at the moment when they're admitted.
@@ -15,6 +19,10 @@
 12. Once a gathering has begun, nobody else's turn is used up by it. No later leaving, removal, excusal or new order changes its host.
 13. Nobody is welcomed or made leader while their account is disabled, and no circle is suggested, or can be asked, while its leader's is.
 14. A decline, or a closing that ends a waiting request, leaves its household a notice, which stays at least until they next ask a circle.
+15. No mail gives away a saved address or phone number, or another person's email address.
+16. A reminder or correction goes only to someone who is in that circle, and isn't disabled, when it's sent.
+17. While mail works and my reminders are on, the date, time and host that they last gave me for a coming gathering are right, or a correction reaches me within 15 minutes.
+18. Only I can turn my reminders off or on.
 
 Who may see and do what:
 
@@ -24,7 +32,7 @@ Who may see and do what:
 | A newcomer | Each circle's description, leader, size and dates, and their own likely first turn and answers | Describes their household, asks to join, withdraws |
 | A member | Their circle's households, addresses, phones and hosts | Changes their household, leaves |
 | A circle's leader | Also who is asking: name, neighborhood, size, room and note. Which members' accounts are disabled | Welcomes, declines, sets dates and order, lists, excuses and removes households, hands over, closes |
-| The office (staff and admins) | Every circle's figures and who could lead it, which need a leader, who is still looking, and the accounts | Names the parish and its time zone, names a leader, closes a circle, invites people. Admins give roles |
+| The office (staff and admins) | Every circle's figures and who could lead it, which need a leader, who is still looking, whether mail is failing, and the accounts | Names the parish and its time zone, names a leader, closes a circle, invites people. Admins give roles |
 
 ## Other rules
 - "Guests" doesn't count the people who live there. A home has to hold everyone in the circle apart from its own household.
@@ -58,4 +66,21 @@ Who may see and do what:
 - A household that has no circle sees a decline and its reply for 30 days, even if it asks elsewhere or that circle closes. After that, it goes at the next request to any circle. One made during the 30 days doesn't count.
 - A household whose waiting request ended with its circle is told so, by the circle's name, until it next asks one.
 - Declines from before there were notices are shown in the same way. A request that ended with its circle back then left no record, so there's no notice of it.
-- Requests and answers show in the app. No email is sent about them.
+
+## Mail
+- Each mail goes to one person, within 15 minutes of being due, and names the circle and links to the app. A gathering's date is in both calendars, and times are the parish's.
+- A request mails the leader the household's name, neighborhood and size, but not its note. If that circle was already mailed about that household on the day that it asks, by the parish's clock, no other mail goes.
+- A new leader is told how many requests are waiting. A welcome gives the likely first turn. A decline gives the reply, just as the leader typed it, and the day to ask again.
+- A household that's removed is told, and one that leaves isn't. A closing is mailed to the members and those waiting, apart from whoever closed it.
+- None of those is mailed for what happened before there was mail, and they can't be turned off.
+- The host's reminder is due from 09:00 on the 21st day before, with the date, time and number of guests. Every member's is due from 09:00 on the third day before, with the date, time and host. Each is sent once, and stays due until the gathering begins.
+- Someone who is told that they no longer host, and then gets the same gathering back, is reminded as a new host.
+- If the host has no account, or a disabled one, their reminder and its corrections go to whoever leads at the time, to pass on. A new leader isn't sent a reminder that has already gone.
+- When a coming gathering's host or starting time changes, or its date is canceled, moved or put back, a correction goes to each member who was mailed about it by a reminder or a correction. One who left and has come back counts. A change in guests or in a name sends nothing, and nor does one that's undone before its mail goes.
+- A correction for a date that's off also gives the circle's next gathering, which is its first that hasn't begun. It stays due until that date ends. Any other ends when the gathering begins, so none is sent for a starting time that's moved to one that has already come.
+- A person's reminders and corrections that are due together go in one mail. They're looked for every five minutes, and at once after a change to a circle whose gathering is about to begin.
+- Reminders and corrections are on until their owner turns them off, under Your account. Turning them on again brings those that are due then.
+- A disabled account gets none of this mail. Once it's enabled, it gets only the reminders and corrections that are due then.
+- Mail that fails is tried again at least every ten minutes, for three days, and a reminder or correction for as long as it's due. It's written afresh for each try, and dropped if it's no longer true. A request's goes to whoever leads by then.
+- A restart, or a relay that doesn't confirm, may repeat a mail that was just being sent. Such a mail counts as one that may have arrived, so it's corrected too.
+- The office's overview warns while any of this mail has been failing for over an hour, even to one address. If one is given up, the warning stays until another has gone. Codes to join and links to choose a password aren't counted.
