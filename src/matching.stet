@@ -109,7 +109,7 @@ pub fn obstacle(db: State, household_id: Str, circle_id: Str, today: Date) -> Ob
 
   if db.requests.get((household_id, circle_id))?.status is some(:declined(day, _))
       and decline_stands(day, today) {
-    return :declined(day.plus_days(days_before_asking_again) else last_date)
+    return :declined(day_to_ask_again(day))
   }
 
   circle = db.circle(circle_id)
@@ -120,6 +120,10 @@ pub fn obstacle(db: State, household_id: Str, circle_id: Str, today: Date) -> Ob
 
 pub fn decline_stands(declined_on: Date, today: Date) -> Bool {
   time.days_between(declined_on, today) < days_before_asking_again
+}
+
+pub fn day_to_ask_again(declined_on: Date) -> Date {
+  declined_on.plus_days(days_before_asking_again) else last_date
 }
 
 pub fn lack_of_room(db: State, household_id: Str, circle: Circle) -> Obstacle? {

@@ -8,6 +8,7 @@ import ./asking
 import ./circles
 import ./dates
 import ./households
+import ./letters
 import ./listing
 import ./matching
 import ./notices
@@ -42,6 +43,7 @@ pub fn add(edit router: backend.Router) {
   backend.add_sign_out(edit router, database)
   router.background(() => account_mail.send_codes(database))
   router.background(() => account_mail.send_links(database))
+  router.background(() => letters.send_all())
 }
 
 // Says who sent each request.

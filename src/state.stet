@@ -11,6 +11,7 @@ import ./brief
 import ./circle { Circle, CircleIndexes }
 import ./fit { Home }
 import ./household { Contact, Household, HouseholdIndexes }
+import ./letters
 import ./request { Notice, Request, RequestIndexes, Status }
 import ./roles { Role }
 import ./rules
@@ -37,6 +38,9 @@ pub type State {
   pub requests: store.Table<(Text, Text), Request, store.InMemory, RequestIndexes> = store.Table(),
   pub notices: store.Table<(Text, Text), Notice> = store.Table(),
   pub has_notices_of_old_declines: Bool = false,
+
+  // The last day that a circle was mailed of a household's request, under that request's key.
+  pub request_mailed_on: store.Table<(Text, Text), Date> = store.Table(),
 }
 
 pub State is store.Tables
@@ -59,6 +63,10 @@ pub State is saved_state.Stored {
   keeps_jobs = true
   staff_role = Role.staff.rank()  // The lowest rank for an export that takes `Staff`.
 
+  fn add_to_change(before: State, edit after: State, edit tx: saved_state.Tx) {
+    letters.add_for_change(before, after, edit tx)
+  }
+
   // Every route is proved to keep these, apart from the two on accounts, and state.tests breaks
   // them on purpose. If a change broke one even so, nothing would be saved.
   fn rules(before: State, after: State, edit tx: saved_state.Tx) {
@@ -73,6 +81,7 @@ pub State is saved_state.Stored {
       requests: _,
       notices: _,
       has_notices_of_old_declines: _,
+      request_mailed_on: _,
     } = after
 
     clock = before.clock(tx.now)
@@ -209,6 +218,11 @@ pub fn State.is_disabled(self, household_id: Str) -> Bool {
   claim result == brief.is_disabled(self, household_id)
 
   @households.get(household_id)?.account_id is some(id) and @disabled.has(id)
+}
+
+// Returns none for a household that has no account, or a disabled one.
+pub fn State.account_to_mail(self, household_id: Str) -> Text? {
+  if @is_disabled(household_id) { none } else { @households.get(household_id)?.account_id }
 }
 
 pub fn State.homes(self, circle: Circle) -> List<Home> {

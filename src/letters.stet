@@ -1,0 +1,155 @@
+// The mail about requests and answers. A change leaves a letter, which says only what happened. Its
+// words are written from the rows at each try, so that it's still true if it goes late.
+import json { Json }
+import zone { LocalTime }
+import server/jobs
+import server/saved_state { Tx }
+import ./circle { Circle, CircleName }
+import ./mail_wording
+import ./matching
+import ./outbox { Mail }
+import ./state { database, State }
+
+pub type News = asked(by: Text) | welcomed | declined
+
+// Each id is a household's. The circle's name is kept for when it has closed.
+pub data Letter { to: Text, circle_id: Text, circle_name: CircleName, news: News }
+
+News is Json
+Letter is Json { is_saved = true }
+
+pub data Letters {}
+
+pub Letters is jobs.Queue {
+  name = "letters"
+  Value = Letter
+}
+
+// ## What a change leaves
+
+// Every change ends with this, so no route has to remember its mail.
+pub fn add_for_change(before: State, after: State, edit tx: Tx) {
+  for letter in about_requests(before, after) { add(after, edit tx, letter) }
+}
+
+fn add(db: State, edit tx: Tx, letter: Letter) {
+  if db.account_to_mail(letter.to) is not none { Letters {}.add(edit tx, letter.to, letter) }
+}
+
+fn about_requests(before: State, after: State) -> List<Letter> {
+  var letters = List<Letter>()
+  _ = after.requests.all_changes(before.requests, (key, _, request) => {
+    (asker, circle_id) = key
+    circle = after.circles.get(circle_id) else return true
+    (to, news) = match request?.status {
+      some(:waiting) => (circle.leader_id, News.asked(asker))
+      some(:welcomed) => (asker, News.welcomed)
+      some(:declined(_, _)) => (asker, News.declined)
+      some(:withdrawn) | none => return true
+    }
+
+    letters.push(Letter { to, circle_id, circle_name: circle.profile.name, news })
+    true
+  })
+
+  letters
+}
+
+// ## What a letter says
+
+// Returns none if it's no longer true, or its reader is disabled.
+pub fn write(db: State, letter: Letter, clock: LocalTime) -> Mail? {
+  account_id = try db.account_to_mail(letter.to)
+  circle = db.circles.get(letter.circle_id).map(it => it.as_of(clock))
+  circle_name = circle?.profile.name else letter.circle_name
+  (subject, paragraphs) = try match letter.news {
+    :asked(by) => tell_of_request(db, letter, try circle, by)
+    :welcomed => tell_of_welcome(try circle, letter.to)
+    :declined => tell_of_decline(db, letter, circle_name)
+  }
+
+  screen: outbox.Screen = if letter.news is :asked(_) { :lead } else { :home }
+  Mail { account_id, circle_name, subject, paragraphs, screen }
+}
+
+// A subject, and the paragraphs.
+type Words = (Text, List<Text>)
+
+fn tell_of_request(db: State, letter: Letter, circle: Circle, asker: Text) -> Words? {
+  if circle.leader_id != letter.to or not db.waiting_for(letter.circle_id).has(asker) {
+    return none
+  }
+
+  key = (asker, letter.circle_id)
+  asked_on = try db.requests.get(key)?.asked_on
+  if db.request_mailed_on.get(key) is some(mailed_on) and mailed_on >= asked_on { return none }
+  household = db.household(asker)
+  size = household.people.with_noun("person", "people")
+  (
+    "{household.name} asks to join",
+    ["{household.name}, {size} in {household.neighborhood}, asks to join {circle.profile.name}."],
+  )
+}
+
+fn tell_of_welcome(circle: Circle, id: Text) -> Words? {
+  if not circle.members.has(id) { return none }
+  ("Welcome", ["You've been welcomed to {circle.profile.name}.", first_turn(circle, id)])
+}
+
+fn first_turn(circle: Circle, id: Text) -> Text {
+  turn = circle.rotation.next_turn_of(id) else return "You're excused from hosting."
+  when: Text = match circle.turn(turn).when {
+    :on(date) => "on {mail_wording.both_calendars(date)}"
+    :around(date) => "around {mail_wording.month(date)}"
+    :unscheduled => "after {turn.with_noun("gathering", "gatherings")}. There are no dates yet"
+  }
+
+  "Your likely first turn to host is {when}."
+}
+
+fn tell_of_decline(db: State, letter: Letter, circle_name: Str) -> Words? {
+  some(:declined(day, reply)) =
+    db.notices.get((letter.to, letter.circle_id))?.ending else return none
+
+  var paragraphs: List<Text> = ["Your request to join {circle_name} was declined."]
+  if not reply.is_blank() { paragraphs.push("The leader replied:\n{reply}") }
+  again_on = mail_wording.both_calendars(matching.day_to_ask_again(day))
+  paragraphs.push(
+    if db.circles.has(letter.circle_id) {
+      "You can ask {circle_name} again on {again_on}, and any other circle now."
+    } else {
+      "{circle_name} has since closed. You can ask any other circle now."
+    }
+  )
+
+  ("An answer to your request", paragraphs)
+}
+
+// ## Sending
+
+// Runs until the server stops.
+pub fn send_all() {
+  Letters {}.run(database, :exact, send, record, options: outbox.retries)
+}
+
+type Outcome = sent | dropped
+
+fn send(job: jobs.Job<Letter>) -> Outcome {
+  mail = write_now(job.value) else return :dropped
+  outbox.send(mail, () => write_now(job.value) == mail)
+  :sent
+}
+
+fn write_now(letter: Letter) -> Mail? {
+  db = database.state()
+  write(db, letter, db.clock(Clock.now()))
+}
+
+fn record(edit db: State, edit tx: Tx, letter: Letter, outcome: Outcome) {
+  :asked(asker) = letter.news else return
+  if outcome is :sent {
+    db.request_mailed_on.put((asker, letter.circle_id), db.today(tx.now))
+  } else if db.circles.get(letter.circle_id)?.leader_id is some(leader) and leader != letter.to {
+    add(db, edit tx, Letter { ..letter, to: leader })
+  }
+}

@@ -1,0 +1,74 @@
+// What the tests of mail share.
+import calls { Edit, Seen }
+import time
+import tzdata
+import zone
+import server/scenarios { Checkpoint, TestClient, checkpoint, move_clock, wait }
+import ./account { signed_in }
+import ./answering { welcomed_by }
+import ./circle { clock_at, day, profile_of }
+import ./circles { founder, id_of_own_circle }
+import ./dates
+import ./households { home }
+import ./parish { Settings }
+import ./roster { member_id, order_of }
+
+pub data Mikael { id: Text, almaz: TestClient, bekele: TestClient, chaltu: TestClient }
+
+// A circle in New York that meets at 16:00 on the 2nd of each month from April to August. Almaz,
+// Bekele and Chaltu host in that order, and are 2, 3 and 4 people. Chaltu leads.
+pub fn mikael() -> Mikael {
+  office = signed_in("admin")
+  first = office.send(Server.parish.overview()).parish
+  in_new_york = Settings { ..first, time_zone: "America/New_York" }
+  _ = office.send(Server.parish.update(Edit.of(first, in_new_york)))
+
+  chaltu = founder(home("Chaltu", 4, 30), profile_of("Mikael"))
+  id = id_of_own_circle(chaltu)
+  chaltu.send(Server.dates.add(id, List.filled_by(5, i => day("2027-0{i + 4}-02"))))
+  almaz = welcomed_by(chaltu, home("Almaz", 2, 30))
+  bekele = welcomed_by(chaltu, home("Bekele", 3, 30))
+  reorder(chaltu, ["Almaz", "Bekele", "Chaltu"])
+  wait(5s)
+  Mikael { id, almaz, bekele, chaltu }
+}
+
+pub fn reorder(leader: TestClient, names: [Str]) {
+  order = names.map(name => member_id(leader, name))
+  leader.send(Server.roster.reorder(Seen.of(order_of(leader)), order))
+}
+
+// Sets the server's clock to a time in New York in 2027, such as "03-12T09:00".
+pub fn skip_to(to: Str) {
+  new_york = tzdata.load("America/New_York") else panic("no such zone")
+  :unique(moment) = new_york.to_moment(clock_at("2027-{to}")) else panic("not one time")
+  move_clock(moment - Clock.now())
+}
+
+// `to` is the part of the address before the @.
+pub data Received { to: Text, subject: Text, text: Text }
+
+pub type Inbox { since: Checkpoint }
+
+pub fn Inbox.new() -> Inbox { Inbox { since: checkpoint() } }
+
+// Waits, and returns the mail about circles that has come since the last call, sorted by reader.
+pub fn Inbox.after(edit self, time: Duration = 15m) -> List<Received> {
+  wait(time, jumps: 15)
+  calls = @since.outgoing_calls("MAIL").filter(it => it.body.contains("Open the app"))
+  @since = checkpoint()
+  calls
+    .map(it => Received {
+      to: it.text.cut(' ').1?.cut('@').0 else panic("no recipient"),
+      subject: it.header("subject"),
+      text: it.body.replace("\r\n", "\n"),
+    })
+    .sorted_by(it => copy it.to)
+}
+
+// Each mail's reader, and what it says before its link.
+pub fn gist(mails: [Received]) -> List<Text> {
+  mails.map(it => "{it.to}: {it.text.cut_text("\n\nOpen the app").0.replace("\n\n", " ")}")
+}
+
+pub fn readers(mails: [Received]) -> List<Text> { mails.map(it => copy it.to) }
