@@ -1,5 +1,6 @@
-// The mail about requests and answers. A change leaves a letter, which says only what happened. Its
-// words are written from the rows at each try, so that it's still true if it goes late.
+// The mail about requests, answers, new leaders, removals and closings. A change leaves a letter,
+// which says only what happened. Its words are written from the rows at each try, so that it's
+// still true if it goes late.
 import json { Json }
 import zone { LocalTime }
 import server/jobs
@@ -10,7 +11,7 @@ import ./matching
 import ./outbox { Mail }
 import ./state { database, State }
 
-pub type News = asked(by: Text) | welcomed | declined
+pub type News = asked(by: Text) | welcomed | declined | leads | removed | closed
 
 // Each id is a household's. The circle's name is kept for when it has closed.
 pub data Letter { to: Text, circle_id: Text, circle_name: CircleName, news: News }
@@ -29,7 +30,18 @@ pub Letters is jobs.Queue {
 
 // Every change ends with this, so no route has to remember its mail.
 pub fn add_for_change(before: State, after: State, edit tx: Tx) {
-  for letter in about_requests(before, after) { add(after, edit tx, letter) }
+  for letter in about_requests(before, after) + about_circles(before, after, tx.user_id) {
+    add(after, edit tx, letter)
+  }
+
+  // Otherwise a letter that was waiting could go once its reader is enabled again.
+  _ = after.disabled.all_changes(before.disabled, (account_id, _, _) => {
+    if after.households.find(it => it.account, account_id) is some((id, _)) {
+      Letters {}.remove_for(edit tx, id)
+    }
+
+    true
+  })
 }
 
 fn add(db: State, edit tx: Tx, letter: Letter) {
@@ -55,6 +67,32 @@ fn about_requests(before: State, after: State) -> List<Letter> {
   letters
 }
 
+fn about_circles(before: State, after: State, user_id: Str) -> List<Letter> {
+  var letters = List<Letter>()
+  _ = after.circles.all_changes(before.circles, (circle_id, old_circle, new_circle) => {
+    earlier = old_circle else return true
+    circle_name = earlier.profile.name
+    (gone, news) = match new_circle {
+      some(later) => (earlier.members.filter(id => not later.members.has(id)), News.removed)
+      none => (earlier.members + before.waiting_for(circle_id), News.closed)
+    }
+
+    // Someone who leaves, or closes the circle, knows already.
+    for to in gone {
+      if before.household(to).account_id == user_id { continue }
+      letters.push(Letter { to, circle_id, circle_name, news })
+    }
+
+    if new_circle?.leader_id is some(to) and to != earlier.leader_id {
+      letters.push(Letter { to, circle_id, circle_name, news: :leads })
+    }
+
+    true
+  })
+
+  letters
+}
+
 // ## What a letter says
 
 // Returns none if it's no longer true, or its reader is disabled.
@@ -66,11 +104,17 @@ pub fn write(db: State, letter: Letter, clock: LocalTime) -> Mail? {
     :asked(by) => tell_of_request(db, letter, try circle, by)
     :welcomed => tell_of_welcome(try circle, letter.to)
     :declined => tell_of_decline(db, letter, circle_name)
+    :leads => tell_of_leading(db, letter, try circle)
+    :removed if circle is some(it) and it.members.has(letter.to) => none
+    :removed => ("You've been removed", ["You've been removed from {circle_name}. {look_again}"])
+    :closed => ("The circle has closed", ["{circle_name} has closed. {look_again}"])
   }
 
-  screen: outbox.Screen = if letter.news is :asked(_) { :lead } else { :home }
+  screen: outbox.Screen = if letter.news is :asked(_) | :leads { :lead } else { :home }
   Mail { account_id, circle_name, subject, paragraphs, screen }
 }
+
+const look_again = "The app shows the circles that have room for you."
 
 // A subject, and the paragraphs.
 type Words = (Text, List<Text>)
@@ -123,6 +167,15 @@ fn tell_of_decline(db: State, letter: Letter, circle_name: Str) -> Words? {
   )
 
   ("An answer to your request", paragraphs)
+}
+
+fn tell_of_leading(db: State, letter: Letter, circle: Circle) -> Words? {
+  if circle.leader_id != letter.to { return none }
+  waiting = db.waiting_for(letter.circle_id).size.with_noun("request is", "requests are")
+  (
+    "You now lead this circle",
+    ["You now lead {circle.profile.name}. {waiting} waiting for your answer."],
+  )
 }
 
 // ## Sending

@@ -1,5 +1,5 @@
 import server/scenarios { set_peer }
-import ./account { joined }
+import ./account { joined, signed_in }
 import ./answering { applicant_to, seen_applicant, welcomed_by }
 import ./asking { ask_to_join }
 import ./circle { profile_of }
@@ -7,9 +7,13 @@ import ./circles { circle_of, founder }
 import ./households { home, newcomer }
 import ./main { play }
 import ./outbox { Inbox, Received, gist, mikael, readers, skip_to }
+import ./parish
+import ./people { disable, enable }
 import ./roster { member_id }
 
 const hana_asks = "Hana, 3 people in Takoma, asks to join Mikael."
+const leads_with_one = "You now lead Mikael. 1 request is waiting for your answer."
+const closed = "Mikael has closed. {look_again}"
 
 test "a request mails the leader, and its answer mails the newcomer" with scenarios {
   play(() => {
@@ -73,7 +77,7 @@ test "requests that pile up in an outage make one mail, to whoever leads by then
     ask_to_join(hana, "Mikael")
     circle.chaltu.send(Server.roster.hand_over(member_id(circle.chaltu, "Almaz")))
     set_peer("smtp", :ok)
-    expect gist(inbox.after()) == ["almaz: {hana_asks}"]
+    expect gist(inbox.after()).sorted() == ["almaz: {hana_asks}", "almaz: {leads_with_one}"]
   })
 }
 
@@ -97,5 +101,98 @@ test "a name in any script, or with a line break, doesn't stop a mail" with scen
     hana.send(Server.households.create(home("ሐና\u{0}\r.\n", 3, 30)))
     ask_to_join(hana, circle_of(dawit).profile.name)
     expect inbox.after().map(it => copy it.subject) == ["ቅዱስ  Bcc: x: ሐና  .  asks to join"]
+  })
+}
+
+// ## Leaders, removals and closings
+
+test "the office names a leader and closes the circle, and the disabled aren't told"
+    with scenarios {
+  play(() => {
+    (circle, office) = (mikael(), signed_in("admin"))
+    _ = applicant_to(circle.chaltu, home("Hana", 3, 30))
+    var inbox = Inbox()
+    _ = inbox.after()
+    disable("chaltu")
+    naming = Server.parish.name_leader(circle.id, member_id(circle.almaz, "Almaz"))
+    office.send(naming)
+    office.send(naming)
+    expect gist(inbox.after()) == ["almaz: {leads_with_one}"]
+
+    skip_to("03-02T12:00")
+    office.send(Server.parish.close_circle(circle.id))
+    expect gist(inbox.after()) == ["almaz: {closed}", "bekele: {closed}", "hana: {closed}"]
+    enable("chaltu")
+    for at in ["03-12T09:00", "03-30T09:00"] {
+      skip_to(at)
+      expect inbox.after().is_empty()
+    }
+  })
+}
+
+test "nobody is told of their own leaving or closing" with scenarios {
+  play(() => {
+    circle = mikael()
+    var inbox = Inbox()
+    circle.almaz.send(Server.roster.leave(circle.id))
+    circle.chaltu.send(Server.roster.close(circle.id))
+    expect gist(inbox.after()) == ["bekele: {closed}"]
+  })
+}
+
+test "a letter that goes late is still true, or else is dropped" with scenarios {
+  play(() => {
+    circle = mikael()
+    (almaz, chaltu) = (circle.almaz, circle.chaltu)
+    _ = applicant_to(chaltu, home("Hana", 3, 30))
+    var inbox = Inbox()
+    _ = inbox.after()
+    set_peer("smtp", :down)
+    chaltu.send(Server.answering.welcome(seen_applicant(chaltu, "Hana")))
+    for name in ["Hana", "Bekele"] { chaltu.send(Server.roster.remove(member_id(chaltu, name))) }
+    ask_to_join(circle.bekele, "Mikael")
+    chaltu.send(Server.answering.welcome(seen_applicant(chaltu, "Bekele")))
+    chaltu.send(Server.roster.excuse(member_id(chaltu, "Bekele")))
+    chaltu.send(Server.roster.hand_over(member_id(chaltu, "Almaz")))
+    almaz.send(Server.roster.hand_over(member_id(almaz, "Chaltu")))
+    set_peer("smtp", :ok)
+    expect gist(inbox.after()) == [
+      "bekele: You've been welcomed to Mikael. You're excused from hosting.",
+      "chaltu: You now lead Mikael. 0 requests are waiting for your answer.",
+      "hana: You've been removed from Mikael. {look_again}",
+    ]
+  })
+}
+
+test "a decline that goes after its circle has closed gives no day to ask again" with scenarios {
+  play(() => {
+    dawit = founder(home("Dawit", 2, 30), profile_of("Gabriel"))
+    _ = applicant_to(dawit, home("Yonas", 1, 30))
+    var inbox = Inbox()
+    _ = inbox.after()
+    set_peer("smtp", :down)
+    dawit.send(Server.answering.decline(seen_applicant(dawit, "Yonas"), ""))
+    dawit.send(Server.roster.close(circle_of(dawit).id))
+    set_peer("smtp", :ok)
+    expect gist(inbox.after()) == [
+      "yonas: Your request to join Gabriel was declined. Gabriel has since closed. You can ask any other circle now.",
+    ]
+  })
+}
+
+test "an account that's enabled gets no letter from before or while it was disabled"
+    with scenarios {
+  play(() => {
+    circle = mikael()
+    _ = applicant_to(circle.chaltu, home("Hana", 3, 30))
+    var inbox = Inbox()
+    _ = inbox.after()
+    set_peer("smtp", :down)
+    disable("almaz")
+    circle.chaltu.send(Server.roster.close(circle.id))
+    disable("bekele")
+    for name in ["almaz", "bekele"] { enable(name) }
+    set_peer("smtp", :ok)
+    expect readers(inbox.after()) == ["hana"]
   })
 }
