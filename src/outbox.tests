@@ -38,7 +38,8 @@ pub fn reorder(leader: TestClient, names: [Str]) {
   leader.send(Server.roster.reorder(Seen.of(order_of(leader)), order))
 }
 
-// Sets the server's clock to a time in New York in 2027, such as "03-12T09:00".
+// Sets the server's clock to a time in New York in 2027, such as "03-12T09:00". A session lasts 30
+// days, so from 31 March on, sign in again.
 pub fn skip_to(to: Str) {
   new_york = tzdata.load("America/New_York") else panic("no such zone")
   :unique(moment) = new_york.to_moment(clock_at("2027-{to}")) else panic("not one time")

@@ -14,6 +14,7 @@ import ./matching
 import ./notices
 import ./parish
 import ./people
+import ./reminders
 import ./reset
 import ./roster
 import ./state { database }
@@ -44,6 +45,8 @@ pub fn add(edit router: backend.Router) {
   router.background(() => account_mail.send_codes(database))
   router.background(() => account_mail.send_links(database))
   router.background(() => letters.send_all())
+  router.background(() => reminders.find_all())
+  router.background(() => reminders.send_all())
 }
 
 // Says who sent each request.

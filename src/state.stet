@@ -15,6 +15,7 @@ import ./letters
 import ./request { Notice, Request, RequestIndexes, Status }
 import ./roles { Role }
 import ./rules
+import ./told { Told }
 import ./valid
 
 // A form shows the message that follows each `where`.
@@ -41,6 +42,7 @@ pub type State {
 
   // The last day that a circle was mailed of a household's request, under that request's key.
   pub request_mailed_on: store.Table<(Text, Text), Date> = store.Table(),
+  pub told: store.Table<(Text, Text, Date), Told> = store.Table(),
 }
 
 pub State is store.Tables
@@ -82,6 +84,7 @@ pub State is saved_state.Stored {
       notices: _,
       has_notices_of_old_declines: _,
       request_mailed_on: _,
+      told: _,
     } = after
 
     clock = before.clock(tx.now)
