@@ -6,8 +6,8 @@ import zone
 import server/scenarios { Checkpoint, TestClient, checkpoint, move_clock, wait }
 import ./account { signed_in }
 import ./answering { welcomed_by }
-import ./circle { clock_at, day, profile_of }
-import ./circles { founder, id_of_own_circle }
+import ./circle { Profile, clock_at, day, profile_of }
+import ./circles { circle_of, founder, id_of_own_circle }
 import ./dates
 import ./households { home }
 import ./parish { Settings }
@@ -36,6 +36,12 @@ pub fn mikael() -> Mikael {
 pub fn reorder(leader: TestClient, names: [Str]) {
   order = names.map(name => member_id(leader, name))
   leader.send(Server.roster.reorder(Seen.of(order_of(leader)), order))
+}
+
+pub fn start_at(leader: TestClient, hour: time.Hour) {
+  saved = circle_of(leader).profile
+  starts_at = time.TimeOfDay { ..saved.starts_at, hour }
+  _ = leader.send(Server.circles.update(Edit.of(saved, Profile { ..saved, starts_at })))
 }
 
 // Sets the server's clock to a time in New York in 2027, such as "03-12T09:00". A session lasts 30

@@ -1,12 +1,11 @@
-// Finds the members who are due a digest, puts it into words and sends it. A job names only the
-// household, so what it sends is what's due at that try.
+// Finds the members who are due a digest, and sends it. A job names only the household, so what it
+// sends is what's due at that try.
 import time { Date }
 import zone { LocalTime }
 import server/jobs
 import server/saved_state { Tx }
-import ./digest { Digest, Item }
-import ./fit
-import ./mail_wording
+import ./digest { Digest }
+import ./digest_wording
 import ./outbox { Mail }
 import ./state { database, State }
 
@@ -16,8 +15,26 @@ pub Reminders is jobs.Queue { name = "reminders" }
 
 // ## Finding what's due
 
+// Waiting for a sweep often gives a leader time to finish a change, or to undo it.
+const between_sweeps = 5m
+
 // Runs until the server stops.
-pub fn find_all() { jobs.every(database, "find reminders", 5m, sweep) }
+pub fn find_all() {
+  jobs.every(database, "find reminders", between_sweeps, sweep)
+}
+
+// Every change ends with this. If a gathering is about to begin, the next sweep may be too late.
+pub fn add_for_change(before: State, after: State, edit tx: Tx) {
+  _ = after.circles.all_changes(before.circles, (_, _, changed) => {
+    circle = changed else return true
+    (clock, soon) = (after.clock(tx.now), after.clock(tx.now + between_sweeps * 2))
+    if circle.as_of(clock).dates.size > circle.as_of(soon).dates.size {
+      for id in circle.members { add_if_due(after, edit tx, id, clock) }
+    }
+
+    true
+  })
+}
 
 fn sweep(edit db: State, edit tx: Tx) {
   clock = db.clock(tx.now)
@@ -45,35 +62,6 @@ fn forget_what_is_over(edit db: State, today: Date) {
   }
 }
 
-// ## What a digest says
-
-pub fn write(db: State, due: Digest) -> Mail {
-  circle_name = db.circle(due.circle_id).profile.name
-  is_host = due.items.any(it => it.is_hosts_reminder)
-  Mail {
-    account_id: due.account_id,
-    circle_name,
-    subject: if is_host { "Your turn to host" } else { "A reminder" },
-    paragraphs: ["News of {circle_name}:"] + due.items.map(it => paragraph(db, due, it)),
-  }
-}
-
-fn paragraph(db: State, due: Digest, item: Item) -> Text {
-  host = db.household(item.plan.host_id)
-  var sentences: List<Text> = [
-    "{host.name} hosts.",
-    "It starts at {mail_wording.time_of_day(item.plan.starts_at)}.",
-  ]
-
-  if item.plan.host_id == due.reader_id { sentences.push("It's your turn to host.") }
-  if item.is_hosts_reminder {
-    guests = fit.headcount(db.homes(db.circle(due.circle_id))) - host.people
-    sentences.push("Expect {guests.with_noun("guest", "guests")}.")
-  }
-
-  "{mail_wording.both_calendars(item.date)}\n{sentences.join(" ")}"
-}
-
 // ## Sending
 
 // Runs until the server stops. A job is never given up, since it ends when nothing is due.
@@ -90,11 +78,16 @@ fn send(job: jobs.Job<Text>) -> Digest? {
 
 fn write_now(id: Text) -> (Digest, Mail)? {
   db = database.state()
-  due = try digest.due_to(db, id, db.clock(Clock.now()))
-  mail = write(db, due)
+  clock = db.clock(Clock.now())
+  due = try digest.due_to(db, id, clock)
+  mail = digest_wording.write(db, due, clock.date)
   (due, mail)
 }
 
-fn record(edit db: State, edit _tx: Tx, _id: Text, sent: Digest?) {
-  if sent is some(due) { due.record(edit db) }
+fn record(edit db: State, edit tx: Tx, id: Text, sent: Digest?) {
+  due = sent else return
+  due.record(edit db)
+
+  // A change that came while the mail was going added no job, since there was this one.
+  if digest.due_to(db, id, db.clock(tx.now)) is not none { Reminders {}.add(edit tx, id, id) }
 }

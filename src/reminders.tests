@@ -1,11 +1,12 @@
-import server/scenarios { kill, start, stored_rows }
+import server/scenarios { TestClient, kill, set_peer, start, stored_rows, wait }
 import ./account { signed_in }
-import ./answering { welcomed_by }
+import ./answering { seen_applicant, welcomed_by }
+import ./asking { ask_to_join }
 import ./circle { day }
 import ./dates
 import ./households { home }
 import ./main { play }
-import ./outbox { Inbox, Received, gist, mikael, readers, skip_to }
+import ./outbox { Inbox, Received, gist, mikael, readers, reorder, skip_to, start_at }
 import ./roster { member_id }
 
 const april_2 = "News of Mikael: Friday 2 April 2027 (Megabit 24)\n"
@@ -112,5 +113,116 @@ test "a reminder is no longer due once its gathering has begun" with scenarios {
     var inbox = Inbox()
     skip_to(at)
     expect inbox.after().size == expected
+  })
+}
+
+// ## Corrections
+
+// Returns the circle's id, its leader, and an inbox from which what was due by then is gone.
+fn mikael_at(at: Str) -> (Text, TestClient, Inbox) {
+  id = mikael().id
+  var inbox = Inbox()
+  skip_to(at)
+  _ = inbox.after()
+  (id, signed_in("chaltu"), inbox)
+}
+
+test "excusing today's host tells everyone, until the gathering begins" with scenarios {
+  at = each("11:00", "15:59", "16:00")
+  play(() => {
+    var (_, _, inbox) = mikael_at("03-30T09:00")
+    skip_to("04-02T{at}")
+    chaltu = signed_in("chaltu")
+    wait(10s)
+    chaltu.send(Server.roster.excuse(member_id(chaltu, "Almaz")))
+    if at == "16:00" {
+      expect inbox.after(7h).is_empty()
+      return
+    }
+
+    news = "{april_2}Today's gathering is now Bekele's. It starts at 16:00."
+    expect gist(inbox.after())
+      == ["almaz: {news}", "bekele: {news} {yours} Expect 6 guests.", "chaltu: {news}"]
+  })
+}
+
+test "a date that's moved is off, and the next gathering is then corrected too" with scenarios {
+  play(() => {
+    var (id, chaltu, inbox) = mikael_at("03-31T12:00")
+    chaltu.send(Server.dates.move(id, day("2027-04-02"), day("2027-04-09")))
+    april_9 = "Friday 9 April 2027 (Miyazya 1)\n"
+    moved = "{april_2}This gathering is off. {april_9}This is the next gathering. {at_almazs}"
+    expect gist(inbox.after())
+      == ["almaz: {moved} {yours} Expect 7 guests.", "bekele: {moved}", "chaltu: {moved}"]
+
+    skip_to("04-01T12:00")
+    start_at(chaltu, 15)
+    earlier = "News of Mikael: {april_9}Almaz hosts. It now starts at 15:00."
+    expect gist(inbox.after())
+      == ["almaz: {earlier} {yours}", "bekele: {earlier}", "chaltu: {earlier}"]
+
+    skip_to("04-06T09:00")
+    expect inbox.after().map(it => copy it.subject) == List.filled(3, "Mikael: A reminder")
+  })
+}
+
+test "only those who were mailed are corrected, and again if it's put back" with scenarios {
+  play(() => {
+    var (id, chaltu, inbox) = mikael_at("03-12T09:00")
+    chaltu.send(Server.dates.cancel(id, day("2027-04-02")))
+    may_2 = "Sunday 2 May 2027 (Miyazya 24)\n"
+    expect gist(inbox.after()) == [
+      "almaz: {april_2}This gathering is off. {may_2}This is the next gathering. {at_almazs} {yours}",
+    ]
+
+    chaltu.send(Server.dates.add(id, [day("2027-04-02")]))
+    expect gist(inbox.after()) == [
+      "almaz: {april_2}This gathering is on again. {at_almazs} {yours} Expect 7 guests. {may_2}This gathering is now Bekele's. It starts at 16:00.",
+    ]
+
+    for month in 4..=8 {
+      chaltu.send(Server.dates.cancel(id, day("2027-0{month}-02")))
+    }
+
+    expect gist(inbox.after()) == [
+      "almaz: {april_2}This gathering is off. {may_2}This gathering is off. No other gathering is planned yet.",
+    ]
+  })
+}
+
+test "a change that's undone before its mail goes sends nothing" with scenarios {
+  play(() => {
+    var (id, chaltu, inbox) = mikael_at("03-30T09:01")
+    reorder(chaltu, ["Bekele", "Almaz", "Chaltu"])
+    chaltu.send(Server.dates.move(id, day("2027-04-02"), day("2027-04-09")))
+    start_at(chaltu, 15)
+    wait(1m)
+    start_at(chaltu, 16)
+    chaltu.send(Server.dates.move(id, day("2027-04-09"), day("2027-04-02")))
+    reorder(chaltu, ["Almaz", "Bekele", "Chaltu"])
+    expect inbox.after().is_empty()
+  })
+}
+
+test "a gathering that has begun isn't called off, or corrected" with scenarios {
+  (at, hour) = each(("04-02T11:00", 10), ("04-02T17:00", 18))
+  play(() => {
+    var (_, _, inbox) = mikael_at("03-30T09:00")
+    skip_to(at)
+    start_at(signed_in("chaltu"), hour)
+    expect inbox.after().is_empty()
+  })
+}
+
+test "a host who leaves and comes back is told that it's no longer her turn" with scenarios {
+  play(() => {
+    var (id, chaltu, inbox) = mikael_at("03-12T09:00")
+    almaz = signed_in("almaz")
+    almaz.send(Server.roster.leave(id))
+    ask_to_join(almaz, "Mikael")
+    expect readers(inbox.after()) == ["bekele", "chaltu"]
+    chaltu.send(Server.answering.welcome(seen_applicant(chaltu, "Almaz")))
+    expect gist(inbox.after()).filter(it => it.contains("News of"))
+      == ["almaz: {april_2}This gathering is now Bekele's. It starts at 16:00."]
   })
 }

@@ -12,6 +12,7 @@ import ./circle { Circle, CircleIndexes }
 import ./fit { Home }
 import ./household { Contact, Household, HouseholdIndexes }
 import ./letters
+import ./reminders
 import ./request { Notice, Request, RequestIndexes, Status }
 import ./roles { Role }
 import ./rules
@@ -67,6 +68,7 @@ pub State is saved_state.Stored {
 
   fn add_to_change(before: State, edit after: State, edit tx: saved_state.Tx) {
     letters.add_for_change(before, after, edit tx)
+    reminders.add_for_change(before, after, edit tx)
   }
 
   // Every route is proved to keep these, apart from the two on accounts, and state.tests breaks

@@ -1,10 +1,22 @@
 // What a household has been mailed about one of a circle's dates, as it's saved. Its key is the
-// circle's id, the household's and the date.
+// circle's id, the household's and the date. It outlasts their leaving, since they may come back.
 import time { TimeOfDay }
 
 pub data Plan { starts_at: TimeOfDay, host_id: Text }
 
+// What a mail says of a date.
+pub type Word = on(Plan) | off
+
 pub data Told {
+  last_word: Word? = none,
   was_reminded: Bool = false,  // by the reminder that every member gets
-  hosts_at: TimeOfDay? = none,  // the starting time that the host's reminder gave
+
+  // The starting time that they have, from the host's reminder until they're told that they don't
+  // host.
+  hosts_at: TimeOfDay? = none,
+}
+
+// The starting time, if this says that the household hosts.
+pub fn Word.hosts_at(self, id: Str) -> TimeOfDay? {
+  if self is :on(plan) and plan.host_id == id { plan.starts_at } else { none }
 }
