@@ -19,10 +19,13 @@ pub data Item {
   is_members_reminder: Bool,
   is_hosts_reminder: Bool,
   is_next: Bool,  // whether it's the circle's next gathering
+
+  // The households whose host's reminder this is, or corrects. The reader passes on another's.
+  for_hosts: List<Text>,
 }
 
 fn Item.is_due(self) -> Bool {
-  @corrects is not none or @is_members_reminder or @is_hosts_reminder
+  @corrects is not none or @is_members_reminder or not @for_hosts.is_empty()
 }
 
 // `reader_id` is a household's. The items are in the order of their dates.
@@ -31,7 +34,12 @@ pub data Digest { circle_id: Text, reader_id: Text, account_id: Text, items: Lis
 pub fn due_to(db: State, reader_id: Text, clock: LocalTime) -> Digest? {
   account_id = try db.account_to_mail(reader_id)
   (circle_id, saved) = try db.circle_of(reader_id)
-  reader = Reader { id: reader_id, circle_id, circle: saved.as_of(clock), clock }
+  var hears_for: List<Text> = [reader_id]
+  if reader_id == saved.leader_id {
+    hears_for.append(saved.members.filter(id => db.account_to_mail(id) is none))
+  }
+
+  reader = Reader { id: reader_id, hears_for, circle_id, circle: saved.as_of(clock), clock }
   known = reader.dates(db).filter_map(date => reader.item(db, date))
   is_one_off = known.any(it => it.is_due() and it.word is :off)
   items = known.filter(it => it.is_due() or (it.is_next and is_one_off))
@@ -39,14 +47,21 @@ pub fn due_to(db: State, reader_id: Text, clock: LocalTime) -> Digest? {
   Digest { circle_id, reader_id, account_id, items }
 }
 
-// `circle` has only the gatherings that are still to come.
-data Reader { id: Text, circle_id: Text, circle: Circle, clock: LocalTime }
+data Reader {
+  id: Text,
+  hears_for: List<Text>,  // the households whose host's reminders come to this one
+  circle_id: Text,
+  circle: Circle,  // This has only the gatherings that are still to come.
+  clock: LocalTime,
+}
 
 // Each date that there could be something to say of.
 fn Reader.dates(self, db: State) -> List<Date> {
   var dates = Set.of(@circle.dates.filter(date => is_within(hosts_days_ahead, date, @clock)))
   if @circle.dates.first() is some(next) { dates.add(next) }
-  for key in db.told.all().under((@circle_id, @id)).keys() { dates.add(key.2) }
+  for id in @hears_for {
+    for key in db.told.all().under((@circle_id, id)).keys() { dates.add(key.2) }
+  }
 
   dates.keys().sorted()
 }
@@ -62,19 +77,26 @@ fn Reader.word_on(self, date: Date) -> Word? {
 
 fn Reader.item(self, db: State, date: Date) -> Item? {
   word = try @word_on(date)
-  told = db.told.get((@circle_id, @id, date)) else Told {}
-  Item {
-    date,
-    word,
-    corrects: if told.last_word != word { told.last_word } else { none },
-    is_members_reminder: word is :on(_)
-      and not told.was_reminded
-      and is_within(members_days_ahead, date, @clock),
-    is_hosts_reminder: word.hosts_at(@id) is not none
-      and told.hosts_at is none
-      and is_within(hosts_days_ahead, date, @clock),
-    is_next: @circle.dates.first() == date,
+  told = db.told_of(@circle_id, @id, date)
+  var corrects = if told.last_word != word { told.last_word } else { none }
+  var for_hosts = List<Text>(), is_hosts_reminder = false
+  for id in @hears_for {
+    known = db.told_of(@circle_id, id, date).hosts_at
+    if known == word.hosts_at(id) { continue }
+    if known is some(starts_at) {
+      if corrects is none { corrects = :on(Plan { starts_at, host_id: id }) }
+    } else {
+      if not is_within(hosts_days_ahead, date, @clock) { continue }
+      is_hosts_reminder = true
+    }
+
+    for_hosts.push(id)
   }
+
+  is_members_reminder =
+    word is :on(_) and not told.was_reminded and is_within(members_days_ahead, date, @clock)
+  is_next = @circle.dates.first() == date
+  Item { date, word, corrects, is_members_reminder, is_hosts_reminder, is_next, for_hosts }
 }
 
 // Whether 09:00 has come on the day that's this many before the date.
@@ -86,14 +108,12 @@ fn is_within(days: Int, date: Date, clock: LocalTime) -> Bool {
 // Call this once the mail has gone.
 pub fn Digest.record(self, edit db: State) {
   for item in @items {
-    key = (@circle_id, @reader_id, item.date)
-    var told = db.told.get(key) else Told {}
-    told.last_word = item.word
-    if item.is_members_reminder { told.was_reminded = true }
-    if item.is_hosts_reminder or told.hosts_at is not none {
-      told.hosts_at = item.word.hosts_at(@reader_id)
+    told = db.told_of(@circle_id, @reader_id, item.date)
+    was_reminded = told.was_reminded or item.is_members_reminder
+    db.told.put((@circle_id, @reader_id, item.date), Told { ..told, last_word: item.word, was_reminded })
+    for id in item.for_hosts {
+      hosts_at = item.word.hosts_at(id)
+      db.told.put((@circle_id, id, item.date), Told { ..db.told_of(@circle_id, id, item.date), hosts_at })
     }
-
-    db.told.put(key, told)
   }
 }

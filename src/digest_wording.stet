@@ -23,6 +23,10 @@ pub fn write(db: State, due: Digest, today: Date) -> Mail {
       }
     }
 
+    for id in item.for_hosts {
+      if id != due.reader_id { sentences.push(request_to_pass_on(db, due, item, id)) }
+    }
+
     paragraphs.push("{mail_wording.both_calendars(item.date)}\n{sentences.join(" ")}")
   }
 
@@ -35,6 +39,7 @@ pub fn write(db: State, due: Digest, today: Date) -> Mail {
 
 fn subject(due: Digest) -> Text {
   if due.items.any(it => it.corrects is not none) { return "A change of plan" }
+  if due.items.any(it => it.for_hosts.any(id => id != due.reader_id)) { return "Please pass this on" }
   if due.items.any(it => it.is_hosts_reminder) { "Your turn to host" } else { "A reminder" }
 }
 
@@ -47,11 +52,22 @@ fn about_plan(db: State, due: Digest, item: Item, plan: Plan, this: Str) -> List
     if earlier.starts_at == plan.starts_at { "It starts at {starts_at}." } else { "It now starts at {starts_at}." },
   ]
 
-  if plan.host_id == due.reader_id { sentences.push("It's your turn to host.") }
-  if item.is_hosts_reminder {
-    guests = fit.headcount(db.homes(db.circle(due.circle_id))) - host.people
-    sentences.push("Expect {guests.with_noun("guest", "guests")}.")
+  if plan.host_id == due.reader_id {
+    sentences.push("It's your turn to host.")
+    if item.is_hosts_reminder { sentences.push("Expect {guests(db, due, plan.host_id)}.") }
   }
 
   sentences
+}
+
+fn request_to_pass_on(db: State, due: Digest, item: Item, id: Str) -> Text {
+  name = db.household(id).name
+  if item.word.hosts_at(id) is none { return "Please pass this on to {name}, who was to host." }
+  if not item.is_hosts_reminder { return "Please pass this on to {name}." }
+  "Please pass this on to {name}, who should expect {guests(db, due, id)}."
+}
+
+fn guests(db: State, due: Digest, host_id: Str) -> Text {
+  people = fit.headcount(db.homes(db.circle(due.circle_id)))
+  (people - db.household(host_id).people).with_noun("guest", "guests")
 }

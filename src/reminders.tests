@@ -5,8 +5,10 @@ import ./asking { ask_to_join }
 import ./circle { day }
 import ./dates
 import ./households { home }
+import ./listing
 import ./main { play }
 import ./outbox { Inbox, Received, gist, mikael, readers, reorder, skip_to, start_at }
+import ./people { disable, enable }
 import ./roster { member_id }
 
 const april_2 = "News of Mikael: Friday 2 April 2027 (Megabit 24)\n"
@@ -224,5 +226,76 @@ test "a host who leaves and comes back is told that it's no longer her turn" wit
     chaltu.send(Server.answering.welcome(seen_applicant(chaltu, "Almaz")))
     expect gist(inbox.after()).filter(it => it.contains("News of"))
       == ["almaz: {april_2}This gathering is now Bekele's. It starts at 16:00."]
+  })
+}
+
+// ## Hosts who can't be mailed
+
+fn list_tsehay_first(circle_id: Text, chaltu: TestClient) {
+  chaltu.send(Server.listing.add(circle_id, true, home("Tsehay", 1, 30)))
+  reorder(chaltu, ["Tsehay", "Almaz", "Bekele", "Chaltu"])
+}
+
+const at_tsehays = "Tsehay hosts. It starts at 16:00."
+const pass_on = "Please pass this on to"
+
+test "the leader passes on the reminder of a host with no account, and its corrections"
+    with scenarios {
+  play(() => {
+    var (id, chaltu, inbox) = mikael_at("03-12T08:00")
+    list_tsehay_first(id, chaltu)
+    skip_to("03-12T09:00")
+    expect gist(inbox.after())
+      == ["chaltu: {april_2}{at_tsehays} {pass_on} Tsehay, who should expect 9 guests."]
+
+    // A new leader isn't sent the reminder again, but is the one to pass on what changes.
+    chaltu.send(Server.roster.hand_over(member_id(chaltu, "Bekele")))
+    expect inbox.after().map(it => copy it.subject) == ["Mikael: You now lead this circle"]
+    bekele = signed_in("bekele")
+    start_at(bekele, 15)
+    earlier = "{april_2}Tsehay hosts. It now starts at 15:00."
+    expect gist(inbox.after()) == ["bekele: {earlier} {pass_on} Tsehay.", "chaltu: {earlier}"]
+
+    bekele.send(Server.roster.excuse(member_id(bekele, "Tsehay")))
+    news = "{april_2}This gathering is now Almaz's. It starts at 15:00."
+    expect gist(inbox.after()) == [
+      "almaz: {april_2}Almaz hosts. It starts at 15:00. {yours} Expect 8 guests.",
+      "bekele: {news} {pass_on} Tsehay, who was to host.",
+      "chaltu: {news}",
+    ]
+  })
+}
+
+test "a leader isn't asked to pass anything on to a household that has gone" with scenarios {
+  play(() => {
+    var (id, chaltu, inbox) = mikael_at("03-12T08:00")
+    list_tsehay_first(id, chaltu)
+    skip_to("03-12T09:00")
+    expect readers(inbox.after()) == ["chaltu"]
+    chaltu.send(Server.roster.remove(member_id(chaltu, "Tsehay")))
+    expect gist(inbox.after())[1..]
+      == ["chaltu: {april_2}This gathering is now Almaz's. It starts at 16:00."]
+  })
+}
+
+test "a host's reminder goes once, whenever her account is disabled or enabled" with scenarios {
+  is_disabled_first = each(true, false)
+  play(() => {
+    var (_, chaltu, inbox) = mikael_at("03-12T08:00")
+    if is_disabled_first { disable("almaz") }
+    skip_to("03-12T09:00")
+    expect readers(inbox.after()) == [if is_disabled_first { "chaltu" } else { "almaz" }]
+    if is_disabled_first { enable("almaz") } else { disable("almaz") }
+    expect inbox.after().is_empty()
+
+    start_at(chaltu, 15)
+    earlier = "{april_2}Almaz hosts. It now starts at 15:00."
+    if is_disabled_first {
+      expect gist(inbox.after()) == ["almaz: {earlier} {yours}", "chaltu: {earlier}"]
+    } else {
+      expect gist(inbox.after()) == ["chaltu: {earlier} {pass_on} Almaz."]
+      enable("almaz")
+      expect gist(inbox.after()) == ["almaz: {earlier} {yours}"]
+    }
   })
 }

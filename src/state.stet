@@ -230,6 +230,10 @@ pub fn State.account_to_mail(self, household_id: Str) -> Text? {
   if @is_disabled(household_id) { none } else { @households.get(household_id)?.account_id }
 }
 
+pub fn State.told_of(self, circle_id: Str, household_id: Str, date: Date) -> Told {
+  @told.get((circle_id, household_id, date)) else Told {}
+}
+
 pub fn State.homes(self, circle: Circle) -> List<Home> {
   claim result.size == circle.members.size
   claim every at, id in circle.members {

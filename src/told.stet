@@ -8,11 +8,11 @@ pub data Plan { starts_at: TimeOfDay, host_id: Text }
 pub type Word = on(Plan) | off
 
 pub data Told {
-  last_word: Word? = none,
+  last_word: Word? = none,  // in a mail to their own address
   was_reminded: Bool = false,  // by the reminder that every member gets
 
   // The starting time that they have, from the host's reminder until they're told that they don't
-  // host.
+  // host. That may have been by way of the leader.
   hosts_at: TimeOfDay? = none,
 }
 
