@@ -33,6 +33,7 @@ pub data Digest { circle_id: Text, reader_id: Text, account_id: Text, items: Lis
 
 pub fn due_to(db: State, reader_id: Text, clock: LocalTime) -> Digest? {
   account_id = try db.account_to_mail(reader_id)
+  if db.reminders_off.has(account_id) { return none }
   (circle_id, saved) = try db.circle_of(reader_id)
   var hears_for: List<Text> = [reader_id]
   if reader_id == saved.leader_id {

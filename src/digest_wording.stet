@@ -34,7 +34,7 @@ pub fn write(db: State, due: Digest, today: Date) -> Mail {
     paragraphs.push("No other gathering is planned yet.")
   }
 
-  Mail { account_id: due.account_id, circle_name, subject: subject(due), paragraphs }
+  Mail { account_id: due.account_id, circle_name, subject: subject(due), paragraphs, can_be_turned_off: true }
 }
 
 fn subject(due: Digest) -> Text {

@@ -16,6 +16,7 @@ pub data Mail {
   subject: Text,
   paragraphs: List<Text>,
   screen: Screen = :home,
+  can_be_turned_off: Bool = false,
 }
 
 // A job's owner is the household that it mails, so each gets one mail at a time. Run a queue at the
@@ -63,5 +64,8 @@ fn text_of(written: Mail, site_url: Href) -> Text {
     :lead => "{site_url}/lead"
   }
 
-  "{written.paragraphs.join("\n\n")}\n\nOpen the app: {link}\n"
+  text = "{written.paragraphs.join("\n\n")}\n\nOpen the app: {link}\n"
+  if not written.can_be_turned_off { return text }
+  account: Href = "{site_url}/account"
+  "{text}\nYou can turn off these reminders and corrections under Your account: {account}\n"
 }

@@ -1,3 +1,4 @@
+import test_tabs
 import server/scenarios { TestClient, kill, set_peer, start, stored_rows, wait }
 import ./account { signed_in }
 import ./answering { seen_applicant, welcomed_by }
@@ -297,5 +298,55 @@ test "a host's reminder goes once, whenever her account is disabled or enabled" 
       enable("almaz")
       expect gist(inbox.after()) == ["almaz: {earlier} {yours}"]
     }
+  })
+}
+
+// ## Turning them off
+
+test "nobody is reminded while their reminders are off, or their account is disabled"
+    with scenarios {
+  play(() => {
+    circle = mikael()
+    list_tsehay_first(circle.id, circle.chaltu)
+    circle.bekele.send(Server.account.set_gets_reminders(false))
+    disable("almaz")
+    var inbox = Inbox()
+    skip_to("03-12T09:00")
+    expect gist(inbox.after())
+      == ["chaltu: {april_2}{at_tsehays} {pass_on} Tsehay, who should expect 9 guests."]
+
+    skip_to("03-30T09:00")
+    expect gist(inbox.after()) == ["chaltu: {april_2}{at_tsehays}"]
+    skip_to("03-31T12:00")
+    enable("almaz")
+    expect gist(inbox.after()) == ["almaz: {april_2}{at_tsehays}"]
+
+    signed_in("chaltu").send(Server.roster.close(circle.id))
+    expect readers(inbox.after()) == ["almaz", "bekele"]
+  })
+}
+
+test "a reminder says where to turn them off, and turning them on brings what was missed"
+    with scenarios, test_tabs {
+  play(() => {
+    circle = mikael()
+    var inbox = Inbox()
+    skip_to("03-12T09:00")
+    expect inbox.after().map(it => Text(it.text.cut_text("guests.\n\n").1 else "")) == [
+      "Open the app: https://app.example/\n\nYou can turn off these reminders and corrections under Your account: https://app.example/account\n",
+    ]
+
+    (tab, switch) = (circle.almaz.open_tab("/"), "Email me reminders and corrections")
+    tab.click("Account menu")
+    tab.click("Email reminders")
+    expect tab.is_checked(switch)
+    tab.click(switch)
+    tab.reload()
+    expect not tab.is_checked(switch)
+    start_at(circle.chaltu, 15)
+    expect inbox.after().is_empty()
+
+    tab.click(switch)
+    expect gist(inbox.after()) == ["almaz: {april_2}Almaz hosts. It now starts at 15:00. {yours}"]
   })
 }

@@ -108,6 +108,10 @@ pub fn names_are_their_owners(before: State, after: State, tx: Tx) -> Bool {
     or after.names.all_changes(before.names, (account_id, _, _) => account_id == tx.user_id)
 }
 
+pub fn reminders_are_switched_by_their_owners(before: State, after: State, tx: Tx) -> Bool {
+  after.reminders_off.all_changes(before.reminders_off, (id, _, _) => id == tx.user_id)
+}
+
 pub fn disabled_list_matches_accounts(before: State, after: State, tx: Tx) -> Bool {
   after.disabled.all_changes(before.disabled, (account_id, _, row) => {
     (row is not none) == (tx.members.get(account_id)?.disabled == true)

@@ -44,6 +44,7 @@ pub type State {
   // The last day that a circle was mailed of a household's request, under that request's key.
   pub request_mailed_on: store.Table<(Text, Text), Date> = store.Table(),
   pub told: store.Table<(Text, Text, Date), Told> = store.Table(),
+  pub reminders_off: store.Table<Text, ()> = store.Table(),  // by user id
 }
 
 pub State is store.Tables
@@ -87,6 +88,7 @@ pub State is saved_state.Stored {
       has_notices_of_old_declines: _,
       request_mailed_on: _,
       told: _,
+      reminders_off: _,
     } = after
 
     clock = before.clock(tx.now)
@@ -123,6 +125,10 @@ pub State is saved_state.Stored {
     own_names = rules.names_are_their_owners(before, after, tx)
     kept_own_names = tx.keeps_rule("only staff can set someone else's name", own_names)
     proved require kept_own_names
+
+    own_switches = rules.reminders_are_switched_by_their_owners(before, after, tx)
+    kept_own_switches = tx.keeps_rule("nobody turns another's reminders off or on", own_switches)
+    proved require kept_own_switches
 
     // A proof doesn't know that a change starts with no new roles, so this is only checked.
     is_by_admin = tx.members.new_roles().is_empty() or tx.role >= Role.admin.rank()

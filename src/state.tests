@@ -67,6 +67,15 @@ test "only staff can set someone else's name" {
   expect refusal("bekele", db => db.names.put("almaz", "Almaz")).contains("someone else's name")
 }
 
+test "nobody turns another's reminders off or on" {
+  var before = small_parish()
+  before.reminders_off.put("hana", ())
+  expect refusal("almaz", db => db.reminders_off.put("almaz", ())) == ""
+  expect refusal("zed", :admin, db => db.reminders_off.put("almaz", ())).contains("reminders")
+  expect refusal("zed", :admin, before: before, db => db.reminders_off.remove("hana"))
+    .contains("reminders")
+}
+
 test "an account isn't listed as disabled unless it is" {
   expect refusal("zed", :admin, db => db.disabled.put("hana", ())).contains("disabled accounts")
 }

@@ -68,6 +68,7 @@ pub view Shell(children: view()) in Layout {
           view label() {
             <Avatar name={@name}/><span class="wide-only">{@name}</span>
           }
+          <menus.MenuLink href="/account">"Email reminders"</menus.MenuLink>
           <menus.MenuLink href="/account">"Change password"</menus.MenuLink>
           <menus.MenuItem on.click={Server.sign_out("/")}>"Sign out"</menus.MenuItem>
         </menus.Menu>
