@@ -297,7 +297,7 @@ fn set_up_users(name: Str) -> Customer {
   Customer {
     people: [user] + others,
     staff: [copy admin, copy clerk],  // They may see every user's data.
-    staff_only: ["/_calls/people/*"]
+    staff_only: ["/_calls/people/*", "/_calls/mail_trouble/*"]
       + ["overview", "time_zones", "update", "name_leader", "close_circle"].map(
         call => "/_calls/parish/{call}"
       ),

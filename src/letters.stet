@@ -199,6 +199,7 @@ fn write_now(letter: Letter) -> Mail? {
 }
 
 fn record(edit db: State, edit tx: Tx, letter: Letter, outcome: Outcome) {
+  if outcome is :sent { db.last_mail_at = tx.now }
   :asked(asker) = letter.news else return
   if outcome is :sent {
     db.request_mailed_on.put((asker, letter.circle_id), db.today(tx.now))

@@ -19,10 +19,13 @@ pub data Mail {
   can_be_turned_off: Bool = false,
 }
 
+pub const time_to_try = 72h
+
 // A job's owner is the household that it mails, so each gets one mail at a time. Run a queue at the
 // pace `:exact`, under which one address's failures don't slow the rest.
 pub const retries: jobs.Options = jobs.Options {
   waits: [1m, 10m],
+  give_up: :after(time_to_try),
   max_concurrent: 16,
   max_concurrent_per_owner: 1,
 }

@@ -87,6 +87,7 @@ fn write_now(id: Text) -> (Digest, Mail)? {
 fn record(edit db: State, edit tx: Tx, id: Text, sent: Digest?) {
   due = sent else return
   due.record(edit db)
+  db.last_mail_at = tx.now
 
   // A change that came while the mail was going added no job, since there was this one.
   if digest.due_to(db, id, db.clock(tx.now)) is not none { Reminders {}.add(edit tx, id, id) }

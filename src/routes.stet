@@ -10,6 +10,7 @@ import ./dates
 import ./households
 import ./letters
 import ./listing
+import ./mail_trouble
 import ./matching
 import ./notices
 import ./parish
@@ -35,6 +36,7 @@ pub fn add(edit router: backend.Router) {
   dates.add_routes(edit router)
   households.add_routes(edit router)
   listing.add_routes(edit router)
+  mail_trouble.add_routes(edit router)
   matching.add_routes(edit router)
   notices.add_routes(edit router)
   parish.add_routes(edit router)

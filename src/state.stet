@@ -45,6 +45,7 @@ pub type State {
   pub request_mailed_on: store.Table<(Text, Text), Date> = store.Table(),
   pub told: store.Table<(Text, Text, Date), Told> = store.Table(),
   pub reminders_off: store.Table<Text, ()> = store.Table(),  // by user id
+  pub last_mail_at: Moment = Moment.epoch(),  // when a letter or a digest last went
 }
 
 pub State is store.Tables
@@ -89,6 +90,7 @@ pub State is saved_state.Stored {
       request_mailed_on: _,
       told: _,
       reminders_off: _,
+      last_mail_at: _,
     } = after
 
     clock = before.clock(tx.now)

@@ -5,6 +5,7 @@ import extra/data_table
 import widgets/dialog
 import widgets/menus
 import widgets/toasts
+import ../../src/mail_trouble
 import ../../src/parish { Candidate, CircleRow, SeekerRow, Settings }
 import ./layout { Field, Shell }
 import ./profile_forms { confirm_closing }
@@ -12,12 +13,18 @@ import ./profile_forms { confirm_closing }
 view ParishScreen() at "/parish" in Shell {
   live overview = await Server.parish.overview()
   live zones = await Server.parish.time_zones()
+  live failing_mail = await Server.mail_trouble.failing()
 
   <title>"The parish"</title>
   <header>
     <h1>{@overview.parish.name}</h1>
     <a class="button" href="/people">"Accounts and roles"</a>
   </header>
+  if @failing_mail > 0 {
+    <p class="alert warning">
+      "Email has been failing for over an hour. {@failing_mail.with_noun("email hasn't", "emails haven't")} gone, so people may be missing requests and reminders. Whoever runs the server can find the reason in its log."
+    </p>
+  }
   if @overview.parish.time_zone == "UTC" {
     <p class="notice">
       "Set the parish's time zone below, so that each gathering begins by your own clocks."

@@ -1,0 +1,79 @@
+import test_tabs { css }
+import server/scenarios { Behavior, PeerResponse, kill, set_peer, set_peer_behavior, start, wait }
+import ./account { signed_in }
+import ./asking { ask_to_join }
+import ./households { home, newcomer }
+import ./mail_trouble
+import ./main { play }
+import ./outbox { Inbox, gist, mikael, readers, reorder, skip_to }
+import ./roster { member_id }
+
+fn failing_now() -> Int { signed_in("admin").send(Server.mail_trouble.failing()) }
+
+test "after an outage only what's still true is sent, and the office is warned meanwhile"
+    with scenarios, test_tabs {
+  set_time_limit(120s)
+  play(() => {
+    circle = mikael()
+    (hana, yonas) = (newcomer(home("Hana", 3, 30)), newcomer(home("Yonas", 1, 30)))
+    var inbox = Inbox()
+    skip_to("03-11T12:00")
+    set_peer("smtp", :down)
+    skip_to("03-12T09:00")
+    wait(55m)
+    expect failing_now() == 0
+
+    skip_to("03-12T12:00")
+    for asker in [hana, yonas] { ask_to_join(asker, "Mikael") }
+    hana.send(Server.asking.withdraw(circle.id))
+    wait(2h)
+    office = signed_in("admin").open_tab("/parish")
+    expect office.has_text(css(".alert"), "Email has been failing for over an hour. 2 emails")
+
+    skip_to("03-13T10:00")
+    reorder(circle.chaltu, ["Bekele", "Almaz", "Chaltu"])
+    kill()
+    start([])
+    skip_to("03-13T12:00")
+    set_peer("smtp", :ok)
+    expect gist(inbox.after()) == [
+      "bekele: News of Mikael: Friday 2 April 2027 (Megabit 24)\nBekele hosts. It starts at 16:00. It's your turn to host. Expect 6 guests.",
+      "chaltu: Yonas, 1 person in Takoma, asks to join Mikael.",
+    ]
+    expect office.count(css(".alert")) == 0
+    office.close()  // After a restart a tab polls, which a long jump of the clock piles up.
+    expect inbox.after(8h).is_empty()
+  })
+}
+
+test "a letter is tried for three days, and the warning lasts until another mail goes"
+    with scenarios {
+  (outage, expected) = each((71h, 1), (74h, 0))
+  play(() => {
+    circle = mikael()
+    var inbox = Inbox()
+    set_peer("smtp", :down)
+    circle.chaltu.send(Server.roster.remove(member_id(circle.chaltu, "Almaz")))
+    wait(outage)
+    expect failing_now() == 1
+    set_peer("smtp", :ok)
+    expect inbox.after().size == expected and failing_now() == 1 - expected
+
+    circle.chaltu.send(Server.roster.remove(member_id(circle.chaltu, "Bekele")))
+    expect readers(inbox.after()) == ["bekele"] and failing_now() == 0
+  })
+}
+
+test "an address that's refused is tried again, and holds up no other" with scenarios {
+  response: PeerResponse = each(:status(550), :status(450))
+  play(() => {
+    _ = mikael()
+    var inbox = Inbox()
+    set_peer_behavior("smtp", Behavior { response, path: "almaz@example.com" })
+    skip_to("03-30T09:00")
+    expect readers(inbox.after()) == ["bekele", "chaltu"]
+    expect inbox.after(2h).is_empty() and failing_now() == 1
+    set_peer_behavior("smtp", Behavior { path: "almaz@example.com" })
+    expect readers(inbox.after()) == ["almaz"] and failing_now() == 0
+  })
+}
