@@ -16,6 +16,7 @@ pub data Item {
   date: Date,
   word: Word,
   corrects: Word?,
+  is_in_doubt: Bool,
   is_members_reminder: Bool,
   is_hosts_reminder: Bool,
   is_next: Bool,  // whether it's the circle's next gathering
@@ -25,7 +26,7 @@ pub data Item {
 }
 
 fn Item.is_due(self) -> Bool {
-  @corrects is not none or @is_members_reminder or not @for_hosts.is_empty()
+  @corrects is not none or @is_in_doubt or @is_members_reminder or not @for_hosts.is_empty()
 }
 
 // `reader_id` is a household's. The items are in the order of their dates.
@@ -97,7 +98,16 @@ fn Reader.item(self, db: State, date: Date) -> Item? {
   is_members_reminder =
     word is :on(_) and not told.was_reminded and is_within(members_days_ahead, date, @clock)
   is_next = @circle.dates.first() == date
-  Item { date, word, corrects, is_members_reminder, is_hosts_reminder, is_next, for_hosts }
+  Item {
+    date,
+    word,
+    corrects,
+    is_in_doubt: told.is_in_doubt,
+    is_members_reminder,
+    is_hosts_reminder,
+    is_next,
+    for_hosts,
+  }
 }
 
 // Whether 09:00 has come on the day that's this many before the date.
@@ -106,15 +116,34 @@ fn is_within(days: Int, date: Date, clock: LocalTime) -> Bool {
   days_left < days or (days_left == days and clock.time.hour >= reminders_hour)
 }
 
+// Call this just before the relay has the mail, and again with false if it's refused. If the server
+// stops in between, each date is mailed again, even if the news has been undone by then.
+pub fn Digest.set_may_have_gone(self, edit db: State, may_have_gone: Bool) {
+  for item in @items {
+    var told = db.told_of(@circle_id, @reader_id, item.date)
+    told.is_in_doubt = may_have_gone or item.is_in_doubt
+    db.told.put((@circle_id, @reader_id, item.date), told)
+  }
+}
+
 // Call this once the mail has gone.
 pub fn Digest.record(self, edit db: State) {
   for item in @items {
     told = db.told_of(@circle_id, @reader_id, item.date)
     was_reminded = told.was_reminded or item.is_members_reminder
-    db.told.put((@circle_id, @reader_id, item.date), Told { ..told, last_word: item.word, was_reminded })
+    db.told.put((@circle_id, @reader_id, item.date), Told {
+      ..told,
+      last_word: item.word,
+      is_in_doubt: false,
+      was_reminded,
+    })
+
     for id in item.for_hosts {
       hosts_at = item.word.hosts_at(id)
-      db.told.put((@circle_id, id, item.date), Told { ..db.told_of(@circle_id, id, item.date), hosts_at })
+      db.told.put((@circle_id, id, item.date), Told {
+        ..db.told_of(@circle_id, id, item.date),
+        hosts_at,
+      })
     }
   }
 }

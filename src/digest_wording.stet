@@ -34,12 +34,25 @@ pub fn write(db: State, due: Digest, today: Date) -> Mail {
     paragraphs.push("No other gathering is planned yet.")
   }
 
-  Mail { account_id: due.account_id, circle_name, subject: subject(due), paragraphs, can_be_turned_off: true }
+  if due.items.any(it => it.is_in_doubt) {
+    paragraphs.push("If an earlier email said something else, go by this one.")
+  }
+
+  Mail {
+    account_id: due.account_id,
+    circle_name,
+    subject: subject(due),
+    paragraphs,
+    can_be_turned_off: true,
+  }
 }
 
 fn subject(due: Digest) -> Text {
   if due.items.any(it => it.corrects is not none) { return "A change of plan" }
-  if due.items.any(it => it.for_hosts.any(id => id != due.reader_id)) { return "Please pass this on" }
+  if due.items.any(it => it.for_hosts.any(id => id != due.reader_id)) {
+    return "Please pass this on"
+  }
+
   if due.items.any(it => it.is_hosts_reminder) { "Your turn to host" } else { "A reminder" }
 }
 
@@ -48,8 +61,16 @@ fn about_plan(db: State, due: Digest, item: Item, plan: Plan, this: Str) -> List
   earlier = if item.corrects is some(:on(it)) { it } else { plan }
   starts_at = mail_wording.time_of_day(plan.starts_at)
   var sentences: List<Text> = [
-    if earlier.host_id == plan.host_id { "{host.name} hosts." } else { "{this} is now {host.name}'s." },
-    if earlier.starts_at == plan.starts_at { "It starts at {starts_at}." } else { "It now starts at {starts_at}." },
+    if earlier.host_id == plan.host_id {
+      "{host.name} hosts."
+    } else {
+      "{this} is now {host.name}'s."
+    },
+    if earlier.starts_at == plan.starts_at {
+      "It starts at {starts_at}."
+    } else {
+      "It now starts at {starts_at}."
+    },
   ]
 
   if plan.host_id == due.reader_id {

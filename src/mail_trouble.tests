@@ -1,3 +1,4 @@
+import tasks
 import test_tabs { css }
 import server/scenarios { Behavior, PeerResponse, kill, set_peer, set_peer_behavior, start, wait }
 import ./account { signed_in }
@@ -5,7 +6,8 @@ import ./asking { ask_to_join }
 import ./households { home, newcomer }
 import ./mail_trouble
 import ./main { play }
-import ./outbox { Inbox, gist, mikael, readers, reorder, skip_to }
+import ./outbox { Inbox, gist, mikael, readers, reorder, skip_to, start_at }
+import ./people { disable }
 import ./roster { member_id }
 
 fn failing_now() -> Int { signed_in("admin").send(Server.mail_trouble.failing()) }
@@ -75,5 +77,67 @@ test "an address that's refused is tried again, and holds up no other" with scen
     expect inbox.after(2h).is_empty() and failing_now() == 1
     set_peer_behavior("smtp", Behavior { path: "almaz@example.com" })
     expect readers(inbox.after()) == ["almaz"] and failing_now() == 0
+  })
+}
+
+// ## Mail that was just going
+
+test "news that may have arrived is corrected, and news that was refused isn't" with scenarios {
+  (response, expected): (PeerResponse, List<Text>) =
+    each((:drop, ["almaz", "bekele"]), (:status(451), ["bekele"]), (:status(554), ["bekele"]))
+  play(() => {
+    circle = mikael()
+    set_peer("smtp", response)
+    skip_to("03-12T09:00")
+    wait(30s)
+    reorder(circle.chaltu, ["Bekele", "Almaz", "Chaltu"])
+    set_peer("smtp", :ok)
+    var inbox = Inbox()
+    expect readers(inbox.after()) == expected
+  })
+}
+
+test "changes that several people make while a mail is going are corrected after it"
+    with scenarios {
+  play(() => {
+    circle = mikael()
+    var inbox = Inbox()
+    set_peer("smtp", :slow(20s))
+    skip_to("03-30T09:00")
+    wait(5s)
+    _ = tasks.all(
+      () => circle.almaz.send(Server.roster.leave(circle.id)),
+      () => start_at(circle.chaltu, 15),
+      () => disable("bekele"),
+    )
+
+    mailed = inbox.after(1m)
+    expect readers(mailed) == ["almaz", "bekele", "chaltu", "chaltu"]
+    expect mailed[3].text.contains("is now Bekele's. It now starts at 15:00. Please pass this on")
+    expect inbox.after().is_empty()
+  })
+}
+
+test "whatever fails, each mail arrives, and only one that was just going is repeated"
+    with scenarios {
+  set_time_limit(5m)
+  play(() => {
+    circle = mikael()
+    var inbox = Inbox()
+    skip_to("03-12T08:59")
+    wait(58s)
+    removal = Server.roster.remove(member_id(circle.chaltu, "Bekele"))
+    simulate(() => {
+      _ = circle.chaltu.post_call(removal)
+      wait(4s)
+    })
+
+    _ = circle.chaltu.post_call(removal)
+    mailed = readers(inbox.after(30m))
+    expect ["almaz", "bekele"].all(name => 1 <= mailed.count(it => it == name) <= 2)
+    expect not mailed.has("chaltu")
+    kill()
+    start([])
+    expect inbox.after().is_empty()
   })
 }

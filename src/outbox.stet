@@ -56,7 +56,9 @@ fn address_of(account_id: Str) -> smtp.Address {
 // A name may hold a line break, which a subject can't.
 fn on_one_line(text: Str) -> Text {
   var line = ""
-  for char in text.chars { line.push_char(if char < ' ' or char == '\u{7f}' { ' ' } else { char }) }
+  for char in text.chars {
+    line.push_char(if char < ' ' or char == '\u{7f}' { ' ' } else { char })
+  }
 
   line
 }

@@ -2,7 +2,6 @@
 import calls { Edit, Seen }
 import time
 import tzdata
-import zone
 import server/scenarios { Checkpoint, TestClient, checkpoint, move_clock, wait }
 import ./account { signed_in }
 import ./answering { welcomed_by }

@@ -3,6 +3,7 @@
 import time { Date }
 import zone { LocalTime }
 import server/jobs
+import server/rules
 import server/saved_state { Tx }
 import ./digest { Digest }
 import ./digest_wording
@@ -72,8 +73,25 @@ pub fn send_all() {
 
 fn send(job: jobs.Job<Text>) -> Digest? {
   (due, mail) = try write_now(job.value)
-  outbox.send(mail, () => write_now(job.value)?.0 == due)
+  var was_begun = false
+  outbox.send(mail, () => {
+    was_begun = database.change(rules.no_caller(), (db, tx) => begin_if_due(edit db, due, tx.now))
+    was_begun
+  }) catch e {
+    if was_begun and e.had_no_effect() {
+      database.change(rules.no_caller(), (db, _) => due.set_may_have_gone(edit db, false))
+    }
+
+    fail e
+  }
+
   due
+}
+
+fn begin_if_due(edit db: State, due: Digest, now: Moment) -> Bool {
+  if digest.due_to(db, due.reader_id, db.clock(now)) != due { return false }
+  due.set_may_have_gone(edit db, true)
+  true
 }
 
 fn write_now(id: Text) -> (Digest, Mail)? {

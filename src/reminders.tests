@@ -3,7 +3,7 @@ import server/scenarios { TestClient, kill, set_peer, start, stored_rows, wait }
 import ./account { signed_in }
 import ./answering { seen_applicant, welcomed_by }
 import ./asking { ask_to_join }
-import ./circle { day }
+import ./circle { Circle, day }
 import ./dates
 import ./households { home }
 import ./listing
@@ -11,6 +11,7 @@ import ./main { play }
 import ./outbox { Inbox, Received, gist, mikael, readers, reorder, skip_to, start_at }
 import ./people { disable, enable }
 import ./roster { member_id }
+import ./state { small_parish }
 
 const april_2 = "News of Mikael: Friday 2 April 2027 (Megabit 24)\n"
 const at_almazs = "Almaz hosts. It starts at 16:00."
@@ -349,4 +350,23 @@ test "a reminder says where to turn them off, and turning them on brings what wa
     tab.click(switch)
     expect gist(inbox.after()) == ["almaz: {april_2}Almaz hosts. It now starts at 15:00. {yours}"]
   })
+}
+
+// ## The last moment
+
+test "a digest is held back if anything in it has changed since it was written" {
+  var db = small_parish()
+  db.circles.put("1", Circle { ..db.circle("1"), dates: [day("2027-03-03")] })
+  now = day("2027-03-02").start_of_day()
+  due = digest.due_to(db, "b", db.clock(now)) else panic("nothing is due")
+  change = each(0..5)
+  match change {
+    1 => db.disabled.put("bekele", ())
+    2 => db.reminders_off.put("bekele", ())
+    3 => db.circles.put("1", db.circle("1").without_member("b"))
+    4 => db.circles.put("1", db.circle("1").with_order(["b", "a"]))
+    else => {}
+  }
+
+  expect begin_if_due(edit db, due, now) == (change == 0)
 }

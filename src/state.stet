@@ -45,7 +45,7 @@ pub type State {
   pub request_mailed_on: store.Table<(Text, Text), Date> = store.Table(),
   pub told: store.Table<(Text, Text, Date), Told> = store.Table(),
   pub reminders_off: store.Table<Text, ()> = store.Table(),  // by user id
-  pub last_mail_at: Moment = Moment.epoch(),  // when a letter or a digest last went
+  pub last_mail_at: Moment = Moment.epoch(),                 // when a letter or a digest last went
 }
 
 pub State is store.Tables

@@ -8,7 +8,8 @@ pub data Plan { starts_at: TimeOfDay, host_id: Text }
 pub type Word = on(Plan) | off
 
 pub data Told {
-  last_word: Word? = none,  // in a mail to their own address
+  last_word: Word? = none,     // in a mail to their own address
+  is_in_doubt: Bool = false,   // A later mail may have arrived, though the relay never said so.
   was_reminded: Bool = false,  // by the reminder that every member gets
 
   // The starting time that they have, from the host's reminder until they're told that they don't

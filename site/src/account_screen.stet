@@ -46,7 +46,11 @@ view ReminderSwitch(saved: Bool) {
 
   <div class="card form-card stack">
     <label>
-      <input type="checkbox" checked={@is_on} on.change={Server.account.set_gets_reminders(checked)}/>
+      <input
+        type="checkbox"
+        checked={@is_on}
+        on.change={Server.account.set_gets_reminders(checked)}
+      />
       "Email me reminders and corrections"
     </label>
     <p class="muted">
