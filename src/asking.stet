@@ -46,6 +46,12 @@ export mutation ask(user: User, edit db: State, now: Now, circle_id: Text, note:
 }
 
 pub fn check_is_unattached(db: State, household_id: Str) {
+  claim if succeeds {
+    brief.has_no_circle(db, household_id) and every circle_id: Text {
+      db.requests.row((household_id, circle_id))?.status != :waiting
+    }
+  }
+
   if db.circle_of(household_id) is not none { fail calls.invalid("You're already in a circle.") }
   if db.waiting_request(household_id) is not none {
     fail calls.invalid("You're already waiting for an answer. Withdraw that request first.")

@@ -6,6 +6,7 @@ import server/store
 import ./circle { Circle, Turn }
 import ./household { Household, HouseholdIndexes }
 import ./state { State }
+import ./told { Word }
 
 pub spec fn owns(db: State, account_id: Str, household_id: Str) -> Bool {
   db.households.row(household_id) is some(household) and household.account_id == account_id
@@ -207,4 +208,44 @@ pub spec fn may_see_address(db: State, account_id: Str, household_id: Text) -> B
       and circle.members.has(household_id)
       and circle.members.any(id => owns(db, account_id, id))
   }
+}
+
+// ## Mail
+
+pub spec fn may_mail(db: State, account_id: Text, household_id: Text) -> Bool {
+  owns(db, account_id, household_id) and db.disabled.row(account_id) is none
+}
+
+pub spec fn may_remind(db: State, account_id: Text, household_id: Text, circle_id: Text) -> Bool {
+  may_mail(db, account_id, household_id)
+    and db.reminders_off.row(account_id) is none
+    and db.circles.row(circle_id) is some(circle)
+    and circle.members.has(household_id)
+}
+
+pub spec fn is_true_word(word: Word, date: Date, circle: Circle, clock: LocalTime) -> Bool {
+  turn = coming_dates(circle, clock).find(date) else return word is :off
+  word is :on(plan)
+    and plan.starts_at == circle.profile.starts_at
+    and plan.host_id == coming_host(circle, clock, turn)
+}
+
+// Whether the date has passed, or its gathering has begun.
+pub spec fn is_over(circle: Circle, date: Date, clock: LocalTime) -> Bool {
+  not coming_dates(circle, clock).has(date)
+    and (date < clock.date or (date == clock.date and todays_host(circle, clock) is not none))
+}
+
+// Whether the last word that this household had of a date is wrong, and the date isn't over.
+pub spec fn is_misinformed(
+  db: State,
+  circle_id: Text,
+  household_id: Text,
+  date: Date,
+  clock: LocalTime,
+) -> Bool {
+  db.circles.row(circle_id) is some(circle)
+    and not is_over(circle, date, clock)
+    and db.told.row((circle_id, household_id, date))?.last_word is some(word)
+    and not is_true_word(word, date, circle, clock)
 }

@@ -30,7 +30,13 @@ export mutation move(user: User, edit db: State, now: Now, circle_id: Text, from
   others = dates_without(place.circle, from)
   check_is_coming(place, to)
   if others.has(to) { fail calls.invalid("The circle already meets on that day.") }
-  db.circles.put(circle_id, with_dates(place, others + [to]))
+  moved = with_dates(place, others + [to])
+  prove moved.held == place.circle.held
+  prove every date in moved.dates {
+    (place.clock.date, place.clock.time) < (date, moved.profile.starts_at)
+  }
+
+  db.circles.put(circle_id, moved)
 }
 
 export mutation cancel(user: User, edit db: State, now: Now, circle_id: Text, date: Date) {

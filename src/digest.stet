@@ -3,6 +3,7 @@
 // correction, and one that's undone leaves nothing to send.
 import time { Date }
 import zone { LocalTime }
+import ./brief
 import ./circle { Circle }
 import ./state { State }
 import ./told { Plan, Told, Word }
@@ -33,6 +34,27 @@ fn Item.is_due(self) -> Bool {
 pub data Digest { circle_id: Text, reader_id: Text, account_id: Text, items: List<Item> }
 
 pub fn due_to(db: State, reader_id: Text, clock: LocalTime) -> Digest? {
+  // It's only for a member who isn't disabled and wants it, and what it says of each date is true.
+  claim if result is some(due) {
+    due.reader_id == reader_id and brief.may_remind(db, due.account_id, reader_id, due.circle_id)
+  }
+
+  claim if result is some(due) and db.circles.row(due.circle_id) is some(circle) {
+    due.items.all(it => brief.is_true_word(it.word, it.date, circle, clock))
+  }
+
+  // Such a member isn't left with the wrong date, time or host.
+  claim every account: Text {
+    every circle: Text {
+      every date: Date {
+        if brief.may_remind(db, account, reader_id, circle)
+            and brief.is_misinformed(db, circle, reader_id, date, clock) {
+          result is some(due) and due.items.any(it => it.date == date)
+        }
+      }
+    }
+  }
+
   account_id = try db.account_to_mail(reader_id)
   if db.reminders_off.has(account_id) { return none }
   (circle_id, saved) = try db.circle_of(reader_id)
@@ -43,6 +65,16 @@ pub fn due_to(db: State, reader_id: Text, clock: LocalTime) -> Digest? {
 
   reader = Reader { id: reader_id, hears_for, circle_id, circle: saved.as_of(clock), clock }
   known = reader.dates(db).filter_map(date => reader.item(db, date))
+  prove known.all(it => brief.is_true_word(it.word, it.date, saved, clock))
+  prove every date: Date {
+    if brief.is_misinformed(db, circle_id, reader_id, date, clock) {
+      reader.dates(db).has(date)
+        and reader.item(db, date) is some(it)
+        and it.is_due()
+        and known.has(it)
+    }
+  }
+
   is_one_off = known.any(it => it.is_due() and it.word is :off)
   items = known.filter(it => it.is_due() or (it.is_next and is_one_off))
   if items.is_empty() { return none }
@@ -59,25 +91,57 @@ data Reader {
 
 // Each date that there could be something to say of.
 fn Reader.dates(self, db: State) -> List<Date> {
-  var dates = Set.of(@circle.dates.filter(date => is_within(hosts_days_ahead, date, @clock)))
-  if @circle.dates.first() is some(next) { dates.add(next) }
-  for id in @hears_for {
-    for key in db.told.all().under((@circle_id, id)).keys() { dates.add(key.2) }
+  claim every date: Date {
+    if @hears_for.has(@id) and db.told.row((@circle_id, @id, date)) is not none { result.has(date) }
   }
 
-  dates.keys().sorted()
+  next = @circle.dates.first()
+  near = @circle.dates.filter(date => date == next or is_within(hosts_days_ahead, date, @clock))
+  mailed = @hears_for.flat_map(id => dates_told(db, @circle_id, id))
+  Set.of(near + mailed).keys().sorted()
+}
+
+fn dates_told(db: State, circle_id: Text, id: Text) -> List<Date> {
+  claim every date: Date {
+    if db.told.row((circle_id, id, date)) is not none { result.has(date) }
+  }
+
+  keys = db.told.all().under((circle_id, id)).keys()
+  prove every date: Date {
+    if db.told.row((circle_id, id, date)) is not none { keys.has((circle_id, id, date)) }
+  }
+
+  keys.map(key => key.2)
 }
 
 // Returns none once it's too late to say anything of the date.
 fn Reader.word_on(self, date: Date) -> Word? {
+  claim every saved: Circle {
+    if @circle == saved.as_of(@clock) {
+      match result {
+        some(word) => brief.is_true_word(word, date, saved, @clock)
+        none => brief.is_over(saved, date, @clock)
+      }
+    }
+  }
+
   if @circle.dates.find(date) is some(turn) {
     return :on(Plan { starts_at: @circle.profile.starts_at, host_id: @circle.rotation.host(turn) })
   }
 
-  if date < @clock.date or @circle.held_on(date) is not none { none } else { :off }
+  was_held_today = date == @clock.date and @circle.held_on(date) is not none
+  if date < @clock.date or was_held_today { none } else { :off }
 }
 
 fn Reader.item(self, db: State, date: Date) -> Item? {
+  claim result?.word == @word_on(date)
+  claim if result is some(it) {
+    it.date == date
+      and if db.told.row((@circle_id, @id, date))?.last_word is some(earlier) {
+        earlier == it.word or it.corrects is not none
+      }
+  }
+
   word = try @word_on(date)
   told = db.told_of(@circle_id, @id, date)
   var corrects = if told.last_word != word { told.last_word } else { none }

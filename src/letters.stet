@@ -4,7 +4,9 @@
 import json { Json }
 import zone { LocalTime }
 import server/jobs
+import server/private_rows
 import server/saved_state { Tx }
+import ./brief
 import ./circle { Circle, CircleName }
 import ./mail_wording
 import ./matching
@@ -97,6 +99,14 @@ fn about_circles(before: State, after: State, user_id: Str) -> List<Letter> {
 
 // Returns none if it's no longer true, or its reader is disabled.
 pub fn write(db: State, letter: Letter, clock: LocalTime) -> Mail? {
+  claim if result is some(mail) { brief.may_mail(db, mail.account_id, letter.to) }
+
+  // Only a circle's leader hears who is asking, and only while they wait.
+  claim if result is not none and letter.news is :asked(by) {
+    db.circles.row(letter.circle_id)?.leader_id == letter.to
+      and db.requests.row((by, letter.circle_id))?.status == :waiting
+  }
+
   account_id = try db.account_to_mail(letter.to)
   circle = db.circles.get(letter.circle_id).map(it => it.as_of(clock))
   circle_name = circle?.profile.name else letter.circle_name
@@ -188,6 +198,8 @@ pub fn send_all() {
 type Outcome = sent | dropped
 
 fn send(job: jobs.Job<Letter>) -> Outcome {
+  claim never uses private_rows.read_as
+
   mail = write_now(job.value) else return :dropped
   outbox.send(mail, () => write_now(job.value) == mail)
   :sent

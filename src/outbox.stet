@@ -32,6 +32,11 @@ pub const retries: jobs.Options = jobs.Options {
 
 // Makes one try. `is_still_true` is asked at the last moment, since a relay may be slow to start.
 pub fn send(written: Mail, is_still_true: fn() -> Bool fails Error) {
+  // Nobody is copied, so a mail's headers show no other person's address.
+  claim before mail.try_send_smtp_if(_, _, sent, _, _, _) {
+    sent.to.size == 1 and sent.cc.is_empty() and sent.bcc.is_empty() and sent.reply_to.is_empty()
+  }
+
   mailer = mail_settings.mailer()
   message = smtp.Mail {
     sender: smtp.Mailbox { name: "", address: mailer.sender },

@@ -4,11 +4,14 @@ import time
 import tzdata
 import server/scenarios { Checkpoint, TestClient, checkpoint, move_clock, wait }
 import ./account { signed_in }
-import ./answering { welcomed_by }
+import ./answering { seen_applicant, welcomed_by }
+import ./asking { ask_to_join }
 import ./circle { Profile, clock_at, day, profile_of }
 import ./circles { circle_of, founder, id_of_own_circle }
 import ./dates
-import ./households { home }
+import ./households { home, newcomer }
+import ./listing
+import ./main { play }
 import ./parish { Settings }
 import ./roster { member_id, order_of }
 
@@ -78,3 +81,35 @@ pub fn gist(mails: [Received]) -> List<Text> {
 }
 
 pub fn readers(mails: [Received]) -> List<Text> { mails.map(it => copy it.to) }
+
+test "no kind of mail has an address, a phone number, a note or another's email address"
+    with scenarios {
+  play(() => {
+    circle = mikael()
+    (almaz, chaltu) = (circle.almaz, circle.chaltu)
+    (hana, yonas) = (newcomer(home("Hana", 3, 30)), newcomer(home("Yonas", 1, 30)))
+    since = checkpoint()
+    for asker in [hana, yonas] { ask_to_join(asker, "Mikael", "A private note") }
+    wait(5s)
+    chaltu.send(Server.answering.welcome(seen_applicant(chaltu, "Hana")))
+    chaltu.send(Server.answering.decline(seen_applicant(chaltu, "Yonas"), "Not yet"))
+    chaltu.send(Server.listing.add(circle.id, true, home("Tsehay", 1, 30)))
+    skip_to("03-30T09:00")
+    wait(5s)
+    reorder(chaltu, ["Tsehay", "Almaz", "Bekele", "Chaltu", "Hana"])
+    wait(5m)
+    chaltu.send(Server.roster.remove(member_id(chaltu, "Hana")))
+    chaltu.send(Server.roster.hand_over(member_id(chaltu, "Almaz")))
+    wait(5s)
+    almaz.send(Server.roster.close(circle.id))
+    wait(5s)
+
+    mails = since.outgoing_calls("MAIL")
+    expect mails.size == 16 and mails.any(it => it.contains("Tsehay"))
+    for it in mails {
+      expect not ["Street", "555-0100", "private note"].any(secret => it.contains(secret))
+      names = ["admin", "almaz", "bekele", "chaltu", "hana", "yonas"]
+      expect names.count(name => it.contains("{name}@example.com")) == 1
+    }
+  })
+}

@@ -3,8 +3,10 @@
 import time { Date }
 import zone { LocalTime }
 import server/jobs
+import server/private_rows
 import server/rules
 import server/saved_state { Tx }
+import ./brief
 import ./digest { Digest }
 import ./digest_wording
 import ./outbox { Mail }
@@ -72,6 +74,8 @@ pub fn send_all() {
 }
 
 fn send(job: jobs.Job<Text>) -> Digest? {
+  claim never uses private_rows.read_as
+
   (due, mail) = try write_now(job.value)
   var was_begun = false
   outbox.send(mail, () => {
@@ -89,6 +93,10 @@ fn send(job: jobs.Job<Text>) -> Digest? {
 }
 
 fn begin_if_due(edit db: State, due: Digest, now: Moment) -> Bool {
+  claim if result {
+    brief.may_remind(old db, due.account_id, due.reader_id, due.circle_id)
+  }
+
   if digest.due_to(db, due.reader_id, db.clock(now)) != due { return false }
   due.set_may_have_gone(edit db, true)
   true
