@@ -170,9 +170,9 @@ fn tell_of_decline(db: State, letter: Letter, circle_name: Str) -> Words? {
   again_on = mail_wording.both_calendars(matching.day_to_ask_again(day))
   paragraphs.push(
     if db.circles.has(letter.circle_id) {
-      "You can ask {circle_name} again on {again_on}, and any other circle now."
+      "You can ask {circle_name} again on {again_on}."
     } else {
-      "{circle_name} has since closed. You can ask any other circle now."
+      "{circle_name} has since closed."
     }
   )
 

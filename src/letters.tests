@@ -42,7 +42,7 @@ test "a request mails the leader, and its answer mails the newcomer" with scenar
     seen = seen_applicant(circle.chaltu, "Yonas")
     circle.chaltu.send(Server.answering.decline(seen, "Try us after Fasika"))
     expect gist(inbox.after()) == [
-      "yonas: Your request to join Mikael was declined. The leader replied:\nTry us after Fasika You can ask Mikael again on Wednesday 31 March 2027 (Megabit 22), and any other circle now.",
+      "yonas: Your request to join Mikael was declined. The leader replied:\nTry us after Fasika You can ask Mikael again on Wednesday 31 March 2027 (Megabit 22).",
     ]
   })
 }
@@ -174,9 +174,8 @@ test "a decline that goes after its circle has closed gives no day to ask again"
     dawit.send(Server.answering.decline(seen_applicant(dawit, "Yonas"), ""))
     dawit.send(Server.roster.close(circle_of(dawit).id))
     set_peer("smtp", :ok)
-    expect gist(inbox.after()) == [
-      "yonas: Your request to join Gabriel was declined. Gabriel has since closed. You can ask any other circle now.",
-    ]
+    expect gist(inbox.after())
+      == ["yonas: Your request to join Gabriel was declined. Gabriel has since closed."]
   })
 }
 
