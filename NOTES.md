@@ -81,6 +81,6 @@ Who may see and do what:
 - A person's reminders and corrections that are due together go in one mail. They're looked for every five minutes, and at once after a change to a circle whose gathering is about to begin.
 - Reminders and corrections are on until their owner turns them off, under Your account. Turning them on again brings those that are due then.
 - A disabled account gets none of this mail. Once it's enabled, it gets only the reminders and corrections that are due then.
-- Mail that fails is tried again at least every ten minutes, for three days, and a reminder or correction for as long as it's due. It's written afresh for each try, and dropped if it's no longer true. A request's goes to whoever leads by then.
+- Mail that fails is tried again at least every ten minutes, for three days, and a reminder or correction for as long as it's due. It's written afresh for each try, and dropped if it's no longer true. A request's goes to whoever leads by then, unless the leader that it was for has been disabled.
 - A restart, or a relay that doesn't confirm, may repeat a mail that was just being sent. Such a mail counts as one that may have arrived, so it's corrected too.
 - The office's overview warns while any of this mail has been failing for over an hour, even to one address. If one is given up, the warning stays until another has gone. Codes to join and links to choose a password aren't counted.

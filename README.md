@@ -1,6 +1,6 @@
 # A Place in a Mahber
 
-A web app for an Ethiopian Orthodox parish. It shows a newcomer the fellowship circles that they'd fit into, and when they'd likely first host. They ask to join, and the circle's leader welcomes or declines them. Members see each gathering's host and address, with its date in both calendars. NOTES.md has the rules.
+A web app for an Ethiopian Orthodox parish. It shows a newcomer the fellowship circles that they'd fit into, and when they'd likely first host. They ask to join, and the circle's leader welcomes or declines them. Members see each gathering's host and address, with its date in both calendars. It emails people about requests, answers and their turns to host. NOTES.md has the rules.
 
 The feast days, in share/ethiopian.stet, haven't been checked against a church calendar.
 
@@ -10,7 +10,7 @@ The feast days, in share/ethiopian.stet, haven't been checked against a church c
 
 That needs Node 22.15 or later, and some tests need Chromium. Anyone can create an account with a mailed code, and `stet run` prints the mail. Sign in as the admin, set the time zone under Parish, and make someone a leader under Accounts and roles. They can then start a circle. Admins can demote or disable each other.
 
-The server is in src/, and the page in site/. Start reading at src/brief.stet, which states the main rules, and then src/fit.stet, src/rotation.stet, src/rules.stet and src/access.stet.
+The server is in src/, and the page in site/. Start reading at src/brief.stet, which states the main rules, and then src/fit.stet, src/rotation.stet, src/rules.stet and src/access.stet. Mail starts at src/letters.stet, for requests and answers, and src/digest.stet, for reminders and corrections.
 
 ## What's proved, and what's tested
 Proved of what the server answers and does:
@@ -23,13 +23,15 @@ Proved of what the server answers and does:
 - **Notices.** A household is sent each decline or closing that's saved for it, and nobody else's.
 - **The schedule.** The gatherings that a member is sent are their own circle's coming dates, each with the host whose turn it is. Today's comes before them once it has begun, with the host that it had then, unless that household has gone.
 - **Addresses.** The one function that can read an address or a phone number answers only that household and the present members of its circle. Changing one makes no difference to what anyone else gets from the queries and the two edits that src/privacy.stet lists, refusals included, or to the office's overview. The compiler checks that other code only reads one by calling those.
+- **Who is mailed.** Reminders and corrections are only worked out for a member of that circle who isn't disabled and has them on, and the check that's made just before the relay takes one only passes for such a member. No other mail about a circle is written for a disabled account, and a request's is only written for that circle's leader, while it's waiting. Each of these mails has one recipient, and the compiler checks that the code that writes and sends them can't read a saved address or phone number.
+- **Corrections.** The host and starting time that are worked out for each date in a reminder or correction, or that it's off, are right at that moment. If the last word that's saved for such a member is wrong, and its gathering hasn't begun or its date passed, a mail about that date is due to them. Saving that word, wording the mail and sending it in time are only tested.
 
 Proved of every route that saves, including any that's added later, and checked on every save too:
 - Nobody is admitted unless everyone fits, and the next three hosts and the dates stay the same.
 - A gathering that has begun keeps its host, and no date can be added once its starting time has come, so neither uses up another's turn. That goes by the time zone as it's set at that save.
 - Only a circle's leader admits a household, and one that's already saved only if it's waiting for that circle.
 - No disabled household is admitted, answered or made the leader of an existing circle, and no circle is asked while its leader is disabled.
-- Only the people that NOTES.md names can change a household, a circle or the parish's settings.
+- Only the people that NOTES.md names can change a household, a circle or the parish's settings, or turn someone's reminders off or on.
 - Only a household makes or withdraws its request, and only that circle's leader answers it. It's settled once, is only deleted with its circle, and a decline stands for 30 days.
 - A decline, or a closing that ends a waiting request, saves a notice for that household. It's kept until they next ask a circle, and a decline's for its 30 days too.
 - A circle's leader and hosts are among its members, each member's household exists, and a household is in at most one circle and waits for at most one.
@@ -45,9 +47,12 @@ The proofs stop at these, which are only tested:
 - That no other write gives an address away, and that no other query does by comparing one with a guess, which the compiler allows. Tests vary that of a member, an applicant, a household with no account and one that has left, and compare all that outsiders are sent.
 - That a request clears the notices that are over, and that the declines from before there were notices get one.
 - The order of suggestions, the month shown for a turn beyond the last date, the other figures that are shown, and the limits on dates.
+- The rest of mail: which changes send it, when a reminder is due, what a leader is asked to pass on, that nobody else is corrected, its words and email addresses, its retries and the office's warning. src/digest.tests plays generated histories, and compares what each member's mail last said with what the app shows. src/mail_trouble.tests simulates crashes and outages.
 - The Ethiopian calendar, and everything that the page does with the server's answers.
 
 The office's overview matches every household that's looking against every circle, and runs again after each save while it's open. With 50 circles of 20 households and 500 looking, it took 0.14 s.
+
+Every five minutes the server looks through every member for reminders, and other saves wait for that. With 50 circles, one of them of 200 households and 1,097 dates, no save took over 0.05 s.
 
 The generated access test tries every route, and prints three notes. It finds nothing private to look for in asking/waiting or notices/mine, so other tests check that outsiders can't tell who has asked, or read a decline's reply. And it finds no id that its disabled user could use beforehand, so another has a disabled leader and a removed one try the circle's ids.
 
@@ -62,4 +67,4 @@ For a hosting service, run `stet release --verify --target x86_64-linux-gnu` and
 - STET_BEHIND_PROXY=https says that a proxy in front of it handles TLS. With no proxy, as on a local network, set it to `none`. Passwords and cookies then travel unencrypted.
 - DATA is the folder that it saves in, which has to be on a disk that lasts. After the first start, set DATA_THERE=1, so that it won't start empty if that disk is missing. Back it up with `out/backup --from FOLDER --to NEW_FOLDER`, and never with cp.
 - ADMIN_EMAIL and ADMIN_PASSWORD add an admin. Use an address that's yours, since its mail can reset the password. If no admin can sign in, a new address adds another.
-- SMTP is the mail relay's HOST:PORT, and SMTP_LOGIN is user:password@HOST if it needs a login. MAIL_FROM is the sender's address, and SITE_URL is where a mail's links lead.
+- SMTP is the mail relay's HOST:PORT, and SMTP_LOGIN is user:password@HOST if it needs a login. MAIL_FROM is the sender's address, and SITE_URL is where a mail's links lead. If mail fails, the Parish screen says so after an hour, and the log says why.
