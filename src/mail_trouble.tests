@@ -1,6 +1,8 @@
 import tasks
 import test_tabs { css }
-import server/scenarios { Behavior, PeerResponse, kill, set_peer, set_peer_behavior, start, wait }
+import server/scenarios {
+  Behavior, PeerResponse, checkpoint, kill, set_peer, set_peer_behavior, start, wait,
+}
 import ./account { signed_in }
 import ./asking { ask_to_join }
 import ./households { home, newcomer }
@@ -127,6 +129,7 @@ test "whatever fails, each mail arrives, and only one that was just going is rep
     skip_to("03-12T08:59")
     wait(58s)
     removal = Server.roster.remove(member_id(circle.chaltu, "Bekele"))
+    since = checkpoint()
     simulate(() => {
       _ = circle.chaltu.post_call(removal)
       wait(4s)
@@ -134,7 +137,11 @@ test "whatever fails, each mail arrives, and only one that was just going is rep
 
     _ = circle.chaltu.post_call(removal)
     mailed = readers(inbox.after(30m))
-    expect ["almaz", "bekele"].all(name => 1 <= mailed.count(it => it == name) <= 2)
+
+    // Each restart may catch a mail as it goes, and so may a try that the relay didn't confirm.
+    restarts = since.output().lines().count(line => line.starts_with("ready"))
+    most = 1 + restarts + Int(since.was_logged("will be retried"))
+    expect ["almaz", "bekele"].all(name => 1 <= mailed.count(it => it == name) <= most)
     expect not mailed.has("chaltu")
     kill()
     start([])
