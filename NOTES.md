@@ -1,8 +1,8 @@
 # Notes
 
 ## Open questions
-- Should a leader who has turned off their reminders still be asked to pass on a host's? Today they aren't, so a host with no account then hears nothing. The switch says so.
-- Should a host whose reminder went to the leader get it again once their account is enabled? Today they don't, since each is sent once. They do get its later corrections.
+- What should happen if the leader chooses a host so soon that the newcomer would be one of the next three? Rule 3 forbids that, so today the newcomer follows that host from their next round. With Almaz to Eleni in order, choosing Almaz gives Almaz, Bekele, Chaltu, Dawit, Eleni, Almaz, Hana, which is later than at the end. The request shows that turn, and says why.
+- The end of the order moves on when a gathering begins. What if the leader was shown the turn at the end earlier that day, and welcomes after it has begun? Today, if that would give another turn, the welcome is refused, and they can press again once they've seen the new one.
 
 ## Rules that always hold
 1. A circle is suggested to me only if everyone, my household included, would fit in every hosting home, mine included.
@@ -23,6 +23,8 @@
 16. A reminder or correction goes only to someone who is in that circle, and isn't disabled, when it's sent.
 17. While mail works and my reminders are on, the date, time and host that they last gave me for a coming gathering are right, or a correction reaches me within 15 minutes.
 18. Only I can turn my reminders off or on.
+19. Leaving a newcomer's turns aside, the other hosts come in the same sequence as before the welcome.
+20. If the circle hasn't changed and no gathering's day has come meanwhile, a newcomer gets the first turn that the leader was shown.
 
 Who may see and do what:
 
@@ -31,7 +33,7 @@ Who may see and do what:
 | A visitor | The parish's name | Creates an account, signs in |
 | A newcomer | Each circle's description, leader, size and dates, and their own likely first turn and answers | Describes their household, asks to join, withdraws |
 | A member | Their circle's households, addresses, phones and hosts | Changes their household, leaves |
-| A circle's leader | Also who is asking: name, neighborhood, size, room and note. Which members' accounts are disabled | Welcomes, declines, sets dates and order, lists, excuses and removes households, hands over, closes |
+| A circle's leader | Also who is asking: name, neighborhood, size, room and note. Which members' accounts are disabled | Welcomes, and chooses whom the newcomer follows, declines, sets dates and order, lists, excuses and removes households, hands over, closes |
 | The office (staff and admins) | Every circle's figures and who could lead it, which need a leader, who is still looking, whether mail is failing, and the accounts | Names the parish and its time zone, names a leader, closes a circle, invites people. Admins give roles |
 
 ## Other rules
@@ -42,7 +44,13 @@ Who may see and do what:
 - Only the parish office, or someone whom an admin has made a leader, may start a circle. Otherwise a stranger could start one to collect newcomers' addresses.
 - A newcomer always joins as a host. The leader can excuse a household, whose people still count, but whose home doesn't. So an elder whose home is too small can only be listed, and can't join with an account.
 - In a circle of one or two households, the next three hosts include repeats, so a circle of two goes A, B, A before its newcomer. The leader can drop the repeats by saving the hosting order.
-- A newcomer's first turn comes after every present host has had one, and never within the next three gatherings.
+- A newcomer goes at the end, unless the leader chooses a host for them to follow. At the end, their first turn comes after every present host has had one. Suggestions and a waiting newcomer's screen give that turn, and a household that's listed or hosts again always goes there.
+- The leader can choose any of the circle's hosts, even one with no account or a disabled one, but not an excused household. The request shows the first turn that the choice would give.
+- The newcomer then hosts right after each of that host's turns, even before some present hosts have had one, but never within the next three gatherings.
+- If the chosen household isn't one of the circle's hosts at the welcome, it's refused and the request keeps waiting. The choice stays on the leader's screen, with a warning, until they make another.
+- The choice only places the newcomer once. Either of the two can leave, and a later newcomer can be put between them.
+- The order that the leader drags lists hosts by their next turns. So saving it while a newcomer is waiting a round to follow their host parts the two, unless the leader drags them together.
+- When a newcomer who was waiting a round goes, the next one's turn at the end is what it would have been without them.
 - A turn that's beyond the entered dates is shown as a month, counting one gathering a month.
 - Suggestions in my own neighborhood come first, and then those where I'd host soonest.
 - A gathering counts as held from its starting time in the parish's time zone, which is UTC until the office sets it. From then on, turns, first turns and the order that the leader drags begin with the next gathering. With no dates entered, the order stands still.
@@ -75,7 +83,7 @@ Who may see and do what:
 - None of those is mailed for what happened before there was mail, and they can't be turned off.
 - The host's reminder is due from 09:00 on the 21st day before, with the date, time and number of guests. Every member's is due from 09:00 on the third day before, with the date, time and host. Each is sent once, and stays due until the gathering begins.
 - Someone who is told that they no longer host, and then gets the same gathering back, is reminded as a new host.
-- If the host has no account, or a disabled one, their reminder and its corrections go to whoever leads at the time, to pass on. A new leader isn't sent a reminder that has already gone.
+- If the host has no account, or a disabled one, their reminder and its corrections go to whoever leads at the time, to pass on. A reminder that has gone isn't sent again to a new leader, or to the host once they're enabled, though that host gets its corrections. A leader who has turned reminders off isn't asked to pass any on.
 - When a coming gathering's host or starting time changes, or its date is canceled, moved or put back, a correction goes to each member who was mailed about it by a reminder or a correction. One who left and has come back counts. A change in guests or in a name sends nothing, and nor does one that's undone before its mail goes.
 - A correction for a date that's off also gives the circle's next gathering, which is its first that hasn't begun. It stays due until that date ends. Any other ends when the gathering begins, so none is sent for a starting time that's moved to one that has already come.
 - A person's reminders and corrections that are due together go in one mail. They're looked for every five minutes, and at once after a change to a circle whose gathering is about to begin.
