@@ -4,8 +4,8 @@ part proofs/rotation
 // How many of the coming hosts have been promised their turns, and are already preparing.
 pub type Settled = Int where 3 <= it <= 4
 
-// The households in `lead_in` host first, once each, and then `order` goes round forever. Only a
-// small circle ever needs a lead-in, since its settled turns include a repeat.
+// The households in `lead_in` host first, once each, and then `order` goes round forever. A lead-in
+// holds settled turns that don't fit the rounds, since a newcomer would have come among them.
 pub data Rotation { lead_in: List<Text> = [], order: List<Text> } where @order.size > 0
 
 // Each host is in the order once, and the lead-in has only hosts.
@@ -65,6 +65,46 @@ pub fn Rotation.with_host(self, id: Text, settled: Settled) -> Rotation {
     lead_in: List.filled_by(start, turn => @host(turn)),
     order: @after(start).order + [id],
   }
+}
+
+// The first turn that a household would get if it were added now, to follow this host.
+pub fn Rotation.followers_turn(self, host: Str, settled: Settled) -> Int {
+  require @order.has(host)
+
+  settled + (@after(settled - 1).next_turn_of(host) else panic("each host has a turn"))
+}
+
+// The newcomer comes after each of the host's turns, unless that would change a settled one.
+pub fn Rotation.with_follower(self, id: Text, host: Text, settled: Settled) -> Rotation {
+  require @order.has(host)
+
+  rest = @after(settled - 1)
+  Rotation {
+    lead_in: List.filled_by(settled - 1, turn => @host(turn)) + inserted(rest.lead_in, id, host),
+    order: inserted(rest.order, id, host),
+  }.shortened()
+}
+
+fn inserted(hosts: [Text], id: Text, after: Text) -> List<Text> {
+  var all = List<Text>()
+  for host in hosts {
+    all.push(host)
+    if host == after { all.push(id) }
+  }
+
+  all
+}
+
+// The same turns, with no more lead-in than they need. A newcomer at the end waits for all of it.
+fn Rotation.shortened(take self) -> Rotation {
+  var short = self
+  last = short.order.size - 1
+  while short.lead_in.last() == short.order[last] {
+    _ = short.lead_in.pop()
+    short.order = short.order[last..] + short.order[..last]
+  }
+
+  short
 }
 
 // How many of the first `count` gatherings this household hosts.
