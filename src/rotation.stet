@@ -142,7 +142,7 @@ pub fn Rotation.without_host(self, id: Str) -> Rotation? {
     others_keep_their_order(self, remaining, id, turn)
   }
 
-  remaining
+  remaining.shortened()
 }
 
 // The rotation once `count` gatherings have been held.

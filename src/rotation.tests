@@ -106,3 +106,13 @@ test "after any history, a follower is just slipped into the list of coming host
     }
   }
 }
+
+test "a follower who goes before their first turn doesn't make the next newcomer wait" {
+  five = rotation_of("ABCDE")
+  expect five.with_follower("N", each("A", "B", "C"), each(3, 4)).without_host("N") == five
+}
+
+test "when the host goes, their follower just moves up" {
+  expect rotation_of("ABCDE").with_follower("N", "A", 3).without_host("A") is some(rest)
+    and hosts(rest, 10) == "BCDENBCDEN"
+}
