@@ -53,6 +53,35 @@ fn application(db: State, place: access.Place, id: Str) -> Application {
   }
 }
 
+// A host whom a newcomer could follow, with the first turn that the newcomer would then get.
+pub data HostToFollow {
+  key id: Text,
+  name: Text,
+  first_turn: Turn,
+  is_put_off: Bool,  // whether the turn after this host's next one is already promised
+}
+
+// These are the same for every request. They come in the order of their next turns.
+export query hosts_to_follow(
+  user: User,
+  db: State,
+  now: Now,
+  circle_id: Text,
+) -> List<HostToFollow> {
+  place = access.leaders_place_in(db, user, now, circle_id)
+  place.circle.rotation.hosts_by_next_turn().map(id => host_to_follow(db, place, id))
+}
+
+fn host_to_follow(db: State, place: access.Place, id: Text) -> HostToFollow {
+  turn = place.circle.followers_turn(id, place.clock)
+  HostToFollow {
+    id,
+    name: db.household(id).name,
+    first_turn: place.circle.turn(turn),
+    is_put_off: place.circle.rotation.next_turn_of(id) != turn - 1,
+  }
+}
+
 spec fn is_open_to_answer(db: State, id: Text, circle_id: Text) -> Bool {
   db.requests.row((id, circle_id))?.status == :waiting and not brief.is_disabled(db, id)
 }
@@ -71,7 +100,14 @@ spec fn may_be_welcomed(db: State, circle_id: Text, seen: Applicant) -> Bool {
     and brief.would_fit(db, seen.id, circle)
 }
 
-export mutation welcome(user: User, edit db: State, now: Now, seen: Seen<Applicant>) {
+// `follows` is the id of the host that they come after. With none, they go at the end.
+export mutation welcome(
+  user: User,
+  edit db: State,
+  now: Now,
+  seen: Seen<Applicant>,
+  follows: Text? = none,
+) {
   claim if succeeds {
     any circle_id: Text {
       brief.leads(old db, user.id, circle_id)
@@ -90,7 +126,14 @@ export mutation welcome(user: User, edit db: State, now: Now, seen: Seen<Applica
   id = seen.value.id
   seen.check_unchanged(application(db, place, id).applicant)
   db.settle_request(id, place.circle_id, :welcomed)
-  larger = place.circle.with_member(id, place.clock)
+  larger = match follows {
+    none => place.circle.with_member(id, place.clock)
+    some(host) if place.circle.is_host(host) => place.circle.with_follower(id, host, place.clock)
+
+    // This gives no name, since the id could be anyone's.
+    some(_) => fail calls.invalid("The household that you chose is no longer one of the hosts.")
+  }
+
   spec (saved, clock) = (db.circle(place.circle_id), (old db).clock(now))
   proof circle.joining_keeps_turns(saved, larger, id, true, clock)
   proof circle.joining_fits_as_foreseen(old db, saved, larger, id, clock)

@@ -7,9 +7,12 @@ import ./circle { day, profile_of }
 import ./circles { circle_of, founder, id_of_own_circle }
 import ./dates
 import ./households { change_home, home, newcomer }
+import ./listing
 import ./main { play, set_clock }
 import ./matching { suggested_to }
-import ./roster { led_by_chaltu, three_hosts }
+import ./outbox { Inbox, gist, readers, reorder }
+import ./people { disable }
+import ./roster { led_by_chaltu, member_id, three_hosts }
 
 pub fn seen_applicant(leader: TestClient, name: Str) -> Seen<Applicant> {
   waiting = leader.send(Server.answering.applications())
@@ -116,13 +119,16 @@ test "only the circle's own leader sees and answers its requests" with scenarios
     bekele = welcomed_by(almaz, home("Bekele", 2, 20))
     hana = applicant_to(almaz, home("Hana", 3, 12))
     seen = seen_applicant(almaz, "Hana")
+    choosing = Server.answering.hosts_to_follow(id_of_own_circle(almaz))
     for other in [bekele, hana, signed_in("admin")] {
       expect other.send(Server.answering.applications()) fails e and e.kind is :forbidden
+      expect other.send(choosing) fails e and e.kind is :forbidden
       expect other.send(Server.answering.welcome(seen)) fails e and e.kind is :forbidden
       expect other.send(Server.answering.decline(seen, "")) fails e and e.kind is :forbidden
     }
 
     dawit = founder(home("Dawit", 2, 20), profile_of("Gabriel"))
+    expect dawit.send(choosing) fails e and e.kind is :forbidden
     expect dawit.send(Server.answering.welcome(seen)) fails e and e.kind is :not_found
   })
 }
@@ -151,6 +157,190 @@ test "a welcome is made once, even if it's sent again after a crash" with scenar
     start([])
     same_call.send(welcoming)
     expect hosts_of(hana) == "AAAHAH"
+  })
+}
+
+// ## Following a host
+
+data FiveHosts { id: Text, chaltu: TestClient, dawit: TestClient, hana: TestClient }
+
+// It's noon on 1 March. Almaz, Bekele, Chaltu, Dawit and Eleni host in that order, at 16:00 on the
+// 2nd of each month from April to February. Chaltu leads, and Hana is waiting.
+fn five_hosts() -> FiveHosts {
+  chaltu = founder(home("Chaltu", 4, 30), profile_of("Mikael"))
+  id = id_of_own_circle(chaltu)
+  monthly = List.filled_by(11, i => day("2027-04-02").plus_months(i) else panic("not a date"))
+  chaltu.send(Server.dates.add(id, monthly))
+  for (name, people) in [("Almaz", 2), ("Bekele", 3), ("Eleni", 1)] {
+    _ = welcomed_by(chaltu, home(name, people, 30))
+  }
+
+  dawit = welcomed_by(chaltu, home("Dawit", 2, 30))
+  reorder(chaltu, ["Almaz", "Bekele", "Chaltu", "Dawit", "Eleni"])
+  hana = applicant_to(chaltu, home("Hana", 3, 30))
+  scenarios.wait(5s)
+  set_clock("2027-03-01T12:00")
+  FiveHosts { id, chaltu, dawit, hana }
+}
+
+pub fn welcome_after(leader: TestClient, name: Str, host: Str) {
+  leader.send(Server.answering.welcome(seen_applicant(leader, name), member_id(leader, host)))
+}
+
+fn choices_of(leader: TestClient) -> List<(Text, circle.When)> {
+  hosts = leader.send(Server.answering.hosts_to_follow(id_of_own_circle(leader)))
+  hosts.map(it => (copy it.name, it.first_turn.when))
+}
+
+test "following the last host is the same as going at the end" with scenarios {
+  is_chosen = each(false, true)
+  play(() => {
+    chaltu = five_hosts().chaltu
+    follows = if is_chosen { some(member_id(chaltu, "Eleni")) } else { none }
+    chaltu.send(Server.answering.welcome(seen_applicant(chaltu, "Hana"), follows))
+    expect hosts_of(chaltu) == "ABCDEHABCDE"
+  })
+}
+
+test "a newcomer who follows a host gets the turn that the leader is shown, and is mailed it"
+    with scenarios {
+  play(() => {
+    FiveHosts { chaltu, hana, .. } = five_hosts()
+    var inbox = Inbox()
+    expect choices_of(chaltu) == [
+      ("Almaz", :on(day("2027-10-02"))),
+      ("Bekele", :on(day("2027-11-02"))),
+      ("Chaltu", :on(day("2027-07-02"))),
+      ("Dawit", :on(day("2027-08-02"))),
+      ("Eleni", :on(day("2027-09-02"))),
+    ]
+    expect hana.send(Server.asking.waiting())?.circle.first_turn.when == :on(day("2027-09-02"))
+
+    welcome_after(chaltu, "Hana", "Dawit")
+    expect gist(inbox.after()) == [
+      "hana: You've been welcomed to Mikael. Your likely first turn to host is on Monday 2 August 2027 (Hamle 26).",
+    ]
+    expect hosts_of(hana) == "ABCDHEABCDH"
+  })
+}
+
+test "following one of the next two hosts leaves the next three alone" with scenarios {
+  (host, hosts, first_turn) = each(
+    ("Almaz", "ABCDEAHBCDE", "Saturday 2 October"),
+    ("Bekele", "ABCDEABHCDE", "Tuesday 2 November"),
+    ("Chaltu", "ABCHDEABCHD", "Friday 2 July"),
+  )
+  play(() => {
+    chaltu = five_hosts().chaltu
+    var inbox = Inbox()
+    welcome_after(chaltu, "Hana", host)
+    expect hosts_of(chaltu) == hosts
+    expect inbox.after().map(it => it.text.contains("host is on {first_turn} 2027")) == [true]
+  })
+}
+
+test "on a gathering's day a follower leaves the three hosts after it alone" with scenarios {
+  at = each("00:00", "15:59", "16:00")
+  play(() => {
+    _ = five_hosts()
+    set_clock("2027-04-02T{at}")
+    chaltu = signed_in("chaltu")
+    expect choices_of(chaltu).has(("Chaltu", :on(day("2027-12-02"))))
+    welcome_after(chaltu, "Hana", "Chaltu")
+    expect hosts_of(chaltu) == "ABCDEABCHDE"
+  })
+}
+
+test "a later newcomer can come between the two" with scenarios {
+  play(() => {
+    chaltu = five_hosts().chaltu
+    welcome_after(chaltu, "Hana", "Dawit")
+    _ = applicant_to(chaltu, home("Yonas", 1, 30))
+    welcome_after(chaltu, "Yonas", "Dawit")
+    expect hosts_of(chaltu) == "ABCDYHEABCD"
+  })
+}
+
+test "a host with no account, or a disabled one, can be followed" with scenarios {
+  play(() => {
+    FiveHosts { id, chaltu, .. } = five_hosts()
+    chaltu.send(Server.listing.add(id, true, home("Tsehay", 1, 30)))
+    disable("dawit")
+    expect choices_of(chaltu).map(it => copy it.0)[3..] == ["Dawit", "Eleni", "Tsehay"]
+    welcome_after(chaltu, "Hana", "Dawit")
+    _ = applicant_to(chaltu, home("Yonas", 1, 30))
+    welcome_after(chaltu, "Yonas", "Tsehay")
+    expect hosts_of(chaltu) == "ABCDHETYABC"
+  })
+}
+
+type NonHost = has_left | is_excused | of_another_circle | the_newcomer | unknown
+
+test "a welcome after someone who isn't one of the hosts is refused" with scenarios {
+  non_host = each(NonHost.all)
+  play(() => {
+    FiveHosts { id, chaltu, dawit, hana } = five_hosts()
+    seen = seen_applicant(chaltu, "Hana")
+    var chosen = member_id(chaltu, "Dawit"), inbox = Inbox()
+    match non_host {
+      :has_left => dawit.send(Server.roster.leave(id))
+      :is_excused => chaltu.send(Server.roster.excuse(chosen))
+      :of_another_circle => {
+        chosen = member_id(founder(home("Zewdu", 2, 30), profile_of("Gabriel")), "Zewdu")
+      }
+      :the_newcomer => chosen = seen.value.id
+      :unknown => chosen = ""
+    }
+
+    before = circle_of(chaltu)
+    expect not chaltu.send(Server.answering.hosts_to_follow(id)).any(it => it.id == chosen)
+    expect chaltu.send(Server.answering.welcome(seen, chosen)) fails e
+      and e.message == "The household that you chose is no longer one of the hosts."
+    expect circle_of(chaltu) == before and hana.send(Server.asking.waiting()) is not none
+    expect inbox.after().is_empty()
+  })
+}
+
+test "a follower keeps their place when their host leaves" with scenarios {
+  play(() => {
+    FiveHosts { id, chaltu, dawit, .. } = five_hosts()
+    welcome_after(chaltu, "Hana", "Dawit")
+    dawit.send(Server.roster.leave(id))
+    expect hosts_of(chaltu) == "ABCHEABCHEA"
+  })
+}
+
+test "if the host leaves at the same moment, the newcomer follows him or keeps waiting"
+    with scenarios {
+  is_welcome_first = each(true, false)
+  play(() => {
+    FiveHosts { id, chaltu, dawit, hana } = five_hosts()
+    welcoming = Server.answering.welcome(seen_applicant(chaltu, "Hana"), member_id(chaltu, "Dawit"))
+    var both = [chaltu.new_call(welcoming), dawit.new_call(Server.roster.leave(id))]
+    if not is_welcome_first { both.reverse() }
+    replies = tasks.map(both, it => it.send())
+    is_refused = replies.any(it => it.contains("no longer one of the hosts"))
+    expect hosts_of(chaltu) == if is_refused { "ABCEABCEABC" } else { "ABCHEABCHEA" }
+    expect (hana.send(Server.asking.waiting()) is not none) == is_refused
+  })
+}
+
+test "a host whose gathering goes to a follower is told, and the follower is reminded"
+    with scenarios {
+  play(() => {
+    FiveHosts { id, chaltu, .. } = five_hosts()
+    var inbox = Inbox()
+    chaltu.send(Server.dates.add(id, ["05", "09", "13", "17", "21"].map(it => day("2027-03-{it}"))))
+    expect readers(inbox.after(1h)) == ["almaz", "bekele", "chaltu", "dawit", "eleni"]
+
+    welcome_after(chaltu, "Hana", "Dawit")
+    march_21 = "Sunday 21 March 2027 (Megabit 12)"
+    expect gist(inbox.after()).sorted() == [
+      "eleni: News of Mikael: {march_21}\nThis gathering is now Hana's. It starts at 16:00.",
+      "hana: News of Mikael: {march_21}\nHana hosts. It starts at 16:00. It's your turn to host. Expect 12 guests.",
+      "hana: You've been welcomed to Mikael. Your likely first turn to host is on {march_21}.",
+    ]
+    expect inbox.after(11h).is_empty()
   })
 }
 

@@ -131,6 +131,16 @@ pub fn Circle.with_member(self, id: Text, clock: LocalTime, is_host: Bool = true
   if is_host { larger.with_host(id, clock) } else { larger }
 }
 
+// The first turn that a household would get if it were welcomed now, to follow this host.
+pub fn Circle.followers_turn(self, host: Str, clock: LocalTime) -> Int {
+  @rotation.followers_turn(host, @settled_turns(clock))
+}
+
+pub fn Circle.with_follower(self, id: Text, host: Text, clock: LocalTime) -> Circle {
+  rotation = @rotation.with_follower(id, host, @settled_turns(clock))
+  Circle { ..self, members: @members + [id], rotation }
+}
+
 pub fn Circle.with_order(self, order: List<Text>) -> Circle {
   proved require is_permutation(order, @rotation.order)
   claim result == Circle { ..self, rotation: Rotation { order } }

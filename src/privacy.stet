@@ -26,6 +26,7 @@ pub type Query =
   | waiting
   | notices
   | applications
+  | hosts_to_follow(circle_id: Text)
 
 pub fn no_query_tells_an_outsider(
   db: State,
@@ -53,6 +54,9 @@ pub fn no_query_tells_an_outsider(
     :waiting => agree(db, moved, it => asking.waiting(user, it, now))
     :notices => agree(db, moved, it => notices.mine(user, it))
     :applications => agree(db, moved, it => answering.applications(user, it, now))
+    :hosts_to_follow(circle_id) => {
+      agree(db, moved, it => answering.hosts_to_follow(user, it, now, circle_id))
+    }
   }
 }
 
