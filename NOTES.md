@@ -47,7 +47,7 @@ Who may see and do what:
 - A newcomer goes at the end, unless the leader chooses a host for them to follow. At the end, their first turn comes after every present host has had one. Suggestions and a waiting newcomer's screen give that turn, and a household that's listed or hosts again always goes there.
 - The leader can choose any of the circle's hosts, even one with no account or a disabled one, but not an excused household. The request shows the first turn that the choice would give.
 - The newcomer then hosts right after each of that host's turns, even before some present hosts have had one, but never within the next three gatherings.
-- If the chosen household isn't one of the circle's hosts at the welcome, it's refused and the request keeps waiting. The choice stays on the leader's screen, with a warning, until they make another.
+- If the chosen household isn't one of the circle's hosts at the welcome, it's refused and the request keeps waiting. The choice stays on the leader's screen, with a warning, until they make another. A choice that isn't used yet starts over if they go to another tab.
 - The choice only places the newcomer once. Either of the two can leave, and a later newcomer can be put between them.
 - The order that the leader drags lists hosts by their next turns. So saving it while a newcomer is waiting a round to follow their host parts the two, unless the leader drags them together.
 - When a newcomer who was waiting a round goes, the next one's turn at the end is what it would have been without them.

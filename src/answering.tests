@@ -1,5 +1,5 @@
 import tasks
-import test_tabs { css, wait }
+import test_tabs { BrowserTab, css, wait }
 import server/scenarios { TestClient, kill, move_clock, start }
 import ./account { signed_in }
 import ./asking { ask_to_join, id_of_circle }
@@ -372,5 +372,113 @@ test "a leader welcomes one household, and then has no room for the next"
     tab.click("Decline Yonas")
     tab.click("Send answer")
     expect tab.is_visible("Nobody is waiting for an answer.")
+  })
+}
+
+fn first_turn_on(tab: BrowserTab) -> List<Text> { tab.texts(css(".request [role=status]")) }
+
+fn turn_on(date: Str) -> List<Text> {
+  ["Their first turn: {date}, 2027. The next three hosts stay the same."]
+}
+
+test "a request starts at the end, and is welcomed there" with scenarios, test_tabs {
+  play(() => {
+    chaltu = five_hosts().chaltu
+    tab = chaltu.open_tab("/lead")
+    expect tab.texts(css(".request option"))
+      == ["At the end"]
+        + ["Almaz", "Bekele", "Chaltu", "Dawit", "Eleni"].map(name => "After {name}")
+    expect tab.value("Hana's place in the order") == ""
+      and first_turn_on(tab) == turn_on("Thu, Sep 2")
+    for place in ["After Dawit", "At the end"] { tab.type("Hana's place in the order", place) }
+    expect first_turn_on(tab) == turn_on("Thu, Sep 2")
+    tab.click("Welcome Hana")
+    expect hosts_of(chaltu) == "ABCDEHABCDE"
+  })
+}
+
+test "each request shows the first turn of its own choice" with scenarios, test_tabs {
+  play(() => {
+    FiveHosts { chaltu, hana, .. } = five_hosts()
+    _ = applicant_to(chaltu, home("Yonas", 1, 30))
+    tab = chaltu.open_tab("/lead")
+    tab.type("Hana's place in the order", "After Dawit")
+    expect first_turn_on(tab) == turn_on("Mon, Aug 2") + turn_on("Thu, Sep 2")
+    expect hana.open_tab("/").texts(css(".first-turn .date")) == ["Thu, Sep 2, 2027"]
+
+    tab.type("Yonas's place in the order", "After Almaz")
+    put_off = "The next three hosts stay the same, so they wait for a later turn of Almaz's."
+    expect first_turn_on(tab)[1] == "Their first turn: Sat, Oct 2, 2027. {put_off}"
+    tab.click("Welcome Hana")
+    expect first_turn_on(tab) == ["Their first turn: Tue, Nov 2, 2027. {put_off}"]
+    tab.click("Welcome Yonas")
+    expect hosts_of(chaltu) == "ABCDHEAYBCD"
+  })
+}
+
+test "a choice whose host has gone is refused, and doesn't become the end"
+    with scenarios, test_tabs {
+  is_excused = each(false, true)
+  play(() => {
+    FiveHosts { id, chaltu, dawit, .. } = five_hosts()
+    (tab, chosen) = (chaltu.open_tab("/lead"), member_id(chaltu, "Dawit"))
+    tab.type("Hana's place in the order", "After Dawit")
+    if is_excused {
+      chaltu.send(Server.roster.excuse(chosen))
+    } else {
+      dawit.send(Server.roster.leave(id))
+    }
+
+    wait(5s)
+    expect tab.value("Hana's place in the order") == chosen
+    expect first_turn_on(tab) == ["Dawit is no longer one of the hosts. Choose another place."]
+    tab.click("Welcome Hana")
+    expect tab.screen().contains("The household that you chose is no longer one of the hosts.")
+    expect hosts_of(chaltu) == "ABCEABCEABC"
+
+    tab.type("Hana's place in the order", "After Chaltu")
+    expect not tab.texts(css(".request option")).has("After Dawit")
+    tab.click("Welcome Hana")
+    expect hosts_of(chaltu) == "ABCHEABCHEA"
+  })
+}
+
+type Interruption = reload | outage | other_tab
+
+test "whatever interrupts a leader's choice, a welcome gives the turn that's on the screen"
+    with scenarios, test_tabs {
+  (interruption, date, hosts) = each(
+    (Interruption.reload, "Mon, Aug 2", "ABCDHEABCDH"),
+    (Interruption.outage, "Mon, Aug 2", "ABCDHEABCDH"),
+    (Interruption.other_tab, "Thu, Sep 2", "ABCDEHABCDE"),
+  )
+  play(() => {
+    chaltu = five_hosts().chaltu
+    tab = chaltu.open_tab("/lead")
+    tab.type("Hana's place in the order", "After Dawit")
+    match interruption {
+      :reload => tab.reload()
+      :outage => tab.set_network(:offline)
+      :other_tab => for topic in ["Dates", "Requests"] { tab.click(topic) }
+    }
+
+    wait(2m)
+    expect first_turn_on(tab) == turn_on(date)
+    expect tab.value("Hana's place in the order").is_empty() == (interruption is :other_tab)
+    tab.set_network(:ok)
+    tab.click("Welcome Hana")
+    expect hosts_of(chaltu) == hosts
+  })
+}
+
+test "with no dates, a request counts the gatherings before the first turn"
+    with scenarios, test_tabs {
+  play(() => {
+    almaz = founder(home("Almaz", 2, 20), profile_of("Mikael"))
+    _ = (welcomed_by(almaz, home("Bekele", 2, 20)), applicant_to(almaz, home("Hana", 3, 12)))
+    tab = almaz.open_tab("/lead")
+    expect first_turn_on(tab)[0].contains("No dates yet (after 4 gatherings).")
+    tab.type("Hana's place in the order", "After Almaz")
+    expect first_turn_on(tab)[0].contains("No dates yet (after 3 gatherings).")
   })
 }

@@ -5,24 +5,27 @@ import icons { Icon }
 import locale
 import widgets/dialog
 import widgets/toasts
-import ../../src/answering { Applicant, Application }
+import ../../src/answering { Applicant, Application, HostToFollow }
 import ../../src/circles { MyCircle }
 import ./wording
 
 pub view Requests(applications: [Application], circle: MyCircle) {
+  live hosts = Server.answering.hosts_to_follow(circle.id)
+
   if not circle.profile.is_open {
     <p class="notice">"The circle isn't taking new requests. You can change that under Details."</p>
   }
   if applications.is_empty() { <p class="empty">"Nobody is waiting for an answer."</p> }
   for application in applications key application.applicant.id {
-    <RequestCard application={application}/>
+    <RequestCard application={application} hosts={@hosts else []}/>
   }
 }
 
-view RequestCard(application: Application) {
+view RequestCard(application: Application, hosts: [HostToFollow]) {
   live applicant = application.applicant
   live decision = calls.deciding_on(@applicant)
   var is_declining = false
+  var chosen: Choice? = none  // This is none for the end of the order.
 
   <article class="card stack form-card request">
     <div class="row">
@@ -37,6 +40,10 @@ view RequestCard(application: Application) {
     </p>
     if not @applicant.note.is_blank() { <blockquote>{@applicant.note}</blockquote> }
     <Outlook application={application}/>
+    if application.too_small.is_empty() {
+      <PlaceField name={@applicant.name} hosts={hosts} chosen={edit @chosen}/>
+      <FirstTurn application={application} hosts={hosts} chosen={@chosen}/>
+    }
     <div class="row">
       if application.too_small.is_empty() {
         <button
@@ -44,7 +51,7 @@ view RequestCard(application: Application) {
           aria-label="Welcome {@applicant.name}"
           on.click={
             name = copy @applicant.name
-            await Server.answering.welcome(@decision.seen)
+            await Server.answering.welcome(@decision.seen, @chosen?.id)
             toasts.show("You've welcomed {name}.", kind: :success)
           }
         >
@@ -69,13 +76,56 @@ view Outlook(application: Application) {
     <p class="with-icon">
       <Icon name={icons.house}/>"You'd be {total}, and would fit in every hosting home."
     </p>
-    <p class="with-icon">
-      <Icon name={icons.calendar}/>
-      "Their first turn: {wording.turn(application.first_turn.when)}. The next three hosts stay the same."
-    </p>
   } else {
     <p class="alert warning">
       "You'd be {total}, too many for the home of {application.too_small.join(", or of ")}."
+    </p>
+  }
+}
+
+// A host for the newcomer to follow. The name is kept for when they no longer host.
+data Choice { key id: Text, name: Text }
+
+// A chosen host who has gone stays listed, so that a choice never becomes "At the end" by itself.
+fn choices_among(hosts: [HostToFollow], chosen: Choice?) -> List<Choice> {
+  var choices = hosts.map(it => Choice { id: it.id, name: it.name })
+  if chosen is some(host) and not hosts.any(it => it.id == host.id) { choices.push(host) }
+  choices
+}
+
+view PlaceField(name: Str, hosts: [HostToFollow], edit chosen: Choice?) {
+  choices = choices_among(hosts, @chosen)
+
+  <label>
+    "{name}'s place in the order"
+    <select
+      value={@chosen?.id else ""}
+      on.change={@chosen = choices.first_where(it => it.id == value)}
+    >
+      <option value="">"At the end"</option>
+      for choice in choices { <option value={choice.id}>"After {choice.name}"</option> }
+    </select>
+  </label>
+}
+
+view FirstTurn(application: Application, hosts: [HostToFollow], chosen: Choice?) {
+  followed = hosts.first_where(it => it.id == chosen?.id)
+
+  if chosen is some(host) and followed is none {
+    <p class="alert warning" role="status">
+      "{host.name} is no longer one of the hosts. Choose another place."
+    </p>
+  } else {
+    turn = followed?.first_turn else application.first_turn
+    <p class="with-icon" role="status">
+      <Icon name={icons.calendar}/>
+      "Their first turn: {wording.turn(turn.when)}"
+      if turn.when is :unscheduled { " (after {wording.gatherings(turn.gatherings_before)})" }
+      ". The next three hosts stay the same"
+      if followed is some(host) and host.is_put_off {
+        ", so they wait for a later turn of {host.name}'s"
+      }
+      "."
     </p>
   }
 }
