@@ -1,6 +1,7 @@
 // A leader's side of a request to join.
 import calls { Seen }
 import time { Date }
+import zone { LocalTime }
 import server/backend { Now, User }
 import ./access
 import ./brief
@@ -25,7 +26,8 @@ pub data Applicant {
 pub data Application {
   applicant: Applicant,
   asked_on: Date,
-  first_turn: Turn,
+  first_turn: Turn,  // at the end of the order
+  shown_at: LocalTime,
   people_after: Int,
   too_small: List<Text>,  // the hosting homes that couldn't then hold everyone, by name
 }
@@ -48,6 +50,7 @@ fn application(db: State, place: access.Place, id: Str) -> Application {
     applicant: Applicant { id, name, neighborhood, people, guest_room, note: request.note },
     asked_on: request.asked_on,
     first_turn: place.circle.turn(place.circle.newcomers_turn(place.clock)),
+    shown_at: place.clock,
     people_after: fit.headcount(db.homes(larger)),
     too_small: circles.names_too_small(db, larger),
   }
@@ -100,13 +103,15 @@ spec fn may_be_welcomed(db: State, circle_id: Text, seen: Applicant) -> Bool {
     and brief.would_fit(db, seen.id, circle)
 }
 
-// `follows` is the id of the host that they come after. With none, they go at the end.
+// `follows` is the id of the host that they come after. With none, they go at the end. `shown_at`
+// is that of the application on the leader's screen.
 export mutation welcome(
   user: User,
   edit db: State,
   now: Now,
   seen: Seen<Applicant>,
   follows: Text? = none,
+  shown_at: LocalTime? = none,
 ) {
   claim if succeeds {
     any circle_id: Text {
@@ -125,6 +130,14 @@ export mutation welcome(
   place = access.leaders_place(db, user, now)
   id = seen.value.id
   seen.check_unchanged(application(db, place, id).applicant)
+  if follows is none
+      and shown_at is some(then)
+      and db.circle(place.circle_id).has_end_moved(then, place.clock) {
+    fail calls.invalid(
+      "A gathering has begun since you saw this request, so their first turn has moved. Look again."
+    )
+  }
+
   db.settle_request(id, place.circle_id, :welcomed)
   larger = match follows {
     none => place.circle.with_member(id, place.clock)

@@ -274,6 +274,29 @@ test "a host with no account, or a disabled one, can be followed" with scenarios
   })
 }
 
+test "as time passes, a welcome is only refused if the day's gathering has moved the turn shown"
+    with scenarios {
+  (shown, welcomed, host, hosts) = each(
+    ("04-02T09:00", "04-02T15:59", "", "ABCDEHABCDE"),
+    ("04-02T09:00", "04-02T16:00", "", "ABCDEABCDEA"),
+    ("04-02T09:00", "04-03T09:00", "", "BCDEABCDEA"),
+    ("04-02T09:00", "04-02T16:00", "Eleni", "ABCDEHABCDE"),
+    ("04-02T16:00", "04-03T09:00", "", "BCDEAHBCDE"),
+    ("04-01T09:00", "04-02T16:00", "", "ABCDEAHBCDE"),
+  )
+  play(() => {
+    _ = five_hosts()
+    set_clock("2027-{shown}")
+    chaltu = signed_in("chaltu")
+    request = chaltu.send(Server.answering.applications())[0]
+    follows = if host.is_empty() { none } else { some(member_id(chaltu, host)) }
+    set_clock("2027-{welcomed}")
+    welcoming = Server.answering.welcome(Seen.of(request.applicant), follows, request.shown_at)
+    expect chaltu.post_call(welcoming).status() == if hosts.has('H') { 200 } else { 400 }
+    expect hosts_of(chaltu) == hosts
+  })
+}
+
 type NonHost = has_left | is_excused | of_another_circle | the_newcomer | unknown
 
 test "a welcome after someone who isn't one of the hosts is refused" with scenarios {
@@ -480,5 +503,26 @@ test "with no dates, a request counts the gatherings before the first turn"
     expect first_turn_on(tab)[0].contains("No dates yet (after 4 gatherings).")
     tab.type("Hana's place in the order", "After Almaz")
     expect first_turn_on(tab)[0].contains("No dates yet (after 3 gatherings).")
+  })
+}
+
+test "a page that's behind when a gathering begins gives no turn that it didn't show"
+    with scenarios, test_tabs {
+  play(() => {
+    _ = five_hosts()
+    set_clock("2027-04-02T15:58")
+    chaltu = signed_in("chaltu")
+    tab = chaltu.open_tab("/lead")
+    tab.set_network(:offline)
+    wait(3m)
+    expect first_turn_on(tab) == turn_on("Thu, Sep 2")
+    tab.click("Welcome Hana")
+    tab.set_network(:ok)
+    wait(10s)
+    expect hosts_of(chaltu) == "ABCDEABCDEA"
+    expect tab.screen().contains("A gathering has begun since you saw this request")
+    expect first_turn_on(tab) == turn_on("Sat, Oct 2")
+    tab.click("Welcome Hana")
+    expect hosts_of(chaltu) == "ABCDEAHBCDE"
   })
 }

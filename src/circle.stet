@@ -107,6 +107,15 @@ pub fn Circle.newcomers_turn(self, clock: LocalTime) -> Int {
   @rotation.newcomers_turn(@settled_turns(clock))
 }
 
+// Whether `then` was before the start of that day's gathering, and a newcomer at the end would now
+// get another turn. Once a gathering has begun, its host has another turn to come first.
+pub fn Circle.has_end_moved(self, then: LocalTime, clock: LocalTime) -> Bool {
+  (earlier, later) = (@as_of(then), @as_of(clock))
+  begun_since = earlier.dates.size - later.dates.size
+  earlier.dates.has(then.date)
+    and earlier.newcomers_turn(then) != begun_since + later.newcomers_turn(clock)
+}
+
 pub fn Circle.with_host(self, id: Text, clock: LocalTime) -> Circle {
   claim if @is_sound() and @members.has(id) and not @is_host(id) { result.is_sound() }
 

@@ -36,3 +36,10 @@ test "a turn beyond the last date is estimated at one gathering a month" {
   expect three_households().turn(2).when == :around(day("2027-05-25"))
   expect three_households().turn(11).when == :around(day("2028-02-25"))
 }
+
+test "a gathering that begins doesn't move the end of a circle of three, whose turns were settled" {
+  (morning, evening) = (clock_at("2027-03-21T09:00"), clock_at("2027-03-21T21:00"))
+  expect not three_households().has_end_moved(morning, evening)
+  four = three_households().with_member("d", clock_at("2027-03-01T09:00"))
+  expect four.has_end_moved(morning, evening) and not four.has_end_moved(morning, morning)
+}

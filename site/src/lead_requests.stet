@@ -51,7 +51,7 @@ view RequestCard(application: Application, hosts: [HostToFollow]) {
           aria-label="Welcome {@applicant.name}"
           on.click={
             name = copy @applicant.name
-            await Server.answering.welcome(@decision.seen, @chosen?.id)
+            await Server.answering.welcome(@decision.seen, @chosen?.id, application.shown_at)
             toasts.show("You've welcomed {name}.", kind: :success)
           }
         >
