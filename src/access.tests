@@ -294,6 +294,10 @@ fn set_up_users(name: Str) -> Customer {
     change_home(person, home("{name} family {number}", 2, 30))
   }
 
+  // A welcome only works once, so the test would give up on one that it made up itself, when it
+  // sent it again with each optional argument. With no room for that one, it tries the set-up's.
+  change_home(others[1], home("{name} family 2", 2, 1))
+
   Customer {
     people: [user] + others,
     staff: [copy admin, copy clerk],  // They may see every user's data.
@@ -308,7 +312,10 @@ fn set_up_users(name: Str) -> Customer {
 
 // Takes a circle through each kind of change. Returns a member, and someone who is waiting.
 fn fill_circle(leader: TestClient, name: Str) -> List<TestClient> {
-  member = welcomed_by(leader, home("member-{name}", 2, 20))
+  member = applicant_to(leader, home("member-{name}", 2, 20))
+  request = leader.send(Server.answering.applications())[0]
+  seen = calls.Seen.of(request.applicant)
+  leader.send(Server.answering.welcome(seen, member_id(leader, name), request.shown_at))
   leave_and_return(member, "member-{name}", leader)
   use_leaders_writes(leader)
 

@@ -3,7 +3,7 @@
 import calls { Seen }
 import server/scenarios { TestClient, move_clock }
 import ./account { signed_in }
-import ./answering { seen_applicant }
+import ./answering { seen_applicant, welcome_after }
 import ./asking { ask_to_join }
 import ./circle { day }
 import ./circles { MyCircle, circle_of }
@@ -28,6 +28,7 @@ const slots: [Str; 4] = ["2027-03-30", "2027-04-02", "2027-04-09", "2027-04-22"]
 
 type Event =
   | comes_or_goes(Person)
+  | follows_the_leader_or_goes(Person)
   | is_disabled_or_enabled(Person)
   | turns_off_or_on(Person)
   | date_is_added_or_canceled(Slot)
@@ -154,14 +155,18 @@ test "whatever happens to a circle, what each member was last told is right" (ev
 fn happen(edit history: History, id: Text, chaltu: TestClient, event: Event) {
   circle = circle_of(chaltu)
   match event {
-    :comes_or_goes(person) => {
+    :comes_or_goes(person) | :follows_the_leader_or_goes(person) => {
       edit listener = history.listeners[person.name]
       if listener.is_member {
         chaltu.send(Server.roster.remove(member_id(chaltu, person.title)))
       } else {
         if listener.is_disabled { return }
         ask_to_join(signed_in(person.name), "Mikael")
-        chaltu.send(Server.answering.welcome(seen_applicant(chaltu, person.title)))
+        if event is :comes_or_goes(_) {
+          chaltu.send(Server.answering.welcome(seen_applicant(chaltu, person.title)))
+        } else {
+          welcome_after(chaltu, person.title, "Chaltu")
+        }
       }
 
       listener.is_member = not listener.is_member

@@ -3,7 +3,7 @@ import calls { Seen }
 import time
 import server/scenarios { TestClient, move_clock }
 import ./account { joined }  // so that stet eval has it
-import ./answering { hosts_of, seen_applicant }
+import ./answering { hosts_of, seen_applicant, welcome_after }
 import ./asking { ask_to_join }
 import ./circle { day, profile_of }
 import ./circles { circle_of, founder, id_of_own_circle }
@@ -45,6 +45,7 @@ type Room = Int where 2 <= it <= 11
 
 type Event =
   | joins(Person)
+  | follows(Person, host: Few)
   | leaves(Person)
   | is_excused(Person)
   | changes(Person, Few, Room)
@@ -90,6 +91,12 @@ fn first_turns(initials: Str) -> List<Text> {
   firsts
 }
 
+// The initials, with the newcomer's after each of the host's, but not among the first `settled`.
+fn with_follower(initials: Str, newcomer: Str, host: Str, settled: Int) -> Text {
+  kept = initials.first_bytes(settled - 1)
+  kept + initials[kept.size..].replace(host, host + newcomer)
+}
+
 test "whatever has happened to a circle, its turns and its suggestions follow the brief" (
   events: Events,
 ) with scenarios {
@@ -118,6 +125,20 @@ test "whatever has happened to a circle, its turns and its suggestions follow th
           expect turn >= 3 + Int(phase is :morning)
             and coming_hosts(client, phase).starts_with(before.first_bytes(turn) + person.initial)
           expect before.bytes.all(host => before.first_bytes(turn).has(host))
+        }
+        :follows(person, number) => {
+          (at, client) = (Int(person), clients[Int(person)])
+          if homes[at].is_member or not would_all_fit(homes, at) { continue }
+          ask_to_join(client, "Mikael")
+          hosts = almaz.send(Server.answering.hosts_to_follow(id_of_own_circle(almaz)))
+          expect hosts.size == homes.count(it => it.is_host)
+          host = hosts[number % hosts.size]
+          welcome_after(almaz, person.initial, host.name)
+          (homes[at].is_member, homes[at].is_host) = (true, true)
+          settled = 3 + Int(phase is :morning)
+          expected = with_follower(before, person.initial, host.name[..1], settled)
+          expect coming_hosts(client, phase) == expected[..before.size]
+          expect circle_of(client).members.first_where(it => it.is_me)?.next_turn == host.first_turn
         }
         :leaves(person) | :is_excused(person) => {
           at = Int(person)
