@@ -12,6 +12,7 @@ import ./household { Household }
 import ./notices
 import ./request { Note, Request }
 import ./state { State }
+import ./valid
 
 // What a leader decides on. If any of it changes before they answer, they're asked to look again.
 pub data Applicant {
@@ -35,6 +36,17 @@ pub data Application {
 // The oldest come first. Only the day is saved, so one day's are in the order that the households
 // were first described.
 export query applications(user: User, db: State, now: Now) -> List<Application> {
+  claim every circle_id: Text {
+    if succeeds
+        and brief.leads(db, user.id, circle_id)
+        and db.circles.row(circle_id) is some(circle) {
+      result.all(
+        it => it.shown_at == db.clock(now)
+          and brief.is_newcomers_turn(it.first_turn, circle, it.shown_at)
+      )
+    }
+  }
+
   place = access.leaders_place(db, user, now)
   db.waiting_for(place.circle_id).map(id => application(db, place, id)).sorted_by(it => it.asked_on)
 }
@@ -42,6 +54,12 @@ export query applications(user: User, db: State, now: Now) -> List<Application> 
 fn application(db: State, place: access.Place, id: Str) -> Application {
   claim succeeds == is_open_to_answer(db, id, place.circle_id)
   claim if succeeds { is_shown_as(db, id, place.circle_id, result.applicant) }
+  claim every saved: Circle {
+    if succeeds and place.circle == saved.as_of(place.clock) {
+      result.shown_at == place.clock
+        and brief.is_newcomers_turn(result.first_turn, saved, place.clock)
+    }
+  }
 
   request = access.request_to_answer(db, place, id)
   Household { name, neighborhood, people, guest_room, .. } = db.household(id)
@@ -71,11 +89,24 @@ export query hosts_to_follow(
   now: Now,
   circle_id: Text,
 ) -> List<HostToFollow> {
+  claim if succeeds {
+    db.circles.row(circle_id) is some(circle)
+      and (every id: Text {
+        result.any(it => it.id == id) == circle.rotation.order.has(id)
+      })
+      and result.all(it => shows_followers_turn(it, circle, db.clock(now)))
+  }
+
   place = access.leaders_place_in(db, user, now, circle_id)
   place.circle.rotation.hosts_by_next_turn().map(id => host_to_follow(db, place, id))
 }
 
 fn host_to_follow(db: State, place: access.Place, id: Text) -> HostToFollow {
+  claim result.id == id
+  claim every saved: Circle {
+    if place.circle == saved.as_of(place.clock) { shows_followers_turn(result, saved, place.clock) }
+  }
+
   turn = place.circle.followers_turn(id, place.clock)
   HostToFollow {
     id,
@@ -83,6 +114,11 @@ fn host_to_follow(db: State, place: access.Place, id: Text) -> HostToFollow {
     first_turn: place.circle.turn(turn),
     is_put_off: place.circle.rotation.next_turn_of(id) != turn - 1,
   }
+}
+
+spec fn shows_followers_turn(shown: HostToFollow, circle: Circle, clock: LocalTime) -> Bool {
+  brief.is_followers_turn(shown.first_turn.gatherings_before, circle, shown.id, clock)
+    and brief.has_its_date(shown.first_turn, circle, clock)
 }
 
 spec fn is_open_to_answer(db: State, id: Text, circle_id: Text) -> Bool {
@@ -103,6 +139,38 @@ spec fn may_be_welcomed(db: State, circle_id: Text, seen: Applicant) -> Bool {
     and brief.would_fit(db, seen.id, circle)
 }
 
+// Whether they'd follow one of the circle's hosts, or go at the end and the turn shown still
+// stands.
+spec fn may_be_placed(
+  circle: Circle,
+  follows: Text?,
+  shown_at: LocalTime?,
+  clock: LocalTime,
+) -> Bool {
+  if follows is some(host) { return circle.rotation.order.has(host) }
+  then = shown_at else return true
+  not brief.coming_dates(circle, then).has(then.date)
+    or brief.newcomers_turn(circle, then) - brief.coming_dates(circle, then).size
+      == brief.newcomers_turn(circle, clock) - brief.coming_dates(circle, clock).size
+}
+
+spec fn is_placed(
+  earlier: Circle,
+  later: Circle,
+  id: Text,
+  follows: Text?,
+  shown_at: LocalTime?,
+  clock: LocalTime,
+) -> Bool {
+  brief.keeps_sequence(earlier, later, id, clock)
+    and (if follows is some(host) {
+      earlier.rotation.order.has(host) and brief.follows_host(later, id, host, clock)
+    })
+    and if shown_at is some(then) and brief.no_day_has_come(earlier, then, clock) {
+      brief.gets_turn_shown(earlier, later, id, follows, then, clock)
+    }
+}
+
 // `follows` is the id of the host that they come after. With none, they go at the end. `shown_at`
 // is that of the application on the leader's screen.
 export mutation welcome(
@@ -116,42 +184,84 @@ export mutation welcome(
   claim if succeeds {
     any circle_id: Text {
       brief.leads(old db, user.id, circle_id)
-        and brief.admits(old db, db, circle_id, seen.value.id, true, (old db).clock(now))
+        and brief.admits(old db, db, circle_id, seen.value.id, follows is none, (old db).clock(now))
+    }
+  }
+
+  // They go where the leader chose, and get the turn that was shown. The others keep their
+  // sequence.
+  claim every circle_id: Text {
+    if succeeds
+        and valid.is_valid(old db)
+        and brief.leads(old db, user.id, circle_id)
+        and (old db).circles.row(circle_id) is some(earlier) {
+      db.circles.row(circle_id) is some(later)
+        and is_placed(earlier, later, seen.value.id, follows, shown_at, (old db).clock(now))
     }
   }
 
   // A server that welcomed nobody would keep every rule, so this says when it has to.
   claim every circle_id: Text {
-    if brief.leads(old db, user.id, circle_id) and may_be_welcomed(old db, circle_id, seen.value) {
-      succeeds
+    if brief.leads(old db, user.id, circle_id)
+        and may_be_welcomed(old db, circle_id, seen.value)
+        and (old db).circles.row(circle_id) is some(earlier) {
+      succeeds == may_be_placed(earlier, follows, shown_at, (old db).clock(now))
     }
   }
 
   place = access.leaders_place(db, user, now)
   id = seen.value.id
   seen.check_unchanged(application(db, place, id).applicant)
-  if follows is none
-      and shown_at is some(then)
-      and db.circle(place.circle_id).has_end_moved(then, place.clock) {
+  larger = with_newcomer(db.circle(place.circle_id), id, follows, shown_at, place.clock)
+  proof circle.joining_fits_as_foreseen(db, db.circle(place.circle_id), larger, id)
+  db.settle_request(id, place.circle_id, :welcomed)
+  admit(edit db, place.circle_id, larger)
+  prove brief.admits(old db, db, place.circle_id, id, follows is none, (old db).clock(now))
+}
+
+fn with_newcomer(
+  saved: Circle,
+  id: Text,
+  follows: Text?,
+  shown_at: LocalTime?,
+  clock: LocalTime,
+) -> Circle {
+  claim succeeds == may_be_placed(saved, follows, shown_at, clock)
+  claim if succeeds {
+    result == Circle { ..saved.as_of(clock), members: result.members, rotation: result.rotation }
+      and result.members == saved.members + [id]
+      and (every host: Text { result.is_host(host) == (saved.is_host(host) or host == id) })
+      and brief.keeps_next_three(saved, result, clock)
+      and if follows is none { brief.hosts_after_everyone(saved, result, id, clock) }
+  }
+
+  claim if succeeds and saved.is_sound() and not saved.members.has(id) {
+    result.is_sound() and is_placed(saved, result, id, follows, shown_at, clock)
+  }
+
+  if follows is some(host) {
+    // This gives no name, since the id could be anyone's.
+    if not saved.is_host(host) {
+      fail calls.invalid("The household that you chose is no longer one of the hosts.")
+    }
+
+    larger = saved.as_of(clock).with_follower(id, host, clock)
+    proof circle.following_keeps_turns(saved, larger, id, host, clock)
+    proof circle.turn_shown_stands(saved, larger, id, follows, shown_at else clock, clock)
+    return larger
+  }
+
+  if shown_at is some(then) and saved.has_end_moved(then, clock) {
     fail calls.invalid(
       "A gathering has begun since you saw this request, so their first turn has moved. Look again."
     )
   }
 
-  db.settle_request(id, place.circle_id, :welcomed)
-  larger = match follows {
-    none => place.circle.with_member(id, place.clock)
-    some(host) if place.circle.is_host(host) => place.circle.with_follower(id, host, place.clock)
-
-    // This gives no name, since the id could be anyone's.
-    some(_) => fail calls.invalid("The household that you chose is no longer one of the hosts.")
-  }
-
-  spec (saved, clock) = (db.circle(place.circle_id), (old db).clock(now))
+  larger = saved.as_of(clock).with_member(id, clock)
   proof circle.joining_keeps_turns(saved, larger, id, true, clock)
-  proof circle.joining_fits_as_foreseen(old db, saved, larger, id, clock)
-  admit(edit db, place.circle_id, larger)
-  prove brief.admits(old db, db, place.circle_id, id, true, (old db).clock(now))
+  proof circle.the_end_is_as_shown(saved, larger, id, clock)
+  proof circle.turn_shown_stands(saved, larger, id, follows, shown_at else clock, clock)
+  larger
 }
 
 // Saves a circle that has a new member, or fails if anyone wouldn't fit. There may have been room

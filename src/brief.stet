@@ -125,13 +125,60 @@ pub spec fn hosts_after_everyone(
 
 // Whether this is the newcomer's turn, with its date if the circle has entered that many.
 pub spec fn is_newcomers_turn(shown: Turn, circle: Circle, clock: LocalTime) -> Bool {
-  turn = newcomers_turn(circle, clock)
-  shown.gatherings_before == turn
-    and if coming_dates(circle, clock).get(turn) is some(date) {
-      shown.when == :on(date)
-    } else {
-      shown.when is not :on(_)
+  shown.gatherings_before == newcomers_turn(circle, clock) and has_its_date(shown, circle, clock)
+}
+
+pub spec fn has_its_date(shown: Turn, circle: Circle, clock: LocalTime) -> Bool {
+  if coming_dates(circle, clock).get(shown.gatherings_before) is some(date) {
+    shown.when == :on(date)
+  } else {
+    shown.when is not :on(_)
+  }
+}
+
+// Whether this is the first turn that comes right after one of the host's, and isn't promised.
+pub spec fn is_followers_turn(first: Int, circle: Circle, host: Text, clock: LocalTime) -> Bool {
+  first >= promised_turns(circle, clock)
+    and coming_host(circle, clock, first - 1) == host
+    and every turn in promised_turns(circle, clock)..first {
+      coming_host(circle, clock, turn - 1) != host
     }
+}
+
+// Whether the newcomer has each turn that comes right after the host's and isn't promised, and no
+// other.
+pub spec fn follows_host(circle: Circle, id: Text, host: Text, clock: LocalTime) -> Bool {
+  every turn: Size {
+    (coming_host(circle, clock, turn) == id)
+      == (turn >= promised_turns(circle, clock) and coming_host(circle, clock, turn - 1) == host)
+  }
+}
+
+// Whether the coming hosts, leaving the newcomer's turns aside, are in the same sequence as before.
+pub spec fn keeps_sequence(earlier: Circle, later: Circle, id: Text, clock: LocalTime) -> Bool {
+  later.dates == coming_dates(earlier, clock)
+    and earlier.as_of(clock).rotation.keeps_order_of(later.rotation, id)
+}
+
+pub spec fn no_day_has_come(circle: Circle, then: LocalTime, clock: LocalTime) -> Bool {
+  (then.date < clock.date or (then.date == clock.date and not (clock.time < then.time)))
+    and every date in circle.dates { not (then.date < date and not (clock.date < date)) }
+}
+
+// Whether the newcomer first hosts the very gathering that the leader was shown `then`.
+pub spec fn gets_turn_shown(
+  earlier: Circle,
+  later: Circle,
+  id: Text,
+  follows: Text?,
+  then: LocalTime,
+  clock: LocalTime,
+) -> Bool {
+  begun_since = coming_dates(earlier, then).size - coming_dates(earlier, clock).size
+  later.rotation.next_turn_of(id) is some(first) and match follows {
+    some(host) => is_followers_turn(begun_since + first, earlier, host, then)
+    none => begun_since + first == newcomers_turn(earlier, then)
+  }
 }
 
 // Whether this change left the circle's members, and the host of each coming turn, as they were. It
@@ -182,13 +229,14 @@ pub spec fn leads(db: State, account_id: Str, circle_id: Text) -> Bool {
     and owns(db, account_id, circle.leader_id)
 }
 
-// Whether this change added the household to the circle, as the brief says that it should.
+// Whether this change added the household to the circle, as the brief says that it should. One that
+// isn't at the end follows a host, or doesn't host.
 pub spec fn admits(
   before: State,
   after: State,
   circle_id: Text,
   id: Text,
-  is_host: Bool,
+  is_at_the_end: Bool,
   clock: LocalTime,
 ) -> Bool {
   before.circles.row(circle_id) is some(earlier)
@@ -196,7 +244,7 @@ pub spec fn admits(
     and later.members == earlier.members + [id]
     and everyone_fits(after.households, later.members, later.rotation.order)
     and keeps_next_three(earlier, later, clock)
-    and if is_host { hosts_after_everyone(earlier, later, id, clock) }
+    and if is_at_the_end { hosts_after_everyone(earlier, later, id, clock) }
 }
 
 // ## Addresses

@@ -135,6 +135,10 @@ pub fn Circle.with_member(self, id: Text, clock: LocalTime, is_host: Bool = true
 
   claim if is_host { result.rotation.host(@newcomers_turn(clock)) == id }
   claim if @is_sound() and not @members.has(id) { result.is_sound() }
+  claim if is_host and @is_sound() and not @members.has(id) {
+    @rotation.keeps_order_of(result.rotation, id)
+      and result.rotation.next_turn_of(id) == @newcomers_turn(clock)
+  }
 
   larger = Circle { ..self, members: @members + [id] }
   if is_host { larger.with_host(id, clock) } else { larger }
@@ -146,6 +150,21 @@ pub fn Circle.followers_turn(self, host: Str, clock: LocalTime) -> Int {
 }
 
 pub fn Circle.with_follower(self, id: Text, host: Text, clock: LocalTime) -> Circle {
+  require @is_host(host)
+  claim result == Circle { ..self, members: result.members, rotation: result.rotation }
+  claim result.members == @members + [id]
+  claim every other: Text { result.is_host(other) == (@is_host(other) or other == id) }
+  claim every turn in 0..@settled_turns(clock) {
+    result.rotation.host(turn) == @rotation.host(turn)
+  }
+
+  claim if @is_sound() and not @members.has(id) {
+    result.is_sound()
+      and result.rotation.follows(id, host, @settled_turns(clock))
+      and @rotation.keeps_order_of(result.rotation, id)
+      and result.rotation.next_turn_of(id) == @followers_turn(host, clock)
+  }
+
   rotation = @rotation.with_follower(id, host, @settled_turns(clock))
   Circle { ..self, members: @members + [id], rotation }
 }

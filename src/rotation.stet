@@ -58,18 +58,29 @@ pub fn Rotation.with_host(self, id: Text, settled: Settled) -> Rotation {
   }
 
   claim if @is_sound() and not @order.has(id) { result.is_sound() }
+  claim if @is_sound() and not @order.has(id) { @keeps_order_of(result, id) }
 
   // The newcomer ends a round, and the turns before that round are the lead-in.
   start = @newcomers_turn(settled) - @order.size
-  Rotation {
+  same = Rotation {
     lead_in: List.filled_by(start, turn => @host(turn)),
-    order: @after(start).order + [id],
+    order: @after(start).order,
   }
+
+  spec without = same
+  larger = Rotation { ..same, order: same.order + [id] }
+  prove if @is_sound() and not @order.has(id) { @keeps_order_of(larger, id) } by {
+    joining_keeps_order(self, without, larger, larger, id)
+  }
+
+  larger
 }
 
 // The first turn that a household would get if it were added now, to follow this host.
 pub fn Rotation.followers_turn(self, host: Str, settled: Settled) -> Int {
   require @order.has(host)
+  claim result >= settled and @host(result - 1) == host
+  claim every turn in settled..result { @host(turn - 1) != host }
 
   settled + (@after(settled - 1).next_turn_of(host) else panic("each host has a turn"))
 }
@@ -77,17 +88,71 @@ pub fn Rotation.followers_turn(self, host: Str, settled: Settled) -> Int {
 // The newcomer comes after each of the host's turns, unless that would change a settled one.
 pub fn Rotation.with_follower(self, id: Text, host: Text, settled: Settled) -> Rotation {
   require @order.has(host)
+  spec is_new = @is_sound() and not @order.has(id)
 
+  claim every turn in 0..settled { result.host(turn) == @host(turn) }
+  claim every other: Text {
+    result.order.has(other) == (@order.has(other) or other == id)
+  }
+
+  claim if is_new { result.is_sound() }
+
+  // The newcomer has just the turns after the host's, and the others keep their sequence.
+  claim if is_new { result.follows(id, host, settled) }
+  claim if is_new { @keeps_order_of(result, id) }
+  claim if is_new { result.next_turn_of(id) == @followers_turn(host, settled) }
+
+  kept = List.filled_by(settled - 1, turn => @host(turn))
   rest = @after(settled - 1)
-  Rotation {
-    lead_in: List.filled_by(settled - 1, turn => @host(turn)) + inserted(rest.lead_in, id, host),
+  larger = Rotation {
+    lead_in: kept[..] + inserted(rest.lead_in, id, host),
     order: inserted(rest.order, id, host),
-  }.shortened()
+  }
+
+  short = larger.shortened()
+  prove if is_new { @keeps_order_of(short, id) } by {
+    joining_keeps_order(self, Rotation { ..rest, lead_in: kept + rest.lead_in }, larger, short, id)
+  }
+
+  prove if is_new { larger.follows(id, host, settled) } by {
+    pairs_make_rounds(larger, kept, inserted(rest.lead_in, id, host), id, host)
+  }
+
+  prove if is_new { short.next_turn_of(id) == @followers_turn(host, settled) } by {
+    first_turn_is_foreseen(self, short, id, host, settled)
+  }
+
+  short
+}
+
+// Whether this household's turns are just those after the host's, apart from any settled ones.
+pub spec fn Rotation.follows(self, id: Text, host: Text, settled: Int) -> Bool {
+  every turn: Size {
+    (@host(turn) == id) == (turn >= settled and turn > 0 and @host(turn - 1) == host)
+  }
 }
 
 fn inserted(hosts: [Text], id: Text, after: Text) -> List<Text> {
+  claim result.first() == hosts.first()
+  claim every other: Text {
+    result.has(other) == (hosts.has(other) or (other == id and hosts.has(after)))
+  }
+
+  claim if not hosts.has(id) { others(result, id) == hosts }
+  claim if not hosts.has(id) and id != after { are_paired(result, id, after) }
+  claim if not hosts.has(id) and hosts.all_distinct(it => it) { result.all_distinct(it => it) }
+
   var all = List<Text>()
-  for host in hosts {
+  for done, host in hosts {
+    invariant all.first() == hosts[..done].first()
+    invariant every other: Text {
+      all.has(other) == (hosts[..done].has(other) or (other == id and hosts[..done].has(after)))
+    }
+
+    invariant if not hosts.has(id) { others(all, id) == hosts[..done] }
+    invariant if not hosts.has(id) and id != after { are_paired(all, id, after) }
+    invariant if not hosts.has(id) and hosts.all_distinct(it => it) { all.all_distinct(it => it) }
+
     all.push(host)
     if host == after { all.push(id) }
   }
@@ -96,10 +161,18 @@ fn inserted(hosts: [Text], id: Text, after: Text) -> List<Text> {
 }
 
 // The same turns, with no more lead-in than they need. A newcomer at the end waits for all of it.
-fn Rotation.shortened(take self) -> Rotation {
+fn Rotation.shortened(self) -> Rotation {
+  claim every turn: Size { result.host(turn) == @host(turn) }
+  claim is_permutation(result.order, @order)
+  claim if @is_sound() { result.is_sound() }
+
   var short = self
   last = short.order.size - 1
   while short.lead_in.last() == short.order[last] {
+    invariant every turn: Size { short.host(turn) == @host(turn) }
+    invariant is_permutation(short.order, @order)
+    invariant if @is_sound() { short.is_sound() }
+
     _ = short.lead_in.pop()
     short.order = short.order[last..] + short.order[..last]
   }
