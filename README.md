@@ -1,6 +1,6 @@
 # A Place in a Mahber
 
-A web app for an Ethiopian Orthodox parish. It shows a newcomer the fellowship circles that they'd fit into, and when they'd likely first host. They ask to join, and the circle's leader welcomes or declines them. Members see each gathering's host and address, with its date in both calendars. It emails people about requests, answers and their turns to host. NOTES.md has the rules.
+A web app for an Ethiopian Orthodox parish. It shows a newcomer the fellowship circles that they'd fit into, and when they'd likely first host. They ask to join, and the circle's leader welcomes or declines them, and can choose a host for them to follow. Members see each gathering's host and address, with its date in both calendars. It emails people about requests, answers and their turns to host. NOTES.md has the rules.
 
 The feast days, in share/ethiopian.stet, haven't been checked against a church calendar.
 
@@ -15,8 +15,10 @@ The server is in src/, and the page in site/. Start reading at src/brief.stet, w
 ## What's proved, and what's tested
 Proved of what the server answers and does:
 - **Suggestions.** A household with no circle is offered exactly the open circles where everyone would fit in every hosting home, its own included, apart from any that declined it in the last 30 days or whose leader is disabled. The homes are the circle's own saved households. No other circle can be asked.
-- **Admissions.** After a welcome or a listing everyone fits, and the next three hosts and all the coming dates are as they were, with the gatherings that have begun counted off. On a gathering's day, that covers its host and the three after it. A leader's welcome succeeds if the request is still waiting, isn't a disabled account's, is as they saw it, and fits.
-- **First turns.** A new host's first turn comes after every present host has had one, and no turn before it changes. It's the turn that a suggestion shows at that time, with its date if that has been entered.
+- **Admissions.** After a welcome or a listing everyone fits, and the next three hosts and all the coming dates are as they were, with the gatherings that have begun counted off. On a gathering's day, that covers its host and the three after it. A leader's welcome succeeds if the request is still waiting, isn't a disabled account's, is as they saw it, and fits, with two exceptions. It's refused if the household that they chose isn't one of the hosts, or if the day's gathering has begun since they were shown the turn at the end, and has moved it.
+- **First turns.** At the end of the order, a new host's first turn comes after every present host has had one, and no turn before it changes. It's the turn that a suggestion shows at that time, with its date if that has been entered.
+- **Following a host.** A leader is offered exactly the circle's hosts. A newcomer who is welcomed after one has each turn that comes right after that host's, apart from any among the next three, and no other. After any welcome, the other hosts come in the same sequence as before.
+- **The turn that's shown.** If the circle and the time zone are as they were when the leader was sent a first turn, and no gathering's day has come since, a welcome gives the newcomer that very gathering. That the page sends back the choice and the time that it showed, and that the welcome mail gives the turn, are only tested.
 - **Leaving.** When a host leaves, or is removed or excused, the dates stay and the other hosts' turns move up in the same order. One who leaves or is removed is no longer a member, and nobody else goes.
 - **Other changes.** Changing a circle's dates, details or leader leaves its members and its hosting order as they were. A new leader has an account. A leader can only let an excused household host again if its home holds everyone, and it takes its turn as a newcomer would. That doesn't cover a leader who has to host because the last host has gone.
 - **Disabled accounts.** The list from which requests are shown and counted has exactly the waiting households that aren't disabled. The office lists no disabled household as looking.
@@ -46,18 +48,21 @@ The proofs stop at these, which are only tested:
 - That other valid requests are accepted. A proof says nothing of a call that panics, or of how long one takes.
 - That no other write gives an address away, and that no other query does by comparing one with a guess, which the compiler allows. Tests vary that of a member, an applicant, a household with no account and one that has left, and compare all that outsiders are sent.
 - That a request clears the notices that are over, and that the declines from before there were notices get one.
+- That a follower who comes, or comes and goes, makes a later newcomer at the end wait no longer than they must.
 - The order of suggestions, the month shown for a turn beyond the last date, the other figures that are shown, and the limits on dates.
 - The rest of mail: which changes send it, when a reminder is due, what a leader is asked to pass on, that nobody else is corrected, its words and email addresses, its retries and the office's warning. src/digest.tests plays generated histories, and compares what each member's mail last said with what the app shows. src/mail_trouble.tests simulates crashes and outages.
 - The Ethiopian calendar, and everything that the page does with the server's answers.
 
 The office's overview matches every household that's looking against every circle, and runs again after each save while it's open. With 50 circles of 20 households and 500 looking, it took 0.14 s.
 
+In a circle of 200 households and 1,095 dates, listing the hosts to follow and welcoming after one each took under 0.01 s.
+
 Every five minutes the server looks through every member for reminders, and other saves wait for that. With 50 circles, one of them of 200 households and 1,097 dates, no save took over 0.05 s.
 
 The generated access test tries every route, and prints three notes. It finds nothing private to look for in asking/waiting or notices/mine, so other tests check that outsiders can't tell who has asked, or read a decline's reply. And it finds no id that its disabled user could use beforehand, so another has a disabled leader and a removed one try the circle's ids.
 
 ## Stet's page parts
-The page uses the look, data_table, sortable, dialog, menus, tabs, toasts, combobox, avatar and icons. A circle's gatherings and households are plain lists and not data tables, since their order is the hosting order and shouldn't be sorted. The accounts screen keeps the starter's list.
+The page uses the look, data_table, sortable, dialog, menus, tabs, toasts, combobox, avatar and icons. A circle's gatherings and households are plain lists and not data tables, since their order is the hosting order and shouldn't be sorted. A newcomer's place is a plain select and not a combobox, since a circle has few hosts, and their order matters. The accounts screen keeps the starter's list.
 
 ## Putting it online
 Stet's pages are experimental, and `stet doc KNOWN.pages` lists their known bugs.
