@@ -128,6 +128,10 @@ export mutation leave(user: User, edit db: State, now: Now, circle_id: Text) {
   }
 
   place = access.place_in(db, user, now, circle_id)
+  prove every id: Text {
+    if brief.owns(db, user.id, id) { id == place.household_id }
+  }
+
   take_out(edit db, place, place.household_id)
 }
 
