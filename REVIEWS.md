@@ -1,0 +1,42 @@
+# Reviews
+
+## 9 January 2027, at e11b4a3
+I read the server and the page, and then tried:
+- In scenes: following a host and then saving the order, a page that's behind or has lost its server, reloads, changes just before a gathering, a new starting time or time zone on its day, a relay that's down or doesn't confirm, odd characters in names, and three years of feast days.
+- On the built server, with Chromium and a real relay: double clicks, reloads, a slow connection, a phone's width, Amharic names, a kill and restart, and a circle of 196 households with 1,096 dates.
+
+I found no wrong fit, no admission that moves the next three hosts, and no address that leaks. The four bugs below are all narrow.
+
+### Bugs, worst first
+Unless it says otherwise, the circle meets at 16:00 on the 2nd of each month from April 2027. Almaz, Bekele and Chaltu host in that order, and Chaltu leads.
+
+**1. Setting the time zone can tell everyone that today's gathering is off.**
+- Input: The parish is in Los Angeles, and its zone is still UTC. The circle meets at 18:00, Almaz hosts on 2 March, and all three have had their reminder. At 17:15 that day, which is 00:15 UTC on 3 March, the leader adds a date in September. The office then sets the zone to America/Los_Angeles, as its screen asks it to.
+- Right answer: No mail, and members still see today's gathering at Almaz's. Nobody canceled or moved it. NOTES.md says that it stays begun if the circle has been changed since, and that members see a held gathering until midnight. Without the leader's change, it's shown as Almaz's and nobody is mailed.
+- What it did: All three were mailed "Today's gathering is off", 45 minutes before it was to start. It was gone from their screens, and Almaz's turn was used up. When the leader added 2 March again, everyone was mailed that Bekele hosts it.
+
+**2. A host who has no account can be left expecting guests.**
+- Input: Chaltu lists Tsehay, and puts her first. At 09:00 on 12 March the relay takes Chaltu's mail, "Please pass this on to Tsehay, who should expect 9 guests", but drops the connection before it confirms. Half a minute later Chaltu saves the order with Almaz first, and the relay works again.
+- Right answer: Chaltu's correction says "Please pass this on to Tsehay, who was to host", as it does if the relay confirmed. NOTES.md says that a mail that may have arrived is corrected too, and that such a host's corrections go to the leader to pass on.
+- What it did: The correction was "Almaz hosts. It starts at 16:00. If an earlier email said something else, go by this one." It didn't mention Tsehay, and nothing more came in the next 24 hours.
+
+**3. A reload drops the leader's choice of a host, and its warning.**
+- Input: Dawit and Eleni host too, and Hana is waiting. Chaltu chooses "After Dawit", Dawit leaves, and the request warns that he's no longer a host. She reloads the page.
+- Right answer: The choice and the warning are still there. NOTES.md says that they stay until she makes another choice, and only names going to another tab as starting over. The ticket says that the newcomer isn't put at the end instead.
+- What it did: The request was back at "At the end" with no notice, and Welcome put Hana there. The turn on the screen was the one that she got.
+- A choice whose host is still there is lost at a reload too, if it wasn't the first one that she tried ("After Chaltu" and then "After Dawit"), or if she has welcomed someone else since. Comparing first turns means trying several, so that's the usual case. I saw both of those in Chromium as well.
+
+**4. Calling off a gathering that's about to begin isn't mailed at once.**
+- Input: Everyone has had their reminder. At 15:56 on 2 April Chaltu cancels that day's gathering, moves it to 9 April, or changes its starting time to 18:00.
+- Right answer: The correction goes at once, as it does if she excuses the host then. NOTES.md says that corrections are looked for "at once after a change to a circle whose gathering is about to begin".
+- What it did: Nobody had been mailed three minutes later. The mail came with the next five-minute look, so rule 17's 15 minutes were kept.
+
+### For the owner to decide
+NOTES.md allows each of these. I tried them, and they could hurt someone.
+- **A slip in the starting time can't be undone on a gathering's day.** At 11:00 on 2 April Chaltu means to change 16:00 to 18:00, saves 06:00, and corrects it straight away. Nothing warns her. The gathering now "has begun" and can't be canceled, and nobody is mailed the new time, so their reminders still say 16:00. Should such a save ask first, or be mailed?
+- **The notice about repeats leads the leader to undo her own choice.** Once Hana is welcomed after Almaz, the next host, every tab suggests saving the order. Saving it untouched puts Hana after Eleni, and moves her first turn from the 2 October in her welcome mail to 2 September. The notice doesn't say that it parts the two, and Hana isn't mailed until her reminder.
+- **A host isn't told that more guests are coming.** Almaz is mailed "Expect 7 guests", and a household of nine is then welcomed. Her last reminder has no number, so only the app says 16. The same goes for a home that has become too small, which her reminder doesn't mention.
+- **A welcome from a page that's behind can give another turn, with no warning.** Chaltu was shown 2 August for "After Dawit". Almaz and Bekele left while her page was offline, and her welcome gave 2 September. Rule 20 only covers a circle that hasn't changed.
+- **A leader who turns reminders off stops corrections that she already owes.** Chaltu is asked to tell Tsehay that she hosts, turns reminders off, and cancels that date. Nobody is asked to tell Tsehay.
+- **The office isn't warned when nobody can join.** With the relay down, a newcomer's request for a code is accepted and no code comes. Three hours later the office's count of failing mail is still 0.
+- **An excused household that's listed can't come back with an account.** If its home is too small for the circle, it can't ask once its listing is removed. The leader can only list it again.
