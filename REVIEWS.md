@@ -24,7 +24,7 @@ Unless it says otherwise, the circle meets at 16:00 on the 2nd of each month fro
 - Input: Dawit and Eleni host too, and Hana is waiting. Chaltu chooses "After Dawit", Dawit leaves, and the request warns that he's no longer a host. She reloads the page.
 - Right answer: The choice and the warning are still there. NOTES.md says that they stay until she makes another choice, and only names going to another tab as starting over. The ticket says that the newcomer isn't put at the end instead.
 - What it did: The request was back at "At the end" with no notice, and Welcome put Hana there. The turn on the screen was the one that she got.
-- A choice whose host is still there is lost at a reload too, if it wasn't the first one that she tried ("After Chaltu" and then "After Dawit"), or if she has welcomed someone else since. Comparing first turns means trying several, so that's the usual case. I saw both of those in Chromium as well.
+- A choice whose host is still there is lost at a reload too, if it wasn't the first one that she tried ("After Chaltu" and then "After Dawit"), or if she has welcomed someone else since. Comparing first turns means trying several, so that's the usual case. I saw the first of those on the built server too.
 
 **4. Calling off a gathering that's about to begin isn't mailed at once.**
 - Input: Everyone has had their reminder. At 15:56 on 2 April Chaltu cancels that day's gathering, moves it to 9 April, or changes its starting time to 18:00.
@@ -34,9 +34,9 @@ Unless it says otherwise, the circle meets at 16:00 on the 2nd of each month fro
 ### For the owner to decide
 NOTES.md allows each of these. I tried them, and they could hurt someone.
 - **A slip in the starting time can't be undone on a gathering's day.** At 11:00 on 2 April Chaltu means to change 16:00 to 18:00, saves 06:00, and corrects it straight away. Nothing warns her. The gathering now "has begun" and can't be canceled, and nobody is mailed the new time, so their reminders still say 16:00. Should such a save ask first, or be mailed?
-- **The notice about repeats leads the leader to undo her own choice.** Once Hana is welcomed after Almaz, the next host, every tab suggests saving the order. Saving it untouched puts Hana after Eleni, and moves her first turn from the 2 October in her welcome mail to 2 September. The notice doesn't say that it parts the two, and Hana isn't mailed until her reminder.
+- **The notice about repeats leads the leader to undo her own choice.** Dawit and Eleni host too. Once Hana is welcomed after Almaz, the next host, every tab suggests saving the order. Saving it untouched puts Hana after Eleni, and moves her first turn from the 2 October in her welcome mail to 2 September. The notice doesn't say that it parts the two, and Hana isn't mailed until her reminder.
 - **A host isn't told that more guests are coming.** Almaz is mailed "Expect 7 guests", and a household of nine is then welcomed. Her last reminder has no number, so only the app says 16. The same goes for a home that has become too small, which her reminder doesn't mention.
-- **A welcome from a page that's behind can give another turn, with no warning.** Chaltu was shown 2 August for "After Dawit". Almaz and Bekele left while her page was offline, and her welcome gave 2 September. Rule 20 only covers a circle that hasn't changed.
+- **A welcome from a page that's behind can give another turn, with no warning.** In that circle of five, Chaltu was shown 2 August for "After Dawit". Almaz and Bekele left while her page was offline, and her welcome gave 2 September. Rule 20 only covers a circle that hasn't changed.
 - **A leader who turns reminders off stops corrections that she already owes.** Chaltu is asked to tell Tsehay that she hosts, turns reminders off, and cancels that date. Nobody is asked to tell Tsehay.
 - **The office isn't warned when nobody can join.** With the relay down, a newcomer's request for a code is accepted and no code comes. Three hours later the office's count of failing mail is still 0.
 - **An excused household that's listed can't come back with an account.** If its home is too small for the circle, it can't ask once its listing is removed. The leader can only list it again.
