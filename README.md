@@ -13,25 +13,29 @@ That needs Node 22.15 or later, and some tests need Chromium. Anyone can create 
 The server is in src/, and the page in site/. Start reading at src/brief.stet, which states the main rules, and then src/fit.stet, src/rotation.stet, src/rules.stet and src/access.stet. Mail starts at src/letters.stet, for requests and answers, and src/digest.stet, for reminders and corrections.
 
 ## What's proved, and what's tested
+The proofs are about the server. What the page shows or sends back, and what a mail says, are only tested.
+
 Proved of what the server answers and does:
-- **Suggestions.** A household with no circle is offered exactly the open circles where everyone would fit in every hosting home, its own included, apart from any that declined it in the last 30 days or whose leader is disabled. The homes are the circle's own saved households. No other circle can be asked.
-- **Admissions.** After a welcome or a listing everyone fits, and the next three hosts and all the coming dates are as they were, with the gatherings that have begun counted off. On a gathering's day, that covers its host and the three after it. A leader's welcome succeeds if the request is still waiting, isn't a disabled account's, is as they saw it, and fits, with two exceptions. It's refused if the household that they chose isn't one of the hosts, or if the day's gathering has begun since they were shown the turn at the end, and has moved it.
-- **First turns.** At the end of the order, a new host's first turn comes after every present host has had one, and no turn before it changes. It's the turn that a suggestion shows at that time, with its date if that has been entered.
+- **Suggestions.** A household with no circle is offered exactly the open circles where everyone would fit in every hosting home, its own included. A circle is left out if it declined them in the last 30 days, or if its leader is disabled. No other circle can be asked.
+- **Admissions.** After a household is welcomed or listed, everyone fits, and the next three hosts and all the coming dates are as they were. On a gathering's day, that means its host and the three after it.
+- **Welcomes.** A leader can welcome any waiting household that fits, isn't disabled, and hasn't changed since they saw it. There are two exceptions: the household that they chose for it to follow isn't a host, or the day's gathering has since begun and moved the turn that they were shown at the end.
+- **First turns.** A newcomer at the end of the order first hosts after every present host has had a turn, and no turn before theirs changes. That's the turn that a suggestion shows at the time, with its date if that has been entered.
 - **Following a host.** A leader is offered exactly the circle's hosts. A newcomer who is welcomed after one has each turn that comes right after that host's, apart from any among the next three, and no other. After any welcome, the other hosts come in the same sequence as before.
-- **The turn that's shown.** If the circle and the time zone are as they were when the leader was sent a first turn, and no gathering's day has come since, a welcome gives the newcomer that very gathering. That the page sends back the choice and the time that it showed, and that the welcome mail gives the turn, are only tested.
+- **The turn that's shown.** A welcome gives the newcomer the first turn that the leader was sent, as long as the circle and the time zone haven't changed since, and no gathering's day has come.
 - **Leaving.** When a host leaves, or is removed or excused, the dates stay and the other hosts' turns move up in the same order. One who leaves or is removed is no longer a member, and nobody else goes.
-- **Other changes.** Changing a circle's dates, details or leader leaves its members and its hosting order as they were. A new leader has an account. A leader can only let an excused household host again if its home holds everyone, and it takes its turn as a newcomer would. That doesn't cover a leader who has to host because the last host has gone.
-- **Disabled accounts.** The list from which requests are shown and counted has exactly the waiting households that aren't disabled. The office lists no disabled household as looking.
+- **Other changes.** Changing a circle's dates, details or leader leaves its members and its hosting order as they were. But a starting time that's moved to one that has already come begins today's gathering, and so uses up its host's turn. A new leader has an account.
+- **Hosting again.** A leader can only let an excused household host again if its home holds everyone, and it goes at the end. That doesn't cover a leader who has to host because the last host has gone.
+- **Disabled accounts.** The requests that are found for a circle are exactly those that are waiting and aren't a disabled account's. The office lists no disabled household as looking.
 - **Notices.** A household is sent each decline or closing that's saved for it, and nobody else's.
-- **The schedule.** The gatherings that a member is sent are their own circle's coming dates, each with the host whose turn it is. Today's comes before them once it has begun, with the host that it had then, unless that household has gone.
-- **Addresses.** The one function that can read an address or a phone number answers only that household and the present members of its circle. Changing one makes no difference to what anyone else gets from the queries and the two edits that src/privacy.stet lists, refusals included, or to the office's overview. The compiler checks that other code only reads one by calling those.
-- **Who is mailed.** Reminders and corrections are only worked out for a member of that circle who isn't disabled and has them on, and the check that's made just before the relay takes one only passes for such a member. No other mail about a circle is written for a disabled account, and a request's is only written for that circle's leader, while it's waiting. Each of these mails has one recipient, and the compiler checks that the code that writes and sends them can't read a saved address or phone number.
-- **Corrections.** The host and starting time that are worked out for each date in a reminder or correction, or that it's off, are right at that moment. If the last word that's saved for such a member is wrong, and its gathering hasn't begun or its date passed, a mail about that date is due to them. Saving that word, wording the mail and sending it in time are only tested.
+- **The schedule.** A member is sent their own circle's coming dates, each with the host whose turn it is. Once today's gathering has begun it's still listed with its host, unless that household has gone. That the name and address beside a gathering are that host's is only tested.
+- **Addresses.** An address or a phone number can only be read for its own household and the present members of its circle. Changing one makes no difference to the office's overview, or to what anyone outside the circle gets, even as a refusal, from the queries and the two edits that src/privacy.stet lists. The compiler checks that no other route reads one.
+- **Who is mailed.** A reminder or correction is only for a member of that circle who isn't disabled and has them on, which is checked again just before it goes. No other mail about a circle is written for a disabled account. A request's is only written for that circle's leader, while it's waiting. Each mail has one recipient, and the code that writes and sends it can't read a saved address or phone number.
+- **Corrections.** The host and starting time that are worked out for a reminder or correction are right at that moment, and a coming gathering is never called off. If what a member is on record as having been told of a coming date is wrong, a correction is due to them, unless they're disabled or have reminders off. Keeping that record, and sending the mail in time, are only tested. The proofs don't stop a gathering that has begun from being called off, and a change of time zone can do that (see REVIEWS.md).
 
 Proved of every route that saves, including any that's added later, and checked on every save too:
 - Nobody is admitted unless everyone fits, and the next three hosts and the dates stay the same.
-- A gathering that has begun keeps its host, and no date can be added once its starting time has come, so neither uses up another's turn. That goes by the time zone as it's set at that save.
-- Only a circle's leader admits a household, and one that's already saved only if it's waiting for that circle.
+- A change to a circle doesn't change the host of a gathering that has begun, or add a date whose starting time has come. That goes by the time zone at that save. What a change of zone does to that day's gathering isn't proved.
+- Only a circle's leader admits a household. It has to be waiting for that circle, unless the leader is listing a new one.
 - No disabled household is admitted, answered or made the leader of an existing circle, and no circle is asked while its leader is disabled.
 - Only the people that NOTES.md names can change a household, a circle or the parish's settings, or turn someone's reminders off or on.
 - Only a household makes or withdraws its request, and only that circle's leader answers it. It's settled once, is only deleted with its circle, and a decline stands for 30 days.
@@ -49,9 +53,10 @@ The proofs stop at these, which are only tested:
 - That no other write gives an address away, and that no other query does by comparing one with a guess, which the compiler allows. Tests vary that of a member, an applicant, a household with no account and one that has left, and compare all that outsiders are sent.
 - That a request clears the notices that are over, and that the declines from before there were notices get one.
 - That a follower who comes, or comes and goes, makes a later newcomer at the end wait no longer than they must.
-- The order of suggestions, the month shown for a turn beyond the last date, the other figures that are shown, and the limits on dates.
+- The order of suggestions, the month shown for a turn beyond the last date, and the limits on dates.
+- The other figures that are shown, such as a member's own next turn, their number of guests, and the first turn on a waiting newcomer's screen.
 - The rest of mail: which changes send it, when a reminder is due, what a leader is asked to pass on, that nobody else is corrected, its words and email addresses, its retries and the office's warning. src/digest.tests plays generated histories, and compares what each member's mail last said with what the app shows. src/mail_trouble.tests simulates crashes and outages.
-- The Ethiopian calendar, and everything that the page does with the server's answers.
+- The Ethiopian calendar.
 
 The office's overview matches every household that's looking against every circle, and runs again after each save while it's open. With 50 circles of 20 households and 500 looking, it took 0.14 s.
 
