@@ -3,7 +3,6 @@ import calls { Edit, Seen }
 import time
 import tzdata
 import server/scenarios { Checkpoint, TestClient, checkpoint, move_clock, wait }
-import ./account { signed_in }
 import ./answering { seen_applicant, welcomed_by }
 import ./asking { ask_to_join }
 import ./circle { Profile, clock_at, day, profile_of }
@@ -12,7 +11,7 @@ import ./dates
 import ./households { home, newcomer }
 import ./listing
 import ./main { play }
-import ./parish { Settings }
+import ./parish { set_zone }
 import ./roster { member_id, order_of }
 
 pub data Mikael { id: Text, almaz: TestClient, bekele: TestClient, chaltu: TestClient }
@@ -20,14 +19,15 @@ pub data Mikael { id: Text, almaz: TestClient, bekele: TestClient, chaltu: TestC
 // A circle in New York that meets at 16:00 on the 2nd of each month from April to August. Almaz,
 // Bekele and Chaltu host in that order, and are 2, 3 and 4 people. Chaltu leads.
 pub fn mikael() -> Mikael {
-  office = signed_in("admin")
-  first = office.send(Server.parish.overview()).parish
-  in_new_york = Settings { ..first, time_zone: "America/New_York" }
-  _ = office.send(Server.parish.update(Edit.of(first, in_new_york)))
+  set_zone("America/New_York")
+  mikael_on(List.filled_by(5, i => day("2027-0{i + 4}-02")))
+}
 
+// The same circle with other dates, in whatever zone the parish has.
+pub fn mikael_on(dates: [time.Date]) -> Mikael {
   chaltu = founder(home("Chaltu", 4, 30), profile_of("Mikael"))
   id = id_of_own_circle(chaltu)
-  chaltu.send(Server.dates.add(id, List.filled_by(5, i => day("2027-0{i + 4}-02"))))
+  chaltu.send(Server.dates.add(id, dates))
   almaz = welcomed_by(chaltu, home("Almaz", 2, 30))
   bekele = welcomed_by(chaltu, home("Bekele", 3, 30))
   reorder(chaltu, ["Almaz", "Bekele", "Chaltu"])

@@ -1,15 +1,23 @@
 import test_tabs { css }
 import time
-import server/scenarios { move_clock, stored_rows }
+import server/scenarios { TestClient, move_clock, stored_rows, wait }
 import ./account { signed_in }
 import ./answering { applicant_to, hosts_of }
 import ./asking
 import ./circle { day }
 import ./circles { circle_of, id_of_own_circle }
+import ./dates
 import ./households { home, newcomer }
 import ./listing
-import ./main { play }
+import ./main { play, set_clock }
+import ./outbox { Inbox, gist, mikael_on, readers, start_at }
 import ./roster { three_hosts }
+
+pub fn set_zone(time_zone: Str) {
+  office = signed_in("admin")
+  saved = office.send(Server.parish.overview()).parish
+  _ = office.send(Server.parish.update(Edit.of(saved, Settings { ..saved, time_zone })))
+}
 
 test "a gathering begins, and is shown until midnight, by the parish's own clocks" with scenarios {
   play(() => {
@@ -98,5 +106,38 @@ test "the office reads each circle's figures, and names a new leader" with scena
     tab.click("Change leader")
     expect tab.has_text(css("#circles table"), "Chaltu")
     expect almaz.send(Server.circles.leadership()) is :follows
+  })
+}
+
+// ## A new time zone
+
+// As in "03-02 Almaz".
+fn schedule_of(member: TestClient) -> List<Text> {
+  circle_of(member).gatherings.map(it => "{"{it.date}"[5..]} {it.host.details.name}")
+}
+
+test "setting the zone doesn't call off a gathering that UTC had left behind"
+    with scenarios, test_tabs {
+  play(() => {
+    circle = mikael_on(List.filled_by(4, i => day("2027-0{i + 3}-02")))
+    var inbox = Inbox()
+    start_at(circle.chaltu, 18)
+    expect readers(inbox.after()) == ["almaz", "bekele", "chaltu"]
+
+    set_clock("2027-03-03T01:15")
+    circle.chaltu.send(Server.dates.add(circle.id, [day("2027-09-02")]))
+    set_zone("America/Los_Angeles")
+    expect gist(inbox.after()) == []
+    later: List<Text> = ["04-02 Bekele", "05-02 Chaltu", "06-02 Almaz", "09-02 Bekele"]
+    expect schedule_of(circle.bekele) == ["03-02 Almaz"] + later
+
+    set_clock("2027-03-03T07:59")
+    tab = circle.bekele.open_tab("/")
+    expect tab.is_visible("Today's gathering") and tab.is_visible("Tuesday, March 2, 2027")
+    expect tab.texts(css("span.place > *")) == ["At the home of Almaz", "12 Almaz Street"]
+    wait(65s)
+    expect tab.is_visible("Friday, April 2, 2027") and schedule_of(circle.bekele) == later
+    tab.close()
+    expect gist(inbox.after(6h)) == []
   })
 }
