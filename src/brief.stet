@@ -69,12 +69,17 @@ pub spec fn has_begun(circle: Circle, date: Date, clock: LocalTime) -> Bool {
   date < clock.date or (date == clock.date and not (clock.time < circle.profile.starts_at))
 }
 
-// The host of today's gathering, once it has begun.
-pub spec fn todays_host(circle: Circle, clock: LocalTime) -> Text? {
-  match circle.dates.find(clock.date) {
-    some(turn) if has_begun(circle, clock.date, clock) => circle.rotation.host(turn)
-    else => if circle.held?.date == clock.date { circle.held?.host_id } else { none }
+// The host of that date's gathering, once it has begun.
+pub spec fn held_by(circle: Circle, date: Date, clock: LocalTime) -> Text? {
+  match circle.dates.find(date) {
+    some(turn) if has_begun(circle, date, clock) => circle.rotation.host(turn)
+    else => if circle.held?.date == date { circle.held?.host_id } else { none }
   }
+}
+
+// Whether the date is past in every time zone. No two are more than 26 hours apart.
+pub spec fn is_past_everywhere(date: Date, clock: LocalTime) -> Bool {
+  time.days_between(date, clock.date) > 2
 }
 
 pub spec fn coming_dates(circle: Circle, clock: LocalTime) -> [Date] {
@@ -272,7 +277,8 @@ pub spec fn may_remind(db: State, account_id: Text, household_id: Text, circle_i
 }
 
 pub spec fn is_true_word(word: Word, date: Date, circle: Circle, clock: LocalTime) -> Bool {
-  turn = coming_dates(circle, clock).find(date) else return word is :off
+  turn = coming_dates(circle, clock).find(date)
+    else return word is :off and held_by(circle, date, clock) is none
   word is :on(plan)
     and plan.starts_at == circle.profile.starts_at
     and plan.host_id == coming_host(circle, clock, turn)
@@ -281,7 +287,7 @@ pub spec fn is_true_word(word: Word, date: Date, circle: Circle, clock: LocalTim
 // Whether the date has passed, or its gathering has begun.
 pub spec fn is_over(circle: Circle, date: Date, clock: LocalTime) -> Bool {
   not coming_dates(circle, clock).has(date)
-    and (date < clock.date or (date == clock.date and todays_host(circle, clock) is not none))
+    and (date < clock.date or held_by(circle, date, clock) is not none)
 }
 
 // Whether the last word that this household had of a date is wrong, and the date isn't over.

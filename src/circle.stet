@@ -64,7 +64,11 @@ pub fn Circle.as_of(self, clock: LocalTime) -> Circle {
     result.rotation.host(turn) == brief.coming_host(self, clock, turn)
   }
 
-  claim result.held_on(clock.date) == brief.todays_host(self, clock)
+  // A gathering that has begun is still known, with its host, whatever zone the office sets next.
+  claim every date: Date {
+    brief.is_past_everywhere(date, clock) or result.held_on(date) == brief.held_by(self, date, clock)
+  }
+
   claim result.newcomers_turn(clock) == brief.newcomers_turn(self, clock)
   claim if @is_sound() { result.is_sound() }
 

@@ -56,7 +56,7 @@ export query mine(user: User, db: State, now: Now) -> MyCircle? {
 // Whether these are today's gathering, if it has begun and its host is still a member, and then the
 // coming dates, each with the host whose turn it is.
 spec fn is_schedule_of(shown: [Gathering], circle: Circle, clock: LocalTime) -> Bool {
-  held_host = brief.todays_host(circle, clock)
+  held_host = brief.held_by(circle, clock.date, clock)
   held = Int(held_host is some(id) and circle.members.has(id))
   shown.size == held + brief.coming_dates(circle, clock).size and every at, gathering in shown {
     gathering.is_held == (at < held)

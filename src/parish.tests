@@ -141,3 +141,49 @@ test "setting the zone doesn't call off a gathering that UTC had left behind"
     expect gist(inbox.after(6h)) == []
   })
 }
+
+table Place  | zone: Str {
+  kiritimati | "Pacific/Kiritimati"
+  addis      | "Africa/Addis_Ababa"
+  greenwich  | "UTC"
+  california | "America/Los_Angeles"
+  baker      | "Etc/GMT+12"
+}
+
+type Hours = Int where 0 <= it <= 24
+
+// Some hours pass, the leader saves a change in one zone, and the office then sets another.
+data Move { hours: Hours, from: Place, to: Place }
+
+type Moves = List<Move> where 1 <= it.size <= 4
+
+// The circle meets on three days in a row, so that one move can bring several back.
+fn move_between_zones(starts_at: time.Hour, moves: [Move]) {
+  circle = mikael_on(["02", "03", "04"].map(it => day("2027-03-{it}")))
+  planned: List<Text> = ["03-02 Almaz", "03-03 Bekele", "03-04 Chaltu"]
+  var inbox = Inbox()
+  start_at(circle.chaltu, starts_at)
+  expect readers(inbox.after()) == ["almaz", "bekele", "chaltu"]
+  set_clock("2027-03-03T00:00")
+  for move in moves {
+    move_clock(1h * move.hours)
+    set_zone(move.from.zone)
+    start_at(circle.chaltu, starts_at)
+    set_zone(move.to.zone)
+    today = "{circle_of(circle.bekele).today}"
+    expect schedule_of(circle.bekele) == planned.filter(it => it[..5] >= today[5..])
+    expect not inbox.after(6m).any(it => it.subject.contains("change") or it.text.contains(" off."))
+  }
+}
+
+test "however the zone moves, each gathering is shown until its midnight, and none is called off" (
+  starts_at: time.Hour,
+  moves: Moves,
+) with scenarios {
+  set_time_limit(120s)
+  play(() => move_between_zones(starts_at, moves))
+}
+
+test "the longest move of the zone brings back three days' gatherings" with scenarios {
+  play(() => move_between_zones(0, [Move { hours: 10, from: :kiritimati, to: :baker }]))
+}
