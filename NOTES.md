@@ -25,6 +25,7 @@
 18. Only I can turn my reminders off or on.
 19. Leaving a newcomer's turns aside, the other hosts come in the same sequence as before the welcome.
 20. If the circle hasn't changed and no gathering's day has come meanwhile, a newcomer gets the first turn that the leader was shown.
+21. Nobody is told that a gathering is off unless its leader canceled or moved it.
 
 Who may see and do what:
 
@@ -54,9 +55,9 @@ Who may see and do what:
 - A turn that's beyond the entered dates is shown as a month, counting one gathering a month.
 - Suggestions in my own neighborhood come first, and then those where I'd host soonest.
 - A gathering counts as held from its starting time in the parish's time zone, which is UTC until the office sets it. From then on, turns, first turns and the order that the leader drags begin with the next gathering. With no dates entered, the order stands still.
-- Members still see a held gathering until midnight, as long as its host is a member.
+- Members still see a held gathering until the parish's midnight on its date, as long as its host is a member.
 - A welcome on a gathering's day keeps the three hosts after that gathering, even before it begins. So in a circle of up to three hosts, the newcomer waits one turn longer.
-- A later starting time doesn't bring back a gathering that has begun, and an earlier one that has already come begins today's. Setting a zone where it hasn't begun yet does bring it back, unless the circle has been changed since.
+- A later starting time doesn't bring back a gathering that has begun, and an earlier one that has already come begins today's. Setting a zone where it hasn't begun yet does bring it back, unless the circle has been changed since. It then stays begun, even if the new zone makes it tomorrow's, and nobody is mailed.
 - The ring numbers each host by the coming gathering that they next host. While someone would host twice before another has hosted once, every tab of the leader's screen says so, and leads to the order.
 - Hosts follow the order, and not the dates. If a date is canceled or a host leaves, the later turns move along in the same order.
 - A hosting order that the leader has dragged stays on their screen until they save or undo it, even if the circle changes meanwhile. A new host goes at its end.

@@ -73,7 +73,7 @@ pub spec fn has_begun(circle: Circle, date: Date, clock: LocalTime) -> Bool {
 pub spec fn held_by(circle: Circle, date: Date, clock: LocalTime) -> Text? {
   match circle.dates.find(date) {
     some(turn) if has_begun(circle, date, clock) => circle.rotation.host(turn)
-    else => if circle.held?.date == date { circle.held?.host_id } else { none }
+    else => circle.held.first_where(it => it.date == date)?.host_id
   }
 }
 
@@ -278,7 +278,7 @@ pub spec fn may_remind(db: State, account_id: Text, household_id: Text, circle_i
 
 pub spec fn is_true_word(word: Word, date: Date, circle: Circle, clock: LocalTime) -> Bool {
   turn = coming_dates(circle, clock).find(date)
-    else return word is :off and held_by(circle, date, clock) is none
+    else return word is :off and not is_over(circle, date, clock)
   word is :on(plan)
     and plan.starts_at == circle.profile.starts_at
     and plan.host_id == coming_host(circle, clock, turn)

@@ -37,9 +37,37 @@ pub data Circle {
   rotation: Rotation,
   dates: List<Date> = [],
 
-  // The last gathering that was counted off on its own day, since members see it until midnight.
+  // The gatherings that were counted off lately. Members see each until its midnight, which a new
+  // time zone could put off. A date that's neither here nor in `dates` is called off.
+  held: List<Held> = [],
+}
+
+pub Circle is store.Row {
+  version = 2
+
+  fn upgrade(take old: CircleV1) -> Circle {
+    CircleV1 { profile, leader_id, members, rotation, dates, held } = take old
+    Circle {
+      profile,
+      leader_id,
+      members,
+      rotation,
+      dates,
+      held: if held is some(it) { [it] } else { [] },
+    }
+  }
+}
+
+data CircleV1 {
+  profile: Profile,
+  leader_id: Text,
+  members: List<Text>,
+  rotation: Rotation,
+  dates: List<Date> = [],
   held: Held? = none,
 }
+
+pub CircleV1 is store.Row
 
 pub data CircleIndexes { member: store.Index<Text> }
 
@@ -66,7 +94,8 @@ pub fn Circle.as_of(self, clock: LocalTime) -> Circle {
 
   // A gathering that has begun is still known, with its host, whatever zone the office sets next.
   claim every date: Date {
-    brief.is_past_everywhere(date, clock) or result.held_on(date) == brief.held_by(self, date, clock)
+    brief.is_past_everywhere(date, clock)
+      or result.held_on(date) == brief.held_by(self, date, clock)
   }
 
   claim result.newcomers_turn(clock) == brief.newcomers_turn(self, clock)
@@ -77,21 +106,50 @@ pub fn Circle.as_of(self, clock: LocalTime) -> Circle {
     ..self,
     rotation: @rotation.after(begun),
     dates: @dates.filter(date => not @has_begun(date, clock)),
-    held: if @has_begun(clock.date, clock) and @dates.find(clock.date) is some(turn) {
-      Held { date: clock.date, host_id: @rotation.host(turn) }
-    } else {
-      @held
-    },
+    held: @held_lately(clock),
   }
 }
+
+fn Circle.held_lately(self, clock: LocalTime) -> List<Held> {
+  claim every date: Date {
+    brief.is_past_everywhere(date, clock)
+      or result.first_where(it => it.date == date)?.host_id == brief.held_by(self, date, clock)
+  }
+
+  begun = @dates
+    .filter(date => @has_begun(date, clock) and is_recent(date, clock))
+    .map(date => Held {
+      date,
+      host_id: @rotation.host(@dates.find(date) else panic("the date is from this list")),
+    })
+
+  begun + @held.filter(it => is_recent(it.date, clock))
+}
+
+// Whether a new time zone could make this date today, or one that's still to come. No two zones are
+// more than 26 hours apart.
+fn is_recent(date: Date, clock: LocalTime) -> Bool { time.days_between(date, clock.date) <= 2 }
 
 fn Circle.has_begun(self, date: Date, clock: LocalTime) -> Bool {
   (date, @profile.starts_at) <= (clock.date, clock.time)
 }
 
-// Returns the host, if `held` was on this date.
+// Returns the host, if a gathering on this date was counted off lately.
 pub fn Circle.held_on(self, date: Date) -> Text? {
-  if @held is some(held) and held.date == date { held.host_id } else { none }
+  @held.first_where(it => it.date == date)?.host_id
+}
+
+// In order, and without those whose hosts have gone.
+pub fn Circle.dates_held_since(self, first: Date) -> List<Date> {
+  claim result.all_distinct(date => date)
+  claim every date: Date {
+    result.has(date) == (first <= date and @held_on(date) is some(id) and @members.has(id))
+  }
+
+  dates = @held
+    .map(it => it.date)
+    .filter(date => first <= date and @held_on(date) is some(id) and @members.has(id))
+  Set.of(dates).keys().sorted()
 }
 
 // A later starting time doesn't free a day whose gathering has been held.

@@ -43,3 +43,11 @@ test "a gathering that begins doesn't move the end of a circle of three, whose t
   four = three_households().with_member("d", clock_at("2027-03-01T09:00"))
   expect four.has_end_moved(morning, evening) and not four.has_end_moved(morning, morning)
 }
+
+test "a circle that was saved with one held gathering, or none, keeps it" {
+  Circle { profile, leader_id, members, rotation, dates, .. } = three_households()
+  today = Held { date: day("2027-03-01"), host_id: "c" }
+  (was, held): (Held?, List<Held>) = each((none, []), (today, [today]))
+  saved = CircleV1 { profile, leader_id, members, rotation, dates, held: was }
+  expect Circle.upgrade(saved) == Circle { ..three_households(), held }
+}

@@ -24,7 +24,8 @@ pub data Member {
   guests: Int,        // how many would come to their home
 }
 
-// One that's held is today's, and has begun. It comes first, and is no longer one of the turns.
+// One that's held has begun. It comes first, and is no longer one of the turns. It's today's,
+// unless a new time zone has turned the date back since.
 pub data Gathering { key date: Date, host: Member, is_held: Bool }
 
 pub data MyCircle {
@@ -53,20 +54,27 @@ export query mine(user: User, db: State, now: Now) -> MyCircle? {
   describe(db, user, place, contacts)
 }
 
-// Whether these are today's gathering, if it has begun and its host is still a member, and then the
-// coming dates, each with the host whose turn it is.
+// Whether these are the gatherings that have begun and are still shown, and then the coming dates,
+// each with the host whose turn it is.
 spec fn is_schedule_of(shown: [Gathering], circle: Circle, clock: LocalTime) -> Bool {
-  held_host = brief.held_by(circle, clock.date, clock)
-  held = Int(held_host is some(id) and circle.members.has(id))
-  shown.size == held + brief.coming_dates(circle, clock).size and every at, gathering in shown {
-    gathering.is_held == (at < held)
-      and if at < held {
-        gathering.date == clock.date and gathering.host.id == held_host
-      } else {
-        gathering.date == brief.coming_dates(circle, clock)[at - held]
-          and gathering.host.id == brief.coming_host(circle, clock, at - held)
-      }
+  held = shown.size - brief.coming_dates(circle, clock).size
+  held >= 0 and are_still_shown(shown[..held], circle, clock) and every turn, it in shown[held..] {
+    not it.is_held
+      and it.date == brief.coming_dates(circle, clock)[turn]
+      and it.host.id == brief.coming_host(circle, clock, turn)
   }
+}
+
+// One that has begun is shown once, until its midnight, as long as its host is a member.
+spec fn are_still_shown(shown: [Gathering], circle: Circle, clock: LocalTime) -> Bool {
+  shown.all_distinct(it => it.date)
+    and shown.all(it => it.is_held and it.host.id == brief.held_by(circle, it.date, clock))
+    and every date: Date {
+      shown.any(it => it.date == date)
+        == (clock.date <= date
+          and brief.held_by(circle, date, clock) is some(id)
+          and circle.members.has(id))
+    }
 }
 
 // `contacts` has each member's, in the same order. privacy.stet needs them to be read beforehand.
@@ -95,22 +103,38 @@ fn describe(db: State, user: User, place: access.Place, contacts: [Contact?]) ->
     it.date == circle.dates[turn] and it.host.id == circle.rotation.host(turn) and not it.is_held
   }
 
-  if circle.held_on(today) is some(id) and circle.members.has(id) {
-    host = member(db, user, place, contacts, id, people)
-    gatherings.insert(0, Gathering { date: today, host, is_held: true })
-  }
-
+  held = held_gatherings(db, user, place, contacts, people)
   MyCircle {
     id: place.circle_id,
     profile: circle.profile,
     today,
     is_too_late_for_today: circle.is_too_late_for(today, place.clock),
     members,
-    gatherings,
+    gatherings: held + gatherings,
     people,
     spare_room: fit.spare_room(homes),
     too_small: names_too_small(db, circle),
   }
+}
+
+fn held_gatherings(
+  db: State,
+  user: User,
+  place: access.Place,
+  contacts: [Contact?],
+  people: Int,
+) -> List<Gathering> {
+  claim every saved: Circle {
+    if place.circle == saved.as_of(place.clock) { are_still_shown(result, saved, place.clock) }
+  }
+
+  circle = place.circle
+  dates = circle.dates_held_since(place.clock.date)
+  dates.map(date => Gathering {
+    date,
+    host: member(db, user, place, contacts, circle.held_on(date) else panic("it was held"), people),
+    is_held: true,
+  })
 }
 
 fn member(

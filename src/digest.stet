@@ -129,8 +129,7 @@ fn Reader.word_on(self, date: Date) -> Word? {
     return :on(Plan { starts_at: @circle.profile.starts_at, host_id: @circle.rotation.host(turn) })
   }
 
-  was_held_today = date == @clock.date and @circle.held_on(date) is not none
-  if date < @clock.date or was_held_today { none } else { :off }
+  if date < @clock.date or @circle.held_on(date) is not none { none } else { :off }
 }
 
 fn Reader.item(self, db: State, date: Date) -> Item? {

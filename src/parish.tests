@@ -184,6 +184,29 @@ test "however the zone moves, each gathering is shown until its midnight, and no
   play(() => move_between_zones(starts_at, moves))
 }
 
+test "no time zone is more than two days behind another" {
+  now = day("2027-03-02").start_of_day() + 30m + 1h * each(0..24)
+  today = tzdata.names().filter_map(name => tzdata.load(name)?.to_local(now).date).sorted()
+  expect time.days_between(today[0], today[today.size - 1]) <= 2
+}
+
+test "a gathering that the zone has made tomorrow's isn't shown as today's, or added again"
+    with scenarios, test_tabs {
+  play(() => {
+    set_zone("Africa/Addis_Ababa")
+    circle = mikael_on([day("2027-03-02")])
+    start_at(circle.chaltu, 9)
+    set_clock("2027-03-02T07:00")
+    circle.chaltu.send(Server.dates.add(circle.id, [day("2027-04-02")]))
+    set_zone("America/Los_Angeles")
+    tab = circle.bekele.open_tab("/")
+    expect tab.is_visible("Next gathering") and tab.is_visible("Yekatit 23 · Tomorrow")
+    expect circle.chaltu.send(Server.dates.add(circle.id, [day("2027-03-02")])) fails e
+      and e.message.contains("too late")
+    expect schedule_of(circle.bekele) == ["03-02 Almaz", "04-02 Bekele"]
+  })
+}
+
 test "the longest move of the zone brings back three days' gatherings" with scenarios {
   play(() => move_between_zones(0, [Move { hours: 10, from: :kiritimati, to: :baker }]))
 }

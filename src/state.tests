@@ -271,7 +271,8 @@ test "a gathering that has begun keeps its host, and no other date uses up a tur
     circle.with_order(["b", "a"]),
     Circle { ..circle, dates: [day("2027-04-02")] },
     Circle { ..circle, profile: profile_of("Meets later") },
-    Circle { ..counted, held: Held { date: march_2.date, host_id: "b" } },
+    Circle { ..counted, held: [Held { date: march_2.date, host_id: "b" }] },
+    Circle { ..counted, held: [] },
     Circle { ..counted, dates: circle.dates },
     Circle { ..counted, dates: [day("2027-03-01")] },
   )

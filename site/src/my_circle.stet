@@ -19,7 +19,11 @@ pub view CircleHome(circle: MyCircle) {
   <div class="card overview">
     <div class="stack">
       <p class="eyebrow">
-        if circle.gatherings.any(it => it.is_held) { "Today's gathering" } else { "Next gathering" }
+        if circle.gatherings.any(it => it.is_held and it.date == circle.today) {
+          "Today's gathering"
+        } else {
+          "Next gathering"
+        }
       </p>
       if circle.gatherings.first() is some(next) {
         <NextGathering gathering={next} today={circle.today}/>
