@@ -1,7 +1,7 @@
 import tasks
 import test_tabs { BrowserTab, css, wait }
 import server/scenarios { TestClient, kill, move_clock, start }
-import ./account { signed_in }
+import ./account { joined, signed_in }
 import ./asking { ask_to_join, id_of_circle }
 import ./circle { day, profile_of }
 import ./circles { circle_of, founder, id_of_own_circle }
@@ -10,7 +10,7 @@ import ./households { change_home, home, newcomer }
 import ./listing
 import ./main { play, set_clock }
 import ./matching { suggested_to }
-import ./outbox { Inbox, gist, readers, reorder }
+import ./outbox { Inbox, gist, mikael, readers, reorder }
 import ./people { disable }
 import ./roster { led_by_chaltu, member_id, three_hosts }
 
@@ -524,5 +524,80 @@ test "a page that's behind when a gathering begins gives no turn that it didn't 
     expect first_turn_on(tab) == turn_on("Sat, Oct 2")
     tab.click("Welcome Hana")
     expect hosts_of(chaltu) == "ABCDEAHBCDE"
+  })
+}
+
+// ## Who is asking
+
+const emails: List<Text> = ["hana@example.com", "mallory@example.com"]
+
+// Returns an account whose household reads just like Hana's.
+pub fn described_as_hana(account: Str) -> TestClient {
+  client = joined(account)
+  client.send(Server.households.create(home("Hana", 3, 30)))
+  client
+}
+
+fn emails_sent_to(client: TestClient) -> List<Text> {
+  var received = ""
+  for path in ["/", "/lead", "/household"] {
+    tab = client.open_tab(path)
+    received.add(tab.received_text())
+    tab.close()
+  }
+
+  emails.filter(email => received.contains(email))
+}
+
+test "two requests that read alike each show their own account's email address"
+    with scenarios, test_tabs {
+  set_time_limit(120s)
+  play(() => {
+    circle = mikael()
+    askers = [described_as_hana("hana"), described_as_hana("mallory")]
+    var inbox = Inbox()
+    for asker in askers { ask_to_join(asker, "Mikael") }
+    tab = circle.chaltu.open_tab("/lead")
+    expect tab.texts(css(".request h3")) == ["Hana", "Hana"]
+    expect tab.texts(css(".request .email")) == emails.map(email => "Asked by {email}")
+
+    mails = inbox.after(1m)
+    expect readers(mails) == ["chaltu", "chaltu"]
+    expect not mails.any(it => emails.any(email => "{it.subject} {it.text}".contains(email)))
+    for other in [circle.bekele, askers[0], askers[1]] { expect emails_sent_to(other).is_empty() }
+  })
+}
+
+test "a newcomer is told that the leader will see their email address, before and while they ask"
+    with scenarios, test_tabs {
+  play(() => {
+    _ = mikael()
+    tab = described_as_hana("hana").open_tab("/")
+    tab.click("Ask to join Mikael")
+    expect tab.has_text(css("dialog"), "The leader will see your email address while you wait")
+    tab.click("Send request")
+    expect tab.is_visible("The leader can see your email address while you wait.")
+  })
+}
+
+test "the email addresses go to a new leader, and only until each request is answered"
+    with scenarios, test_tabs {
+  set_time_limit(120s)
+  play(() => {
+    circle = mikael()
+    (hana, mallory) = (described_as_hana("hana"), described_as_hana("mallory"))
+    for asker in [hana, mallory] { ask_to_join(asker, "Mikael") }
+    circle.chaltu.send(Server.roster.hand_over(member_id(circle.chaltu, "Bekele")))
+    expect emails_sent_to(circle.bekele) == emails and emails_sent_to(circle.chaltu).is_empty()
+
+    tab = circle.bekele.open_tab("/lead")
+    tab.click(css(".request:last-of-type button", text: "Decline"))
+    expect tab.has_text(css("dialog"), "Asked by mallory@example.com")
+    tab.click("Send answer")
+    expect emails_sent_to(circle.bekele) == ["hana@example.com"]
+    tab.click("Welcome Hana")
+    expect emails_sent_to(circle.bekele).is_empty() and not tab.screen().contains("@")
+    expect hana.send(Server.circles.mine()) is not none
+    expect mallory.send(Server.circles.mine()) is none
   })
 }
