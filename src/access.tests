@@ -2,7 +2,9 @@ import server/access_test { Customer }
 import server/scenarios { Reply, TestClient, anonymous }
 import server/two_worlds
 import ./account { joined, signed_in }
-import ./answering { almaz_with_dates, applicant_to, seen_applicant, welcomed_by }
+import ./answering {
+  almaz_with_dates, applicant_to, described_as_hana, seen_applicant, welcomed_by,
+}
 import ./asking { ask_to_join, id_of_circle }
 import ./dates
 import ./listing
@@ -31,7 +33,7 @@ test "each route keeps users apart" with scenarios {
 // The test above lets a `:shared` route send anything. This one plays a scene twice, changing only
 // a secret, and fails if any route then sends an outsider something different. Copy it for each
 // thing that your app hides, such as a private title or a bid.
-test "only staff can tell what a member's email address is" with scenarios {
+test "only staff can tell the email address of someone who hasn't asked to join" with scenarios {
   set_time_limit(5m)
   two_worlds.run(play, worlds => {
     (admin, (bo, _), (almaz, _)) = (signed_in("admin"), invited("bo"), invited("almaz", :leader))
@@ -51,6 +53,40 @@ test "only staff can tell what a member's email address is" with scenarios {
     almaz.send(Server.listing.add(id_of_own_circle(almaz), true, home("Elder", 1, 20)))
     use_leaders_writes(almaz)
   })
+}
+
+// The leader is an outsider too, once the request no longer waits.
+test "apart from staff, only the leader who is asked can tell an applicant's email address"
+    with scenarios {
+  set_time_limit(5m)
+  is_welcomed = each(false, true)
+  two_worlds.run(play, worlds => {
+    almaz = almaz_with_dates()
+    member = welcomed_by(almaz, home("Bekele", 3, 11))
+    applicant = applicant_to(almaz, home("Yonas", 1, 12))
+    other_leader = founder(home("Dawit", 2, 20), profile_of("Gabriel"))
+    var outsiders: List<TestClient> = [member, applicant, other_leader]
+    if is_welcomed { outsiders.push(almaz) }
+    _ = worlds.secretly_either(
+      owner: if is_welcomed { signed_in("admin") } else { almaz },
+      outsiders: outsiders,
+      () => ask_as_hana("hana"),
+      () => ask_as_hana("mimi"),
+    )
+
+    if is_welcomed {
+      almaz.send(Server.answering.welcome(seen_applicant(almaz, "Hana")))
+    }
+
+    use_leaders_writes(other_leader)
+    ask_again(applicant, "Mikael")
+    leave_and_return(member, "Bekele", almaz)
+  })
+}
+
+fn ask_as_hana(account: Str) -> Reply {
+  client = described_as_hana(account)
+  client.post_call(Server.asking.ask(id_of_circle(client, "Mikael"), ""))
 }
 
 test "nobody outside a circle can tell a member's address or phone" with scenarios {

@@ -11,7 +11,7 @@ import ./listing
 import ./main { play, set_clock }
 import ./matching { suggested_to }
 import ./outbox { Inbox, gist, mikael, readers, reorder }
-import ./people { disable }
+import ./people { disable, enable }
 import ./roster { led_by_chaltu, member_id, three_hosts }
 
 pub fn seen_applicant(leader: TestClient, name: Str) -> Seen<Applicant> {
@@ -599,5 +599,83 @@ test "the email addresses go to a new leader, and only until each request is ans
     expect emails_sent_to(circle.bekele).is_empty() and not tab.screen().contains("@")
     expect hana.send(Server.circles.mine()) is not none
     expect mallory.send(Server.circles.mine()) is none
+  })
+}
+
+type Asker = hana | mallory
+
+type Step =
+  | asks(Asker, is_of_mikael: Bool)
+  | withdraws(Asker)
+  | is_declined(Asker)
+  | is_welcomed_and_leaves(Asker)
+  | is_disabled_or_enabled(Asker)
+  | mikael_is_handed_over
+
+type Steps = List<Step> where it.size <= 10
+
+test "whatever becomes of a request, just its leader is sent the email address, while it waits" (
+  steps: Steps,
+) with scenarios {
+  set_time_limit(120s)
+  play(() => {
+    circle = mikael()
+    dawit = founder(home("Dawit", 2, 30), profile_of("Gabriel"))
+    var leaders = [circle.chaltu, dawit], deputy = circle.bekele
+    var askers = Asker.all.map(it => described_as_hana(it.name))
+    var asked: List<Int?> = [0, 0], is_disabled = [false, false]  // Each is an index of `leaders`.
+    for asker in askers {
+      ask_to_join(asker, "Mikael", "{asker.send(Server.account.my_name())}")
+    }
+
+    for step in steps {
+      match step {
+        :asks(who, is_of_mikael) => {
+          if is_disabled[Int(who)] { continue }
+          id = if is_of_mikael { circle.id } else { id_of_own_circle(dawit) }
+          reply = askers[Int(who)].post_call(Server.asking.ask(id, "{who.name}"))
+          if reply.status() == 200 { asked[Int(who)] = Int(not is_of_mikael) }
+        }
+        :withdraws(who) | :is_declined(who) | :is_welcomed_and_leaves(who) => {
+          if is_disabled[Int(who)] { continue }
+          (asker, leader) = (askers[Int(who)], leaders[asked[Int(who)] else continue])
+          id = id_of_own_circle(leader)
+          waiting = leader.send(Server.answering.applications()).map(it => copy it.applicant)
+          seen = Seen.of(waiting.first_where(it => it.note == who.name) else panic("not waiting"))
+          match step {
+            :withdraws(_) => asker.send(Server.asking.withdraw(id))
+            :is_declined(_) => leader.send(Server.answering.decline(seen, ""))
+            else => {
+              leader.send(Server.answering.welcome(seen))
+              asker.send(Server.roster.leave(id))
+            }
+          }
+
+          asked[Int(who)] = none
+        }
+        :is_disabled_or_enabled(who) => {
+          if is_disabled[Int(who)] {
+            enable(who.name)
+            askers[Int(who)] = signed_in(who.name)
+          } else {
+            disable(who.name)
+          }
+
+          is_disabled[Int(who)] = not is_disabled[Int(who)]
+        }
+        :mikael_is_handed_over => {
+          id = circle_of(deputy).members.first_where(it => it.is_me)?.id else panic("not a member")
+          leaders[0].send(Server.roster.hand_over(id))
+          deputy = replace(edit leaders[0], deputy)
+        }
+      }
+
+      for number, reader in [leaders[0], leaders[1], deputy, askers[0], askers[1]] {
+        reply = reader.post_call(Server.answering.applications())
+        for at, email in emails {
+          expect reply.contains(email) == (asked[at] == number and not is_disabled[at])
+        }
+      }
+    }
   })
 }
