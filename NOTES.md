@@ -26,6 +26,7 @@
 19. Leaving a newcomer's turns aside, the other hosts come in the same sequence as before the welcome.
 20. If the circle hasn't changed and no gathering's day has come meanwhile, a newcomer gets the first turn that the leader was shown.
 21. Nobody is told that a gathering is off unless its leader canceled or moved it.
+22. A request shows my email address only to the leader whom I'm asking, while I'm waiting.
 
 Who may see and do what:
 
@@ -34,7 +35,7 @@ Who may see and do what:
 | A visitor | The parish's name | Creates an account, signs in |
 | A newcomer | Each circle's description, leader, size and dates, and their own likely first turn and answers | Describes their household, asks to join, withdraws |
 | A member | Their circle's households, addresses, phones and hosts | Changes their household, leaves |
-| A circle's leader | Also who is asking: name, neighborhood, size, room and note. Which members' accounts are disabled | Welcomes, and chooses whom the newcomer follows, declines, sets dates and order, lists, excuses and removes households, hands over, closes |
+| A circle's leader | Also who is asking: name, email address, neighborhood, size, room and note. Which members' accounts are disabled | Welcomes, and chooses whom the newcomer follows, declines, sets dates and order, lists, excuses and removes households, hands over, closes |
 | The office (staff and admins) | Every circle's figures and who could lead it, which need a leader, who is still looking, whether mail is failing, and the accounts | Names the parish and its time zone, names a leader, closes a circle, invites people. Admins give roles |
 
 ## Other rules
@@ -63,6 +64,7 @@ Who may see and do what:
 - A hosting order that the leader has dragged stays on their screen until they save or undo it, even if the circle changes meanwhile. A new host goes at its end.
 - A date can be from today, until the circle's starting time, to three years ahead. One that has begun can't be canceled, moved or added again.
 - A household that was declined can ask the same circle again after 30 days, and any other at once.
+- A request shows the email address of the account that made it, to whoever leads at the time. A newcomer is told so before they ask, and while they wait.
 - A leader sees requests by the day that they were made. One day's aren't in the order that they came.
 - A leader can stop taking requests, and can still answer those that are waiting.
 - While an account is disabled, its request isn't shown to the leader, counted or open to an answer, and the office doesn't list its household as looking. Enabling it undoes this and the next two lines.

@@ -2,6 +2,8 @@
 
 A web app for an Ethiopian Orthodox parish. It shows a newcomer the fellowship circles that they'd fit into, and when they'd likely first host. They ask to join, and the circle's leader welcomes or declines them, and can choose a host for them to follow. Members see each gathering's host and address, with its date in both calendars. It emails people about requests, answers and their turns to host. NOTES.md has the rules.
 
+Each request shows its leader the email address of the account that made it. The app checks a person's email address, and nothing else about who they are. A welcome gives away every member's address, so a leader should be sure whose email address it is first.
+
 The feast days, in share/ethiopian.stet, haven't been checked against a church calendar.
 
     ADMIN_EMAIL=you@example.com ADMIN_PASSWORD=… stet run --watch    # serves http://127.0.0.1:8081

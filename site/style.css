@@ -21,7 +21,7 @@ h1 { font-size: 2rem }
 h2 { font-size: 1.4rem }
 h3 { font-size: 1.25rem }
 h1, h2, h3 { font-family: var(--font-heading) }
-h1, h2, h3, p, li { overflow-wrap: anywhere }
+h1, h2, h3, p, li, .email { overflow-wrap: anywhere }
 .card p { margin-block: 0 }
 .list li > div, .list small { white-space: normal }
 [role=tablist] { column-gap: clamp(0.75rem, 3vw, 1.5rem) }

@@ -2,9 +2,7 @@ import server/access_test { Customer }
 import server/scenarios { Reply, TestClient, anonymous }
 import server/two_worlds
 import ./account { joined, signed_in }
-import ./answering {
-  almaz_with_dates, applicant_to, described_as_hana, seen_applicant, welcomed_by,
-}
+import ./answering { almaz_with_dates, applicant_to, seen_applicant, welcomed_by }
 import ./asking { ask_to_join, id_of_circle }
 import ./dates
 import ./listing
@@ -56,8 +54,7 @@ test "only staff can tell the email address of someone who hasn't asked to join"
 }
 
 // The leader is an outsider too, once the request no longer waits.
-test "apart from staff, only the leader who is asked can tell an applicant's email address"
-    with scenarios {
+test "only the leader who is asked can tell whose account a request is from" with scenarios {
   set_time_limit(5m)
   is_welcomed = each(false, true)
   two_worlds.run(play, worlds => {
@@ -67,16 +64,13 @@ test "apart from staff, only the leader who is asked can tell an applicant's ema
     other_leader = founder(home("Dawit", 2, 20), profile_of("Gabriel"))
     var outsiders: List<TestClient> = [member, applicant, other_leader]
     if is_welcomed { outsiders.push(almaz) }
+    (hana, mallory) = (joined("hana"), joined("mallory"))
     _ = worlds.secretly_either(
-      owner: if is_welcomed { signed_in("admin") } else { almaz },
+      owner: if is_welcomed { hana } else { almaz },
       outsiders: outsiders,
-      () => ask_as_hana("hana"),
-      () => ask_as_hana("mimi"),
+      () => ask_as_hana(hana, almaz, is_welcomed),
+      () => ask_as_hana(mallory, almaz, is_welcomed),
     )
-
-    if is_welcomed {
-      almaz.send(Server.answering.welcome(seen_applicant(almaz, "Hana")))
-    }
 
     use_leaders_writes(other_leader)
     ask_again(applicant, "Mikael")
@@ -84,9 +78,14 @@ test "apart from staff, only the leader who is asked can tell an applicant's ema
   })
 }
 
-fn ask_as_hana(account: Str) -> Reply {
-  client = described_as_hana(account)
-  client.post_call(Server.asking.ask(id_of_circle(client, "Mikael"), ""))
+fn ask_as_hana(client: TestClient, leader: TestClient, is_welcomed: Bool) -> Reply {
+  client.send(Server.households.create(home("Hana", 3, 30)))
+  reply = client.post_call(Server.asking.ask(id_of_circle(client, "Mikael"), ""))
+  if is_welcomed {
+    leader.send(Server.answering.welcome(seen_applicant(leader, "Hana")))
+  }
+
+  reply
 }
 
 test "nobody outside a circle can tell a member's address or phone" with scenarios {

@@ -3,6 +3,8 @@ import calls { Seen }
 import time { Date }
 import zone { LocalTime }
 import server/backend { Now, User }
+import server/http
+import server/members { Members }
 import ./access
 import ./brief
 import ./circle { Circle, Turn }
@@ -11,7 +13,7 @@ import ./fit
 import ./household { Household }
 import ./notices
 import ./request { Note, Request }
-import ./state { State }
+import ./state { database, State }
 import ./valid
 
 // What a leader decides on. If any of it changes before they answer, they're asked to look again.
@@ -26,6 +28,7 @@ pub data Applicant {
 
 pub data Application {
   applicant: Applicant,
+  email: Text,  // their account's, which is all that the app has checked of who they are
   asked_on: Date,
   first_turn: Turn,  // at the end of the order
   shown_at: LocalTime,
@@ -33,9 +36,15 @@ pub data Application {
   too_small: List<Text>,  // the hosting homes that couldn't then hold everyone, by name
 }
 
+// A query that takes the State can't read the accounts, so this one reads both itself.
+export query applications(user: User, call: http.Request, now: Now) -> List<Application> {
+  accounts = database.members()
+  database.read(call, db => applications_to(user, db, accounts, now))
+}
+
 // The oldest come first. Only the day is saved, so one day's are in the order that the households
 // were first described.
-export query applications(user: User, db: State, now: Now) -> List<Application> {
+pub fn applications_to(user: User, db: State, accounts: Members, now: Now) -> List<Application> {
   claim every circle_id: Text {
     if succeeds
         and brief.leads(db, user.id, circle_id)
@@ -47,13 +56,32 @@ export query applications(user: User, db: State, now: Now) -> List<Application> 
     }
   }
 
+  // Each has the email address of the account that asked, and is waiting for this user's answer.
+  claim if succeeds {
+    any circle_id: Text {
+      brief.leads(db, user.id, circle_id) and result.all(it => {
+        is_open_to_answer(db, it.applicant.id, circle_id) and has_own_email(db, accounts, it)
+      })
+    }
+  }
+
   place = access.leaders_place(db, user, now)
-  db.waiting_for(place.circle_id).map(id => application(db, place, id)).sorted_by(it => it.asked_on)
+  db.waiting_for(place.circle_id)
+    .map(id => application(db, accounts, place, id))
+    .sorted_by(it => it.asked_on)
 }
 
-fn application(db: State, place: access.Place, id: Str) -> Application {
-  claim succeeds == is_open_to_answer(db, id, place.circle_id)
-  claim if succeeds { is_shown_as(db, id, place.circle_id, result.applicant) }
+spec fn has_own_email(db: State, accounts: Members, shown: Application) -> Bool {
+  db.households.row(shown.applicant.id)?.account_id is some(id)
+    and accounts.get(id)?.name == shown.email
+}
+
+fn application(db: State, accounts: Members, place: access.Place, id: Str) -> Application {
+  claim if succeeds {
+    is_open_to_answer(db, result.applicant.id, place.circle_id)
+      and has_own_email(db, accounts, result)
+  }
+
   claim every saved: Circle {
     if succeeds and place.circle == saved.as_of(place.clock) {
       result.shown_at == place.clock
@@ -62,16 +90,26 @@ fn application(db: State, place: access.Place, id: Str) -> Application {
   }
 
   request = access.request_to_answer(db, place, id)
-  Household { name, neighborhood, people, guest_room, .. } = db.household(id)
+  account_id = db.household(id).account_id else panic("only an account can ask")
   larger = place.circle.with_member(id, place.clock)
   Application {
-    applicant: Applicant { id, name, neighborhood, people, guest_room, note: request.note },
+    applicant: applicant(db, place, id),
+    email: accounts.get(account_id)?.name else panic("a household's account exists"),
     asked_on: request.asked_on,
     first_turn: place.circle.turn(place.circle.newcomers_turn(place.clock)),
     shown_at: place.clock,
     people_after: fit.headcount(db.homes(larger)),
     too_small: circles.names_too_small(db, larger),
   }
+}
+
+fn applicant(db: State, place: access.Place, id: Str) -> Applicant {
+  claim succeeds == is_open_to_answer(db, id, place.circle_id)
+  claim if succeeds { is_shown_as(db, id, place.circle_id, result) }
+
+  request = access.request_to_answer(db, place, id)
+  Household { name, neighborhood, people, guest_room, .. } = db.household(id)
+  Applicant { id, name, neighborhood, people, guest_room, note: request.note }
 }
 
 // A host whom a newcomer could follow, with the first turn that the newcomer would then get.
@@ -211,7 +249,7 @@ export mutation welcome(
 
   place = access.leaders_place(db, user, now)
   id = seen.value.id
-  seen.check_unchanged(application(db, place, id).applicant)
+  seen.check_unchanged(applicant(db, place, id))
   larger = with_newcomer(db.circle(place.circle_id), id, follows, shown_at, place.clock)
   proof circle.joining_fits_as_foreseen(db, db.circle(place.circle_id), larger, id)
   db.settle_request(id, place.circle_id, :welcomed)
@@ -279,7 +317,7 @@ pub fn admit(edit db: State, circle_id: Str, larger: Circle) {
 export mutation decline(user: User, edit db: State, now: Now, seen: Seen<Applicant>, reply: Note) {
   place = access.leaders_place(db, user, now)
   id = seen.value.id
-  seen.check_unchanged(application(db, place, id).applicant)
+  seen.check_unchanged(applicant(db, place, id))
   db.settle_request(id, place.circle_id, :declined(place.clock.date, reply))
   notices.add(edit db, id, place.circle_id, :declined(place.clock.date, reply))
 }

@@ -532,20 +532,18 @@ test "a page that's behind when a gathering begins gives no turn that it didn't 
 const emails: List<Text> = ["hana@example.com", "mallory@example.com"]
 
 // Returns an account whose household reads just like Hana's.
-pub fn described_as_hana(account: Str) -> TestClient {
+fn described_as_hana(account: Str) -> TestClient {
   client = joined(account)
   client.send(Server.households.create(home("Hana", 3, 30)))
   client
 }
 
+// This uses a new browser, since `received_text` has all that one was ever sent.
 fn emails_sent_to(client: TestClient) -> List<Text> {
-  var received = ""
-  for path in ["/", "/lead", "/household"] {
-    tab = client.open_tab(path)
-    received.add(tab.received_text())
-    tab.close()
-  }
-
+  tab = client.open_tab("/", browser: "device-{Random.below(1 << 30)}")
+  for path in ["/lead", "/household"] { tab.visit(path) }
+  received = tab.received_text()
+  tab.close()
   emails.filter(email => received.contains(email))
 }
 
@@ -625,7 +623,7 @@ test "whatever becomes of a request, just its leader is sent the email address, 
     var askers = Asker.all.map(it => described_as_hana(it.name))
     var asked: List<Int?> = [0, 0], is_disabled = [false, false]  // Each is an index of `leaders`.
     for asker in askers {
-      ask_to_join(asker, "Mikael", "{asker.send(Server.account.my_name())}")
+      ask_to_join(asker, "Mikael", asker.send(Server.account.my_name()))
     }
 
     for step in steps {

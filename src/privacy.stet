@@ -2,6 +2,7 @@
 // calls this code.
 import calls { Edit }
 import server/backend { Now, Staff, User }
+import server/members { Members }
 import server/private_rows { Private }
 import ./access
 import ./answering
@@ -30,6 +31,7 @@ pub type Query =
 
 pub fn no_query_tells_an_outsider(
   db: State,
+  accounts: Members,
   user: User,
   now: Now,
   query: Query,
@@ -53,7 +55,7 @@ pub fn no_query_tells_an_outsider(
     :neighborhoods => agree(db, moved, it => matching.neighborhoods(user, it))
     :waiting => agree(db, moved, it => asking.waiting(user, it, now))
     :notices => agree(db, moved, it => notices.mine(user, it))
-    :applications => agree(db, moved, it => answering.applications(user, it, now))
+    :applications => agree(db, moved, it => answering.applications_to(user, it, accounts, now))
     :hosts_to_follow(circle_id) => {
       agree(db, moved, it => answering.hosts_to_follow(user, it, now, circle_id))
     }

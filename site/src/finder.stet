@@ -77,6 +77,7 @@ view WaitingCard(request: Waiting) {
     </p>
     <button on.click={await Server.asking.withdraw(request.circle.id)}>"Withdraw request"</button>
   </SuggestionCard>
+  <p class="muted">"The leader can see your email address while you wait."</p>
 }
 
 // `obstacle` is what keeps them from asking that circle again.

@@ -35,6 +35,7 @@ view RequestCard(application: Application, hosts: [HostToFollow]) {
         "Asked on {locale.date(application.asked_on, :month_and_day)}"
       </small>
     </div>
+    <AskedBy email={application.email}/>
     <p class="muted">
       "{wording.people(@applicant.people)} in {@applicant.neighborhood}, with room for {wording.guests(@applicant.guest_room)}"
     </p>
@@ -63,9 +64,14 @@ view RequestCard(application: Application, hosts: [HostToFollow]) {
       </button>
     </div>
     if @is_declining {
-      <DeclineDialog applicant={@applicant} on.close={@is_declining = false}/>
+      <DeclineDialog applicant={@applicant} email={application.email} on.close={@is_declining = false}/>
     }
   </article>
+}
+
+// Anyone can describe a household just like another's, so this is what tells two apart.
+view AskedBy(email: Str) {
+  <div class="email">"Asked by " <strong>{email}</strong></div>
 }
 
 // What a welcome would mean for the circle.
@@ -130,12 +136,13 @@ view FirstTurn(application: Application, hosts: [HostToFollow], chosen: Choice?)
   }
 }
 
-view DeclineDialog(applicant: Applicant, on.close) {
+view DeclineDialog(applicant: Applicant, email: Str, on.close) {
   live decision = calls.deciding_on(applicant)
 
   <dialog.AlertDialog aria-label="Decline a request" on.close={on.close()}>
     <form on.submit={await Server.answering.decline(@decision.seen, form)}>
       <h2>"Decline {applicant.name}?"</h2>
+      <AskedBy email={email}/>
       <label>"A kind word for them (optional)" <textarea name="reply" rows="3"></textarea></label>
       <footer>
         <button type="button" on.click={on.close()}>"Cancel"</button>

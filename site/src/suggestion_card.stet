@@ -76,7 +76,7 @@ pub view AskButton(circle: Suggestion) {
       <form on.submit={await Server.asking.ask(circle.id, form)}>
         <h2>"Ask {circle.leader} for a place"</h2>
         <p class="muted">
-          "They'll see your household's name, neighborhood, size and room for guests. Your address and phone stay hidden until you're welcomed."
+          "The leader will see your email address while you wait, and your household's name, neighborhood, size and room for guests. Your home address and phone stay hidden until you're welcomed."
         </p>
         <label>"A few words about you (optional)" <textarea name="note" rows="4"></textarea></label>
         <footer>
