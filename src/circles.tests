@@ -1,9 +1,11 @@
-import test_tabs { css, wait }
+import test_tabs { BrowserTab, css, wait }
 import server/scenarios { TestClient, move_clock }
-import ./answering { welcomed_by }
+import ./account { signed_in }
+import ./answering { hosts_of, welcomed_by }
 import ./circle { profile_of }
 import ./households { change_home, home, newcomer }
 import ./main { play, set_clock }
+import ./outbox { Inbox, mikael, readers, skip_to }
 import ./people { invited }
 import ./roster { member_id, three_hosts }
 
@@ -126,5 +128,85 @@ test "a leader starts a circle, and later stops taking requests" with scenarios,
     tab.click("Save")
     wait(5s)
     expect hana.count(css(".suggestion")) == 0
+  })
+}
+
+// ## A starting time that has already come
+
+const question = "Begin today's gathering now?"
+
+// Everyone has been reminded of 2 April, and Chaltu has the circle's details open.
+fn editing_at(at: Str) -> (TestClient, BrowserTab, Inbox) {
+  _ = mikael()
+  var inbox = Inbox()
+  skip_to("03-30T09:00")
+  expect readers(inbox.after()) == ["almaz", "bekele", "chaltu"]
+  skip_to(at)
+  chaltu = signed_in("chaltu")
+  (copy chaltu, chaltu.open_tab("/lead?topic=details"), inbox)
+}
+
+fn save_starting_time(tab: BrowserTab, starts_at: Str) {
+  tab.type("Gatherings start at", starts_at)
+  tab.click("Save")
+}
+
+test "a leader is asked before a save begins today's gathering, and can back out"
+    with scenarios, test_tabs {
+  play(() => {
+    var (chaltu, tab, inbox) = editing_at("04-02T11:00")
+    before = circle_of(chaltu)
+    tab.type("Neighborhood", "Shaw")
+    save_starting_time(tab, "06:00")
+    expect tab.is_visible(question)
+    expect tab.has_text(
+      css("dialog"),
+      "This can't be undone, and nobody will be emailed about today's gathering.",
+    )
+
+    tab.click("Cancel")
+    expect circle_of(chaltu) == before and not tab.screen().contains("are saved")
+    save_starting_time(tab, "18:00")
+    expect not tab.is_visible(question) and circle_of(chaltu).profile.neighborhood == "Shaw"
+    tab.close()
+    mails = inbox.after()
+    expect readers(mails) == ["almaz", "bekele", "chaltu"]
+    expect mails.all(it => it.text.contains("Almaz hosts. It now starts at 18:00."))
+  })
+}
+
+test "if she goes on, today's gathering has begun" with scenarios, test_tabs {
+  play(() => {
+    var (chaltu, tab, inbox) = editing_at("04-02T11:00")
+    save_starting_time(tab, "06:00")
+    tab.click("Begin it now")
+    expect tab.screen().contains("The circle's details are saved.")
+    expect circle_of(chaltu).gatherings[0].is_held and hosts_of(chaltu) == "ABCAB"
+
+    save_starting_time(tab, "18:00")
+    expect circle_of(chaltu).profile.starts_at.hour == 18
+      and circle_of(chaltu).gatherings[0].is_held
+    tab.close()
+    expect inbox.after().is_empty()
+  })
+}
+
+test "she isn't asked on another day, or once the gathering has begun" with scenarios, test_tabs {
+  at = each("04-01T11:00", "04-02T17:00")
+  play(() => {
+    (chaltu, tab, _) = editing_at(at)
+    save_starting_time(tab, "06:00")
+    expect not tab.is_visible(question) and circle_of(chaltu).profile.starts_at.hour == 6
+  })
+}
+
+test "she's asked if the time has come by when her save arrives" with scenarios, test_tabs {
+  play(() => {
+    (chaltu, tab, _) = editing_at("04-02T10:59")
+    wait(50s)
+    tab.set_network(:late_request(15s))
+    save_starting_time(tab, "11:00")
+    wait(20s)
+    expect tab.is_visible(question) and circle_of(chaltu).profile.starts_at.hour == 16
   })
 }
