@@ -198,6 +198,15 @@ pub spec fn keeps_hosts(before: State, after: State, circle_id: Text, clock: Loc
     }
 }
 
+// Whether this change began no gathering, and left each that was to come on its date.
+pub spec fn keeps_dates(before: State, after: State, circle_id: Text, clock: LocalTime) -> Bool {
+  before.circles.row(circle_id) is some(earlier)
+    and after.circles.row(circle_id) is some(later)
+    and every date: Date {
+      coming_dates(later, clock).has(date) == coming_dates(earlier, clock).has(date)
+    }
+}
+
 // Whether this change ended the household's turns in its circle, and left the dates and the others'
 // order alone. `as_of` has its own claims, about `coming_dates` and `coming_host`.
 pub spec fn ends_turns(

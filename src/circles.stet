@@ -188,6 +188,13 @@ export mutation update(user: User, edit db: State, now: Now, change: Edit<Profil
     }
   }
 
+  // A gathering that has begun can't be brought back, so a slip mustn't begin one.
+  claim every circle_id: Text {
+    if succeeds and brief.leads(old db, user.id, circle_id) {
+      brief.keeps_dates(old db, db, circle_id, (old db).clock(now))
+    }
+  }
+
   place = access.leaders_place(db, user, now)
   profile = change.over(place.circle.profile)
   db.circles.put(place.circle_id, Circle { ..place.circle, profile })

@@ -210,3 +210,38 @@ test "she's asked if the time has come by when her save arrives" with scenarios,
     expect tab.is_visible(question) and circle_of(chaltu).profile.starts_at.hour == 16
   })
 }
+
+table Hour  | text: Str {
+  midnight  | "00:00"
+  eleven    | "11:00"
+  just_past | "11:01"
+  four      | "16:00"
+  late      | "23:58"
+}
+
+type Saves = List<Hour> where 1 <= it.size <= 3
+
+test "a save asks exactly when it would begin a gathering, and none begins unless she goes on" (
+  at: Hour,
+  is_the_day_before: Bool,
+  saves: Saves,
+) with scenarios, test_tabs {
+  set_time_limit(120s)
+  play(() => {
+    (chaltu, tab, _) = editing_at("04-0{2 - Int(is_the_day_before)}T{at.text}")
+    is_to_come = not is_the_day_before and at.text < "16:00"
+    for number, starts_at in saves {
+      before = circle_of(chaltu)
+      tab.type("Circle name", "Mikael {number}")
+      save_starting_time(tab, starts_at.text)
+      expect tab.is_visible(question) == (is_to_come and starts_at.text <= at.text)
+      if tab.is_visible(question) {
+        tab.click("Cancel")
+        expect circle_of(chaltu) == before
+      } else {
+        expect "{circle_of(chaltu).profile.starts_at}".starts_with(starts_at.text)
+        expect circle_of(chaltu).gatherings == before.gatherings
+      }
+    }
+  })
+}
