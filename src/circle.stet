@@ -130,7 +130,7 @@ fn Circle.held_lately(self, clock: LocalTime) -> List<Held> {
 // more than 26 hours apart.
 fn is_recent(date: Date, clock: LocalTime) -> Bool { time.days_between(date, clock.date) <= 2 }
 
-fn Circle.has_begun(self, date: Date, clock: LocalTime) -> Bool {
+pub fn Circle.has_begun(self, date: Date, clock: LocalTime) -> Bool {
   (date, @profile.starts_at) <= (clock.date, clock.time)
 }
 

@@ -3,6 +3,7 @@ import calls { Edit }
 import time { Date }
 import zone { LocalTime }
 import server/backend { Now, Tx, User }
+import ../share/refusals
 import ./access
 import ./asking
 import ./brief
@@ -181,7 +182,15 @@ export mutation start(user: User, edit db: State, edit tx: Tx, profile: Profile)
   db.circles.insert(tx.new_id(), Circle { profile, leader_id: id, members: [id], rotation })
 }
 
-export mutation update(user: User, edit db: State, now: Now, change: Edit<Profile>) -> Profile {
+// `may_begin` says that the leader has agreed to a starting time that begins today's gathering. The
+// server decides whether to ask, since a page may be behind.
+export mutation update(
+  user: User,
+  edit db: State,
+  now: Now,
+  change: Edit<Profile>,
+  may_begin: Bool = false,
+) -> Profile {
   claim every circle_id: Text {
     if succeeds and brief.leads(old db, user.id, circle_id) {
       brief.keeps_hosts(old db, db, circle_id, (old db).clock(now))
@@ -190,14 +199,20 @@ export mutation update(user: User, edit db: State, now: Now, change: Edit<Profil
 
   // A gathering that has begun can't be brought back, so a slip mustn't begin one.
   claim every circle_id: Text {
-    if succeeds and brief.leads(old db, user.id, circle_id) {
+    if succeeds and not may_begin and brief.leads(old db, user.id, circle_id) {
       brief.keeps_dates(old db, db, circle_id, (old db).clock(now))
     }
   }
 
   place = access.leaders_place(db, user, now)
   profile = change.over(place.circle.profile)
-  db.circles.put(place.circle_id, Circle { ..place.circle, profile })
+  changed = Circle { ..place.circle, profile }
+  if not may_begin and changed.dates.any(date => changed.has_begun(date, place.clock)) {
+    fail calls.invalid("That time has already come, so it would begin today's gathering.")
+      .with_code(refusals.would_begin_gathering)
+  }
+
+  db.circles.put(place.circle_id, changed)
   profile
 }
 

@@ -204,9 +204,11 @@ test "she's asked if the time has come by when her save arrives" with scenarios,
   play(() => {
     (chaltu, tab, _) = editing_at("04-02T10:59")
     wait(50s)
-    tab.set_network(:late_request(15s))
+    tab.set_network(:offline)
     save_starting_time(tab, "11:00")
-    wait(20s)
+    wait(15s)
+    tab.set_network(:ok)
+    wait(10s)
     expect tab.is_visible(question) and circle_of(chaltu).profile.starts_at.hour == 16
   })
 }

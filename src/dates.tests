@@ -91,7 +91,7 @@ test "a new starting time doesn't change today's host, or let the circle meet tw
     (id, today, saved) = (id_of_own_circle(almaz), day("2027-03-02"), profile_of("Mikael"))
     set_clock("2027-03-02T{changed_at}")
     changed = Profile { ..saved, starts_at: clock_at(starts_at).time }
-    _ = almaz.send(Server.circles.update(calls.Edit.of(saved, changed)))
+    _ = almaz.send(Server.circles.update(calls.Edit.of(saved, changed), may_begin: true))
     almaz.send(Server.roster.excuse(member_id(almaz, "Almaz")))
     expect almaz.send(Server.dates.cancel(id, today)) fails e and e.message.contains("has begun")
     expect almaz.send(Server.dates.add(id, [today])) fails e and e.message.contains("too late")

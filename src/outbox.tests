@@ -40,10 +40,10 @@ pub fn reorder(leader: TestClient, names: [Str]) {
   leader.send(Server.roster.reorder(Seen.of(order_of(leader)), order))
 }
 
-pub fn start_at(leader: TestClient, hour: time.Hour) {
+pub fn start_at(leader: TestClient, hour: time.Hour, may_begin: Bool = false) {
   saved = circle_of(leader).profile
   starts_at = time.TimeOfDay { ..saved.starts_at, hour }
-  _ = leader.send(Server.circles.update(Edit.of(saved, Profile { ..saved, starts_at })))
+  _ = leader.send(Server.circles.update(Edit.of(saved, Profile { ..saved, starts_at }), may_begin))
 }
 
 // Sets the server's clock to a time in New York in 2027, such as "03-12T09:00". A session lasts 30

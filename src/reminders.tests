@@ -213,7 +213,7 @@ test "a gathering that has begun isn't called off, or corrected" with scenarios 
   play(() => {
     var (_, _, inbox) = mikael_at("03-30T09:00")
     skip_to(at)
-    start_at(signed_in("chaltu"), hour)
+    start_at(signed_in("chaltu"), hour, may_begin: true)
     expect inbox.after().is_empty()
   })
 }

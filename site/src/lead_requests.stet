@@ -64,7 +64,11 @@ view RequestCard(application: Application, hosts: [HostToFollow]) {
       </button>
     </div>
     if @is_declining {
-      <DeclineDialog applicant={@applicant} email={application.email} on.close={@is_declining = false}/>
+      <DeclineDialog
+        applicant={@applicant}
+        email={application.email}
+        on.close={@is_declining = false}
+      />
     }
   </article>
 }

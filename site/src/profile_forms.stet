@@ -5,6 +5,7 @@ import widgets/dialog
 import widgets/toasts
 import ../../src/roster
 import ../../share/ethiopian { Patron }
+import ../../share/refusals
 import ../../src/circle { Profile }
 import ../../src/circles
 import ./household_forms { NeighborhoodField }
@@ -40,7 +41,12 @@ pub view ProfileEditor(circle_id: Text, profile: Profile) {
     edits={edit @draft}
     key={circle_id}
     on.submit={
-      await Server.circles.update(form)
+      await Server.circles.update(form) catch e {
+        if e.code != refusals.would_begin_gathering { fail e }
+        if not await confirm_beginning() { return }
+        await Server.circles.update(form, may_begin: true)
+      }
+
       toasts.show("The circle's details are saved.", kind: :success)
     }
   >
@@ -59,6 +65,15 @@ pub view ProfileEditor(circle_id: Text, profile: Profile) {
       "Close this circle"
     </button>
   </p>
+}
+
+fn confirm_beginning() -> Bool {
+  await dialog.confirm(
+    "Begin today's gathering now?",
+    detail: "That starting time has already come, so saving it begins today's gathering at once. This can't be undone, and nobody will be emailed about today's gathering.",
+    accept: "Begin it now",
+    is_destructive: true,
+  )
 }
 
 pub fn confirm_closing(name: Str) -> Bool {
