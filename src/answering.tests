@@ -162,11 +162,11 @@ test "a welcome is made once, even if it's sent again after a crash" with scenar
 
 // ## Following a host
 
-data FiveHosts { id: Text, chaltu: TestClient, dawit: TestClient, hana: TestClient }
+pub data FiveHosts { id: Text, chaltu: TestClient, dawit: TestClient, hana: TestClient }
 
 // It's noon on 1 March. Almaz, Bekele, Chaltu, Dawit and Eleni host in that order, at 16:00 on the
 // 2nd of each month from April to February. Chaltu leads, and Hana is waiting.
-fn five_hosts() -> FiveHosts {
+pub fn five_hosts() -> FiveHosts {
   chaltu = founder(home("Chaltu", 4, 30), profile_of("Mikael"))
   id = id_of_own_circle(chaltu)
   monthly = List.filled_by(11, i => day("2027-04-02").plus_months(i) else panic("not a date"))

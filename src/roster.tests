@@ -1,6 +1,8 @@
 import test_tabs { BrowserTab, css, wait }
 import server/scenarios { TestClient, move_clock }
-import ./answering { almaz_with_dates, hosts_of, seen_applicant, welcomed_by }
+import ./answering {
+  almaz_with_dates, five_hosts, hosts_of, seen_applicant, welcome_after, welcomed_by,
+}
 import ./asking { ask_to_join }
 import ./circle { day, profile_of }
 import ./circles { circle_of, founder, id_of_own_circle }
@@ -295,5 +297,54 @@ test "a page that's behind doesn't take a member out of their new circle"
     tab.set_network(:ok)
     wait(1m)
     expect bekele.send(Server.circles.mine())?.profile.name == "Gabriel"
+  })
+}
+
+// ## A host whose next turn comes after a repeat
+
+fn late_turns_on(tab: BrowserTab) -> List<Text> { tab.texts(css(".late-turns li")) }
+
+test "the notice says that nothing needs doing, and the order says what saving would change"
+    with scenarios, test_tabs {
+  set_time_limit(120s)
+  play(() => {
+    chaltu = five_hosts().chaltu
+    welcome_after(chaltu, "Hana", "Almaz")
+    tab = chaltu.open_tab("/lead")
+    for topic in ["Order", "Requests", "Households", "Dates", "Details"] {
+      tab.click(topic)
+      expect tab.has_text(css(".notice"), "someone hosts again")
+      expect tab.has_text(css(".notice"), "Nothing needs doing")
+    }
+
+    tab.click("Go to the order")
+    expect late_turns_on(tab) == [
+      "Hana follows Almaz, on Sat, Oct 2, 2027. Saving this order would have Hana follow Eleni, on Thu, Sep 2, 2027.",
+    ]
+    expect hosts_of(chaltu) == "ABCDEAHBCDE"
+    tab.click("Save order")
+    expect hosts_of(chaltu) == "ABCDEHABCDE"
+  })
+}
+
+fn move_last_host_up(tab: BrowserTab, places: Int) {
+  tab.press_in(css(".hosting-order li:last-child button"), "space")
+  for _ in 0..places { tab.press("up") }
+  tab.press("space")
+}
+
+test "what saving would change follows the order that the leader drags" with scenarios, test_tabs {
+  set_time_limit(120s)
+  play(() => {
+    chaltu = five_hosts().chaltu
+    welcome_after(chaltu, "Hana", "Almaz")
+    tab = chaltu.open_tab("/lead?topic=order")
+    move_last_host_up(tab, 4)
+    expect late_turns_on(tab) == [
+      "Hana follows Almaz, on Sat, Oct 2, 2027. Saving this order would have Hana follow Almaz, on Sun, May 2, 2027.",
+    ]
+    tab.click("Save order")
+    expect hosts_of(chaltu) == "AHBCDEAHBCD"
+    expect tab.count(css(".notice")) == 0 and late_turns_on(tab).is_empty()
   })
 }
