@@ -1,13 +1,15 @@
 import test_tabs { BrowserTab, css, wait }
+import zone
 import server/scenarios { TestClient, move_clock }
 import ./answering {
-  almaz_with_dates, five_hosts, hosts_of, seen_applicant, welcome_after, welcomed_by,
+  almaz_with_dates, applicant_to, five_hosts, hosts_of, seen_applicant, welcome_after, welcomed_by,
 }
 import ./asking { ask_to_join }
 import ./circle { day, profile_of }
-import ./circles { circle_of, founder, id_of_own_circle }
+import ./circles { Gathering, circle_of, founder, id_of_own_circle }
 import ./dates
 import ./households { change_home, home }
+import ./listing
 import ./main { play, set_clock }
 
 pub fn member_id(client: TestClient, name: Str) -> Text {
@@ -346,5 +348,73 @@ test "what saving would change follows the order that the leader drags" with sce
     tab.click("Save order")
     expect hosts_of(chaltu) == "AHBCDEAHBCD"
     expect tab.count(css(".notice")) == 0 and late_turns_on(tab).is_empty()
+  })
+}
+
+type Few = Int where 0 <= it <= 3
+
+// Each is the place of the host that a newcomer follows, or none for the end.
+type Welcomes = List<Few?> where 1 <= it.size <= 3
+
+// Whom the host follows at their next turn and when that is, by the list that members see.
+fn next_turn_in(gatherings: [Gathering], name: Str) -> (Text?, Text) {
+  turn = gatherings.find_where(it => it.host.details.name == name) else panic("they never host")
+  when = zone.format("%a, %b %-d, %Y", gatherings[turn].date.start_of_day())
+  (gatherings.get(turn - 1).map(it => Text(it.host.details.name)), when)
+}
+
+test "whoever waits behind a repeat is named, with the turn that they have and that saving gives" (
+  listed: Few,
+  welcomes: Welcomes,
+  weeks: Few,
+  places: Few,
+) with scenarios, test_tabs {
+  set_time_limit(120s)
+  play(() => {
+    almaz = founder(home("Almaz", 2, 20), profile_of("Mikael"))
+    id = id_of_own_circle(almaz)
+    almaz.send(
+      Server.dates.add(
+        id,
+        day("2027-03-02").through(day("2027-08-31")).chunks(7).map(week => week[0]),
+      )
+    )
+    for number in 0..listed {
+      almaz.send(Server.listing.add(id, true, home("Host{number}", 1, 20)))
+    }
+
+    almaz.send(Server.roster.reorder(Seen.of(order_of(almaz)), order_of(almaz)))
+    for number, place in welcomes {
+      _ = applicant_to(almaz, home("New{number}", 1, 20))
+      order = order_of(almaz)
+      follows = place.map(it => copy order[it % order.size])
+      almaz.send(Server.answering.welcome(seen_applicant(almaz, "New{number}"), follows))
+    }
+
+    move_clock(168h * weeks)
+    before = circle_of(almaz).gatherings
+    hosts = before.map(it => Text(it.host.details.name))
+    late = Set.of(hosts).keys().filter(name => {
+      earlier = hosts[..(hosts.find(name) else panic("it's from this list"))]
+      Set.of(earlier).size < earlier.size
+    })
+
+    tab = almaz.open_tab("/lead?topic=order")
+    if places > 0 { move_last_host_up(tab, places) }
+    shown = late_turns_on(tab)
+    expect shown.size == late.size
+    if late.is_empty() { return }
+    tab.click("Save order")
+    after = circle_of(almaz).gatherings
+    for at, name in late {
+      (some(host), when) = next_turn_in(before, name) else panic("a repeat comes first")
+      saved = match next_turn_in(after, name) {
+        (some(new_host), new_when) => "follow {new_host}, on {new_when}"
+        (none, new_when) => "host first, on {new_when}"
+      }
+
+      expect shown[at]
+        == "{name} follows {host}, on {when}. Saving this order would have {name} {saved}."
+    }
   })
 }
