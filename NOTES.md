@@ -60,7 +60,8 @@ Who may see and do what:
 - A welcome on a gathering's day keeps the three hosts after that gathering, even before it begins. So in a circle of up to three hosts, the newcomer waits one turn longer.
 - A later starting time doesn't bring back a gathering that has begun, and an earlier one that has already come begins today's. Setting a zone where it hasn't begun yet does bring it back, unless the circle has been changed since. It then stays begun, even if the new zone makes it tomorrow's, and nobody is mailed.
 - A save of the details that would begin today's gathering asks first, and says that it can't be undone and that nobody will be mailed about today's. That goes by when it reaches the server. If the leader backs out, none of it is saved, and what they typed stays. No other change of details asks.
-- The ring numbers each host by the coming gathering that they next host. While someone would host twice before another has hosted once, every tab of the leader's screen says so, and leads to the order.
+- The ring numbers each host by the coming gathering that they next host. While someone would host twice before another has hosted once, every tab of the leader's screen says so and that nothing needs doing, and leads to the order.
+- The Order tab then names each host whose next turn comes after a repeat. It gives that turn and whom they follow, as things stand and if the order on the screen is saved. One who would be first is said to host first.
 - Hosts follow the order, and not the dates. If a date is canceled or a host leaves, the later turns move along in the same order.
 - A hosting order that the leader has dragged stays on their screen until they save or undo it, even if the circle changes meanwhile. A new host goes at its end.
 - A date can be from today, until the circle's starting time, to three years ahead. One that has begun can't be canceled, moved or added again.

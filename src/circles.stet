@@ -29,6 +29,8 @@ pub data Member {
 // unless a new time zone has turned the date back since.
 pub data Gathering { key date: Date, host: Member, is_held: Bool }
 
+pub data HostsTurn { host_id: Text, turn: Turn }
+
 pub data MyCircle {
   id: Text,
   profile: Profile,
@@ -36,6 +38,7 @@ pub data MyCircle {
   is_too_late_for_today: Bool,  // whether it would be refused as a new date
   members: List<Member>,        // in the order of their next turns, with the excused last
   gatherings: List<Gathering>,
+  turns: List<HostsTurn>,  // from the next, and enough for every host to have one
   people: Int,
   spare_room: Int,
   too_small: List<Text>,  // the hosting homes that can't hold everyone, by name
@@ -112,10 +115,18 @@ fn describe(db: State, user: User, place: access.Place, contacts: [Contact?]) ->
     is_too_late_for_today: circle.is_too_late_for(today, place.clock),
     members,
     gatherings: held + gatherings,
+    turns: turns_through_first_round(circle),
     people,
     spare_room: fit.spare_room(homes),
     too_small: names_too_small(db, circle),
   }
+}
+
+fn turns_through_first_round(circle: Circle) -> List<HostsTurn> {
+  List.filled_by(circle.rotation.lead_in.size + circle.rotation.order.size, number => HostsTurn {
+    host_id: circle.rotation.host(number),
+    turn: circle.turn(number),
+  })
 }
 
 fn held_gatherings(

@@ -351,6 +351,21 @@ test "what saving would change follows the order that the leader drags" with sce
   })
 }
 
+test "a turn beyond the last date is given as a month, or else as a count of gatherings"
+    with scenarios, test_tabs {
+  (dates, now, saved): (List<Text>, Text, Text) = each(
+    (["2027-03-02"], "around June 2027", "around April 2027"),
+    ([], "after 3 gatherings", "after 1 gathering"),
+  )
+  play(() => {
+    almaz = founder(home("Almaz", 2, 20), profile_of("Mikael"))
+    almaz.send(Server.dates.add(id_of_own_circle(almaz), dates.map(it => day(it))))
+    _ = welcomed_by(almaz, home("Bekele", 3, 11))
+    expect late_turns_on(almaz.open_tab("/lead?topic=order"))
+      == ["Bekele follows Almaz, {now}. Saving this order would have Bekele follow Almaz, {saved}."]
+  })
+}
+
 type Few = Int where 0 <= it <= 3
 
 // Each is the place of the host that a newcomer follows, or none for the end.

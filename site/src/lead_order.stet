@@ -8,10 +8,16 @@ import ./wording
 
 fn ids_of(hosts: [Member]) -> List<Text> { hosts.map(it => copy it.id) }
 
-// Whether someone hosts twice before another has hosted once. Saving the order ends that.
-pub fn has_repeats(circle: MyCircle) -> Bool {
-  turns = circle.members.filter_map(it => it.next_turn?.gatherings_before)
-  turns.any(turn => turn >= turns.size)
+// The hosts whose next turns come after someone has hosted twice. Saving the order ends that.
+pub fn late_hosts(circle: MyCircle) -> List<Member> {
+  var late = List<Member>()
+  for hosts_before, member in circle.members {
+    if member.next_turn is some(turn) and turn.gatherings_before > hosts_before {
+      late.push(member)
+    }
+  }
+
+  late
 }
 
 // `unsaved` is the order that the leader has dragged, or else empty. A host who isn't in it goes
@@ -23,8 +29,16 @@ pub view HostingOrder(circle: MyCircle, edit unsaved: List<Text>) {
   live rows = @hosts.sorted_by(host => @unsaved.find(host.id) else @unsaved.size)
   live order = ids_of(@rows)
   live coming = circle.gatherings.filter(it => not it.is_held)
+  live late = late_hosts(circle)
 
-  <p class="muted">"Drag the households into the order in which they'll host, and then save."</p>
+  if not @late.is_empty() {
+    <ul class="late-turns form-card" aria-label="Turns that come after a repeat">
+      for host in @late { <LateTurn circle={circle} host={host} rows={@rows}/> }
+    </ul>
+  }
+  <p class="muted">
+    "To change the order in which the households host, drag them and then save. The dates here are those that saving would give."
+  </p>
   <Sortable
     items={@rows}
     id={host => host.id}
@@ -48,7 +62,7 @@ pub view HostingOrder(circle: MyCircle, edit unsaved: List<Text>) {
   <div class="row">
     <button
       class="primary"
-      disabled={@order == @saved_order and not has_repeats(circle)}
+      disabled={@order == @saved_order and @late.is_empty()}
       on.click={
         await Server.roster.reorder(@decision.seen, @order)
         @unsaved = []
@@ -61,4 +75,20 @@ pub view HostingOrder(circle: MyCircle, edit unsaved: List<Text>) {
       <button on.click={@unsaved = []}>"Undo changes"</button>
     }
   </div>
+}
+
+// `rows` is the order on the leader's screen.
+view LateTurn(circle: MyCircle, host: Member, rows: [Member]) {
+  name = host.details.name
+  turn = host.next_turn else return
+  followed_id = circle.turns[turn.gatherings_before - 1].host_id
+  followed = rows.first_where(it => it.id == followed_id) else return
+  position = rows.find_where(it => it.id == host.id) else return
+
+  <li>
+    <strong>{name}</strong>
+    " follows {followed.details.name}, {wording.when(turn)}. Saving this order would have {name} "
+    if position == 0 { "host first" } else { "follow {rows[position - 1].details.name}" }
+    ", {wording.when(circle.turns[position].turn)}."
+  </li>
 }

@@ -5,7 +5,7 @@ import ../../src/answering
 import ../../src/circles
 import ./lead_dates { Dates }
 import ./lead_households { Households }
-import ./lead_order { HostingOrder, has_repeats }
+import ./lead_order { HostingOrder, late_hosts }
 import ./lead_requests { Requests }
 import ./layout { Shell }
 import ./my_circle { CrowdingAlert }
@@ -46,14 +46,13 @@ view LeadScreen(edit topic: Topic = :requests) at "/lead" in Shell {
       "Fewer than three gatherings are on the calendar. "<a href="/lead?topic=dates">"Add dates"</a>
     </p>
   }
-  if has_repeats(circle) {
+  if not late_hosts(circle).is_empty() {
     <p class="notice">
       "Adding a household never changes the next three hosts, so for now someone hosts again before the new ones begin. "
-      if @topic == :order {
-        "Save this order to use the dates below instead."
-      } else {
-        // A link would ask before it left an order that isn't saved yet.
-        "Saving the order drops the repeats. "
+      "Nothing needs doing, since the repeats end by themselves. "
+
+      // A link would ask before it left an order that isn't saved yet.
+      if @topic != :order {
         <button class="link" on.click={@topic = :order}>"Go to the order"</button>
       }
     </p>

@@ -2,7 +2,7 @@
 import locale
 import time { Date }
 import ../../share/ethiopian
-import ../../src/circle { Profile, When }
+import ../../src/circle { Profile, Turn, When }
 
 pub fn people(count: Int) -> Text { count.with_noun("person", "people") }
 pub fn households(count: Int) -> Text { count.with_noun("household", "households") }
@@ -18,6 +18,16 @@ pub fn turn(when: When) -> Text {
     :on(date) => day(date)
     :around(date) => "Around {locale.date(date, :month_and_year)}"
     :unscheduled => "No dates yet"
+  }
+}
+
+// For the end of a sentence.
+pub fn when(coming: Turn) -> Text {
+  match coming.when {
+    :on(date) => "on {day(date)}"
+    :around(date) => "around {locale.date(date, :month_and_year)}"
+    :unscheduled if coming.gatherings_before == 0 => "at the next gathering"
+    :unscheduled => "after {gatherings(coming.gatherings_before)}"
   }
 }
 
