@@ -82,6 +82,39 @@ test "an address that's refused is tried again, and holds up no other" with scen
   })
 }
 
+// ## Mail that's given up
+
+test "the warning stays when reminders run out of time, until another mail has gone"
+    with scenarios, test_tabs {
+  set_time_limit(120s)
+  play(() => {
+    _ = mikael()
+    var inbox = Inbox()
+    skip_to("03-12T09:00")
+    expect readers(inbox.after()) == ["almaz"]
+    skip_to("03-29T12:00")
+    set_peer("smtp", :down)
+    for at in ["03-30T09:00", "04-02T15:05", "04-02T16:00", "04-10T09:00"] {
+      skip_to(at)
+      expect inbox.after().is_empty()
+      if at != "03-30T09:00" { expect failing_now() == 3 }
+    }
+
+    kill()
+    start([])
+    office = signed_in("admin").open_tab("/parish")
+    expect office.has_text(css(".alert"), "3 emails haven't gone")
+    office.close()
+
+    skip_to("04-10T12:00")
+    set_peer("smtp", :ok)
+    expect inbox.after(1h).is_empty() and failing_now() == 3
+    skip_to("04-11T09:00")
+    expect readers(inbox.after()) == ["bekele"]
+    expect signed_in("admin").open_tab("/parish").count(css(".alert")) == 0
+  })
+}
+
 // ## Mail that was just going
 
 test "news that may have arrived is corrected, and news that was refused isn't" with scenarios {
