@@ -1,15 +1,18 @@
 import tasks
 import test_tabs { css }
 import server/scenarios {
-  Behavior, PeerResponse, checkpoint, kill, set_peer, set_peer_behavior, start, wait,
+  Behavior, PeerResponse, checkpoint, kill, move_clock, set_peer, set_peer_behavior, start, wait,
 }
 import ./account { signed_in }
 import ./asking { ask_to_join }
+import ./circle { day }
+import ./dates
 import ./households { home, newcomer }
 import ./mail_trouble
 import ./main { play }
-import ./outbox { Inbox, gist, mikael, readers, reorder, skip_to, start_at }
-import ./people { disable }
+import ./outbox { Inbox, gist, mikael, mikael_on, readers, reorder, skip_to, start_at }
+import ./parish { set_zone }
+import ./people { disable, enable }
 import ./roster { member_id }
 
 fn failing_now() -> Int { signed_in("admin").send(Server.mail_trouble.failing()) }
@@ -113,6 +116,88 @@ test "the warning stays when reminders run out of time, until another mail has g
     expect readers(inbox.after()) == ["bekele"]
     expect signed_in("admin").open_tab("/parish").count(css(".alert")) == 0
   })
+}
+
+type Lost = hosts_reminder | members_reminder | correction | cancellation | letter
+type Later = restart | forty_days_pass | almaz_is_disabled | almaz_turns_off | zone_changes
+type Laters = List<Later> where it.size <= 3
+
+const outages: [PeerResponse; 4] = [:down, :stall, :drop, :status(550)]
+
+type Outage = Int where 0 <= it < 4
+
+// Has this mail to Almaz fail until there's no time left for it. No other is due afterward.
+fn lose(lost: Lost, outage: PeerResponse) {
+  set_zone("America/New_York")
+  id = mikael_on([day("2027-04-02")]).id
+  var inbox = Inbox()
+  (worked_until, fails_from, is_over_at) = match lost {
+    :hosts_reminder => ("03-11T09:00", "03-12T09:00", "04-02T16:00")
+    :members_reminder => ("03-12T09:00", "03-30T09:00", "04-02T16:00")
+    :correction => ("03-30T09:00", "04-02T14:40", "04-02T15:00")
+    :cancellation => ("03-30T09:00", "04-02T09:00", "04-03T00:00")
+    :letter => ("03-30T09:00", "04-05T09:00", "04-08T09:05")
+  }
+
+  skip_to(worked_until)
+  _ = inbox.after(6m)
+  set_peer("smtp", outage)
+  skip_to(fails_from)
+  chaltu = signed_in("chaltu")
+  match lost {
+    :hosts_reminder | :members_reminder => {}
+    :correction => start_at(chaltu, 15)
+    :cancellation => chaltu.send(Server.dates.cancel(id, day("2027-04-02")))
+    :letter => chaltu.send(Server.roster.remove(member_id(chaltu, "Almaz")))
+  }
+
+  wait(8m)
+  skip_to(is_over_at)
+  wait(15m, jumps: 15)
+}
+
+fn stays_warned(lost: Lost, outage: PeerResponse, laters: [Later]) {
+  lose(lost, outage)
+  set_peer("smtp", :ok)
+  var inbox = Inbox()
+  unsent = failing_now()
+  expect unsent > 0
+  for later in laters {
+    match later {
+      :restart => {
+        kill()
+        start([])
+      }
+      :forty_days_pass => move_clock(24h * 40)
+      :almaz_is_disabled => {
+        disable("almaz")
+        enable("almaz")
+      }
+      :almaz_turns_off => signed_in("almaz").send(Server.account.set_gets_reminders(false))
+      :zone_changes => set_zone("Africa/Addis_Ababa")
+    }
+
+    expect inbox.after().is_empty() and failing_now() == unsent
+  }
+
+  chaltu = signed_in("chaltu")
+  chaltu.send(Server.roster.remove(member_id(chaltu, "Bekele")))
+  expect readers(inbox.after(1m)) == ["bekele"] and failing_now() == 0
+}
+
+test "whatever mail is given up, and whatever follows, only another mail ends the warning" (
+  lost: Lost,
+  outage: Outage,
+  laters: Laters,
+) with scenarios {
+  set_time_limit(120s)
+  play(() => stays_warned(lost, outages[outage], laters))
+}
+
+test "the warning of a letter outlasts its job, and its reader's account" with scenarios {
+  set_time_limit(120s)
+  (outage, later) = (each(outages), each(Later.forty_days_pass, :almaz_is_disabled))
+  play(() => stays_warned(:letter, outage, [later]))
 }
 
 // ## Mail that was just going
