@@ -27,6 +27,7 @@
 20. If the circle hasn't changed and no gathering's day has come meanwhile, a newcomer gets the first turn that the leader was shown.
 21. Nobody is told that a gathering is off unless its leader canceled or moved it.
 22. A request shows my email address only to the leader whom I'm asking, while I'm waiting.
+23. The office stays warned of mail that was given up until another mail has gone.
 
 Who may see and do what:
 
@@ -96,4 +97,5 @@ Who may see and do what:
 - A disabled account gets none of this mail. Once it's enabled, it gets only the reminders and corrections that are due then.
 - Mail that fails is tried again at least every ten minutes, for three days, and a reminder or correction for as long as it's due. It's written afresh for each try, and dropped if it's no longer true. A request's goes to whoever leads by then, unless the leader that it was for has been disabled.
 - A restart, or a relay that doesn't confirm, may repeat a mail that was just being sent. Such a mail counts as one that may have arrived, so it's corrected too.
-- The office's overview warns while any of this mail has been failing for over an hour, even to one address. If one is given up, the warning stays until another has gone. Codes to join and links to choose a password aren't counted.
+- The office's overview warns while any of this mail has been failing for over an hour, even to one address. If one is given up, the warning stays until another has gone, however long that takes. Codes to join and links to choose a password aren't counted.
+- A reminder or correction that's still failing when its time runs out counts as given up, even if it had failed for less than an hour. One that's no longer needed by then doesn't. Its next try decides which, within ten minutes, and counts it if both have happened.

@@ -139,6 +139,11 @@ pub fn Circle.held_on(self, date: Date) -> Text? {
   @held.first_where(it => it.date == date)?.host_id
 }
 
+// Whether it's too late for any mail about this date. Call `as_of` first.
+pub fn Circle.is_over(self, date: Date, clock: LocalTime) -> Bool {
+  date < clock.date or @held_on(date) is not none
+}
+
 // In order, and without those whose hosts have gone.
 pub fn Circle.dates_held_since(self, first: Date) -> List<Date> {
   claim result.all_distinct(date => date)

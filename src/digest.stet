@@ -26,7 +26,7 @@ pub data Item {
   for_hosts: List<Text>,
 }
 
-fn Item.is_due(self) -> Bool {
+pub fn Item.is_due(self) -> Bool {
   @corrects is not none or @is_in_doubt or @is_members_reminder or not @for_hosts.is_empty()
 }
 
@@ -129,7 +129,7 @@ fn Reader.word_on(self, date: Date) -> Word? {
     return :on(Plan { starts_at: @circle.profile.starts_at, host_id: @circle.rotation.host(turn) })
   }
 
-  if date < @clock.date or @circle.held_on(date) is not none { none } else { :off }
+  if @circle.is_over(date, @clock) { none } else { :off }
 }
 
 fn Reader.item(self, db: State, date: Date) -> Item? {

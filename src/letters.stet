@@ -8,6 +8,7 @@ import server/private_rows
 import server/saved_state { Tx }
 import ./brief
 import ./circle { Circle, CircleName }
+import ./mail_trouble
 import ./mail_wording
 import ./matching
 import ./outbox { Mail }
@@ -195,13 +196,18 @@ pub fn send_all() {
   Letters {}.run(database, :exact, send, record, options: outbox.retries)
 }
 
-type Outcome = sent | dropped
+type Outcome = sent | dropped | given_up
 
 fn send(job: jobs.Job<Letter>) -> Outcome {
   claim never uses private_rows.read_as
 
   mail = write_now(job.value) else return :dropped
-  outbox.send(mail, () => write_now(job.value) == mail)
+  outbox.send(mail, () => write_now(job.value) == mail) catch e {
+    if not job.is_last_try { fail e }
+    Log.line("mail: a letter was given up: {e}")
+    return :given_up
+  }
+
   :sent
 }
 
@@ -211,7 +217,12 @@ fn write_now(letter: Letter) -> Mail? {
 }
 
 fn record(edit db: State, edit tx: Tx, letter: Letter, outcome: Outcome) {
-  if outcome is :sent { db.last_mail_at = tx.now }
+  if outcome is :given_up {
+    db.mails_given_up += 1
+    return
+  }
+
+  if outcome is :sent { mail_trouble.note_mail_gone(edit db, tx.now) }
   :asked(asker) = letter.news else return
   if outcome is :sent {
     db.request_mailed_on.put((asker, letter.circle_id), db.today(tx.now))

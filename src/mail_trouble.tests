@@ -1,7 +1,8 @@
 import tasks
 import test_tabs { css }
 import server/scenarios {
-  Behavior, PeerResponse, checkpoint, kill, move_clock, set_peer, set_peer_behavior, start, wait,
+  Behavior, PeerResponse, checkpoint, kill, move_clock, set_peer, set_peer_behavior, start,
+  stored_rows, wait,
 }
 import ./account { signed_in }
 import ./asking { ask_to_join }
@@ -136,7 +137,7 @@ fn lose(lost: Lost, outage: PeerResponse) {
     :members_reminder => ("03-12T09:00", "03-30T09:00", "04-02T16:00")
     :correction => ("03-30T09:00", "04-02T14:40", "04-02T15:00")
     :cancellation => ("03-30T09:00", "04-02T09:00", "04-03T00:00")
-    :letter => ("03-30T09:00", "04-05T09:00", "04-08T09:05")
+    :letter => ("03-30T09:00", "04-05T09:00", "04-08T09:15")
   }
 
   skip_to(worked_until)
@@ -151,9 +152,10 @@ fn lose(lost: Lost, outage: PeerResponse) {
     :letter => chaltu.send(Server.roster.remove(member_id(chaltu, "Almaz")))
   }
 
-  wait(8m)
+  // A relay that stalls keeps each try waiting for ten minutes.
+  wait(16m, jumps: 16)
   skip_to(is_over_at)
-  wait(15m, jumps: 15)
+  wait(45m, jumps: 45)
 }
 
 fn stays_warned(lost: Lost, outage: PeerResponse, laters: [Later]) {
@@ -198,6 +200,57 @@ test "the warning of a letter outlasts its job, and its reader's account" with s
   set_time_limit(120s)
   (outage, later) = (each(outages), each(Later.forty_days_pass, :almaz_is_disabled))
   play(() => stays_warned(:letter, outage, [later]))
+}
+
+test "a failing reminder that's no longer needed isn't given up" with scenarios {
+  is_canceled = each(true, false)
+  play(() => {
+    set_zone("America/New_York")
+    circle = mikael_on([day("2027-04-02")])
+    set_peer("smtp", :down)
+    skip_to("03-12T09:00")
+    wait(2h)
+    expect failing_now() == 1
+    if is_canceled {
+      circle.chaltu.send(Server.dates.cancel(circle.id, day("2027-04-02")))
+    } else {
+      circle.almaz.send(Server.account.set_gets_reminders(false))
+    }
+
+    wait(15m, jumps: 15)
+    skip_to("04-03T09:00")
+    wait(15m, jumps: 15)
+    expect failing_now() == 0 and stored_rows("unsent").is_empty()
+  })
+}
+
+test "one date's reminder is given up even though the same mail is still tried for another"
+    with scenarios {
+  play(() => {
+    set_zone("America/New_York")
+    circle = mikael_on([day("2027-03-03"), day("2027-03-04")])
+    var inbox = Inbox()
+    set_peer("smtp", :down)
+    _ = inbox.after()
+    skip_to("03-03T16:00")
+    _ = inbox.after()
+    circle.chaltu.send(Server.dates.cancel(circle.id, day("2027-03-04")))
+    expect inbox.after().is_empty() and failing_now() == 3
+  })
+}
+
+test "a mail that goes just after a reminder's time has run out ends the warning" with scenarios {
+  play(() => {
+    _ = mikael()
+    var inbox = Inbox()
+    set_peer("smtp", :down)
+    skip_to("04-02T15:55")
+    wait(5m + 30s)
+    set_peer("smtp", :ok)
+    ask_to_join(newcomer(home("Hana", 3, 30)), "Mikael")
+    expect inbox.after().map(it => copy it.subject) == ["Mikael: Hana asks to join"]
+    expect failing_now() == 0
+  })
 }
 
 // ## Mail that was just going

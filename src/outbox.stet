@@ -26,6 +26,7 @@ pub const time_to_try = 72h
 pub const retries: jobs.Options = jobs.Options {
   waits: [1m, 10m],
   give_up: :after(time_to_try),
+  keep_given_up_for: 24h * 365 * 100,  // The office's warning counts these.
   max_concurrent: 16,
   max_concurrent_per_owner: 1,
 }

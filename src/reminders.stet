@@ -9,6 +9,7 @@ import server/saved_state { Tx }
 import ./brief
 import ./digest { Digest }
 import ./digest_wording
+import ./mail_trouble
 import ./outbox { Mail }
 import ./state { database, State }
 
@@ -67,7 +68,7 @@ fn forget_what_is_over(edit db: State, today: Date) {
 
 // ## Sending
 
-// Runs until the server stops. A job is never given up, since it ends when nothing is due.
+// Runs until the server stops. The queue never gives a job up, since it ends when nothing is due.
 pub fn send_all() {
   options = jobs.Options { ..outbox.retries, give_up: :not_ever }
   Reminders {}.run(database, :exact, send, record, options: options)
@@ -75,6 +76,10 @@ pub fn send_all() {
 
 fn send(job: jobs.Job<Text>) -> Digest? {
   claim never uses private_rows.read_as
+
+  database.change(rules.no_caller(), (db, tx) => {
+    mail_trouble.note_what_is_due(edit db, job.value, db.clock(tx.now))
+  })
 
   (due, mail) = try write_now(job.value)
   var was_begun = false
@@ -111,10 +116,12 @@ fn write_now(id: Text) -> (Digest, Mail)? {
 }
 
 fn record(edit db: State, edit tx: Tx, id: Text, sent: Digest?) {
-  due = sent else return
-  due.record(edit db)
-  db.last_mail_at = tx.now
+  if sent is some(due) {
+    due.record(edit db)
+    mail_trouble.note_mail_gone(edit db, tx.now)
+  }
 
   // A change that came while the mail was going added no job, since there was this one.
-  if digest.due_to(db, id, db.clock(tx.now)) is not none { Reminders {}.add(edit tx, id, id) }
+  mail_trouble.note_what_is_due(edit db, id, db.clock(tx.now))
+  if db.unsent.has(id) { Reminders {}.add(edit tx, id, id) }
 }

@@ -16,7 +16,7 @@ import ./reminders
 import ./request { Notice, Request, RequestIndexes, Status }
 import ./roles { Role }
 import ./rules
-import ./told { Told }
+import ./told { Told, Unsent }
 import ./valid
 
 // A form shows the message that follows each `where`.
@@ -46,6 +46,8 @@ pub type State {
   pub told: store.Table<(Text, Text, Date), Told> = store.Table(),
   pub reminders_off: store.Table<Text, ()> = store.Table(),  // by user id
   pub last_mail_at: Moment = Moment.epoch(),                 // when a letter or a digest last went
+  pub mails_given_up: Int = 0,                               // since then
+  pub unsent: store.Table<Text, Unsent> = store.Table(),     // by household id
 }
 
 pub State is store.Tables
@@ -90,7 +92,9 @@ pub State is saved_state.Stored {
       request_mailed_on: _,
       told: _,
       reminders_off: _,
-      last_mail_at: _,
+      last_mail_at,
+      mails_given_up,
+      unsent: _,
     } = after
 
     clock = before.clock(tx.now)
@@ -180,6 +184,11 @@ pub State is saved_state.Stored {
     notices_stay = rules.notices_stay_until_the_next_request(before, after, clock.date)
     kept_notices_stay = tx.keeps_rule("a notice stays until the next request", notices_stay)
     proved require kept_notices_stay
+
+    stays_warned = mails_given_up >= before.mails_given_up or last_mail_at == tx.now
+    kept_stays_warned =
+      tx.keeps_rule("mail that was given up counts until another goes", stays_warned)
+    proved require kept_stays_warned
 
     // These two only hold of a change that starts from valid rows, which is every change.
     if not tx.skips_proof {

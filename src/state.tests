@@ -1,6 +1,7 @@
 // These tests break each rule in `State.rules` on purpose. The mutations never do, so nothing else
 // would notice if a rule were weakened or removed.
 import ./circle { Held, clock_at, day, profile_of }
+import ./mail_trouble
 import ./notices
 import ./roster
 import ./rotation { Rotation }
@@ -339,4 +340,15 @@ test "a waiting request is from a household with an account and no circle, to on
   key = each(("b", "1"), ("b", "9"), ("l", "1"), ("nobody", "1"), ("y", "nowhere"))
   db.requests.put(key, request_that_is(:waiting))
   expect not valid.has_valid_rows(db)
+}
+
+test "mail that was given up counts until another goes" {
+  var before = small_parish()
+  before.mails_given_up = 2
+  expect refusal("", before: before, db => { db.mails_given_up = 0 }).contains("given up")
+  expect refusal(
+    "",
+    before: before,
+    db => mail_trouble.note_mail_gone(edit db, march_2.date.start_of_day()),
+  ) == ""
 }
