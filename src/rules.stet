@@ -60,7 +60,7 @@ fn has_new_member(earlier: Circle, later: Circle) -> Bool {
   later.members.any(id => not earlier.members.has(id))
 }
 
-// ## Gatherings that have begun
+// ## Gatherings
 
 pub fn held_gatherings_keep_their_hosts(before: State, after: State, clock: LocalTime) -> Bool {
   after.circles.all_changes(before.circles, (_, old_circle, new_circle) => {
@@ -81,6 +81,16 @@ fn uses_no_other_turn(planned: Circle, later: Circle, clock: LocalTime) -> Bool 
 
 fn host_on(circle: Circle, date: Date) -> Text? {
   circle.rotation.host(try circle.dates.find(date))
+}
+
+// A date that goes is mailed as off, so one only goes if the leader changes nothing but the dates.
+pub fn dates_go_only_by_canceling(before: State, after: State, tx: Tx, clock: LocalTime) -> Bool {
+  after.circles.all_changes(before.circles, (_, old_circle, new_circle) => {
+    (some(earlier), some(later)) = (old_circle, new_circle) else return true
+    planned = earlier.as_of(clock)
+    planned.dates.all(date => later.dates.has(date))
+      or (leads(before, tx.user_id, earlier) and later == Circle { ..planned, dates: later.dates })
+  })
 }
 
 // ## Disabled accounts

@@ -111,6 +111,10 @@ pub State is saved_state.Stored {
     kept_held_stay = tx.keeps_rule("a gathering that has begun keeps its host", held_stay)
     proved require kept_held_stay
 
+    dates_stay = rules.dates_go_only_by_canceling(before, after, tx, clock)
+    kept_dates_stay = tx.keeps_rule("a date only goes if it's canceled or moved", dates_stay)
+    proved require kept_dates_stay
+
     was_asked = rules.admissions_were_asked_for(before, after)
     kept_was_asked = tx.keeps_rule("a household is only admitted if it asked", was_asked)
     proved require kept_was_asked

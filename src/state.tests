@@ -282,6 +282,20 @@ test "a gathering that has begun keeps its host, and no other date uses up a tur
   expect refusal("almaz", before: before, db => db.circles.put("1", bad)).contains("keeps its host")
 }
 
+test "a coming date only goes if its leader cancels or moves it" {
+  var before = small_parish()
+  before.circles.put("1", Circle { ..circle_with(["a", "b"]), dates: [day("2027-04-02")] })
+  moved = Circle { ..circle_with(["a", "b"]), dates: [day("2027-04-09")] }
+  (user_id, bad) = each(
+    ("zed", moved),
+    ("almaz", moved.with_order(["b", "a"])),
+    ("almaz", Circle { ..moved, profile: profile_of("Another name") }),
+  )
+  expect refusal("almaz", before: before, db => db.circles.put("1", moved)) == ""
+  expect refusal(user_id, :admin, before: before, db => db.circles.put("1", bad))
+    .contains("canceled or moved")
+}
+
 test "a household is only admitted if it asked, and only by the leader" {
   expect refusal("almaz", db => db.circles.put("1", db.circle("1").with_member("y", march_2)))
     .contains("if it asked")
