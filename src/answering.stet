@@ -66,9 +66,13 @@ pub fn applications_to(user: User, db: State, accounts: Members, now: Now) -> Li
   }
 
   place = access.leaders_place(db, user, now)
-  db.waiting_for(place.circle_id)
-    .map(id => application(db, accounts, place, id))
-    .sorted_by(it => it.asked_on)
+  waiting = db.waiting_for(place.circle_id).map(id => application(db, accounts, place, id))
+  prove every it in waiting {
+    it.shown_at == place.clock
+      and brief.is_newcomers_turn(it.first_turn, db.circle(place.circle_id), place.clock)
+  }
+
+  waiting.sorted_by(it => it.asked_on)
 }
 
 spec fn has_own_email(db: State, accounts: Members, shown: Application) -> Bool {
@@ -82,11 +86,11 @@ fn application(db: State, accounts: Members, place: access.Place, id: Str) -> Ap
       and has_own_email(db, accounts, result)
   }
 
-  claim every saved: Circle {
-    if succeeds and place.circle == saved.as_of(place.clock) {
-      result.shown_at == place.clock
-        and brief.is_newcomers_turn(result.first_turn, saved, place.clock)
-    }
+  claim if succeeds
+      and db.circles.row(place.circle_id) is some(saved)
+      and place.circle == saved.as_of(place.clock) {
+    result.shown_at == place.clock
+      and brief.is_newcomers_turn(result.first_turn, saved, place.clock)
   }
 
   request = access.request_to_answer(db, place, id)
@@ -136,13 +140,15 @@ export query hosts_to_follow(
   }
 
   place = access.leaders_place_in(db, user, now, circle_id)
+  prove every id: Text { place.circle.is_host(id) == db.circle(circle_id).is_host(id) }
   place.circle.rotation.hosts_by_next_turn().map(id => host_to_follow(db, place, id))
 }
 
 fn host_to_follow(db: State, place: access.Place, id: Text) -> HostToFollow {
   claim result.id == id
-  claim every saved: Circle {
-    if place.circle == saved.as_of(place.clock) { shows_followers_turn(result, saved, place.clock) }
+  claim if db.circles.row(place.circle_id) is some(saved)
+      and place.circle == saved.as_of(place.clock) {
+    shows_followers_turn(result, saved, place.clock)
   }
 
   turn = place.circle.followers_turn(id, place.clock)

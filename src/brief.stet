@@ -82,6 +82,10 @@ pub spec fn is_past_everywhere(date: Date, clock: LocalTime) -> Bool {
   time.days_between(date, clock.date) > 2
 }
 
+pub spec fn has_none_begun(circle: Circle, clock: LocalTime) -> Bool {
+  every date in circle.dates { not has_begun(circle, date, clock) }
+}
+
 pub spec fn coming_dates(circle: Circle, clock: LocalTime) -> [Date] {
   circle.dates.filter(date => not has_begun(circle, date, clock))
 }

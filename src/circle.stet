@@ -86,7 +86,7 @@ pub CircleIndexes is store.Indexes<Text, Circle> {
 pub fn Circle.as_of(self, clock: LocalTime) -> Circle {
   claim result
     == Circle { ..self, rotation: result.rotation, dates: result.dates, held: result.held }
-  claim result.dates == brief.coming_dates(self, clock)
+  claim result.dates == brief.coming_dates(self, clock) and brief.has_none_begun(result, clock)
   claim every id: Text { result.is_host(id) == @is_host(id) }
   claim every turn: Size {
     result.rotation.host(turn) == brief.coming_host(self, clock, turn)
@@ -118,10 +118,7 @@ fn Circle.held_lately(self, clock: LocalTime) -> List<Held> {
 
   begun = @dates
     .filter(date => @has_begun(date, clock) and is_recent(date, clock))
-    .map(date => Held {
-      date,
-      host_id: @rotation.host(@dates.find(date) else panic("the date is from this list")),
-    })
+    .filter_map(date => Held { date, host_id: @rotation.host(try @dates.find(date)) })
 
   begun + @held.filter(it => is_recent(it.date, clock))
 }

@@ -17,7 +17,7 @@ export mutation add(user: User, edit db: State, now: Now, circle_id: Text, dates
   }
 
   place = access.leaders_place_in(db, user, now, circle_id)
-  for date in dates { check_is_coming(place, date) }
+  check_are_coming(place, dates)
   db.circles.put(circle_id, with_dates(place, place.circle.dates + dates))
 }
 
@@ -28,15 +28,9 @@ export mutation move(user: User, edit db: State, now: Now, circle_id: Text, from
 
   place = access.leaders_place_in(db, user, now, circle_id)
   others = dates_without(place.circle, from)
-  check_is_coming(place, to)
+  check_are_coming(place, [to])
   if others.has(to) { fail calls.invalid("The circle already meets on that day.") }
-  moved = with_dates(place, others + [to])
-  prove moved.held == place.circle.held
-  prove every date in moved.dates {
-    (place.clock.date, place.clock.time) < (date, moved.profile.starts_at)
-  }
-
-  db.circles.put(circle_id, moved)
+  db.circles.put(circle_id, with_dates(place, others + [to]))
 }
 
 export mutation cancel(user: User, edit db: State, now: Now, circle_id: Text, date: Date) {
@@ -48,15 +42,21 @@ export mutation cancel(user: User, edit db: State, now: Now, circle_id: Text, da
   db.circles.put(circle_id, with_dates(place, dates_without(place.circle, date)))
 }
 
-fn check_is_coming(place: access.Place, date: Date) {
-  today = place.clock.date
-  if date < today { fail calls.invalid("That date has already passed.") }
-  if place.circle.is_too_late_for(date, place.clock) {
-    fail calls.invalid("It's too late to add that day, since its starting time has come.")
+fn check_are_coming(place: access.Place, dates: [Date]) {
+  claim if succeeds {
+    every date in dates { not brief.has_begun(place.circle, date, place.clock) }
   }
 
-  if time.days_between(today, date) > most_days_ahead {
-    fail calls.invalid("Choose dates within the next three years.")
+  today = place.clock.date
+  for date in dates {
+    if date < today { fail calls.invalid("That date has already passed.") }
+    if place.circle.is_too_late_for(date, place.clock) {
+      fail calls.invalid("It's too late to add that day, since its starting time has come.")
+    }
+
+    if time.days_between(today, date) > most_days_ahead {
+      fail calls.invalid("Choose dates within the next three years.")
+    }
   }
 }
 
@@ -76,7 +76,8 @@ fn with_dates(place: access.Place, dates: [Date]) -> Circle {
   claim result.dates.count(date => brief.has_begun(result, date, place.clock)) == 0
 
   claim result == Circle { ..place.circle, dates: result.dates }
-  claim are_ascending(result.dates)
+  claim are_ascending(result.dates) and brief.has_none_begun(result, place.clock)
+  claim if place.circle.is_sound() { result.is_sound() }
   claim every date: Date { result.dates.has(date) == dates.has(date) }
 
   var distinct = List<Date>()

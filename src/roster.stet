@@ -51,7 +51,11 @@ export mutation excuse(user: User, edit db: State, now: Now, id: Text) {
   rotation = place.circle.rotation.without_host(id)
     else fail calls.invalid("A circle needs at least one host.")
 
-  db.circles.put(place.circle_id, Circle { ..place.circle, rotation })
+  spec saved = db.circle(place.circle_id)
+  excused = Circle { ..place.circle, rotation }
+  prove excused.members == saved.members
+  prove if saved.is_sound() { excused.is_sound() }
+  db.circles.put(place.circle_id, excused)
 }
 
 // They go to the end of the order, as a newcomer would.

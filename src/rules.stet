@@ -66,14 +66,15 @@ pub fn held_gatherings_keep_their_hosts(before: State, after: State, clock: Loca
   after.circles.all_changes(before.circles, (_, old_circle, new_circle) => {
     (some(earlier), some(later)) = (old_circle, new_circle) else return true
     if later == Circle { ..earlier, leader_id: later.leader_id } { return true }
-    planned = earlier.as_of(clock)
-    later.held == planned.held and uses_no_other_turn(planned, later, clock)
+    keeps_what_has_begun(earlier.as_of(clock), later, clock)
   })
 }
 
 // A saved date that has begun uses up a turn, which has to be that of the host who was due.
-fn uses_no_other_turn(planned: Circle, later: Circle, clock: LocalTime) -> Bool {
-  later.dates.all(date => {
+fn keeps_what_has_begun(planned: Circle, later: Circle, clock: LocalTime) -> Bool {
+  claim if later.held == planned.held and brief.has_none_begun(later, clock) { result }
+
+  later.held == planned.held and later.dates.all(date => {
     (clock.date, clock.time) < (date, later.profile.starts_at)
       or host_on(later, date) == host_on(planned, date)
   })
