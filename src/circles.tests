@@ -158,7 +158,7 @@ test "a leader is asked before a save begins today's gathering, and can back out
     before = circle_of(chaltu)
     tab.type("Neighborhood", "Shaw")
     save_starting_time(tab, "06:00")
-    expect tab.is_visible(question)
+    expect tab.is_visible(question) and tab.has_text(css("dialog"), "6:00")
     expect tab.has_text(
       css("dialog"),
       "This can't be undone, and nobody will be emailed about today's gathering.",

@@ -1,6 +1,8 @@
 // The forms that start a circle and change its details.
 import editing { Draft }
+import locale
 import router
+import time { TimeOfDay }
 import widgets/dialog
 import widgets/toasts
 import ../../src/roster
@@ -43,7 +45,8 @@ pub view ProfileEditor(circle_id: Text, profile: Profile) {
     on.submit={
       await Server.circles.update(form) catch e {
         if e.code != refusals.would_begin_gathering { fail e }
-        if not await confirm_beginning() { return }
+        starts_at = @draft.starts_at.value() else panic("the form was just sent")
+        if not await confirm_beginning(starts_at) { return }
         await Server.circles.update(form, may_begin: true)
       }
 
@@ -67,10 +70,10 @@ pub view ProfileEditor(circle_id: Text, profile: Profile) {
   </p>
 }
 
-fn confirm_beginning() -> Bool {
+fn confirm_beginning(starts_at: TimeOfDay) -> Bool {
   await dialog.confirm(
     "Begin today's gathering now?",
-    detail: "That starting time has already come, so saving it begins today's gathering at once. This can't be undone, and nobody will be emailed about today's gathering.",
+    detail: "{locale.time(starts_at)} has already come, so saving it begins today's gathering at once. This can't be undone, and nobody will be emailed about today's gathering.",
     accept: "Begin it now",
     is_destructive: true,
   )
