@@ -1,8 +1,7 @@
 # Notes
 
 ## Open questions
-- What should happen if the leader chooses a host so soon that the newcomer would be one of the next three? Rule 3 forbids that, so today the newcomer follows that host from their next round. With Almaz to Eleni in order, choosing Almaz gives Almaz, Bekele, Chaltu, Dawit, Eleni, Almaz, Hana, which is later than at the end. The request shows that turn, and says why.
-- The end of the order moves on when a gathering begins. What if the leader was shown the turn at the end earlier that day, and welcomes after it has begun? Today, if that would give another turn, the welcome is refused, and they can press again once they've seen the new one.
+- Should a request that was made before leaders saw email addresses show its own? Its asker wasn't told beforehand. Today it does, since a leader needs it as much for those, and the asker's screen says so, next to where they can withdraw.
 
 ## Rules that always hold
 1. A circle is suggested to me only if everyone, my household included, would fit in every hosting home, mine included.
@@ -49,7 +48,8 @@ Who may see and do what:
 - In a circle of one or two households, the next three hosts include repeats, so a circle of two goes A, B, A before its newcomer. The leader can drop the repeats by saving the hosting order.
 - A newcomer goes at the end, unless the leader chooses a host for them to follow. At the end, their first turn comes after every present host has had one. Suggestions and a waiting newcomer's screen give that turn, and a household that's listed or hosts again always goes there.
 - The leader can choose any of the circle's hosts, even one with no account or a disabled one, but not an excused household. The request shows the first turn that the choice would give.
-- The newcomer then hosts right after each of that host's turns, even before some present hosts have had one, but never within the next three gatherings.
+- The newcomer then hosts right after each of that host's turns, even before some present hosts have had one, but never within the next three gatherings. One who would be among those follows their host from a later round, and the request shows that turn and says why. With Almaz to Eleni in order, choosing Almaz gives Almaz, Bekele, Chaltu, Dawit, Eleni, Almaz, Hana.
+- A welcome at the end is refused if the day's gathering has begun since the leader was shown the turn, and has moved it. They can press again once they've seen the new one.
 - If the chosen household isn't one of the circle's hosts at the welcome, it's refused and the request keeps waiting. The choice stays on the leader's screen, with a warning, until they make another. A choice that isn't used yet starts over if they go to another tab.
 - The choice only places the newcomer once. Either of the two can leave, and a later newcomer can be put between them.
 - The order that the leader drags lists hosts by their next turns. So saving it while a newcomer is waiting a round to follow their host parts the two, unless the leader drags them together.
