@@ -4,15 +4,15 @@ import server/two_worlds
 import ./account { joined, signed_in }
 import ./answering { almaz_with_dates, applicant_to, seen_applicant, welcomed_by }
 import ./asking { ask_to_join, id_of_circle }
-import ./dates
-import ./listing
-import ./roster { member_id, order_of, three_hosts }
 import ./circle { day, profile_of }
 import ./circles { circle_of, founder, id_of_own_circle }
+import ./dates
 import ./households { Details, change_home, home, newcomer }
+import ./listing
 import ./main { play }
-import ./people { invited }
 import ./parish
+import ./people { invited }
+import ./roster { member_id, order_of, three_hosts }
 
 // This fails if a user can see or change what's another's, or use what's only for staff. It finds
 // each export by itself, so keep it when you replace the example. If the app is meant to share

@@ -8,11 +8,11 @@ import ./circles { circle_of, founder, id_of_own_circle }
 import ./dates
 import ./households { change_home, home, newcomer }
 import ./listing
-import ./main { play, set_clock }
+import ./main { play, skip_to_utc }
 import ./matching { suggested_to }
-import ./outbox { Inbox, gist, mikael, readers, reorder }
+import ./outbox { Inbox, gist, mikael, readers }
 import ./people { disable, enable }
-import ./roster { led_by_chaltu, member_id, three_hosts }
+import ./roster { led_by_chaltu, member_id, put_in_order, three_hosts }
 
 pub fn seen_applicant(leader: TestClient, name: Str) -> Seen<Applicant> {
   waiting = leader.send(Server.answering.applications())
@@ -79,7 +79,7 @@ test "someone who asks on the evening of a gathering gets the first turn that th
   play(() => {
     (_, _, chaltu) = led_by_chaltu()
     hana = newcomer(home("Hana", 3, 12))
-    set_clock("2027-03-02T21:00")
+    skip_to_utc("03-02T21:00")
     expect hana.send(Server.matching.matches()).suggestions[0].first_turn
       == Turn { gatherings_before: 3, when: :on(day("2027-07-02")) }
     ask_to_join(hana, "Mikael")
@@ -176,10 +176,10 @@ pub fn five_hosts() -> FiveHosts {
   }
 
   dawit = welcomed_by(chaltu, home("Dawit", 2, 30))
-  reorder(chaltu, ["Almaz", "Bekele", "Chaltu", "Dawit", "Eleni"])
+  put_in_order(chaltu, ["Almaz", "Bekele", "Chaltu", "Dawit", "Eleni"])
   hana = applicant_to(chaltu, home("Hana", 3, 30))
   scenarios.wait(5s)
-  set_clock("2027-03-01T12:00")
+  skip_to_utc("03-01T12:00")
   FiveHosts { id, chaltu, dawit, hana }
 }
 
@@ -243,7 +243,7 @@ test "on a gathering's day a follower leaves the three hosts after it alone" wit
   at = each("00:00", "15:59", "16:00")
   play(() => {
     _ = five_hosts()
-    set_clock("2027-04-02T{at}")
+    skip_to_utc("04-02T{at}")
     chaltu = signed_in("chaltu")
     expect choices_of(chaltu).has(("Chaltu", :on(day("2027-12-02"))))
     welcome_after(chaltu, "Hana", "Chaltu")
@@ -286,11 +286,11 @@ test "as time passes, a welcome is only refused if the day's gathering has moved
   )
   play(() => {
     _ = five_hosts()
-    set_clock("2027-{shown}")
+    skip_to_utc("{shown}")
     chaltu = signed_in("chaltu")
     request = chaltu.send(Server.answering.applications())[0]
     follows = if host.is_empty() { none } else { some(member_id(chaltu, host)) }
-    set_clock("2027-{welcomed}")
+    skip_to_utc("{welcomed}")
     welcoming = Server.answering.welcome(Seen.of(request.applicant), follows, request.shown_at)
     expect chaltu.post_call(welcoming).status() == if hosts.has('H') { 200 } else { 400 }
     expect hosts_of(chaltu) == hosts
@@ -510,7 +510,7 @@ test "a page that's behind when a gathering begins gives no turn that it didn't 
     with scenarios, test_tabs {
   play(() => {
     _ = five_hosts()
-    set_clock("2027-04-02T15:58")
+    skip_to_utc("04-02T15:58")
     chaltu = signed_in("chaltu")
     tab = chaltu.open_tab("/lead")
     tab.set_network(:offline)

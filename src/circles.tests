@@ -4,8 +4,8 @@ import ./account { signed_in }
 import ./answering { hosts_of, welcomed_by }
 import ./circle { profile_of }
 import ./households { change_home, home, newcomer }
-import ./main { play, set_clock }
-import ./outbox { Inbox, mikael, readers, skip_to }
+import ./main { play, skip_to_new_york, skip_to_utc }
+import ./outbox { Inbox, mikael, readers }
 import ./people { invited }
 import ./roster { member_id, three_hosts }
 
@@ -22,6 +22,12 @@ pub fn circle_of(client: TestClient) -> MyCircle {
 }
 
 pub fn id_of_own_circle(client: TestClient) -> Text { circle_of(client).id }
+
+pub fn start_at(leader: TestClient, hour: time.Hour, may_begin: Bool = false) {
+  saved = circle_of(leader).profile
+  starts_at = time.TimeOfDay { ..saved.starts_at, hour }
+  _ = leader.send(Server.circles.update(Edit.of(saved, Profile { ..saved, starts_at }), may_begin))
+}
 
 test "a leader starts one circle, and is its first host" with scenarios {
   play(() => {
@@ -72,7 +78,7 @@ test "once today's gathering has begun it's still shown, and its host's next tur
     with scenarios, test_tabs {
   play(() => {
     (almaz, _, _) = three_hosts()
-    set_clock("2027-03-02T21:00")
+    skip_to_utc("03-02T21:00")
     tab = almaz.open_tab("/")
     expect tab.is_visible("Today's gathering") and tab.is_visible("Tuesday, March 2, 2027")
     expect tab.texts(css("span.place > *")) == ["At your home", "12 Almaz Street"]
@@ -139,9 +145,9 @@ const question = "Begin today's gathering now?"
 fn editing_at(at: Str) -> (TestClient, BrowserTab, Inbox) {
   _ = mikael()
   var inbox = Inbox()
-  skip_to("03-30T09:00")
+  skip_to_new_york("03-30T09:00")
   expect readers(inbox.after()) == ["almaz", "bekele", "chaltu"]
-  skip_to(at)
+  skip_to_new_york(at)
   chaltu = signed_in("chaltu")
   (copy chaltu, chaltu.open_tab("/lead?topic=details"), inbox)
 }

@@ -5,7 +5,7 @@ import ./answering { hosts_of }
 import ./circle { Profile, clock_at, day, profile_of }
 import ./circles { circle_of, founder, id_of_own_circle }
 import ./households { home }
-import ./main { play, set_clock }
+import ./main { play, skip_to_utc }
 import ./roster { member_id, three_hosts }
 
 fn dates_of(member: TestClient) -> List<Text> {
@@ -60,7 +60,7 @@ test "a gathering that has begun can't be canceled or moved" with scenarios {
   play(() => {
     (almaz, _, _) = three_hosts()
     (id, today) = (id_of_own_circle(almaz), day("2027-03-02"))
-    set_clock("2027-03-02T21:00")
+    skip_to_utc("03-02T21:00")
     expect almaz.send(Server.dates.cancel(id, today)) fails e and e.message.contains("has begun")
     expect almaz.send(Server.dates.move(id, today, day("2027-03-09"))) fails e
       and e.message.contains("has begun")
@@ -72,10 +72,10 @@ test "today can be added, or moved to, only until the circle's starting time" wi
   play(() => {
     (almaz, _, _) = three_hosts()
     (id, today, april) = (id_of_own_circle(almaz), day("2027-03-01"), day("2027-04-02"))
-    set_clock("2027-03-01T15:59")
+    skip_to_utc("03-01T15:59")
     almaz.send(Server.dates.add(id, [today]))
     almaz.send(Server.dates.cancel(id, today))
-    set_clock("2027-03-01T16:00")
+    skip_to_utc("03-01T16:00")
     expect almaz.send(Server.dates.add(id, [today])) fails e and e.message.contains("too late")
     expect almaz.send(Server.dates.move(id, april, today)) fails e
       and e.message.contains("too late")
@@ -89,14 +89,14 @@ test "a new starting time doesn't change today's host, or let the circle meet tw
   play(() => {
     (almaz, _, _) = three_hosts()
     (id, today, saved) = (id_of_own_circle(almaz), day("2027-03-02"), profile_of("Mikael"))
-    set_clock("2027-03-02T{changed_at}")
+    skip_to_utc("03-02T{changed_at}")
     changed = Profile { ..saved, starts_at: clock_at(starts_at).time }
     _ = almaz.send(Server.circles.update(calls.Edit.of(saved, changed), may_begin: true))
     almaz.send(Server.roster.excuse(member_id(almaz, "Almaz")))
     expect almaz.send(Server.dates.cancel(id, today)) fails e and e.message.contains("has begun")
     expect almaz.send(Server.dates.add(id, [today])) fails e and e.message.contains("too late")
     expect hosts_of(almaz) == "ABCBCB"
-    set_clock("2027-03-03T09:00")
+    skip_to_utc("03-03T09:00")
     expect hosts_of(almaz) == "BCBCB"
   })
 }
@@ -107,7 +107,7 @@ test "a gathering that has begun is still listed, but can't be moved or canceled
     with scenarios, test_tabs {
   play(() => {
     (almaz, _, _) = three_hosts()
-    set_clock("2027-03-02T21:00")
+    skip_to_utc("03-02T21:00")
     tab = almaz.open_tab("/lead?topic=dates")
     expect tab.texts(css(".dates small"))[..2] == ["Almaz", "Bekele"]
     expect tab.is_visible("Has begun") and tab.is_visible("Cancel Apr 2, 2027")
@@ -119,7 +119,7 @@ test "a year of dates leaves out today once the starting time has come" with sce
   (added_at, first) = each(("15:59", "2027-03-21"), ("16:00", "2027-04-20"))
   play(() => {
     almaz = founder(home("Almaz", 2, 20), profile_of("Mikael"))
-    set_clock("2027-03-21T{added_at}")
+    skip_to_utc("03-21T{added_at}")
     tab = almaz.open_tab("/lead?topic=dates")
     tab.type("When do you meet?", "feast_day")
     tab.click("Add these dates")

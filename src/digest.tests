@@ -6,13 +6,13 @@ import ./account { signed_in }
 import ./answering { seen_applicant, welcome_after }
 import ./asking { ask_to_join }
 import ./circle { day }
-import ./circles { MyCircle, circle_of }
+import ./circles { MyCircle, circle_of, start_at }
 import ./dates
 import ./households { home }
 import ./listing
 import ./mail_wording
-import ./main { play }
-import ./outbox { Inbox, Received, mikael, skip_to, start_at }
+import ./main { play, skip_to_new_york }
+import ./outbox { Inbox, Received, mikael }
 import ./people { disable, enable }
 import ./roster { member_id, order_of }
 
@@ -138,7 +138,7 @@ test "whatever happens to a circle, what each member was last told is right" (ev
     var history = History {}, inbox = Inbox()
     for name in ["almaz", "bekele", "chaltu"] { history.listeners[name] = Listener {} }
 
-    skip_to("03-30T10:01")
+    skip_to_new_york("03-30T10:01")
     chaltu = signed_in("chaltu")
     history.check_mail(edit inbox, chaltu)
     for event in events {

@@ -5,8 +5,8 @@ import ./asking { ask_to_join }
 import ./circle { profile_of }
 import ./circles { circle_of, founder }
 import ./households { home, newcomer }
-import ./main { play }
-import ./outbox { Inbox, Received, gist, mikael, readers, skip_to }
+import ./main { play, skip_to_new_york }
+import ./outbox { Inbox, Received, gist, mikael, readers }
 import ./parish
 import ./people { disable, enable }
 import ./roster { member_id }
@@ -54,7 +54,7 @@ test "a household causes one mail a day for each circle, by the parish's clock" 
     hana = applicant_to(circle.chaltu, home("Hana", 3, 30))
     expect readers(inbox.after()) == ["chaltu"]
     for (at, expected) in [("03-01T23:30", 0), ("03-02T00:00", 1), ("03-02T20:00", 0)] {
-      skip_to(at)
+      skip_to_new_york(at)
       hana.send(Server.asking.withdraw(circle.id))
       ask_to_join(hana, "Mikael")
       expect inbox.after().size == expected
@@ -72,7 +72,7 @@ test "requests that pile up in an outage make one mail, to whoever leads by then
     var inbox = Inbox()
     set_peer("smtp", :down)
     ask_to_join(hana, "Mikael")
-    skip_to("03-02T12:00")
+    skip_to_new_york("03-02T12:00")
     hana.send(Server.asking.withdraw(circle.id))
     ask_to_join(hana, "Mikael")
     circle.chaltu.send(Server.roster.hand_over(member_id(circle.chaltu, "Almaz")))
@@ -119,12 +119,12 @@ test "the office names a leader and closes the circle, and the disabled aren't t
     office.send(naming)
     expect gist(inbox.after()) == ["almaz: {leads_with_one}"]
 
-    skip_to("03-02T12:00")
+    skip_to_new_york("03-02T12:00")
     office.send(Server.parish.close_circle(circle.id))
     expect gist(inbox.after()) == ["almaz: {closed}", "bekele: {closed}", "hana: {closed}"]
     enable("chaltu")
     for at in ["03-12T09:00", "03-30T09:00"] {
-      skip_to(at)
+      skip_to_new_york(at)
       expect inbox.after().is_empty()
     }
   })

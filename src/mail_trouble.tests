@@ -7,14 +7,15 @@ import server/scenarios {
 import ./account { signed_in }
 import ./asking { ask_to_join }
 import ./circle { day }
+import ./circles { start_at }
 import ./dates
 import ./households { home, newcomer }
 import ./mail_trouble
-import ./main { play }
-import ./outbox { Inbox, gist, mikael, mikael_on, readers, reorder, skip_to, start_at }
+import ./main { play, skip_to_new_york }
+import ./outbox { Inbox, gist, mikael, mikael_on, readers }
 import ./parish { set_zone }
 import ./people { disable, enable }
-import ./roster { member_id }
+import ./roster { member_id, put_in_order }
 
 fn failing_now() -> Int { signed_in("admin").send(Server.mail_trouble.failing()) }
 
@@ -25,24 +26,24 @@ test "after an outage only what's still true is sent, and the office is warned m
     circle = mikael()
     (hana, yonas) = (newcomer(home("Hana", 3, 30)), newcomer(home("Yonas", 1, 30)))
     var inbox = Inbox()
-    skip_to("03-11T12:00")
+    skip_to_new_york("03-11T12:00")
     set_peer("smtp", :down)
-    skip_to("03-12T09:00")
+    skip_to_new_york("03-12T09:00")
     wait(55m)
     expect failing_now() == 0
 
-    skip_to("03-12T12:00")
+    skip_to_new_york("03-12T12:00")
     for asker in [hana, yonas] { ask_to_join(asker, "Mikael") }
     hana.send(Server.asking.withdraw(circle.id))
     wait(2h)
     office = signed_in("admin").open_tab("/parish")
     expect office.has_text(css(".alert"), "Email has been failing for over an hour. 2 emails")
 
-    skip_to("03-13T10:00")
-    reorder(circle.chaltu, ["Bekele", "Almaz", "Chaltu"])
+    skip_to_new_york("03-13T10:00")
+    put_in_order(circle.chaltu, ["Bekele", "Almaz", "Chaltu"])
     kill()
     start([])
-    skip_to("03-13T12:00")
+    skip_to_new_york("03-13T12:00")
     set_peer("smtp", :ok)
     expect gist(inbox.after()) == [
       "bekele: News of Mikael: Friday 2 April 2027 (Megabit 24)\nBekele hosts. It starts at 16:00. It's your turn to host. Expect 6 guests.",
@@ -78,7 +79,7 @@ test "an address that's refused is tried again, and holds up no other" with scen
     _ = mikael()
     var inbox = Inbox()
     set_peer_behavior("smtp", Behavior { response, path: "almaz@example.com" })
-    skip_to("03-30T09:00")
+    skip_to_new_york("03-30T09:00")
     expect readers(inbox.after()) == ["bekele", "chaltu"]
     expect inbox.after(2h).is_empty() and failing_now() == 1
     set_peer_behavior("smtp", Behavior { path: "almaz@example.com" })
@@ -94,12 +95,12 @@ test "the warning stays when reminders run out of time, until another mail has g
   play(() => {
     _ = mikael()
     var inbox = Inbox()
-    skip_to("03-12T09:00")
+    skip_to_new_york("03-12T09:00")
     expect readers(inbox.after()) == ["almaz"]
-    skip_to("03-29T12:00")
+    skip_to_new_york("03-29T12:00")
     set_peer("smtp", :down)
     for at in ["03-30T09:00", "04-02T15:05", "04-02T16:00", "04-10T09:00"] {
-      skip_to(at)
+      skip_to_new_york(at)
       expect inbox.after().is_empty()
       if at != "03-30T09:00" { expect failing_now() == 3 }
     }
@@ -110,10 +111,10 @@ test "the warning stays when reminders run out of time, until another mail has g
     expect office.has_text(css(".alert"), "3 emails haven't gone")
     office.close()
 
-    skip_to("04-10T12:00")
+    skip_to_new_york("04-10T12:00")
     set_peer("smtp", :ok)
     expect inbox.after(1h).is_empty() and failing_now() == 3
-    skip_to("04-11T09:00")
+    skip_to_new_york("04-11T09:00")
     expect readers(inbox.after()) == ["bekele"]
     expect signed_in("admin").open_tab("/parish").count(css(".alert")) == 0
   })
@@ -140,10 +141,10 @@ fn lose(lost: Lost, outage: PeerResponse) {
     :letter => ("03-30T09:00", "04-05T09:00", "04-08T09:15")
   }
 
-  skip_to(worked_until)
+  skip_to_new_york(worked_until)
   _ = inbox.after(6m)
   set_peer("smtp", outage)
-  skip_to(fails_from)
+  skip_to_new_york(fails_from)
   chaltu = signed_in("chaltu")
   match lost {
     :hosts_reminder | :members_reminder => {}
@@ -154,7 +155,7 @@ fn lose(lost: Lost, outage: PeerResponse) {
 
   // A relay that stalls keeps each try waiting for ten minutes.
   wait(16m, jumps: 16)
-  skip_to(is_over_at)
+  skip_to_new_york(is_over_at)
   wait(45m, jumps: 45)
 }
 
@@ -208,7 +209,7 @@ test "a failing reminder that's no longer needed isn't given up" with scenarios 
     set_zone("America/New_York")
     circle = mikael_on([day("2027-04-02")])
     set_peer("smtp", :down)
-    skip_to("03-12T09:00")
+    skip_to_new_york("03-12T09:00")
     wait(2h)
     expect failing_now() == 1
     if is_canceled {
@@ -218,7 +219,7 @@ test "a failing reminder that's no longer needed isn't given up" with scenarios 
     }
 
     wait(15m, jumps: 15)
-    skip_to("04-03T09:00")
+    skip_to_new_york("04-03T09:00")
     wait(15m, jumps: 15)
     expect failing_now() == 0 and stored_rows("unsent").is_empty()
   })
@@ -232,7 +233,7 @@ test "one date's reminder is given up even though the same mail is still tried f
     var inbox = Inbox()
     set_peer("smtp", :down)
     _ = inbox.after()
-    skip_to("03-03T16:00")
+    skip_to_new_york("03-03T16:00")
     _ = inbox.after()
     circle.chaltu.send(Server.dates.cancel(circle.id, day("2027-03-04")))
     expect inbox.after().is_empty() and failing_now() == 3
@@ -244,7 +245,7 @@ test "a mail that goes just after a reminder's time has run out ends the warning
     _ = mikael()
     var inbox = Inbox()
     set_peer("smtp", :down)
-    skip_to("04-02T15:55")
+    skip_to_new_york("04-02T15:55")
     wait(5m + 30s)
     set_peer("smtp", :ok)
     ask_to_join(newcomer(home("Hana", 3, 30)), "Mikael")
@@ -261,9 +262,9 @@ test "news that may have arrived is corrected, and news that was refused isn't" 
   play(() => {
     circle = mikael()
     set_peer("smtp", response)
-    skip_to("03-12T09:00")
+    skip_to_new_york("03-12T09:00")
     wait(30s)
-    reorder(circle.chaltu, ["Bekele", "Almaz", "Chaltu"])
+    put_in_order(circle.chaltu, ["Bekele", "Almaz", "Chaltu"])
     set_peer("smtp", :ok)
     var inbox = Inbox()
     expect readers(inbox.after()) == expected
@@ -276,7 +277,7 @@ test "changes that several people make while a mail is going are corrected after
     circle = mikael()
     var inbox = Inbox()
     set_peer("smtp", :slow(20s))
-    skip_to("03-30T09:00")
+    skip_to_new_york("03-30T09:00")
     wait(5s)
     _ = tasks.all(
       () => circle.almaz.send(Server.roster.leave(circle.id)),
@@ -297,7 +298,7 @@ test "whatever fails, each mail arrives, and only one that was just going is rep
   play(() => {
     circle = mikael()
     var inbox = Inbox()
-    skip_to("03-12T08:59")
+    skip_to_new_york("03-12T08:59")
     wait(58s)
     removal = Server.roster.remove(member_id(circle.chaltu, "Bekele"))
     since = checkpoint()

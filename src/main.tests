@@ -1,11 +1,11 @@
 // Scenes run the real main on a simulated network, disk and clock.
 import calls { Seen }
-import time
+import tzdata
 import server/scenarios { TestClient, move_clock }
 import ./account { joined }  // so that stet eval has it
 import ./answering { hosts_of, seen_applicant, welcome_after }
 import ./asking { ask_to_join }
-import ./circle { day, profile_of }
+import ./circle { clock_at, day, profile_of }
 import ./circles { circle_of, founder, id_of_own_circle }
 import ./dates
 import ./households { change_home, home, newcomer }
@@ -25,9 +25,15 @@ pub fn play(scene: fn()) {
   scenarios.run(main, settings: settings, scene)
 }
 
-// Sets the server's clock to a time in UTC, such as "2027-03-02T16:00".
-pub fn set_clock(to: Str) {
-  move_clock((time.parse("{to}:00Z") else panic("not a time")) - Clock.now())
+// These set the server's clock to a time in 2027, such as "03-12T09:00". A scene starts on 1 March
+// and a session lasts 30 days, so from 31 March on, sign in again.
+pub fn skip_to_utc(at: Str) { skip_to(at, "UTC") }
+pub fn skip_to_new_york(at: Str) { skip_to(at, "America/New_York") }
+
+fn skip_to(at: Str, time_zone: Str) {
+  local = tzdata.load(time_zone) else panic("no such zone")
+  :unique(moment) = local.to_moment(clock_at("2027-{at}")) else panic("not one time")
+  move_clock(moment - Clock.now())
 }
 
 // ## A circle's history

@@ -7,7 +7,7 @@ import ./asking { ask_to_join, id_of_circle }
 import ./circle { day, profile_of }
 import ./circles { founder, id_of_own_circle }
 import ./households { home, newcomer }
-import ./main { play, set_clock }
+import ./main { play, skip_to_utc }
 import ./parish
 import ./people { disable, enable }
 import ./request { Request }
@@ -26,7 +26,7 @@ test "a newcomer who stays away still learns of a decline, and of a closing"
     _ = applicant_to(chaltu, home("Hana", 3, 12))
     chaltu.send(Server.answering.decline(seen_applicant(chaltu, "Hana"), "Try us after Fasika"))
 
-    set_clock("2027-04-15T09:00")
+    skip_to_utc("04-15T09:00")
     april = signed_in("hana").open_tab("/", browser: "april")
     expect april.is_visible("Try us after Fasika")
     april.click("Ask to join Mikael")
@@ -35,7 +35,7 @@ test "a newcomer who stays away still learns of a decline, and of a closing"
     april.close()
 
     signed_in("admin").send(Server.parish.close_circle(circle_id))
-    set_clock("2027-06-01T09:00")
+    skip_to_utc("06-01T09:00")
     june = signed_in("hana").open_tab("/", browser: "june")
     expect june.texts(css(".notice strong")) == ["Mikael closed before it answered."]
   })
@@ -63,9 +63,9 @@ test "a decline outlasts a request in its 30 days, and goes for good at the firs
     hana = applicant_to(chaltu, home("Hana", 3, 12))
     chaltu.send(Server.answering.decline(seen_applicant(chaltu, "Hana"), ""))
     gabriel = id_of_circle(hana, "Gabriel")
-    set_clock("2027-03-30T23:59")
+    skip_to_utc("03-30T23:59")
     ask_to_join(signed_in("hana"), "Gabriel")
-    set_clock("2027-03-31T00:00")
+    skip_to_utc("03-31T00:00")
     signed_in("hana").send(Server.asking.withdraw(gabriel))
     expect circles_noticed("hana") == ["Mikael"]
     ask_to_join(signed_in("hana"), "Gabriel")

@@ -1,18 +1,16 @@
 // What the tests of mail share.
-import calls { Edit, Seen }
 import time
-import tzdata
-import server/scenarios { Checkpoint, TestClient, checkpoint, move_clock, wait }
+import server/scenarios { Checkpoint, TestClient, checkpoint, wait }
 import ./answering { seen_applicant, welcomed_by }
 import ./asking { ask_to_join }
-import ./circle { Profile, clock_at, day, profile_of }
-import ./circles { circle_of, founder, id_of_own_circle }
+import ./circle { day, profile_of }
+import ./circles { founder, id_of_own_circle }
 import ./dates
 import ./households { home, newcomer }
 import ./listing
-import ./main { play }
+import ./main { play, skip_to_new_york }
 import ./parish { set_zone }
-import ./roster { member_id, order_of }
+import ./roster { member_id, put_in_order }
 
 pub data Mikael { id: Text, almaz: TestClient, bekele: TestClient, chaltu: TestClient }
 
@@ -30,28 +28,9 @@ pub fn mikael_on(dates: [time.Date]) -> Mikael {
   chaltu.send(Server.dates.add(id, dates))
   almaz = welcomed_by(chaltu, home("Almaz", 2, 30))
   bekele = welcomed_by(chaltu, home("Bekele", 3, 30))
-  reorder(chaltu, ["Almaz", "Bekele", "Chaltu"])
+  put_in_order(chaltu, ["Almaz", "Bekele", "Chaltu"])
   wait(5s)
   Mikael { id, almaz, bekele, chaltu }
-}
-
-pub fn reorder(leader: TestClient, names: [Str]) {
-  order = names.map(name => member_id(leader, name))
-  leader.send(Server.roster.reorder(Seen.of(order_of(leader)), order))
-}
-
-pub fn start_at(leader: TestClient, hour: time.Hour, may_begin: Bool = false) {
-  saved = circle_of(leader).profile
-  starts_at = time.TimeOfDay { ..saved.starts_at, hour }
-  _ = leader.send(Server.circles.update(Edit.of(saved, Profile { ..saved, starts_at }), may_begin))
-}
-
-// Sets the server's clock to a time in New York in 2027, such as "03-12T09:00". A session lasts 30
-// days, so from 31 March on, sign in again.
-pub fn skip_to(to: Str) {
-  new_york = tzdata.load("America/New_York") else panic("no such zone")
-  :unique(moment) = new_york.to_moment(clock_at("2027-{to}")) else panic("not one time")
-  move_clock(moment - Clock.now())
 }
 
 // `to` is the part of the address before the @.
@@ -94,9 +73,9 @@ test "no kind of mail has an address, a phone number, a note or another's email 
     chaltu.send(Server.answering.welcome(seen_applicant(chaltu, "Hana")))
     chaltu.send(Server.answering.decline(seen_applicant(chaltu, "Yonas"), "Not yet"))
     chaltu.send(Server.listing.add(circle.id, true, home("Tsehay", 1, 30)))
-    skip_to("03-30T09:00")
+    skip_to_new_york("03-30T09:00")
     wait(5s)
-    reorder(chaltu, ["Tsehay", "Almaz", "Bekele", "Chaltu", "Hana"])
+    put_in_order(chaltu, ["Tsehay", "Almaz", "Bekele", "Chaltu", "Hana"])
     wait(5m)
     chaltu.send(Server.roster.remove(member_id(chaltu, "Hana")))
     chaltu.send(Server.roster.hand_over(member_id(chaltu, "Almaz")))

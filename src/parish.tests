@@ -5,12 +5,12 @@ import ./account { signed_in }
 import ./answering { applicant_to, hosts_of }
 import ./asking
 import ./circle { day }
-import ./circles { circle_of, id_of_own_circle }
+import ./circles { circle_of, id_of_own_circle, start_at }
 import ./dates
 import ./households { home, newcomer }
 import ./listing
-import ./main { play, set_clock }
-import ./outbox { Inbox, gist, mikael_on, readers, start_at }
+import ./main { play, skip_to_utc }
+import ./outbox { Inbox, gist, mikael_on, readers }
 import ./roster { three_hosts }
 
 pub fn set_zone(time_zone: Str) {
@@ -124,14 +124,14 @@ test "setting the zone doesn't call off a gathering that UTC had left behind"
     start_at(circle.chaltu, 18)
     expect readers(inbox.after()) == ["almaz", "bekele", "chaltu"]
 
-    set_clock("2027-03-03T01:15")
+    skip_to_utc("03-03T01:15")
     circle.chaltu.send(Server.dates.add(circle.id, [day("2027-09-02")]))
     set_zone("America/Los_Angeles")
     expect gist(inbox.after()) == []
     later: List<Text> = ["04-02 Bekele", "05-02 Chaltu", "06-02 Almaz", "09-02 Bekele"]
     expect schedule_of(circle.bekele) == ["03-02 Almaz"] + later
 
-    set_clock("2027-03-03T07:59")
+    skip_to_utc("03-03T07:59")
     tab = circle.bekele.open_tab("/")
     expect tab.is_visible("Today's gathering") and tab.is_visible("Tuesday, March 2, 2027")
     expect tab.texts(css("span.place > *")) == ["At the home of Almaz", "12 Almaz Street"]
@@ -164,7 +164,7 @@ fn move_between_zones(starts_at: time.Hour, moves: [Move]) {
   var inbox = Inbox()
   start_at(circle.chaltu, starts_at)
   expect readers(inbox.after()) == ["almaz", "bekele", "chaltu"]
-  set_clock("2027-03-03T00:00")
+  skip_to_utc("03-03T00:00")
   for move in moves {
     move_clock(1h * move.hours)
     set_zone(move.from.zone)
@@ -196,7 +196,7 @@ test "a gathering that the zone has made tomorrow's isn't shown as today's, or a
     set_zone("Africa/Addis_Ababa")
     circle = mikael_on([day("2027-03-02")])
     start_at(circle.chaltu, 9)
-    set_clock("2027-03-02T07:00")
+    skip_to_utc("03-02T07:00")
     circle.chaltu.send(Server.dates.add(circle.id, [day("2027-04-02")]))
     set_zone("America/Los_Angeles")
     tab = circle.bekele.open_tab("/")

@@ -4,13 +4,14 @@ import ./account { signed_in }
 import ./answering { seen_applicant, welcomed_by }
 import ./asking { ask_to_join }
 import ./circle { Circle, day }
+import ./circles { start_at }
 import ./dates
 import ./households { home }
 import ./listing
-import ./main { play }
-import ./outbox { Inbox, Received, gist, mikael, readers, reorder, skip_to, start_at }
+import ./main { play, skip_to_new_york }
+import ./outbox { Inbox, gist, mikael, readers }
 import ./people { disable, enable }
-import ./roster { member_id }
+import ./roster { member_id, put_in_order }
 import ./state { small_parish }
 
 const april_2 = "News of Mikael: Friday 2 April 2027 (Megabit 24)\n"
@@ -23,13 +24,13 @@ test "the host is reminded 21 days ahead and everyone 3, once, by the parish's c
   play(() => {
     _ = mikael()
     var inbox = Inbox()
-    skip_to("03-12T08:44")
+    skip_to_new_york("03-12T08:44")
     expect inbox.after().is_empty()
     expect inbox.after(16m).map(it => copy it.subject) == ["Mikael: Your turn to host"]
     restart_at("03-12T12:00")
     expect inbox.after().is_empty()
 
-    skip_to("03-30T08:44")
+    skip_to_new_york("03-30T08:44")
     expect inbox.after().is_empty()
     expect gist(inbox.after(16m)) == [
       "almaz: {april_2}{at_almazs} {yours}",
@@ -39,7 +40,7 @@ test "the host is reminded 21 days ahead and everyone 3, once, by the parish's c
 
     restart_at("03-30T12:00")
     for at in ["03-30T12:00", "04-02T15:00", "04-11T08:44"] {
-      skip_to(at)
+      skip_to_new_york(at)
       expect inbox.after().is_empty()
     }
 
@@ -51,7 +52,7 @@ test "the host is reminded 21 days ahead and everyone 3, once, by the parish's c
 }
 
 fn restart_at(at: Str) {
-  skip_to(at)
+  skip_to_new_york(at)
   kill()
   start([])
 }
@@ -61,10 +62,10 @@ test "when the host goes, the next one is reminded at once, and she hears no mor
   play(() => {
     circle = mikael()
     var inbox = Inbox()
-    skip_to("03-12T09:00")
+    skip_to_new_york("03-12T09:00")
     expect gist(inbox.after()) == ["almaz: {april_2}{at_almazs} {yours} Expect 7 guests."]
 
-    skip_to("03-20T12:00")
+    skip_to_new_york("03-20T12:00")
     var expected: List<Text> = ["bekele: {april_2}{at_bekeles} {yours} Expect 4 guests."]
     if is_removed {
       circle.chaltu.send(Server.roster.remove(member_id(circle.chaltu, "Almaz")))
@@ -77,7 +78,7 @@ test "when the host goes, the next one is reminded at once, and she hears no mor
     }
 
     expect gist(inbox.after()) == expected
-    skip_to("03-30T09:00")
+    skip_to_new_york("03-30T09:00")
     expect readers(inbox.after()) == ["bekele", "chaltu"]
   })
 }
@@ -86,7 +87,7 @@ test "a new member is reminded late, and more guests are no news" with scenarios
   play(() => {
     _ = mikael()
     var inbox = Inbox()
-    skip_to("03-31T12:00")
+    skip_to_new_york("03-31T12:00")
     expect readers(inbox.after()) == ["almaz", "bekele", "chaltu"]
     _ = welcomed_by(signed_in("chaltu"), home("Hana", 3, 30))
     expect gist(inbox.after().filter(it => it.text.contains("News of")))
@@ -98,7 +99,7 @@ test "a date that's added late is mailed at once, with all that's due in one mai
   play(() => {
     circle = mikael()
     var inbox = Inbox()
-    skip_to("03-01T12:00")
+    skip_to_new_york("03-01T12:00")
     circle.chaltu.send(Server.dates.add(circle.id, [day("2027-03-02"), day("2027-03-03")]))
     march_2 = "News of Mikael: Tuesday 2 March 2027 (Yekatit 23)\n{at_almazs}"
     march_3 = "Wednesday 3 March 2027 (Yekatit 24)\n{at_bekeles}"
@@ -115,7 +116,7 @@ test "a reminder is no longer due once its gathering has begun" with scenarios {
   play(() => {
     _ = mikael()
     var inbox = Inbox()
-    skip_to(at)
+    skip_to_new_york(at)
     expect inbox.after().size == expected
   })
 }
@@ -126,7 +127,7 @@ test "a reminder is no longer due once its gathering has begun" with scenarios {
 fn mikael_at(at: Str) -> (Text, TestClient, Inbox) {
   id = mikael().id
   var inbox = Inbox()
-  skip_to(at)
+  skip_to_new_york(at)
   _ = inbox.after()
   (id, signed_in("chaltu"), inbox)
 }
@@ -135,7 +136,7 @@ test "excusing today's host tells everyone, until the gathering begins" with sce
   at = each("11:00", "15:59", "16:00")
   play(() => {
     var (_, _, inbox) = mikael_at("03-30T09:00")
-    skip_to("04-02T{at}")
+    skip_to_new_york("04-02T{at}")
     chaltu = signed_in("chaltu")
     wait(10s)
     chaltu.send(Server.roster.excuse(member_id(chaltu, "Almaz")))
@@ -159,13 +160,13 @@ test "a date that's moved is off, and the next gathering is then corrected too" 
     expect gist(inbox.after())
       == ["almaz: {moved} {yours} Expect 7 guests.", "bekele: {moved}", "chaltu: {moved}"]
 
-    skip_to("04-01T12:00")
+    skip_to_new_york("04-01T12:00")
     start_at(chaltu, 15)
     earlier = "News of Mikael: {april_9}Almaz hosts. It now starts at 15:00."
     expect gist(inbox.after())
       == ["almaz: {earlier} {yours}", "bekele: {earlier}", "chaltu: {earlier}"]
 
-    skip_to("04-06T09:00")
+    skip_to_new_york("04-06T09:00")
     expect inbox.after().map(it => copy it.subject) == List.filled(3, "Mikael: A reminder")
   })
 }
@@ -197,13 +198,13 @@ test "only those who were mailed are corrected, and again if it's put back" with
 test "a change that's undone before its mail goes sends nothing" with scenarios {
   play(() => {
     var (id, chaltu, inbox) = mikael_at("03-30T09:01")
-    reorder(chaltu, ["Bekele", "Almaz", "Chaltu"])
+    put_in_order(chaltu, ["Bekele", "Almaz", "Chaltu"])
     chaltu.send(Server.dates.move(id, day("2027-04-02"), day("2027-04-09")))
     start_at(chaltu, 15)
     wait(1m)
     start_at(chaltu, 16)
     chaltu.send(Server.dates.move(id, day("2027-04-09"), day("2027-04-02")))
-    reorder(chaltu, ["Almaz", "Bekele", "Chaltu"])
+    put_in_order(chaltu, ["Almaz", "Bekele", "Chaltu"])
     expect inbox.after().is_empty()
   })
 }
@@ -212,7 +213,7 @@ test "a gathering that has begun isn't called off, or corrected" with scenarios 
   (at, hour) = each(("04-02T11:00", 10), ("04-02T17:00", 18))
   play(() => {
     var (_, _, inbox) = mikael_at("03-30T09:00")
-    skip_to(at)
+    skip_to_new_york(at)
     start_at(signed_in("chaltu"), hour, may_begin: true)
     expect inbox.after().is_empty()
   })
@@ -235,7 +236,7 @@ test "a host who leaves and comes back is told that it's no longer her turn" wit
 
 fn list_tsehay_first(circle_id: Text, chaltu: TestClient) {
   chaltu.send(Server.listing.add(circle_id, true, home("Tsehay", 1, 30)))
-  reorder(chaltu, ["Tsehay", "Almaz", "Bekele", "Chaltu"])
+  put_in_order(chaltu, ["Tsehay", "Almaz", "Bekele", "Chaltu"])
 }
 
 const at_tsehays = "Tsehay hosts. It starts at 16:00."
@@ -246,7 +247,7 @@ test "the leader passes on the reminder of a host with no account, and its corre
   play(() => {
     var (id, chaltu, inbox) = mikael_at("03-12T08:00")
     list_tsehay_first(id, chaltu)
-    skip_to("03-12T09:00")
+    skip_to_new_york("03-12T09:00")
     expect gist(inbox.after())
       == ["chaltu: {april_2}{at_tsehays} {pass_on} Tsehay, who should expect 9 guests."]
 
@@ -272,7 +273,7 @@ test "a leader isn't asked to pass anything on to a household that has gone" wit
   play(() => {
     var (id, chaltu, inbox) = mikael_at("03-12T08:00")
     list_tsehay_first(id, chaltu)
-    skip_to("03-12T09:00")
+    skip_to_new_york("03-12T09:00")
     expect readers(inbox.after()) == ["chaltu"]
     chaltu.send(Server.roster.remove(member_id(chaltu, "Tsehay")))
     expect gist(inbox.after())[1..]
@@ -285,7 +286,7 @@ test "a host's reminder goes once, whenever her account is disabled or enabled" 
   play(() => {
     var (_, chaltu, inbox) = mikael_at("03-12T08:00")
     if is_disabled_first { disable("almaz") }
-    skip_to("03-12T09:00")
+    skip_to_new_york("03-12T09:00")
     expect readers(inbox.after()) == [if is_disabled_first { "chaltu" } else { "almaz" }]
     if is_disabled_first { enable("almaz") } else { disable("almaz") }
     expect inbox.after().is_empty()
@@ -312,13 +313,13 @@ test "nobody is reminded while their reminders are off, or their account is disa
     circle.bekele.send(Server.account.set_gets_reminders(false))
     disable("almaz")
     var inbox = Inbox()
-    skip_to("03-12T09:00")
+    skip_to_new_york("03-12T09:00")
     expect gist(inbox.after())
       == ["chaltu: {april_2}{at_tsehays} {pass_on} Tsehay, who should expect 9 guests."]
 
-    skip_to("03-30T09:00")
+    skip_to_new_york("03-30T09:00")
     expect gist(inbox.after()) == ["chaltu: {april_2}{at_tsehays}"]
-    skip_to("03-31T12:00")
+    skip_to_new_york("03-31T12:00")
     enable("almaz")
     expect gist(inbox.after()) == ["almaz: {april_2}{at_tsehays}"]
 
@@ -332,7 +333,7 @@ test "a reminder says where to turn them off, and turning them on brings what wa
   play(() => {
     circle = mikael()
     var inbox = Inbox()
-    skip_to("03-12T09:00")
+    skip_to_new_york("03-12T09:00")
     expect inbox.after().map(it => Text(it.text.cut_text("guests.\n\n").1 else "")) == [
       "Open the app: https://app.example/\n\nYou can turn off these reminders and corrections under Your account: https://app.example/account\n",
     ]

@@ -10,7 +10,7 @@ import ./circles { Gathering, circle_of, founder, id_of_own_circle }
 import ./dates
 import ./households { change_home, home }
 import ./listing
-import ./main { play, set_clock }
+import ./main { play, skip_to_utc }
 
 pub fn member_id(client: TestClient, name: Str) -> Text {
   circle_of(client).members.first_where(it => it.details.name == name)?.id
@@ -19,6 +19,11 @@ pub fn member_id(client: TestClient, name: Str) -> Text {
 
 pub fn order_of(client: TestClient) -> List<Text> {
   circle_of(client).members.filter(it => it.next_turn is not none).map(it => copy it.id)
+}
+
+pub fn put_in_order(leader: TestClient, names: [Str]) {
+  order = names.map(name => member_id(leader, name))
+  leader.send(Server.roster.reorder(Seen.of(order_of(leader)), order))
 }
 
 // Almaz, Bekele and Chaltu host in that order, and are 2, 3 and 4 people.
@@ -41,7 +46,7 @@ test "a host who goes on the evening of her gathering costs nobody a turn" with 
   is_removed = each(false, true)
   play(() => {
     (almaz, bekele, chaltu) = led_by_chaltu()
-    set_clock("2027-03-02T21:00")
+    skip_to_utc("03-02T21:00")
     if is_removed {
       chaltu.send(Server.roster.remove(member_id(chaltu, "Almaz")))
     } else {
@@ -50,7 +55,7 @@ test "a host who goes on the evening of her gathering costs nobody a turn" with 
 
     expect hosts_of(bekele) == "BCBCB" and circle_of(bekele).gatherings[0].date == day("2027-04-02")
     expect not bekele.post_call(Server.circles.mine()).contains("Almaz Street")
-    set_clock("2027-03-03T09:00")
+    skip_to_utc("03-03T09:00")
     expect hosts_of(bekele) == "BCBCB"
   })
 }
@@ -60,12 +65,12 @@ test "excusing today's host moves the gathering only until it begins" with scena
     each(("15:59", "BCBCBC", "CBCBC"), ("16:00", "ABCBCB", "BCBCB"))
   play(() => {
     (_, bekele, chaltu) = led_by_chaltu()
-    set_clock("2027-03-02T{excused_at}")
+    skip_to_utc("03-02T{excused_at}")
     chaltu.send(Server.roster.excuse(member_id(chaltu, "Almaz")))
     expect hosts_of(bekele) == that_day
-    set_clock("2027-03-02T23:59")
+    skip_to_utc("03-02T23:59")
     expect hosts_of(bekele) == that_day
-    set_clock("2027-03-03T00:00")
+    skip_to_utc("03-03T00:00")
     expect hosts_of(bekele) == afterward
   })
 }
@@ -196,7 +201,7 @@ test "on the evening of a gathering, the order to drag begins with the next one"
     with scenarios, test_tabs {
   play(() => {
     (_, _, chaltu) = led_by_chaltu()
-    set_clock("2027-03-02T21:00")
+    skip_to_utc("03-02T21:00")
     tab = chaltu.open_tab("/lead?topic=order")
     expect tab.texts(css(".hosting-order strong")) == ["1. Bekele", "2. Chaltu", "3. Almaz"]
     expect tab.texts(css(".hosting-order small"))
@@ -204,7 +209,7 @@ test "on the evening of a gathering, the order to drag begins with the next one"
     move_first_host_down(tab)
     tab.click("Save order")
     expect hosts_of(chaltu) == "ACBACB"
-    set_clock("2027-03-03T09:00")
+    skip_to_utc("03-03T09:00")
     expect hosts_of(chaltu) == "CBACB"
   })
 }
