@@ -2,7 +2,7 @@ import server/access_test { Customer }
 import server/scenarios { Reply, TestClient, anonymous }
 import server/two_worlds
 import ./account { joined, signed_in }
-import ./answering { almaz_with_dates, applicant_to, seen_applicant, welcomed_by }
+import ./answering { applicant_to, seen_applicant, welcomed_by }
 import ./asking { ask_to_join, id_of_circle }
 import ./circle { day, profile_of }
 import ./circles { circle_of, founder, id_of_own_circle }
@@ -12,7 +12,8 @@ import ./listing
 import ./main { play }
 import ./parish
 import ./people { invited }
-import ./roster { member_id, order_of, three_hosts }
+import ./roster { member_id, order_of }
+import ./sample_circle { Mikael, almaz_with_dates, mikael_from_march }
 
 // This fails if a user can see or change what's another's, or use what's only for staff. It finds
 // each export by itself, so keep it when you replace the example. If the app is meant to share
@@ -199,7 +200,7 @@ test "nobody outside a circle can tell the address or phone of a household with 
 test "a circle can't tell the address or phone of a household that has gone" with scenarios {
   set_time_limit(5m)
   two_worlds.run(play, worlds => {
-    (almaz, bekele, chaltu) = three_hosts()
+    Mikael { almaz, bekele, chaltu, .. } = mikael_from_march()
     (id, applicant) = (member_id(almaz, "Bekele"), applicant_to(almaz, home("Hana", 1, 12)))
     _ = worlds.secretly_either(
       owner: bekele,
@@ -218,7 +219,7 @@ test "a circle can't tell the address or phone of a household that has gone" wit
 test "a leader who is disabled or removed can no longer read or change the circle" with scenarios {
   is_disabled = each(true, false)
   play(() => {
-    (almaz, bekele, _) = three_hosts()
+    Mikael { almaz, bekele, .. } = mikael_from_march()
     (circle_id, id) = (id_of_own_circle(almaz), member_id(almaz, "Chaltu"))
     almaz.send(Server.roster.excuse(id))
     if is_disabled {

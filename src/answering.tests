@@ -8,11 +8,12 @@ import ./circles { circle_of, founder, id_of_own_circle }
 import ./dates
 import ./households { change_home, home, newcomer }
 import ./listing
-import ./main { play, skip_to_utc }
+import ./main { play, skip_to_new_york, skip_to_utc }
 import ./matching { suggested_to }
-import ./outbox { Inbox, gist, mikael, readers }
+import ./outbox { Inbox, gist, readers }
 import ./people { disable, enable }
-import ./roster { led_by_chaltu, member_id, put_in_order, three_hosts }
+import ./roster { member_id }
+import ./sample_circle { Mikael, almaz_with_dates, mikael, mikael_from_march, mikael_of_five }
 
 pub fn seen_applicant(leader: TestClient, name: Str) -> Seen<Applicant> {
   waiting = leader.send(Server.answering.applications())
@@ -37,15 +38,6 @@ pub fn hosts_of(member: TestClient) -> Text {
   circle_of(member).gatherings.map(it => Text(it.host.details.name.first_bytes(1))).join("")
 }
 
-// Almaz has two people, and her circle meets on the 2nd of each month from March to August.
-pub fn almaz_with_dates(guest_room: Int = 20) -> TestClient {
-  almaz = founder(home("Almaz", 2, guest_room), profile_of("Mikael"))
-  almaz.send(
-    Server.dates.add(id_of_own_circle(almaz), List.filled_by(6, i => day("2027-0{i + 3}-02")))
-  )
-  almaz
-}
-
 test "each welcome leaves the next three hosts alone, even after a gathering" with scenarios {
   play(() => {
     almaz = almaz_with_dates()
@@ -65,7 +57,7 @@ test "each welcome leaves the next three hosts alone, even after a gathering" wi
 test "a welcome on the evening of a gathering leaves the three hosts after it alone"
     with scenarios {
   play(() => {
-    (almaz, _, _) = three_hosts()
+    almaz = mikael_from_march().almaz
     _ = applicant_to(almaz, home("Hana", 1, 20))
     move_clock(36h)  // It's 9 at night, and Almaz hosted at 4. Bekele, Chaltu and she are next.
     almaz.send(Server.answering.welcome(seen_applicant(almaz, "Hana")))
@@ -77,7 +69,7 @@ test "a welcome on the evening of a gathering leaves the three hosts after it al
 test "someone who asks on the evening of a gathering gets the first turn that they're shown"
     with scenarios {
   play(() => {
-    (_, _, chaltu) = led_by_chaltu()
+    chaltu = mikael_from_march(leader: "Chaltu").chaltu
     hana = newcomer(home("Hana", 3, 12))
     skip_to_utc("03-02T21:00")
     expect hana.send(Server.matching.matches()).suggestions[0].first_turn
@@ -162,27 +154,6 @@ test "a welcome is made once, even if it's sent again after a crash" with scenar
 
 // ## Following a host
 
-pub data FiveHosts { id: Text, chaltu: TestClient, dawit: TestClient, hana: TestClient }
-
-// It's noon on 1 March. Almaz, Bekele, Chaltu, Dawit and Eleni host in that order, at 16:00 on the
-// 2nd of each month from April to February. Chaltu leads, and Hana is waiting.
-pub fn five_hosts() -> FiveHosts {
-  chaltu = founder(home("Chaltu", 4, 30), profile_of("Mikael"))
-  id = id_of_own_circle(chaltu)
-  monthly = List.filled_by(11, i => day("2027-04-02").plus_months(i) else panic("not a date"))
-  chaltu.send(Server.dates.add(id, monthly))
-  for (name, people) in [("Almaz", 2), ("Bekele", 3), ("Eleni", 1)] {
-    _ = welcomed_by(chaltu, home(name, people, 30))
-  }
-
-  dawit = welcomed_by(chaltu, home("Dawit", 2, 30))
-  put_in_order(chaltu, ["Almaz", "Bekele", "Chaltu", "Dawit", "Eleni"])
-  hana = applicant_to(chaltu, home("Hana", 3, 30))
-  scenarios.wait(5s)
-  skip_to_utc("03-01T12:00")
-  FiveHosts { id, chaltu, dawit, hana }
-}
-
 pub fn welcome_after(leader: TestClient, name: Str, host: Str) {
   leader.send(Server.answering.welcome(seen_applicant(leader, name), member_id(leader, host)))
 }
@@ -195,7 +166,7 @@ fn choices_of(leader: TestClient) -> List<(Text, circle.When)> {
 test "following the last host is the same as going at the end" with scenarios {
   is_chosen = each(false, true)
   play(() => {
-    chaltu = five_hosts().chaltu
+    chaltu = mikael_of_five().chaltu
     follows = if is_chosen { some(member_id(chaltu, "Eleni")) } else { none }
     chaltu.send(Server.answering.welcome(seen_applicant(chaltu, "Hana"), follows))
     expect hosts_of(chaltu) == "ABCDEHABCDE"
@@ -205,7 +176,8 @@ test "following the last host is the same as going at the end" with scenarios {
 test "a newcomer who follows a host gets the turn that the leader is shown, and is mailed it"
     with scenarios {
   play(() => {
-    FiveHosts { chaltu, hana, .. } = five_hosts()
+    chaltu = mikael_of_five().chaltu
+    hana = signed_in("hana")
     var inbox = Inbox()
     expect choices_of(chaltu) == [
       ("Almaz", :on(day("2027-10-02"))),
@@ -231,7 +203,7 @@ test "following one of the next two hosts leaves the next three alone" with scen
     ("Chaltu", "ABCHDEABCHD", "Friday 2 July"),
   )
   play(() => {
-    chaltu = five_hosts().chaltu
+    chaltu = mikael_of_five().chaltu
     var inbox = Inbox()
     welcome_after(chaltu, "Hana", host)
     expect hosts_of(chaltu) == hosts
@@ -242,8 +214,8 @@ test "following one of the next two hosts leaves the next three alone" with scen
 test "on a gathering's day a follower leaves the three hosts after it alone" with scenarios {
   at = each("00:00", "15:59", "16:00")
   play(() => {
-    _ = five_hosts()
-    skip_to_utc("04-02T{at}")
+    _ = mikael_of_five()
+    skip_to_new_york("04-02T{at}")
     chaltu = signed_in("chaltu")
     expect choices_of(chaltu).has(("Chaltu", :on(day("2027-12-02"))))
     welcome_after(chaltu, "Hana", "Chaltu")
@@ -253,7 +225,7 @@ test "on a gathering's day a follower leaves the three hosts after it alone" wit
 
 test "a later newcomer can come between the two" with scenarios {
   play(() => {
-    chaltu = five_hosts().chaltu
+    chaltu = mikael_of_five().chaltu
     welcome_after(chaltu, "Hana", "Dawit")
     _ = applicant_to(chaltu, home("Yonas", 1, 30))
     welcome_after(chaltu, "Yonas", "Dawit")
@@ -263,7 +235,7 @@ test "a later newcomer can come between the two" with scenarios {
 
 test "a host with no account, or a disabled one, can be followed" with scenarios {
   play(() => {
-    FiveHosts { id, chaltu, .. } = five_hosts()
+    Mikael { id, chaltu, .. } = mikael_of_five()
     chaltu.send(Server.listing.add(id, true, home("Tsehay", 1, 30)))
     disable("dawit")
     expect choices_of(chaltu).map(it => copy it.0)[3..] == ["Dawit", "Eleni", "Tsehay"]
@@ -285,12 +257,12 @@ test "as time passes, a welcome is only refused if the day's gathering has moved
     ("04-01T09:00", "04-02T16:00", "", "ABCDEAHBCDE"),
   )
   play(() => {
-    _ = five_hosts()
-    skip_to_utc("{shown}")
+    _ = mikael_of_five()
+    skip_to_new_york("{shown}")
     chaltu = signed_in("chaltu")
     request = chaltu.send(Server.answering.applications())[0]
     follows = if host.is_empty() { none } else { some(member_id(chaltu, host)) }
-    skip_to_utc("{welcomed}")
+    skip_to_new_york("{welcomed}")
     welcoming = Server.answering.welcome(Seen.of(request.applicant), follows, request.shown_at)
     expect chaltu.post_call(welcoming).status() == if hosts.has('H') { 200 } else { 400 }
     expect hosts_of(chaltu) == hosts
@@ -302,7 +274,8 @@ type NonHost = has_left | is_excused | of_another_circle | the_newcomer | unknow
 test "a welcome after someone who isn't one of the hosts is refused" with scenarios {
   non_host = each(NonHost.all)
   play(() => {
-    FiveHosts { id, chaltu, dawit, hana } = five_hosts()
+    Mikael { id, chaltu, .. } = mikael_of_five()
+    (dawit, hana) = (signed_in("dawit"), signed_in("hana"))
     seen = seen_applicant(chaltu, "Hana")
     var chosen = member_id(chaltu, "Dawit"), inbox = Inbox()
     match non_host {
@@ -326,7 +299,8 @@ test "a welcome after someone who isn't one of the hosts is refused" with scenar
 
 test "a follower keeps their place when their host leaves" with scenarios {
   play(() => {
-    FiveHosts { id, chaltu, dawit, .. } = five_hosts()
+    Mikael { id, chaltu, .. } = mikael_of_five()
+    dawit = signed_in("dawit")
     welcome_after(chaltu, "Hana", "Dawit")
     dawit.send(Server.roster.leave(id))
     expect hosts_of(chaltu) == "ABCHEABCHEA"
@@ -337,7 +311,8 @@ test "if the host leaves at the same moment, the newcomer follows him or keeps w
     with scenarios {
   is_welcome_first = each(true, false)
   play(() => {
-    FiveHosts { id, chaltu, dawit, hana } = five_hosts()
+    Mikael { id, chaltu, .. } = mikael_of_five()
+    (dawit, hana) = (signed_in("dawit"), signed_in("hana"))
     welcoming = Server.answering.welcome(seen_applicant(chaltu, "Hana"), member_id(chaltu, "Dawit"))
     var both = [chaltu.new_call(welcoming), dawit.new_call(Server.roster.leave(id))]
     if not is_welcome_first { both.reverse() }
@@ -351,7 +326,7 @@ test "if the host leaves at the same moment, the newcomer follows him or keeps w
 test "a host whose gathering goes to a follower is told, and the follower is reminded"
     with scenarios {
   play(() => {
-    FiveHosts { id, chaltu, .. } = five_hosts()
+    Mikael { id, chaltu, .. } = mikael_of_five()
     var inbox = Inbox()
     chaltu.send(Server.dates.add(id, ["05", "09", "13", "17", "21"].map(it => day("2027-03-{it}"))))
     expect readers(inbox.after(1h)) == ["almaz", "bekele", "chaltu", "dawit", "eleni"]
@@ -406,7 +381,7 @@ fn turn_on(date: Str) -> List<Text> {
 
 test "a request starts at the end, and is welcomed there" with scenarios, test_tabs {
   play(() => {
-    chaltu = five_hosts().chaltu
+    chaltu = mikael_of_five().chaltu
     tab = chaltu.open_tab("/lead")
     expect tab.texts(css(".request option"))
       == ["At the end"]
@@ -422,7 +397,8 @@ test "a request starts at the end, and is welcomed there" with scenarios, test_t
 
 test "each request shows the first turn of its own choice" with scenarios, test_tabs {
   play(() => {
-    FiveHosts { chaltu, hana, .. } = five_hosts()
+    chaltu = mikael_of_five().chaltu
+    hana = signed_in("hana")
     _ = applicant_to(chaltu, home("Yonas", 1, 30))
     tab = chaltu.open_tab("/lead")
     tab.type("Hana's place in the order", "After Dawit")
@@ -443,7 +419,8 @@ test "a choice whose host has gone is refused, and doesn't become the end"
     with scenarios, test_tabs {
   is_excused = each(false, true)
   play(() => {
-    FiveHosts { id, chaltu, dawit, .. } = five_hosts()
+    Mikael { id, chaltu, .. } = mikael_of_five()
+    dawit = signed_in("dawit")
     (tab, chosen) = (chaltu.open_tab("/lead"), member_id(chaltu, "Dawit"))
     tab.type("Hana's place in the order", "After Dawit")
     if is_excused {
@@ -476,7 +453,7 @@ test "whatever interrupts a leader's choice, a welcome gives the turn that's on 
     (Interruption.other_tab, "Thu, Sep 2", "ABCDEHABCDE"),
   )
   play(() => {
-    chaltu = five_hosts().chaltu
+    chaltu = mikael_of_five().chaltu
     tab = chaltu.open_tab("/lead")
     tab.type("Hana's place in the order", "After Dawit")
     match interruption {
@@ -509,8 +486,8 @@ test "with no dates, a request counts the gatherings before the first turn"
 test "a page that's behind when a gathering begins gives no turn that it didn't show"
     with scenarios, test_tabs {
   play(() => {
-    _ = five_hosts()
-    skip_to_utc("04-02T15:58")
+    _ = mikael_of_five()
+    skip_to_new_york("04-02T15:58")
     chaltu = signed_in("chaltu")
     tab = chaltu.open_tab("/lead")
     tab.set_network(:offline)

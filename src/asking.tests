@@ -1,12 +1,12 @@
 import test_tabs { css, wait }
 import server/scenarios { TestClient }
 import ./account { joined }
-import ./answering { almaz_with_dates, applicant_to, seen_applicant, welcomed_by }
+import ./answering { applicant_to, seen_applicant, welcomed_by }
 import ./circle { profile_of }
 import ./circles { founder }
 import ./households { change_home, home, newcomer }
 import ./main { play }
-import ./roster { three_hosts }
+import ./sample_circle { almaz_with_dates, mikael_from_march }
 
 // Finds a circle by its name, whether or not it's suggested to this newcomer.
 pub fn id_of_circle(client: TestClient, name: Str) -> Text {
@@ -67,7 +67,7 @@ test "someone who is waiting is told if they no longer fit" with scenarios {
 
 test "a newcomer reads each circle's size and their first turn in it" with scenarios, test_tabs {
   play(() => {
-    (almaz, _, _) = three_hosts()
+    almaz = mikael_from_march().almaz
     _ = welcomed_by(almaz, home("Dawit", 1, 20))
     _ = founder(home("Eden", 13, 20), profile_of("Gabriel"))
     _ = founder(home("Fikir", 1, 20), profile_of("Mariam", "Shaw"))

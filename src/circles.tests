@@ -5,9 +5,10 @@ import ./answering { hosts_of, welcomed_by }
 import ./circle { profile_of }
 import ./households { change_home, home, newcomer }
 import ./main { play, skip_to_new_york, skip_to_utc }
-import ./outbox { Inbox, mikael, readers }
+import ./outbox { Inbox, readers }
 import ./people { invited }
-import ./roster { member_id, three_hosts }
+import ./roster { member_id }
+import ./sample_circle { Mikael, mikael, mikael_from_march }
 
 // Returns the leader of a new circle, whose only household is their own.
 pub fn founder(details: Details, profile: Profile) -> TestClient {
@@ -52,7 +53,7 @@ test "someone who isn't a leader can't start a circle" with scenarios {
 test "a member reads where the next gathering is, and whose turn follows"
     with scenarios, test_tabs {
   play(() => {
-    (almaz, _, chaltu) = three_hosts()
+    Mikael { almaz, chaltu, .. } = mikael_from_march()
     _ = welcomed_by(almaz, home("Dawit", 1, 20))
     almaz.send(Server.roster.excuse(member_id(almaz, "Dawit")))
     move_clock(48h)
@@ -77,7 +78,7 @@ test "a member reads where the next gathering is, and whose turn follows"
 test "once today's gathering has begun it's still shown, and its host's next turn is a later one"
     with scenarios, test_tabs {
   play(() => {
-    (almaz, _, _) = three_hosts()
+    almaz = mikael_from_march().almaz
     skip_to_utc("03-02T21:00")
     tab = almaz.open_tab("/")
     expect tab.is_visible("Today's gathering") and tab.is_visible("Tuesday, March 2, 2027")
@@ -90,7 +91,7 @@ test "once today's gathering has begun it's still shown, and its host's next tur
 
 test "members are told when the circle outgrows a home" with scenarios, test_tabs {
   play(() => {
-    (almaz, _, chaltu) = three_hosts()
+    Mikael { almaz, chaltu, .. } = mikael_from_march()
     tab = almaz.open_tab("/")
     change_home(chaltu, home("Chaltu", 9, 15))
     wait(5s)
@@ -106,7 +107,7 @@ test "members are told when the circle outgrows a home" with scenarios, test_tab
 
 test "a member who leaves no longer sees the addresses" with scenarios, test_tabs {
   play(() => {
-    tab = three_hosts().1.open_tab("/")
+    tab = mikael_from_march().bekele.open_tab("/")
     expect tab.screen().contains("12 Chaltu Street")
     tab.click("Leave this circle")
     tab.click("Leave")

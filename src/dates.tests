@@ -6,7 +6,8 @@ import ./circle { Profile, clock_at, day, profile_of }
 import ./circles { circle_of, founder, id_of_own_circle }
 import ./households { home }
 import ./main { play, skip_to_utc }
-import ./roster { member_id, three_hosts }
+import ./roster { member_id }
+import ./sample_circle { mikael_from_march }
 
 fn dates_of(member: TestClient) -> List<Text> {
   circle_of(member).gatherings.map(gathering => "{gathering.date}")
@@ -58,7 +59,7 @@ test "a gathering that has been held can't be canceled" with scenarios {
 
 test "a gathering that has begun can't be canceled or moved" with scenarios {
   play(() => {
-    (almaz, _, _) = three_hosts()
+    almaz = mikael_from_march().almaz
     (id, today) = (id_of_own_circle(almaz), day("2027-03-02"))
     skip_to_utc("03-02T21:00")
     expect almaz.send(Server.dates.cancel(id, today)) fails e and e.message.contains("has begun")
@@ -70,7 +71,7 @@ test "a gathering that has begun can't be canceled or moved" with scenarios {
 
 test "today can be added, or moved to, only until the circle's starting time" with scenarios {
   play(() => {
-    (almaz, _, _) = three_hosts()
+    almaz = mikael_from_march().almaz
     (id, today, april) = (id_of_own_circle(almaz), day("2027-03-01"), day("2027-04-02"))
     skip_to_utc("03-01T15:59")
     almaz.send(Server.dates.add(id, [today]))
@@ -87,7 +88,7 @@ test "a new starting time doesn't change today's host, or let the circle meet tw
     with scenarios {
   (changed_at, starts_at) = each(("21:00", "2027-03-02T22:00"), ("15:00", "2027-03-02T14:00"))
   play(() => {
-    (almaz, _, _) = three_hosts()
+    almaz = mikael_from_march().almaz
     (id, today, saved) = (id_of_own_circle(almaz), day("2027-03-02"), profile_of("Mikael"))
     skip_to_utc("03-02T{changed_at}")
     changed = Profile { ..saved, starts_at: clock_at(starts_at).time }
@@ -106,7 +107,7 @@ test "a new starting time doesn't change today's host, or let the circle meet tw
 test "a gathering that has begun is still listed, but can't be moved or canceled"
     with scenarios, test_tabs {
   play(() => {
-    (almaz, _, _) = three_hosts()
+    almaz = mikael_from_march().almaz
     skip_to_utc("03-02T21:00")
     tab = almaz.open_tab("/lead?topic=dates")
     expect tab.texts(css(".dates small"))[..2] == ["Almaz", "Bekele"]
@@ -143,7 +144,7 @@ test "a leader enters a year of dates at once" with scenarios, test_tabs {
 test "when a leader cancels, moves or adds a date, the hosts keep their order"
     with scenarios, test_tabs {
   play(() => {
-    tab = three_hosts().0.open_tab("/lead?topic=dates")
+    tab = mikael_from_march().almaz.open_tab("/lead?topic=dates")
     tab.click("Cancel Apr 2, 2027")
     tab.click("Cancel it")
     tab.click("Move May 2, 2027")

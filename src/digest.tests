@@ -12,9 +12,10 @@ import ./households { home }
 import ./listing
 import ./mail_wording
 import ./main { play, skip_to_new_york }
-import ./outbox { Inbox, Received, mikael }
+import ./outbox { Inbox, Received }
 import ./people { disable, enable }
 import ./roster { member_id, order_of }
+import ./sample_circle { mikael }
 
 table Person | title: Str {
   almaz      | "Almaz"

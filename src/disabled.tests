@@ -13,7 +13,8 @@ import ./main { play }
 import ./matching { suggested_to }
 import ./parish
 import ./people { disable, enable, id_of }
-import ./roster { led_by_chaltu, member_id }
+import ./roster { member_id }
+import ./sample_circle { Mikael, mikael_from_march }
 
 test "an account is listed as disabled until it's enabled or deleted" with scenarios {
   play(() => {
@@ -53,7 +54,8 @@ test "an account that an earlier build disabled is listed at the next start" wit
 
 test "a disabled account's request can't be seen or answered until it's enabled" with scenarios {
   play(() => {
-    ((_, _, chaltu), office) = (led_by_chaltu(), signed_in("admin"))
+    chaltu = mikael_from_march(leader: "Chaltu").chaltu
+    office = signed_in("admin")
     ask_to_join(newcomer(home("Hana", 3, 12)), "Mikael", "We've just moved.")
     seen = seen_applicant(chaltu, "Hana")
     disable("hana")
@@ -74,7 +76,7 @@ test "a disabled account's request can't be seen or answered until it's enabled"
 
 test "a disabled member keeps their turns, and can be removed but not made leader" with scenarios {
   play(() => {
-    (_, _, chaltu) = led_by_chaltu()
+    chaltu = mikael_from_march(leader: "Chaltu").chaltu
     id = member_id(chaltu, "Bekele")
     naming = Server.parish.name_leader(id_of_own_circle(chaltu), id)
     disable("bekele")
@@ -88,7 +90,7 @@ test "a disabled member keeps their turns, and can be removed but not made leade
 
 test "only the leader is told that a member's account is disabled" with scenarios {
   play(() => {
-    (almaz, _, chaltu) = led_by_chaltu()
+    Mikael { almaz, chaltu, .. } = mikael_from_march(leader: "Chaltu")
     before = circle_of(almaz)
     disable("bekele")
     expect circle_of(chaltu).members.map(it => it.is_disabled) == [false, true, false]
@@ -99,7 +101,7 @@ test "only the leader is told that a member's account is disabled" with scenario
 test "someone can withdraw while the leader is disabled, and ask again once she's enabled"
     with scenarios {
   play(() => {
-    (_, _, chaltu) = led_by_chaltu()
+    chaltu = mikael_from_march(leader: "Chaltu").chaltu
     (hana, office) = (applicant_to(chaltu, home("Hana", 3, 12)), signed_in("admin"))
     disable_as_before("chaltu")
     expect hana.send(Server.asking.waiting())?.can_answer == false
@@ -115,7 +117,8 @@ test "someone can withdraw while the leader is disabled, and ask again once she'
 test "a welcome that races with a disabling is either made first or refused" with scenarios {
   is_welcome_first = each(true, false)
   play(() => {
-    ((_, _, chaltu), office) = (led_by_chaltu(), signed_in("admin"))
+    chaltu = mikael_from_march(leader: "Chaltu").chaltu
+    office = signed_in("admin")
     _ = applicant_to(chaltu, home("Hana", 3, 12))
     welcoming = chaltu.new_call(Server.answering.welcome(seen_applicant(chaltu, "Hana")))
     disabling = office.new_call(Server.people.set_disabled(id_of(office, "hana"), true))
@@ -130,7 +133,7 @@ test "a circle whose leader is disabled takes no requests until the office names
     with scenarios, test_tabs {
   set_time_limit(120s)
   play(() => {
-    (almaz, _, chaltu) = led_by_chaltu()
+    Mikael { almaz, chaltu, .. } = mikael_from_march(leader: "Chaltu")
     hana = applicant_to(chaltu, home("Hana", 3, 12)).open_tab("/")
     yonas = newcomer(home("Yonas", 1, 12))
     disable("chaltu")

@@ -6,10 +6,11 @@ import ./circle { profile_of }
 import ./circles { circle_of, founder }
 import ./households { home, newcomer }
 import ./main { play, skip_to_new_york }
-import ./outbox { Inbox, Received, gist, mikael, readers }
+import ./outbox { Inbox, Received, gist, readers }
 import ./parish
 import ./people { disable, enable }
 import ./roster { member_id }
+import ./sample_circle { mikael }
 
 const hana_asks = "Hana, 3 people in Takoma, asks to join Mikael."
 const leads_with_one = "You now lead Mikael. 1 request is waiting for your answer."

@@ -1,12 +1,13 @@
 import test_tabs { css }
 import server/scenarios { TestClient, move_clock, stored_rows }
-import ./answering { almaz_with_dates, hosts_of }
+import ./answering { hosts_of }
 import ./circle { day, profile_of }
 import ./circles { circle_of, founder, id_of_own_circle }
 import ./dates
 import ./households { home, newcomer }
 import ./main { play }
-import ./roster { member_id, three_hosts }
+import ./roster { member_id }
+import ./sample_circle { Mikael, almaz_with_dates, mikael_from_march }
 
 test "a listed household has to fit, and its home only counts if it hosts" with scenarios {
   play(() => {
@@ -29,7 +30,7 @@ test "a listed household has to fit, and its home only counts if it hosts" with 
 
 test "only the leader keeps a household, and only one that has no account" with scenarios {
   play(() => {
-    (almaz, bekele, _) = three_hosts()
+    Mikael { almaz, bekele, .. } = mikael_from_march()
     elder = home("Elder", 1, 20)
     expect bekele.post_call(Server.listing.add(id_of_own_circle(bekele), true, elder)).status()
       == 403
@@ -46,7 +47,7 @@ test "a leader lists, edits, excuses and removes households, and hands over"
     with scenarios, test_tabs {
   set_time_limit(120s)
   play(() => {
-    (almaz, _, _) = three_hosts()
+    almaz = mikael_from_march().almaz
     tab = almaz.open_tab("/lead?topic=households")
     tab.click("List a household")
     tab.type("Household name", "Emama Tsehay")

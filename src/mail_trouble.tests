@@ -12,10 +12,11 @@ import ./dates
 import ./households { home, newcomer }
 import ./mail_trouble
 import ./main { play, skip_to_new_york }
-import ./outbox { Inbox, gist, mikael, mikael_on, readers }
+import ./outbox { Inbox, gist, readers }
 import ./parish { set_zone }
 import ./people { disable, enable }
 import ./roster { member_id, put_in_order }
+import ./sample_circle { mikael }
 
 fn failing_now() -> Int { signed_in("admin").send(Server.mail_trouble.failing()) }
 
@@ -130,8 +131,7 @@ type Outage = Int where 0 <= it < 4
 
 // Has this mail to Almaz fail until there's no time left for it. No other is due afterward.
 fn lose(lost: Lost, outage: PeerResponse) {
-  set_zone("America/New_York")
-  id = mikael_on([day("2027-04-02")]).id
+  id = mikael(dates: [day("2027-04-02")]).id
   var inbox = Inbox()
   (worked_until, fails_from, is_over_at) = match lost {
     :hosts_reminder => ("03-11T09:00", "03-12T09:00", "04-02T16:00")
@@ -206,8 +206,7 @@ test "the warning of a letter outlasts its job, and its reader's account" with s
 test "a failing reminder that's no longer needed isn't given up" with scenarios {
   is_canceled = each(true, false)
   play(() => {
-    set_zone("America/New_York")
-    circle = mikael_on([day("2027-04-02")])
+    circle = mikael(dates: [day("2027-04-02")])
     set_peer("smtp", :down)
     skip_to_new_york("03-12T09:00")
     wait(2h)
@@ -228,8 +227,7 @@ test "a failing reminder that's no longer needed isn't given up" with scenarios 
 test "one date's reminder is given up even though the same mail is still tried for another"
     with scenarios {
   play(() => {
-    set_zone("America/New_York")
-    circle = mikael_on([day("2027-03-03"), day("2027-03-04")])
+    circle = mikael(dates: [day("2027-03-03"), day("2027-03-04")])
     var inbox = Inbox()
     set_peer("smtp", :down)
     _ = inbox.after()

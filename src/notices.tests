@@ -11,7 +11,8 @@ import ./main { play, skip_to_utc }
 import ./parish
 import ./people { disable, enable }
 import ./request { Request }
-import ./roster { led_by_chaltu }
+import ./roster
+import ./sample_circle { mikael_from_march }
 import ./state { small_parish }
 
 fn circles_noticed(name: Str) -> List<Text> {
@@ -21,7 +22,7 @@ fn circles_noticed(name: Str) -> List<Text> {
 test "a newcomer who stays away still learns of a decline, and of a closing"
     with scenarios, test_tabs {
   play(() => {
-    (_, _, chaltu) = led_by_chaltu()
+    chaltu = mikael_from_march(leader: "Chaltu").chaltu
     circle_id = id_of_own_circle(chaltu)
     _ = applicant_to(chaltu, home("Hana", 3, 12))
     chaltu.send(Server.answering.decline(seen_applicant(chaltu, "Hana"), "Try us after Fasika"))
@@ -43,7 +44,7 @@ test "a newcomer who stays away still learns of a decline, and of a closing"
 
 test "a decline is still shown if its circle closes" with scenarios, test_tabs {
   play(() => {
-    (_, _, chaltu) = led_by_chaltu()
+    chaltu = mikael_from_march(leader: "Chaltu").chaltu
     hana = applicant_to(chaltu, home("Hana", 3, 12))
     chaltu.send(Server.answering.decline(seen_applicant(chaltu, "Hana"), "Try us after Fasika"))
     chaltu.send(Server.roster.close(id_of_own_circle(chaltu)))
@@ -58,7 +59,7 @@ test "a decline is still shown if its circle closes" with scenarios, test_tabs {
 test "a decline outlasts a request in its 30 days, and goes for good at the first one after them"
     with scenarios {
   play(() => {
-    (_, _, chaltu) = led_by_chaltu()
+    chaltu = mikael_from_march(leader: "Chaltu").chaltu
     _ = founder(home("Dawit", 2, 20), profile_of("Gabriel"))
     hana = applicant_to(chaltu, home("Hana", 3, 12))
     chaltu.send(Server.answering.decline(seen_applicant(chaltu, "Hana"), ""))
@@ -77,7 +78,7 @@ test "a decline outlasts a request in its 30 days, and goes for good at the firs
 
 test "a closing is told to just those who were waiting, even one who was disabled" with scenarios {
   play(() => {
-    (_, _, chaltu) = led_by_chaltu()
+    chaltu = mikael_from_march(leader: "Chaltu").chaltu
     id = id_of_own_circle(chaltu)
     _ = applicant_to(chaltu, home("Hana", 3, 12))
     applicant_to(chaltu, home("Yonas", 1, 12)).send(Server.asking.withdraw(id))

@@ -1,37 +1,12 @@
 // What the tests of mail share.
-import time
 import server/scenarios { Checkpoint, TestClient, checkpoint, wait }
-import ./answering { seen_applicant, welcomed_by }
+import ./answering { seen_applicant }
 import ./asking { ask_to_join }
-import ./circle { day, profile_of }
-import ./circles { founder, id_of_own_circle }
-import ./dates
 import ./households { home, newcomer }
 import ./listing
 import ./main { play, skip_to_new_york }
-import ./parish { set_zone }
 import ./roster { member_id, put_in_order }
-
-pub data Mikael { id: Text, almaz: TestClient, bekele: TestClient, chaltu: TestClient }
-
-// A circle in New York that meets at 16:00 on the 2nd of each month from April to August. Almaz,
-// Bekele and Chaltu host in that order, and are 2, 3 and 4 people. Chaltu leads.
-pub fn mikael() -> Mikael {
-  set_zone("America/New_York")
-  mikael_on(List.filled_by(5, i => day("2027-0{i + 4}-02")))
-}
-
-// The same circle with other dates, in whatever zone the parish has.
-pub fn mikael_on(dates: [time.Date]) -> Mikael {
-  chaltu = founder(home("Chaltu", 4, 30), profile_of("Mikael"))
-  id = id_of_own_circle(chaltu)
-  chaltu.send(Server.dates.add(id, dates))
-  almaz = welcomed_by(chaltu, home("Almaz", 2, 30))
-  bekele = welcomed_by(chaltu, home("Bekele", 3, 30))
-  put_in_order(chaltu, ["Almaz", "Bekele", "Chaltu"])
-  wait(5s)
-  Mikael { id, almaz, bekele, chaltu }
-}
+import ./sample_circle { mikael }
 
 // `to` is the part of the address before the @.
 pub data Received { to: Text, subject: Text, text: Text }

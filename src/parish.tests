@@ -10,8 +10,9 @@ import ./dates
 import ./households { home, newcomer }
 import ./listing
 import ./main { play, skip_to_utc }
-import ./outbox { Inbox, gist, mikael_on, readers }
-import ./roster { three_hosts }
+import ./outbox { Inbox, gist, readers }
+import ./roster
+import ./sample_circle { Mikael, mikael, mikael_from_march, monthly }
 
 pub fn set_zone(time_zone: Str) {
   office = signed_in("admin")
@@ -21,7 +22,8 @@ pub fn set_zone(time_zone: Str) {
 
 test "a gathering begins, and is shown until midnight, by the parish's own clocks" with scenarios {
   play(() => {
-    ((almaz, _, _), admin) = (three_hosts(), signed_in("admin"))
+    almaz = mikael_from_march().almaz
+    admin = signed_in("admin")
     first = admin.send(Server.parish.overview()).parish
     expect admin.send(Server.parish.update(Edit.of(first, Settings {
       ..first,
@@ -71,7 +73,8 @@ test "the parish's clock stands still through the hour that repeats when summer 
 test "closing a circle frees its members and applicants, and forgets its listings" with scenarios {
   is_by_office = each(true, false)
   play(() => {
-    ((almaz, bekele, _), admin) = (three_hosts(), signed_in("admin"))
+    Mikael { almaz, bekele, .. } = mikael_from_march()
+    admin = signed_in("admin")
     almaz.send(Server.listing.add(id_of_own_circle(almaz), false, home("Elder", 1, 0)))
     hana = applicant_to(almaz, home("Hana", 3, 12))
     closing = Server.parish.close_circle(admin.send(Server.parish.overview()).circles[0].id)
@@ -92,7 +95,7 @@ test "closing a circle frees its members and applicants, and forgets its listing
 test "the office reads each circle's figures, and names a new leader" with scenarios, test_tabs {
   set_time_limit(120s)
   play(() => {
-    (almaz, _, _) = three_hosts()
+    almaz = mikael_from_march().almaz
     _ = (applicant_to(almaz, home("Hana", 3, 12)), newcomer(home("Yonas", 6, 12, "Shaw")))
     tab = signed_in("admin").open_tab("/")
     tab.click("Parish")
@@ -119,7 +122,7 @@ fn schedule_of(member: TestClient) -> List<Text> {
 test "setting the zone doesn't call off a gathering that UTC had left behind"
     with scenarios, test_tabs {
   play(() => {
-    circle = mikael_on(List.filled_by(4, i => day("2027-0{i + 3}-02")))
+    circle = mikael(dates: monthly("2027-03-02", 4), zone: "UTC")
     var inbox = Inbox()
     start_at(circle.chaltu, 18)
     expect readers(inbox.after()) == ["almaz", "bekele", "chaltu"]
@@ -159,7 +162,7 @@ type Moves = List<Move> where 1 <= it.size <= 4
 
 // The circle meets on three days in a row, so that one move can bring several back.
 fn move_between_zones(starts_at: time.Hour, moves: [Move]) {
-  circle = mikael_on(["02", "03", "04"].map(it => day("2027-03-{it}")))
+  circle = mikael(dates: ["02", "03", "04"].map(it => day("2027-03-{it}")), zone: "UTC")
   planned: List<Text> = ["03-02 Almaz", "03-03 Bekele", "03-04 Chaltu"]
   var inbox = Inbox()
   start_at(circle.chaltu, starts_at)
@@ -193,8 +196,7 @@ test "no time zone is more than two days behind another" {
 test "a gathering that the zone has made tomorrow's isn't shown as today's, or added again"
     with scenarios, test_tabs {
   play(() => {
-    set_zone("Africa/Addis_Ababa")
-    circle = mikael_on([day("2027-03-02")])
+    circle = mikael(dates: [day("2027-03-02")], zone: "Africa/Addis_Ababa")
     start_at(circle.chaltu, 9)
     skip_to_utc("03-02T07:00")
     circle.chaltu.send(Server.dates.add(circle.id, [day("2027-04-02")]))

@@ -9,9 +9,10 @@ import ./dates
 import ./households { home }
 import ./listing
 import ./main { play, skip_to_new_york }
-import ./outbox { Inbox, gist, mikael, readers }
+import ./outbox { Inbox, gist, readers }
 import ./people { disable, enable }
 import ./roster { member_id, put_in_order }
+import ./sample_circle { mikael }
 import ./state { small_parish }
 
 const april_2 = "News of Mikael: Friday 2 April 2027 (Megabit 24)\n"

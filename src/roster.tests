@@ -1,9 +1,7 @@
 import test_tabs { BrowserTab, css, wait }
 import zone
 import server/scenarios { TestClient, move_clock }
-import ./answering {
-  almaz_with_dates, applicant_to, five_hosts, hosts_of, seen_applicant, welcome_after, welcomed_by,
-}
+import ./answering { applicant_to, hosts_of, seen_applicant, welcome_after, welcomed_by }
 import ./asking { ask_to_join }
 import ./circle { day, profile_of }
 import ./circles { Gathering, circle_of, founder, id_of_own_circle }
@@ -11,6 +9,7 @@ import ./dates
 import ./households { change_home, home }
 import ./listing
 import ./main { play, skip_to_utc }
+import ./sample_circle { Mikael, almaz_with_dates, mikael_from_march, mikael_of_five }
 
 pub fn member_id(client: TestClient, name: Str) -> Text {
   circle_of(client).members.first_where(it => it.details.name == name)?.id
@@ -26,26 +25,10 @@ pub fn put_in_order(leader: TestClient, names: [Str]) {
   leader.send(Server.roster.reorder(Seen.of(order_of(leader)), order))
 }
 
-// Almaz, Bekele and Chaltu host in that order, and are 2, 3 and 4 people.
-pub fn three_hosts() -> (TestClient, TestClient, TestClient) {
-  almaz = almaz_with_dates()
-  bekele = welcomed_by(almaz, home("Bekele", 3, 11))
-  chaltu = welcomed_by(almaz, home("Chaltu", 4, 15))
-  almaz.send(Server.roster.reorder(Seen.of(order_of(almaz)), order_of(almaz)))
-  (almaz, bekele, chaltu)
-}
-
-// The same circle, with Chaltu as its leader.
-pub fn led_by_chaltu() -> (TestClient, TestClient, TestClient) {
-  (almaz, bekele, chaltu) = three_hosts()
-  almaz.send(Server.roster.hand_over(member_id(almaz, "Chaltu")))
-  (almaz, bekele, chaltu)
-}
-
 test "a host who goes on the evening of her gathering costs nobody a turn" with scenarios {
   is_removed = each(false, true)
   play(() => {
-    (almaz, bekele, chaltu) = led_by_chaltu()
+    Mikael { almaz, bekele, chaltu, .. } = mikael_from_march(leader: "Chaltu")
     skip_to_utc("03-02T21:00")
     if is_removed {
       chaltu.send(Server.roster.remove(member_id(chaltu, "Almaz")))
@@ -64,7 +47,7 @@ test "excusing today's host moves the gathering only until it begins" with scena
   (excused_at, that_day, afterward) =
     each(("15:59", "BCBCBC", "CBCBC"), ("16:00", "ABCBCB", "BCBCB"))
   play(() => {
-    (_, bekele, chaltu) = led_by_chaltu()
+    Mikael { bekele, chaltu, .. } = mikael_from_march(leader: "Chaltu")
     skip_to_utc("03-02T{excused_at}")
     chaltu.send(Server.roster.excuse(member_id(chaltu, "Almaz")))
     expect hosts_of(bekele) == that_day
@@ -77,7 +60,7 @@ test "excusing today's host moves the gathering only until it begins" with scena
 
 test "a new order has each host once, and isn't saved over one that has moved on" with scenarios {
   play(() => {
-    (almaz, _, _) = three_hosts()
+    almaz = mikael_from_march().almaz
     expect hosts_of(almaz) == "ABCABC"
     order = order_of(almaz)
     expect almaz.send(Server.roster.reorder(Seen.of(order), order[1..] + [order[1]])) fails e
@@ -92,7 +75,7 @@ test "a new order has each host once, and isn't saved over one that has moved on
 
 test "a home that has become too small is named, and can be excused until it's not" with scenarios {
   play(() => {
-    (almaz, bekele, _) = three_hosts()
+    Mikael { almaz, bekele, .. } = mikael_from_march()
     change_home(bekele, home("Bekele", 3, 5))
     expect circle_of(almaz).too_small == ["Bekele"]
     id = member_id(almaz, "Bekele")
@@ -120,7 +103,7 @@ test "the last host can't be excused, but can leave, and then the leader hosts" 
 
 test "a leader hands over before leaving" with scenarios {
   play(() => {
-    (almaz, bekele, _) = three_hosts()
+    Mikael { almaz, bekele, .. } = mikael_from_march()
     expect almaz.send(Server.roster.leave(id_of_own_circle(almaz))) fails e
       and e.message.contains("Hand the circle over")
     almaz.send(Server.roster.hand_over(member_id(almaz, "Bekele")))
@@ -132,7 +115,7 @@ test "a leader hands over before leaving" with scenarios {
 
 test "neither a member nor another leader can do what the leader does" with scenarios {
   play(() => {
-    (almaz, bekele, _) = three_hosts()
+    Mikael { almaz, bekele, .. } = mikael_from_march()
     (id, order) = (member_id(almaz, "Chaltu"), order_of(almaz))
     for other in [copy bekele, founder(home("Dawit", 2, 20), profile_of("Gabriel"))] {
       expect other.send(Server.roster.reorder(Seen.of(order), order.reversed())) fails _
@@ -154,7 +137,7 @@ test "neither a member nor another leader can do what the leader does" with scen
 
 test "a write that names a circle changes no other, whoever sends it" with scenarios {
   play(() => {
-    (almaz, bekele, _) = three_hosts()
+    Mikael { almaz, bekele, .. } = mikael_from_march()
     dawit = founder(home("Dawit", 2, 20), profile_of("Gabriel"))
     (held, free) = (day("2027-04-02"), day("2027-04-03"))
     dawit.send(Server.dates.add(id_of_own_circle(dawit), [held]))
@@ -185,7 +168,7 @@ fn move_first_host_down(tab: BrowserTab) {
 
 test "a leader previews a new order, and then saves it" with scenarios, test_tabs {
   play(() => {
-    (almaz, _, _) = three_hosts()
+    almaz = mikael_from_march().almaz
     tab = almaz.open_tab("/lead?topic=order")
     expect tab.is_disabled("Save order")
     move_first_host_down(tab)
@@ -200,7 +183,7 @@ test "a leader previews a new order, and then saves it" with scenarios, test_tab
 test "on the evening of a gathering, the order to drag begins with the next one"
     with scenarios, test_tabs {
   play(() => {
-    (_, _, chaltu) = led_by_chaltu()
+    chaltu = mikael_from_march(leader: "Chaltu").chaltu
     skip_to_utc("03-02T21:00")
     tab = chaltu.open_tab("/lead?topic=order")
     expect tab.texts(css(".hosting-order strong")) == ["1. Bekele", "2. Chaltu", "3. Almaz"]
@@ -217,7 +200,7 @@ test "on the evening of a gathering, the order to drag begins with the next one"
 test "an order that isn't saved yet is still there after a look at the dates"
     with scenarios, test_tabs {
   play(() => {
-    tab = three_hosts().0.open_tab("/lead?topic=order")
+    tab = mikael_from_march().almaz.open_tab("/lead?topic=order")
     move_first_host_down(tab)
     tab.click("Dates")
     tab.click("Order")
@@ -232,7 +215,7 @@ test "whatever interrupts a leader, they can still save the order that they drag
   set_time_limit(120s)
   interruption = each(Interruption.all)
   play(() => {
-    (almaz, _, chaltu) = three_hosts()
+    Mikael { almaz, chaltu, .. } = mikael_from_march()
     tab = almaz.open_tab("/lead?topic=order")
     move_first_host_down(tab)
     match interruption {
@@ -315,7 +298,7 @@ test "the notice says that nothing needs doing, and the order says what saving w
     with scenarios, test_tabs {
   set_time_limit(120s)
   play(() => {
-    chaltu = five_hosts().chaltu
+    chaltu = mikael_of_five().chaltu
     welcome_after(chaltu, "Hana", "Almaz")
     tab = chaltu.open_tab("/lead")
     for topic in ["Order", "Requests", "Households", "Dates", "Details"] {
@@ -343,7 +326,7 @@ fn move_last_host_up(tab: BrowserTab, places: Int) {
 test "what saving would change follows the order that the leader drags" with scenarios, test_tabs {
   set_time_limit(120s)
   play(() => {
-    chaltu = five_hosts().chaltu
+    chaltu = mikael_of_five().chaltu
     welcome_after(chaltu, "Hana", "Almaz")
     tab = chaltu.open_tab("/lead?topic=order")
     move_last_host_up(tab, 4)
