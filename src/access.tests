@@ -11,7 +11,7 @@ import ./households { Details, change_home, home, newcomer }
 import ./listing
 import ./main { play }
 import ./parish
-import ./people { invited }
+import ./people { disable, invited }
 import ./roster { member_id, order_of }
 import ./sample_circle { Mikael, almaz_with_dates, mikael_from_march }
 
@@ -60,10 +60,8 @@ test "only the leader who is asked can tell whose account a request is from" wit
   is_welcomed = each(false, true)
   two_worlds.run(play, worlds => {
     almaz = almaz_with_dates()
-    member = welcomed_by(almaz, home("Bekele", 3, 11))
-    applicant = applicant_to(almaz, home("Yonas", 1, 12))
-    other_leader = founder(home("Dawit", 2, 20), profile_of("Gabriel"))
-    var outsiders: List<TestClient> = [member, applicant, other_leader]
+    bystanders = bystanders_to(almaz)
+    var outsiders = bystanders.all()
     if is_welcomed { outsiders.push(almaz) }
     (hana, mallory) = (joined("hana"), joined("mallory"))
     _ = worlds.secretly_either(
@@ -73,9 +71,7 @@ test "only the leader who is asked can tell whose account a request is from" wit
       () => ask_as_hana(mallory, almaz, is_welcomed),
     )
 
-    use_leaders_writes(other_leader)
-    ask_again(applicant, "Mikael")
-    leave_and_return(member, "Bekele", almaz)
+    bystanders.use_their_writes(almaz)
   })
 }
 
@@ -110,20 +106,16 @@ test "only a circle's leader and the office can tell that a household has asked"
   set_time_limit(5m)
   two_worlds.run(play, worlds => {
     almaz = almaz_with_dates()
-    member = welcomed_by(almaz, home("Bekele", 3, 11))
-    applicant = applicant_to(almaz, home("Yonas", 1, 12))
-    other_leader = founder(home("Dawit", 2, 20), profile_of("Gabriel"))
+    bystanders = bystanders_to(almaz)
     hana = newcomer(home("Hana", 3, 12))
     asking_to_join = Server.asking.ask(id_of_circle(hana, "Mikael"), "We've just moved.")
     _ = worlds.secretly(
       owner: hana,
-      outsiders: [member, applicant, other_leader],
+      outsiders: bystanders.all(),
       () => hana.post_call(asking_to_join),
     )
 
-    use_leaders_writes(other_leader)
-    ask_again(applicant, "Mikael")
-    leave_and_return(member, "Bekele", almaz)
+    bystanders.use_their_writes(almaz)
   })
 }
 
@@ -132,21 +124,17 @@ test "only a household that's declined can read the reply" with scenarios {
   set_time_limit(5m)
   two_worlds.run(play, worlds => {
     almaz = almaz_with_dates()
-    member = welcomed_by(almaz, home("Bekele", 3, 11))
-    applicant = applicant_to(almaz, home("Yonas", 1, 12))
-    other_leader = founder(home("Dawit", 2, 20), profile_of("Gabriel"))
+    bystanders = bystanders_to(almaz)
     hana = applicant_to(almaz, home("Hana", 3, 12))
     seen = seen_applicant(almaz, "Hana")
     _ = worlds.secretly_either(
       owner: hana,
-      outsiders: [member, applicant, other_leader],
+      outsiders: bystanders.all(),
       () => almaz.post_call(Server.answering.decline(seen, "After Fasika, please.")),
       () => almaz.post_call(Server.answering.decline(seen, "We have too many children.")),
     )
 
-    use_leaders_writes(other_leader)
-    ask_again(applicant, "Mikael")
-    leave_and_return(member, "Bekele", almaz)
+    bystanders.use_their_writes(almaz)
   })
 }
 
@@ -223,10 +211,7 @@ test "a leader who is disabled or removed can no longer read or change the circl
     (circle_id, id) = (id_of_own_circle(almaz), member_id(almaz, "Chaltu"))
     almaz.send(Server.roster.excuse(id))
     if is_disabled {
-      admin = signed_in("admin")
-      account = admin.send(Server.people.list()).first_where(it => it.name == "almaz")
-        else panic("not listed")
-      admin.send(Server.people.set_disabled(account.id, true))
+      disable("almaz")
     } else {
       almaz.send(Server.roster.hand_over(member_id(almaz, "Bekele")))
       bekele.send(Server.roster.remove(member_id(bekele, "Almaz")))
@@ -241,6 +226,25 @@ test "a leader who is disabled or removed can no longer read or change the circl
     expect almaz.post_call(Server.roster.close(circle_id)).status() == refusal
     expect circle_of(bekele) == before
   })
+}
+
+// Those who have no part in another household's request to the leader's circle.
+data Bystanders { member: TestClient, applicant: TestClient, other_leader: TestClient }
+
+fn bystanders_to(leader: TestClient) -> Bystanders {
+  Bystanders {
+    member: welcomed_by(leader, home("Bekele", 3, 11)),
+    applicant: applicant_to(leader, home("Yonas", 1, 12)),
+    other_leader: founder(home("Dawit", 2, 20), profile_of("Gabriel")),
+  }
+}
+
+fn Bystanders.all(self) -> List<TestClient> { [@member, @applicant, @other_leader] }
+
+fn Bystanders.use_their_writes(self, leader: TestClient) {
+  use_leaders_writes(@other_leader)
+  ask_again(@applicant, "Mikael")
+  leave_and_return(@member, "Bekele", leader)
 }
 
 fn leave_and_return(member: TestClient, name: Str, leader: TestClient) {

@@ -13,7 +13,9 @@ import ./matching { suggested_to }
 import ./outbox { Inbox, gist, readers }
 import ./people { disable, enable }
 import ./roster { member_id }
-import ./sample_circle { Mikael, almaz_with_dates, mikael, mikael_from_march, mikael_of_five }
+import ./sample_circle {
+  Mikael, almaz_with_dates, everyone, mikael, mikael_from_march, mikael_of_five,
+}
 
 pub fn seen_applicant(leader: TestClient, name: Str) -> Seen<Applicant> {
   waiting = leader.send(Server.answering.applications())

@@ -5,10 +5,10 @@ import ./answering { hosts_of, welcomed_by }
 import ./circle { profile_of }
 import ./households { change_home, home, newcomer }
 import ./main { play, skip_to_new_york, skip_to_utc }
-import ./outbox { Inbox, readers }
+import ./outbox { inbox_at, readers }
 import ./people { invited }
 import ./roster { member_id }
-import ./sample_circle { Mikael, mikael, mikael_from_march }
+import ./sample_circle { Mikael, everyone, mikael, mikael_from_march }
 
 // Returns the leader of a new circle, whose only household is their own.
 pub fn founder(details: Details, profile: Profile) -> TestClient {
@@ -142,15 +142,11 @@ test "a leader starts a circle, and later stops taking requests" with scenarios,
 
 const question = "Begin today's gathering now?"
 
-// Everyone has been reminded of 2 April, and Chaltu has the circle's details open.
-fn editing_at(at: Str) -> (TestClient, BrowserTab, Inbox) {
-  _ = mikael()
-  var inbox = Inbox()
-  skip_to_new_york("03-30T09:00")
-  expect readers(inbox.after()) == ["almaz", "bekele", "chaltu"]
+// Returns Chaltu, and her tab with the circle's details.
+fn open_details_at(at: Str) -> (TestClient, BrowserTab) {
   skip_to_new_york(at)
   chaltu = signed_in("chaltu")
-  (copy chaltu, chaltu.open_tab("/lead?topic=details"), inbox)
+  (copy chaltu, chaltu.open_tab("/lead?topic=details"))
 }
 
 fn save_starting_time(tab: BrowserTab, starts_at: Str) {
@@ -161,7 +157,9 @@ fn save_starting_time(tab: BrowserTab, starts_at: Str) {
 test "a leader is asked before a save begins today's gathering, and can back out"
     with scenarios, test_tabs {
   play(() => {
-    var (chaltu, tab, inbox) = editing_at("04-02T11:00")
+    _ = mikael()
+    var inbox = inbox_at("03-30T09:00", reminded: everyone)
+    (chaltu, tab) = open_details_at("04-02T11:00")
     before = circle_of(chaltu)
     tab.type("Neighborhood", "Shaw")
     save_starting_time(tab, "06:00")
@@ -184,7 +182,9 @@ test "a leader is asked before a save begins today's gathering, and can back out
 
 test "if she goes on, today's gathering has begun" with scenarios, test_tabs {
   play(() => {
-    var (chaltu, tab, inbox) = editing_at("04-02T11:00")
+    _ = mikael()
+    var inbox = inbox_at("03-30T09:00", reminded: everyone)
+    (chaltu, tab) = open_details_at("04-02T11:00")
     save_starting_time(tab, "06:00")
     tab.click("Begin it now")
     expect tab.screen().contains("The circle's details are saved.")
@@ -201,7 +201,8 @@ test "if she goes on, today's gathering has begun" with scenarios, test_tabs {
 test "she isn't asked on another day, or once the gathering has begun" with scenarios, test_tabs {
   at = each("04-01T11:00", "04-02T17:00")
   play(() => {
-    (chaltu, tab, _) = editing_at(at)
+    _ = (mikael(), inbox_at("03-30T09:00", reminded: everyone))
+    (chaltu, tab) = open_details_at(at)
     save_starting_time(tab, "06:00")
     expect not tab.is_visible(question) and circle_of(chaltu).profile.starts_at.hour == 6
   })
@@ -209,7 +210,8 @@ test "she isn't asked on another day, or once the gathering has begun" with scen
 
 test "she's asked if the time has come by when her save arrives" with scenarios, test_tabs {
   play(() => {
-    (chaltu, tab, _) = editing_at("04-02T10:59")
+    _ = (mikael(), inbox_at("03-30T09:00", reminded: everyone))
+    (chaltu, tab) = open_details_at("04-02T10:59")
     wait(50s)
     tab.set_network(:offline)
     save_starting_time(tab, "11:00")
@@ -237,7 +239,8 @@ test "a save asks exactly when it would begin a gathering, and none begins unles
 ) with scenarios, test_tabs {
   set_time_limit(120s)
   play(() => {
-    (chaltu, tab, _) = editing_at("04-0{2 - Int(is_the_day_before)}T{at.text}")
+    _ = (mikael(), inbox_at("03-30T09:00", reminded: everyone))
+    (chaltu, tab) = open_details_at("04-0{2 - Int(is_the_day_before)}T{at.text}")
     is_to_come = not is_the_day_before and at.text < "16:00"
     for number, starts_at in saves {
       before = circle_of(chaltu)

@@ -29,6 +29,15 @@ pub fn Inbox.after(edit self, time: Duration = 15m) -> List<Received> {
     .sorted_by(it => copy it.to)
 }
 
+// Skips to a time in New York, and returns an inbox from which the reminders that were due by then
+// are gone. `reminded` is who had one.
+pub fn inbox_at(at: Str, reminded: [Text]) -> Inbox {
+  var inbox = Inbox()
+  skip_to_new_york(at)
+  expect readers(inbox.after()) == reminded
+  inbox
+}
+
 // Each mail's reader, and what it says before its link.
 pub fn gist(mails: [Received]) -> List<Text> {
   mails.map(it => "{it.to}: {it.text.cut_text("\n\nOpen the app").0.replace("\n\n", " ")}")

@@ -9,10 +9,10 @@ import ./dates
 import ./households { home }
 import ./listing
 import ./main { play, skip_to_new_york }
-import ./outbox { Inbox, gist, readers }
+import ./outbox { Inbox, gist, inbox_at, readers }
 import ./people { disable, enable }
 import ./roster { member_id, put_in_order }
-import ./sample_circle { mikael }
+import ./sample_circle { Mikael, everyone, mikael }
 import ./state { small_parish }
 
 const april_2 = "News of Mikael: Friday 2 April 2027 (Megabit 24)\n"
@@ -124,19 +124,11 @@ test "a reminder is no longer due once its gathering has begun" with scenarios {
 
 // ## Corrections
 
-// Returns the circle's id, its leader, and an inbox from which what was due by then is gone.
-fn mikael_at(at: Str) -> (Text, TestClient, Inbox) {
-  id = mikael().id
-  var inbox = Inbox()
-  skip_to_new_york(at)
-  _ = inbox.after()
-  (id, signed_in("chaltu"), inbox)
-}
-
 test "excusing today's host tells everyone, until the gathering begins" with scenarios {
   at = each("11:00", "15:59", "16:00")
   play(() => {
-    var (_, _, inbox) = mikael_at("03-30T09:00")
+    _ = mikael()
+    var inbox = inbox_at("03-30T09:00", reminded: everyone)
     skip_to_new_york("04-02T{at}")
     chaltu = signed_in("chaltu")
     wait(10s)
@@ -154,7 +146,9 @@ test "excusing today's host tells everyone, until the gathering begins" with sce
 
 test "a date that's moved is off, and the next gathering is then corrected too" with scenarios {
   play(() => {
-    var (id, chaltu, inbox) = mikael_at("03-31T12:00")
+    id = mikael().id
+    var inbox = inbox_at("03-31T12:00", reminded: everyone)
+    chaltu = signed_in("chaltu")
     chaltu.send(Server.dates.move(id, day("2027-04-02"), day("2027-04-09")))
     april_9 = "Friday 9 April 2027 (Miyazya 1)\n"
     moved = "{april_2}This gathering is off. {april_9}This is the next gathering. {at_almazs}"
@@ -174,7 +168,8 @@ test "a date that's moved is off, and the next gathering is then corrected too" 
 
 test "only those who were mailed are corrected, and again if it's put back" with scenarios {
   play(() => {
-    var (id, chaltu, inbox) = mikael_at("03-12T09:00")
+    Mikael { id, chaltu, .. } = mikael()
+    var inbox = inbox_at("03-12T09:00", reminded: ["almaz"])
     chaltu.send(Server.dates.cancel(id, day("2027-04-02")))
     may_2 = "Sunday 2 May 2027 (Miyazya 24)\n"
     expect gist(inbox.after()) == [
@@ -198,7 +193,8 @@ test "only those who were mailed are corrected, and again if it's put back" with
 
 test "a change that's undone before its mail goes sends nothing" with scenarios {
   play(() => {
-    var (id, chaltu, inbox) = mikael_at("03-30T09:01")
+    Mikael { id, chaltu, .. } = mikael()
+    var inbox = inbox_at("03-30T09:01", reminded: everyone)
     put_in_order(chaltu, ["Bekele", "Almaz", "Chaltu"])
     chaltu.send(Server.dates.move(id, day("2027-04-02"), day("2027-04-09")))
     start_at(chaltu, 15)
@@ -213,7 +209,8 @@ test "a change that's undone before its mail goes sends nothing" with scenarios 
 test "a gathering that has begun isn't called off, or corrected" with scenarios {
   (at, hour) = each(("04-02T11:00", 10), ("04-02T17:00", 18))
   play(() => {
-    var (_, _, inbox) = mikael_at("03-30T09:00")
+    _ = mikael()
+    var inbox = inbox_at("03-30T09:00", reminded: everyone)
     skip_to_new_york(at)
     start_at(signed_in("chaltu"), hour, may_begin: true)
     expect inbox.after().is_empty()
@@ -222,7 +219,8 @@ test "a gathering that has begun isn't called off, or corrected" with scenarios 
 
 test "a host who leaves and comes back is told that it's no longer her turn" with scenarios {
   play(() => {
-    var (id, chaltu, inbox) = mikael_at("03-12T09:00")
+    Mikael { id, chaltu, .. } = mikael()
+    var inbox = inbox_at("03-12T09:00", reminded: ["almaz"])
     almaz = signed_in("almaz")
     almaz.send(Server.roster.leave(id))
     ask_to_join(almaz, "Mikael")
@@ -246,7 +244,8 @@ const pass_on = "Please pass this on to"
 test "the leader passes on the reminder of a host with no account, and its corrections"
     with scenarios {
   play(() => {
-    var (id, chaltu, inbox) = mikael_at("03-12T08:00")
+    Mikael { id, chaltu, .. } = mikael()
+    var inbox = inbox_at("03-12T08:00", reminded: [])
     list_tsehay_first(id, chaltu)
     skip_to_new_york("03-12T09:00")
     expect gist(inbox.after())
@@ -272,7 +271,8 @@ test "the leader passes on the reminder of a host with no account, and its corre
 
 test "a leader isn't asked to pass anything on to a household that has gone" with scenarios {
   play(() => {
-    var (id, chaltu, inbox) = mikael_at("03-12T08:00")
+    Mikael { id, chaltu, .. } = mikael()
+    var inbox = inbox_at("03-12T08:00", reminded: [])
     list_tsehay_first(id, chaltu)
     skip_to_new_york("03-12T09:00")
     expect readers(inbox.after()) == ["chaltu"]
@@ -285,7 +285,8 @@ test "a leader isn't asked to pass anything on to a household that has gone" wit
 test "a host's reminder goes once, whenever her account is disabled or enabled" with scenarios {
   is_disabled_first = each(true, false)
   play(() => {
-    var (_, chaltu, inbox) = mikael_at("03-12T08:00")
+    chaltu = mikael().chaltu
+    var inbox = inbox_at("03-12T08:00", reminded: [])
     if is_disabled_first { disable("almaz") }
     skip_to_new_york("03-12T09:00")
     expect readers(inbox.after()) == [if is_disabled_first { "chaltu" } else { "almaz" }]

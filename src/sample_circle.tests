@@ -13,6 +13,8 @@ import ./roster { member_id, put_in_order }
 
 pub data Mikael { id: Text, almaz: TestClient, bekele: TestClient, chaltu: TestClient }
 
+pub const everyone: List<Text> = ["almaz", "bekele", "chaltu"]
+
 const new_york = "America/New_York"
 
 // Chaltu leads, and every home has room for 30 guests.
