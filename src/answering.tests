@@ -3,8 +3,8 @@ import test_tabs { BrowserTab, css, wait }
 import server/scenarios { TestClient, kill, move_clock, start }
 import ./account { joined, signed_in }
 import ./asking { ask_to_join, id_of_circle }
-import ./circle { day, profile_of }
-import ./circles { circle_of, founder, id_of_own_circle }
+import ./circle { Profile, day, profile_of }
+import ./circles { change_profile, circle_of, founder, id_of_own_circle }
 import ./dates
 import ./households { change_home, home, newcomer }
 import ./listing
@@ -394,6 +394,26 @@ test "a request starts at the end, and is welcomed there" with scenarios, test_t
     expect first_turn_on(tab) == turn_on("Thu, Sep 2")
     tab.click("Welcome Hana")
     expect hosts_of(chaltu) == "ABCDEHABCDE"
+  })
+}
+
+test "a leader who stops taking requests can still welcome one that's waiting"
+    with scenarios, test_tabs {
+  play(() => {
+    chaltu = mikael().chaltu
+    hana = applicant_to(chaltu, home("Hana", 3, 30))
+    change_profile(chaltu, Profile { ..profile_of("Mikael"), is_open: false })
+    expect ask_to_join(newcomer(home("Yonas", 1, 30)), "Mikael") fails e
+      and e.message == "That circle isn't taking requests just now."
+    waiting = hana.open_tab("/")
+    expect waiting.is_visible("Waiting for an answer since Mar 1")
+    expect waiting.count(css(".alert")) == 0
+
+    tab = chaltu.open_tab("/lead")
+    expect tab.has_text(css(".notice"), "The circle isn't taking new requests.")
+    expect first_turn_on(tab) == turn_on("Fri, Jul 2")
+    tab.click("Welcome Hana")
+    expect hosts_of(chaltu) == "ABCHA"
   })
 }
 

@@ -24,10 +24,14 @@ pub fn circle_of(client: TestClient) -> MyCircle {
 
 pub fn id_of_own_circle(client: TestClient) -> Text { circle_of(client).id }
 
+pub fn change_profile(leader: TestClient, profile: Profile, may_begin: Bool = false) {
+  _ = leader.send(Server.circles.update(Edit.of(circle_of(leader).profile, profile), may_begin))
+}
+
 pub fn start_at(leader: TestClient, hour: time.Hour, may_begin: Bool = false) {
   saved = circle_of(leader).profile
   starts_at = time.TimeOfDay { ..saved.starts_at, hour }
-  _ = leader.send(Server.circles.update(Edit.of(saved, Profile { ..saved, starts_at }), may_begin))
+  change_profile(leader, Profile { ..saved, starts_at }, may_begin: may_begin)
 }
 
 test "a leader starts one circle, and is its first host" with scenarios {

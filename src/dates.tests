@@ -1,13 +1,15 @@
 // A scene starts on Monday, March 1, 2027.
-import test_tabs { css }
+import test_tabs { css, wait }
 import server/scenarios { TestClient, move_clock }
+import ./account { signed_in }
 import ./answering { hosts_of }
 import ./circle { Profile, clock_at, day, profile_of }
 import ./circles { circle_of, founder, id_of_own_circle }
 import ./households { home }
-import ./main { play, skip_to_utc }
+import ./main { play, skip_to_new_york, skip_to_utc }
+import ./parish
 import ./roster { member_id }
-import ./sample_circle { mikael_from_march }
+import ./sample_circle { mikael, mikael_from_march }
 
 fn dates_of(member: TestClient) -> List<Text> {
   circle_of(member).gatherings.map(gathering => "{gathering.date}")
@@ -113,6 +115,26 @@ test "a gathering that has begun is still listed, but can't be moved or canceled
     expect tab.texts(css(".dates small"))[..2] == ["Almaz", "Bekele"]
     expect tab.is_visible("Has begun") and tab.is_visible("Cancel Apr 2, 2027")
     expect not tab.is_visible("Move Mar 2, 2027") and not tab.is_visible("Cancel Mar 2, 2027")
+  })
+}
+
+test "a leader is told to add dates once fewer than three gatherings are to come"
+    with scenarios, test_tabs {
+  set_time_limit(120s)
+  play(() => {
+    _ = mikael()
+    skip_to_new_york("06-02T15:58")
+    tab = signed_in("chaltu").open_tab("/lead")
+    expect tab.is_visible("Leading Mikael") and tab.count(css(".notice")) == 0
+
+    wait(3m)
+    for topic in ["Requests", "Households", "Order", "Dates", "Details"] {
+      tab.click(topic)
+      expect tab.screen().contains("Fewer than three gatherings are on the calendar.")
+        == (topic != "Dates")
+    }
+
+    expect signed_in("admin").send(Server.parish.overview()).circles[0].dates_left == 2
   })
 }
 

@@ -7,7 +7,7 @@ import ./dates
 import ./households { home, newcomer }
 import ./main { play }
 import ./roster { member_id }
-import ./sample_circle { Mikael, almaz_with_dates, mikael_from_march }
+import ./sample_circle { Mikael, almaz_with_dates, mikael, mikael_from_march }
 
 test "a listed household has to fit, and its home only counts if it hosts" with scenarios {
   play(() => {
@@ -119,6 +119,31 @@ test "a leader who lists ten hosts is told of her repeated turns until she saves
     expect tab.texts(css(".seat .place")).join(" ") == "1 2 3 4 5 6 7 8 9 10 11"
     hana = newcomer(home("Hana", 3, 12)).open_tab("/")
     expect hana.has_text(css(".first-turn"), "After 11 gatherings as a guest")
+  })
+}
+
+test "the ring shortens each name, and with over 16 hosts names only the reader"
+    with scenarios, test_tabs {
+  set_time_limit(120s)
+  play(() => {
+    Mikael { id, bekele, chaltu, .. } = mikael()
+    for name in ["Emama Tsehay", "Ato Woldegiorgis"] {
+      chaltu.send(Server.listing.add(id, true, home(name, 1, 30)))
+    }
+
+    tab = bekele.open_tab("/")
+    first_five: List<Text> = ["Almaz", "You", "Chaltu", "Tsehay", "Woldegiorg…"]
+    expect tab.texts(css(".seat .name")) == first_five
+
+    others = List.filled_by(11, number => "Host{number}")
+    for name in others { chaltu.send(Server.listing.add(id, true, home(name, 1, 30))) }
+    tab.reload()
+    expect tab.count(css(".seat")) == 16 and tab.texts(css(".seat .name")) == first_five + others
+
+    chaltu.send(Server.listing.add(id, true, home("Last", 1, 30)))
+    tab.reload()
+    expect tab.texts(css(".seat .place")) == List.filled_by(17, turn => "{turn + 1}")
+    expect tab.texts(css(".seat .name")) == ["You"]
   })
 }
 

@@ -1,18 +1,19 @@
 // What a newcomer is told of a request that ended without a welcome.
 import test_tabs { css }
-import server/scenarios { move_clock, stored_rows }
+import server/scenarios { move_clock, stored_rows, wait }
 import ./account { signed_in }
 import ./answering { applicant_to, seen_applicant }
 import ./asking { ask_to_join, id_of_circle }
 import ./circle { day, profile_of }
-import ./circles { founder, id_of_own_circle }
+import ./circles { change_profile, founder, id_of_own_circle }
 import ./households { home, newcomer }
-import ./main { play, skip_to_utc }
+import ./main { play, skip_to_new_york, skip_to_utc }
+import ./outbox { inbox_at, readers }
 import ./parish
 import ./people { disable, enable }
 import ./request { Request }
 import ./roster
-import ./sample_circle { mikael_from_march }
+import ./sample_circle { everyone, mikael, mikael_from_march }
 import ./state { small_parish }
 
 fn circles_noticed(name: Str) -> List<Text> {
@@ -53,6 +54,30 @@ test "a decline is still shown if its circle closes" with scenarios, test_tabs {
       "Try us after Fasika",
       "They answered on Mar 1, 2027.",
     ]
+  })
+}
+
+test "a circle's new name mails nobody, and is used in its notices and its later mail"
+    with scenarios, test_tabs {
+  play(() => {
+    chaltu = mikael().chaltu
+    hana = applicant_to(chaltu, home("Hana", 3, 30))
+    chaltu.send(Server.answering.decline(seen_applicant(chaltu, "Hana"), ""))
+    wait(5s)
+    var inbox = inbox_at("03-12T09:00", reminded: ["almaz"])
+    change_profile(chaltu, profile_of("Kidus Mikael"))
+    expect inbox.after().is_empty()
+
+    tab = hana.open_tab("/")
+    expect tab.texts(css(".notice > *")) == [
+      "Kidus Mikael couldn't welcome you this time.",
+      "You can ask them again from Mar 31, 2027.",
+    ]
+    tab.close()
+
+    skip_to_new_york("03-30T09:00")
+    mails = inbox.after()
+    expect readers(mails) == everyone and mails.all(it => it.subject == "Kidus Mikael: A reminder")
   })
 }
 

@@ -330,6 +330,22 @@ test "nobody is reminded while their reminders are off, or their account is disa
   })
 }
 
+test "a leader who turns reminders back on is asked, once, to pass on the one that's due"
+    with scenarios {
+  play(() => {
+    Mikael { id, chaltu, .. } = mikael()
+    list_tsehay_first(id, chaltu)
+    chaltu.send(Server.account.set_gets_reminders(false))
+    var inbox = inbox_at("03-12T09:00", reminded: [])
+
+    skip_to_new_york("03-20T12:00")
+    chaltu.send(Server.account.set_gets_reminders(true))
+    expect gist(inbox.after(15m))
+      == ["chaltu: {april_2}{at_tsehays} {pass_on} Tsehay, who should expect 9 guests."]
+    expect inbox.after(2h).is_empty()
+  })
+}
+
 test "a reminder says where to turn them off, and turning them on brings what was missed"
     with scenarios, test_tabs {
   play(() => {

@@ -6,10 +6,11 @@ import ./asking { ask_to_join }
 import ./circle { day, profile_of }
 import ./circles { Gathering, circle_of, founder, id_of_own_circle }
 import ./dates
-import ./households { change_home, home }
+import ./households { change_home, home, newcomer }
 import ./listing
 import ./main { play, skip_to_utc }
-import ./sample_circle { Mikael, almaz_with_dates, mikael_from_march, mikael_of_five }
+import ./matching { suggested_to }
+import ./sample_circle { Mikael, almaz_with_dates, mikael, mikael_from_march, mikael_of_five }
 
 pub fn member_id(client: TestClient, name: Str) -> Text {
   circle_of(client).members.first_where(it => it.details.name == name)?.id
@@ -254,6 +255,28 @@ test "the leader of a small circle can drop its repeated turns" with scenarios, 
   })
 }
 
+test "the circle is told if the leader has to host, and her home is too small"
+    with scenarios, test_tabs {
+  play(() => {
+    Mikael { id, almaz, bekele, chaltu } = mikael()
+    hana = newcomer(home("Hana", 3, 30))
+    for name in ["Bekele", "Chaltu"] { chaltu.send(Server.roster.excuse(member_id(chaltu, name))) }
+    change_home(chaltu, home("Chaltu", 4, 2))
+    tab = bekele.open_tab("/")
+    expect tab.count(css(".alert")) == 0 and suggested_to(hana) == ["Mikael"]
+    for member in [almaz, chaltu] { expect circle_of(member).too_small.is_empty() }
+
+    almaz.send(Server.roster.leave(id))
+    wait(5s)
+    expect hosts_of(bekele) == "CCCCC"
+    expect tab.has_text(
+      css(".alert"),
+      "At 7 people, the circle no longer fits in the home of Chaltu.",
+    )
+    expect suggested_to(hana).is_empty()
+  })
+}
+
 test "a question about closing one circle doesn't close the leader's next"
     with scenarios, test_tabs {
   play(() => {
@@ -336,6 +359,23 @@ test "what saving would change follows the order that the leader drags" with sce
     tab.click("Save order")
     expect hosts_of(chaltu) == "AHBCDEAHBCD"
     expect tab.count(css(".notice")) == 0 and late_turns_on(tab).is_empty()
+  })
+}
+
+test "undoing a drag puts back what saving would change" with scenarios, test_tabs {
+  set_time_limit(120s)
+  play(() => {
+    chaltu = mikael_of_five().chaltu
+    welcome_after(chaltu, "Hana", "Almaz")
+    tab = chaltu.open_tab("/lead?topic=order")
+    if_saved = "Hana follows Almaz, on Sat, Oct 2, 2027. Saving this order would have Hana"
+    move_last_host_up(tab, 5)
+    expect late_turns_on(tab) == ["{if_saved} host first, on Fri, Apr 2, 2027."]
+
+    tab.click("Undo changes")
+    expect tab.texts(css(".hosting-order strong"))[5] == "6. Hana"
+    expect late_turns_on(tab) == ["{if_saved} follow Eleni, on Thu, Sep 2, 2027."]
+    expect hosts_of(chaltu) == "ABCDEAHBCDE"
   })
 }
 
