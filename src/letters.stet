@@ -193,7 +193,7 @@ fn tell_of_leading(db: State, letter: Letter, circle: Circle) -> Words? {
 
 // Runs until the server stops.
 pub fn send_all() {
-  Letters {}.run(database, :exact, send, record, options: outbox.retries)
+  Letters {}.run(database, :exact, send, record, options: mail_trouble.retries)
 }
 
 type Outcome = sent | dropped | given_up
@@ -217,12 +217,8 @@ fn write_now(letter: Letter) -> Mail? {
 }
 
 fn record(edit db: State, edit tx: Tx, letter: Letter, outcome: Outcome) {
-  if outcome is :given_up {
-    db.mails_given_up += 1
-    return
-  }
-
-  if outcome is :sent { mail_trouble.note_mail_gone(edit db, tx.now) }
+  if outcome is :given_up { return mail_trouble.give_up_letter(edit db) }
+  if outcome is :sent { mail_trouble.end_warning(edit db, tx.now) }
   :asked(asker) = letter.news else return
   if outcome is :sent {
     db.request_mailed_on.put((asker, letter.circle_id), db.today(tx.now))

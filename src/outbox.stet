@@ -2,7 +2,6 @@
 // which has no email addresses.
 import error { Error }
 import smtp
-import server/jobs
 import server/mail
 import ./mail_settings
 import ./state { database }
@@ -17,18 +16,6 @@ pub data Mail {
   paragraphs: List<Text>,
   screen: Screen = :home,
   can_be_turned_off: Bool = false,
-}
-
-pub const time_to_try = 72h
-
-// A job's owner is the household that it mails, so each gets one mail at a time. Run a queue at the
-// pace `:exact`, under which one address's failures don't slow the rest.
-pub const retries: jobs.Options = jobs.Options {
-  waits: [1m, 10m],
-  give_up: :after(time_to_try),
-  keep_given_up_for: 24h * 365 * 100,  // The office's warning counts these.
-  max_concurrent: 16,
-  max_concurrent_per_owner: 1,
 }
 
 // Makes one try. `is_still_true` is asked at the last moment, since a relay may be slow to start.

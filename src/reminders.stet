@@ -70,7 +70,7 @@ fn forget_what_is_over(edit db: State, today: Date) {
 
 // Runs until the server stops. The queue never gives a job up, since it ends when nothing is due.
 pub fn send_all() {
-  options = jobs.Options { ..outbox.retries, give_up: :not_ever }
+  options = jobs.Options { ..mail_trouble.retries, give_up: :not_ever }
   Reminders {}.run(database, :exact, send, record, options: options)
 }
 
@@ -78,7 +78,7 @@ fn send(job: jobs.Job<Text>) -> Digest? {
   claim never uses private_rows.read_as
 
   database.change(rules.no_caller(), (db, tx) => {
-    mail_trouble.note_what_is_due(edit db, job.value, db.clock(tx.now))
+    _ = give_up_and_find_due(edit db, job.value, tx.now)
   })
 
   (due, mail) = try write_now(job.value)
@@ -118,10 +118,18 @@ fn write_now(id: Text) -> (Digest, Mail)? {
 fn record(edit db: State, edit tx: Tx, id: Text, sent: Digest?) {
   if sent is some(due) {
     due.record(edit db)
-    mail_trouble.note_mail_gone(edit db, tx.now)
+    mail_trouble.end_warning(edit db, tx.now)
   }
 
   // A change that came while the mail was going added no job, since there was this one.
-  mail_trouble.note_what_is_due(edit db, id, db.clock(tx.now))
-  if db.unsent.has(id) { Reminders {}.add(edit tx, id, id) }
+  if give_up_and_find_due(edit db, id, tx.now) is not none { Reminders {}.add(edit tx, id, id) }
+}
+
+// Gives up what has run out of time for this household, and returns what's due to it now.
+fn give_up_and_find_due(edit db: State, id: Text, now: Moment) -> Digest? {
+  clock = db.clock(now)
+  mail_trouble.give_up_overdue_digest(edit db, id, clock)
+  due = digest.due_to(db, id, clock)
+  mail_trouble.set_unsent(edit db, id, due)
+  due
 }

@@ -12,11 +12,12 @@ import ./circle { Circle, CircleIndexes }
 import ./fit { Home }
 import ./household { Contact, Household, HouseholdIndexes }
 import ./letters
+import ./mail_trouble { Unsent }
 import ./reminders
 import ./request { Notice, Request, RequestIndexes, Status }
 import ./roles { Role }
 import ./rules
-import ./told { Told, Unsent }
+import ./told { Told }
 import ./valid
 
 // A form shows the message that follows each `where`.
@@ -45,9 +46,11 @@ pub type State {
   pub request_mailed_on: store.Table<(Text, Text), Date> = store.Table(),
   pub told: store.Table<(Text, Text, Date), Told> = store.Table(),
   pub reminders_off: store.Table<Text, ()> = store.Table(),  // by user id
-  pub last_mail_at: Moment = Moment.epoch(),                 // when a letter or a digest last went
-  pub mails_given_up: Int = 0,                               // since then
-  pub unsent: store.Table<Text, Unsent> = store.Table(),     // by household id
+
+  // These are for the office's warning, and only mail_trouble.stet edits them.
+  pub last_mail_at: Moment = Moment.epoch(),              // when a letter or a digest last went
+  pub mails_given_up: Int = 0,                            // since then
+  pub unsent: store.Table<Text, Unsent> = store.Table(),  // by household id
 }
 
 pub State is store.Tables

@@ -363,6 +363,6 @@ test "mail that was given up counts until another goes" {
   expect refusal(
     "",
     before: before,
-    db => mail_trouble.note_mail_gone(edit db, march_2.date.start_of_day()),
+    db => mail_trouble.end_warning(edit db, march_2.date.start_of_day()),
   ) == ""
 }

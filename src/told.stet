@@ -1,6 +1,6 @@
 // What a household has been mailed about one of a circle's dates, as it's saved. Its key is the
 // circle's id, the household's and the date. It outlasts their leaving, since they may come back.
-import time { Date, TimeOfDay }
+import time { TimeOfDay }
 
 pub data Plan { starts_at: TimeOfDay, host_id: Text }
 
@@ -21,6 +21,3 @@ pub data Told {
 pub fn Word.hosts_at(self, id: Str) -> TimeOfDay? {
   if self is :on(plan) and plan.host_id == id { plan.starts_at } else { none }
 }
-
-// What a household's digest was about at its last try, for as long as it hasn't gone.
-pub data Unsent { circle_id: Text, dates: List<Date> }
