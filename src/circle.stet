@@ -29,7 +29,7 @@ pub data Held { date: Date, host_id: Text }
 // Each id here is a household's. A member who isn't in the rotation is excused from hosting.
 //
 // The dates are in order, and the first is the rotation's turn 0. Nothing is saved when one begins,
-// so call `as_of` before you show or change a circle.
+// so call `as_of` before you use its dates or its turns.
 pub data Circle {
   profile: Profile,
   leader_id: Text,
@@ -82,6 +82,9 @@ pub CircleIndexes is store.Indexes<Text, Circle> {
   }
 }
 
+// ## Gatherings that have begun
+// Each public function here takes the clock, and is right whether or not `as_of` was called first.
+
 // Counts off the gatherings that have begun.
 pub fn Circle.as_of(self, clock: LocalTime) -> Circle {
   claim result
@@ -95,69 +98,87 @@ pub fn Circle.as_of(self, clock: LocalTime) -> Circle {
   // A gathering that has begun is still known, with its host, whatever zone the office sets next.
   claim every date: Date {
     brief.is_past_everywhere(date, clock)
-      or result.held_on(date) == brief.held_by(self, date, clock)
+      or host_among(result.held, date) == brief.held_by(self, date, clock)
   }
 
   claim result.newcomers_turn(clock) == brief.newcomers_turn(self, clock)
   claim if @is_sound() { result.is_sound() }
 
-  begun = @dates.count(date => @has_begun(date, clock))
+  begun = @dates.count(date => @start_has_come(date, clock))
   Circle {
     ..self,
     rotation: @rotation.after(begun),
-    dates: @dates.filter(date => not @has_begun(date, clock)),
+    dates: @dates.filter(date => not @start_has_come(date, clock)),
     held: @held_lately(clock),
   }
+}
+
+pub type Stage =
+  | ahead     // A gathering on that date hasn't begun, or could still be added.
+  | too_late  // It's today and has no gathering, but the circle's starting time has come.
+  | over      // It has passed, or its gathering has begun.
+
+pub fn Circle.stage_of(self, date: Date, clock: LocalTime) -> Stage {
+  claim (result is :over) == (date < clock.date or brief.held_by(self, date, clock) is not none)
+  claim if result is :ahead { not brief.has_begun(self, date, clock) }
+
+  // One that was counted off stays over, whatever the starting time or the zone has become.
+  if date < clock.date or host_among(@held, date) is not none { return :over }
+  if not @start_has_come(date, clock) { return :ahead }
+  if @dates.has(date) { :over } else { :too_late }
+}
+
+// The gatherings that have begun and that members still see, in order. Each is shown until its
+// midnight, as long as its host is a member.
+pub fn Circle.still_shown(self, clock: LocalTime) -> List<Held> {
+  claim result.all_distinct(it => it.date)
+  claim result.all(it => it.host_id == brief.held_by(self, it.date, clock))
+  claim every date: Date {
+    result.any(it => it.date == date)
+      == (clock.date <= date and brief.held_by(self, date, clock) is some(id) and @members.has(id))
+  }
+
+  held = @held_lately(clock)
+  dates = held
+    .map(it => it.date)
+    .filter(date => clock.date <= date and host_among(held, date) is some(id) and @members.has(id))
+
+  // No route can hold a date twice, since one that's over can't be added again. But no rule on the
+  // saved rows says so, and the first claim is about any rows at all. That's what the Set is for.
+  Set.of(dates)
+    .keys()
+    .sorted()
+    .map(date => Held { date, host_id: host_among(held, date) else panic("it was held") })
+}
+
+// No two time zones are more than 26 hours apart, so a new one can turn the date back by two days.
+// What's known of a date has to be kept until this is true.
+pub fn is_past_in_every_zone(date: Date, today: Date) -> Bool { time.days_between(date, today) > 2 }
+
+fn Circle.start_has_come(self, date: Date, clock: LocalTime) -> Bool {
+  (date, @profile.starts_at) <= (clock.date, clock.time)
 }
 
 fn Circle.held_lately(self, clock: LocalTime) -> List<Held> {
   claim every date: Date {
     brief.is_past_everywhere(date, clock)
-      or result.first_where(it => it.date == date)?.host_id == brief.held_by(self, date, clock)
+      or host_among(result, date) == brief.held_by(self, date, clock)
   }
 
   begun = @dates
-    .filter(date => @has_begun(date, clock) and is_recent(date, clock))
+    .filter(date => @start_has_come(date, clock) and not is_past_in_every_zone(date, clock.date))
     .filter_map(date => Held { date, host_id: @rotation.host(try @dates.find(date)) })
 
-  begun + @held.filter(it => is_recent(it.date, clock))
+  begun + @held.filter(it => not is_past_in_every_zone(it.date, clock.date))
 }
 
-// Whether a new time zone could make this date today, or one that's still to come. No two zones are
-// more than 26 hours apart.
-fn is_recent(date: Date, clock: LocalTime) -> Bool { time.days_between(date, clock.date) <= 2 }
-
-pub fn Circle.has_begun(self, date: Date, clock: LocalTime) -> Bool {
-  (date, @profile.starts_at) <= (clock.date, clock.time)
+fn host_among(held: [Held], date: Date) -> Text? {
+  held.first_where(it => it.date == date)?.host_id
 }
 
-// Returns the host, if a gathering on this date was counted off lately.
-pub fn Circle.held_on(self, date: Date) -> Text? {
-  @held.first_where(it => it.date == date)?.host_id
-}
-
-// Whether it's too late for any mail about this date. Call `as_of` first.
-pub fn Circle.is_over(self, date: Date, clock: LocalTime) -> Bool {
-  date < clock.date or @held_on(date) is not none
-}
-
-// In order, and without those whose hosts have gone.
-pub fn Circle.dates_held_since(self, first: Date) -> List<Date> {
-  claim result.all_distinct(date => date)
-  claim every date: Date {
-    result.has(date) == (first <= date and @held_on(date) is some(id) and @members.has(id))
-  }
-
-  dates = @held
-    .map(it => it.date)
-    .filter(date => first <= date and @held_on(date) is some(id) and @members.has(id))
-  Set.of(dates).keys().sorted()
-}
-
-// A later starting time doesn't free a day whose gathering has been held.
-pub fn Circle.is_too_late_for(self, date: Date, clock: LocalTime) -> Bool {
-  @has_begun(date, clock) or @held_on(date) is not none
-}
+// ## Hosts and turns
+// These take the first of the dates as the next gathering, so they're for what `as_of` returns.
+// `has_end_moved` is the exception, since it compares two clocks.
 
 pub fn Circle.is_host(self, id: Str) -> Bool { @rotation.order.has(id) }
 
@@ -277,6 +298,8 @@ fn Circle.time_of(self, turn: Int) -> When {
   last = @dates.last() else return :unscheduled
   :around(last.plus_months(turn - @dates.size + 1) else return :unscheduled)
 }
+
+// ## A sound circle
 
 // Its leader and hosts are among its members, nobody is listed twice, and its dates are in order.
 pub spec fn Circle.is_sound(self) -> Bool {

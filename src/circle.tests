@@ -26,6 +26,22 @@ test "a gathering is the next one until its starting time, and then the turn pas
   expect later.dates == [day("2027-04-25")] and later.rotation.host(0) == "b"
 }
 
+test "a date's stage, and what's still shown, are the same before and after counting off" {
+  (at, date, stage, shown): (Text, Text, Stage, Int) = each(
+    ("03-21T15:59", "03-21", :ahead, 0),
+    ("03-21T16:00", "03-21", :over, 1),
+    ("03-21T16:00", "03-22", :ahead, 1),
+    ("03-22T15:59", "03-22", :ahead, 0),
+    ("03-22T16:00", "03-22", :too_late, 0),
+    ("03-23T00:00", "03-22", :over, 0),
+  )
+  clock = clock_at("2027-{at}")
+  circle = each(three_households(), three_households().as_of(clock))
+  expect circle.stage_of(day("2027-{date}"), clock) == stage
+  expect circle.still_shown(clock)
+    == List.filled(shown, Held { date: day("2027-03-21"), host_id: "a" })
+}
+
 test "the order stands still once the dates run out" {
   later = three_households().as_of(clock_at("9999-12-31T00:00"))
   expect later.rotation.host(0) == "c" and later.turn(0).when is :unscheduled

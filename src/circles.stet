@@ -112,7 +112,7 @@ fn describe(db: State, user: User, place: access.Place, contacts: [Contact?]) ->
     id: place.circle_id,
     profile: circle.profile,
     today,
-    is_too_late_for_today: circle.is_too_late_for(today, place.clock),
+    is_too_late_for_today: circle.stage_of(today, place.clock) is not :ahead,
     members,
     gatherings: held + gatherings,
     turns: turns_through_first_round(circle),
@@ -140,11 +140,9 @@ fn held_gatherings(
     if place.circle == saved.as_of(place.clock) { are_still_shown(result, saved, place.clock) }
   }
 
-  circle = place.circle
-  dates = circle.dates_held_since(place.clock.date)
-  dates.map(date => Gathering {
-    date,
-    host: member(db, user, place, contacts, circle.held_on(date) else panic("it was held"), people),
+  place.circle.still_shown(place.clock).map(held => Gathering {
+    date: held.date,
+    host: member(db, user, place, contacts, held.host_id, people),
     is_held: true,
   })
 }
@@ -218,7 +216,7 @@ export mutation update(
   place = access.leaders_place(db, user, now)
   profile = change.over(place.circle.profile)
   changed = Circle { ..place.circle, profile }
-  if not may_begin and changed.dates.any(date => changed.has_begun(date, place.clock)) {
+  if not may_begin and changed.dates.any(date => changed.stage_of(date, place.clock) is :over) {
     fail calls.invalid("That time has already come, so it would begin today's gathering.")
       .with_code(refusals.would_begin_gathering)
   }

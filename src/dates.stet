@@ -50,7 +50,7 @@ fn check_are_coming(place: access.Place, dates: [Date]) {
   today = place.clock.date
   for date in dates {
     if date < today { fail calls.invalid("That date has already passed.") }
-    if place.circle.is_too_late_for(date, place.clock) {
+    if place.circle.stage_of(date, place.clock) is not :ahead {
       fail calls.invalid("It's too late to add that day, since its starting time has come.")
     }
 

@@ -129,7 +129,7 @@ fn Reader.word_on(self, date: Date) -> Word? {
     return :on(Plan { starts_at: @circle.profile.starts_at, host_id: @circle.rotation.host(turn) })
   }
 
-  if @circle.is_over(date, @clock) { none } else { :off }
+  if @circle.stage_of(date, @clock) is :over { none } else { :off }
 }
 
 fn Reader.item(self, db: State, date: Date) -> Item? {

@@ -95,5 +95,5 @@ pub fn set_unsent(edit db: State, id: Text, due: Digest?) {
 fn is_overdue(db: State, unsent: Unsent, date: Date, clock: LocalTime) -> Bool {
   // Today's gathering may have begun before its circle closed.
   circle = db.circles.get(unsent.circle_id) else return date <= clock.date
-  circle.as_of(clock).is_over(date, clock)
+  circle.stage_of(date, clock) is :over
 }

@@ -7,6 +7,7 @@ import server/private_rows
 import server/rules
 import server/saved_state { Tx }
 import ./brief
+import ./circle { is_past_in_every_zone }
 import ./digest { Digest }
 import ./digest_wording
 import ./mail_trouble
@@ -55,10 +56,9 @@ fn add_if_due(db: State, edit tx: Tx, id: Text, clock: LocalTime) {
   }
 }
 
-// A row stays for two more days, since another time zone could bring its date back.
 fn forget_what_is_over(edit db: State, today: Date) {
   for key in db.told.all().keys() {
-    if time.days_between(key.2, today) > 2 { db.told.remove(key) }
+    if is_past_in_every_zone(key.2, today) { db.told.remove(key) }
   }
 
   for key in db.request_mailed_on.all().keys() {
