@@ -3,7 +3,7 @@ import test_tabs { BrowserTab, css, wait }
 import server/scenarios { TestClient, kill, move_clock, start }
 import ./account { joined, signed_in }
 import ./asking { ask_to_join, id_of_circle }
-import ./circle { Profile, day, profile_of }
+import ./circle { Profile, Turn, day, profile_of }
 import ./circles { change_profile, circle_of, founder, id_of_own_circle }
 import ./dates
 import ./households { change_home, home, newcomer }

@@ -265,6 +265,44 @@ pub spec fn admits(
     and if is_at_the_end { hosts_after_everyone(earlier, later, id, clock) }
 }
 
+pub spec fn is_open_to_answer(db: State, id: Text, circle_id: Text) -> Bool {
+  db.requests.row((id, circle_id))?.status == :waiting and not is_disabled(db, id)
+}
+
+// Whether they'd follow one of the circle's hosts, or go at the end and the turn shown still
+// stands.
+pub spec fn may_be_placed(
+  circle: Circle,
+  follows: Text?,
+  shown_at: LocalTime?,
+  clock: LocalTime,
+) -> Bool {
+  if follows is some(host) { return circle.rotation.order.has(host) }
+  then = shown_at else return true
+  not coming_dates(circle, then).has(then.date)
+    or newcomers_turn(circle, then) - coming_dates(circle, then).size
+      == newcomers_turn(circle, clock) - coming_dates(circle, clock).size
+}
+
+// Whether they went where the leader chose and got the turn that was shown, with the others in the
+// same sequence.
+pub spec fn is_placed(
+  earlier: Circle,
+  later: Circle,
+  id: Text,
+  follows: Text?,
+  shown_at: LocalTime?,
+  clock: LocalTime,
+) -> Bool {
+  keeps_sequence(earlier, later, id, clock)
+    and (if follows is some(host) {
+      earlier.rotation.order.has(host) and follows_host(later, id, host, clock)
+    })
+    and if shown_at is some(then) and no_day_has_come(earlier, then, clock) {
+      gets_turn_shown(earlier, later, id, follows, then, clock)
+    }
+}
+
 // ## Addresses
 
 // Whether it's the account's own household, or is in the same circle as the account's own.

@@ -2,7 +2,7 @@
 import calls { Edit }
 import server/backend { Now, Tx, User }
 import ./access
-import ./answering
+import ./admission
 import ./brief
 import ./circle
 import ./households { Details }
@@ -30,7 +30,7 @@ export mutation add(
   larger = place.circle.with_member(id, place.clock, is_host: is_host)
   spec (saved, clock) = (db.circle(circle_id), (old db).clock(old tx.now))
   proof circle.joining_keeps_turns(saved, larger, id, is_host, clock)
-  answering.admit(edit db, circle_id, larger)
+  admission.admit(edit db, circle_id, larger)
   prove brief.admits(old db, db, circle_id, id, is_host, (old db).clock(old tx.now))
 }
 

@@ -6,6 +6,7 @@ import server/members { Members }
 import server/private_rows { Private }
 import ./access
 import ./answering
+import ./applicants
 import ./asking
 import ./brief
 import ./circles
@@ -55,7 +56,7 @@ pub fn no_query_tells_an_outsider(
     :neighborhoods => agree(db, moved, it => matching.neighborhoods(user, it))
     :waiting => agree(db, moved, it => asking.waiting(user, it, now))
     :notices => agree(db, moved, it => notices.mine(user, it))
-    :applications => agree(db, moved, it => answering.applications_to(user, it, accounts, now))
+    :applications => agree(db, moved, it => applicants.list_for_leader(user, it, accounts, now))
     :hosts_to_follow(circle_id) => {
       agree(db, moved, it => answering.hosts_to_follow(user, it, now, circle_id))
     }

@@ -5,7 +5,8 @@ import icons { Icon }
 import locale
 import widgets/dialog
 import widgets/toasts
-import ../../src/answering { Applicant, Application, HostToFollow }
+import ../../src/answering
+import ../../src/applicants { Applicant, Application, HostToFollow }
 import ../../src/circles { MyCircle }
 import ./wording
 
