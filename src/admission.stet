@@ -3,7 +3,6 @@ import calls
 import zone { LocalTime }
 import ./brief
 import ./circle { Circle }
-import ./circles
 import ./fit
 import ./state { State }
 
@@ -61,7 +60,7 @@ pub fn admit(edit db: State, circle_id: Str, larger: Circle) {
 
   db.circles.put(circle_id, larger)
   if not fit.is_roomy(db.homes(larger)) {
-    names = circles.names_too_small(db, larger).join(", or of ")
+    names = fit.names_too_small(db, larger).join(", or of ")
     fail calls.invalid("Not everyone would fit in the home of {names}.")
   }
 }

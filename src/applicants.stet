@@ -9,7 +9,6 @@ import server/members { Members }
 import ./access
 import ./brief
 import ./circle { Turn }
-import ./circles
 import ./fit
 import ./household { Household }
 import ./state { State }
@@ -91,7 +90,7 @@ fn with_outlook(db: State, accounts: Members, place: access.Place, id: Str) -> A
     first_turn: place.circle.turn(place.circle.newcomers_turn(place.clock)),
     shown_at: place.clock,
     people_after: fit.headcount(db.homes(larger)),
-    too_small: circles.names_too_small(db, larger),
+    too_small: fit.names_too_small(db, larger),
   }
 }
 

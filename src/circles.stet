@@ -118,7 +118,7 @@ fn describe(db: State, user: User, place: access.Place, contacts: [Contact?]) ->
     turns: turns_through_first_round(circle),
     people,
     spare_room: fit.spare_room(homes),
-    too_small: names_too_small(db, circle),
+    too_small: fit.names_too_small(db, circle),
   }
 }
 
@@ -169,15 +169,8 @@ fn member(
     has_account: household.account_id is not none,
     is_disabled: place.is_leader() and db.is_disabled(id),
     next_turn: circle.rotation.next_turn_of(id).map(number => circle.turn(number)),
-    guests: people - household.people,
+    guests: household.as_home().guests(people),
   }
-}
-
-pub fn names_too_small(db: State, circle: Circle) -> List<Text> {
-  people = fit.headcount(db.homes(circle))
-  circle.rotation.order
-    .filter(id => db.household(id).as_home().spare_room(people) < 0)
-    .map(id => Text(db.household(id).name))
 }
 
 export mutation start(user: User, edit db: State, edit tx: Tx, profile: Profile) {

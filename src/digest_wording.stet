@@ -90,5 +90,5 @@ fn request_to_pass_on(db: State, due: Digest, item: Item, id: Str) -> Text {
 
 fn guests(db: State, due: Digest, host_id: Str) -> Text {
   people = fit.headcount(db.homes(db.circle(due.circle_id)))
-  (people - db.household(host_id).people).with_noun("guest", "guests")
+  db.household(host_id).as_home().guests(people).with_noun("guest", "guests")
 }

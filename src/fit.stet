@@ -1,5 +1,8 @@
 // Whether a circle's people fit in its homes.
+import ./brief
+import ./circle { Circle }
 import ./household { GuestRoom, People }
+import ./state { State }
 
 // All that matters here about one of a circle's households.
 pub data Home { people: People, guest_room: GuestRoom, is_host: Bool }
@@ -15,14 +18,16 @@ pub spec fn everyone_fits(homes: [Home]) -> Bool {
 
 pub fn headcount(homes: [Home]) -> Int { homes.sum(it => it.people) }
 
-// How many more people this home could hold, if `people` came. That includes its own household.
-pub fn Home.spare_room(self, people: Int) -> Int { @people + @guest_room - people }
+// For each of these, `people` is everyone who would come, including this home's own household.
+pub fn Home.guests(self, people: Int) -> Int { people - @people }
+fn Home.spare_room(self, people: Int) -> Int { @guest_room - @guests(people) }
+fn Home.holds(self, people: Int) -> Bool { @spare_room(people) >= 0 }
 
 pub fn is_roomy(homes: [Home]) -> Bool {
   claim result == everyone_fits(homes)
 
   people = headcount(homes)
-  homes.all(home => not home.is_host or home.spare_room(people) >= 0)
+  homes.all(home => not home.is_host or home.holds(people))
 }
 
 // How many more people the tightest hosting home could hold. It's negative in a crowded circle.
@@ -42,6 +47,23 @@ pub fn with_newcomer(homes: [Home], newcomer: Home) -> Fit {
   }
 
   people = headcount(homes) + newcomer.people
-  if homes.any(home => home.is_host and home.spare_room(people) < 0) { return :circle_is_full }
-  if newcomer.is_host and newcomer.spare_room(people) < 0 { :own_home_too_small } else { :fits }
+  if homes.any(home => home.is_host and not home.holds(people)) { return :circle_is_full }
+  if newcomer.is_host and not newcomer.holds(people) { :own_home_too_small } else { :fits }
+}
+
+// ## A circle's saved homes
+
+// The hosting homes that can't hold everyone, by name.
+pub fn names_too_small(db: State, circle: Circle) -> List<Text> {
+  people = headcount(db.homes(circle))
+  circle.rotation.order
+    .filter(id => not db.household(id).as_home().holds(people))
+    .map(id => Text(db.household(id).name))
+}
+
+// Whether this member's home holds everyone, even if they're excused.
+pub fn could_host(db: State, circle: Circle, id: Text) -> Bool {
+  claim if result { brief.everyone_fits(db.households, circle.members, [id]) }
+
+  db.household(id).as_home().holds(headcount(db.homes(circle)))
 }

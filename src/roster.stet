@@ -74,19 +74,13 @@ export mutation resume_hosting(user: User, edit db: State, now: Now, id: Text) {
 
   place = access.leader_of(db, user, now, id)
   if place.circle.is_host(id) { return }
-  if not could_host(db, place.circle, id) {
+  if not fit.could_host(db, place.circle, id) {
     fail calls.invalid("Not everyone would fit in the home of {db.household(id).name}.")
   }
 
   resumed = place.circle.with_host(id, place.clock)
   proof circle.hosting_keeps_turns(db.circle(place.circle_id), resumed, id, place.clock)
   db.circles.put(place.circle_id, resumed)
-}
-
-fn could_host(db: State, circle: Circle, id: Text) -> Bool {
-  claim if result { brief.everyone_fits(db.households, circle.members, [id]) }
-
-  db.household(id).as_home().spare_room(fit.headcount(db.homes(circle))) >= 0
 }
 
 export mutation hand_over(user: User, edit db: State, now: Now, id: Text) {
