@@ -1,9 +1,10 @@
 import test_tabs { BrowserTab, css, wait }
+import time
 import server/scenarios { TestClient, move_clock }
 import ./account { signed_in }
 import ./answering { hosts_of, welcomed_by }
 import ./circle { profile_of }
-import ./households { change_home, home, newcomer }
+import ./households { Details, change_home, home, newcomer }
 import ./main { play, skip_to_new_york, skip_to_utc }
 import ./outbox { inbox_at, readers }
 import ./people { invited }

@@ -6,12 +6,13 @@ import ./account { signed_in }
 import ./answering { seen_applicant, welcome_after }
 import ./asking { ask_to_join }
 import ./circle { day }
-import ./circles { MyCircle, circle_of, start_at }
+import ./circles { circle_of, start_at }
 import ./dates
 import ./households { home }
 import ./listing
 import ./mail_wording
 import ./main { play, skip_to_new_york }
+import ./member_view { MyCircle }
 import ./outbox { Inbox, Received }
 import ./people { disable, enable }
 import ./roster { member_id, order_of }

@@ -4,12 +4,13 @@ import server/scenarios { TestClient, move_clock }
 import ./answering { applicant_to, hosts_of, seen_applicant, welcome_after, welcomed_by }
 import ./asking { ask_to_join }
 import ./circle { day, profile_of }
-import ./circles { Gathering, circle_of, founder, id_of_own_circle }
+import ./circles { circle_of, founder, id_of_own_circle }
 import ./dates
 import ./households { change_home, home, newcomer }
 import ./listing
 import ./main { play, skip_to_utc }
 import ./matching { suggested_to }
+import ./member_view { Gathering }
 import ./sample_circle { Mikael, almaz_with_dates, mikael, mikael_from_march, mikael_of_five }
 
 pub fn member_id(client: TestClient, name: Str) -> Text {

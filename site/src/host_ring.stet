@@ -1,6 +1,6 @@
 // The hosting order, drawn as the ring that the tsewa (the mahber's cup) is passed around. The next
 // host is at the top, and each has the number of the coming gathering that they next host.
-import ../../src/circles { Member, MyCircle }
+import ../../src/member_view { Member, MyCircle }
 import ./wording
 
 const radius = 95.0

@@ -3,7 +3,7 @@ import locale
 import time { Date }
 import widgets/dialog
 import ../../share/patterns { Pattern }
-import ../../src/circles { Gathering, MyCircle }
+import ../../src/member_view { Gathering, MyCircle }
 import ../../src/dates
 import ./layout { Field }
 import ./wording

@@ -5,7 +5,7 @@ import icons { Icon }
 import router
 import widgets/dialog
 import widgets/menus
-import ../../src/circles { Member, MyCircle }
+import ../../src/member_view { Member, MyCircle }
 import ../../src/households { Details }
 import ../../src/listing
 import ../../src/roster

@@ -2,7 +2,7 @@
 import calls
 import extra/sortable { Sortable }
 import widgets/toasts
-import ../../src/circles { Member, MyCircle }
+import ../../src/member_view { Member, MyCircle }
 import ../../src/roster
 import ./wording
 

@@ -7,7 +7,7 @@ import widgets/dialog
 import widgets/toasts
 import ../../src/answering
 import ../../src/applicants { Applicant, Application, HostToFollow }
-import ../../src/circles { MyCircle }
+import ../../src/member_view { MyCircle }
 import ./wording
 
 pub view Requests(applications: [Application], circle: MyCircle) {

@@ -5,7 +5,7 @@ import locale
 import time { Date }
 import widgets/dialog
 import ../../share/ethiopian
-import ../../src/circles { Gathering, Member, MyCircle }
+import ../../src/member_view { Gathering, Member, MyCircle }
 import ../../src/roster
 import ./host_ring { HostRing }
 import ./wording
