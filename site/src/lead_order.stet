@@ -11,10 +11,12 @@ fn ids_of(hosts: [Member]) -> List<Text> { hosts.map(it => copy it.id) }
 // The hosts whose next turns come after someone has hosted twice. Saving the order ends that.
 pub fn late_hosts(circle: MyCircle) -> List<Member> {
   var late = List<Member>()
+
+  // The members come in the order of their next turns, so a host's position is how many others host
+  // first. If there are more gatherings than that before theirs, one of those others hosts twice.
   for hosts_before, member in circle.members {
-    if member.next_turn is some(turn) and turn.gatherings_before > hosts_before {
-      late.push(member)
-    }
+    turn = member.next_turn else continue
+    if turn.gatherings_before > hosts_before { late.push(member) }
   }
 
   late
@@ -87,8 +89,8 @@ view LateTurn(circle: MyCircle, host: Member, rows: [Member]) {
 
   <li>
     <strong>{name}</strong>
-    " follows {followed.details.name}, {wording.when(turn)}. Saving this order would have {name} "
+    " follows {followed.details.name}, {wording.turn_in_sentence(turn)}. Saving this order would have {name} "
     if position == 0 { "host first" } else { "follow {rows[position - 1].details.name}" }
-    ", {wording.when(circle.turns[position].turn)}."
+    ", {wording.turn_in_sentence(circle.turns[position].turn)}."
   </li>
 }

@@ -130,7 +130,7 @@ view FirstTurn(application: Application, hosts: [HostToFollow], chosen: Choice?)
     turn = followed?.first_turn else application.first_turn
     <p class="with-icon" role="status">
       <Icon name={icons.calendar}/>
-      "Their first turn: {wording.turn(turn.when)}"
+      "Their first turn: {wording.turn_as_label(turn)}"
       if turn.when is :unscheduled { " (after {wording.gatherings(turn.gatherings_before)})" }
       ". The next three hosts stay the same"
       if followed is some(host) and host.is_put_off {

@@ -35,7 +35,7 @@ pub view CircleHome(circle: MyCircle) {
         <div>
           <dt>"Your next turn to host"</dt>
           <dd>
-            if me.next_turn is some(turn) { {wording.turn(turn.when)} } else { "Excused" }
+            if me.next_turn is some(turn) { {wording.turn_as_label(turn)} } else { "Excused" }
           </dd>
         </div>
         if me.next_turn is not none {

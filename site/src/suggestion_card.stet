@@ -40,7 +40,7 @@ view FirstTurn(circle: Suggestion) {
 
   <div class="first-turn">
     <p class="eyebrow">"Your likely first turn to host"</p>
-    <p class="date">{wording.turn(turn.when)}</p>
+    <p class="date">{wording.turn_as_label(turn)}</p>
     <p class="muted">
       if turn.when is :on(date) { "{ethiopian.month_and_day(date)} · " }
       "After {wording.gatherings(turn.gatherings_before)} as a guest"

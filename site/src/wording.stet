@@ -2,7 +2,7 @@
 import locale
 import time { Date }
 import ../../share/ethiopian
-import ../../src/circle { Profile, Turn, When }
+import ../../src/circle { Profile, Turn }
 
 pub fn people(count: Int) -> Text { count.with_noun("person", "people") }
 pub fn households(count: Int) -> Text { count.with_noun("household", "households") }
@@ -13,21 +13,20 @@ pub fn day(date: Date) -> Text { "{locale.date(date, :short_weekday)}, {locale.d
 
 pub fn both_calendars(date: Date) -> Text { "{day(date)} · {ethiopian.month_and_day(date)}" }
 
-pub fn turn(when: When) -> Text {
-  match when {
+pub fn turn_as_label(turn: Turn) -> Text {
+  match turn.when {
     :on(date) => day(date)
     :around(date) => "Around {locale.date(date, :month_and_year)}"
     :unscheduled => "No dates yet"
   }
 }
 
-// For the end of a sentence.
-pub fn when(coming: Turn) -> Text {
-  match coming.when {
+pub fn turn_in_sentence(turn: Turn) -> Text {
+  match turn.when {
     :on(date) => "on {day(date)}"
     :around(date) => "around {locale.date(date, :month_and_year)}"
-    :unscheduled if coming.gatherings_before == 0 => "at the next gathering"
-    :unscheduled => "after {gatherings(coming.gatherings_before)}"
+    :unscheduled if turn.gatherings_before == 0 => "at the next gathering"
+    :unscheduled => "after {gatherings(turn.gatherings_before)}"
   }
 }
 
