@@ -78,12 +78,10 @@ pub State is saved_state.Stored {
     reminders.add_for_change(before, after, edit tx)
   }
 
-  // Every route is proved to keep these, apart from the two on accounts, and state.tests breaks
-  // them on purpose. If a change broke one even so, nothing would be saved.
   fn rules(before: State, after: State, edit tx: saved_state.Tx) {
     // A new table won't compile until it's listed here, as a reminder to give it a rule.
     State {
-      parish,
+      parish: _,
       names: _,
       disabled: _,
       households: _,
@@ -95,111 +93,24 @@ pub State is saved_state.Stored {
       request_mailed_on: _,
       told: _,
       reminders_off: _,
-      last_mail_at,
-      mails_given_up,
+      last_mail_at: _,
+      mails_given_up: _,
       unsent: _,
     } = after
 
     clock = before.clock(tx.now)
+    rules.on_admissions(before, after, edit tx, clock)
+    rules.on_gatherings(before, after, edit tx, clock)
+    rules.on_disabled_accounts(before, after, edit tx)
+    rules.on_settings_and_accounts(before, after, edit tx)
+    rules.on_households(before, after, edit tx)
+    rules.on_circles(before, after, edit tx)
+    rules.on_requests(before, after, edit tx, clock.date)
+    rules.on_notices(before, after, edit tx, clock.date)
+    rules.on_mail(before, after, edit tx)
 
-    everyone_fits = rules.admissions_fit(before, after)
-    kept_everyone_fits = tx.keeps_rule("nobody is admitted unless everyone fits", everyone_fits)
-    proved require kept_everyone_fits
-
-    same_hosts = rules.admissions_keep_next_hosts(before, after, clock)
-    kept_same_hosts = tx.keeps_rule("an admission doesn't change the next three hosts", same_hosts)
-    proved require kept_same_hosts
-
-    held_stay = rules.held_gatherings_keep_their_hosts(before, after, clock)
-    kept_held_stay = tx.keeps_rule("a gathering that has begun keeps its host", held_stay)
-    proved require kept_held_stay
-
-    dates_stay = rules.dates_go_only_by_canceling(before, after, tx, clock)
-    kept_dates_stay = tx.keeps_rule("a date only goes if it's canceled or moved", dates_stay)
-    proved require kept_dates_stay
-
-    was_asked = rules.admissions_were_asked_for(before, after)
-    kept_was_asked = tx.keeps_rule("a household is only admitted if it asked", was_asked)
-    proved require kept_was_asked
-
-    none_disabled = rules.the_disabled_gain_no_place(before, after)
-    kept_none_disabled = tx.keeps_rule("nobody disabled is admitted or made leader", none_disabled)
-    proved require kept_none_disabled
-
-    requests_rest = rules.requests_rest_while_disabled(before, after)
-    kept_requests_rest = tx.keeps_rule("nobody disabled is asked or answered", requests_rest)
-    proved require kept_requests_rest
-
-    is_by_office = parish == before.parish or tx.role >= Role.staff.rank()
-    kept_is_by_office =
-      tx.keeps_rule("only the office can change the parish's settings", is_by_office)
-    proved require kept_is_by_office
-
-    own_names = rules.names_are_their_owners(before, after, tx)
-    kept_own_names = tx.keeps_rule("only staff can set someone else's name", own_names)
-    proved require kept_own_names
-
-    own_switches = rules.reminders_are_switched_by_their_owners(before, after, tx)
-    kept_own_switches = tx.keeps_rule("nobody turns another's reminders off or on", own_switches)
-    proved require kept_own_switches
-
-    // A proof doesn't know that a change starts with no new roles, so this is only checked.
-    is_by_admin = tx.members.new_roles().is_empty() or tx.role >= Role.admin.rank()
-    tx.guard_rule("only an admin sets a role", is_by_admin)
-
-    // Nor does it know what the library does to an account.
-    matches_accounts = rules.disabled_list_matches_accounts(before, after, tx)
-    tx.guard_rule("the list of disabled accounts is true", matches_accounts)
-
-    own_households = rules.households_are_their_keepers(before, after, tx)
-    tx.guard_rule("only its keeper can change a household", own_households)
-
-    started_by_leaders = rules.circles_are_started_by_leaders(before, after, tx)
-    kept_started_by_leaders =
-      tx.keeps_rule("a circle starts with just its leader", started_by_leaders)
-    proved require kept_started_by_leaders
-
-    run_by_leaders = rules.circles_are_run_by_leaders(before, after, tx)
-    kept_run_by_leaders = tx.keeps_rule("only its leader can change a circle", run_by_leaders)
-    proved require kept_run_by_leaders
-
-    own_requests = rules.requests_are_their_askers(before, after, tx)
-    kept_own_requests = tx.keeps_rule("nobody asks or withdraws in another's name", own_requests)
-    proved require kept_own_requests
-
-    answered_by_leaders = rules.requests_are_answered_by_leaders(before, after, tx)
-    kept_answered_by_leaders =
-      tx.keeps_rule("only a circle's leader answers its requests", answered_by_leaders)
-    proved require kept_answered_by_leaders
-
-    settled_once = rules.requests_are_settled_once(before, after)
-    kept_settled_once = tx.keeps_rule("a request is settled once, as it was written", settled_once)
-    proved require kept_settled_once
-
-    requests_last = rules.requests_last_as_long_as_their_circles(before, after)
-    kept_requests_last = tx.keeps_rule("a request is only deleted with its circle", requests_last)
-    proved require kept_requests_last
-
-    declines_stand = rules.declines_stand(before, after, clock.date)
-    kept_declines_stand = tx.keeps_rule("a decline stands for 30 days", declines_stand)
-    proved require kept_declines_stand
-
-    are_told = rules.endings_are_told(before, after)
-    kept_are_told = tx.keeps_rule("a decline or a closing leaves a notice", are_told)
-    proved require kept_are_told
-
-    notices_stay = rules.notices_stay_until_the_next_request(before, after, clock.date)
-    kept_notices_stay = tx.keeps_rule("a notice stays until the next request", notices_stay)
-    proved require kept_notices_stay
-
-    stays_warned = mails_given_up >= before.mails_given_up or last_mail_at == tx.now
-    kept_stays_warned =
-      tx.keeps_rule("mail that was given up counts until another goes", stays_warned)
-    proved require kept_stays_warned
-
-    // These two only hold of a change that starts from valid rows, which is every change.
+    // Every route is also proved to leave the rows valid, if it found them so.
     if not tx.skips_proof {
-      proved require if valid.is_valid(before) { own_households }
       proved require if valid.is_valid(before) { valid.is_valid(after) }
     }
   }
