@@ -139,16 +139,23 @@ pub fn Circle.still_shown(self, clock: LocalTime) -> List<Held> {
   }
 
   held = @held_lately(clock)
+  @dates_to_show(held, clock.date)
+    .map(date => Held { date, host_id: host_among(held, date) else panic("it was held") })
+}
+
+fn Circle.dates_to_show(self, held: [Held], today: Date) -> List<Date> {
+  claim result.all_distinct(date => date)
+  claim every date: Date {
+    result.has(date) == (today <= date and host_among(held, date) is some(id) and @members.has(id))
+  }
+
   dates = held
     .map(it => it.date)
-    .filter(date => clock.date <= date and host_among(held, date) is some(id) and @members.has(id))
+    .filter(date => today <= date and host_among(held, date) is some(id) and @members.has(id))
 
   // No route can hold a date twice, since one that's over can't be added again. But no rule on the
   // saved rows says so, and the first claim is about any rows at all. That's what the Set is for.
-  Set.of(dates)
-    .keys()
-    .sorted()
-    .map(date => Held { date, host_id: host_among(held, date) else panic("it was held") })
+  Set.of(dates).keys().sorted()
 }
 
 // No two time zones are more than 26 hours apart, so a new one can turn the date back by two days.

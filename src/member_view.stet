@@ -51,7 +51,7 @@ pub fn describe(db: State, place: Place, contacts: [Contact?]) -> MyCircle {
   (circle, today) = (place.circle, place.clock.date)
   homes = db.homes(circle)
   people = fit.headcount(homes)
-  members = members_of(db, place, contacts, people)
+  members = circle.members.map(id => member(db, place, contacts, id, people))
   MyCircle {
     id: place.circle_id,
     profile: circle.profile,
@@ -66,23 +66,21 @@ pub fn describe(db: State, place: Place, contacts: [Contact?]) -> MyCircle {
   }
 }
 
-fn members_of(db: State, place: Place, contacts: [Contact?], people: Int) -> List<Member> {
+fn member(db: State, place: Place, contacts: [Contact?], id: Str, people: Int) -> Member {
   circle = place.circle
-  List.filled_by(circle.members.size, at => {
-    id = circle.members[at]
-    household = db.household(id)
-    contact = contacts[at] else panic("each member has a contact that the others may see")
-    Member {
-      id,
-      details: households.as_details(household, contact),
-      is_me: id == place.household_id,
-      is_leader: id == circle.leader_id,
-      has_account: household.account_id is not none,
-      is_disabled: place.is_leader() and db.is_disabled(id),
-      next_turn: circle.rotation.next_turn_of(id).map(number => circle.turn(number)),
-      guests: household.as_home().guests(people),
-    }
-  })
+  household = db.household(id)
+  at = circle.members.find(id) else panic("the id is from this list")
+  contact = contacts[at] else panic("each member has a contact that the others may see")
+  Member {
+    id,
+    details: households.as_details(household, contact),
+    is_me: id == place.household_id,
+    is_leader: id == circle.leader_id,
+    has_account: household.account_id is not none,
+    is_disabled: place.is_leader() and db.is_disabled(id),
+    next_turn: circle.rotation.next_turn_of(id).map(number => circle.turn(number)),
+    guests: household.as_home().guests(people),
+  }
 }
 
 fn held_gatherings(place: Place, members: [Member]) -> List<Gathering> {
