@@ -1,5 +1,5 @@
 // A circle, as it's saved.
-part proofs/circle
+part older_circle, proofs/circle
 
 import time { Date }
 import zone { LocalTime }
@@ -41,33 +41,6 @@ pub data Circle {
   // time zone could put off. A date that's neither here nor in `dates` is called off.
   held: List<Held> = [],
 }
-
-pub Circle is store.Row {
-  version = 2
-
-  fn upgrade(take old: CircleV1) -> Circle {
-    CircleV1 { profile, leader_id, members, rotation, dates, held } = take old
-    Circle {
-      profile,
-      leader_id,
-      members,
-      rotation,
-      dates,
-      held: if held is some(it) { [it] } else { [] },
-    }
-  }
-}
-
-data CircleV1 {
-  profile: Profile,
-  leader_id: Text,
-  members: List<Text>,
-  rotation: Rotation,
-  dates: List<Date> = [],
-  held: Held? = none,
-}
-
-pub CircleV1 is store.Row
 
 pub data CircleIndexes { member: store.Index<Text> }
 

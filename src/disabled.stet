@@ -1,6 +1,5 @@
 // Keeps `State.disabled` in step with the accounts, which a query or a claim can't read.
 import server/backend { Tx }
-import server/rules
 import ./state { database, State }
 
 // Call this in each change that disables, enables or removes an account.
@@ -10,11 +9,4 @@ pub fn update(edit db: State, tx: Tx, account_id: Str) {
   } else {
     db.disabled.remove(account_id)
   }
-}
-
-// A start calls this, for the accounts that a build without that table has changed.
-pub fn update_all() {
-  database.change(rules.no_caller(), (db, tx) => {
-    for member in tx.members.list().items { update(edit db, tx, member.id) }
-  })
 }

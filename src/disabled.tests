@@ -1,8 +1,6 @@
 // What becomes of a household while its account is disabled.
 import tasks
 import test_tabs { css, wait }
-import server/members
-import server/saved_state
 import server/scenarios { kill, main_host, start, stored_rows }
 import ./account { joined, signed_in }
 import ./answering { applicant_to, hosts_of, seen_applicant }
@@ -11,6 +9,7 @@ import ./circles { circle_of, id_of_own_circle }
 import ./households { home, newcomer }
 import ./main { play }
 import ./matching { suggested_to }
+import ./older_data { disable_as_before }
 import ./parish
 import ./people { disable, enable, id_of }
 import ./roster { member_id }
@@ -25,30 +24,6 @@ test "an account is listed as disabled until it's enabled or deleted" with scena
     enable("hana")
     office.send(Server.people.withdraw(id_of(office, "yonas")))
     expect stored_rows("disabled").is_empty()
-  })
-}
-
-// Restarts the server, with the account disabled as a build without the list would have left it.
-fn disable_as_before(name: Str) {
-  id = id_of(signed_in("admin"), name)
-  kill()
-  main_host().run_function(() => {
-    with saved_state.Store = database.open_in("data", state.store_options) {
-      database.change(rules.no_caller(), (_, tx) => {
-        members.disable(edit tx, id, members.allowed_by_app(), database)
-      })
-    }
-  })
-
-  expect stored_rows("disabled").is_empty()
-  start([])
-}
-
-test "an account that an earlier build disabled is listed at the next start" with scenarios {
-  play(() => {
-    _ = (joined("hana"), joined("yonas"))
-    disable_as_before("hana")
-    expect stored_rows("disabled").size == 1
   })
 }
 

@@ -12,7 +12,6 @@ import server/earlier_pages
 import server/http
 import server/members
 import server/private_rows
-import server/rules
 import server/saved_state
 import ./access
 import ./answering
@@ -20,7 +19,7 @@ import ./circles
 import ./disabled
 import ./households
 import ./listing
-import ./notices
+import ./older_data
 import ./people
 import ./privacy
 import ./roster
@@ -67,8 +66,7 @@ fn main() {
     // After a deploy, a returning visitor then downloads only what has changed in the scripts.
     earlier_pages.remember(edit page, database.upload_folder().path)
     people.add_first_admin()
-    disabled.update_all()
-    database.change(rules.no_caller(), (db, _) => notices.add_old_declines(edit db))
+    older_data.bring_up_to_date()
 
     // Up to four cores serve requests. They share what's provided above, and each has its own
     // copy of anything that's created inside this call (stet doc SERVICE.cores).

@@ -96,21 +96,3 @@ pub fn clear(edit db: State, household_id: Str, today: Date) {
 fn stands(db: State, key: (Text, Text), today: Date) -> Bool {
   db.notices.get(key)?.ending is some(:declined(day, _)) and matching.decline_stands(day, today)
 }
-
-// A start calls this, for the declines that a build without notices saved. It only runs once, or a
-// notice could come back after the request that had cleared it was deleted with its circle.
-pub fn add_old_declines(edit db: State) {
-  if db.has_notices_of_old_declines { return }
-  db.has_notices_of_old_declines = true
-  for key in db.requests.all().keys() {
-    invariant every other: (Text, Text) {
-      if (old db).notices.row(other) is some(notice) { db.notices.row(other) == notice }
-    }
-
-    some(:declined(day, reply)) = db.requests.get(key)?.status else continue
-    asked_on = db.requests.all().under(key.0).map(row => row.value().asked_on)
-    if asked_on.all(date => matching.decline_stands(day, date)) and not db.notices.has(key) {
-      add(edit db, key.0, key.1, :declined(day, reply))
-    }
-  }
-}

@@ -4,17 +4,15 @@ import server/scenarios { move_clock, stored_rows, wait }
 import ./account { signed_in }
 import ./answering { applicant_to, seen_applicant }
 import ./asking { ask_to_join, id_of_circle }
-import ./circle { day, profile_of }
+import ./circle { profile_of }
 import ./circles { change_profile, founder, id_of_own_circle }
 import ./households { home, newcomer }
 import ./main { play, skip_to_new_york, skip_to_utc }
 import ./outbox { inbox_at, readers }
 import ./parish
 import ./people { disable, enable }
-import ./request { Request }
 import ./roster
 import ./sample_circle { everyone, mikael, mikael_from_march }
-import ./state { small_parish }
 
 fn circles_noticed(name: Str) -> List<Text> {
   signed_in(name).send(Server.notices.mine()).map(it => copy it.circle_name)
@@ -112,28 +110,6 @@ test "a closing is told to just those who were waiting, even one who was disable
     enable("hana")
     expect circles_noticed("hana") == ["Mikael"]
     expect circles_noticed("yonas").is_empty() and circles_noticed("bekele").is_empty()
-  })
-}
-
-test "a decline that an earlier build saved gets its notice once, unless they've moved on" {
-  var db = small_parish()
-  db.notices.clear()
-  asked_on = each("2027-03-01", "2027-03-30", "2027-03-31")
-  db.requests.put(("y", "9"), Request { asked_on: day(asked_on), note: "" })
-  add_old_declines(edit db)
-  notice = Notice { circle_name: "Mikael", ending: :declined(day("2027-03-01"), "") }
-  expect db.notices.all().to_list()
-    == if asked_on == "2027-03-31" { [] } else { [(("y", "1"), notice)] }
-
-  db.notices.clear()
-  db.remove_requests_to("9")
-  add_old_declines(edit db)
-  expect db.notices.size() == 0
-}
-
-test "a start looks for the declines of earlier builds" with scenarios {
-  play(() => {
-    expect stored_rows("has_notices_of_old_declines").map(it => copy it.value) == ["true"]
   })
 }
 
