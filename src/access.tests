@@ -16,8 +16,7 @@ import ./roster { member_id, order_of }
 import ./sample_circle { Mikael, almaz_with_dates, mikael_from_march }
 
 // This fails if a user can see or change what's another's, or use what's only for staff. It finds
-// each export by itself, so keep it when you replace the example. If the app is meant to share
-// something, list that here.
+// each export by itself. The list has those that are meant for everyone.
 test "each route keeps users apart" with scenarios {
   set_time_limit(5m)
   access_test.run(play, set_up_users, [
@@ -30,8 +29,8 @@ test "each route keeps users apart" with scenarios {
 }
 
 // The test above lets a `:shared` route send anything. This one plays a scene twice, changing only
-// a secret, and fails if any route then sends an outsider something different. Copy it for each
-// thing that your app hides, such as a private title or a bid.
+// a secret, and fails if any route then sends an outsider something different. The tests after it
+// do the same for each thing that the app hides.
 test "only staff can tell the email address of someone who hasn't asked to join" with scenarios {
   set_time_limit(5m)
   two_worlds.run(play, worlds => {

@@ -23,9 +23,7 @@ export mutation set_gets_reminders(user: User, edit db: State, is_on: Bool) {
 }
 
 // The page calls this twice: the first call mails a code, and the second brings it. Without that, a
-// stranger could take someone's address, and be given their records by staff who go by it. The
-// function that's passed last runs in the transaction that adds the user. It can refuse them or
-// save rows.
+// stranger could take someone's address, and be welcomed by a leader who goes by it.
 export mutation join(
   edit session: Session,
   name: UserName,

@@ -12,7 +12,7 @@ import ./households { change_home, home, newcomer }
 import ./matching
 import ./roster { member_id, order_of }
 
-// Starts the server and runs a scene. Put any settings that the server needs here, as in "LIMIT=5".
+// Starts the server, with an admin and a simulated mail relay, and runs a scene.
 pub fn play(scene: fn()) {
   settings: [Str] = [
     "ADMIN_EMAIL=admin@example.com",

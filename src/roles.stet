@@ -4,7 +4,7 @@ import calls
 
 pub type Role = member | leader | staff | admin
 
-// The gaps are for roles that you add later, since a saved rank can't change its meaning.
+// The gaps leave room for new roles, since a saved rank can't change its meaning.
 pub table Role.rank(self) -> Int {
   :member => 0
   :leader => 1

@@ -32,7 +32,8 @@ pub data Parish { name: ParishName = "Our parish", time_zone: Text = "UTC" }
 pub type State {
   pub parish: Parish = Parish {},
 
-  // By user id. Show these to others, and not email addresses.
+  // Each account's own name, by user id. It's for their menu and the office's list of accounts, and
+  // a circle goes by its households' names.
   pub names: store.Table<Text, UserName> = store.Table(),
   pub disabled: store.Table<Text, ()> = store.Table(),  // by user id (see disabled.stet)
   pub households: store.Table<Text, Household, store.InMemory, HouseholdIndexes> = store.Table(),
@@ -62,8 +63,7 @@ pub const store_options: saved_state.Options = saved_state.Options {
   members: members.Options {
     token_transport: :cookie,
     names: :confirmed_emails,
-    // So that an admin who leaves can be removed by another. Any admin can then demote or disable
-    // the rest, so say that in your README.
+    // Any admin can demote or disable the rest, so that one who leaves can be removed.
     top_role: Role.admin.rank(),
   },
 }
