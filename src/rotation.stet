@@ -43,8 +43,7 @@ pub fn Rotation.newcomers_turn(self, settled: Settled) -> Int {
 }
 
 pub fn Rotation.with_host(self, id: Text, settled: Settled) -> Rotation {
-  // The settled turns don't change, and nor does any other before the newcomer's.
-  claim every turn in 0..settled { result.host(turn) == @host(turn) }
+  // No turn before the newcomer's changes, and the settled ones are all among those.
   claim every turn in 0..@newcomers_turn(settled) { result.host(turn) == @host(turn) }
 
   // The newcomer gets the turn that they were shown, and nobody is dropped from the order.
