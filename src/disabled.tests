@@ -1,7 +1,7 @@
 // What becomes of a household while its account is disabled.
 import tasks
 import test_tabs { css, wait }
-import server/scenarios { kill, main_host, start, stored_rows }
+import server/scenarios { stored_rows }
 import ./account { joined, signed_in }
 import ./answering { applicant_to, hosts_of, seen_applicant }
 import ./asking { ask_to_join, id_of_circle }

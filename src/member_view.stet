@@ -2,7 +2,6 @@
 part proofs/member_view
 
 import time { Date }
-import zone { LocalTime }
 import ./access { Place }
 import ./circle { Circle, Profile, Turn }
 import ./fit

@@ -1,6 +1,6 @@
 // What a newcomer is told of a request that ended without a welcome.
 import test_tabs { css }
-import server/scenarios { move_clock, stored_rows, wait }
+import server/scenarios { move_clock, wait }
 import ./account { signed_in }
 import ./answering { applicant_to, seen_applicant }
 import ./asking { ask_to_join, id_of_circle }

@@ -1,5 +1,5 @@
 // What the tests of mail share.
-import server/scenarios { Checkpoint, TestClient, checkpoint, wait }
+import server/scenarios { Checkpoint, checkpoint, wait }
 import ./answering { seen_applicant }
 import ./asking { ask_to_join }
 import ./households { home, newcomer }

@@ -1,5 +1,5 @@
 import test_tabs
-import server/scenarios { TestClient, kill, set_peer, start, stored_rows, wait }
+import server/scenarios { TestClient, kill, start, stored_rows, wait }
 import ./account { signed_in }
 import ./answering { seen_applicant, welcomed_by }
 import ./asking { ask_to_join }

@@ -1,7 +1,7 @@
 // What the claims say of the schedule that a member is sent. Only claims call these.
 part of member_view
 
-import time { Date }
+import zone { LocalTime }
 import ../brief
 
 // Whether these are the gatherings that have begun and are still shown, and then the coming dates,
