@@ -1,75 +1,63 @@
 # A Place in a Mahber
 
-A web app for an Ethiopian Orthodox parish. It shows a newcomer the fellowship circles that they'd fit into, and when they'd likely first host. They ask to join, and the circle's leader welcomes or declines them, and can choose a host for them to follow. Members see each gathering's host and address, with its date in both calendars. It emails people about requests, answers and their turns to host. NOTES.md has the rules.
+A mahber is a small fellowship of households in an Ethiopian Orthodox parish. Its members gather once a month, and take turns to host.
 
-Each request shows its leader the email address of the account that made it. The app checks a person's email address, and nothing else about who they are. A welcome gives away every member's address, so a leader should be sure whose email address it is first.
+This web app helps a newcomer to find one. It shows them the circles that they'd fit into, and when they'd likely first host. They ask to join, and the circle's leader welcomes or declines them. Members then see each gathering's host and address, with its date in both calendars, and the app emails people about requests, answers and turns. NOTES.md has the rules.
 
-The feast days, in share/ethiopian.stet, haven't been checked against a church calendar.
+## From an empty parish to a first turn
+You need Stet, and Node 22.15 or later. Run this in a fresh checkout, and leave it running. It saves in the folder data/, and prints each email in place of sending it.
 
-    ADMIN_EMAIL=you@example.com ADMIN_PASSWORD=… stet run --watch    # serves http://127.0.0.1:8081
-    stet test
-    stet prove
+    ADMIN_EMAIL=admin@example.com ADMIN_PASSWORD=selam-selam-2027 stet run
 
-That needs Node 22.15 or later, and some tests need Chromium. Anyone can create an account with a mailed code, and `stet run` prints the mail. Sign in as the admin, set the time zone under Parish, and make someone a leader under Accounts and roles. They can then start a circle. Admins can demote or disable each other.
+1. Open http://127.0.0.1:8080, and sign in with that email address and password.
+2. Describe a household called Almaz, in Takoma, with 2 people and room for 20 guests. Press **Find my circles**.
+3. Press **Parish**, choose your time zone, and press **Save**.
+4. Press **Start a circle**. Call it Mikael, choose the feast of Kidus Mikael, enter Takoma and a starting time of 16:00, and press **Start this circle**.
+5. Press **Add dates**, and then **Add these dates**. The circle now has twelve gatherings.
+6. Open the same address in a private window, and press **Create an account**. Enter hana@example.com, the name Hana and the same password, and press **Join**. Enter the code that the server has printed, and press **Join** again.
+7. Describe a household called Hana, in Takoma, with 3 people and room for 12 guests, and press **Find my circles**. Mikael is suggested, with a first turn "After 3 gatherings as a guest", or 4 if it meets later today. Press **Ask to join**, and then **Send request**.
+8. Back in the first window, press **Lead (1 waiting)**, and then **Welcome them**.
 
-The server is in src/, and the page in site/. Start reading at src/brief.stet, which states the main rules, and then src/fit.stet, src/rotation.stet, src/rules.stet and src/access.stet. Mail starts at src/letters.stet, for requests and answers, and src/digest.stet, for reminders and corrections.
+Hana's window now shows her circle. "Your next turn to host" is the date that she was shown, and she should prepare for 2 guests. The server prints her welcome, with the same date.
+
+Here the admin leads the circle. In a real parish, an admin makes each leader one under **Accounts and roles**, and they start their own.
+
+## Limits
+- The app checks a person's email address, and nothing else about who they are. A welcome gives away every member's address, so a leader should be sure whose request it is.
+- A reload can put a leader's choice of a host back to the end. A welcome from a page that's behind the circle's changes can give another turn than it showed.
+- A host isn't emailed when more guests are coming, or when their home has become too small. A mail's "next gathering" isn't corrected if an earlier one is added, and calling one off at the last minute can take five minutes to be mailed.
+- A host who has no account only hears through the leader. Nobody may be asked to tell them if the circle closes, the leader is disabled or has reminders off, or the relay didn't confirm their reminder.
+- Giving a listed household its own account sends confusing mail. An excused one whose home is too small can't join with an account at all.
+- The office isn't warned when the codes to join can't be sent.
+- "Make admin" doesn't ask first, and any admin can demote or disable the rest. An admin who sends an invitation again has to choose its role again.
+- "Add a year of dates" starts after the last date, so one distant date makes it skip the months before.
+- The ring of hosts shows some by their title alone, such as አቶ, ወ/ሮ or Mr.
+- The feast days, in share/ethiopian.stet, haven't been checked against a church calendar.
+- The office's overview matches every household that's looking against every circle, after each save. With 50 circles of 20 households and 500 looking, that took 0.14 s.
 
 ## What's proved, and what's tested
-The proofs are about the server. What the page shows or sends back, and what a mail says, are only tested.
+`stet prove` proves these of the server, for every call that returns:
+- **Fit.** A household with no circle is offered exactly the open circles where everyone would fit in every hosting home, its own included, apart from any that declined it in the last 30 days or whose leader is disabled. It can ask no other. Nobody is admitted unless everyone fits.
+- **Admissions.** Only a circle's leader admits a household, which has to be waiting or newly listed. That never changes the next three hosts or the coming dates. On a gathering's day, "the next three" means its host and the three after it.
+- **First turns.** A newcomer at the end first hosts after every present host. One who follows a host has just the turns right after that host's, apart from the next three. A welcome gives the turn that the leader was sent, unless the circle or the time zone has changed or a gathering's day has come.
+- **The schedule.** A member is sent their own circle's coming dates, each with the host whose turn it is. When a host is welcomed, excused or removed, or leaves, the others keep their sequence. No change to a circle changes the host of a gathering that has begun by that save's time zone, and a coming date only goes if the leader changes the dates or the circle closes.
+- **Privacy.** An address or a phone number can only be read for its own household and its circle's present members. It makes no difference to the office's overview, or to what an outsider gets from the calls that src/privacy.stet lists. The list of requests, with their email addresses, only goes to that circle's leader.
+- **Who may change what.** Only the people that NOTES.md names can change a household, a circle, a request, the parish's settings or someone's reminders. A decline stands for 30 days, and it or a closing leaves the waiting household a notice. Nobody who is disabled is admitted or answered, or is handed a circle.
+- **Mail.** Mail about a circle has one recipient, and can't read a saved address or phone number. None is written for a disabled account. A reminder is only for a member who has them on, and the host and time that are worked out for it are right. If what such a member is on record as having been told is wrong, a correction is due.
 
-Proved of what the server answers and does:
-- **Suggestions.** A household with no circle is offered exactly the open circles where everyone would fit in every hosting home, its own included. A circle is left out if it declined them in the last 30 days, or if its leader is disabled. No other circle can be asked.
-- **Admissions.** After a household is welcomed or listed, everyone fits, and the next three hosts and all the coming dates are as they were. On a gathering's day, that means its host and the three after it.
-- **Welcomes.** A leader can welcome any waiting household that fits, isn't disabled, and hasn't changed since they saw it. There are two exceptions: the household that they chose for it to follow isn't a host, or the day's gathering has since begun and moved the turn that they were shown at the end.
-- **First turns.** A newcomer at the end of the order first hosts after every present host has had a turn, and no turn before theirs changes. That's the turn that a suggestion shows at the time, with its date if that has been entered.
-- **Following a host.** A leader is offered exactly the circle's hosts. A newcomer who is welcomed after one has each turn that comes right after that host's, apart from any among the next three, and no other. After any welcome, the other hosts come in the same sequence as before.
-- **The turn that's shown.** A welcome gives the newcomer the first turn that the leader was sent, as long as the circle and the time zone haven't changed since, and no gathering's day has come.
-- **Leaving.** When a host leaves, or is removed or excused, the dates stay and the other hosts' turns move up in the same order. One who leaves or is removed is no longer a member, and nobody else goes.
-- **Other changes.** Changing a circle's dates, details or leader leaves its members and its hosting order as they were. A change of details begins no gathering, unless it's sent with the leader's agreement. Then a starting time that has already come begins today's, and so uses up its host's turn. That the page asks her first, and at no other save, is only tested. A new leader has an account.
-- **Hosting again.** A leader can only let an excused household host again if its home holds everyone, and it goes at the end. That doesn't cover a leader who has to host because the last host has gone.
-- **Disabled accounts.** The requests that are found for a circle are exactly those that are waiting and aren't a disabled account's. The office lists no disabled household as looking.
-- **Notices.** A household is sent each decline or closing that's saved for it, and nobody else's.
-- **The schedule.** A member is sent their own circle's coming dates, each with the host whose turn it is. One that has begun is still listed with its host until its date has passed, unless that household has gone. That the name and address beside a gathering are that host's is only tested.
-- **Addresses.** An address or a phone number can only be read for its own household and the present members of its circle. Changing one makes no difference to the office's overview, or to what anyone outside the circle gets, even as a refusal, from the queries and the two edits that src/privacy.stet lists. The compiler checks that no other route reads one.
-- **Email addresses.** The list of requests only goes to a circle's leader, and only has those that are waiting for that circle. Each has the email address of its own household's account. That no other route or mail gives one away is only tested.
-- **Who is mailed.** A reminder or correction is only for a member of that circle who isn't disabled and has them on, which is checked again just before it goes. No other mail about a circle is written for a disabled account. A request's is only written for that circle's leader, while it's waiting. Each mail has one recipient, and the code that writes and sends it can't read a saved address or phone number.
-- **Corrections.** The host and starting time that are worked out for a reminder or correction are right at that moment. A gathering that's coming or has begun is never called off. If what a member is on record as having been told of a coming date is wrong, a correction is due to them, unless they're disabled or have reminders off. Keeping that record, and sending the mail in time, are only tested.
+The rules in src/rules.stet are also checked on every save. Two of them are checked but not proved: that only an admin sets a role, and that each edit of the server's list of disabled accounts is true. The proofs trust signing in, Stet's store, and that this list is complete.
 
-Proved of every route that saves, including any that's added later, and checked on every save too:
-- Nobody is admitted unless everyone fits, and the next three hosts and the dates stay the same.
-- A change to a circle doesn't change the host of a gathering that has begun, or add a date whose starting time has come. That goes by the time zone at that save. The circle keeps that gathering and its host for two more days, so a new zone can't lose it. That no zone turns the date back further is only tested.
-- A coming date only goes in a change that the circle's leader makes to its dates alone, or when the circle closes.
-- Only a circle's leader admits a household. It has to be waiting for that circle, unless the leader is listing a new one.
-- No disabled household is admitted, answered or made the leader of an existing circle, and no circle is asked while its leader is disabled.
-- Only the people that NOTES.md names can change a household, a circle or the parish's settings, or turn someone's reminders off or on.
-- Only a household makes or withdraws its request, and only that circle's leader answers it. It's settled once, is only deleted with its circle, and a decline stands for 30 days.
-- A decline, or a closing that ends a waiting request, saves a notice for that household. It's kept until they next ask a circle, and a decline's for its 30 days too.
-- The count of mail that was given up only falls in a change that records a mail as gone. Adding to it, and warning the office, are only tested.
-- A circle's leader and hosts are among its members, each member's household exists, and a household is in at most one circle and waits for at most one.
+The rest is only tested, by `stet test`, and some of those tests need Chromium:
+- All that the page shows or sends back is only tested, and so are the name and address beside a gathering, the order of suggestions, the limits on dates, and figures such as a number of guests.
+- The claims share two things with the code, and so can't vouch for them: the time in the parish's zone, and how a saved order is read as a host for each turn. Tests check those by what people are sent.
+- Tests vary an address or an email address, and compare all that outsiders are sent by the other routes. They also cover the three gaps that the generated access test reports.
+- What a mail says, when it goes, the record of who was told what, the retries and the office's warning are tested, with simulated crashes and outages.
+- The Ethiopian calendar and opening older data are only tested. So is the fact that a valid call is accepted, apart from a welcome, for which that's proved.
 
-It's also proved that no route leaves a household both waiting and in a circle. That isn't checked on each save, but a new build won't start on rows that break it. That only an admin sets a role is checked on each save, and isn't proved.
+## Finding your way round
+The server is in src/, and the page is in site/. `stet run --watch` serves each edit at http://127.0.0.1:8081.
 
-The proofs stop at these, which are only tested:
-- The date and time in the parish's time zone. The claims take those from the same function as the code.
-- How a saved hosting order is read as a host for each turn, which they also share. src/main.tests plays generated histories of a circle, and checks its turns by what people are sent.
-- Signing in, and Stet's store. The proofs trust them to give the right user and rows.
-- That the server's own list of disabled accounts, which the proofs go by, is complete. It's brought up to date at each start, and by the one route that the compiler lets disable or enable an account. Each edit of it is checked against the account.
-- That other valid requests are accepted. A proof says nothing of a call that panics, or of how long one takes.
-- That no other write gives an address away, and that no other query does by comparing one with a guess, which the compiler allows. Tests vary that of a member, an applicant, a household with no account and one that has left, and compare all that outsiders are sent.
-- That a request clears the notices that are over, and that the declines from before there were notices get one.
-- That a follower who comes, or comes and goes, makes a later newcomer at the end wait no longer than they must.
-- The order of suggestions, the month shown for a turn beyond the last date, and the limits on dates.
-- The other figures that are shown, such as a member's own next turn, their number of guests, the first turn on a waiting newcomer's screen, and what the Order tab says that saving would change.
-- The rest of mail: which changes send it, when a reminder is due, what a leader is asked to pass on, that nobody else is corrected, its words and email addresses, its retries and the office's warning. src/digest.tests plays generated histories, and compares what each member's mail last said with what the app shows. src/mail_trouble.tests simulates crashes and outages.
-- The Ethiopian calendar.
-
-The office's overview matches every household that's looking against every circle, and runs again after each save while it's open. With 50 circles of 20 households and 500 looking, it took 0.14 s.
-
-In a circle of 200 households and 1,095 dates, listing the hosts to follow and welcoming after one each took under 0.01 s.
-
-Every five minutes the server looks through every member for reminders, and other saves wait for that. With 50 circles, one of them of 200 households and 1,097 dates, no save took over 0.05 s. Nor did one while that circle's 200 reminders went after an outage.
-
-The generated access test tries every route, and prints three notes. It finds nothing private to look for in asking/waiting or notices/mine, so other tests check that outsiders can't tell who has asked, or read a decline's reply. And it finds no id that its disabled user could use beforehand, so another has a disabled leader and a removed one try the circle's ids.
+Start with src/brief.stet, which states the main rules for the proofs, and then read fit.stet, rotation.stet, rules.stet and access.stet. Mail starts in letters.stet for requests and answers, in digest.stet for reminders and corrections, and in mail_trouble.stet for mail that fails. Most tests start from the circle in sample_circle.tests.
 
 ## Stet's page parts
 The page uses the look, data_table, sortable, dialog, menus, tabs, toasts, combobox, avatar and icons. A circle's gatherings and households are plain lists and not data tables, since their order is the hosting order and shouldn't be sorted. A newcomer's place is a plain select and not a combobox, since a circle has few hosts, and their order matters. The accounts screen keeps the starter's list.

@@ -1,8 +1,9 @@
 // Scenes run the real main on a simulated network, disk and clock.
 import calls { Seen }
+import test_tabs { BrowserTab, css, open_tab, wait }
 import tzdata
 import server/scenarios { TestClient, move_clock }
-import ./account { joined }  // so that stet eval has it
+import ./account { join_by_form, joined, sign_in_by_form }  // `joined` is for stet eval.
 import ./answering { hosts_of, seen_applicant, welcome_after }
 import ./asking { ask_to_join }
 import ./circle { clock_at, day, profile_of }
@@ -10,6 +11,7 @@ import ./circles { circle_of, founder, id_of_own_circle }
 import ./dates
 import ./households { change_home, home, newcomer }
 import ./matching
+import ./outbox { Inbox }
 import ./roster { member_id, order_of }
 
 // Starts the server, with an admin and a simulated mail relay, and runs a scene.
@@ -34,6 +36,46 @@ fn skip_to(at: Str, time_zone: Str) {
   local = tzdata.load(time_zone) else panic("no such zone")
   :unique(moment) = local.to_moment(clock_at("2027-{at}")) else panic("not one time")
   move_clock(moment - Clock.now())
+}
+
+fn describe_by_form(tab: BrowserTab, name: Str, people: Int, guest_room: Int) {
+  tab.type("Household name", name)
+  tab.type("Neighborhood", "Takoma")
+  tab.type("People in the household", "{people}")
+  tab.type("Guests the home can hold", "{guest_room}")
+  tab.click("Find my circles")
+}
+
+test "README.md's example goes from an empty parish to a first turn" with scenarios, test_tabs {
+  set_time_limit(120s)
+  play(() => {
+    almaz = open_tab("/")
+    sign_in_by_form(almaz, "admin", "a-password")
+    describe_by_form(almaz, "Almaz", 2, 20)
+    almaz.click("Parish")
+    almaz.type("Time zone", "America/New_York")
+    almaz.click("Save")
+    almaz.click("Start a circle")
+    almaz.type("Circle name", "Mikael")
+    almaz.type("Monthly feast", "mikael")
+    almaz.type("Neighborhood", "Takoma")
+    almaz.type("Gatherings start at", "16:00")
+    for button in ["Start this circle", "Add dates", "Add these dates"] { almaz.click(button) }
+    expect almaz.count(css(".dates li")) == 12
+
+    hana = open_tab("/", browser: "private")
+    join_by_form(hana, "hana")
+    describe_by_form(hana, "Hana", 3, 12)
+    expect hana.has_text(css(".first-turn"), "After 3 gatherings as a guest")
+    expect hana.texts(css(".first-turn .date")) == ["Sun, Jun 20, 2027"]
+    for button in ["Ask to join Mikael", "Send request"] { hana.click(button) }
+
+    var inbox = Inbox()
+    wait(5s)
+    for button in ["Lead (1 waiting)", "Welcome Hana"] { almaz.click(button) }
+    expect inbox.after(5s).any(it => it.to == "hana" and it.text.contains("Sunday 20 June 2027"))
+    expect hana.texts(css("dd")) == ["Sun, Jun 20, 2027", "2 guests"]
+  })
 }
 
 // ## A circle's history
