@@ -20,7 +20,7 @@ You need Stet, and Node 22.15 or later. Run this in a fresh checkout, and leave 
 
 Hana's window now shows her circle. "Your next turn to host" is the date that she was shown, and she should prepare for 2 guests. The server prints her welcome, with the same date.
 
-Here the admin leads the circle. In a real parish, an admin makes each leader one under **Accounts and roles**, and they start their own.
+Here the admin leads the circle. In a real parish, an admin gives someone the leader role under **Accounts and roles**, and they start their own.
 
 ## Limits
 - The app checks a person's email address, and nothing else about who they are. A welcome gives away every member's address, so a leader should be sure whose request it is.
