@@ -56,7 +56,7 @@ pub CircleIndexes is store.Indexes<Text, Circle> {
 }
 
 // ## Gatherings that have begun
-// Each public function here takes the clock, and is right whether or not `as_of` was called first.
+// Each public method here takes the clock, and is right whether or not `as_of` was called first.
 
 // Counts off the gatherings that have begun.
 pub fn Circle.as_of(self, clock: LocalTime) -> Circle {
@@ -142,7 +142,7 @@ fn Circle.start_has_come(self, date: Date, clock: LocalTime) -> Bool {
 fn Circle.held_lately(self, clock: LocalTime) -> List<Held> {
   claim every date: Date {
     brief.is_past_everywhere(date, clock)
-      or host_among(result, date) == brief.held_by(self, date, clock)
+      or result.first_where(it => it.date == date)?.host_id == brief.held_by(self, date, clock)
   }
 
   begun = @dates
